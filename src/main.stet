@@ -1,4 +1,4 @@
-// who-depends --listen HOST:PORT --config FILE [--data DIR]
+// PLANNER_TOKENS=name:token,… who-depends --listen HOST:PORT --config FILE [--data DIR]
 //
 // Collects flow records from two companies' routers over UDP, and tells planners over TCP which
 // machines depend on which. README.md describes the config and the commands.
@@ -7,6 +7,7 @@ import net
 import settings
 import system
 import tasks
+import server/config as server_config { Tokens }
 import server/listener
 import server/saved_state
 import ./collector
@@ -20,14 +21,14 @@ data Options is cli.Cli {
   data: cli.File?,      // the folder that holds the map (data by default)
 }
 
-fn serve(address: net.Address, setup: Config) {
+fn serve(address: net.Address, setup: Config, tokens: Tokens) {
   sockets = setup.feeds.map(feed => net.listen_udp(feed.host, feed.port))
   has_listened = listener.serve(
     address.host,
     address.port,
     talk.options,
     port => Console.line("listening on {address.line_with_port(port)}"),
-    connection => talk.handle_connection(edit connection),
+    connection => talk.handle_connection(edit connection, tokens),
     talk.send_goodbye,
     background: () => collector.run(setup, sockets),
   )
@@ -40,8 +41,9 @@ fn main() {
   system.private_file_modes()  // so that this machine's other users can't read what it saves
   options = cli.read<Options>("who-depends")
   setup = settings.load(() => config.read(cli.given<Options>().config.path()))
+  tokens = server_config.tokens_from_env("PLANNER_TOKENS")
   data: Path = options.data?.path() else "data"
   with saved_state.Store = database.open_in(data, saved_state.Options {}) {
-    database.upkeep().run(() => serve(options.listen, setup))
+    database.upkeep().run(() => serve(options.listen, setup, tokens))
   }
 }

@@ -10,10 +10,12 @@ const config_text = """
   ]}
   """
 
+const token = "5f0c1b7e9a2d4c6f8e3b1a7d9c5e2f40"
 const arguments: [Str] = ["--listen", "127.0.0.1:8090", "--config", "config.json"]
 
 fn with_server(text: Str = config_text, scenario: fn()) {
-  scenarios.run(main, settings: arguments, files: [("config.json", text)], () => {
+  given = arguments.map(word => "{word}") + ["PLANNER_TOKENS=ann:{token}"]
+  scenarios.run(main, settings: given.map(word => word[..]), files: [("config.json", text)], () => {
     udp_connect_to("acme", 2055)
     udp_connect_to("bolt", 2056)
     scenario()
@@ -31,6 +33,7 @@ fn send(connection: Str, request: Str) -> Text {
 
 // Asks on a new connection, and returns the answer's lines.
 fn ask(request: Str) -> List<Text> {
+  expect send("planner", "AUTH {token}") == "OK 0\n"
   lines = send("planner", request).lines().map(line => "{line}")
   scenarios.close("planner")
   expect lines[0] == "OK {lines.size - 1}"
@@ -80,16 +83,28 @@ test "a config that could mix up the companies is refused" {
   expect complaint_about(config_text.replace(part, replacement)).contains(complaint)
 }
 
+test "nothing is shown without a planner's token" {
+  (greeting, refusal) = each(
+    ("ROUTERS", "ERR send AUTH first\n"),
+    ("AUTH", "ERR send AUTH first\n"),
+    ("AUTH 00000000000000000000000000000000", "ERR wrong token\n"),
+  )
+  with_server(scenario: () => {
+    reply = write_bytes("stranger", "{greeting}\nROUTERS\n", 1s)
+    expect reply.bytes() == refusal and reply.is_closed()
+  })
+}
+
 test "a line that isn't a command closes the connection" {
   with_server(scenario: () => {
-    reply = write_bytes("planner", "HELLO\nROUTERS\n", 1s)
-    expect reply.bytes() == "ERR unknown command\n" and reply.is_closed()
+    reply = write_bytes("planner", "AUTH {token}\nHELLO\nROUTERS\n", 1s)
+    expect reply.bytes() == "OK 0\nERR unknown command\n" and reply.is_closed()
   })
 }
 
 test "a shutdown doesn't wait for an idle planner" {
   with_server(scenario: () => {
-    expect send("planner", "ROUTERS") == "OK 0\n"
+    expect send("planner", "AUTH {token}") == "OK 0\n"
     since = checkpoint()
     send_sigterm()
     expect since.exit_codes() == [0] and checkpoint().at - since.at < 1000

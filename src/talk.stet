@@ -1,6 +1,8 @@
 // Handles one planner's connection: it reads each line, parses it, and sends the reply.
 import cores
 import net
+import server/auth_throttle
+import server/config { Tokens }
 import server/listener
 import ./queries { Query }
 import ./state { database }
@@ -13,7 +15,18 @@ pub const options: listener.Options = listener.Options {
   shutdown_timeout: 4s,
 }
 
-pub fn handle_connection(edit connection: listener.Connection) {
+pub fn handle_connection(edit connection: listener.Connection, tokens: Tokens) {
+  // The map is never read for a client who hasn't given a planner's token.
+  claim before queries.answer(_, _) { auth_throttle.verify_token_text returned :valid(_) }
+
+  greeting = connection.read_line(max_line_size).utf8_lossy()
+  ["AUTH", token] = greeting.words().list() else return connection.send("ERR send AUTH first\n")
+  match auth_throttle.verify_token_text(connection.socket, token, tokens) {
+    :valid(_) => connection.send("OK 0\n")
+    :invalid => return connection.send("ERR wrong token\n")
+    :try_later => return connection.send("ERR busy\n")
+  }
+
   loop {
     connection.mark_idle()  // A shutdown doesn't wait for a connection that is between requests.
     line = connection.read_line(max_line_size).utf8_lossy()
