@@ -45,10 +45,16 @@ fn receive(
 
     sender = peer.endpoint() else panic("a UDP sender has an address")
     if feed.admits(sender.address) {
-      datagram = Datagram { feed: feed.name, sender, arrived: Clock.now(), bytes: copy buffer }
+      datagram = Datagram {
+        company: feed.company,
+        sender,
+        arrived: Clock.now(),
+        bytes: copy buffer,
+      }
+
       if not queue.put(received, datagram) { return }
     } else if Clock.monotonic() >= next_warning {
-      Log.line("ignoring {sender.address}, which isn't one of the routers of {feed.name}")
+      Log.line("ignoring {sender.address}, which isn't one of the routers for port {feed.port}")
       next_warning = Clock.monotonic() + warning_interval
     }
   }

@@ -3,22 +3,38 @@ import addr
 import json { Json }
 import net
 import settings
+import ./companies { Companies, Company }
 
-pub type CompanyName = Text where is_company_name(it), "must be 1 to 32 of a-z, 0-9 and -"
+const gateways_name = "gateway"
+
+type CompanyName = Text where is_company_name(it), "must be 1 to 32 of a-z, 0-9 and -"
 
 fn is_company_name(name: Str) -> Bool {
   1 <= name.size <= 32 and name.bytes.all(byte => byte is 'a'..='z' | '0'..='9' | '-')
 }
 
-data CompanyEntry is Json { name: CompanyName, listen: Setting, routers: List<addr.Net> }
+// An IPv4 network in IPv6's form wouldn't be seen to overlap one in the usual form.
+type Network = addr.Net where it.first == it.first.unmapped(), "must be in plain IPv4 form"
 
-data ConfigFile is Json { companies: List<CompanyEntry> }
+data CompanyEntry is Json {
+  name: CompanyName,
+  listen: Setting,
+  routers: List<addr.Net>,
+  networks: List<Network>,
+  aliases: List<Network> = [],
+}
 
-// A UDP port for one company's routers. The two companies' routers may have the same addresses, so
-// it's the port that says whose a datagram is.
-pub data Feed { name: Text, host: net.Host, port: net.Port, routers: List<addr.Net> }
+data GatewayEntry is Json { listen: Setting, routers: List<addr.Net> }
 
-pub data Config { feeds: List<Feed> }
+data ConfigFile is Json { companies: List<CompanyEntry>, gateway: GatewayEntry? = none }
+
+// A UDP port for one company's routers, or for the gateways that have a leg in each company. The
+// companies' routers may have the same addresses, so it's the port that says whose a datagram is.
+pub data Feed { company: Text?, host: net.Host, port: net.Port, routers: List<addr.Net> }
+
+pub data Config { feeds: List<Feed>, companies: Companies }
+
+pub fn feed_name(company: Text?) -> Text { company else gateways_name }
 
 pub fn Feed.admits(self, sender: addr.Addr) -> Bool {
   @routers.any(network => network.contains(sender))
@@ -28,19 +44,37 @@ pub fn Feed.admits(self, sender: addr.Addr) -> Bool {
 pub fn read(file: Path) -> Config {
   given = settings.read_json<ConfigFile>(file)
   var feeds = List<Feed>()
-  for company in given.companies {
-    if feeds.any(feed => feed.name == company.name) {
-      fail settings.invalid("--config", "the name {company.name} is used twice")
-    }
-
-    (host, port) = settings.parse_address(company.listen)
-      else fail settings.invalid("--config", "`listen` for {company.name} must be HOST:PORT")
-    if feeds.any(feed => feed.port == port) {
-      fail settings.invalid("--config", "{company.name} needs a port of its own")
-    }
-
-    feeds.push(Feed { name: company.name, host, port, routers: company.routers })
+  for entry in given.companies {
+    add_feed(edit feeds, entry.name, entry.listen, entry.routers)
   }
 
-  Config { feeds }
+  if given.gateway is some(entry) { add_feed(edit feeds, none, entry.listen, entry.routers) }
+
+  companies = Companies {
+    all: given.companies.map(entry => Company {
+      name: entry.name,
+      networks: entry.networks.map(it => it),
+      aliases: entry.aliases.map(it => it),
+    }),
+  }
+
+  if companies.ambiguous_alias() is some(alias) {
+    fail invalid("the alias {alias} overlaps another company's addresses")
+  }
+
+  Config { feeds, companies }
 }
+
+fn add_feed(edit feeds: List<Feed>, company: Text?, listen: Setting, routers: [addr.Net]) {
+  name = feed_name(company)
+  if feeds.any(feed => feed_name(feed.company) == name) {
+    fail invalid("the name {name} is used twice")
+  }
+
+  (host, port) =
+    settings.parse_address(listen) else fail invalid("`listen` for {name} must be HOST:PORT")
+  if feeds.any(feed => feed.port == port) { fail invalid("{name} needs a port of its own") }
+  feeds.push(Feed { company, host, port, routers })
+}
+
+fn invalid(reason: LogLine) -> settings.Invalid { settings.invalid("--config", reason) }

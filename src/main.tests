@@ -4,10 +4,15 @@ import server/scenarios { checkpoint, power_loss, send_sigterm, start, udp_conne
 with scenarios
 
 const config_text = """
-  \{"companies": [
-    \{"name": "acme", "listen": "127.0.0.1:2055", "routers": ["127.0.0.0/8"]},
-    \{"name": "bolt", "listen": "127.0.0.1:2056", "routers": ["127.0.0.1/32"]}
-  ]}
+  \{
+    "companies": [
+      \{"name": "acme", "listen": "127.0.0.1:2055", "routers": ["127.0.0.0/8"],
+       "networks": ["10.0.0.0/8"], "aliases": ["100.64.1.0/24"]},
+      \{"name": "bolt", "listen": "127.0.0.1:2056", "routers": ["127.0.0.1/32"],
+       "networks": ["10.0.0.0/8"], "aliases": ["100.64.2.0/24"]}
+    ],
+    "gateway": \{"listen": "127.0.0.1:2057", "routers": ["127.0.0.1/32"]}
+  }
   """
 
 const token = "5f0c1b7e9a2d4c6f8e3b1a7d9c5e2f40"
@@ -18,6 +23,7 @@ fn with_server(text: Str = config_text, scenario: fn()) {
   scenarios.run(main, settings: given.map(word => word[..]), files: [("config.json", text)], () => {
     udp_connect_to("acme", 2055)
     udp_connect_to("bolt", 2056)
+    udp_connect_to("gateway", 2057)
     scenario()
   })
 }
@@ -78,6 +84,9 @@ test "a config that could mix up the companies is refused" {
     (`"bolt"`, `"acme"`, "used twice"),
     (`"bolt"`, `"Bolt Ltd"`, "must be 1 to 32"),
     (":2056", ":2055", "a port of its own"),
+    (`"bolt"`, `"gateway"`, "used twice"),
+    ("100.64.2.0/24", "10.64.2.0/24", "overlaps"),
+    ("100.64.2.0/24", "::ffff:10.64.2.0/120", "plain IPv4"),
     (":2056", "", "must be HOST:PORT"),
   )
   expect complaint_about(config_text.replace(part, replacement)).contains(complaint)

@@ -1,0 +1,95 @@
+// Decides whose machine an address is.
+import addr
+import ./machines { Address, Machine }
+
+// `networks` holds the company's own machines, and may overlap another company's. `aliases` holds
+// the addresses that it's known by outside, such as its translators' pools, which only it uses.
+pub data Company { name: Text, networks: List<addr.Net>, aliases: List<addr.Net> }
+
+pub data Companies { all: List<Company> }
+
+pub type Kind =
+  | machine       // one of a company's own machines
+  | untranslated  // an alias, which may stand for any number of them
+  | outsider      // anything else, such as a host on the internet
+
+fn covers(networks: [addr.Net], address: Address) -> Bool {
+  networks.any(network => network.contains(address.ip()))
+}
+
+spec fn Companies.is_alias_of(self, name: Str, address: Address) -> Bool {
+  any company in @all { company.name == name and covers(company.aliases, address) }
+}
+
+spec fn Companies.is_alias(self, address: Address) -> Bool {
+  any company in @all { covers(company.aliases, address) }
+}
+
+fn Companies.alias_owner(self, address: Address) -> Text? {
+  claim (result is not none) == @is_alias(address)
+  claim if result is some(name) { @is_alias_of(name, address) }
+
+  company = try @all.first_where(company => covers(company.aliases, address))
+  company.name
+}
+
+// `reporter` is the company whose router saw the address. A gateway between the companies has none,
+// so it can only speak of aliases.
+pub fn Companies.place(self, reporter: Text?, address: Address) -> Machine? {
+  claim (result is none) == (reporter is none and not @is_alias(address))
+  claim if result is some(machine) {
+    machine.address == address
+      and if @is_alias(address) {
+        @is_alias_of(machine.company, address)
+      } else {
+        reporter == machine.company
+      }
+  }
+
+  Machine { company: try (@alias_owner(address) else reporter), address }
+}
+
+// Places an address that a translator replaces by `stand_in`. What's behind a company's alias is
+// that company's, whoever runs the translator.
+pub fn Companies.place_behind(self, reporter: Text?, real: Address, stand_in: Address) -> Machine? {
+  claim if result is some(machine) {
+    machine.address == real
+      and if @is_alias(real) {
+        @is_alias_of(machine.company, real)
+      } else if @is_alias(stand_in) {
+        @is_alias_of(machine.company, stand_in)
+      } else {
+        reporter == machine.company
+      }
+  }
+
+  @place(@alias_owner(stand_in) else reporter, real)
+}
+
+// **Two companies.** What two companies' routers report is one machine only if it's at one address
+// that the operator has declared to be an alias.
+pub proof fn companies_stay_apart(companies: Companies, a: Text, b: Text, x: Address, y: Address) {
+  require a != b
+  claim if companies.place(a, x) == companies.place(b, y) { x == y and companies.is_alias(x) }
+}
+
+pub fn Companies.kind_of(self, machine: Machine) -> Kind {
+  company = @all.first_where(company => company.name == machine.company) else return :outsider
+  if covers(company.networks, machine.address) { return :machine }
+  if covers(company.aliases, machine.address) { :untranslated } else { :outsider }
+}
+
+// Returns an alias that another company also uses, and so could mean either's machine.
+pub fn Companies.ambiguous_alias(self) -> addr.Net? {
+  for owner in @all {
+    for other in @all {
+      if other.name == owner.name { continue }
+      for alias in owner.aliases {
+        if other.networks.any(it => it.overlaps(alias)) { return alias }
+        if other.aliases.any(it => it.overlaps(alias)) { return alias }
+      }
+    }
+  }
+
+  none
+}

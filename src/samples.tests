@@ -1,0 +1,23 @@
+// Values that several modules' tests use.
+import addr
+import ./companies { Companies, Company }
+import ./machines { Address, Machine }
+
+pub fn networks(text: Str) -> List<addr.Net> {
+  addr.parse_nets(text) catch _ { panic("a typo") }
+}
+
+pub fn address(text: Str) -> Address { Address.of(addr.parse(text) else panic("a typo")) }
+
+pub fn machine(name: Str) -> Machine { Machine.parse(name) else panic("a typo") }
+
+// Both use the same private addresses.
+pub fn two_companies() -> Companies {
+  private = networks("10.0.0.0/8,fd00::/8")
+  Companies {
+    all: [
+      Company { name: "acme", networks: private, aliases: networks("100.64.1.0/24") },
+      Company { name: "bolt", networks: private, aliases: networks("100.64.2.0/24") },
+    ],
+  }
+}
