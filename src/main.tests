@@ -1,5 +1,6 @@
 // These tests run the real main on a simulated network, disk and clock.
 import server/scenarios { checkpoint, power_loss, send_sigterm, start, udp_connect_to, write_bytes }
+import ./packets { Sent }
 
 with scenarios
 
@@ -67,6 +68,16 @@ test "routers with the same address are told apart by the port that they send to
     [acme, bolt] = ask("ROUTERS")[..] else panic("two routers")
     expect acme.starts_with("acme:127.0.0.1 heard=") and acme.contains(" datagrams=2")
     expect bolt.starts_with("bolt:127.0.0.1 heard=") and bolt.contains(" datagrams=1")
+  })
+}
+
+test "ROUTERS says what became of each router's records" {
+  with_server(scenario: () => {
+    request = Sent { from: "10.0.0.1:50000", to: "10.0.0.2:443", start: Clock.now() - 9s }
+    ping = Sent { ..request, protocol: 1 }
+    export("acme", packets.netflow5(Clock.now(), [request, request.answer(), ping]))
+    export("acme", "hello")
+    expect ask("ROUTERS")[0].ends_with(" datagrams=2 malformed=1 flows=2 ignored=1")
   })
 }
 

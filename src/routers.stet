@@ -1,5 +1,12 @@
 // What each router has sent, so that planners can tell how far to trust the map.
 
-pub type Counter = datagrams
+pub type Counter =
+  | datagrams
+  | malformed  // datagrams that couldn't be read
+  | flows      // flow records
+  | ignored    // records about anything but TCP or UDP traffic that got through
+  | unusable   // records that lack addresses, ports, counts or possible times
 
 pub data Router { last_heard: Moment, counts: Map<Counter, Int> = Map() }
+
+pub fn Router.count(edit self, counter: Counter) { @counts.increment(counter) }

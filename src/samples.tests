@@ -21,3 +21,6 @@ pub fn two_companies() -> Companies {
     ],
   }
 }
+
+// 2027-01-08T12:00:00Z
+pub const noon = Moment.from_seconds(1_799_409_600)

@@ -1,0 +1,58 @@
+// What a datagram says, whichever format it came in.
+must only panic explicitly
+
+import ./machines { Address, Protocol }
+import ./span { Span }
+
+// A flow's addresses and ports as a router saw them, before anyone has said whose they are.
+pub data RawKey {
+  protocol: Protocol,
+  source: Address,
+  source_port: u16,
+  destination: Address,
+  destination_port: u16,
+}
+
+// One direction's packets. `tcp_flags` has every flag that any of them had, and is 0 if the router
+// doesn't say. `first_tick` is when they began, in milliseconds on the router's own clock.
+pub data Traffic { bytes: u64, packets: u64, tcp_flags: u8, first_tick: Int }
+
+pub data FlowRecord { key: RawKey, span: Span, traffic: Traffic, input_interface: u32 }
+
+pub type Record =
+  | flow(FlowRecord)
+  | ignored   // It isn't about TCP or UDP traffic that got through.
+  | unusable  // It lacks something that's needed, or its times are impossible.
+
+// `domain` tells apart the parts of one router that each export by themselves.
+pub data Export { version: u16, domain: u32, records: List<Record> }
+
+pub data Malformed {}
+
+// ## Times
+
+const clock_tolerance = 2s
+const max_lead = 1m
+const max_age = 400 * 24h
+
+// Routers' clocks can be wrong by years, so a record's times are reckoned back from when it was
+// exported. `stated` is that time on the router's clock, and `exported` is the same on ours.
+pub data ExportTime { stated: Moment, exported: Moment }
+
+pub fn ExportTime.new(stated: Moment, arrived: Moment) -> ExportTime {
+  is_right = (arrived - stated).abs() <= clock_tolerance
+  ExportTime { stated, exported: if is_right { stated } else { arrived } }
+}
+
+// Converts a reading of a router's milliseconds since it booted, which wrap every 49 days. `uptime`
+// is the reading at the export. Some routers take that a little too early.
+pub fn ExportTime.from_uptime(self, uptime: u32, reading: u32) -> Moment {
+  lead = Duration.from_ms(reading -% uptime)
+  if lead <= max_lead { @stated + lead } else { @stated - Duration.from_ms(uptime -% reading) }
+}
+
+// Moves two of the router's times to our clock. Returns none if they can't be true.
+pub fn ExportTime.span(self, start: Moment, end: Moment) -> Span? {
+  if start > end or end > @stated + max_lead or start < @stated - max_age { return none }
+  Span.between(@exported + (start - @stated), @exported + (end - @stated))
+}

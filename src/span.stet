@@ -1,0 +1,13 @@
+// A stretch of time, with both of its ends.
+pub data Span { start: Moment, end: Moment } where start <= end
+
+pub fn Span.between(a: Moment, b: Moment) -> Span { Span { start: min(a, b), end: max(a, b) } }
+
+// The shortest span that covers both.
+pub fn Span.joined(self, other: Span) -> Span {
+  Span { start: min(@start, other.start), end: max(@end, other.end) }
+}
+
+pub fn Span.is_near(self, other: Span, slack: Duration) -> Bool {
+  @start <= other.end + slack and other.start <= @end + slack
+}
