@@ -1,0 +1,92 @@
+// Decides whether a conversation was answered, from what each end sent.
+import server/store
+import ./machines { Protocol, tcp }
+import ./records { Traffic }
+import ./span { Span }
+
+const fin: u8 = 0x01
+const syn: u8 = 0x02
+const rst: u8 = 0x04
+const psh: u8 = 0x08
+const ack: u8 = 0x10
+
+// Headers alone are no longer than this, even with IPv6, TCP's options and a link's framing.
+const max_header_size = 100
+
+// What a record shows of its sender.
+pub type Sign =
+  | attempt_or_refusal
+  | headers_only  // There are no flags to say which, so it may be that, or acknowledgments.
+  | acknowledgment
+  | data
+
+pub fn sign_of(protocol: Protocol, traffic: Traffic) -> Sign {
+  // A connection attempt has no ACK, however often it's repeated, and a refusal is a bare reset.
+  spec flags = traffic.tcp_flags
+  claim if protocol == tcp and flags != 0 and ((flags & 0x10) == 0 or flags == 0x14) {
+    result is :attempt_or_refusal
+  }
+
+  // A router that gives no flags can't make packets of an attempt's size look like more.
+  claim if protocol == tcp and flags == 0 and traffic.bytes <= 80 * traffic.packets {
+    result is :headers_only
+  }
+
+  // An end that opened, used or closed a connection has taken part.
+  claim if protocol == tcp and (flags & 0x10) != 0 and (flags & 0x0b) != 0 {
+    result is :acknowledgment | :data
+  }
+
+  if protocol != tcp { return :data }
+  has_data = i128(traffic.bytes) > max_header_size * i128(traffic.packets)
+  if traffic.tcp_flags == 0 {
+    return if has_data { :data } else { :headers_only }
+  }
+
+  is_bare_reset = (traffic.tcp_flags & (rst | syn | psh | fin)) == rst
+  if (traffic.tcp_flags & ack) == 0 or is_bare_reset { return :attempt_or_refusal }
+  if has_data { :data } else { :acknowledgment }
+}
+
+// All that one end's records have shown. `heard` leaves out its attempts and refusals.
+pub type Signs { pub readonly strongest: Sign = :attempt_or_refusal, heard: Span? = none }
+  claim (@heard is none) == (@strongest is :attempt_or_refusal)
+
+pub Signs is store.Row
+
+pub fn Signs.silent() -> Signs { Signs {} }
+
+pub fn Signs.of(sign: Sign, span: Span) -> Signs {
+  claim result.strongest == sign
+
+  if sign is :attempt_or_refusal { Signs {} } else { Signs { strongest: sign, heard: span } }
+}
+
+pub fn Signs.joined(self, other: Signs) -> Signs {
+  // No number of weak signs add up to a strong one.
+  claim Int(result.strongest) == max(Int(@strongest), Int(other.strongest))
+
+  ours = @heard else return other
+  theirs = other.heard else return self
+  strongest = if Int(other.strongest) > Int(@strongest) { other.strongest } else { @strongest }
+  Signs { strongest, heard: ours.joined(theirs) }
+}
+
+pub table is_answered(one: Sign, other: Sign) -> Bool {
+  :attempt_or_refusal | _                                => false
+  _                   | :attempt_or_refusal              => false
+  :headers_only       | :headers_only or :acknowledgment => false
+  :acknowledgment     | :headers_only                    => false
+  _                   | _                                => true
+}
+
+// When both ends were taking part. So an end that keeps sending after the other has gone doesn't
+// make the conversation look recent.
+pub fn answered_span(one: Signs, other: Signs) -> Span? {
+  claim (result is not none) == is_answered(one.strongest, other.strongest)
+
+  if not is_answered(one.strongest, other.strongest) { return none }
+  a = try one.heard
+  b = try other.heard
+  Span.between(max(a.start, b.start), min(a.end, b.end))
+}
