@@ -5,10 +5,10 @@ import ./records { Traffic }
 import ./span { Span }
 
 const fin: u8 = 0x01
-const syn: u8 = 0x02
+pub const syn: u8 = 0x02
 const rst: u8 = 0x04
 const psh: u8 = 0x08
-const ack: u8 = 0x10
+pub const ack: u8 = 0x10
 
 // Headers alone are no longer than this, even with IPv6, TCP's options and a link's framing.
 const max_header_size = 100

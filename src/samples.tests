@@ -1,7 +1,7 @@
 // Values that several modules' tests use.
 import addr
 import ./companies { Companies, Company }
-import ./machines { Address, Machine }
+import ./machines { Address, Endpoint, FlowKey, Machine, Protocol }
 
 pub fn networks(text: Str) -> List<addr.Net> {
   addr.parse_nets(text) catch _ { panic("a typo") }
@@ -24,3 +24,13 @@ pub fn two_companies() -> Companies {
 
 // 2027-01-08T12:00:00Z
 pub const noon = Moment.from_seconds(1_799_409_600)
+
+// Reads a name such as "acme:10.0.0.1:443".
+pub fn endpoint(name: Str) -> Endpoint {
+  (host, some(digits)) = name.cut_last(':') else panic("a typo")
+  Endpoint { machine: machine(host), port: u16(digits.to_int() else panic("a typo")) }
+}
+
+pub fn flow_key(source: Str, destination: Str, protocol: Protocol = 6) -> FlowKey {
+  FlowKey { protocol, source: endpoint(source), destination: endpoint(destination) }
+}

@@ -1,0 +1,82 @@
+// Decides which end of a conversation offers the service.
+import ./answers
+import ./machines { FlowKey, Protocol, tcp }
+import ./records { Traffic }
+
+// The part of a router that exports, and so has one clock.
+pub type Exporter = distinct u64
+
+// How one end began. `first_ticks` has when, by each exporter's own clock, since two routers'
+// clocks are further apart than a request and its answer are.
+pub data Opening { has_lone_syn: Bool = false, first_ticks: List<(Exporter, Int)> = [] }
+
+pub fn Opening.of(protocol: Protocol, exporter: Exporter, traffic: Traffic) -> Opening {
+  first_ticks: List<(Exporter, Int)> = [(exporter, traffic.first_tick)]
+  if protocol != tcp { return Opening { first_ticks } }
+  if (traffic.tcp_flags & answers.syn) == 0 { return Opening {} }
+  Opening { has_lone_syn: (traffic.tcp_flags & answers.ack) == 0, first_ticks }
+}
+
+pub fn Opening.merge(edit self, other: Opening) {
+  @has_lone_syn = @has_lone_syn or other.has_lone_syn
+  for (exporter, tick) in other.first_ticks {
+    match @first_ticks.find_where(entry => entry.0 == exporter) {
+      some(at) => @first_ticks[at].1 = min(@first_ticks[at].1, tick)
+      none => @first_ticks.push((exporter, tick))
+    }
+  }
+}
+
+// True if some exporter saw this end begin before the other.
+fn Opening.led(self, other: Opening) -> Bool {
+  @first_ticks.any(
+    ours => other.first_ticks.any(theirs => ours.0 == theirs.0 and ours.1 < theirs.1)
+  )
+}
+
+// What the decision rests on, from the weakest to the strongest.
+pub type Basis = guess | timing | ports | known_service | handshake
+
+pub type End = source | destination
+
+pub data Roles { server: End, basis: Basis }
+
+// `is_known_service` is true if an earlier handshake showed a service at that address and port.
+pub data Clues { opening: Opening, is_known_service: Bool }
+
+pub fn decide(key: FlowKey, source: Clues, destination: Clues) -> Roles {
+  // The end that alone asked for a connection is the client, whatever the ports suggest.
+  claim if source.opening.has_lone_syn != destination.opening.has_lone_syn {
+    (result.server is :destination) == source.opening.has_lone_syn
+  }
+
+  has_source_led = source.opening.led(destination.opening)
+  has_destination_led = destination.opening.led(source.opening)
+  is_tcp = key.protocol == tcp
+  source_rank = service_rank(key.source.port)
+  destination_rank = service_rank(key.destination.port)
+
+  only_one(:handshake, destination.opening.has_lone_syn, source.opening.has_lone_syn)
+    else only_one(:handshake, is_tcp and has_destination_led, is_tcp and has_source_led)
+    else only_one(:known_service, source.is_known_service, destination.is_known_service)
+    else only_one(:ports, source_rank > destination_rank, destination_rank > source_rank)
+    else only_one(:timing, has_destination_led, has_source_led)
+    else Roles {
+      server: if key.source.port < key.destination.port { :source } else { :destination },
+      basis: :guess,
+    }
+}
+
+// A clue decides only if it points to just one end as the server.
+fn only_one(basis: Basis, points_to_source: Bool, points_to_destination: Bool) -> Roles? {
+  if points_to_source == points_to_destination { return none }
+  Roles { server: if points_to_source { :source } else { :destination }, basis }
+}
+
+// The higher it is, the likelier the port is a service's.
+table service_rank(port: u16) -> Int {
+  2049          => 3  // NFS, whose clients use ports below 1024
+  0..=1023      => 2
+  1024..=32_767 => 1
+  else          => 0  // where systems pick ports for clients
+}
