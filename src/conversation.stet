@@ -1,0 +1,144 @@
+// Joins both directions of a conversation, as all the routers saw them, and says what it adds to
+// the map.
+import server/store
+import ./answers { Signs }
+import ./machines { FlowKey, Machine, Service }
+import ./records { Traffic }
+import ./roles { Basis, Clues, Exporter, Opening, Roles }
+import ./span { Span }
+import ./tally { ByteCount, Tally, Vantage }
+
+// One router's record of one direction.
+pub data Sighting {
+  key: FlowKey,
+  span: Span,
+  traffic: Traffic,
+  exporter: Exporter,
+  vantage: Vantage,
+}
+
+// `counted` is how many of the bytes are in the map already.
+data Direction { tally: Tally, signs: Signs, opening: Opening, counted: ByteCount = 0 }
+
+fn Direction.merge(edit self, other: Direction) {
+  @tally.merge(other.tally)
+  @signs = @signs.joined(other.signs)
+  @opening.merge(other.opening)
+  @counted += other.counted
+}
+
+// Returns the bytes that weren't counted before.
+fn Direction.count_new_bytes(edit self) -> ByteCount {
+  claim @counted == old @counted + result
+  claim @counted == max(old @counted, (old @tally).total())
+
+  // Two parts that were counted apart may add up to more than any one vantage saw of both.
+  new_bytes = max(@tally.total() - @counted, 0)
+  @counted += new_bytes
+  new_bytes
+}
+
+// Both directions' sightings belong to the conversation with this key.
+pub fn key_for(key: FlowKey) -> FlowKey {
+  if key.source <= key.destination { key } else { key.reversed() }
+}
+
+// `forward` is from its key's source to its destination. `roles` is fixed when it's first counted.
+pub type Conversation {
+  pub readonly span: Span,
+  forward: Direction,
+  backward: Direction,
+  roles: Roles? = none,
+}
+
+pub Conversation is store.Row
+
+pub fn Conversation.of(sighting: Sighting) -> Conversation {
+  Sighting { key, span, traffic, exporter, vantage } = sighting
+  var tally = Tally.new()
+  tally.add(vantage, traffic.bytes)
+  seen = Direction {
+    tally,
+    signs: Signs.of(answers.sign_of(key.protocol, traffic), span),
+    opening: Opening.of(key.protocol, exporter, traffic),
+  }
+
+  unseen = Direction { tally: Tally.new(), signs: Signs.silent(), opening: Opening {} }
+  if key.source <= key.destination {
+    Conversation { span, forward: seen, backward: unseen }
+  } else {
+    Conversation { span, forward: unseen, backward: seen }
+  }
+}
+
+pub fn Conversation.merge(edit self, other: Conversation) {
+  @span = @span.joined(other.span)
+  @forward.merge(other.forward)
+  @backward.merge(other.backward)
+  @roles = @roles else other.roles
+}
+
+// What a conversation adds to a dependency. Only `count` can make one, and nothing else can
+// establish a dependency.
+pub check Use {
+  pub client: Machine,
+  pub server: Machine,
+  pub service: Service,
+  pub basis: Basis,
+  pub span: Span,
+  pub is_new_conversation: Bool,
+  pub bytes_to_server: ByteCount,
+  pub bytes_from_server: ByteCount,
+}
+
+// Returns what has been added since the last call, or none if there's been no answer.
+pub fn Conversation.count(
+  edit self,
+  key: FlowKey,
+  is_source_known: Bool,
+  is_destination_known: Bool,
+) -> Use? {
+  // **Unanswered attempts.** There's no use if either end has only made attempts or refused them.
+  spec one = old @forward.signs.strongest
+  spec other = old @backward.signs.strongest
+  claim if one is :attempt_or_refusal or other is :attempt_or_refusal { result is none }
+  claim (result is not none) == answers.is_answered(one, other)
+
+  // Over all calls, the uses add up to each direction's total.
+  claim if result is not none {
+    @forward.counted == max(old @forward.counted, (old @forward.tally).total())
+      and @backward.counted == max(old @backward.counted, (old @backward.tally).total())
+  }
+
+  claim if result is some(use) {
+    use.bytes_to_server + use.bytes_from_server
+      == @forward.counted + @backward.counted - old @forward.counted - old @backward.counted
+  }
+
+  span = try answers.answered_span(@forward.signs, @backward.signs)
+  is_new_conversation = @roles is none
+  decided = @roles else roles.decide(
+    key,
+    Clues { opening: @forward.opening, is_known_service: is_source_known },
+    Clues { opening: @backward.opening, is_known_service: is_destination_known },
+  )
+  @roles = decided
+
+  forward_bytes = @forward.count_new_bytes()
+  backward_bytes = @backward.count_new_bytes()
+  (request, bytes_to_server, bytes_from_server) = match decided.server {
+    :destination => (key, forward_bytes, backward_bytes)
+    :source => (key.reversed(), backward_bytes, forward_bytes)
+  }
+
+  Use {
+    client: request.source.machine,
+    server: request.destination.machine,
+    service: Service { protocol: key.protocol, port: request.destination.port },
+    basis: decided.basis,
+    span,
+    is_new_conversation,
+    bytes_to_server,
+    bytes_from_server,
+  }
+}
