@@ -19,7 +19,7 @@ pub fn run(config: Config, sockets: [net.Socket]) {
     _ = tasks.all(
       () => tasks.each_index(sockets.size, i => receive(config.feeds[i], sockets[i], received)),
       () => {
-        while queue.pop_many(received, max_batch_size) is :ok(batch) { save(batch) }
+        while queue.pop_many(received, max_batch_size) is :ok(batch) { save(config, batch) }
       },
     )
   })
@@ -60,9 +60,9 @@ fn receive(
   }
 }
 
-fn save(batch: [Datagram]) {
+fn save(config: Config, batch: [Datagram]) {
   database.change(rules.no_caller(), (state, _) => {
-    for datagram in batch { intake.accept(edit state, datagram) }
+    for datagram in batch { intake.accept(edit state, config.companies, datagram) }
   }) catch e {
     Log.line("couldn't save {batch.size} datagrams: {e}")
   }

@@ -1,5 +1,6 @@
 // The names of machines and of the traffic between them. All of these can be keys in the store.
 import addr
+import server/store
 
 // An IPv6 address, or an IPv4 address in its mapped form.
 pub data Address { high: u64, low: u64 }
@@ -65,3 +66,7 @@ pub Machine is Ordered
 pub Service is Ordered
 pub Endpoint is Ordered
 pub FlowKey is Ordered
+
+// These are saved as their parts, and not as their text.
+pub Machine is store.Row
+pub Service is store.Row

@@ -6,6 +6,7 @@ pub type Counter =
   | flows      // flow records
   | ignored    // records about anything but TCP or UDP traffic that got through
   | unusable   // records that lack addresses, ports, counts or possible times
+  | unplaced   // a gateway's records with an address that could be either company's
 
 pub data Router { last_heard: Moment, counts: Map<Counter, Int> = Map() }
 

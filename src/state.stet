@@ -1,11 +1,53 @@
-// The stored data.
+// The stored data. A flow waits in `inbox`, is joined into one of the `conversations`, and ends up
+// in one of the `dependencies`.
 import server/saved_state
 import server/store
+import ./conversation { Conversation, Sighting }
+import ./dependency { Dependency, DependencyKey }
+import ./machines { FlowKey, Machine, Service }
 import ./routers { Router }
+
+// One datagram's flows.
+pub data Delivery { router: Text, sightings: List<Sighting> }
+
+// A conversation gathers records until it's due, and is then counted. After that it rests, so that
+// late copies are still known for what they are, and when it's due again it's forgotten.
+pub type Phase = gathering | resting
+
+pub data Tracked { conversation: Conversation, phase: Phase, due: Moment }
+
+// A conversation's key, and its end. Those with the same key don't overlap.
+pub type TrackedKey = (FlowKey, Moment)
+
+pub data TrackedIndexes { due: store.Index<Moment> }
+
+pub TrackedIndexes is store.Indexes<TrackedKey, Tracked> {
+  fn add_keys(edit self, _key: TrackedKey, tracked: Tracked) { @due.add(tracked.due) }
+}
+
+pub data DependencyIndexes {
+  client: store.Index<Machine>,
+  known_service: store.Index<(Machine, Service)>,
+}
+
+pub DependencyIndexes is store.Indexes<DependencyKey, Dependency> {
+  fn add_keys(edit self, key: DependencyKey, dependency: Dependency) {
+    (server, service, client) = key
+    @client.add(client)
+    if dependency.basis is :handshake { @known_service.add((server, service)) }
+  }
+}
 
 pub type State {
   // The key is the feed's name and the router's address, as in "acme:10.0.0.1".
   pub routers: store.Table<Text, Router> = store.Table(),
+
+  // The key is the datagram's time of arrival, and its fingerprint.
+  pub inbox: store.Table<(Moment, u64), Delivery> = store.Table(),
+  pub conversations: store.Table<TrackedKey, Tracked, store.InMemory, TrackedIndexes> =
+    store.Table(),
+  pub dependencies: store.Table<DependencyKey, Dependency, store.InMemory, DependencyIndexes> =
+    store.Table(),
 }
 
 pub State is store.Tables
@@ -13,5 +55,13 @@ pub State is store.Tables
 pub const database = saved_state.Database<State>.new()
 
 pub State is saved_state.Stored {
-  fn rules(_before: State, _after: State, edit _tx: saved_state.Tx) {}
+  // This runs after every change, and nothing is saved if a rule is broken.
+  fn rules(before: State, after: State, edit tx: saved_state.Tx) {
+    only_grows = after.dependencies.all_changes(before.dependencies, (_, earlier, later) => {
+      was = earlier else return true
+      later is some(now) and now.seen.start <= was.seen.start and was.seen.end <= now.seen.end
+    })
+
+    tx.guard_rule("a dependency is never forgotten", only_grows)
+  }
 }

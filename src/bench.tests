@@ -1,0 +1,58 @@
+// The collector without its sockets and its disk, on a clock that the test moves.
+import ./intake { Datagram }
+import ./packets { Sent }
+import ./routers
+import ./samples { noon, two_companies }
+import ./settling { Timing }
+import ./state { State }
+
+pub const timing = Timing { wait: 5m, remember: 1h }
+
+pub data Bench { state: State = State {}, now: Moment = noon }
+
+// `router` is like "acme/1", or "gateway/1".
+pub fn Bench.receive(edit self, router: Str, bytes: [u8]) {
+  (feed, some(number)) = router.cut('/') else panic("a typo")
+  intake.accept(edit @state, two_companies(), Datagram {
+    company: if feed == "gateway" { none } else { feed },
+    sender: packets.endpoint("10.255.0.{number}:9000"),
+    arrived: @now,
+    bytes,
+  })
+}
+
+pub fn Bench.export(edit self, router: Str, flows: [Sent]) {
+  @receive(router, packets.netflow5(@now, flows))
+}
+
+pub fn Bench.export_both(edit self, router: Str, request: Sent) {
+  @export(router, [request, request.answer()])
+}
+
+// A request that ended a few seconds ago.
+pub fn Bench.request(self, from: Str = "10.0.0.1:50000", to: Str = "10.0.0.2:443") -> Sent {
+  Sent { from, to, start: @now - 9s }
+}
+
+pub fn Bench.pass(edit self, time: Duration) {
+  @now += time
+  while settling.has_flows_due(@state, timing, @now) {
+    settling.join_flows(edit @state, timing, @now)
+  }
+
+  while settling.has_conversations_due(@state, @now) {
+    settling.advance_conversations(edit @state, timing, @now)
+  }
+}
+
+// Waits until all that has arrived is in the map, and returns the map.
+pub fn Bench.settle(edit self) -> List<Text> {
+  for _ in 0..2 { @pass(timing.wait) }
+  @state.dependencies.all().to_list().map((((server, service, client), known)) => {
+    "{client} > {server} {service} x{known.conversations} {known.bytes_to_server}/{known.bytes_from_server}"
+  })
+}
+
+pub fn Bench.count_of(self, router: Str, counter: routers.Counter) -> Int {
+  @state.routers.get(router.replace("/", ":10.255.0."))?.counts.get(counter) else 0
+}

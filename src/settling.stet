@@ -1,0 +1,96 @@
+// Moves flows from the inbox into conversations, and conversations into the map, as they fall due.
+import ./conversation { Conversation, Sighting }
+import ./dependency { Dependency }
+import ./machines { Endpoint, FlowKey, Protocol, Service }
+import ./state { State, Tracked, TrackedKey }
+
+// `wait` is how long to allow for the other records about the same traffic. `remember` is how long
+// a conversation rests.
+pub data Timing { wait: Duration, remember: Duration }
+
+// Records with one key belong to the same conversation unless there's a longer silence than this.
+const max_silence = 1m
+
+// Other writers wait for a change, so each does about this much.
+const batch_size = 2_000
+
+pub fn has_flows_due(state: State, timing: Timing, now: Moment) -> Bool {
+  state.inbox.all().through(now - timing.wait).limit(1).count() > 0
+}
+
+// Joins one batch of the flows that have waited long enough.
+pub fn join_flows(edit state: State, timing: Timing, now: Moment) {
+  var joined = 0
+  while joined < batch_size {
+    [(key, delivery)] =
+      state.inbox.all().through(now - timing.wait).limit(1).to_list()[..] else return
+    state.inbox.remove(key)
+    for sighting in delivery.sightings { join(edit state, sighting, due: now + timing.wait) }
+    joined += delivery.sightings.size
+  }
+}
+
+// A sighting can bridge the silence between several conversations, which then become one.
+fn join(edit state: State, sighting: Sighting, due: Moment) {
+  key = conversation.key_for(sighting.key)
+  var joined = Tracked { conversation: Conversation.of(sighting), phase: :gathering, due }
+  for (id, tracked) in conversations_near(state, key, sighting) {
+    state.conversations.remove(id)
+    joined.conversation.merge(tracked.conversation)
+    if tracked.phase is :gathering { joined.due = min(joined.due, tracked.due) }
+  }
+
+  state.conversations.insert((key, joined.conversation.span.end), joined)
+}
+
+fn conversations_near(
+  state: State,
+  key: FlowKey,
+  sighting: Sighting,
+) -> List<(TrackedKey, Tracked)> {
+  var found = List<(TrackedKey, Tracked)>()
+  for row in state.conversations.all().under(key).from((key, sighting.span.start - max_silence)) {
+    tracked = row.value()
+    if not tracked.conversation.span.is_near(sighting.span, max_silence) { break }
+    found.push((row.key(), tracked))
+  }
+
+  found
+}
+
+pub fn has_conversations_due(state: State, now: Moment) -> Bool {
+  state.conversations.all_by(it => it.due).through(now).limit(1).count() > 0
+}
+
+// Counts or forgets one batch of the conversations that are due.
+pub fn advance_conversations(edit state: State, timing: Timing, now: Moment) {
+  due = state.conversations.all_by(it => it.due).through(now).limit(batch_size).to_list()
+  for (id, tracked) in take due {
+    match tracked.phase {
+      :gathering => {
+        var counted = tracked.conversation
+        count(edit state, id.0, edit counted)
+        resting = Tracked { conversation: counted, phase: :resting, due: now + timing.remember }
+        state.conversations.put(id, resting)
+      }
+      :resting => state.conversations.remove(id)
+    }
+  }
+}
+
+fn count(edit state: State, key: FlowKey, edit counted: Conversation) {
+  use = counted.count(
+    key,
+    is_source_known: is_known_service(state, key.protocol, key.source),
+    is_destination_known: is_known_service(state, key.protocol, key.destination),
+  ) else return
+  id = (use.server, use.service, use.client)
+  if not state.dependencies.update(id, known => known.add(use)) {
+    state.dependencies.insert(id, Dependency.established_by(use))
+  }
+}
+
+fn is_known_service(state: State, protocol: Protocol, end: Endpoint) -> Bool {
+  service = Service { protocol, port: end.port }
+  state.dependencies.count_by(it => it.known_service, (end.machine, service)) > 0
+}
