@@ -1,15 +1,18 @@
-// Receives the routers' datagrams and saves them. Nothing is ever sent back.
+// Receives the routers' datagrams, saves them, and settles them as they fall due. Nothing is ever
+// sent back.
 import net
 import queue
 import tasks
 import server/rules
 import ./config { Config, Feed }
 import ./intake { Datagram }
+import ./settling { Timing }
 import ./state { database }
 
 const max_datagram_size = 65_535
 const max_queued_datagrams = 4_096
 const max_batch_size = 256
+const settle_interval = 1s
 const warning_interval = 1m
 
 // Runs until it's canceled. `sockets` has one for each of the config's feeds.
@@ -18,11 +21,21 @@ pub fn run(config: Config, sockets: [net.Socket]) {
   queue.Queue<Datagram>.new(max_queued_datagrams).with_handle(received => {
     _ = tasks.all(
       () => tasks.each_index(sockets.size, i => receive(config.feeds[i], sockets[i], received)),
-      () => {
-        while queue.pop_many(received, max_batch_size) is :ok(batch) { save(config, batch) }
-      },
+      () => save_batches(config, received),
+      () => keep_settling(config.timing),
     )
   })
+}
+
+// Keeps a lasting problem from flooding the log.
+type Warnings { next: MonotonicTime }
+
+fn Warnings.new() -> Warnings { Warnings { next: Clock.monotonic() } }
+
+fn Warnings.log(edit self, line: LogLine) {
+  if Clock.monotonic() < @next { return }
+  Log.line(line)
+  @next = Clock.monotonic() + warning_interval
 }
 
 fn receive(
@@ -30,9 +43,11 @@ fn receive(
   socket: net.Socket,
   received: concurrent fn(take queue.Request<Datagram>) -> queue.Response<Datagram>,
 ) {
-  claim before queue.put<Datagram>(_, datagram) { feed.admits(datagram.sender.address) }
+  claim before enqueue(_, datagram) {
+    feed.admits(datagram.sender.address) and datagram.company == feed.company
+  }
 
-  var buffer = List<u8>(), next_warning = Clock.monotonic()
+  var buffer = List<u8>(), strangers = Warnings.new(), overflows = Warnings.new()
   buffer.reserve(max_datagram_size + 1)
   loop {
     buffer.clear()
@@ -44,26 +59,63 @@ fn receive(
     }
 
     sender = peer.endpoint() else panic("a UDP sender has an address")
-    if feed.admits(sender.address) {
-      datagram = Datagram {
-        company: feed.company,
-        sender,
-        arrived: Clock.now(),
-        bytes: copy buffer,
-      }
+    if not feed.admits(sender.address) {
+      strangers.log(
+        "ignoring {sender.address}, which isn't one of the routers for port {feed.port}"
+      )
+      continue
+    }
 
-      if not queue.put(received, datagram) { return }
-    } else if Clock.monotonic() >= next_warning {
-      Log.line("ignoring {sender.address}, which isn't one of the routers for port {feed.port}")
-      next_warning = Clock.monotonic() + warning_interval
+    datagram = Datagram { company: feed.company, sender, arrived: Clock.now(), bytes: copy buffer }
+    if not enqueue(received, datagram) {
+      overflows.log("dropping datagrams for port {feed.port}, which come faster than they're saved")
     }
   }
 }
 
-fn save(config: Config, batch: [Datagram]) {
-  database.change(rules.no_caller(), (state, _) => {
-    for datagram in batch { intake.accept(edit state, config.companies, datagram) }
-  }) catch e {
-    Log.line("couldn't save {batch.size} datagrams: {e}")
+// Waiting for room would make later datagrams arrive late, which looks like a wrong clock.
+fn enqueue(
+  received: concurrent fn(take queue.Request<Datagram>) -> queue.Response<Datagram>,
+  take datagram: Datagram,
+) -> Bool {
+  queue.try_put(received, datagram)
+}
+
+fn save_batches(
+  config: Config,
+  received: concurrent fn(take queue.Request<Datagram>) -> queue.Response<Datagram>,
+) {
+  var warnings = Warnings.new()
+  while queue.pop_many(received, max_batch_size) is :ok(batch) {
+    database.change(rules.no_caller(), (state, _) => {
+      for datagram in batch { intake.accept(edit state, config.companies, datagram) }
+    }) catch e {
+      warnings.log("dropping datagrams, which couldn't be saved: {e}")
+    }
+  }
+}
+
+// A step that fails is tried again, since its work stays due.
+fn keep_settling(timing: Timing) {
+  var warnings = Warnings.new()
+  while tasks.sleep(settle_interval) is :woke {
+    now = Clock.now()
+    join_flows(timing, now) catch e { warnings.log("couldn't join flows: {e}") }
+    advance(timing, now) catch e { warnings.log("couldn't count conversations: {e}") }
+  }
+}
+
+fn join_flows(timing: Timing, now: Moment) {
+  while settling.has_flows_due(database.state(), timing, now) {
+    database.change(rules.no_caller(), (state, _) => settling.join_flows(edit state, timing, now))
+  }
+}
+
+fn advance(timing: Timing, now: Moment) {
+  while settling.has_conversations_due(database.state(), now) {
+    database.change(rules.no_caller(), (state, tx) => {
+      tx.allow_when_full()  // This is what frees memory.
+      settling.advance_conversations(edit state, timing, now)
+    })
   }
 }

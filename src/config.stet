@@ -4,6 +4,7 @@ import json { Json }
 import net
 import settings
 import ./companies { Companies, Company }
+import ./settling { Timing }
 
 const gateways_name = "gateway"
 
@@ -26,13 +27,20 @@ data CompanyEntry is Json {
 
 data GatewayEntry is Json { listen: Setting, routers: List<addr.Net> }
 
-data ConfigFile is Json { companies: List<CompanyEntry>, gateway: GatewayEntry? = none }
+type Seconds = Int where 1 <= it <= 86_400
+
+data ConfigFile is Json {
+  companies: List<CompanyEntry>,
+  gateway: GatewayEntry? = none,
+  wait_seconds: Seconds = 300,
+  remember_seconds: Seconds = 3_600,
+}
 
 // A UDP port for one company's routers, or for the gateways that have a leg in each company. The
 // companies' routers may have the same addresses, so it's the port that says whose a datagram is.
 pub data Feed { company: Text?, host: net.Host, port: net.Port, routers: List<addr.Net> }
 
-pub data Config { feeds: List<Feed>, companies: Companies }
+pub data Config { feeds: List<Feed>, companies: Companies, timing: Timing }
 
 pub fn feed_name(company: Text?) -> Text { company else gateways_name }
 
@@ -62,7 +70,8 @@ pub fn read(file: Path) -> Config {
     fail invalid("the alias {alias} overlaps another company's addresses")
   }
 
-  Config { feeds, companies }
+  timing = Timing { wait: given.wait_seconds * 1s, remember: given.remember_seconds * 1s }
+  Config { feeds, companies, timing }
 }
 
 fn add_feed(edit feeds: List<Feed>, company: Text?, listen: Setting, routers: [addr.Net]) {

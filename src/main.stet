@@ -28,7 +28,7 @@ fn serve(address: net.Address, setup: Config, tokens: Tokens) {
     address.port,
     talk.options,
     port => Console.line("listening on {address.line_with_port(port)}"),
-    connection => talk.handle_connection(edit connection, tokens),
+    connection => talk.handle_connection(edit connection, setup, tokens),
     talk.send_goodbye,
     background: () => collector.run(setup, sockets),
   )

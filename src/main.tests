@@ -1,5 +1,8 @@
 // These tests run the real main on a simulated network, disk and clock.
-import server/scenarios { checkpoint, power_loss, send_sigterm, start, udp_connect_to, write_bytes }
+import tasks
+import server/scenarios {
+  checkpoint, power_loss, send_sigterm, start, udp_connect_to, wait, write_bytes,
+}
 import ./packets { Sent }
 
 with scenarios
@@ -12,7 +15,8 @@ const config_text = """
       \{"name": "bolt", "listen": "127.0.0.1:2056", "routers": ["127.0.0.1/32"],
        "networks": ["10.0.0.0/8"], "aliases": ["100.64.2.0/24"]}
     ],
-    "gateway": \{"listen": "127.0.0.1:2057", "routers": ["127.0.0.1/32"]}
+    "gateway": \{"listen": "127.0.0.1:2057", "routers": ["127.0.0.1/32"]},
+    "wait_seconds": 2
   }
   """
 
@@ -47,6 +51,23 @@ fn ask(request: Str) -> List<Text> {
   copy lines[1..]
 }
 
+// Exports both directions of a conversation that has just ended.
+fn export_conversation(router: Str, from: Str, to: Str) {
+  request = Sent { from, to, start: Clock.now() - 2s }
+  export(router, packets.netflow5(Clock.now(), [request, request.answer()]))
+}
+
+fn settle() { wait(8s) }
+
+// Each line without its dates, which depend on when the scene runs.
+fn undated(lines: [Text]) -> List<Text> {
+  lines.map(line => {
+    line.words()
+      .filter(word => not word.starts_with("first=") and not word.starts_with("last="))
+      .join(" ")
+  })
+}
+
 // Starts the server with a bad config, and returns its complaint.
 fn complaint_about(text: Str) -> Text {
   var complaint = ""
@@ -57,6 +78,79 @@ fn complaint_about(text: Str) -> Text {
   })
 
   complaint
+}
+
+test "planners see who depends on a machine, and what it depends on" {
+  with_server(scenario: () => {
+    export_conversation("acme", "10.0.0.1:50000", "10.0.0.2:443")
+    export_conversation("acme", "10.0.0.2:50000", "8.8.8.8:53")
+    export_conversation("bolt", "10.0.0.7:50000", "10.0.0.2:22")
+    settle()
+
+    totals = "rhythm=once days=1 conversations=1 bytes_in=1000 bytes_out=9000 basis=handshake"
+    expect undated(ask("DEPENDENTS acme:10.0.0.2"))
+      == ["acme:10.0.0.1 tcp/443 kind=machine {totals}"]
+    expect undated(ask("DEPENDENTS bolt:10.0.0.2"))
+      == ["bolt:10.0.0.7 tcp/22 kind=machine {totals}"]
+    expect undated(ask("DEPENDENCIES acme:10.0.0.2"))
+      == ["acme:8.8.8.8 tcp/53 kind=outsider {totals}"]
+    expect ask("DEPENDENTS acme:10.0.0.1").is_empty()
+  })
+}
+
+test "a name that's mistyped is refused, and not said to have no dependents" {
+  with_server(scenario: () => {
+    expect send("planner", "AUTH {token}") == "OK 0\n"
+    expect send("planner", "DEPENDENTS 10.0.0.2").starts_with("ERR a machine's name")
+    expect send("planner", "DEPENDENTS acme:10.0.0.2") == "ERR that machine isn't in the map\n"
+  })
+}
+
+test "a monthly job is listed a month later, through restarts" {
+  with_server(scenario: () => {
+    for _ in 0..3 {
+      export_conversation("acme", "10.0.0.1:50000", "10.0.0.2:5432")
+      power_loss()
+      start([])
+      settle()
+      scenarios.move_clock(30 * 24h)
+      settle()
+    }
+
+    expect undated(ask("DEPENDENTS acme:10.0.0.2")) == [
+      "acme:10.0.0.1 tcp/5432 kind=machine rhythm=monthly days=3 conversations=3"
+        + " bytes_in=3000 bytes_out=27000 basis=handshake",
+    ]
+  })
+}
+
+test "whatever fails while a saved conversation settles, it's counted exactly once" {
+  with_server(scenario: () => {
+    export_conversation("acme", "10.0.0.1:50000", "10.0.0.2:443")
+    simulate(() => settle())
+    settle()
+    expect ask("DEPENDENTS acme:10.0.0.2")[0]
+      .contains("conversations=1 bytes_in=1000 bytes_out=9000 ")
+  })
+}
+
+test "routers that report one conversation at once, while planners ask, count it once" {
+  with_server(scenario: () => {
+    request = Sent { from: "10.0.0.1:50000", to: "10.0.0.2:443", start: Clock.now() - 2s }
+    simulate(only: [], () => tasks.each_index(5, i => {
+      if i < 3 {
+        udp_connect_to("router-{i}", 2055)
+        export("router-{i}", packets.netflow5(Clock.now(), [request, request.answer()]))
+      } else {
+        expect send("planner-{i}", "AUTH {token}\nROUTERS").starts_with("OK 0\nOK ")
+      }
+    }))
+
+    settle()
+    expect ask("ROUTERS")[0].contains(" flows=6")
+    expect ask("DEPENDENTS acme:10.0.0.2")[0]
+      .contains("conversations=1 bytes_in=1000 bytes_out=9000 ")
+  })
 }
 
 test "routers with the same address are told apart by the port that they send to" {

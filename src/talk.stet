@@ -4,7 +4,8 @@ import net
 import server/auth_throttle
 import server/config { Tokens }
 import server/listener
-import ./queries { Query }
+import ./config as setup { Config }
+import ./queries { Refusal }
 import ./state { database }
 
 const max_line_size = 1_024
@@ -15,9 +16,9 @@ pub const options: listener.Options = listener.Options {
   shutdown_timeout: 4s,
 }
 
-pub fn handle_connection(edit connection: listener.Connection, tokens: Tokens) {
+pub fn handle_connection(edit connection: listener.Connection, config: Config, tokens: Tokens) {
   // The map is never read for a client who hasn't given a planner's token.
-  claim before queries.answer(_, _) { auth_throttle.verify_token_text returned :valid(_) }
+  claim before queries.answer(_, _, _) { auth_throttle.verify_token_text returned :valid(_) }
 
   greeting = connection.read_line(max_line_size).utf8_lossy()
   ["AUTH", token] = greeting.words().list() else return connection.send("ERR send AUTH first\n")
@@ -30,20 +31,25 @@ pub fn handle_connection(edit connection: listener.Connection, tokens: Tokens) {
   loop {
     connection.mark_idle()  // A shutdown doesn't wait for a connection that is between requests.
     line = connection.read_line(max_line_size).utf8_lossy()
+    lines = respond(config, line) catch refusal {
+      connection.send("ERR {refusal.message}\n")
 
-    // A bad line closes the connection, since the client may be speaking some other protocol.
-    query = queries.parse(line.words().list()) else return connection.send("ERR unknown command\n")
-    reply(edit connection, query)
+      // The client may be speaking some other protocol.
+      if refusal is :unknown_command { return }
+      continue
+    }
+
+    connection.send("OK {lines.size}\n")
+    for each in lines { connection.send("{each}\n") }
   }
 }
 
-fn reply(edit connection: listener.Connection, query: Query) {
+fn respond(config: Config, line: Str) -> List<Text> {
+  query = queries.parse(line.words().list())
+
   // A long answer mustn't keep the routers' datagrams waiting.
   state = database.state()
-  lines =
-    cores.compute(() => queries.answer(state, query)) else return connection.send("ERR busy\n")
-  connection.send("OK {lines.size}\n")
-  for line in lines { connection.send("{line}\n") }
+  cores.compute(() => queries.answer(state, config, query)) else fail Refusal.busy
 }
 
 pub fn send_goodbye(socket: net.Conn, reason: listener.EndReason) {
