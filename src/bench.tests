@@ -43,6 +43,10 @@ pub fn Bench.pass(edit self, time: Duration) {
   while settling.has_conversations_due(@state, @now) {
     settling.advance_conversations(edit @state, timing, @now)
   }
+
+  while settling.has_leftovers(@state, timing, @now) {
+    settling.remove_leftovers(edit @state, timing, @now)
+  }
 }
 
 // Waits until all that has arrived is in the map, and returns the map.

@@ -102,6 +102,7 @@ fn keep_settling(timing: Timing) {
     now = Clock.now()
     join_flows(timing, now) catch e { warnings.log("couldn't join flows: {e}") }
     advance(timing, now) catch e { warnings.log("couldn't count conversations: {e}") }
+    tidy(timing, now) catch e { warnings.log("couldn't remove old records: {e}") }
   }
 }
 
@@ -117,5 +118,14 @@ fn advance(timing: Timing, now: Moment) {
       tx.allow_when_full()  // This is what frees memory.
       settling.advance_conversations(edit state, timing, now)
     })
+  }
+}
+
+fn tidy(timing: Timing, now: Moment) {
+  while settling.has_leftovers(database.state(), timing, now) {
+    database.change(
+      rules.no_caller(),
+      (state, _) => settling.remove_leftovers(edit state, timing, now),
+    )
   }
 }

@@ -53,10 +53,11 @@ pub type Conversation {
 
 pub Conversation is store.Row
 
-pub fn Conversation.of(sighting: Sighting) -> Conversation {
+// If its bytes may have been counted before, a sighting still shows that its sender took part.
+pub fn Conversation.of(sighting: Sighting, may_be_counted: Bool = false) -> Conversation {
   Sighting { key, span, traffic, exporter, vantage } = sighting
   var tally = Tally.new()
-  tally.add(vantage, traffic.bytes)
+  if not may_be_counted { tally.add(vantage, traffic.bytes) }
   seen = Direction {
     tally,
     signs: Signs.of(answers.sign_of(key.protocol, traffic), span),
@@ -76,6 +77,14 @@ pub fn Conversation.merge(edit self, other: Conversation) {
   @forward.merge(other.forward)
   @backward.merge(other.backward)
   @roles = @roles else other.roles
+}
+
+// The key of its direction from the client to the server, once it has been counted.
+pub fn Conversation.request(self, key: FlowKey) -> FlowKey? {
+  match (try @roles).server {
+    :destination => key
+    :source => key.reversed()
+  }
 }
 
 // What a conversation adds to a dependency. Only `count` can make one, and nothing else can

@@ -3,7 +3,7 @@ import time
 import server/store
 import ./conversation { Use }
 import ./days { Days }
-import ./machines { Machine, Service }
+import ./machines { FlowKey, Machine, Service }
 import ./roles { Basis }
 import ./span { Span }
 import ./tally { ByteCount }
@@ -11,6 +11,13 @@ import ./tally { ByteCount }
 // The server, its service, and the client.
 pub type DependencyKey = (Machine, Service, Machine)
 
+// The dependency that a conversation belongs to, if `request` is its client's direction.
+pub fn key_for(request: FlowKey) -> DependencyKey {
+  service = Service { protocol: request.protocol, port: request.destination.port }
+  (request.destination.machine, service, request.source.machine)
+}
+
+// `forgotten_through` is the latest end of its conversations that are no longer remembered.
 pub type Dependency {
   pub readonly basis: Basis,
   pub readonly seen: Span,
@@ -18,6 +25,7 @@ pub type Dependency {
   pub readonly conversations: Int = 0,
   pub readonly bytes_to_server: ByteCount = 0,
   pub readonly bytes_from_server: ByteCount = 0,
+  pub forgotten_through: Moment? = none,
 }
 
 pub Dependency is store.Row
@@ -37,7 +45,10 @@ pub fn Dependency.add(edit self, use: Use) {
   if Int(use.basis) > Int(@basis) { @basis = use.basis }
   @seen = @seen.joined(use.span)
   @days.add(use.span)
-  if use.is_new_conversation { @conversations += 1 }
+
+  // One with no new bytes was made of late records, and may be an old one.
+  has_bytes = use.bytes_to_server > 0 or use.bytes_from_server > 0
+  if use.is_new_conversation and has_bytes { @conversations += 1 }
   @bytes_to_server += use.bytes_to_server
   @bytes_from_server += use.bytes_from_server
 }

@@ -35,6 +35,10 @@ fn take_in(
 
   // Several routers may send from behind one address, each from its own port.
   exporter = Exporter(xxh.xxh64("{name} {datagram.sender.port} {export.version} {export.domain}"))
+  fingerprint = xxh.xxh64(datagram.bytes, seed: u64(exporter))
+  if state.fingerprints.has(fingerprint) { return router.count(:repeated) }
+  state.fingerprints.insert(fingerprint, datagram.arrived)
+
   var sightings = List<Sighting>()
   for record in export.records {
     match record {
@@ -54,7 +58,6 @@ fn take_in(
   }
 
   if sightings.is_empty() { return }
-  fingerprint = xxh.xxh64(datagram.bytes, seed: u64(exporter))
   state.inbox.put((datagram.arrived, fingerprint), Delivery { router: name, sightings })
 }
 

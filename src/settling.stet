@@ -25,22 +25,50 @@ pub fn join_flows(edit state: State, timing: Timing, now: Moment) {
     [(key, delivery)] =
       state.inbox.all().through(now - timing.wait).limit(1).to_list()[..] else return
     state.inbox.remove(key)
-    for sighting in delivery.sightings { join(edit state, sighting, due: now + timing.wait) }
+    for sighting in delivery.sightings {
+      join(edit state, delivery.router, sighting, due: now + timing.wait)
+    }
+
     joined += delivery.sightings.size
   }
 }
 
 // A sighting can bridge the silence between several conversations, which then become one.
-fn join(edit state: State, sighting: Sighting, due: Moment) {
+fn join(edit state: State, router: Str, sighting: Sighting, due: Moment) {
   key = conversation.key_for(sighting.key)
-  var joined = Tracked { conversation: Conversation.of(sighting), phase: :gathering, due }
-  for (id, tracked) in conversations_near(state, key, sighting) {
+  near = conversations_near(state, key, sighting)
+  cutoff = cutoff_for(forgotten_through(state, key), near.map(((_, tracked)) => tracked))
+  is_late = cutoff is some(time) and sighting.span.start <= time + max_silence
+  if is_late { state.count_for_router(router, :late) }
+
+  seen = Conversation.of(sighting, may_be_counted: is_late)
+  var joined = Tracked { conversation: seen, phase: :gathering, due, cutoff }
+  for (id, tracked) in near {
     state.conversations.remove(id)
     joined.conversation.merge(tracked.conversation)
     if tracked.phase is :gathering { joined.due = min(joined.due, tracked.due) }
   }
 
   state.conversations.insert((key, joined.conversation.span.end), joined)
+}
+
+fn later(a: Moment?, b: Moment?) -> Moment? { max(a else return b, b else return a) }
+
+// The latest end of a forgotten conversation that may have had this key. Either end may have
+// served.
+fn forgotten_through(state: State, key: FlowKey) -> Moment? {
+  later(
+    state.dependencies.get(dependency.key_for(key))?.forgotten_through,
+    state.dependencies.get(dependency.key_for(key.reversed()))?.forgotten_through,
+  )
+}
+
+// A sighting that starts before this may repeat a forgotten conversation. But if it joins one
+// that's been remembered all along, those that were forgotten meanwhile had other ports.
+fn cutoff_for(forgotten: Moment?, near: [Tracked]) -> Moment? {
+  through = try forgotten
+  earliest = near.first() else return through
+  if earliest.conversation.span.end > through { earliest.cutoff } else { through }
 }
 
 fn conversations_near(
@@ -70,10 +98,16 @@ pub fn advance_conversations(edit state: State, timing: Timing, now: Moment) {
       :gathering => {
         var counted = tracked.conversation
         count(edit state, id.0, edit counted)
-        resting = Tracked { conversation: counted, phase: :resting, due: now + timing.remember }
+        resting = Tracked {
+          ..tracked,
+          conversation: counted,
+          phase: :resting,
+          due: now + timing.remember,
+        }
+
         state.conversations.put(id, resting)
       }
-      :resting => state.conversations.remove(id)
+      :resting => forget(edit state, id, tracked.conversation)
     }
   }
 }
@@ -93,4 +127,24 @@ fn count(edit state: State, key: FlowKey, edit counted: Conversation) {
 fn is_known_service(state: State, protocol: Protocol, end: Endpoint) -> Bool {
   service = Service { protocol, port: end.port }
   state.dependencies.count_by(it => it.known_service, (end.machine, service)) > 0
+}
+
+fn forget(edit state: State, id: TrackedKey, old_conversation: Conversation) {
+  state.conversations.remove(id)
+  request = old_conversation.request(id.0) else return
+  was_counted = state.dependencies.update(dependency.key_for(request), known => {
+    known.forgotten_through = later(known.forgotten_through, old_conversation.span.end)
+  })
+
+  if not was_counted { panic("a conversation has roles only once it's counted") }
+}
+
+pub fn has_leftovers(state: State, timing: Timing, now: Moment) -> Bool {
+  state.fingerprints.all_by(it => it.arrived).through(now - timing.remember).limit(1).count() > 0
+}
+
+// Removes one batch of the other rows that are no longer needed.
+pub fn remove_leftovers(edit state: State, timing: Timing, now: Moment) {
+  expired = state.fingerprints.all_by(it => it.arrived).through(now - timing.remember)
+  for fingerprint in expired.limit(batch_size).keys() { state.fingerprints.remove(fingerprint) }
 }

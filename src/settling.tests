@@ -1,3 +1,4 @@
+import server/saved_state
 import ./bench { Bench }
 import ./packets { Sent }
 
@@ -88,5 +89,62 @@ test "a conversation is forgotten, and its dependency isn't" {
   _ = bench.settle()
   bench.pass(900 * 24h)
   expect bench.state.conversations.size() == 0 and bench.state.inbox.size() == 0
+  expect bench.state.fingerprints.size() == 0
   expect bench.settle() == one_request
+}
+
+test "a datagram that's delivered twice counts once" {
+  var bench = Bench {}
+  datagram = packets.netflow5(bench.now, [bench.request(), bench.request().answer()])
+  bench.receive("acme/1", datagram)
+  bench.pass(each(0s, 1s, 20m))
+  bench.receive("acme/1", datagram)
+  expect bench.settle() == one_request
+  expect bench.count_of("acme/1", :repeated) == 1
+}
+
+test "a copy that comes after its conversation was forgotten adds nothing" {
+  var bench = Bench {}
+  request = bench.request()
+  bench.export_both("acme/1", request)
+  _ = bench.settle()
+  bench.pass(5h)
+  for router in ["acme/2", "acme/3"] {
+    bench.export_both(router, Sent { ..request, length: each(1s, 5h) })
+    expect bench.settle() == one_request
+    expect bench.count_of(router, :late) == 2
+  }
+}
+
+test "a long job that's only reported at its end counts in full each time" {
+  var bench = Bench {}
+  for _ in 0..2 {
+    bench.pass(30 * 24h)
+    bench.export_both("acme/1", Sent { ..bench.request(), start: bench.now - 6h, length: 6h })
+    _ = bench.settle()
+  }
+
+  expect bench.settle() == ["acme:10.0.0.1 > acme:10.0.0.2 tcp/443 x2 2000/18000"]
+}
+
+test "records that all give a connection's first start count, while others come and go" {
+  var bench = Bench {}
+  lasting = bench.request()
+  for round in 0..10 {
+    bench.export_both("acme/1", Sent { ..lasting, length: bench.now - lasting.start })
+    bench.export_both("acme/1", bench.request("10.0.0.1:{40_000 + round}"))
+    for _ in 0..6 { bench.pass(5m) }
+  }
+
+  expect bench.settle() == ["acme:10.0.0.1 > acme:10.0.0.2 tcp/443 x11 20000/180000"]
+}
+
+test "the store refuses to forget a dependency" {
+  var bench = Bench {}
+  bench.export_both("acme/1", bench.request())
+  _ = bench.settle()
+  var emptied = copy bench.state, tx = saved_state.fake_tx("", bench.now)
+  emptied.dependencies.clear()
+  saved_state.run_rules(bench.state, emptied, edit tx)
+  expect tx.broken_rule is not none
 }

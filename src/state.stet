@@ -5,7 +5,7 @@ import server/store
 import ./conversation { Conversation, Sighting }
 import ./dependency { Dependency, DependencyKey }
 import ./machines { FlowKey, Machine, Service }
-import ./routers { Router }
+import ./routers { Counter, Router }
 
 // One datagram's flows.
 pub data Delivery { router: Text, sightings: List<Sighting> }
@@ -14,7 +14,9 @@ pub data Delivery { router: Text, sightings: List<Sighting> }
 // late copies are still known for what they are, and when it's due again it's forgotten.
 pub type Phase = gathering | resting
 
-pub data Tracked { conversation: Conversation, phase: Phase, due: Moment }
+// `cutoff` is the latest time that a forgotten conversation with the same key may have reached, as
+// of when this one began.
+pub data Tracked { conversation: Conversation, phase: Phase, due: Moment, cutoff: Moment? }
 
 // A conversation's key, and its end. Those with the same key don't overlap.
 pub type TrackedKey = (FlowKey, Moment)
@@ -38,9 +40,18 @@ pub DependencyIndexes is store.Indexes<DependencyKey, Dependency> {
   }
 }
 
+pub data FingerprintIndexes { arrived: store.Index<Moment> }
+
+pub FingerprintIndexes is store.Indexes<u64, Moment> {
+  fn add_keys(edit self, _fingerprint: u64, arrived: Moment) { @arrived.add(arrived) }
+}
+
 pub type State {
   // The key is the feed's name and the router's address, as in "acme:10.0.0.1".
   pub routers: store.Table<Text, Router> = store.Table(),
+
+  // When each recent datagram arrived, in case the network delivers it again.
+  pub fingerprints: store.Table<u64, Moment, store.InMemory, FingerprintIndexes> = store.Table(),
 
   // The key is the datagram's time of arrival, and its fingerprint.
   pub inbox: store.Table<(Moment, u64), Delivery> = store.Table(),
@@ -48,6 +59,11 @@ pub type State {
     store.Table(),
   pub dependencies: store.Table<DependencyKey, Dependency, store.InMemory, DependencyIndexes> =
     store.Table(),
+}
+
+pub fn State.count_for_router(edit self, name: Str, counter: Counter) {
+  edit router = @routers.get_to_edit(name) else panic("a router is never removed")
+  router.count(counter)
 }
 
 pub State is store.Tables
