@@ -1,15 +1,15 @@
-import codec
-import ./packets { Sent }
-import ./records { FlowRecord, RawKey, Record, Traffic }
-import ./samples { address, noon }
+import ./packets { Sent, Value, number }
+import ./records { FlowRecord, RawKey, Traffic }
+import ./samples { address, hex, noon }
 import ./span { Span }
 
-fn hex(text: Str) -> List<u8> {
-  codec.from_hex(text.words().list().join("")) else panic("a typo")
+fn decode_alone(bytes: [u8], arrived: Moment = noon) -> List<Record>? {
+  var context = Context {}
+  decode(bytes, arrived, edit context)
 }
 
 fn records_in(bytes: [u8], arrived: Moment = noon) -> List<Record> {
-  (decode(bytes, arrived) else panic("it's malformed")).records
+  decode_alone(bytes, arrived) else panic("it's malformed")
 }
 
 fn only_flow(bytes: [u8], arrived: Moment = noon) -> FlowRecord {
@@ -68,6 +68,89 @@ test "a ping is ignored, and a flow that ends before it starts is unusable" {
 
 test "a NetFlow 5 datagram of the wrong length is malformed" {
   bytes = packets.netflow5(noon, [request()])
-  for size in 0..bytes.size { expect decode(bytes[..size], noon) is none }
-  expect decode(concat([bytes, [0]]), noon) is none
+  for size in 0..bytes.size { expect decode_alone(bytes[..size]) is none }
+  expect decode_alone(concat([bytes, [0]])) is none
+}
+
+test "NetFlow 9, written out by hand, with options and padding" {
+  bytes = hex("""
+    0009 0004 000186a0 6b40cfc0 00000007 00000021
+    0000 0034 0100 000b 0008 0004 000c 0004 0007 0002 000b 0002 0004 0001 0006 0001
+      0001 0004 0002 0004 0016 0004 0015 0004 000a 0002
+    0001 0014 0101 0004 0004 0001 0004 0022 0004 0000
+    0101 000c 00000000 00000001
+    0100 0028 0a000001 0a000002 c350 01bb 06 1b 000003e8 00000005 00013880 00013c68 0003 00000000
+    """)
+  expect source_of(bytes) == Source { version: 9, domain: 0x21 }
+  expect only_flow(bytes) == FlowRecord {
+    key: request_key(),
+    span: Span { start: noon - 20s, end: noon - 19s },
+    traffic: Traffic { bytes: 1000, packets: 5, tcp_flags: 0x1b, first_tick: 80_000 },
+    input_interface: 3,
+  }
+}
+
+// The fields of a flow, without its times.
+fn untimed() -> List<Value> {
+  packets.flow_values(request()).filter(value => value.element != 152 and value.element != 153)
+}
+
+test "IPFIX has many ways to give a time" {
+  start = (noon - 20s).seconds()
+  ntp = u64(start + 2_208_988_800) << 32
+  times: List<Value> = each(
+    [number(150, u64(start)), number(151, u64(start + 1))],
+    [
+      number(152, u64(start * 1000)),
+      number(153, u64(start * 1000 + 1000)),
+      number(22, 5),
+      number(21, 6),
+    ],
+    [number(154, ntp), number(155, ntp + (1 << 32))],
+    [number(158, 20_000_000), number(159, 19_000_000)],
+    [number(22, 80_000), number(21, 81_000), number(160, u64((noon - 100s).ms()))],
+  )
+  flow = only_flow(packets.ipfix(noon, [untimed() + times]))
+  expect flow.key == request_key() and flow.span == Span { start: noon - 20s, end: noon - 19s }
+}
+
+test "an IPFIX uptime is unusable until an options record says when the router booted" {
+  var context = Context {}
+  flows = packets.ipfix(noon, [untimed() + [number(22, 80_000), number(21, 81_000)]])
+  expect decode(flows, noon, edit context) == [:unusable]
+
+  options = hex("""
+    000a 0032 6b40cfc0 00000000 00000000
+    0003 0012 0190 0002 0001 008f 0004 00a0 0008
+    0190 0010 00000001 {(noon - 100s).ms().hex(16)}
+    """)
+  expect decode(options, noon, edit context) == []
+  expect decode(flows, noon, edit context) is some([:flow(flow)]) and flow.span.start == noon - 20s
+}
+
+test "a record for both directions is two flows, here over IPv6" {
+  both = packets.flow_values(Sent { ..request(), from: "[fd00::1]:50000", to: "[fd00::2]:443" })
+    + [number(8, 0, size: 4), Value { ..number(1, 9000), enterprise: 29_305 }]
+    + [Value { ..number(6, 0x12, size: 2), enterprise: 29_305 }]
+  [:flow(forward), :flow(backward)] =
+    records_in(packets.ipfix(noon, [both]))[..] else panic("not two")
+  expect forward.key.source == address("fd00::1") and backward.key == forward.key.reversed()
+  expect backward.traffic.bytes == 9000 and backward.traffic.tcp_flags == 0x12
+}
+
+test "traffic that the router dropped is ignored" {
+  verdict = each(number(89, 0x81), number(233, 3))
+  expect records_in(packets.ipfix(noon, [packets.flow_values(request()) + [verdict]])) == [:ignored]
+}
+
+test "a flow is unusable without any one of the fields that it needs" {
+  missing = each(1, 4, 7, 8, 11, 12, 152, 153)
+  values = packets.flow_values(request()).filter(value => value.element != missing)
+  expect records_in(packets.ipfix(noon, [values])) == [:unusable]
+}
+
+test "damage never makes it panic" (edits: List<(u8, u8)>) {
+  var bytes = packets.ipfix(noon, [packets.flow_values(request()), untimed()])
+  for (at, byte) in edits { bytes[at % bytes.size] = byte }
+  _ = decode_alone(bytes)
 }

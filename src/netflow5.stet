@@ -3,26 +3,24 @@ must only panic explicitly
 
 import cursor { Cursor }
 import ./machines { Address, Protocol }
-import ./records { Export, ExportTime, FlowRecord, Malformed, RawKey, Record, Traffic }
+import ./records { ExportTime, FlowRecord, Malformed, RawKey, Record, Traffic }
 
 const record_size = 48
 
 // `input` is just past the version number.
-pub fn read(edit input: Cursor, arrived: Moment) -> Export {
+pub fn read(edit input: Cursor, arrived: Moment) -> List<Record> {
   count = Int(input.be16())
   uptime = input.be32()
   seconds = input.be32()
   nanoseconds = input.be32()
-  _sequence = input.be32()
-  engine = input.be16()
-  _sampling = input.be16()
+  _sequence_engine_and_sampling = input.bytes(8)
   if input.remaining() != count * record_size { fail Malformed {} }
 
   stated = Moment.from_seconds(seconds) + Duration.from_ms(nanoseconds / 1_000_000)
   time = ExportTime(stated, arrived)
   var found = List<Record>()
   for _ in 0..count { found.push(read_record(edit input, time, uptime)) }
-  Export { version: 5, domain: engine, records: found }
+  found
 }
 
 fn read_record(edit input: Cursor, time: ExportTime, uptime: u32) -> Record {

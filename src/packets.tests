@@ -56,3 +56,66 @@ pub fn netflow5(now: Moment, flows: [Sent], engine: u16 = 0, sequence: u32 = 0) 
 
   out
 }
+
+// One field of an IPFIX record.
+pub data Value { element: u16, enterprise: u32 = 0, bytes: List<u8> }
+
+pub fn number(element: u16, n: u64, size: Int = 8) -> Value {
+  Value { element, bytes: copy n.be_bytes()[8 - size..] }
+}
+
+// The fields for an address and a port, given the elements for IPv4, IPv6 and the port.
+fn end_values(end: Str, elements: (u16, u16, u16)) -> List<Value> {
+  bytes = endpoint(end).address.bytes()
+  element = if bytes.size == 4 { elements.0 } else { elements.1 }
+  [Value { element, bytes }, number(elements.2, endpoint(end).port, size: 2)]
+}
+
+pub fn flow_values(flow: Sent) -> List<Value> {
+  end_values(flow.from, (8, 27, 7)) + end_values(flow.to, (12, 28, 11)) + [
+    number(4, flow.protocol, size: 1),
+    number(6, flow.flags, size: 2),
+    number(1, flow.bytes),
+    number(2, flow.packets),
+    number(10, flow.interface, size: 4),
+    number(152, u64(flow.start.ms())),
+    number(153, u64((flow.start + flow.length).ms())),
+  ]
+}
+
+fn put_set(edit out: List<u8>, id: u16, body: [u8]) {
+  out.put_be16(id)
+  out.put_be16(u16(body.size + 4))
+  out.extend(body)
+}
+
+// Each record has a template of its own, which comes just before it.
+pub fn ipfix(
+  now: Moment,
+  records: [List<Value>],
+  has_templates: Bool = true,
+  sequence: u32 = 0,
+) -> List<u8> {
+  var sets = List<u8>()
+  for index, values in records {
+    id = u16(256 + index)
+    var template = List<u8>()
+    template.put_be16(id)
+    template.put_be16(u16(values.size))
+    for value in values {
+      template.put_be16(if value.enterprise == 0 { value.element } else { value.element + 0x8000 })
+      template.put_be16(u16(value.bytes.size))
+      if value.enterprise != 0 { template.put_be32(value.enterprise) }
+    }
+
+    if has_templates { put_set(edit sets, 2, template) }
+    put_set(edit sets, id, values.flat_map(value => value.bytes))
+  }
+
+  var out: List<u8> = [0, 10]
+  out.put_be16(u16(16 + sets.size))
+  out.put_be32(u32(now.seconds()))
+  out.put_be32(sequence)
+  out.put_be32(0)
+  out + sets
+}

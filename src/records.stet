@@ -13,19 +13,38 @@ pub data RawKey {
   destination_port: u16,
 }
 
+pub fn RawKey.reversed(self) -> RawKey {
+  RawKey {
+    protocol: @protocol,
+    source: @destination,
+    source_port: @destination_port,
+    destination: @source,
+    destination_port: @source_port,
+  }
+}
+
 // One direction's packets. `tcp_flags` has every flag that any of them had, and is 0 if the router
 // doesn't say. `first_tick` is when they began, in milliseconds on the router's own clock.
 pub data Traffic { bytes: u64, packets: u64, tcp_flags: u8, first_tick: Int }
 
-pub data FlowRecord { key: RawKey, span: Span, traffic: Traffic, input_interface: u32 }
+pub data FlowRecord {
+  key: RawKey,
+  span: Span,
+  traffic: Traffic,
+  input_interface: u32,
+  is_egress: Bool = false,
+}
+
+// The second half of a record that covers both directions.
+pub fn FlowRecord.other_direction(self, traffic: Traffic) -> FlowRecord {
+  FlowRecord { ..self, key: @key.reversed(), traffic }
+}
 
 pub type Record =
   | flow(FlowRecord)
-  | ignored   // It isn't about TCP or UDP traffic that got through.
-  | unusable  // It lacks something that's needed, or its times are impossible.
-
-// `domain` tells apart the parts of one router that each export by themselves.
-pub data Export { version: u16, domain: u32, records: List<Record> }
+  | ignored      // It isn't about TCP or UDP traffic that got through.
+  | unusable     // It lacks something that's needed, or its times are impossible.
+  | no_template  // It's a set of records whose layout hasn't been announced.
 
 pub data Malformed {}
 

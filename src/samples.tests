@@ -1,5 +1,6 @@
 // Values that several modules' tests use.
 import addr
+import codec
 import ./companies { Companies, Company }
 import ./machines { Address, Endpoint, FlowKey, Machine, Protocol }
 
@@ -33,4 +34,8 @@ pub fn endpoint(name: Str) -> Endpoint {
 
 pub fn flow_key(source: Str, destination: Str, protocol: Protocol = 6) -> FlowKey {
   FlowKey { protocol, source: endpoint(source), destination: endpoint(destination) }
+}
+
+pub fn hex(text: Str) -> List<u8> {
+  codec.from_hex(text.words().list().join("")) else panic("a typo")
 }

@@ -4,8 +4,18 @@ import server/saved_state
 import server/store
 import ./conversation { Conversation, Sighting }
 import ./dependency { Dependency, DependencyKey }
+import ./ipfix { Context }
 import ./machines { FlowKey, Machine, Service }
 import ./routers { Counter, Router }
+
+// `changed` is when its exporter last said something new.
+pub data SavedContext { context: Context, changed: Moment }
+
+pub data ContextIndexes { age: store.Index<(Text, Moment)> }
+
+pub ContextIndexes is store.Indexes<(Text, u64), SavedContext> {
+  fn add_keys(edit self, key: (Text, u64), saved: SavedContext) { @age.add((key.0, saved.changed)) }
+}
 
 // One datagram's flows.
 pub data Delivery { router: Text, sightings: List<Sighting> }
@@ -49,6 +59,11 @@ pub FingerprintIndexes is store.Indexes<u64, Moment> {
 pub type State {
   // The key is the feed's name and the router's address, as in "acme:10.0.0.1".
   pub routers: store.Table<Text, Router> = store.Table(),
+
+  // By router and exporter. Templates are saved, since a router may not repeat them for a long
+  // time.
+  pub contexts: store.Table<(Text, u64), SavedContext, store.InMemory, ContextIndexes> =
+    store.Table(),
 
   // When each recent datagram arrived, in case the network delivers it again.
   pub fingerprints: store.Table<u64, Moment, store.InMemory, FingerprintIndexes> = store.Table(),

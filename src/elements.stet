@@ -1,0 +1,164 @@
+// Makes sense of the fields in a NetFlow 9 or IPFIX record. Both number them as IANA's registry of
+// IPFIX information elements does.
+must only panic explicitly
+
+import addr
+import ./machines { Address, Protocol, tcp }
+import ./records { ExportTime, FlowRecord, RawKey, Record, Traffic }
+import ./templates { Field }
+
+// RFC 5103 gives the other direction's values as this enterprise's.
+const reverse_enterprise = 29_305
+
+const seconds_from_1900_to_1970: u32 = 2_208_988_800
+
+// The ways to give a time.
+type Stamp = seconds(u32) | milliseconds(u64) | ntp(u64) | uptime(u32) | microseconds_ago(u32)
+
+data Counts { bytes: u64? = none, packets: u64? = none, tcp_flags: u8 = 0 }
+
+data Ends {
+  source: Address? = none,
+  source_port: u16? = none,
+  destination: Address? = none,
+  destination_port: u16? = none,
+}
+
+// One record's fields, as far as they matter here.
+pub type Values {
+  protocol: u8? = none,
+  ends: Ends = Ends {},
+  forward: Counts = Counts {},
+  backward: Counts = Counts {},
+  start: Stamp? = none,
+  end: Stamp? = none,
+  input_interface: u32 = 0,
+  is_egress: Bool = false,
+  was_dropped: Bool = false,
+  pub readonly booted: Moment? = none,
+}
+
+pub fn Values.new() -> Values { Values {} }
+
+// A value that its element can't hold is left out.
+pub fn Values.set(edit self, field: Field, value: [u8]) {
+  if field.enterprise == reverse_enterprise { return @backward.set(field.element, value) }
+  if field.enterprise != 0 { return }
+  match field.element {
+    1 | 2 | 6 => @forward.set(field.element, value)
+    4 => @protocol = u8.of(number(value) else return)  // protocolIdentifier
+    7 => @ends.source_port = port_number(value)
+    11 => @ends.destination_port = port_number(value)
+    8 | 27 => set_address(edit @ends.source, value)
+    12 | 28 => set_address(edit @ends.destination, value)
+    10 => @input_interface = number32(value) else return
+    61 => @is_egress = number(value) == 1                              // flowDirection
+    89 => if number(value) is some(128..=191) { @was_dropped = true }  // forwardingStatus
+    233 => if number(value) == 3 { @was_dropped = true }               // firewallEvent
+    22 | 150 | 152 | 154 | 156 | 158 => set_stamp(edit @start, field.element, value)
+    21 | 151 | 153 | 155 | 157 | 159 => set_stamp(edit @end, field.element, value)
+    160 => @booted = from_milliseconds(number(value) else return)  // systemInitTimeMilliseconds
+    else => {}
+  }
+}
+
+fn Counts.set(edit self, element: u16, value: [u8]) {
+  match element {
+    1 => @bytes = number(value)                 // octetDeltaCount
+    2 => @packets = number(value)               // packetDeltaCount
+    6 => @tcp_flags = value.last() else return  // tcpControlBits
+    else => {}
+  }
+}
+
+fn number(value: [u8]) -> u64? {
+  if value.is_empty() or value.size > 8 { return none }
+  var result: u64 = 0
+  for byte in value { result = (result <<% 8) | u64(byte) }
+  result
+}
+
+fn number32(value: [u8]) -> u32? { u32.of(try number(value)) }
+
+fn port_number(value: [u8]) -> u16? { u16.of(try number(value)) }
+
+// A record may have fields for both IPv4 and IPv6, with zeros in those that don't apply.
+fn set_address(edit slot: Address?, value: [u8]) {
+  if slot is not none and value.all(byte => byte == 0) { return }
+  slot = Address.of(addr.from_bytes(value) else return)
+}
+
+// A time on the calendar is kept in preference to an uptime, which needs more to make sense of.
+fn set_stamp(edit slot: Stamp?, element: u16, value: [u8]) {
+  slot = match element {
+    21 | 22 => slot else :uptime(number32(value) else return)
+    150 | 151 => :seconds(number32(value) else return)
+    152 | 153 => :milliseconds(number(value) else return)
+    154..=157 => :ntp(number(value) else return)
+    else => :microseconds_ago(number32(value) else return)
+  }
+}
+
+fn from_milliseconds(count: u64) -> Moment? { Moment.checked_from_ms(try Int.of(count)) }
+
+// The time on the router's clock. `uptime` is the router's at the export, if that's known.
+fn Stamp.moment(self, time: ExportTime, uptime: u32?) -> Moment? {
+  match self {
+    :seconds(count) => Moment.from_seconds(count)
+    :milliseconds(count) => from_milliseconds(count)
+    :uptime(reading) => time.from_uptime(try uptime, reading)
+    :microseconds_ago(count) => time.stated - Int(count) * 1us
+    :ntp(bits) => {
+      // Its seconds wrap in 2036, and so do the same in the count from 1970.
+      seconds = u32.wrap(bits >> 32) -% seconds_from_1900_to_1970
+      Moment.from_seconds(seconds) + Duration.from_ms((Int(u32.wrap(bits)) * 1000) >> 32)
+    }
+  }
+}
+
+fn Ends.key(self, protocol: Protocol) -> RawKey? {
+  RawKey {
+    protocol,
+    source: try @source,
+    source_port: try @source_port,
+    destination: try @destination,
+    destination_port: try @destination_port,
+  }
+}
+
+fn Counts.traffic(self, protocol: Protocol, first_tick: Int) -> Traffic? {
+  // With neither flags nor a count of packets, a refusal can't be told from an answer.
+  packets = @packets else 0
+  if protocol == tcp and @tcp_flags == 0 and packets == 0 and @bytes != 0 { return none }
+  Traffic { bytes: try @bytes, packets, tcp_flags: @tcp_flags, first_tick }
+}
+
+pub fn Values.records(self, time: ExportTime, uptime: u32?) -> List<Record> {
+  protocol = Protocol.of(@protocol else return [:unusable]) else return [:ignored]
+  if @was_dropped { return [:ignored] }
+  flow = @flow(protocol, time, uptime) else return [:unusable]
+
+  var found = List<Record>()
+  if flow.traffic.bytes > 0 { found.push(:flow(flow)) }
+  if @backward.traffic(protocol, flow.traffic.first_tick) is some(traffic) and traffic.bytes > 0 {
+    found.push(:flow(flow.other_direction(traffic)))
+  }
+
+  if found.is_empty() { [:ignored] } else { found }
+}
+
+fn Values.flow(self, protocol: Protocol, time: ExportTime, uptime: u32?) -> FlowRecord? {
+  stamp = try @start
+  start = try stamp.moment(time, uptime)
+  end = try (try @end).moment(time, uptime)
+
+  // An uptime is exact, but the time that's worked out from it is only right to a second.
+  first_tick = if stamp is :uptime(reading) { Int(reading) } else { Int(start.ms()) }
+  FlowRecord {
+    key: try @ends.key(protocol),
+    span: try time.span(start, end),
+    traffic: try @forward.traffic(protocol, first_tick),
+    input_interface: @input_interface,
+    is_egress: @is_egress,
+  }
+}
