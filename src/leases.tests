@@ -1,0 +1,75 @@
+import random
+import ./samples { flow_key, noon }
+
+fn inside(host: Int) -> FlowKey { flow_key("acme:10.0.0.{host}:50000", "bolt:100.64.2.5:443") }
+
+fn at(minute: Int) -> Span { Span.between(noon + minute * 1m, noon + minute * 1m) }
+
+// Each mark is a kind, a minute and a host.
+fn leases_of(marks: [(MarkKind, Int, Int)]) -> Leases {
+  var leases = Leases {}
+  for (kind, minute, host) in marks {
+    leases.add(Mark { kind, span: at(minute), origin: inside(host) })
+  }
+
+  leases
+}
+
+fn hosts(leases: Leases, flow: Span) -> List<Int>? {
+  found = try leases.origins(flow)
+  [1, 2, 3].filter(host => found.has(inside(host)))
+}
+
+test "each holder gets its own time, in whatever order the records came" (seed: u64) {
+  var marks: List<(MarkKind, Int, Int)> = [
+    (:opened, 10, 1),
+    (:closed, 20, 1),
+    (:opened, 30, 2),
+    (:closed, 40, 2),
+    (:opened, 40, 3),
+  ]
+  var rng = random.new(seed)
+  rng.shuffle(edit marks)
+  leases = leases_of(marks)
+  expect hosts(leases, at(5)) == [] and hosts(leases, at(25)) == []
+  expect hosts(leases, at(10)) == [1] and hosts(leases, at(15)) == [1]
+  expect hosts(leases, at(35)) == [2] and hosts(leases, at(900)) == [3]
+  expect hosts(leases, at(40)) == [2, 3] and hosts(leases, at(15).joined(at(35))) == [1, 2]
+}
+
+test "one of a session's two records is enough" {
+  expect hosts(leases_of([(:opened, 10, 1), (:opened, 30, 2)]), at(15)) == [1]
+  expect hosts(leases_of([(:opened, 10, 1), (:opened, 30, 2)]), at(30)) == [2]
+  expect hosts(leases_of([(:closed, 20, 1), (:closed, 40, 2)]), at(35)) == [2]
+}
+
+test "if the records of a handover were both lost, it can't tell" {
+  expect hosts(leases_of([(:opened, 10, 1), (:closed, 40, 2)]), at(25)) == [1, 2]
+  expect hosts(leases_of([(:opened, 10, 1), (:used, 20, 2)]), at(25)) is none
+  expect hosts(leases_of([(:used, 20, 2), (:closed, 30, 1)]), at(15)) is none
+}
+
+test "a session that begins and ends within a second isn't left open at either end" {
+  leases =
+    leases_of(each([(:opened, 10, 1), (:closed, 10, 1)], [(:closed, 10, 1), (:opened, 10, 1)]))
+  expect hosts(leases, at(5)) == [] and hosts(leases, at(10)) == [1] and hosts(leases, at(15)) == []
+}
+
+test "a translated flow speaks only for its own time" {
+  leases = leases_of([(:used, 10, 1), (:used, 20, 2)])
+  expect hosts(leases, Span.between(noon + 10m + 4s, noon + 11m)) == [1]
+  expect hosts(leases, at(15)) == []
+}
+
+test "old marks are dropped, but not the start of an open session" {
+  var leases = leases_of([(:opened, 1, 1), (:closed, 2, 1), (:opened, 3, 2), (:used, 4, 2)])
+  leases.drop_through(noon + 1h)
+  expect leases.marks.size == 1 and leases.has_open_session()
+  expect hosts(leases, at(90)) == [2] and hosts(leases, at(1)) is none
+}
+
+test "a key keeps a limited number of marks" {
+  leases =
+    leases_of([(MarkKind.opened, 0, 1)] + List.filled_by(400, i => (MarkKind.used, i + 1, 1)))
+  expect leases.marks.size <= max_marks and hosts(leases, at(500)) == [1]
+}
