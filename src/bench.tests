@@ -13,7 +13,7 @@ pub data Bench { state: State = State {}, now: Moment = noon }
 // `router` is like "acme/1", or "gateway/1".
 pub fn Bench.receive(edit self, router: Str, bytes: [u8]) {
   (feed, some(number)) = router.cut('/') else panic("a typo")
-  intake.accept(edit @state, two_companies(), Datagram {
+  intake.accept(edit @state, two_companies(), timing, Datagram {
     company: if feed == "gateway" { none } else { feed },
     sender: packets.endpoint("10.255.0.{number}:9000"),
     arrived: @now,

@@ -88,7 +88,9 @@ fn save_batches(
   var warnings = Warnings.new()
   while queue.pop_many(received, max_batch_size) is :ok(batch) {
     database.change(rules.no_caller(), (state, _) => {
-      for datagram in batch { intake.accept(edit state, config.companies, datagram) }
+      for datagram in batch {
+        intake.accept(edit state, config.companies, config.timing, datagram)
+      }
     }) catch e {
       warnings.log("dropping datagrams, which couldn't be saved: {e}")
     }

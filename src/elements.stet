@@ -3,8 +3,9 @@
 must only panic explicitly
 
 import addr
+import ./leases { MarkKind }
 import ./machines { Address, Protocol, tcp }
-import ./records { ExportTime, FlowRecord, RawKey, Record, Traffic }
+import ./records { ExportTime, FlowRecord, RawKey, Record, Traffic, TranslationRecord }
 import ./templates { Field }
 
 // RFC 5103 gives the other direction's values as this enterprise's.
@@ -28,6 +29,9 @@ data Ends {
 pub type Values {
   protocol: u8? = none,
   ends: Ends = Ends {},
+  translated: Ends = Ends {},
+  nat_event: u64 = 0,
+  observed: Stamp? = none,
   forward: Counts = Counts {},
   backward: Counts = Counts {},
   start: Stamp? = none,
@@ -51,6 +55,12 @@ pub fn Values.set(edit self, field: Field, value: [u8]) {
     11 => @ends.destination_port = port_number(value)
     8 | 27 => set_address(edit @ends.source, value)
     12 | 28 => set_address(edit @ends.destination, value)
+    225 | 281 => set_address(edit @translated.source, value)
+    226 | 282 => set_address(edit @translated.destination, value)
+    227 => @translated.source_port = port_number(value)
+    228 => @translated.destination_port = port_number(value)
+    230 => @nat_event = number(value) else return
+    322 | 323 => set_stamp(edit @observed, field.element, value)
     10 => @input_interface = number32(value) else return
     61 => @is_egress = number(value) == 1                              // flowDirection
     89 => if number(value) is some(128..=191) { @was_dropped = true }  // forwardingStatus
@@ -92,8 +102,8 @@ fn set_address(edit slot: Address?, value: [u8]) {
 fn set_stamp(edit slot: Stamp?, element: u16, value: [u8]) {
   slot = match element {
     21 | 22 => slot else :uptime(number32(value) else return)
-    150 | 151 => :seconds(number32(value) else return)
-    152 | 153 => :milliseconds(number(value) else return)
+    150 | 151 | 322 => :seconds(number32(value) else return)
+    152 | 153 | 323 => :milliseconds(number(value) else return)
     154..=157 => :ntp(number(value) else return)
     else => :microseconds_ago(number32(value) else return)
   }
@@ -126,6 +136,25 @@ fn Ends.key(self, protocol: Protocol) -> RawKey? {
   }
 }
 
+// Routers leave out the parts of a key that they didn't translate, or give zeros for them.
+fn Ends.applied_to(self, key: RawKey) -> RawKey {
+  RawKey {
+    protocol: key.protocol,
+    source: given_address(@source) else key.source,
+    source_port: given_port(@source_port) else key.source_port,
+    destination: given_address(@destination) else key.destination,
+    destination_port: given_port(@destination_port) else key.destination_port,
+  }
+}
+
+fn given_address(address: Address?) -> Address? {
+  if (try address).ip() is :v4(0) | :v6(0, 0) { none } else { address }
+}
+
+fn given_port(port: u16?) -> u16? {
+  if port == 0 { none } else { port }
+}
+
 fn Counts.traffic(self, protocol: Protocol, first_tick: Int) -> Traffic? {
   // With neither flags nor a count of packets, a refusal can't be told from an answer.
   packets = @packets else 0
@@ -136,9 +165,28 @@ fn Counts.traffic(self, protocol: Protocol, first_tick: Int) -> Traffic? {
 pub fn Values.records(self, time: ExportTime, uptime: u32?) -> List<Record> {
   protocol = Protocol.of(@protocol else return [:unusable]) else return [:ignored]
   if @was_dropped { return [:ignored] }
-  flow = @flow(protocol, time, uptime) else return [:unusable]
-
   var found = List<Record>()
+  if @nat_event != 0 {
+    found.push(
+      if @translation(protocol, time, uptime) is some(event) {
+        :translation(event)
+      } else {
+        :unusable
+      }
+    )
+  }
+
+  flow = @flow(protocol, time, uptime)
+    else return if found.is_empty() { [:unusable] } else { found }
+  if flow.translated is some(after) and @nat_event == 0 {
+    found.push(:translation(TranslationRecord {
+      kind: :used,
+      span: flow.span,
+      before: flow.key,
+      after,
+    }))
+  }
+
   if flow.traffic.bytes > 0 { found.push(:flow(flow)) }
   if @backward.traffic(protocol, flow.traffic.first_tick) is some(traffic) and traffic.bytes > 0 {
     found.push(:flow(flow.other_direction(traffic)))
@@ -154,11 +202,51 @@ fn Values.flow(self, protocol: Protocol, time: ExportTime, uptime: u32?) -> Flow
 
   // An uptime is exact, but the time that's worked out from it is only right to a second.
   first_tick = if stamp is :uptime(reading) { Int(reading) } else { Int(start.ms()) }
+  key = try @ends.key(protocol)
+  after = @translated.applied_to(key)
   FlowRecord {
-    key: try @ends.key(protocol),
+    key,
     span: try time.span(start, end),
     traffic: try @forward.traffic(protocol, first_tick),
     input_interface: @input_interface,
     is_egress: @is_egress,
+    translated: if after == key { none } else { after },
+  }
+}
+
+// The values of natEvent (RFC 8158) for sessions and bindings, in NAT44 and NAT64.
+table event_kind(nat_event: u64) -> MarkKind? {
+  1 or 4 or 6 or 8 or 10 => :opened
+  2 or 5 or 7 or 9 or 11 => :closed
+  else                   => none
+}
+
+fn Values.translation(
+  self,
+  protocol: Protocol,
+  time: ExportTime,
+  uptime: u32?,
+) -> TranslationRecord? {
+  kind = try event_kind(@nat_event)
+  stamp = @observed else if kind is :opened { @start } else { @end }
+  moment = if stamp is some(given) { try given.moment(time, uptime) } else { time.stated }
+
+  // An event for a session may leave out its destination too.
+  is_binding = 8 <= @nat_event <= 11
+    or given_address(@ends.destination) is none
+    or given_port(@ends.destination_port) is none
+  ends = if is_binding {
+    Ends { ..@ends, destination: @ends.source, destination_port: 0 }
+  } else {
+    @ends
+  }
+
+  before = try ends.key(protocol)
+  TranslationRecord {
+    kind,
+    span: try time.span(moment, moment),
+    before,
+    after: @translated.applied_to(before),
+    is_binding,
   }
 }

@@ -7,11 +7,13 @@ import ./conversation { Sighting }
 import ./datagrams
 import ./ipfix { Context }
 import ./machines { Endpoint, FlowKey }
-import ./records { FlowRecord, RawKey, Record }
+import ./records { FlowRecord, RawKey, Record, TranslationRecord }
 import ./roles { Exporter }
-import ./routers { Router }
+import ./routers { Counter, Router }
+import ./settling { Timing }
 import ./state { Delivery, SavedContext, State }
 import ./tally { Vantage }
+import ./translations { Translation }
 
 // A router that restarts sends from a new port, and so leaves an old exporter behind.
 const max_exporters_per_router = 1_024
@@ -19,43 +21,43 @@ const max_exporters_per_router = 1_024
 // `company` is none for a gateway.
 pub data Datagram { company: Text?, sender: addr.Endpoint, arrived: Moment, bytes: List<u8> }
 
-pub fn accept(edit state: State, companies: Companies, datagram: Datagram) {
+pub fn accept(edit state: State, companies: Companies, timing: Timing, datagram: Datagram) {
   name = "{config.feed_name(datagram.company)}:{datagram.sender.address}"
   var router = state.routers.get(name) else Router { last_heard: datagram.arrived }
   router.last_heard = datagram.arrived
   router.count(:datagrams)
-  take_in(edit state, companies, name, edit router, datagram)
+  take_in(edit state, companies, timing, name, edit router, datagram) catch reason {
+    router.count(reason)
+  }
+
   state.routers.put(name, router)
 }
 
 fn take_in(
   edit state: State,
   companies: Companies,
+  timing: Timing,
   name: Str,
   edit router: Router,
   datagram: Datagram,
 ) {
-  source = datagrams.source_of(datagram.bytes) else return router.count(:malformed)
-
-  // Several routers may send from behind one address, each from its own port.
-  exporter = Exporter(xxh.xxh64("{name} {datagram.sender.port} {source.version} {source.domain}"))
-  fingerprint = xxh.xxh64(datagram.bytes, seed: u64(exporter))
-  if state.fingerprints.has(fingerprint) { return router.count(:repeated) }
-  found = decode(edit state, name, exporter, datagram) else return router.count(:malformed)
-  state.fingerprints.insert(fingerprint, datagram.arrived)
-
+  export = read(edit state, name, datagram)
   var sightings = List<Sighting>()
-  for record in found {
+  for record in export.records {
     match record {
       :flow(flow) => {
-        key = place(companies, datagram.company, flow.key) else {
-          router.count(:unplaced)
-          continue
-        }
-
-        vantage = vantage_of(exporter, flow)
-        sightings.push(Sighting { key, span: flow.span, traffic: flow.traffic, exporter, vantage })
-        router.count(:flows)
+        sighting = sighting_of(companies, datagram.company, export.exporter, flow)
+        router.count(if sighting is none { :unplaced } else { :flows })
+        sightings.push(sighting else continue)
+      }
+      :translation(given) => {
+        translation = translation_of(companies, datagram.company, given)
+        router.count(if translation is none { :unplaced } else { :translations })
+        state.translations.add(
+          translation else continue,
+          datagram.arrived,
+          timing.wait + timing.remember,
+        )
       }
       :ignored => router.count(:ignored)
       :no_template => router.count(:no_template)
@@ -64,7 +66,22 @@ fn take_in(
   }
 
   if sightings.is_empty() { return }
-  state.inbox.put((datagram.arrived, fingerprint), Delivery { router: name, sightings })
+  state.inbox.put((datagram.arrived, export.fingerprint), Delivery { router: name, sightings })
+}
+
+data Export { exporter: Exporter, fingerprint: u64, records: List<Record> }
+
+// Fails with the reason if the datagram is of no use.
+fn read(edit state: State, router: Str, datagram: Datagram) -> Export fails Counter {
+  source = datagrams.source_of(datagram.bytes) else fail :malformed
+
+  // Several routers may send from behind one address, each from its own port.
+  exporter = Exporter(xxh.xxh64("{router} {datagram.sender.port} {source.version} {source.domain}"))
+  fingerprint = xxh.xxh64(datagram.bytes, seed: u64(exporter))
+  if state.fingerprints.has(fingerprint) { fail :repeated }
+  found = decode(edit state, router, exporter, datagram) else fail :malformed
+  state.fingerprints.insert(fingerprint, datagram.arrived)
+  Export { exporter, fingerprint, records: found }
 }
 
 // Decodes a datagram by its exporter's templates, and keeps any that it announces.
@@ -85,21 +102,77 @@ fn decode(edit state: State, router: Str, exporter: Exporter, datagram: Datagram
   found
 }
 
-fn place(companies: Companies, reporter: Text?, key: RawKey) -> FlowKey? {
-  source = try companies.place(reporter, key.source)
-  destination = try companies.place(reporter, key.destination)
+fn sighting_of(
+  companies: Companies,
+  reporter: Text?,
+  exporter: Exporter,
+  flow: FlowRecord,
+) -> Sighting? {
+  key = try place_before(companies, reporter, flow.key, flow.translated else flow.key)
+  Sighting {
+    key,
+    span: flow.span,
+    traffic: flow.traffic,
+    exporter,
+    vantage: vantage_of(exporter, flow),
+  }
+}
+
+fn translation_of(companies: Companies, reporter: Text?, given: TranslationRecord) -> Translation? {
+  TranslationRecord { kind, span, before, after, is_binding } = given
+  if is_binding {
+    real = try companies.place_behind(reporter, before.source, after.source)
+    stand_in = try companies.place(reporter, after.source)
+    return Translation {
+      kind,
+      span,
+      before: translations.binding(before.protocol, Endpoint {
+        machine: real,
+        port: before.source_port,
+      }),
+      after: translations.binding(after.protocol, Endpoint {
+        machine: stand_in,
+        port: after.source_port,
+      }),
+    }
+  }
+
+  // An answer, before it's translated back, has the reverse of the translated key.
+  answer = try place_before(companies, reporter, after.reversed(), before.reversed())
+  Translation {
+    kind,
+    span,
+    before: try place_before(companies, reporter, before, after),
+    after: answer.reversed(),
+  }
+}
+
+// Says whose the addresses in `before` are. Its source is the real one behind the source of
+// `after`.
+fn place_before(companies: Companies, reporter: Text?, before: RawKey, after: RawKey) -> FlowKey? {
+  source = try companies.place_behind(reporter, before.source, after.source)
+  destination = try companies.place(reporter, before.destination)
   FlowKey {
-    protocol: key.protocol,
-    source: Endpoint { machine: source, port: key.source_port },
-    destination: Endpoint { machine: destination, port: key.destination_port },
+    protocol: before.protocol,
+    source: Endpoint { machine: source, port: before.source_port },
+    destination: Endpoint { machine: destination, port: before.destination_port },
   }
 }
 
 // A router may count a packet both as it comes in and as it goes out. A packet can also pass
-// through it twice, but then comes in by another interface.
+// through it twice, but then comes in by another interface, or has been translated.
 fn vantage_of(exporter: Exporter, flow: FlowRecord) -> Vantage {
   var hash = xxh.Xxh64.new(seed: u64(exporter))
   hash.add(flow.input_interface.be_bytes())
   hash.add(if flow.is_egress { "out" } else { "in" })
+  for (address, port) in [
+    (flow.key.source, flow.key.source_port),
+    (flow.key.destination, flow.key.destination_port),
+  ] {
+    hash.add(address.high.be_bytes())
+    hash.add(address.low.be_bytes())
+    hash.add(port.be_bytes())
+  }
+
   Vantage(hash.digest())
 }

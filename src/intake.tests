@@ -1,5 +1,7 @@
 import ./bench { Bench }
-import ./packets { flow_values, number }
+import ./packets {
+  Sent, Value, flow_values, nat_event, number, session_closed, session_opened, translated_values,
+}
 
 test "a template serves its own exporter's later datagrams, and nobody else's" {
   var bench = Bench {}
@@ -39,4 +41,126 @@ test "a router's oldest templates make way, and other routers keep theirs" {
 
   expect bench.state.contexts.count_under("acme:10.255.0.1") == max_exporters_per_router
   expect bench.state.contexts.count_under("acme:10.255.0.2") == 1
+}
+
+// One request from acme's 10.0.0.1 to bolt's 10.0.0.1, as it looks in each network.
+data Crossing { at_acme: Sent, between: Sent, at_bolt: Sent }
+
+fn crossing(bench: Bench, client: Str = "10.0.0.1:50000") -> Crossing {
+  Crossing {
+    at_acme: bench.request(client, "100.64.2.5:443"),
+    between: bench.request("100.64.1.1:40000", "100.64.2.5:443"),
+    at_bolt: bench.request("100.64.1.1:40000", "10.0.0.1:8443"),
+  }
+}
+
+fn Bench.export_all(edit self, seen: Crossing) {
+  @export_both("acme/1", seen.at_acme)
+  @export_both("acme/2", seen.between)
+  @export_both("bolt/1", seen.at_bolt)
+}
+
+fn Bench.log_session(
+  edit self,
+  router: Str,
+  before: Sent,
+  after: Sent,
+  event: u8 = session_opened,
+) {
+  @receive(router, packets.ipfix(@now, [nat_event(event, before.start, before, after)]))
+}
+
+const one_crossing: List<Text> = ["acme:10.0.0.1 > bolt:10.0.0.1 tcp/8443 x1 1000/9000"]
+
+test "a conversation is joined across each company's translator, by sessions or by a binding" {
+  var bench = Bench {}
+  seen = crossing(bench)
+  bench.export_all(seen)
+  bench.pass(each(0s, 4m))
+  bench.log_session(
+    "acme/9",
+    seen.at_acme,
+    seen.between,
+    each(session_opened, session_closed, 1, 8),
+  )
+  bench.log_session("bolt/9", seen.between, seen.at_bolt)
+  expect bench.settle() == one_crossing
+}
+
+test "one direction in each company is enough, with a gateway that translates both ends" {
+  var bench = Bench {}
+  seen = crossing(bench)
+  bench.log_session(each("gateway/1", "acme/9"), seen.at_acme, seen.at_bolt)
+  bench.export("acme/1", [seen.at_acme])
+  bench.export("bolt/1", [seen.at_bolt.answer()])
+  expect bench.settle() == one_crossing
+}
+
+test "a translator's own flow records say how it translated them" {
+  var bench = Bench {}
+  seen = crossing(bench)
+  if each(true, false) { bench.export_both("bolt/1", seen.at_bolt) }
+  request = flow_values(seen.at_acme) + translated_values(seen.at_bolt.from, seen.at_bolt.to)
+  answer =
+    flow_values(seen.at_bolt.answer()) + translated_values(seen.at_acme.to, seen.at_acme.from)
+  both =
+    request + [number(1, 9000), number(6, 0x1b)].map(value => Value { ..value, enterprise: 29_305 })
+  records: List<List<Value>> = each([request, answer], [both])
+  bench.receive("gateway/1", packets.ipfix(bench.now, records))
+  expect bench.settle() == one_crossing
+}
+
+test "NAT64 joins a client on IPv6 to a server on IPv4" {
+  var bench = Bench {}
+  inside = bench.request("[fd00::1]:50000", "[64:ff9b::a00:2]:443")
+  outside = bench.request("10.9.9.9:40000", "10.0.0.2:443")
+  bench.log_session("acme/9", inside, outside, 6)
+  bench.export_both("acme/1", outside)
+  bench.receive("acme/2", packets.ipfix(bench.now, [
+    flow_values(inside),
+    flow_values(inside.answer()),
+  ]))
+  expect bench.settle() == ["acme:fd00::1 > acme:10.0.0.2 tcp/443 x1 1000/9000"]
+}
+
+test "a pool's port goes to each machine for its own time" {
+  var bench = Bench {}
+  for client in ["10.0.0.1:50000", "10.0.0.2:50000"] {
+    seen = crossing(bench, client)
+    bench.log_session("gateway/1", seen.at_acme, seen.at_bolt)
+    bench.export_both("bolt/1", seen.at_bolt)
+    bench.pass(20s)
+  }
+
+  expect bench.settle() == one_crossing + ["acme:10.0.0.2 > bolt:10.0.0.1 tcp/8443 x1 1000/9000"]
+}
+
+test "the answer to a port's earlier holder doesn't answer the next one's attempt" {
+  var bench = Bench {}
+  first = crossing(bench)
+  bench.log_session("gateway/1", first.at_acme, first.at_bolt)
+  bench.export_all(Crossing { ..first, between: first.at_acme })
+  bench.pass(each(1s, 20s))
+  second = crossing(bench, "10.0.0.2:50000")
+  bench.log_session("gateway/1", second.at_acme, second.at_bolt)
+  bench.export("acme/1", [second.at_acme])
+  expect bench.settle() == one_crossing
+}
+
+test "a flow that either of two machines could have sent is left out, and reported" {
+  var bench = Bench {}
+  for client in ["10.0.0.1:50000", "10.0.0.2:50000"] {
+    bench.log_session("gateway/1", crossing(bench, client).at_acme, crossing(bench).at_bolt)
+  }
+
+  bench.export_both("bolt/1", crossing(bench).at_bolt)
+  expect bench.settle().is_empty() and bench.count_of("bolt/1", :ambiguous) == 2
+}
+
+test "a translation alone is no dependency, and doesn't stay" {
+  var bench = Bench {}
+  bench.log_session("gateway/1", crossing(bench).at_acme, crossing(bench).at_bolt)
+  expect bench.settle().is_empty() and bench.count_of("gateway/1", :translations) == 1
+  bench.pass(26h)
+  expect not bench.state.translations.has_expired_entries(bench.now + 900h)
 }

@@ -119,3 +119,19 @@ pub fn ipfix(
   out.put_be32(0)
   out + sets
 }
+
+// The fields for the key that a translator gave to a flow.
+pub fn translated_values(from: Str, to: Str) -> List<Value> {
+  end_values(from, (225, 281, 227)) + end_values(to, (226, 282, 228))
+}
+
+pub const session_opened: u8 = 4
+pub const session_closed: u8 = 5
+
+// An event of RFC 8158, for the translation of `before` into `after`.
+pub fn nat_event(event: u8, time: Moment, before: Sent, after: Sent) -> List<Value> {
+  [number(323, u64(time.ms())), number(230, event, size: 1), number(4, before.protocol, size: 1)]
+    + end_values(before.from, (8, 27, 7))
+    + end_values(before.to, (12, 28, 11))
+    + translated_values(after.from, after.to)
+}

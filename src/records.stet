@@ -1,6 +1,7 @@
 // What a datagram says, whichever format it came in.
 must only panic explicitly
 
+import ./leases { MarkKind }
 import ./machines { Address, Protocol }
 import ./span { Span }
 
@@ -27,21 +28,34 @@ pub fn RawKey.reversed(self) -> RawKey {
 // doesn't say. `first_tick` is when they began, in milliseconds on the router's own clock.
 pub data Traffic { bytes: u64, packets: u64, tcp_flags: u8, first_tick: Int }
 
+// `translated` is the key that the router gave the packets, if it changed it.
 pub data FlowRecord {
   key: RawKey,
   span: Span,
   traffic: Traffic,
   input_interface: u32,
   is_egress: Bool = false,
+  translated: RawKey? = none,
 }
 
 // The second half of a record that covers both directions.
 pub fn FlowRecord.other_direction(self, traffic: Traffic) -> FlowRecord {
-  FlowRecord { ..self, key: @key.reversed(), traffic }
+  after = @translated else return FlowRecord { ..self, key: @key.reversed(), traffic }
+  FlowRecord { ..self, key: after.reversed(), translated: @key.reversed(), traffic }
+}
+
+// A binding translates the source whatever the destination is, so its destinations mean nothing.
+pub data TranslationRecord {
+  kind: MarkKind,
+  span: Span,
+  before: RawKey,
+  after: RawKey,
+  is_binding: Bool = false,
 }
 
 pub type Record =
   | flow(FlowRecord)
+  | translation(TranslationRecord)
   | ignored      // It isn't about TCP or UDP traffic that got through.
   | unusable     // It lacks something that's needed, or its times are impossible.
   | no_template  // It's a set of records whose layout hasn't been announced.

@@ -25,8 +25,12 @@ pub fn join_flows(edit state: State, timing: Timing, now: Moment) {
     [(key, delivery)] =
       state.inbox.all().through(now - timing.wait).limit(1).to_list()[..] else return
     state.inbox.remove(key)
-    for sighting in delivery.sightings {
-      join(edit state, delivery.router, sighting, due: now + timing.wait)
+    for seen in delivery.sightings {
+      if state.translations.resolve(seen.key, seen.span, now) is some(whole) {
+        join(edit state, delivery.router, Sighting { ..seen, key: whole }, due: now + timing.wait)
+      } else {
+        state.count_for_router(delivery.router, :ambiguous)
+      }
     }
 
     joined += delivery.sightings.size
@@ -140,11 +144,14 @@ fn forget(edit state: State, id: TrackedKey, old_conversation: Conversation) {
 }
 
 pub fn has_leftovers(state: State, timing: Timing, now: Moment) -> Bool {
-  state.fingerprints.all_by(it => it.arrived).through(now - timing.remember).limit(1).count() > 0
+  state.translations.has_expired_entries(now)
+    or state.fingerprints.all_by(it => it.arrived).through(now - timing.remember).limit(1).count()
+      > 0
 }
 
 // Removes one batch of the other rows that are no longer needed.
 pub fn remove_leftovers(edit state: State, timing: Timing, now: Moment) {
+  state.translations.remove_expired_entries(now, batch_size)
   expired = state.fingerprints.all_by(it => it.arrived).through(now - timing.remember)
   for fingerprint in expired.limit(batch_size).keys() { state.fingerprints.remove(fingerprint) }
 }

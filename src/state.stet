@@ -7,6 +7,7 @@ import ./dependency { Dependency, DependencyKey }
 import ./ipfix { Context }
 import ./machines { FlowKey, Machine, Service }
 import ./routers { Counter, Router }
+import ./translations { Translations }
 
 // `changed` is when its exporter last said something new.
 pub data SavedContext { context: Context, changed: Moment }
@@ -67,6 +68,8 @@ pub type State {
 
   // When each recent datagram arrived, in case the network delivers it again.
   pub fingerprints: store.Table<u64, Moment, store.InMemory, FingerprintIndexes> = store.Table(),
+
+  pub translations: Translations = Translations.new(),
 
   // The key is the datagram's time of arrival, and its fingerprint.
   pub inbox: store.Table<(Moment, u64), Delivery> = store.Table(),

@@ -1,7 +1,7 @@
 // Follows a flow back through any translators to the machines that really sent and received it.
 import server/store
 import ./leases { Leases, Mark, MarkKind }
-import ./machines { Address, Endpoint, FlowKey, Machine }
+import ./machines { Address, Endpoint, FlowKey, Machine, Protocol }
 import ./span { Span }
 
 // A session whose end was never reported is kept until it has been idle for this long. Translators
@@ -11,9 +11,13 @@ const max_idle = 25h
 const max_steps = 16
 
 // A binding is a translation of one end that holds whatever the other end is. It has this there.
-pub const any_peer = Endpoint {
+const any_peer = Endpoint {
   machine: Machine { company: "", address: Address { high: 0, low: 0 } },
   port: 0,
+}
+
+pub fn binding(protocol: Protocol, source: Endpoint) -> FlowKey {
+  FlowKey { protocol, source, destination: any_peer }
 }
 
 // A translator turned packets with the key `before` into packets with the key `after`.
@@ -89,12 +93,12 @@ fn Translations.step_back(edit self, key: FlowKey, span: Span, now: Moment) -> L
   by_session = try @origins(key, span, now)
   if not by_session.is_empty() { return by_session }
 
-  by_source = try @origins(FlowKey { ..key, destination: any_peer }, span, now)
+  by_source = try @origins(binding(key.protocol, key.source), span, now)
   if not by_source.is_empty() {
     return by_source.map(origin => FlowKey { ..key, source: origin.source })
   }
 
-  by_destination = try @origins(FlowKey { ..key, source: any_peer }, span, now)
+  by_destination = try @origins(binding(key.protocol, key.destination).reversed(), span, now)
   by_destination.map(origin => FlowKey { ..key, destination: origin.destination })
 }
 
