@@ -37,7 +37,7 @@ pub fn Bench.request(self, from: Str = "10.0.0.1:50000", to: Str = "10.0.0.2:443
 pub fn Bench.pass(edit self, time: Duration) {
   @now += time
   while settling.has_flows_due(@state, timing, @now) {
-    settling.join_flows(edit @state, timing, @now)
+    settling.join_flows(edit @state, two_companies(), timing, @now)
   }
 
   while settling.has_conversations_due(@state, @now) {

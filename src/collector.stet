@@ -4,6 +4,7 @@ import net
 import queue
 import tasks
 import server/rules
+import ./companies { Companies }
 import ./config { Config, Feed }
 import ./intake { Datagram }
 import ./settling { Timing }
@@ -22,7 +23,7 @@ pub fn run(config: Config, sockets: [net.Socket]) {
     _ = tasks.all(
       () => tasks.each_index(sockets.size, i => receive(config.feeds[i], sockets[i], received)),
       () => save_batches(config, received),
-      () => keep_settling(config.timing),
+      () => keep_settling(config.companies, config.timing),
     )
   })
 }
@@ -98,19 +99,22 @@ fn save_batches(
 }
 
 // A step that fails is tried again, since its work stays due.
-fn keep_settling(timing: Timing) {
+fn keep_settling(companies: Companies, timing: Timing) {
   var warnings = Warnings.new()
   while tasks.sleep(settle_interval) is :woke {
     now = Clock.now()
-    join_flows(timing, now) catch e { warnings.log("couldn't join flows: {e}") }
+    join_flows(companies, timing, now) catch e { warnings.log("couldn't join flows: {e}") }
     advance(timing, now) catch e { warnings.log("couldn't count conversations: {e}") }
     tidy(timing, now) catch e { warnings.log("couldn't remove old records: {e}") }
   }
 }
 
-fn join_flows(timing: Timing, now: Moment) {
+fn join_flows(companies: Companies, timing: Timing, now: Moment) {
   while settling.has_flows_due(database.state(), timing, now) {
-    database.change(rules.no_caller(), (state, _) => settling.join_flows(edit state, timing, now))
+    database.change(
+      rules.no_caller(),
+      (state, _) => settling.join_flows(edit state, companies, timing, now),
+    )
   }
 }
 

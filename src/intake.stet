@@ -66,7 +66,8 @@ fn take_in(
   }
 
   if sightings.is_empty() { return }
-  state.inbox.put((datagram.arrived, export.fingerprint), Delivery { router: name, sightings })
+  delivery = Delivery { router: name, arrived: datagram.arrived, sightings }
+  state.inbox.put((datagram.arrived, export.fingerprint), delivery)
 }
 
 data Export { exporter: Exporter, fingerprint: u64, records: List<Record> }

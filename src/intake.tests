@@ -164,3 +164,21 @@ test "a translation alone is no dependency, and doesn't stay" {
   bench.pass(26h)
   expect not bench.state.translations.has_expired_entries(bench.now + 900h)
 }
+
+test "flows to or from an alias wait longer, for a translator that reports late" {
+  var bench = Bench {}
+  seen = crossing(bench)
+  bench.export_both("acme/1", seen.at_acme)
+  bench.export_both("bolt/1", seen.at_bolt)
+  for _ in 0..29 { bench.pass(1m) }
+  request = flow_values(seen.at_acme) + translated_values(seen.at_bolt.from, seen.at_bolt.to)
+  bench.receive("gateway/1", packets.ipfix(bench.now, [request]))
+  expect bench.settle() == one_crossing
+}
+
+test "if the translation never comes, the dependency is listed under the alias" {
+  var bench = Bench {}
+  bench.export_both("bolt/1", crossing(bench).at_bolt)
+  for _ in 0..30 { bench.pass(1m) }
+  expect bench.settle() == ["acme:100.64.1.1 > bolt:10.0.0.1 tcp/8443 x1 1000/9000"]
+}

@@ -1,8 +1,9 @@
 // Moves flows from the inbox into conversations, and conversations into the map, as they fall due.
+import ./companies { Companies }
 import ./conversation { Conversation, Sighting }
 import ./dependency { Dependency }
 import ./machines { Endpoint, FlowKey, Protocol, Service }
-import ./state { State, Tracked, TrackedKey }
+import ./state { Delivery, State, Tracked, TrackedKey }
 
 // `wait` is how long to allow for the other records about the same traffic. `remember` is how long
 // a conversation rests.
@@ -19,22 +20,47 @@ pub fn has_flows_due(state: State, timing: Timing, now: Moment) -> Bool {
 }
 
 // Joins one batch of the flows that have waited long enough.
-pub fn join_flows(edit state: State, timing: Timing, now: Moment) {
-  var joined = 0
-  while joined < batch_size {
+pub fn join_flows(edit state: State, companies: Companies, timing: Timing, now: Moment) {
+  var handled = 0
+  while handled < batch_size {
     [(key, delivery)] =
       state.inbox.all().through(now - timing.wait).limit(1).to_list()[..] else return
     state.inbox.remove(key)
-    for seen in delivery.sightings {
-      if state.translations.resolve(seen.key, seen.span, now) is some(whole) {
-        join(edit state, delivery.router, Sighting { ..seen, key: whole }, due: now + timing.wait)
-      } else {
-        state.count_for_router(delivery.router, :ambiguous)
-      }
+    held = deliver(edit state, companies, timing, delivery, now)
+    if not held.is_empty() {
+      state.inbox.put((now, key.1), Delivery { ..delivery, sightings: held })
     }
 
-    joined += delivery.sightings.size
+    handled += delivery.sightings.size
   }
+}
+
+// Returns the sightings that are to wait again. A translator may not report a long flow for half an
+// hour, and one that was counted under an alias meanwhile would be counted again under its machine.
+fn deliver(
+  edit state: State,
+  companies: Companies,
+  timing: Timing,
+  delivery: Delivery,
+  now: Moment,
+) -> List<Sighting> {
+  can_wait = now < delivery.arrived + timing.remember / 2
+  var held = List<Sighting>()
+  for seen in delivery.sightings {
+    match state.translations.resolve(seen.key, seen.span, now) {
+      none => state.count_for_router(delivery.router, :ambiguous)
+      some(whole) if can_wait and has_untranslated_end(companies, whole) => held.push(seen)
+      some(whole) =>
+        join(edit state, delivery.router, Sighting { ..seen, key: whole }, due: now + timing.wait)
+    }
+  }
+
+  held
+}
+
+fn has_untranslated_end(companies: Companies, key: FlowKey) -> Bool {
+  companies.kind_of(key.source.machine) is :untranslated
+    or companies.kind_of(key.destination.machine) is :untranslated
 }
 
 // A sighting can bridge the silence between several conversations, which then become one.

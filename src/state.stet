@@ -19,7 +19,7 @@ pub ContextIndexes is store.Indexes<(Text, u64), SavedContext> {
 }
 
 // One datagram's flows.
-pub data Delivery { router: Text, sightings: List<Sighting> }
+pub data Delivery { router: Text, arrived: Moment, sightings: List<Sighting> }
 
 // A conversation gathers records until it's due, and is then counted. After that it rests, so that
 // late copies are still known for what they are, and when it's due again it's forgotten.
@@ -71,7 +71,7 @@ pub type State {
 
   pub translations: Translations = Translations.new(),
 
-  // The key is the datagram's time of arrival, and its fingerprint.
+  // The key is when the flows began to wait, and their datagram's fingerprint.
   pub inbox: store.Table<(Moment, u64), Delivery> = store.Table(),
   pub conversations: store.Table<TrackedKey, Tracked, store.InMemory, TrackedIndexes> =
     store.Table(),

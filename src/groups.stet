@@ -1,0 +1,115 @@
+// Sorts machines into the groups that have to move together.
+import addr
+import graph
+import ./companies { Companies }
+import ./machines { Machine, Service }
+
+// Something that the operator says everyone shares, and so ties nobody to anybody.
+pub type Shared = service(Service) | network(company: Text, addr.Net)
+
+// Reads "udp/53", "acme:10.0.0.9" or "acme:10.8.0.0/16".
+pub fn Shared.parse(text: Str) -> Shared? {
+  (company, rest) = text.cut(':')
+  addresses = rest else return :service(try Service.parse(text))
+  :network(company, try addr.parse_net(addresses))
+}
+
+pub data Link { client: Machine, service: Service, server: Machine }
+
+fn is_shared(shared: [Shared], link: Link) -> Bool {
+  shared.any(each => match each {
+    :service(service) => service == link.service
+    :network(company, network) =>
+      is_in(link.client, company, network) or is_in(link.server, company, network)
+  })
+}
+
+fn is_in(machine: Machine, company: Str, network: addr.Net) -> Bool {
+  machine.company == company and network.contains(machine.address.ip())
+}
+
+pub type Effect =
+  | ties       // Its ends have to move together.
+  | uncertain  // They would, but an end is only known by an alias.
+  | nothing
+
+pub fn effect_of(companies: Companies, shared: [Shared], link: Link) -> Effect {
+  // Only what's shared is exempt, so it doesn't matter how small or how rare a dependency is.
+  spec are_machines =
+    companies.kind_of(link.client) is :machine and companies.kind_of(link.server) is :machine
+  claim (result is :ties) == (are_machines and not is_shared(shared, link))
+
+  if is_shared(shared, link) { return :nothing }
+  match (companies.kind_of(link.client), companies.kind_of(link.server)) {
+    (:machine, :machine) => :ties
+    (:outsider, _) | (_, :outsider) => :nothing
+    else => :uncertain
+  }
+}
+
+// Returns a label for each of `count` numbered machines, which is the same throughout a group.
+fn labels_for(count: u32, ties: [(u32, u32)]) -> List<Size> {
+  // **Groups.** Two machines that are tied are never in different groups.
+  claim result.size == count
+  claim every (a, b) in ties {
+    if a < count and b < count { result[a] == result[b] }
+  }
+
+  var sets = graph.UnionFind.new()
+  for at, (a, b) in ties {
+    invariant every i in 0..at {
+      sets.smallest_in_set(ties[i].0) == sets.smallest_in_set(ties[i].1)
+    }
+
+    _ = sets.union(a, b)
+  }
+
+  sets.labels(count)
+}
+
+// `members` is in order. `uncertain_links` counts the dependencies that may tie it to more.
+pub data Group { members: List<Machine> = [], uncertain_links: Int = 0 }
+
+// Each of the companies' own machines in `links` is in one group. The largest come first.
+pub fn group(companies: Companies, shared: [Shared], links: [Link]) -> List<Group> {
+  var numbers = Map<Machine, u32>(), ties = List<(u32, u32)>(), uncertain_ends = List<u32>()
+  for link in links {
+    client = number_of(edit numbers, companies, link.client)
+    server = number_of(edit numbers, companies, link.server)
+    match (effect_of(companies, shared, link), client, server) {
+      (:ties, some(a), some(b)) => ties.push((a, b))
+      (:ties, _, _) => panic("only machines are tied")
+      (:uncertain, _, _) => uncertain_ends.push((client else server) else continue)
+      (:nothing, _, _) => {}
+    }
+  }
+
+  labels = labels_for(u32(numbers.size), ties)
+  var by_label = Map<Int, Group>()
+  for machine, number in numbers {
+    by_label.get_or_insert(labels[number], Group {}).members.push(machine)
+  }
+
+  for number in uncertain_ends {
+    by_label.get_or_insert(labels[number], Group {}).uncertain_links += 1
+  }
+
+  var found = by_label.values()
+  for edit each in found { each.members.sort() }
+  found.sort_with((a, b) => {
+    if a.members.size != b.members.size {
+      a.members.size > b.members.size
+    } else {
+      a.members[0] < b.members[0]
+    }
+  })
+
+  found
+}
+
+// Numbers the companies' own machines as they turn up.
+fn number_of(edit numbers: Map<Machine, u32>, companies: Companies, machine: Machine) -> u32? {
+  if companies.kind_of(machine) is not :machine { return none }
+  next = u32(numbers.size)
+  numbers.get_or_insert(machine, next)
+}
