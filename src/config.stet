@@ -4,6 +4,7 @@ import json { Json }
 import net
 import settings
 import ./companies { Companies, Company }
+import ./groups { Shared }
 import ./settling { Timing }
 
 const gateways_name = "gateway"
@@ -32,6 +33,7 @@ type Seconds = Int where 1 <= it <= 86_400
 data ConfigFile is Json {
   companies: List<CompanyEntry>,
   gateway: GatewayEntry? = none,
+  shared: List<Text> = [],
   wait_seconds: Seconds = 300,
   remember_seconds: Seconds = 3_600,
 }
@@ -40,7 +42,7 @@ data ConfigFile is Json {
 // companies' routers may have the same addresses, so it's the port that says whose a datagram is.
 pub data Feed { company: Text?, host: net.Host, port: net.Port, routers: List<addr.Net> }
 
-pub data Config { feeds: List<Feed>, companies: Companies, timing: Timing }
+pub data Config { feeds: List<Feed>, companies: Companies, shared: List<Shared>, timing: Timing }
 
 pub fn feed_name(company: Text?) -> Text { company else gateways_name }
 
@@ -71,7 +73,12 @@ pub fn read(file: Path) -> Config {
   }
 
   timing = Timing { wait: given.wait_seconds * 1s, remember: given.remember_seconds * 1s }
-  Config { feeds, companies, timing }
+  Config {
+    feeds,
+    companies,
+    shared: given.shared.map(text => parse_shared(companies, text)),
+    timing,
+  }
 }
 
 fn add_feed(edit feeds: List<Feed>, company: Text?, listen: Setting, routers: [addr.Net]) {
@@ -84,6 +91,16 @@ fn add_feed(edit feeds: List<Feed>, company: Text?, listen: Setting, routers: [a
     settings.parse_address(listen) else fail invalid("`listen` for {name} must be HOST:PORT")
   if feeds.any(feed => feed.port == port) { fail invalid("{name} needs a port of its own") }
   feeds.push(Feed { company, host, port, routers })
+}
+
+fn parse_shared(companies: Companies, text: Str) -> Shared {
+  shared = Shared.parse(text)
+    else fail invalid("{text} in `shared` must be like udp/53, acme:10.0.0.9 or acme:10.8.0.0/16")
+  if shared is :network(name, _) and not companies.all.any(company => company.name == name) {
+    fail invalid("{text} in `shared` names no company")
+  }
+
+  shared
 }
 
 fn invalid(reason: LogLine) -> settings.Invalid { settings.invalid("--config", reason) }

@@ -16,6 +16,7 @@ const config_text = """
        "networks": ["10.0.0.0/8"], "aliases": ["100.64.2.0/24"]}
     ],
     "gateway": \{"listen": "127.0.0.1:2057", "routers": ["127.0.0.1/32"]},
+    "shared": ["udp/53", "acme:10.8.0.0/16"],
     "wait_seconds": 2
   }
   """
@@ -95,6 +96,36 @@ test "planners see who depends on a machine, and what it depends on" {
     expect undated(ask("DEPENDENCIES acme:10.0.0.2"))
       == ["acme:8.8.8.8 tcp/53 kind=outsider {totals}"]
     expect ask("DEPENDENTS acme:10.0.0.1").is_empty()
+  })
+}
+
+test "planners see the groups, what holds one together, and the busiest services" {
+  with_server(scenario: () => {
+    at_acme = Sent { from: "10.0.0.2:50000", to: "100.64.2.5:443", start: Clock.now() - 2s }
+    at_bolt = Sent { ..at_acme, from: "100.64.1.1:40000", to: "10.0.0.2:443" }
+    session = packets.nat_event(packets.session_opened, at_acme.start, at_acme, at_bolt)
+    export("gateway", packets.ipfix(Clock.now(), [session]))
+    export("acme", packets.netflow5(Clock.now(), [at_acme]))
+    export("bolt", packets.netflow5(Clock.now(), [at_bolt.answer()]))
+    export_conversation("acme", "10.0.0.1:50000", "10.0.0.2:443")
+    export_conversation("acme", "10.8.0.1:50000", "10.0.0.2:443")
+    export_conversation("bolt", "10.0.0.1:50000", "8.8.8.8:443")
+    settle()
+
+    largest = "size=3 uncertain=0 acme:10.0.0.1 acme:10.0.0.2 bolt:10.0.0.2"
+    expect ask("GROUPS")
+      == [largest, "size=1 uncertain=0 acme:10.8.0.1", "size=1 uncertain=0 bolt:10.0.0.1"]
+    expect ask("GROUP bolt:10.0.0.2") == [
+      largest,
+      "ties acme:10.0.0.1 tcp/443 acme:10.0.0.2",
+      "ties acme:10.0.0.2 tcp/443 bolt:10.0.0.2",
+    ]
+    expect ask("SERVICES") == [
+      "acme:10.0.0.2 tcp/443 dependents=2",
+      "bolt:8.8.8.8 tcp/443 dependents=1",
+      "bolt:10.0.0.2 tcp/443 dependents=1",
+    ]
+    expect send("planner", "AUTH {token}\nGROUP bolt:8.8.8.8").starts_with("OK 0\nERR only the")
   })
 }
 
@@ -192,6 +223,8 @@ test "a config that could mix up the companies is refused" {
     (`"bolt"`, `"gateway"`, "used twice"),
     ("100.64.2.0/24", "10.64.2.0/24", "overlaps"),
     ("100.64.2.0/24", "::ffff:10.64.2.0/120", "plain IPv4"),
+    ("udp/53", "dns", "must be like"),
+    ("acme:10.8", "acne:10.8", "names no company"),
     (":2056", "", "must be HOST:PORT"),
   )
   expect complaint_about(config_text.replace(part, replacement)).contains(complaint)

@@ -2,16 +2,24 @@
 import time
 import ./config { Config }
 import ./dependency { Dependency }
+import ./groups { Group, Link }
 import ./machines { Machine, Service }
 import ./routers { Counter }
 import ./state { State }
 
-pub type Query = dependents(Machine) | dependencies(Machine) | routers
+pub type Query =
+  | dependents(Machine)
+  | dependencies(Machine)
+  | services
+  | groups
+  | group(Machine)
+  | routers
 
 pub table Refusal | message: Str {
   unknown_command | "unknown command"
   bad_name        | "a machine's name is like acme:10.0.0.1"
   busy            | "busy"
+  not_a_machine   | "only the companies' own machines are in groups"
   never_seen      | "that machine isn't in the map"
 }
 
@@ -19,6 +27,9 @@ pub fn parse(words: [Str]) -> Query fails Refusal {
   match words {
     ["DEPENDENTS", name] => :dependents(parse_machine(name))
     ["DEPENDENCIES", name] => :dependencies(parse_machine(name))
+    ["SERVICES"] => :services
+    ["GROUPS"] => :groups
+    ["GROUP", name] => :group(parse_machine(name))
     ["ROUTERS"] => :routers
     else => fail :unknown_command
   }
@@ -42,6 +53,12 @@ pub fn answer(state: State, config: Config, query: Query) -> List<Text> fails Re
         describe(config, server, service, row.value())
       })
     }
+    :services => list_services(state)
+    :groups => groups.group(config.companies, config.shared, all_links(state)).map(describe_group)
+    :group(member) => {
+      check_seen(state, member)
+      explain_group(state, config, member)
+    }
     :routers => list_routers(state)
   }
 }
@@ -55,6 +72,46 @@ fn check_seen(state: State, machine: Machine) {
 
 fn describe(config: Config, other: Machine, service: Service, dependency: Dependency) -> Text {
   "{other} {service} kind={config.companies.kind_of(other).name} {dependency}"
+}
+
+fn all_links(state: State) -> List<Link> {
+  state.dependencies.all().map(row => {
+    (server, service, client) = row.key()
+    Link { client, service, server }
+  })
+}
+
+// Those with the most dependents come first, since they're the likeliest to be shared.
+fn list_services(state: State) -> List<Text> {
+  var dependents = Map<(Machine, Service), Int>()
+  for link in all_links(state) { dependents.increment((link.server, link.service)) }
+  dependents.entry_list()
+    .sorted_by(entry => -entry.value)
+    .map(entry => { "{entry.key.0} {entry.key.1} dependents={entry.value}" })
+}
+
+fn describe_group(group: Group) -> Text {
+  var line = "size={group.members.size} uncertain={group.uncertain_links}"
+  for member in group.members { line.add(" {member}") }
+  line
+}
+
+// The machine's group, and then each dependency that holds it together or makes it uncertain.
+fn explain_group(state: State, config: Config, member: Machine) -> List<Text> {
+  links = all_links(state)
+  all = groups.group(config.companies, config.shared, links)
+  group = all.first_where(each => each.members.has(member)) else fail Refusal.not_a_machine
+  members = Set.of(group.members)
+  var lines: List<Text> = [describe_group(group)]
+  for link in links {
+    if not members.has(link.client) and not members.has(link.server) { continue }
+    effect = groups.effect_of(config.companies, config.shared, link)
+    if effect is not :nothing {
+      lines.push("{effect.name} {link.client} {link.service} {link.server}")
+    }
+  }
+
+  lines
 }
 
 fn list_routers(state: State) -> List<Text> {
