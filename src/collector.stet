@@ -13,6 +13,7 @@ import ./state { database }
 const max_datagram_size = 65_535
 const max_queued_datagrams = 4_096
 const max_batch_size = 256
+const max_bytes_per_change = 128 << 10
 const settle_interval = 1s
 const warning_interval = 1m
 
@@ -88,14 +89,26 @@ fn save_batches(
 ) {
   var warnings = Warnings.new()
   while queue.pop_many(received, max_batch_size) is :ok(batch) {
-    database.change(rules.no_caller(), (state, _) => {
-      for datagram in batch {
-        intake.accept(edit state, config.companies, config.timing, datagram)
+    var start = 0, bytes = 0
+    for index, datagram in batch {
+      bytes += datagram.bytes.size
+      if bytes < max_bytes_per_change and index + 1 < batch.size { continue }
+      save(config, batch[start..index + 1]) catch e {
+        warnings.log("dropping datagrams, which couldn't be saved: {e}")
       }
-    }) catch e {
-      warnings.log("dropping datagrams, which couldn't be saved: {e}")
+
+      start = index + 1
+      bytes = 0
     }
   }
+}
+
+fn save(config: Config, datagrams: [Datagram]) {
+  database.change(rules.no_caller(), (state, _) => {
+    for datagram in datagrams {
+      intake.accept(edit state, config.companies, config.timing, datagram)
+    }
+  })
 }
 
 // A step that fails is tried again, since its work stays due.

@@ -57,7 +57,7 @@ pub Conversation is store.Row
 pub fn Conversation.of(sighting: Sighting, may_be_counted: Bool = false) -> Conversation {
   Sighting { key, span, traffic, exporter, vantage } = sighting
   var tally = Tally.new()
-  if not may_be_counted { tally.add(vantage, traffic.bytes) }
+  tally.add(vantage, if may_be_counted { 0 } else { traffic.bytes })
   seen = Direction {
     tally,
     signs: Signs.of(answers.sign_of(key.protocol, traffic), span),
@@ -77,6 +77,10 @@ pub fn Conversation.merge(edit self, other: Conversation) {
   @forward.merge(other.forward)
   @backward.merge(other.backward)
   @roles = @roles else other.roles
+}
+
+pub fn Conversation.vantage_count(self) -> Int {
+  @forward.tally.vantage_count() + @backward.tally.vantage_count()
 }
 
 // The key of its direction from the client to the server, once it has been counted.

@@ -12,6 +12,7 @@ pub type Counter =
   | unplaced      // a gateway's records with an address that could be either company's
   | ambiguous     // flows that were left out, since a translated end could be more than one machine
   | late          // flows whose bytes were left out, since they may have been counted before
+  | excess        // flows that were left out, since their conversation had too many copies already
 
 pub data Router { last_heard: Moment, counts: Map<Counter, Int> = Map() }
 

@@ -12,8 +12,11 @@ pub data Timing { wait: Duration, remember: Duration }
 // Records with one key belong to the same conversation unless there's a longer silence than this.
 const max_silence = 1m
 
+// No real path has this many, and each one makes every later record of the conversation slower.
+const max_vantages = 256
+
 // Other writers wait for a change, so each does about this much.
-const batch_size = 2_000
+const batch_size = 1_000
 
 pub fn has_flows_due(state: State, timing: Timing, now: Moment) -> Bool {
   state.inbox.all().through(now - timing.wait).limit(1).count() > 0
@@ -73,12 +76,16 @@ fn join(edit state: State, router: Str, sighting: Sighting, due: Moment) {
 
   seen = Conversation.of(sighting, may_be_counted: is_late)
   var joined = Tracked { conversation: seen, phase: :gathering, due, cutoff }
-  for (id, tracked) in near {
-    state.conversations.remove(id)
+  for (_, tracked) in near {
     joined.conversation.merge(tracked.conversation)
     if tracked.phase is :gathering { joined.due = min(joined.due, tracked.due) }
   }
 
+  if joined.conversation.vantage_count() > max_vantages {
+    return state.count_for_router(router, :excess)
+  }
+
+  for (id, _) in near { state.conversations.remove(id) }
   state.conversations.insert((key, joined.conversation.span.end), joined)
 }
 

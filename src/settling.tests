@@ -148,3 +148,13 @@ test "the store refuses to forget a dependency" {
   saved_state.run_rules(bench.state, emptied, edit tx)
   expect tx.broken_rule is not none
 }
+
+test "a conversation keeps a limited number of copies" {
+  var bench = Bench {}
+  bench.export_both("acme/1", bench.request())
+  bench.pass(1s)
+  copies = List.filled_by(max_vantages, i => Sent { ..bench.request(), interface: u16(i) })
+  bench.export("acme/2", copies)
+  expect bench.settle() == one_request
+  expect bench.count_of("acme/2", :excess) == 2
+}

@@ -35,6 +35,8 @@ pub fn Tally.merge(edit self, other: Tally) {
   for vantage, bytes in other.reports { @add(vantage, bytes) }
 }
 
+pub fn Tally.vantage_count(self) -> Size { @reports.size }
+
 // Routers cut a flow into records at different times, so copies can't be paired off. But each
 // vantage's records add up to the whole, unless some were lost, so the largest sum is the best.
 pub fn Tally.total(self) -> ByteCount {
