@@ -1,8 +1,10 @@
 // Receives the routers' datagrams, saves them, and settles them as they fall due. Nothing is ever
 // sent back.
+import error
 import net
 import queue
 import tasks
+import server/config as server_config
 import server/rules
 import ./companies { Companies }
 import ./config { Config, Feed }
@@ -14,6 +16,7 @@ const max_datagram_size = 65_535
 const max_queued_datagrams = 4_096
 const max_batch_size = 256
 const max_bytes_per_change = 128 << 10
+const spare_bytes_per_row = 400
 const settle_interval = 1s
 const warning_interval = 1m
 
@@ -104,6 +107,9 @@ fn save_batches(
 }
 
 fn save(config: Config, datagrams: [Datagram]) {
+  // This stops short of the store's own limit, or a full inbox would leave no room to empty it.
+  if not server_config.has_memory_for_growth() { fail error.new(507, "memory is nearly full") }
+
   database.change(rules.no_caller(), (state, _) => {
     for datagram in datagrams {
       intake.accept(edit state, config.companies, config.timing, datagram)
@@ -116,6 +122,12 @@ fn keep_settling(companies: Companies, timing: Timing) {
   var warnings = Warnings.new()
   while tasks.sleep(settle_interval) is :woke {
     now = Clock.now()
+    if is_memory_short() {
+      warnings.log(
+        "memory is short, so conversations are forgotten early, and some bytes go uncounted"
+      )
+    }
+
     join_flows(companies, timing, now) catch e { warnings.log("couldn't join flows: {e}") }
     advance(timing, now) catch e { warnings.log("couldn't count conversations: {e}") }
     tidy(timing, now) catch e { warnings.log("couldn't remove old records: {e}") }
@@ -123,7 +135,9 @@ fn keep_settling(companies: Companies, timing: Timing) {
 }
 
 fn join_flows(companies: Companies, timing: Timing, now: Moment) {
-  while settling.has_flows_due(database.state(), timing, now) {
+  loop {
+    make_room(timing, now)
+    if not settling.has_flows_due(database.state(), timing, now) { return }
     database.change(
       rules.no_caller(),
       (state, _) => settling.join_flows(edit state, companies, timing, now),
@@ -131,13 +145,38 @@ fn join_flows(companies: Companies, timing: Timing, now: Moment) {
   }
 }
 
+// This leaves room for new datagrams, and for a planner's question about the whole map.
+fn is_memory_short() -> Bool {
+  state = database.state()
+  rows = state.conversations.size() + state.dependencies.size()
+  not server_config.has_memory_for_growth(rows * spare_bytes_per_row)
+}
+
+// Without this, a full memory would stop the map until conversations fell due. Forgetting one early
+// can leave later bytes out, but can't count any twice.
+fn make_room(timing: Timing, now: Moment) {
+  horizon = now + timing.wait + timing.remember
+
+  // A conversation takes one turn to be counted and another to be forgotten, so this frees about
+  // twice as many as a batch of flows adds.
+  for _ in 0..4 {
+    if not is_memory_short() { return }
+    if not settling.has_conversations_due(database.state(), horizon) { return }
+    advance_batch(timing, now, through: horizon)
+  }
+}
+
 fn advance(timing: Timing, now: Moment) {
   while settling.has_conversations_due(database.state(), now) {
-    database.change(rules.no_caller(), (state, tx) => {
-      tx.allow_when_full()  // This is what frees memory.
-      settling.advance_conversations(edit state, timing, now)
-    })
+    advance_batch(timing, now, through: now)
   }
+}
+
+fn advance_batch(timing: Timing, now: Moment, through: Moment) {
+  database.change(rules.no_caller(), (state, tx) => {
+    tx.allow_when_full()  // This is what frees memory.
+    settling.advance_conversations(edit state, timing, now, through)
+  })
 }
 
 fn tidy(timing: Timing, now: Moment) {

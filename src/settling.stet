@@ -127,9 +127,9 @@ pub fn has_conversations_due(state: State, now: Moment) -> Bool {
   state.conversations.all_by(it => it.due).through(now).limit(1).count() > 0
 }
 
-// Counts or forgets one batch of the conversations that are due.
-pub fn advance_conversations(edit state: State, timing: Timing, now: Moment) {
-  due = state.conversations.all_by(it => it.due).through(now).limit(batch_size).to_list()
+// Counts or forgets one batch of the conversations that are due by `through`.
+pub fn advance_conversations(edit state: State, timing: Timing, now: Moment, through: Moment) {
+  due = state.conversations.all_by(it => it.due).through(through).limit(batch_size).to_list()
   for (id, tracked) in take due {
     match tracked.phase {
       :gathering => {

@@ -158,3 +158,22 @@ test "a conversation keeps a limited number of copies" {
   expect bench.settle() == one_request
   expect bench.count_of("acme/2", :excess) == 2
 }
+
+test "a conversation that's forgotten early, for lack of memory, still isn't counted twice" {
+  var bench = Bench {}
+  request = bench.request()
+  bench.export_both("acme/1", request)
+  bench.pass(5m)
+  for _ in 0..2 {
+    advance_conversations(
+      edit bench.state,
+      Timing { wait: 5m, remember: 1h },
+      bench.now,
+      through: bench.now + 2h,
+    )
+  }
+
+  expect bench.state.conversations.size() == 0
+  bench.export_both("acme/2", request)
+  expect bench.settle() == one_request
+}
