@@ -27,6 +27,15 @@ fn Direction.merge(edit self, other: Direction) {
   @counted += other.counted
 }
 
+// Nothing is lost or made up in a merge, and attempts and refusals don't add up to an answer.
+spec fn is_sum(whole: Direction, a: Direction, b: Direction) -> Bool {
+  whole.counted == a.counted + b.counted
+    and Int(whole.signs.strongest) == max(Int(a.signs.strongest), Int(b.signs.strongest))
+    and every each: Vantage {
+      whole.tally.reported_by(each) == a.tally.reported_by(each) + b.tally.reported_by(each)
+    }
+}
+
 // Returns the bytes that weren't counted before.
 fn Direction.count_new_bytes(edit self) -> ByteCount {
   claim @counted == old @counted + result
@@ -55,6 +64,14 @@ pub Conversation is store.Row
 
 // If its bytes may have been counted before, a sighting still shows that its sender took part.
 pub fn Conversation.of(sighting: Sighting, may_be_counted: Bool = false) -> Conversation {
+  // A record is never its own answer, and its bytes are only its own vantage's.
+  claim result.forward.signs.strongest is :attempt_or_refusal
+    or result.backward.signs.strongest is :attempt_or_refusal
+  claim every each: Vantage {
+    result.forward.tally.reported_by(each) + result.backward.tally.reported_by(each)
+      == if each == sighting.vantage and not may_be_counted { sighting.traffic.bytes } else { 0 }
+  }
+
   Sighting { key, span, traffic, exporter, vantage } = sighting
   var tally = Tally.new()
   tally.add(vantage, if may_be_counted { 0 } else { traffic.bytes })
@@ -73,6 +90,9 @@ pub fn Conversation.of(sighting: Sighting, may_be_counted: Bool = false) -> Conv
 }
 
 pub fn Conversation.merge(edit self, other: Conversation) {
+  claim is_sum(@forward, old @forward, other.forward)
+  claim is_sum(@backward, old @backward, other.backward)
+
   @span = @span.joined(other.span)
   @forward.merge(other.forward)
   @backward.merge(other.backward)
