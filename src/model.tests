@@ -140,3 +140,31 @@ test "the map is what really happened, however it's reported" (plans: Plans, see
   for _ in 0..2 { _ = bench.settle() }
   expect bench.settle().sorted() == truth(plans)
 }
+
+// A router reports its next few bursts of one connection as one record, after a delay.
+type Few = Int where 1 <= it <= 4
+data LateReport { router: HostNumber, bursts: Few, delay: Few }
+type LateReports = List<LateReport> where it.size <= 12
+
+test "however late the copies come, no more bytes are counted than were sent" (
+  reports: LateReports,
+) {
+  var bench = Bench {}, reported = [0, 0, 0]
+  first = Sent { ..bench.request(), start: bench.now - 400h }
+  for report in reports {
+    // A burst of 1,000 bytes each way is sent every ten minutes.
+    flow = Sent {
+      ..first,
+      start: first.start + reported[report.router] * 10m,
+      length: (report.bursts - 1) * 10m,
+      bytes: u32(report.bursts * 1000),
+    }
+
+    bench.export("acme/{report.router}", [flow, flow.answer(flow.bytes)])
+    reported[report.router] += report.bursts
+    for _ in 0..4 * report.delay { bench.pass(5m) }
+
+    counted = bench.state.dependencies.all().values().sum(known => known.bytes())
+    expect 2000 <= counted <= 2000 * max(reported[1], reported[2])
+  }
+}

@@ -100,8 +100,8 @@ fn forgotten_through(state: State, key: FlowKey) -> Moment? {
   )
 }
 
-// A sighting that starts before this may repeat a forgotten conversation. But if it joins one
-// that's been remembered all along, those that were forgotten meanwhile had other ports.
+// A sighting that starts before this may repeat a forgotten conversation. The dependency only knows
+// that for all ports together, so a conversation that outlasts the forgotten ones knows better.
 fn cutoff_for(forgotten: Moment?, near: [Tracked]) -> Moment? {
   through = try forgotten
   earliest = near.first() else return through
@@ -129,8 +129,9 @@ pub fn has_conversations_due(state: State, now: Moment) -> Bool {
 
 // Counts or forgets one batch of the conversations that are due by `through`.
 pub fn advance_conversations(edit state: State, timing: Timing, now: Moment, through: Moment) {
-  due = state.conversations.all_by(it => it.due).through(through).limit(batch_size).to_list()
-  for (id, tracked) in take due {
+  for id in state.conversations.all_by(it => it.due).through(through).limit(batch_size).keys() {
+    // It's read only now, since forgetting one conversation can change the next.
+    tracked = state.conversations.get(id) else panic("only its own turn removes a conversation")
     match tracked.phase {
       :gathering => {
         var counted = tracked.conversation
@@ -174,6 +175,13 @@ fn forget(edit state: State, id: TrackedKey, old_conversation: Conversation) {
   })
 
   if not was_counted { panic("a conversation has roles only once it's counted") }
+
+  // One record may yet span both this conversation and the next with its key.
+  for next in state.conversations.all().under(id.0).after(id).limit(1).keys() {
+    _ = state.conversations.update(next, tracked => {
+      tracked.cutoff = later(tracked.cutoff, old_conversation.span.end)
+    })
+  }
 }
 
 pub fn has_leftovers(state: State, timing: Timing, now: Moment) -> Bool {

@@ -177,3 +177,20 @@ test "a conversation that's forgotten early, for lack of memory, still isn't cou
   bench.export_both("acme/2", request)
   expect bench.settle() == one_request
 }
+
+test "a record that spans a forgotten burst and a remembered one doesn't count the first again" {
+  var bench = Bench {}
+  first = bench.request()
+  bench.export_both("acme/1", first)
+
+  // After an hour, the first is forgotten in the same batch as the second is counted.
+  pause = each(40m, 1h)
+  for _ in 0..pause / 5m { bench.pass(5m) }
+  bench.export_both("acme/1", bench.request())
+  for _ in 0..8 { bench.pass(5m) }
+  expect bench.state.conversations.size() == 1
+
+  whole = Sent { ..first, length: pause + 1s, bytes: 2000 }
+  bench.export("acme/2", [whole, whole.answer(18_000)])
+  expect bench.settle() == ["acme:10.0.0.1 > acme:10.0.0.2 tcp/443 x2 2000/18000"]
+}

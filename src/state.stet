@@ -25,8 +25,7 @@ pub data Delivery { router: Text, arrived: Moment, sightings: List<Sighting> }
 // late copies are still known for what they are, and when it's due again it's forgotten.
 pub type Phase = gathering | resting
 
-// `cutoff` is the latest time that a forgotten conversation with the same key may have reached, as
-// of when this one began.
+// `cutoff` is the latest time that a forgotten conversation with the same key may have reached.
 pub data Tracked { conversation: Conversation, phase: Phase, due: Moment, cutoff: Moment? }
 
 // A conversation's key, and its end. Those with the same key don't overlap.
