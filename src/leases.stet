@@ -76,6 +76,10 @@ pub fn Leases.origins(self, flow: Span) -> List<FlowKey>? {
     }
   }
 
+  claim if @dropped_through is none and @marks.any(mark => mark.span.is_near(flow, 5s)) {
+    result is not none
+  }
+
   // Nobody is ever named for a session that was over before the flow, or that began after it.
   claim if result is some(found) {
     every origin in found {

@@ -1,4 +1,6 @@
 // The names of machines and of the traffic between them. All of these can be keys in the store.
+must only panic explicitly
+
 import addr
 import server/store
 

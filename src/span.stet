@@ -1,3 +1,5 @@
+must only panic explicitly
+
 // A stretch of time, with both of its ends.
 pub data Span { start: Moment, end: Moment } where start <= end
 
