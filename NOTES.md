@@ -7,6 +7,12 @@
 - **Which machines "must be moved together"?** For now, all that a chain of dependencies joins,
   however rare or small. DNS alone would then join everything, so the operator can list the
   services and machines that everyone shares.
+- **What if a translator's record is lost?** Nothing then shows that the two sides are one
+  conversation. For now each side is listed, with its bytes, under the address that it saw, which is
+  better than hiding a dependency. That's marked `untranslated` only if the address is an alias.
+- **Which routers will send?** The spec names no format. Running totals (`octetTotalCount`), Cisco
+  ASA's counters, and NAT events for port blocks or whole addresses aren't read, and sFlow isn't
+  either. `ROUTERS` shows them as `unusable` or `malformed`.
 
 ## Rules that must always hold
 
@@ -19,3 +25,29 @@
 6. Two machines are never put in different groups if one depends on the other, unless the operator
    said that the service or one of the machines is shared.
 7. Only a listed router can add to the map, and only a planner with a token can read it.
+
+## Other rules
+
+- Only TCP and UDP count. Records of packets that a router says it dropped are ignored.
+- TCP is answered if both ends acknowledged something by more than a bare reset. Without flags, one
+  end's packets must average over 100 bytes. UDP is answered if both ends sent something.
+- Records with the same ends and ports are one conversation until there's a minute of silence. Two
+  that were counted apart stay two in `conversations`, even if a later record bridges them.
+- A direction's bytes are the most that one place reported: one router's source port, input
+  interface, and ingress or egress. So traffic that's split between routes is undercounted, and
+  sampled counts aren't scaled up. A router that counts both in and out has to say which is which.
+- A record that may repeat a forgotten conversation still shows a dependency, but adds no bytes.
+- A dependency's days and dates are those when both ends were taking part.
+- A router whose export time is over two seconds from the collector's is taken to have a wrong
+  clock, and its records are shifted. So replayed datagrams count as happening now.
+- A flow needs a start and an end, and can't begin more than 400 days before it's exported.
+- A flow that two machines could have sent through one translated port is left out.
+- A translated session whose end isn't reported is kept until it has been idle for 25 hours.
+- Records that come before their template are lost. Templates survive a restart.
+- A machine is in the map only once it has a dependency. Asking about any other is an error.
+- Anything that isn't a command closes a planner's connection, and so do ten idle minutes.
+- When memory is short, conversations are forgotten early, and then datagrams are dropped. Both are
+  logged. Datagrams that are still on their way to the disk at a shutdown are lost.
+- The limits are 1,024 exporters for each router's address, 256 templates for each exporter, 512
+  fields in a template, 256 places reporting one conversation, and 256 records of one translated
+  port.
