@@ -30,7 +30,8 @@
 
 - Only TCP and UDP count. Records of packets that a router says it dropped are ignored.
 - TCP is answered if both ends acknowledged something by more than a bare reset. Without flags, one
-  end's packets must average over 100 bytes. UDP is answered if both ends sent something.
+  end's packets must be counted, and average over 100 bytes. UDP is answered if both ends sent
+  something.
 - Records with the same ends and ports are one conversation until there's a minute of silence. Two
   that were counted apart stay two in `conversations`, even if a later record bridges them.
 - A direction's bytes are the most that one place reported: one router's source port, input

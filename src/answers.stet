@@ -21,24 +21,29 @@ pub type Sign =
   | data
 
 pub fn sign_of(protocol: Protocol, traffic: Traffic) -> Sign {
-  // A connection attempt has no ACK, however often it's repeated, and a refusal is a bare reset.
+  // A connection attempt has no ACK, however often it's repeated. A refusal is a reset with no SYN,
+  // FIN or PSH, whatever other flags it has. Any other end with flags has taken part.
   spec flags = traffic.tcp_flags
-  claim if protocol == tcp and flags != 0 and ((flags & 0x10) == 0 or flags == 0x14) {
-    result is :attempt_or_refusal
+  spec is_attempt = (flags & 0x10) == 0
+  spec is_refusal = (flags & 0x04) != 0 and (flags & 0x0b) == 0
+  claim if protocol == tcp and flags != 0 {
+    if is_attempt or is_refusal {
+      result is :attempt_or_refusal
+    } else {
+      result is :acknowledgment | :data
+    }
   }
 
-  // A router that gives no flags can't make packets of an attempt's size look like more.
-  claim if protocol == tcp and flags == 0 and traffic.bytes <= 80 * traffic.packets {
-    result is :headers_only
+  // Without flags, only packets that are known to average over 100 bytes show more than an attempt.
+  spec are_large = traffic.packets > 0 and traffic.bytes > 100 * traffic.packets
+  claim if protocol == tcp and flags == 0 {
+    if are_large { result is :data } else { result is :headers_only }
   }
 
-  // An end that opened, used or closed a connection has taken part.
-  claim if protocol == tcp and (flags & 0x10) != 0 and (flags & 0x0b) != 0 {
-    result is :acknowledgment | :data
-  }
+  claim if protocol != tcp { result is :data }
 
   if protocol != tcp { return :data }
-  has_data = i128(traffic.bytes) > max_header_size * i128(traffic.packets)
+  has_data = traffic.packets > 0 and i128(traffic.bytes) > max_header_size * i128(traffic.packets)
   if traffic.tcp_flags == 0 {
     return if has_data { :data } else { :headers_only }
   }
@@ -78,6 +83,18 @@ pub table is_answered(one: Sign, other: Sign) -> Bool {
   :headers_only       | :headers_only or :acknowledgment => false
   :acknowledgment     | :headers_only                    => false
   _                   | _                                => true
+}
+
+// Both ends have to take part. If either has no flags to show that, one has to have sent data.
+claim every one: Sign {
+  every other: Sign {
+    is_answered(one, other)
+      == (one is not :attempt_or_refusal
+        and other is not :attempt_or_refusal
+        and (one is :data
+          or other is :data
+          or (one is :acknowledgment and other is :acknowledgment)))
+  }
 }
 
 // When both ends were taking part. So an end that keeps sending after the other has gone doesn't

@@ -194,3 +194,10 @@ test "a record that spans a forgotten burst and a remembered one doesn't count t
   bench.export("acme/2", [whole, whole.answer(18_000)])
   expect bench.settle() == ["acme:10.0.0.1 > acme:10.0.0.2 tcp/443 x2 2000/18000"]
 }
+
+test "a refusal isn't an answer when the router gives neither flags nor a count of packets" {
+  var bench = Bench {}
+  attempt = Sent { ..bench.request(), bytes: 60, packets: 0, flags: 0 }
+  bench.export("acme/1", [attempt, attempt.answer(40)])
+  expect bench.settle().is_empty()
+}
