@@ -4,7 +4,7 @@ import server/store
 import ./answers { Signs }
 import ./machines { FlowKey, Machine, Service }
 import ./records { Traffic }
-import ./roles { Basis, Clues, Exporter, Opening, Roles }
+import ./roles { Basis, Clues, End, Exporter, Opening, Roles }
 import ./span { Span }
 import ./tally { ByteCount, Tally, Vantage }
 
@@ -52,6 +52,13 @@ pub fn key_for(key: FlowKey) -> FlowKey {
   if key.source <= key.destination { key } else { key.reversed() }
 }
 
+// Two flows get the same key exactly when they have the same protocol and the same two ends.
+pub proof fn same_ends_share_a_key(a: FlowKey, b: FlowKey) {
+  spec are_parallel = a.source == b.source and a.destination == b.destination
+  spec are_opposite = a.source == b.destination and a.destination == b.source
+  claim (key_for(a) == key_for(b)) == (a.protocol == b.protocol and (are_parallel or are_opposite))
+}
+
 // `forward` is from its key's source to its destination. `roles` is fixed when it's first counted.
 pub type Conversation {
   pub readonly span: Span,
@@ -62,15 +69,27 @@ pub type Conversation {
 
 pub Conversation is store.Row
 
+// How many of the bytes that one end of its key sent are in the map.
+pub spec fn Conversation.counted_from(self, sender: End) -> Int {
+  if sender is :source { @forward.counted } else { @backward.counted }
+}
+
 // If its bytes may have been counted before, a sighting still shows that its sender took part.
 pub fn Conversation.of(sighting: Sighting, may_be_counted: Bool = false) -> Conversation {
-  // A record is never its own answer, and its bytes are only its own vantage's.
-  claim result.forward.signs.strongest is :attempt_or_refusal
-    or result.backward.signs.strongest is :attempt_or_refusal
+  // A record speaks only for the end that sent it, so it's never its own answer. Its bytes are only
+  // its own vantage's.
+  spec is_forward = key_for(sighting.key).source == sighting.key.source
+  spec sender = if is_forward { result.forward } else { result.backward }
+  spec receiver = if is_forward { result.backward } else { result.forward }
+  claim sender.signs.strongest == answers.sign_of(sighting.key.protocol, sighting.traffic)
+  claim receiver.signs.strongest is :attempt_or_refusal
   claim every each: Vantage {
-    result.forward.tally.reported_by(each) + result.backward.tally.reported_by(each)
-      == if each == sighting.vantage and not may_be_counted { sighting.traffic.bytes } else { 0 }
+    receiver.tally.reported_by(each) == 0
+      and sender.tally.reported_by(each)
+        == if each == sighting.vantage and not may_be_counted { sighting.traffic.bytes } else { 0 }
   }
+
+  claim result.span == sighting.span and sender.counted == 0 and receiver.counted == 0
 
   Sighting { key, span, traffic, exporter, vantage } = sighting
   var tally = Tally.new()
@@ -124,6 +143,14 @@ pub check Use {
   pub bytes_from_server: ByteCount,
 }
 
+// The use is by the sender of `request`, of the service that it was sent to.
+spec fn Use.is_for(self, request: FlowKey) -> Bool {
+  @client == request.source.machine
+    and @server == request.destination.machine
+    and @service.protocol == request.protocol
+    and @service.port == request.destination.port
+}
+
 // Returns what has been added since the last call, or none if there's been no answer.
 pub fn Conversation.count(
   edit self,
@@ -143,10 +170,28 @@ pub fn Conversation.count(
       and @backward.counted == max(old @backward.counted, (old @backward.tally).total())
   }
 
+  // Whichever end serves, the bytes to the server are the client's, and the others are its own.
   claim if result is some(use) {
-    use.bytes_to_server + use.bytes_from_server
-      == @forward.counted + @backward.counted - old @forward.counted - old @backward.counted
+    from_source = @forward.counted - old @forward.counted
+    from_destination = @backward.counted - old @backward.counted
+    @request(key) is some(request)
+      and use.is_for(request)
+      and if @roles?.server == :destination {
+        request == key
+          and use.bytes_to_server == from_source
+          and use.bytes_from_server == from_destination
+      } else {
+        request == key.reversed()
+          and use.bytes_to_server == from_destination
+          and use.bytes_from_server == from_source
+      }
   }
+
+  // Later bytes go to the same dependency as the first did, and counting changes no report.
+  claim if old @roles is not none { @roles == old @roles }
+  claim if result is none { identical(self, old self) }
+  claim identical(@forward.tally, old @forward.tally)
+  claim identical(@backward.tally, old @backward.tally)
 
   span = try answers.answered_span(@forward.signs, @backward.signs)
   is_new_conversation = @roles is none

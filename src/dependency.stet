@@ -31,7 +31,8 @@ pub type Dependency {
 pub Dependency is store.Row
 
 pub fn Dependency.established_by(use: Use) -> Dependency {
-  claim result.bytes() == use.bytes_to_server + use.bytes_from_server
+  claim result.bytes_to_server == use.bytes_to_server
+  claim result.bytes_from_server == use.bytes_from_server
 
   var dependency = Dependency { basis: use.basis, seen: use.span }
   dependency.add(use)

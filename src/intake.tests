@@ -182,3 +182,34 @@ test "if the translation never comes, the dependency is listed under the alias" 
   for _ in 0..30 { bench.pass(1m) }
   expect bench.settle() == ["acme:100.64.1.1 > bolt:10.0.0.1 tcp/8443 x1 1000/9000"]
 }
+
+test "one place's records add up, and two places' records are copies" {
+  var bench = Bench {}
+  request = bench.request()
+  bench.export("acme/7", [request.answer()])
+  bench.receive("acme/1", packets.ipfix(bench.now, [flow_values(request)]))
+  (router, values, total) = each(
+    ("acme/1", flow_values(Sent { ..request, start: request.start + 2s, bytes: 70 }), 1070),
+    ("acme/1", flow_values(Sent { ..request, flags: packets.ack, packets: 9 }), 2000),
+    ("acme/2", flow_values(request), 1000),
+    ("acme/1", flow_values(Sent { ..request, interface: 2 }), 1000),
+    ("acme/1", flow_values(request) + [number(61, 1)], 1000),
+  )
+  bench.receive(router, packets.ipfix(bench.now, [values]))
+  expect bench.settle() == ["acme:10.0.0.1 > acme:10.0.0.2 tcp/443 x1 {total}/9000"]
+}
+
+test "a translator that reports a flow both before and after translating it counts it once" {
+  var bench = Bench {}
+  inside = bench.request("10.0.0.1:50000", "10.0.0.2:443")
+  (from, to) = each(
+    ("10.0.0.9:50000", "10.0.0.2:443"),
+    ("10.0.0.1:40000", "10.0.0.2:443"),
+    ("10.0.0.1:50000", "10.0.0.9:443"),
+    ("10.0.0.1:50000", "10.0.0.2:80"),
+  )
+  outside = bench.request(from, to)
+  bench.log_session("acme/9", inside, outside)
+  bench.export("acme/9", [inside, outside, inside.answer(), outside.answer()])
+  expect bench.settle() == ["acme:10.0.0.1 > acme:{to.replace(":", " tcp/")} x1 1000/9000"]
+}

@@ -1,7 +1,7 @@
 // Moves flows from the inbox into conversations, and conversations into the map, as they fall due.
 import ./companies { Companies }
 import ./conversation { Conversation, Sighting }
-import ./dependency { Dependency }
+import ./dependency { Dependency, DependencyKey }
 import ./machines { Endpoint, FlowKey, Protocol, Service }
 import ./state { Delivery, State, Tracked, TrackedKey }
 
@@ -151,6 +151,24 @@ pub fn advance_conversations(edit state: State, timing: Timing, now: Moment, thr
 }
 
 fn count(edit state: State, key: FlowKey, edit counted: Conversation) {
+  // **The map's bytes.** The conversation's dependency gains just the bytes that are newly marked
+  // as counted, each in its own direction. No other dependency changes.
+  claim every id: DependencyKey {
+    identical(state.dependencies.row(id), (old state).dependencies.row(id))
+      or (counted.request(key) is some(request) and is_dependency_of(id, request))
+  }
+
+  claim every id: DependencyKey {
+    if counted.request(key) is some(request) and is_dependency_of(id, request) {
+      from_source = counted.counted_from(:source) - (old counted).counted_from(:source)
+      from_destination =
+        counted.counted_from(:destination) - (old counted).counted_from(:destination)
+      (request == key and has_gained(old state, state, id, from_source, from_destination))
+        or (request == key.reversed()
+          and has_gained(old state, state, id, from_destination, from_source))
+    }
+  }
+
   use = counted.count(
     key,
     is_source_known: is_known_service(state, key.protocol, key.source),
@@ -160,6 +178,25 @@ fn count(edit state: State, key: FlowKey, edit counted: Conversation) {
   if not state.dependencies.update(id, known => known.add(use)) {
     state.dependencies.insert(id, Dependency.established_by(use))
   }
+}
+
+spec fn is_dependency_of(id: DependencyKey, request: FlowKey) -> Bool {
+  (server, service, client) = id
+  client == request.source.machine
+    and server == request.destination.machine
+    and service == Service { protocol: request.protocol, port: request.destination.port }
+}
+
+spec fn has_gained(
+  before: State,
+  after: State,
+  id: DependencyKey,
+  to_server: Int,
+  from_server: Int,
+) -> Bool {
+  (was, now) = (before.dependencies.row(id), after.dependencies.row(id))
+  (now?.bytes_to_server else 0) == (was?.bytes_to_server else 0) + to_server
+    and (now?.bytes_from_server else 0) == (was?.bytes_from_server else 0) + from_server
 }
 
 fn is_known_service(state: State, protocol: Protocol, end: Endpoint) -> Bool {

@@ -201,3 +201,14 @@ test "a refusal isn't an answer when the router gives neither flags nor a count 
   bench.export("acme/1", [attempt, attempt.answer(40)])
   expect bench.settle().is_empty()
 }
+
+test "each direction's bytes are listed as its own, whichever end has the lower address" {
+  (client, server) = each(("10.0.0.1", "10.0.0.2"), ("10.0.0.2", "10.0.0.1"))
+  var bench = Bench {}
+  request = bench.request("{client}:50000", "{server}:443")
+  bench.export_both("acme/1", request)
+  _ = bench.settle()
+  bench.pass(5h)
+  bench.export_both("acme/2", request)
+  expect bench.settle() == ["acme:{client} > acme:{server} tcp/443 x1 1000/9000"]
+}
