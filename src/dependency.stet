@@ -54,8 +54,6 @@ pub fn Dependency.add(edit self, use: Use) {
   @bytes_from_server += use.bytes_from_server
 }
 
-pub fn Dependency.bytes(self) -> ByteCount { @bytes_to_server + @bytes_from_server }
-
 pub Dependency is Shown {
   fn text(self) -> Text {
     "rhythm={@days.rhythm().name} days={@days.count()}"

@@ -141,15 +141,17 @@ test "the map is what really happened, however it's reported" (plans: Plans, see
   expect bench.settle().sorted() == truth(plans)
 }
 
-// A router reports its next few bursts of one connection as one record, after a delay.
+// A router reports its next few bursts of one connection as one record, after a delay. Its record
+// of the answers may be lost.
 type Few = Int where 1 <= it <= 4
-data LateReport { router: HostNumber, bursts: Few, delay: Few }
+type Steps = Int where 2 <= it <= 16  // of five minutes, and a flow takes two to show
+data LateReport { router: HostNumber, bursts: Few, delay: Steps, has_answers: Bool }
 type LateReports = List<LateReport> where it.size <= 12
 
 test "however late the copies come, no more bytes are counted than were sent" (
   reports: LateReports,
 ) {
-  var bench = Bench {}, reported = [0, 0, 0]
+  var bench = Bench {}, reported = [0, 0, 0], least = 0
   first = Sent { ..bench.request(), start: bench.now - 400h }
   for report in reports {
     // A burst of 1,000 bytes each way is sent every ten minutes.
@@ -160,11 +162,15 @@ test "however late the copies come, no more bytes are counted than were sent" (
       bytes: u32(report.bursts * 1000),
     }
 
-    bench.export("acme/{report.router}", [flow, flow.answer(flow.bytes)])
+    answers: List<Sent> = if report.has_answers { [flow.answer(flow.bytes)] } else { [] }
+    bench.export("acme/{report.router}", [flow] + answers)
     reported[report.router] += report.bursts
-    for _ in 0..4 * report.delay { bench.pass(5m) }
+    if report.has_answers { least = 1000 }
+    for _ in 0..report.delay { bench.pass(5m) }
 
-    counted = bench.state.dependencies.all().values().sum(known => known.bytes())
-    expect 2000 <= counted <= 2000 * max(reported[1], reported[2])
+    sent = 1000 * max(reported[1], reported[2])
+    known = bench.state.dependencies.all().values()
+    expect least <= known.sum(each => each.bytes_to_server) <= sent
+    expect least <= known.sum(each => each.bytes_from_server) <= sent
   }
 }

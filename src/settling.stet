@@ -145,7 +145,7 @@ pub fn advance_conversations(edit state: State, timing: Timing, now: Moment, thr
 
         state.conversations.put(id, resting)
       }
-      :resting => forget(edit state, id, tracked.conversation)
+      :resting => forget(edit state, id, tracked)
     }
   }
 }
@@ -204,19 +204,25 @@ fn is_known_service(state: State, protocol: Protocol, end: Endpoint) -> Bool {
   state.dependencies.count_by(it => it.known_service, (end.machine, service)) > 0
 }
 
-fn forget(edit state: State, id: TrackedKey, old_conversation: Conversation) {
+fn forget(edit state: State, id: TrackedKey, forgotten: Tracked) {
   state.conversations.remove(id)
-  request = old_conversation.request(id.0) else return
-  was_counted = state.dependencies.update(dependency.key_for(request), known => {
-    known.forgotten_through = later(known.forgotten_through, old_conversation.span.end)
-  })
 
-  if not was_counted { panic("a conversation has roles only once it's counted") }
+  // One that was never counted still has to pass on what it knew of those before it.
+  var cutoff = forgotten.cutoff
+  if forgotten.conversation.request(id.0) is some(request) {
+    end = forgotten.conversation.span.end
+    cutoff = later(cutoff, end)
+    was_counted = state.dependencies.update(dependency.key_for(request), known => {
+      known.forgotten_through = later(known.forgotten_through, end)
+    })
 
-  // One record may yet span both this conversation and the next with its key.
+    if not was_counted { panic("a conversation has roles only once it's counted") }
+  }
+
+  // One record may yet span both a forgotten conversation and the next with its key.
   for next in state.conversations.all().under(id.0).after(id).limit(1).keys() {
     _ = state.conversations.update(next, tracked => {
-      tracked.cutoff = later(tracked.cutoff, old_conversation.span.end)
+      tracked.cutoff = later(tracked.cutoff, cutoff)
     })
   }
 }

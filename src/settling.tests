@@ -212,3 +212,19 @@ test "each direction's bytes are listed as its own, whichever end has the lower 
   bench.export_both("acme/2", request)
   expect bench.settle() == ["acme:{client} > acme:{server} tcp/443 x1 1000/9000"]
 }
+
+test "an unanswered burst between a forgotten one and a remembered one doesn't hide the first" {
+  var bench = Bench {}
+  first = bench.request()
+  bench.export_both("acme/1", first)
+  for _ in 0..2 { bench.pass(5m) }
+  bench.export("acme/1", [bench.request()])
+  for _ in 0..6 { bench.pass(5m) }
+  bench.export_both("acme/1", bench.request())
+  for _ in 0..9 { bench.pass(5m) }
+  expect bench.state.conversations.size() == 1
+
+  whole = Sent { ..first, length: 40m + 1s, bytes: 3000 }
+  bench.export("acme/2", [whole, whole.answer(18_000)])
+  expect bench.settle() == ["acme:10.0.0.1 > acme:10.0.0.2 tcp/443 x2 2000/18000"]
+}
