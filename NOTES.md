@@ -21,7 +21,8 @@
 3. An unanswered connection attempt never establishes a dependency.
 4. Traffic through a translator goes to the machine that held the address at that time, and never
    to an earlier or a later holder.
-5. A dependency is never forgotten, however rarely it's used, and a restart doesn't lose it.
+5. A dependency is never forgotten, however rarely it's used, and a restart doesn't lose it. Nor
+   does it lose any of its dates, days, conversations or bytes.
 6. Two machines are never put in different groups if one depends on the other, unless the operator
    said that the service or one of the machines is shared.
 7. Only a listed router can add to the map, and only a planner with a token can read it.

@@ -84,13 +84,13 @@ Each of these is about one part. That the parts are put together rightly is only
 - While a translator's records for an address and port are all kept, everyone that they show holding
   it within five seconds of a flow is a candidate for that flow, and then nobody else is. Leaving out
   a flow with two candidates, and following several translators, are only tested.
+- No change to the store removes a dependency, or takes away any of its dates, days, conversations
+  or bytes. That's also checked on every change.
 - A dependency between two of the companies' machines ties them unless it's shared, and tied machines
   get the same group number. Matching `shared`, listing the groups, and that untied machines stay
   apart, are only tested.
 - Only a listed router's datagram is taken in, and no question is answered before a valid token.
 - No datagram can overflow a number or go out of bounds in the decoders.
-
-**Checked on every change:** no dependency is removed, and its first and last dates only widen.
 
 **Only tested:** the formats, clock correction, which end serves, rhythms, late copies, and that
 crashes and power failures neither lose nor repeat what was saved. One test makes up traffic, has

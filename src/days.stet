@@ -6,14 +6,48 @@ import ./span { Span }
 // Days in a row, counted in UTC.
 data Run { first: DayNumber, last: DayNumber }
 
-// The runs are in order, and don't touch.
+fn Run.includes(self, other: Run) -> Bool { @first <= other.first and other.last <= @last }
+
 pub type Days { runs: List<Run> = [] }
+  // The runs are in order, and don't touch.
+  claim every run in @runs { run.first <= run.last }
+  claim every i in 1..@runs.size { @runs[i - 1].last + 1 < @runs[i].first }
 
 pub Days is store.Row
 
 pub fn Days.new() -> Days { Days {} }
 
+// Every day of `other` is one of these.
+pub spec fn Days.has_all(self, other: Days) -> Bool {
+  every theirs in other.runs {
+    any ours in @runs { ours.includes(theirs) }
+  }
+}
+
+pub fn Days.includes(self, other: Days) -> Bool {
+  claim result == @has_all(other)
+
+  proof runs_ascend(self)
+  proof runs_ascend(other)
+  other.runs.all(theirs => {
+    at = @runs.partition_point(ours => ours.last < theirs.last)
+    @runs.get(at) is some(ours) and ours.includes(theirs)
+  })
+}
+
+proof fn runs_ascend(days: Days) {
+  claim every j in 0..days.runs.size {
+    every i in 0..j { days.runs[i].last + 1 < days.runs[j].first }
+  }
+}
+
 pub fn Days.add(edit self, span: Span) {
+  claim @has_all(old self)
+  claim any run in @runs {
+    run.first <= time.date(span.start).day_number() and time.date(span.end).day_number() <= run.last
+  }
+
+  proof runs_ascend(self)
   var added = Run {
     first: time.date(span.start).day_number(),
     last: time.date(span.end).day_number(),

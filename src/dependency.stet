@@ -30,6 +30,16 @@ pub type Dependency {
 
 pub Dependency is store.Row
 
+// Nothing that was known of it earlier is missing.
+pub fn Dependency.includes(self, earlier: Dependency) -> Bool {
+  @seen.start <= earlier.seen.start
+    and earlier.seen.end <= @seen.end
+    and @days.includes(earlier.days)
+    and @conversations >= earlier.conversations
+    and @bytes_to_server >= earlier.bytes_to_server
+    and @bytes_from_server >= earlier.bytes_from_server
+}
+
 pub fn Dependency.established_by(use: Use) -> Dependency {
   claim result.bytes_to_server == use.bytes_to_server
   claim result.bytes_from_server == use.bytes_from_server
@@ -42,6 +52,8 @@ pub fn Dependency.established_by(use: Use) -> Dependency {
 pub fn Dependency.add(edit self, use: Use) {
   claim @bytes_to_server == old @bytes_to_server + use.bytes_to_server
   claim @bytes_from_server == old @bytes_from_server + use.bytes_from_server
+  claim @includes(old self)
+  claim @seen.start <= use.span.start and use.span.end <= @seen.end
 
   if Int(use.basis) > Int(@basis) { @basis = use.basis }
   @seen = @seen.joined(use.span)

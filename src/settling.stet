@@ -127,9 +127,21 @@ pub fn has_conversations_due(state: State, now: Moment) -> Bool {
   state.conversations.all_by(it => it.due).through(now).limit(1).count() > 0
 }
 
+spec fn only_grows(before: State, after: State) -> Bool {
+  every id: DependencyKey {
+    if before.dependencies.row(id) is some(was) {
+      after.dependencies.row(id) is some(now) and now.includes(was)
+    }
+  }
+}
+
 // Counts or forgets one batch of the conversations that are due by `through`.
 pub fn advance_conversations(edit state: State, timing: Timing, now: Moment, through: Moment) {
+  claim only_grows(old state, state)
+
   for id in state.conversations.all_by(it => it.due).through(through).limit(batch_size).keys() {
+    invariant only_grows(old state, state)
+
     // It's read only now, since forgetting one conversation can change the next.
     tracked = state.conversations.get(id) else panic("only its own turn removes a conversation")
     match tracked.phase {
@@ -169,6 +181,8 @@ fn count(edit state: State, key: FlowKey, edit counted: Conversation) {
     }
   }
 
+  claim only_grows(old state, state)
+
   use = counted.count(
     key,
     is_source_known: is_known_service(state, key.protocol, key.source),
@@ -205,6 +219,8 @@ fn is_known_service(state: State, protocol: Protocol, end: Endpoint) -> Bool {
 }
 
 fn forget(edit state: State, id: TrackedKey, forgotten: Tracked) {
+  claim only_grows(old state, state)
+
   state.conversations.remove(id)
 
   // One that was never counted still has to pass on what it knew of those before it.

@@ -1,6 +1,7 @@
 import server/saved_state
 import ./bench { Bench }
 import ./packets { Sent }
+import ./samples { noon }
 
 const one_request: List<Text> = ["acme:10.0.0.1 > acme:10.0.0.2 tcp/443 x1 1000/9000"]
 
@@ -139,14 +140,40 @@ test "records that all give a connection's first start count, while others come 
   expect bench.settle() == ["acme:10.0.0.1 > acme:10.0.0.2 tcp/443 x11 20000/180000"]
 }
 
-test "the store refuses to forget a dependency" {
+// The map after one pair of machines has talked at each of these hours from noon.
+fn map_of(hours: [Int], to_server: u32 = 1000, from_server: u32 = 9000) -> State {
   var bench = Bench {}
-  bench.export_both("acme/1", bench.request())
-  _ = bench.settle()
-  var emptied = copy bench.state, tx = saved_state.fake_tx("", bench.now)
-  emptied.dependencies.clear()
-  saved_state.run_rules(bench.state, emptied, edit tx)
-  expect tx.broken_rule is not none
+  for hour in hours {
+    bench.pass(noon + hour * 1h - bench.now)
+    request = Sent { ..bench.request(), bytes: to_server }
+    bench.export("acme/1", [request, request.answer(from_server)])
+    _ = bench.settle()
+  }
+
+  bench.state
+}
+
+fn is_refused(before: State, replacement: State) -> Bool {
+  var after = copy before, tx = saved_state.fake_tx("", noon)
+  after.dependencies.clear()
+  for (id, known) in replacement.dependencies.all().to_list() { after.dependencies.put(id, known) }
+  saved_state.run_rules(before, after, edit tx)
+  tx.broken_rule is not none
+}
+
+test "the store refuses to forget a dependency, or any of its dates, days, uses or bytes" {
+  before = map_of([1, 48, 49, 96])
+  expect not is_refused(before, map_of([0, 24, 48, 49, 96]))
+  lesser = each(
+    State {},
+    map_of([2, 48, 49, 96]),
+    map_of([1, 48, 49, 95]),
+    map_of([1, 24, 72, 96]),
+    map_of([1, 48, 96], to_server: 99_000, from_server: 99_000),
+    map_of([1, 48, 49, 96], to_server: 999, from_server: 99_000),
+    map_of([1, 48, 49, 96], to_server: 99_000, from_server: 8999),
+  )
+  expect is_refused(before, lesser)
 }
 
 test "a conversation keeps a limited number of copies" {

@@ -92,9 +92,10 @@ pub State is saved_state.Stored {
   fn rules(before: State, after: State, edit tx: saved_state.Tx) {
     only_grows = after.dependencies.all_changes(before.dependencies, (_, earlier, later) => {
       was = earlier else return true
-      later is some(now) and now.seen.start <= was.seen.start and was.seen.end <= now.seen.end
+      later is some(now) and now.includes(was)
     })
 
-    tx.guard_rule("a dependency is never forgotten", only_grows)
+    kept = tx.keeps_rule("a dependency is never forgotten", only_grows)
+    proved require kept
   }
 }
