@@ -43,7 +43,8 @@
 - A router whose export time is over two seconds from the collector's is taken to have a wrong
   clock, and its records are shifted. So replayed datagrams count as happening now.
 - A flow needs a start and an end, and can't begin more than 400 days before it's exported.
-- A flow that two machines could have sent through one translated port is left out.
+- A flow that two machines could have sent through one translated port is left out. So is one that's
+  near only sessions that it lies outside, and reaches more than five seconds from.
 - A translated session whose end isn't reported is kept until it has been idle for 25 hours.
 - Records that come before their template are lost. Templates survive a restart.
 - A machine is in the map only once it has a dependency. Asking about any other is an error.

@@ -213,3 +213,14 @@ test "a translator that reports a flow both before and after translating it coun
   bench.export("acme/9", [inside, outside, inside.answer(), outside.answer()])
   expect bench.settle() == ["acme:10.0.0.1 > acme:{to.replace(":", " tcp/")} x1 1000/9000"]
 }
+
+test "a session whose end was lost doesn't give its traffic to the port's next holder" {
+  var bench = Bench {}
+  first = crossing(bench)
+  bench.log_session("gateway/1", first.at_acme, first.at_bolt)
+  bench.pass(1m)
+  bench.export_both("bolt/1", Sent { ..first.at_bolt, start: bench.now - 1m, length: 48s })
+  second = crossing(bench, "10.0.0.2:50000")
+  bench.log_session("gateway/1", second.at_acme, second.at_bolt)
+  expect bench.settle() == [] and bench.count_of("bolt/1", :ambiguous) == 2
+}

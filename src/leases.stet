@@ -1,5 +1,6 @@
 // Says what a translated flow key stood for at a given time. A translator lends the same address
 // and port to one machine after another, and its records may be lost or come in any order.
+import server/store
 import ./machines { FlowKey }
 import ./span { Span }
 
@@ -16,8 +17,22 @@ pub type MarkKind =
 // A translator's word that the key stood for `origin` during `span`.
 pub data Mark { kind: MarkKind, span: Span, origin: FlowKey }
 
-// `marks` is in order of their ends. Those that ended by `dropped_through` are no longer all there.
-pub data Leases { marks: List<Mark> = [], dropped_through: Moment? = none }
+// True if the flow lies wholly outside the session, and goes further from it than the slack.
+fn Mark.excludes(self, flow: Span) -> Bool {
+  match @kind {
+    :opened => flow.end <= @span.start and flow.start + slack < @span.start
+    :closed => flow.start >= @span.end and flow.end > @span.end + slack
+    :used => false
+  }
+}
+
+// The marks that ended by `dropped_through` are no longer all there.
+pub type Leases { marks: List<Mark> = [], dropped_through: Moment? = none }
+  claim every i in 1..@marks.size { @marks[i - 1].span.end <= @marks[i].span.end }
+
+pub Leases is store.Row
+
+pub fn Leases.new() -> Leases { Leases {} }
 
 pub fn Leases.add(edit self, take mark: Mark) {
   // Times may only be good to a second, so a short session's end can seem to come before its start.
@@ -62,58 +77,113 @@ pub fn Leases.has_open_session(self) -> Bool {
 
 // Returns all that the key may have stood for during a flow. It's none if that can't be told.
 pub fn Leases.origins(self, flow: Span) -> List<FlowKey>? {
-  // **Translated addresses.** Everyone who held the key around that time is named, and then nobody
-  // else is.
+  // **Translated addresses.** Everyone who held the key around that time is named.
   claim if result is some(found) {
     every mark in @marks {
       if mark.span.is_near(flow, 5s) { found.has(mark.origin) }
     }
   }
 
-  claim if result is some(found) and @marks.any(mark => mark.span.is_near(flow, 5s)) {
+  // So is the holder of a session that the flow began or ended in the middle of, even if that
+  // session's other record was lost.
+  claim if result is some(found) {
+    every at, mark in @marks {
+      if @begins_inside(at, flow) or @ends_inside(at, flow) { found.has(mark.origin) }
+    }
+  }
+
+  // Nobody else is: not for a session that was over before the flow, nor one that began after it.
+  claim if result is some(found) {
+    every origin in found {
+      any mark in @marks { mark.origin == origin and @may_cover(mark, flow) }
+    }
+  }
+
+  // If the flow begins and ends near marks, only those that are near it count.
+  claim if result is some(found) and @has_mark_near(flow.start) and @has_mark_near(flow.end) {
     every origin in found {
       any mark in @marks { mark.origin == origin and mark.span.is_near(flow, 5s) }
     }
   }
 
+  // A flow that's near marks gets an answer, unless it's outside all of their sessions.
   claim if @dropped_through is none and @marks.any(mark => mark.span.is_near(flow, 5s)) {
-    result is not none
-  }
-
-  // Nobody is ever named for a session that was over before the flow, or that began after it.
-  claim if result is some(found) {
-    every origin in found {
-      any mark in @marks { mark.origin == origin and may_cover(mark, flow) }
+    (result is none) == every mark in @marks {
+      if mark.span.is_near(flow, 5s) { is_outside(flow, mark) }
     }
   }
 
-  if @dropped_through is some(through) and flow.end <= through { return none }
+  proof marks_are_in_order(self)
+  if @dropped_through is some(through) and flow.end <= through + slack { return none }
   near = @marks.filter(mark => mark.span.is_near(flow, slack))
-  if not near.is_empty() { return near.map(mark => mark.origin) }
+  if not near.is_empty() and near.all(mark => mark.excludes(flow)) { return none }
+  var found = near.map(mark => mark.origin)
 
-  // The flow is in the middle of a session, if either of its records says so.
-  var found = List<FlowKey>()
+  // An end of the flow is in the middle of a session, if either of that one's records says so.
   earlier = @marks.last_where(mark => mark.kind is not :used and mark.span.end < flow.start)
-  if earlier is some(start) and start.kind is :opened {
-    found.push(start.origin)
-
+  if earlier is some(start) and start.kind is :opened and not @has_mark_near(flow.start) {
     // If someone else has used the key since, that session's end was lost.
-    since = @marks.last_where(mark => mark.span.end < flow.start)
-    if since is some(mark) and mark.origin != start.origin { return none }
+    if @marks.last_where(mark => mark.span.end < flow.start)?.origin == start.origin {
+      found.push(start.origin)
+    } else if near.is_empty() {
+      return none
+    }
   }
 
   later = @marks.first_where(mark => mark.kind is not :used and mark.span.start > flow.end)
-  if later is some(end) and end.kind is :closed {
-    found.push(end.origin)
-    until = @marks.first_where(mark => mark.span.start > flow.end)
-    if until is some(mark) and mark.origin != end.origin { return none }
+  if later is some(end) and end.kind is :closed and not @has_mark_near(flow.end) {
+    if @marks.first_where(mark => mark.span.start > flow.end)?.origin == end.origin {
+      found.push(end.origin)
+    } else if near.is_empty() {
+      return none
+    }
   }
 
   found
 }
 
-spec fn may_cover(mark: Mark, flow: Span) -> Bool {
-  is_over = mark.kind is not :opened and mark.span.end + 5s < flow.start
-  is_yet_to_begin = mark.kind is not :closed and mark.span.start > flow.end + 5s
-  not is_over and not is_yet_to_begin
+fn Leases.has_mark_near(self, time: Moment) -> Bool {
+  claim result == any mark in @marks { mark.span.start - 5s <= time <= mark.span.end + 5s }
+
+  @marks.any(mark => mark.span.start <= time + slack and time <= mark.span.end + slack)
+}
+
+spec fn is_outside(flow: Span, mark: Mark) -> Bool {
+  (mark.kind is :opened and flow.end <= mark.span.start and flow.start < mark.span.start - 5s)
+    or (mark.kind is :closed and mark.span.end <= flow.start and mark.span.end + 5s < flow.end)
+}
+
+// The mark at `at` opened a session before the flow began, and the next came well after that.
+spec fn Leases.begins_inside(self, at: Int, flow: Span) -> Bool {
+  0 <= at < @marks.size
+    and @marks[at].kind is :opened
+    and @marks[at].span.end < flow.start
+    and every i in at + 1..@marks.size { @marks[i].span.start > flow.start + 5s }
+}
+
+// The mark at `at` closed a session after the flow ended, and the one before came well before that.
+spec fn Leases.ends_inside(self, at: Int, flow: Span) -> Bool {
+  0 <= at < @marks.size
+    and @marks[at].kind is :closed
+    and @marks[at].span.start > flow.end
+    and every i in 0..at { @marks[i].span.end + 5s < flow.end }
+    and every i in at + 1..@marks.size { @marks[i].span.start > flow.end + 5s }
+}
+
+// The mark is near the flow, or it opens or closes a session that the flow is in, and no other
+// session began or ended between the two.
+spec fn Leases.may_cover(self, mark: Mark, flow: Span) -> Bool {
+  mark.span.is_near(flow, 5s)
+    or (mark.kind is :opened and mark.span.end < flow.start and every other in @marks {
+      other.kind is :used or not (mark.span.end < other.span.end < flow.start)
+    })
+    or (mark.kind is :closed and mark.span.start > flow.end and every other in @marks {
+      other.kind is :used or not (flow.end < other.span.start and other.span.end < mark.span.end)
+    })
+}
+
+proof fn marks_are_in_order(leases: Leases) {
+  claim every j in 0..leases.marks.size {
+    every i in 0..j { leases.marks[i].span.end <= leases.marks[j].span.end }
+  }
 }

@@ -73,3 +73,73 @@ test "a key keeps a limited number of marks" {
     leases_of([(MarkKind.opened, 0, 1)] + List.filled_by(400, i => (MarkKind.used, i + 1, 1)))
   expect leases.marks.size <= max_marks and hosts(leases, at(500)) == [1]
 }
+
+// From `from` to `to` seconds after the 20th minute.
+fn around_handover(from: Int, to: Int) -> Span {
+  Span.between(noon + 20m + from * 1s, noon + 20m + to * 1s)
+}
+
+test "a flow that reaches a handover isn't just the other holder's, when one record is lost" {
+  end_lost = leases_of([(:opened, 10, 1), (:opened, 20, 2), (:closed, 30, 2)])
+  expect hosts(end_lost, around_handover(-60, 60)) == [1, 2]
+  expect hosts(end_lost, around_handover(-60, -3)) is none
+  expect hosts(end_lost, around_handover(-3, 60)) == [2]
+
+  start_lost = leases_of([(:opened, 10, 1), (:closed, 20, 1), (:closed, 30, 2)])
+  expect hosts(start_lost, around_handover(-60, 60)) == [1, 2]
+  expect hosts(start_lost, around_handover(3, 60)) is none
+  expect hosts(start_lost, around_handover(-60, 3)) == [1]
+}
+
+test "a long flow just outside a session isn't its holder's, but one that overruns it is" {
+  ended = leases_of([(:opened, 10, 1), (:closed, 20, 1)])
+  expect hosts(ended, around_handover(3, 60)) is none
+  expect hosts(ended, around_handover(3, 4)) == [1] and hosts(ended, around_handover(-9, 60)) == [1]
+  expect hosts(leases_of([(:opened, 20, 2)]), around_handover(-60, -3)) is none
+}
+
+test "a flow doesn't go to the next holder when its own holder's records have been dropped" {
+  var leases = leases_of([(:opened, 10, 1), (:closed, 20, 1), (:closed, 30, 2)])
+  leases.drop_through(noon + 21m)
+  expect hosts(leases, around_handover(-60, 3)) is none
+}
+
+type Seconds = Int where 0 <= it <= 20
+type Logged = start | end | both
+
+// One machine's turn with the key, in which it's idle, sends a flow, and is idle again.
+data Turn { gap: Seconds, lead: Seconds, length: Seconds, tail: Seconds, logged: Logged }
+type Turns = List<Turn> where it.size <= 6
+
+test "if one of each session's records comes, a flow is never just another holder's" (
+  turns: Turns,
+  seed: u64,
+) {
+  var marks = List<Mark>(), flows = List<Span>(), time = noon
+  for host, turn in turns {
+    opened = time + turn.gap * 1s + 1ms
+    flow = Span.between(opened + turn.lead * 1s, opened + (turn.lead + turn.length) * 1s)
+    time = flow.end + turn.tail * 1s
+    flows.push(flow)
+    origin = inside(host)
+    if turn.logged is not :end {
+      marks.push(Mark { kind: :opened, span: Span.between(opened, opened), origin })
+    }
+
+    if turn.logged is not :start {
+      marks.push(Mark { kind: :closed, span: Span.between(time, time), origin })
+    }
+  }
+
+  var rng = random.new(seed), leases = Leases.new()
+  rng.shuffle(edit marks)
+  for mark in marks { leases.add(mark) }
+  for host, flow in flows {
+    found = leases.origins(flow) else continue
+
+    // The clocks can't tell a flow from a mark if all of it is within five seconds of that.
+    is_too_close =
+      marks.any(mark => flow.start >= mark.span.start - 5s and flow.end <= mark.span.end + 5s)
+    expect found.has(inside(host)) or (is_too_close and turns[host].logged is not :both)
+  }
+}

@@ -11,5 +11,10 @@ pub fn Span.joined(self, other: Span) -> Span {
 }
 
 pub fn Span.is_near(self, other: Span, slack: Duration) -> Bool {
+  // They overlap, or the gap between them is no longer than the slack.
+  claim if slack >= 0s {
+    result == (max(@start, other.start) <= min(@end, other.end) + slack)
+  }
+
   @start <= other.end + slack and other.start <= @end + slack
 }

@@ -56,7 +56,7 @@ fn Translations.add_mark(
   now: Moment,
   keep_for: Duration,
 ) {
-  var known = @entries.get(key)?.leases else Leases {}
+  var known = @entries.get(key)?.leases else Leases.new()
   known.drop_through(now - keep_for)
   known.add(mark)
   expires = now + if known.has_open_session() { max(max_idle, keep_for) } else { keep_for }
