@@ -34,7 +34,15 @@ pub Leases is store.Row
 
 pub fn Leases.new() -> Leases { Leases {} }
 
+pub spec fn Leases.mentions(self, origin: FlowKey) -> Bool {
+  any mark in @marks { mark.origin == origin }
+}
+
 pub fn Leases.add(edit self, take mark: Mark) {
+  claim every each in @marks {
+    each.origin == (old mark).origin or (old self).mentions(each.origin)
+  }
+
   // Times may only be good to a second, so a short session's end can seem to come before its start.
   partner = @marks.find_where(each => {
     (each.kind, mark.kind) is (:opened, :closed) | (:closed, :opened)
@@ -63,6 +71,8 @@ fn Leases.insert(edit self, take mark: Mark) {
 
 // Drops the marks that ended by a time, apart from the start of a session that was open then.
 pub fn Leases.drop_through(edit self, time: Moment) {
+  claim every mark in @marks { (old @marks).has(mark) }
+
   count = @marks.partition_point(mark => mark.span.end <= time)
   if count == 0 { return }
   @dropped_through = max(@marks[count - 1].span.end, @dropped_through else Moment.epoch())

@@ -1,4 +1,6 @@
 // Follows a flow back through any translators to the machines that really sent and received it.
+part trails, proofs/translations
+
 import server/store
 import ./leases { Leases, Mark, MarkKind }
 import ./machines { Address, Endpoint, FlowKey, Machine, Protocol }
@@ -41,6 +43,16 @@ pub Translations is store.Tables
 pub fn Translations.new() -> Translations { Translations {} }
 
 pub fn Translations.add(edit self, translation: Translation, now: Moment, keep_for: Duration) {
+  // It says what the translated key stood for, and the same of the answers, and nothing else.
+  claim every key: FlowKey {
+    every origin: FlowKey {
+      if @mentions(key, origin) and not (old self).mentions(key, origin) {
+        (key == translation.after and origin == translation.before)
+          or (key == translation.before.reversed() and origin == translation.after.reversed())
+      }
+    }
+  }
+
   Translation { kind, span, before, after } = translation
   if before == after { return }
 
@@ -65,16 +77,48 @@ fn Translations.add_mark(
 
 // Returns the flow's key from end to end, or none if either end could be more than one machine.
 pub fn Translations.resolve(edit self, key: FlowKey, span: Span, now: Moment) -> FlowKey? {
-  FlowKey {
-    protocol: key.protocol,
-    source: try @sender_of(key, span, now),
-    destination: try @sender_of(key.reversed(), span, now),
+  // **Following translators.** Each end is where the records for the flow's time lead back to.
+  claim if result is some(whole) {
+    whole.protocol == key.protocol
+      and (old self).is_only_sender(whole.source, key, span)
+      and (old self).is_only_sender(whole.destination, key.reversed(), span)
   }
+
+  // A flow that no record is about stays as it is.
+  claim if (old self).is_original(key, span) and (old self).is_original(key.reversed(), span) {
+    result == key
+  }
+
+  spec known = self
+  source = try @sender_of(key, span, now)
+  proof same_leases_same_senders(known, self, key.reversed(), span)
+  proof same_leases_same_steps(known, self, span)
+  destination = try @sender_of(key.reversed(), span, now)
+  FlowKey { protocol: key.protocol, source, destination }
 }
 
 fn Translations.sender_of(edit self, key: FlowKey, span: Span, now: Moment) -> Endpoint? {
+  spec known = old self
+  claim @has_same_leases(known)
+  claim if result is some(found) { known.is_only_sender(found, key, span) }
+  claim if known.is_original(key, span) { result == key.source }
+
   var pending: List<FlowKey> = [key], sender: Endpoint? = none
-  for _ in 0..max_steps {
+  proof search_begins(known, key, span)
+  for step in 0..max_steps {
+    invariant if known.is_original(key, span) {
+      if step == 0 {
+        pending == [key] and sender is none
+      } else {
+        step == 1 and pending.is_empty() and sender == key.source
+      }
+    }
+
+    invariant @has_same_leases(known) and known.is_searching(key, span, pending, sender)
+
+    spec was_pending = pending
+    spec was_sender = sender
+    proof same_leases_same_steps(known, self, span)
     current = pending.pop() else return sender
     earlier = try @step_back(current, span, now)
     if earlier.is_empty() {
@@ -82,7 +126,16 @@ fn Translations.sender_of(edit self, key: FlowKey, span: Span, now: Moment) -> E
       sender = current.source
     }
 
-    for each in earlier { pending.push_unique(each) }
+    spec rest = pending
+    for at, each in earlier {
+      invariant every other: FlowKey {
+        pending.has(other) == (rest.has(other) or earlier[..at].has(other))
+      }
+
+      pending.push_unique(each)
+    }
+
+    proof search_goes_on(known, key, span, was_pending, was_sender, pending, sender)
   }
 
   none  // The records go round in a circle.
@@ -90,6 +143,9 @@ fn Translations.sender_of(edit self, key: FlowKey, span: Span, now: Moment) -> E
 
 // The keys that a flow may have had one translator earlier. A session says more than a binding.
 fn Translations.step_back(edit self, key: FlowKey, span: Span, now: Moment) -> List<FlowKey>? {
+  claim @has_same_leases(old self)
+  claim result == (old self).earlier_keys(key, span)
+
   by_session = try @origins(key, span, now)
   if not by_session.is_empty() { return by_session }
 
@@ -104,6 +160,9 @@ fn Translations.step_back(edit self, key: FlowKey, span: Span, now: Moment) -> L
 
 // Traffic keeps an open session from expiring.
 fn Translations.origins(edit self, key: FlowKey, span: Span, now: Moment) -> List<FlowKey>? {
+  claim @has_same_leases(old self)
+  claim result == (old self).holders(key, span)
+
   entry = @entries.get(key) else return List<FlowKey>()
   if entry.leases.has_open_session() and entry.expires < now + max_idle - 1h {
     @entries.put(key, Entry { ..entry, expires: now + max_idle })

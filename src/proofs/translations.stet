@@ -1,0 +1,116 @@
+// The lemmas that show that `resolve` follows every trail.
+part of translations
+
+// Every trail that hasn't ended at `sender` goes on through one of the `pending` keys.
+spec fn Translations.is_searching(
+  self,
+  key: FlowKey,
+  span: Span,
+  pending: [FlowKey],
+  sender: Endpoint?,
+) -> Bool {
+  (if sender is some(found) { @is_a_sender(found, key, span) } else { pending.size > 0 })
+    and (every each in pending { @leads_to(key, each, span) })
+    and every trail: Trail {
+      if @is_trail(trail.keys, key, span) and @is_original(trail.keys[trail.keys.size - 1], span) {
+        sender == trail.keys[trail.keys.size - 1].source
+          or any i in 0..trail.keys.size { pending.has(trail.keys[i]) }
+      }
+    }
+}
+
+proof fn search_begins(known: Translations, key: FlowKey, span: Span) {
+  claim known.is_searching(key, span, [key], none)
+
+  prove known.is_trail(Trail { keys: [key] }.keys, key, span)
+}
+
+// The search stays whole when it replaces its last pending key by those one step back.
+proof fn search_goes_on(
+  known: Translations,
+  key: FlowKey,
+  span: Span,
+  before: [FlowKey],
+  had: Endpoint?,
+  after: [FlowKey],
+  has: Endpoint?,
+) {
+  require before.size > 0, known.is_searching(key, span, before, had)
+
+  spec current = before[before.size - 1]
+
+  require known.earlier_keys(current, span) is not none
+
+  spec earlier = known.earlier_keys(current, span) else []
+
+  require every each: FlowKey {
+    after.has(each) == (before[..before.size - 1].has(each) or earlier.has(each))
+  }
+
+  require if earlier.size == 0 {
+    has == current.source and (had is none or had == has)
+  } else {
+    has == had
+  }
+
+  claim known.is_searching(key, span, after, has)
+
+  prove known.leads_to(key, current, span)
+  prove every each in earlier { known.leads_to(key, each, span) } by {
+    trail_goes_on(known, key, current, each, span)
+  }
+
+  prove if earlier.size > 0 { after.has(earlier[0]) }
+  prove every each in after { known.leads_to(key, each, span) }
+  prove if has is some(found) { known.is_a_sender(found, key, span) }
+  prove every trail: Trail {
+    if known.is_trail(trail.keys, key, span)
+        and known.is_original(trail.keys[trail.keys.size - 1], span) {
+      has == trail.keys[trail.keys.size - 1].source
+        or any i in 0..trail.keys.size { after.has(trail.keys[i]) }
+    }
+  } by {
+    if trail.keys.find_where(each => before.has(each)) is some(at) {
+      if trail.keys[at] != current {
+        prove after.has(trail.keys[at])
+      } else if at + 1 < trail.keys.size {
+        prove after.has(trail.keys[at + 1])
+      }
+    }
+  }
+}
+
+proof fn trail_goes_on(known: Translations, from: FlowKey, to: FlowKey, next: FlowKey, span: Span) {
+  require known.leads_to(from, to, span)
+  require known.earlier_keys(to, span) is some(keys) and keys.has(next)
+  claim known.leads_to(from, next, span)
+
+  prove every trail: Trail {
+    if known.is_trail(trail.keys, from, span) and trail.keys[trail.keys.size - 1] == to {
+      known.leads_to(from, next, span)
+    }
+  } by {
+    prove known.is_trail(Trail { keys: trail.keys + [next] }.keys, from, span)
+  }
+}
+
+proof fn same_leases_same_steps(a: Translations, b: Translations, span: Span) {
+  require b.has_same_leases(a)
+  claim every key: FlowKey { a.earlier_keys(key, span) == b.earlier_keys(key, span) }
+
+  prove every key: FlowKey { a.holders(key, span) == b.holders(key, span) }
+}
+
+proof fn same_leases_same_senders(a: Translations, b: Translations, key: FlowKey, span: Span) {
+  require b.has_same_leases(a)
+  claim every sender: Endpoint {
+    if b.is_only_sender(sender, key, span) { a.is_only_sender(sender, key, span) }
+  }
+
+  same_leases_same_steps(a, b, span)
+  prove every trail: Trail {
+    a.is_trail(trail.keys, key, span) == b.is_trail(trail.keys, key, span)
+  }
+
+  prove every to: FlowKey { a.leads_to(key, to, span) == b.leads_to(key, to, span) }
+}
