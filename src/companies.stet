@@ -25,6 +25,25 @@ spec fn Companies.is_alias(self, address: Address) -> Bool {
   any company in @all { covers(company.aliases, address) }
 }
 
+// **Whose it is.** An alias is its owner's, and so is what a translator shows behind one. Any other
+// address is its reporter's. `stand_in` is the address itself if it wasn't translated.
+pub spec fn Companies.is_placed(
+  self,
+  machine: Machine,
+  reporter: Text?,
+  address: Address,
+  stand_in: Address,
+) -> Bool {
+  machine.address == address
+    and if @is_alias(address) {
+      @is_alias_of(machine.company, address)
+    } else if @is_alias(stand_in) {
+      @is_alias_of(machine.company, stand_in)
+    } else {
+      reporter == machine.company
+    }
+}
+
 fn Companies.alias_owner(self, address: Address) -> Text? {
   claim (result is not none) == @is_alias(address)
   claim if result is some(name) { @is_alias_of(name, address) }
@@ -37,14 +56,7 @@ fn Companies.alias_owner(self, address: Address) -> Text? {
 // so it can only speak of aliases.
 pub fn Companies.place(self, reporter: Text?, address: Address) -> Machine? {
   claim (result is none) == (reporter is none and not @is_alias(address))
-  claim if result is some(machine) {
-    machine.address == address
-      and if @is_alias(address) {
-        @is_alias_of(machine.company, address)
-      } else {
-        reporter == machine.company
-      }
-  }
+  claim if result is some(machine) { @is_placed(machine, reporter, address, address) }
 
   Machine { company: try (@alias_owner(address) else reporter), address }
 }
@@ -52,16 +64,8 @@ pub fn Companies.place(self, reporter: Text?, address: Address) -> Machine? {
 // Places an address that a translator replaces by `stand_in`. What's behind a company's alias is
 // that company's, whoever runs the translator.
 pub fn Companies.place_behind(self, reporter: Text?, real: Address, stand_in: Address) -> Machine? {
-  claim if result is some(machine) {
-    machine.address == real
-      and if @is_alias(real) {
-        @is_alias_of(machine.company, real)
-      } else if @is_alias(stand_in) {
-        @is_alias_of(machine.company, stand_in)
-      } else {
-        reporter == machine.company
-      }
-  }
+  claim (result is none) == (reporter is none and not @is_alias(real) and not @is_alias(stand_in))
+  claim if result is some(machine) { @is_placed(machine, reporter, real, stand_in) }
 
   @place(@alias_owner(stand_in) else reporter, real)
 }

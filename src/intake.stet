@@ -41,9 +41,30 @@ fn take_in(
   edit router: Router,
   datagram: Datagram,
 ) {
+  // **Two companies.** Whatever enters the inbox is one of this datagram's flows, and each address
+  // in it or in a translation is placed for the company whose port the datagram came to.
+  claim every id: (Moment, u64) {
+    identical(state.inbox.row(id), (old state).inbox.row(id)) or any read(_, _, _) returned export {
+      state.inbox.row(id) is some(delivery) and every seen in delivery.sightings {
+        is_reported(companies, datagram.company, export.records, seen)
+      }
+    }
+  }
+
+  claim before translations.Translations.add(_, translation, _, _) {
+    last translation_of(by, reporter, _) returned some(placed)
+      and identical(by, companies)
+      and reporter == datagram.company
+      and placed == translation
+  }
+
   export = read(edit state, name, datagram)
   var sightings = List<Sighting>()
   for record in export.records {
+    invariant every seen in sightings {
+      is_reported(companies, datagram.company, export.records, seen)
+    }
+
     match record {
       :flow(flow) => {
         sighting = sighting_of(companies, datagram.company, export.exporter, flow)
@@ -68,6 +89,17 @@ fn take_in(
   if sightings.is_empty() { return }
   delivery = Delivery { router: name, arrived: datagram.arrived, sightings }
   state.inbox.put((datagram.arrived, export.fingerprint), delivery)
+}
+
+spec fn is_reported(
+  companies: Companies,
+  reporter: Text?,
+  found: [Record],
+  seen: Sighting,
+) -> Bool {
+  any record in found {
+    record is :flow(flow) and is_sighting_of(companies, reporter, flow, seen)
+  }
 }
 
 data Export { exporter: Exporter, fingerprint: u64, records: List<Record> }
@@ -103,12 +135,37 @@ fn decode(edit state: State, router: Str, exporter: Exporter, datagram: Datagram
   found
 }
 
+spec fn is_sighting_of(
+  companies: Companies,
+  reporter: Text?,
+  flow: FlowRecord,
+  seen: Sighting,
+) -> Bool {
+  stand_in = (flow.translated else flow.key).source
+  has_same_ports(seen.key, flow.key)
+    and companies.is_placed(seen.key.source.machine, reporter, flow.key.source, stand_in)
+    and companies.is_placed(
+      seen.key.destination.machine, reporter, flow.key.destination, flow.key.destination,
+    )
+    and seen.span == flow.span
+    and seen.traffic == flow.traffic
+}
+
+spec fn has_same_ports(key: FlowKey, raw: RawKey) -> Bool {
+  key.protocol == raw.protocol
+    and key.source.port == raw.source_port
+    and key.destination.port == raw.destination_port
+}
+
 fn sighting_of(
   companies: Companies,
   reporter: Text?,
   exporter: Exporter,
   flow: FlowRecord,
 ) -> Sighting? {
+  claim if result is some(seen) { is_sighting_of(companies, reporter, flow, seen) }
+  claim reporter is none or result is not none
+
   key = try place_before(companies, reporter, flow.key, flow.translated else flow.key)
   Sighting {
     key,
@@ -120,6 +177,38 @@ fn sighting_of(
 }
 
 fn translation_of(companies: Companies, reporter: Text?, given: TranslationRecord) -> Translation? {
+  // The real sender is behind the source that replaced it, and the real receiver is behind the
+  // destination that it replaced. A binding has no receiver.
+  spec from = given.before
+  spec to = given.after
+  claim if result is some(placed) {
+    placed.kind == given.kind
+      and placed.span == given.span
+      and companies.is_placed(placed.before.source.machine, reporter, from.source, to.source)
+      and companies.is_placed(placed.after.source.machine, reporter, to.source, to.source)
+      and if given.is_binding {
+        placed.before == translations.binding(from.protocol, Endpoint {
+          ..placed.before.source,
+          port: from.source_port,
+        })
+          and placed.after == translations.binding(to.protocol, Endpoint {
+            ..placed.after.source,
+            port: to.source_port,
+          })
+      } else {
+        has_same_ports(placed.before, from)
+          and has_same_ports(placed.after, to)
+          and companies.is_placed(
+            placed.before.destination.machine, reporter, from.destination, from.destination,
+          )
+          and companies.is_placed(
+            placed.after.destination.machine, reporter, to.destination, from.destination,
+          )
+      }
+  }
+
+  claim reporter is none or result is not none
+
   TranslationRecord { kind, span, before, after, is_binding } = given
   if is_binding {
     real = try companies.place_behind(reporter, before.source, after.source)

@@ -4,6 +4,7 @@ import ./conversation { Conversation, Sighting }
 import ./dependency { Dependency, DependencyKey }
 import ./machines { Endpoint, FlowKey, Protocol, Service }
 import ./state { Delivery, State, Tracked, TrackedKey }
+import ./translations
 
 // `wait` is how long to allow for the other records about the same traffic. `remember` is how long
 // a conversation rests.
@@ -47,6 +48,14 @@ fn deliver(
   delivery: Delivery,
   now: Moment,
 ) -> List<Sighting> {
+  // A flow joins a conversation only under the key that it resolved to for its own time.
+  claim before join(_, _, joined, _) {
+    last translations.Translations.resolve(_, key, span, _) returned some(whole)
+      and joined.key == whole
+      and joined.span == span
+      and delivery.sightings.has(Sighting { ..joined, key })
+  }
+
   can_wait = now < delivery.arrived + timing.remember / 2
   var held = List<Sighting>()
   for seen in delivery.sightings {
