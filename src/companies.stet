@@ -78,6 +78,10 @@ pub proof fn companies_stay_apart(companies: Companies, a: Text, b: Text, x: Add
 }
 
 pub fn Companies.kind_of(self, machine: Machine) -> Kind {
+  // An address in its company's networks is a machine, even if it's an alias too.
+  spec named = @all.filter(company => company.name == machine.company)
+  claim (result is :machine) == (named.size > 0 and covers(named[0].networks, machine.address))
+
   company = @all.first_where(company => company.name == machine.company) else return :outsider
   if covers(company.networks, machine.address) { return :machine }
   if covers(company.aliases, machine.address) { :untranslated } else { :outsider }

@@ -17,6 +17,14 @@ pub fn Shared.parse(text: Str) -> Shared? {
 pub data Link { client: Machine, service: Service, server: Machine }
 
 fn is_shared(shared: [Shared], link: Link) -> Bool {
+  // The operator listed its service, or a network of the company that one of its ends is in.
+  claim result == any each in shared {
+    (each is :service(service) and service == link.service)
+      or (each is :network(company, network) and any end in [link.client, link.server] {
+        end.company == company and network.contains(end.address.ip())
+      })
+  }
+
   shared.any(each => match each {
     :service(service) => service == link.service
     :network(company, network) =>
@@ -70,10 +78,35 @@ fn labels_for(count: u32, ties: [(u32, u32)]) -> List<Size> {
 // `members` is in order. `uncertain_links` counts the dependencies that may tie it to more.
 pub data Group { members: List<Machine> = [], uncertain_links: Int = 0 }
 
+pub spec fn is_listed(found: [Group], machine: Machine) -> Bool {
+  any group in found { group.members.has(machine) }
+}
+
+// Each of the two is in a group, and any group that has one of them has the other.
+pub spec fn are_together(found: [Group], a: Machine, b: Machine) -> Bool {
+  is_listed(found, a) and every group in found { group.members.has(a) == group.members.has(b) }
+}
+
 // Each of the companies' own machines in `links` is in one group. The largest come first.
 pub fn group(companies: Companies, shared: [Shared], links: [Link]) -> List<Group> {
+  // **Groups.** The two ends of a tie are listed, and always in the same group.
+  claim every link in links {
+    if effect_of(companies, shared, link) is :ties {
+      are_together(result, link.client, link.server)
+    }
+  }
+
   var numbers = Map<Machine, u32>(), ties = List<(u32, u32)>(), uncertain_ends = List<u32>()
-  for link in links {
+  for at, link in links {
+    invariant every _, number in numbers { number < numbers.size }
+    invariant every done in links[..at] {
+      if effect_of(companies, shared, done) is :ties {
+        numbers.get(done.client) is some(a)
+          and numbers.get(done.server) is some(b)
+          and ties.has((a, b))
+      }
+    }
+
     client = number_of(edit numbers, companies, link.client)
     server = number_of(edit numbers, companies, link.server)
     match (effect_of(companies, shared, link), client, server) {
@@ -85,16 +118,52 @@ pub fn group(companies: Companies, shared: [Shared], links: [Link]) -> List<Grou
   }
 
   labels = labels_for(u32(numbers.size), ties)
+  in_order(gather(numbers, labels, uncertain_ends))
+}
+
+// Makes a group of the machines with each label.
+fn gather(numbers: Map<Machine, u32>, labels: [Size], uncertain_ends: [u32]) -> List<Group> {
+  claim every a, m in numbers {
+    every b, n in numbers {
+      if m < labels.size and n < labels.size and labels[m] == labels[n] {
+        are_together(result, a, b)
+      }
+    }
+  }
+
   var by_label = Map<Int, Group>()
   for machine, number in numbers {
+    invariant every label: Int {
+      every each: Machine {
+        (by_label.get(label) is some(found) and found.members.has(each))
+          == (numbers.get(each) is some(n) and not _rest.has(each) and labels.get(n) == label)
+      }
+    }
+
     by_label.get_or_insert(labels[number], Group {}).members.push(machine)
   }
 
   for number in uncertain_ends {
+    invariant every label: Int {
+      every each: Machine {
+        (by_label.get(label) is some(found) and found.members.has(each))
+          == (numbers.get(each) is some(n) and labels.get(n) == label)
+      }
+    }
+
     by_label.get_or_insert(labels[number], Group {}).uncertain_links += 1
   }
 
-  var found = by_label.values()
+  by_label.values()
+}
+
+fn in_order(take found: List<Group>) -> List<Group> {
+  claim every a: Machine {
+    every b: Machine {
+      if are_together(old found, a, b) { are_together(result, a, b) }
+    }
+  }
+
   for edit each in found { each.members.sort() }
   found.sort_with((a, b) => {
     if a.members.size != b.members.size {

@@ -38,6 +38,13 @@ pub fn parse(words: [Str]) -> Query fails Refusal {
 fn parse_machine(name: Str) -> Machine { Machine.parse(name) else fail Refusal.bad_name }
 
 pub fn answer(state: State, config: Config, query: Query) -> List<Text> fails Refusal {
+  // GROUPS is a line for each of the groups that all of the dependencies make.
+  claim if query is :groups {
+    succeeds
+      and result
+        == groups.group(config.companies, config.shared, all_links(state)).map(describe_group)
+  }
+
   match query {
     :dependents(server) => {
       check_seen(state, server)
@@ -75,6 +82,11 @@ fn describe(config: Config, other: Machine, service: Service, dependency: Depend
 }
 
 fn all_links(state: State) -> List<Link> {
+  claim every link: Link {
+    result.has(link)
+      == (state.dependencies.row((link.server, link.service, link.client)) is not none)
+  }
+
   state.dependencies.all().map(row => {
     (server, service, client) = row.key()
     Link { client, service, server }
@@ -91,6 +103,10 @@ fn list_services(state: State) -> List<Text> {
 }
 
 fn describe_group(group: Group) -> Text {
+  claim result.bytes
+    == "size={group.members.size} uncertain={group.uncertain_links}".bytes
+      + group.members.flat_map(member => " {member}".bytes)
+
   var line = "size={group.members.size} uncertain={group.uncertain_links}"
   for member in group.members { line.add(" {member}") }
   line
@@ -98,6 +114,12 @@ fn describe_group(group: Group) -> Text {
 
 // The machine's group, and then each dependency that holds it together or makes it uncertain.
 fn explain_group(state: State, config: Config, member: Machine) -> List<Text> {
+  claim if succeeds {
+    any each in groups.group(config.companies, config.shared, all_links(state)) {
+      each.members.has(member) and result.first() == describe_group(each)
+    }
+  }
+
   links = all_links(state)
   all = groups.group(config.companies, config.shared, links)
   group = all.first_where(each => each.members.has(member)) else fail Refusal.not_a_machine
