@@ -6,3 +6,9 @@ limits src/main.stet
   may read $--config, $BACKUP_SENT
   may edit $--data, data
   nobody may use saved_state.Tx.skip_proof
+
+  // There's one way into the map and one way out, and each has claims on who may use it.
+  only src/collector may use src/intake.accept, saved_state.Database.change
+  only src/talk may use src/queries.answer
+  only src/collector, src/talk may use saved_state.Database.state
+  nobody may use Udp.send

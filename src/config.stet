@@ -47,6 +47,8 @@ pub data Config { feeds: List<Feed>, companies: Companies, shared: List<Shared>,
 pub fn feed_name(company: Text?) -> Text { company else gateways_name }
 
 pub fn Feed.admits(self, sender: addr.Addr) -> Bool {
+  claim result == any network in @routers { network.contains(sender) }
+
   @routers.any(network => network.contains(sender))
 }
 

@@ -237,6 +237,11 @@ test "nothing is shown without a planner's token" {
     ("AUTH 00000000000000000000000000000000", "ERR wrong token\n"),
   )
   with_server(scenario: () => {
+    if each(false, true) {
+      export_conversation("acme", "10.0.0.1:50000", "10.0.0.2:443")
+      settle()
+    }
+
     reply = write_bytes("stranger", "{greeting}\nROUTERS\n", 1s)
     expect reply.bytes() == refusal and reply.is_closed()
   })

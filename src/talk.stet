@@ -4,6 +4,7 @@ import net
 import server/auth_throttle
 import server/config { Tokens }
 import server/listener
+import server/saved_state
 import ./config as setup { Config }
 import ./queries { Refusal }
 import ./state { database }
@@ -19,6 +20,16 @@ pub const options: listener.Options = listener.Options {
 pub fn handle_connection(edit connection: listener.Connection, config: Config, tokens: Tokens) {
   // The map is never read for a client who hasn't given a planner's token.
   claim before queries.answer(_, _, _) { auth_throttle.verify_token_text returned :valid(_) }
+
+  // Nor can a refusal give any of it away, since such a client is only ever sent these words.
+  claim before listener.Connection.send(_, bytes) {
+    auth_throttle.verify_token_text returned :valid(_)
+      or bytes == "ERR send AUTH first\n"
+      or bytes == "ERR wrong token\n"
+      or bytes == "ERR busy\n"
+  }
+
+  claim before saved_state.Database.state(_) { auth_throttle.verify_token_text returned :valid(_) }
 
   greeting = connection.read_line(max_line_size).utf8_lossy()
   ["AUTH", token] = greeting.words().list() else return connection.send("ERR send AUTH first\n")
