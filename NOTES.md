@@ -7,9 +7,12 @@
 - **Which machines "must be moved together"?** For now, all that a chain of dependencies joins,
   however rare or small. DNS alone would then join everything, so the operator can list the
   services and machines that everyone shares.
-- **What if a translator's record is lost?** Nothing then shows that the two sides are one
-  conversation. For now each side is listed, with its bytes, under the address that it saw, which is
-  better than hiding a dependency. That's marked `untranslated` only if the address is an alias.
+- **What if a translator's record is lost, or late?** Nothing then shows in time that the two sides
+  are one conversation. For now each side is listed, with its bytes, under the address that it saw,
+  which breaks rule 2 but is better than hiding a dependency. Late means after half of
+  `remember_seconds` for an alias or a known stand-in, and after `wait_seconds` for any other address,
+  such as a load balancer's before its first record, or one where only the port changes. A record that's too late takes no bytes back
+  (rule 5), but it marks a company's own address `stand_in`.
 - **Which routers will send?** The spec names no format. Running totals (`octetTotalCount`), Cisco
   ASA's counters, and NAT events for port blocks or whole addresses aren't read, and sFlow isn't
   either. `ROUTERS` shows them as `unusable` or `malformed`.
@@ -45,6 +48,7 @@
 - A flow needs a start and an end, and can't begin more than 400 days before it's exported.
 - A flow that two machines could have sent through one translated port is left out. So is one that's
   near only sessions that it lies outside, and reaches more than five seconds from.
+- An address that has been a stand-in stays one, so its machine's own traffic also waits longer.
 - A translated session whose end isn't reported is kept until it has been idle for 25 hours.
 - Records that come before their template are lost. Templates survive a restart.
 - A machine is in the map only once it has a dependency. Asking about any other is an error.

@@ -45,6 +45,9 @@ is its company and its address. The connection isn't encrypted, so keep it local
 
 - `kind` is `machine`, `outsider`, or `untranslated` for an alias whose translation never came. A
   group's `uncertain` counts its dependencies with such an end, which may tie it to other machines.
+  It's `stand_in` for a company's own address that a translator has used in place of another, such as
+  a load balancer's. That's grouped as a machine. The bytes in an `untranslated` or `stand_in` row
+  may also be in the real machine's row.
 - `rhythm` is `once`, `daily`, `weekly`, `monthly`, `quarterly`, `yearly` or `irregular`. `days`
   counts the days with any use, in UTC. `bytes_in` went to the server, and `bytes_out` came from it.
 - `basis` says how the server was told from the client. From the surest down, it's `handshake`,
@@ -61,7 +64,7 @@ is its company and its address. The connection isn't encrypted, so keep it local
 | Its `aliases` | The addresses that the other company knows it by: its NAT pools and published addresses, and any of its networks that are routed directly. The other company mustn't use them |
 | `gateway` | A port for any router or translator that sees private addresses of **both** companies. On a company's port, those would all be taken for that company's |
 | `shared` | What ties nobody to a group: services like `udp/53`, and machines like `acme:10.0.0.9` or `acme:10.8.0.0/16`. List DNS, directories, monitoring and desktops, or everything will be one group |
-| `wait_seconds` | How long a flow waits for its translation, and then for its other direction (300). It shows after twice this. A flow with an alias waits up to half of `remember_seconds` |
+| `wait_seconds` | How long a flow waits for its translation, and then for its other direction (300). It shows after twice this. A flow with an alias or a known stand-in waits up to half of `remember_seconds` |
 | `remember_seconds` | How long a finished conversation is kept to recognize copies (3600). Make it twice the routers' longest active timeout |
 
 Translations come from NAT44 and NAT64 session and binding events (RFC 8158), or from flow records

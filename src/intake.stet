@@ -72,13 +72,11 @@ fn take_in(
         sightings.push(sighting else continue)
       }
       :translation(given) => {
-        translation = translation_of(companies, datagram.company, given)
-        router.count(if translation is none { :unplaced } else { :translations })
-        state.translations.add(
-          translation else continue,
-          datagram.arrived,
-          timing.wait + timing.remember,
-        )
+        placed = translation_of(companies, datagram.company, given)
+        router.count(if placed is none { :unplaced } else { :translations })
+        translation = placed else continue
+        note_stand_ins(edit state, companies, translation, datagram.arrived)
+        state.translations.add(translation, datagram.arrived, timing.wait + timing.remember)
       }
       :ignored => router.count(:ignored)
       :no_template => router.count(:no_template)
@@ -89,6 +87,15 @@ fn take_in(
   if sightings.is_empty() { return }
   delivery = Delivery { router: name, arrived: datagram.arrived, sightings }
   state.inbox.put((datagram.arrived, export.fingerprint), delivery)
+}
+
+// Aliases are known from the config, and outsiders are too many to keep.
+fn note_stand_ins(edit state: State, companies: Companies, translation: Translation, now: Moment) {
+  for machine in translation.stand_ins() {
+    if companies.kind_of(machine) is :machine and not state.stand_ins.has(machine) {
+      state.stand_ins.insert(machine, now)
+    }
+  }
 }
 
 spec fn is_reported(

@@ -224,3 +224,51 @@ test "a session whose end was lost doesn't give its traffic to the port's next h
   bench.log_session("gateway/1", second.at_acme, second.at_bolt)
   expect bench.settle() == [] and bench.count_of("bolt/1", :ambiguous) == 2
 }
+
+// Routers report both sides of a translator inside one company, whose own record comes later.
+fn Bench.translate_late(edit self, inside: Sent, outside: Sent, delay: Duration) {
+  @export_both("acme/1", inside)
+  @export_both("acme/2", outside)
+  for _ in 0..delay / 1m { @pass(1m) }
+  request = flow_values(inside) + translated_values(outside.from, outside.to)
+  @receive("acme/9", packets.ipfix(@now, [request]))
+}
+
+test "once a load balancer or a pool is known, its flows wait for a late translation" {
+  (asked_for, seen_from) = each(
+    ("10.0.5.5:443", "10.0.0.1:50000"),
+    ("10.0.0.2:443", "10.0.5.5:40000"),
+    ("10.0.5.5:80", "10.0.5.6:40000"),
+  )
+  var bench = Bench {}
+  for delay in [0s, 6m, 29m] {
+    bench.translate_late(bench.request(to: asked_for), bench.request(seen_from), delay)
+    _ = bench.settle()
+    bench.pass(30 * 24h)
+  }
+
+  expect bench.settle() == ["acme:10.0.0.1 > acme:10.0.0.2 tcp/443 x3 3000/27000"]
+}
+
+// This is an open question in NOTES.md. Only the first conversation is listed twice.
+test "a load balancer's first translation can come too late" {
+  var bench = Bench {}
+  for _ in 0..2 {
+    bench.translate_late(bench.request(to: "10.0.5.5:443"), bench.request(), 20m)
+    _ = bench.settle()
+  }
+
+  expect bench.settle() == [
+    "acme:10.0.0.1 > acme:10.0.0.2 tcp/443 x2 2000/18000",
+    "acme:10.0.0.1 > acme:10.0.5.5 tcp/443 x1 1000/9000",
+  ]
+}
+
+test "a load balancer's own traffic is listed after the longer wait" {
+  var bench = Bench {}
+  bench.log_session("acme/9", bench.request(to: "10.0.5.5:443"), bench.request())
+  bench.export_both("acme/1", bench.request(to: "10.0.5.5:22"))
+  expect bench.settle().is_empty()
+  for _ in 0..4 { bench.pass(5m) }
+  expect bench.settle() == ["acme:10.0.0.1 > acme:10.0.5.5 tcp/22 x1 1000/9000"]
+}

@@ -129,6 +129,24 @@ test "planners see the groups, what holds one together, and the busiest services
   })
 }
 
+test "a row whose translation came too late is marked, and its machine stays in its group" {
+  with_server(scenario: () => {
+    asked = Sent { from: "10.0.0.1:50000", to: "10.0.5.5:443", start: Clock.now() - 2s }
+    served = Sent { ..asked, to: "10.0.0.2:443" }
+    export("acme", packets.netflow5(Clock.now(), [asked, asked.answer(), served, served.answer()]))
+    settle()
+    session = packets.nat_event(packets.session_closed, asked.start + 1s, asked, served)
+    export("acme", packets.ipfix(Clock.now(), [session]))
+    power_loss()
+    start([])
+
+    [real, stand_in] = ask("DEPENDENCIES acme:10.0.0.1")[..] else panic("two rows")
+    expect real.starts_with("acme:10.0.0.2 tcp/443 kind=machine ")
+    expect stand_in.starts_with("acme:10.0.5.5 tcp/443 kind=stand_in ")
+    expect ask("GROUPS") == ["size=3 uncertain=0 acme:10.0.0.1 acme:10.0.0.2 acme:10.0.5.5"]
+  })
+}
+
 test "a name that's mistyped is refused, and not said to have no dependents" {
   with_server(scenario: () => {
     expect send("planner", "AUTH {token}") == "OK 0\n"

@@ -50,14 +50,14 @@ pub fn answer(state: State, config: Config, query: Query) -> List<Text> fails Re
       check_seen(state, server)
       state.dependencies.all().under(server).map(row => {
         (_, service, client) = row.key()
-        describe(config, client, service, row.value())
+        describe(state, config, client, service, row.value())
       })
     }
     :dependencies(client) => {
       check_seen(state, client)
       state.dependencies.all_with_key(it => it.client, client).map(row => {
         (server, service, _) = row.key()
-        describe(config, server, service, row.value())
+        describe(state, config, server, service, row.value())
       })
     }
     :services => list_services(state)
@@ -77,8 +77,15 @@ fn check_seen(state: State, machine: Machine) {
   if as_server == 0 and as_client == 0 { fail Refusal.never_seen }
 }
 
-fn describe(config: Config, other: Machine, service: Service, dependency: Dependency) -> Text {
-  "{other} {service} kind={config.companies.kind_of(other).name} {dependency}"
+fn describe(
+  state: State,
+  config: Config,
+  other: Machine,
+  service: Service,
+  dependency: Dependency,
+) -> Text {
+  kind = if state.stand_ins.has(other) { "stand_in" } else { config.companies.kind_of(other).name }
+  "{other} {service} kind={kind} {dependency}"
 }
 
 fn all_links(state: State) -> List<Link> {

@@ -2,7 +2,7 @@
 import ./companies { Companies }
 import ./conversation { Conversation, Sighting }
 import ./dependency { Dependency, DependencyKey }
-import ./machines { Endpoint, FlowKey, Protocol, Service }
+import ./machines { Endpoint, FlowKey, Machine, Protocol, Service }
 import ./state { Delivery, State, Tracked, TrackedKey }
 import ./translations
 
@@ -40,7 +40,8 @@ pub fn join_flows(edit state: State, companies: Companies, timing: Timing, now: 
 }
 
 // Returns the sightings that are to wait again. A translator may not report a long flow for half an
-// hour, and one that was counted under an alias meanwhile would be counted again under its machine.
+// hour, and one that was counted under an alias or a stand-in meanwhile would be counted again
+// under its machine.
 fn deliver(
   edit state: State,
   companies: Companies,
@@ -61,7 +62,7 @@ fn deliver(
   for seen in delivery.sightings {
     match state.translations.resolve(seen.key, seen.span, now) {
       none => state.count_for_router(delivery.router, :ambiguous)
-      some(whole) if can_wait and has_untranslated_end(companies, whole) => held.push(seen)
+      some(whole) if can_wait and has_untranslated_end(state, companies, whole) => held.push(seen)
       some(whole) =>
         join(edit state, delivery.router, Sighting { ..seen, key: whole }, due: now + timing.wait)
     }
@@ -70,9 +71,13 @@ fn deliver(
   held
 }
 
-fn has_untranslated_end(companies: Companies, key: FlowKey) -> Bool {
-  companies.kind_of(key.source.machine) is :untranslated
-    or companies.kind_of(key.destination.machine) is :untranslated
+fn has_untranslated_end(state: State, companies: Companies, key: FlowKey) -> Bool {
+  may_stand_in(state, companies, key.source.machine)
+    or may_stand_in(state, companies, key.destination.machine)
+}
+
+fn may_stand_in(state: State, companies: Companies, machine: Machine) -> Bool {
+  companies.kind_of(machine) is :untranslated or state.stand_ins.has(machine)
 }
 
 // A sighting can bridge the silence between several conversations, which then become one.

@@ -70,6 +70,11 @@ pub type State {
 
   pub translations: Translations = Translations.new(),
 
+  // The companies' own addresses that a translator has used in place of another, such as a load
+  // balancer's, and when that was first seen. They're kept for good, as a rare job needs them to
+  // be.
+  pub stand_ins: store.Table<Machine, Moment> = store.Table(),
+
   // The key is when the flows began to wait, and their datagram's fingerprint.
   pub inbox: store.Table<(Moment, u64), Delivery> = store.Table(),
   pub conversations: store.Table<TrackedKey, Tracked, store.InMemory, TrackedIndexes> =

@@ -25,6 +25,19 @@ pub fn binding(protocol: Protocol, source: Endpoint) -> FlowKey {
 // A translator turned packets with the key `before` into packets with the key `after`.
 pub data Translation { kind: MarkKind, span: Span, before: FlowKey, after: FlowKey }
 
+// The machines whose addresses it used in place of the real sender's and the real receiver's.
+pub fn Translation.stand_ins(self) -> List<Machine> {
+  var found = List<Machine>()
+  for (shown, real) in [
+    (@after.source, @before.source),
+    (@before.destination, @after.destination),
+  ] {
+    if shown.machine != real.machine { found.push(shown.machine) }
+  }
+
+  found
+}
+
 data Entry { leases: Leases, expires: Moment }
 
 data EntryIndexes { expires: store.Index<Moment> }
