@@ -42,6 +42,7 @@
   interface, and ingress or egress. So traffic that's split between routes is undercounted, and
   sampled counts aren't scaled up. A router that counts both in and out has to say which is which.
 - A record that may repeat a forgotten conversation still shows a dependency, but adds no bytes.
+- Which end began first only shows the server if one router saw both begin within five seconds.
 - A dependency's days and dates are those when both ends were taking part.
 - A router whose export time is over two seconds from the collector's is taken to have a wrong
   clock, and its records are shifted. So replayed datagrams count as happening now.

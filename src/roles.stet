@@ -27,11 +27,15 @@ pub fn Opening.merge(edit self, other: Opening) {
   }
 }
 
-// True if some exporter saw this end begin before the other.
+// An answer comes within this many milliseconds. After a longer lead, it's likelier that the other
+// end's first record was lost.
+const max_lead = 5_000
+
+// True if some exporter saw this end begin just before the other.
 fn Opening.led(self, other: Opening) -> Bool {
-  @first_ticks.any(
-    ours => other.first_ticks.any(theirs => ours.0 == theirs.0 and ours.1 < theirs.1)
-  )
+  @first_ticks.any(ours => other.first_ticks.any(theirs => {
+    ours.0 == theirs.0 and 0 < i128(theirs.1) - ours.1 <= max_lead
+  }))
 }
 
 // What the decision rests on, from the weakest to the strongest.

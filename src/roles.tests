@@ -25,6 +25,11 @@ test "order means nothing between two routers, or in the middle of a connection"
   expect decide(key, saw(ack, 9), saw(ack, 7)) == at_destination(:ports)
 }
 
+test "a server doesn't seem to have begun just because its client's first record was lost" {
+  client = saw(syn | ack, 15_000)
+  expect decide(between_ports(50000, 443), client, saw(syn | ack, 2)) == at_destination(:ports)
+}
+
 test "a service that was seen before outweighs the ports" {
   known = Clues { ..saw(ack, 0), is_known_service: true }
   expect decide(between_ports(3000, 50000), saw(ack, 0), known) == at_destination(:known_service)
