@@ -2,143 +2,285 @@
 // comes out as the truth. The truth is worked out here from the plan alone.
 import random
 import ./bench { Bench }
-import ./packets { Sent, ack, rst, syn }
+import ./packets { Sent, ack, flow_values, reverse_values, rst, syn, translated_values }
 
 type HostNumber = Int where 1 <= it <= 2
 type Pieces = u32 where 1 <= it <= 3
 type Side = acme | bolt
 type Outcome = answered | refused | silence | udp_answered | udp_silence
+type Format = netflow5 | netflow9 | ipfix | two_way
 
-// How a router on the way reports it, and how far its clock is out, in hours.
-data Watcher { is_ipfix: Bool, pieces: Pieces, clock_error: i8, is_repeated: Bool }
+// The last is above the clients' port, so only a handshake shows that it's the service.
+table Port | number: Int {
+  ssh      | 22
+  https    | 443
+  postgres | 5432
+  high     | 61_000
+}
 
-// The first watcher is on the client's side, and the others take turns.
+// How a router on the way reports it, and how far its clock is out, in hours. Some give all of a
+// connection's flags so far in each piece.
+data Watcher {
+  format: Format,
+  pieces: Pieces,
+  keeps_flags: Bool,
+  clock_error: i8,
+  is_repeated: Bool,
+}
+
+// What the translators report. The companies are joined by one gateway, or each has its own.
+type Log = sessions | bindings | flows
+data Network { log: Log, has_gateway: Bool }
+
+// Which of the two events of a session or a binding arrive.
+type Events = both | start | end
+
+// The first watcher is on the client's side, and the others take turns along the way. Within one
+// company, it may go through a load balancer.
 data Plan {
   client: (Side, HostNumber),
   server: (Side, HostNumber),
+  port: Port,
+  is_balanced: Bool,
   outcome: Outcome,
+  events: Events,
   first: Watcher,
   others: List<Watcher>,
 } where others.size <= 3
 
-// When it arrives is up to the test, so it's written out only then.
-data Report { router: Text, watcher: Watcher, records: Records }
-type Records = flow(Sent) | session(event: u8, time: Moment, before: Sent, after: Sent)
+fn Plan.is_udp(self) -> Bool { @outcome is :udp_answered | :udp_silence }
 
-fn both_directions(request: Sent, outcome: Outcome) -> List<Sent> {
-  match outcome {
-    :answered => [request, request.answer(6000)]
-    :refused => [Sent { ..request, flags: syn }, Sent { ..request.answer(120), flags: rst | ack }]
-    :silence => [Sent { ..request, flags: syn }]
-    :udp_answered => [request, request.answer(6000)]
-    :udp_silence => [request]
-  }
+// UDP has no handshake, and a two-way record doesn't say which end began.
+fn Plan.server_port(self) -> Int {
+  if @port is :high and (@is_udp() or @first.format is :two_way) { 8080 } else { @port.number }
 }
 
-fn alias(side: Side, host: Int) -> Text { "100.64.{Int(side) + 1}.{host}" }
+// When it arrives is up to the test, so it's written out only then.
+data Report { router: Text, watcher: Watcher, record: Reported, is_copy: Bool = false }
 
-// Every conversation uses the same ports, and every client the same address in its pool.
-fn reports_of(plan: Plan, start: Moment) -> List<Report> {
-  ((client_side, client), (server_side, server)) = (plan.client, plan.server)
-  protocol: u8 = if plan.outcome is :udp_answered | :udp_silence { 17 } else { 6 }
+// A flow has its answer if the record is two-way, and its translation if it's a translator's.
+type Reported =
+  | flow(Sent, answer: Sent?, translated: Sent?)
+  | event(u8, time: Moment, before: Sent, after: Sent)
+
+// How a request looks on each leg of its way, and the translator between each leg and the next.
+data Route { legs: List<(Side, Sent)>, translators: List<Text> }
+
+// All clients use the same port, and the same address and port in a pool. All servers are published
+// on one port.
+fn route_of(network: Network, plan: Plan, start: Moment) -> Route {
+  ((from, client), (to, server)) = (plan.client, plan.server)
   direct = Sent {
     from: "10.0.0.{client}:50000",
-    to: "10.0.1.{server}:443",
+    to: "10.0.1.{server}:{plan.server_port()}",
     start,
     length: 30s,
     bytes: 600,
-    protocol,
+    protocol: if plan.is_udp() { 17 } else { 6 },
   }
 
-  var legs: List<(Side, Sent)> = [(client_side, direct), (server_side, direct)]
+  if from == to and not plan.is_balanced {
+    return Route { legs: [(from, direct)], translators: [] }
+  }
+
+  (pool, published) = if from == to {
+    ("10.0.5.9:40000", "10.0.5.{server}:443")
+  } else {
+    ("100.64.{Int(from) + 1}.9:40000", "100.64.{Int(to) + 1}.{server}:443")
+  }
+
+  near = (from, Sent { ..direct, to: published })
+  far = (to, Sent { ..direct, from: pool })
+  if from == to {
+    return Route { legs: [near, far], translators: ["{from.name}/9"] }
+  }
+
+  if network.has_gateway {
+    return Route { legs: [near, far], translators: ["gateway/1"] }
+  }
+
+  Route {
+    legs: [near, (to, Sent { ..direct, from: pool, to: published }), far],
+    translators: ["{from.name}/8", "{to.name}/8"],
+  }
+}
+
+// Cuts a conversation into pieces, each a request and any answer.
+fn pieces_of(request: Sent, outcome: Outcome, watcher: Watcher) -> List<(Sent, Sent?)> {
+  count = watcher.pieces
+  length = request.length / Int(count)
+  List.filled_by(Int(count), index => {
+    flags = if index == 0 or watcher.keeps_flags { syn | ack } else { ack }
+    start = request.start + length * index
+    piece = Sent { ..request, start, length, bytes: request.bytes / count, flags }
+    attempt = Sent { ..piece, flags: syn }
+    match outcome {
+      :answered | :udp_answered => (piece, some(piece.answer(6000 / count)))
+      :refused => (attempt, some(Sent { ..piece.answer(120), flags: rst | ack }))
+      :silence | :udp_silence => (attempt, none)
+    }
+  })
+}
+
+// `after` is what the request became, if the watcher is a translator that says so.
+fn flows_of(request: Sent, after: Sent?, outcome: Outcome, watcher: Watcher) -> List<Reported> {
+  var found = List<Reported>()
+  for (piece, answer) in pieces_of(request, outcome, watcher) {
+    is_two_way = watcher.format is :two_way
+    found.push(:flow(piece, if is_two_way { answer } else { none }, after))
+    if is_two_way { continue }
+    reply = answer else continue
+    found.push(match after {
+      some(far) => :flow(Sent { ..reply, from: far.to, to: far.from }, none, reply)
+      none => :flow(reply, none, none)
+    })
+  }
+
+  found
+}
+
+fn translations_of(log: Log, plan: Plan, before: Sent, after: Sent) -> List<Reported> {
+  if log is :flows { return flows_of(before, after, plan.outcome, plan.first) }
+
+  // A binding is of a source, so the server's is that of its answers.
+  (opened, closed, changes): (u8, u8, List<(Sent, Sent)>) = if log is :sessions {
+    (packets.session_opened, packets.session_closed, [(before, after)])
+  } else {
+    (
+      packets.binding_opened,
+      packets.binding_closed,
+      [(before, after), (after.answer(), before.answer())],
+    )
+  }
+
+  var found = List<Reported>()
+  for (real, shown) in changes {
+    if plan.events is not :end { found.push(:event(opened, before.start, real, shown)) }
+    if plan.events is not :start { found.push(:event(closed, before.start + 31s, real, shown)) }
+  }
+
+  found
+}
+
+fn reports_of(network: Network, plan: Plan, start: Moment) -> List<Report> {
+  Route { legs, translators } = route_of(network, plan, start)
   var reports = List<Report>()
-  if client_side != server_side {
-    legs[0].1.to = "{alias(server_side, server)}:443"
-    legs[1].1.from = "{alias(client_side, 9)}:40000"
-    for (event, time) in [(packets.session_opened, start), (packets.session_closed, start + 31s)] {
-      reports.push(Report {
-        router: "gateway/1",
-        watcher: plan.first,
-        records: :session(event, time, legs[0].1, legs[1].1),
-      })
+  for index, router in translators {
+    for record in translations_of(network.log, plan, legs[index].1, legs[index + 1].1) {
+      reports.push(Report { router, watcher: plan.first, record })
     }
   }
 
   for index, watcher in [plan.first] + plan.others {
-    (side, request) = legs[index % 2]
-    for flow in both_directions(request, plan.outcome) {
-      length = flow.length / Int(watcher.pieces)
-      for piece in 0..Int(watcher.pieces) {
-        part = Sent {
-          ..flow,
-          start: flow.start + length * piece,
-          length,
-          bytes: flow.bytes / watcher.pieces,
-        }
-
-        reports.push(Report { router: "{side.name}/{index}", watcher, records: :flow(part) })
-      }
+    (side, request) = legs[index % legs.size]
+    for record in flows_of(request, none, plan.outcome, watcher) {
+      reports.push(Report { router: "{side.name}/{index}", watcher, record, is_copy: index > 0 })
     }
   }
 
   reports
 }
 
-fn Bench.deliver(edit self, report: Report) {
-  error = Int(report.watcher.clock_error) * 1h
-  now = @now + error
-  bytes = match report.records {
-    :session(event, time, before, after) =>
+fn Report.datagram(self, true_time: Moment) -> List<u8> {
+  error = Int(@watcher.clock_error) * 1h
+  now = true_time + error
+  match @record {
+    :event(event, time, before, after) =>
       packets.ipfix(now, [packets.nat_event(event, time + error, before, after)])
-    :flow(flow) => {
+    :flow(flow, answer, translated) => {
       shifted = Sent { ..flow, start: flow.start + error }
-      if report.watcher.is_ipfix {
-        packets.ipfix(now, [packets.flow_values(shifted)])
-      } else {
-        packets.netflow5(now, [shifted])
+      var values = flow_values(shifted)
+      if answer is some(reply) { values += reverse_values(reply) }
+      if translated is some(after) { values += translated_values(after.from, after.to) }
+      match (@watcher.format, translated) {
+        (:netflow5, none) => packets.netflow5(now, [shifted])
+        (:netflow9, none) => packets.netflow9(now, shifted)
+        else => packets.ipfix(now, [values])
       }
     }
   }
-
-  @receive(report.router, bytes)
-  if report.watcher.is_repeated { @receive(report.router, bytes) }
 }
 
-fn truth(plans: [Plan]) -> List<Text> {
-  var counts = Map<Text, Int>()
-  for plan in plans {
-    service = match plan.outcome {
-      :answered => "tcp/443"
-      :udp_answered => "udp/443"
-      :refused | :silence | :udp_silence => continue
-    }
+type Loss = Int where 0 <= it <= 2  // How many records in four are lost.
 
-    counts.increment(
-      "{plan.client.0.name}:10.0.0.{plan.client.1} > {plan.server.0.name}:10.0.1.{plan.server.1} {service}"
-    )
+// Plays the plans two minutes apart. Their reports then arrive in any order, over four minutes.
+fn play(
+  network: Network,
+  plans: [Plan],
+  seed: u64,
+  loss: Loss,
+  can_lose: fn(Report) -> Bool,
+) -> Bench {
+  var bench = Bench {}, reports = List<Report>(), rng = random.new(seed)
+  for plan in plans {
+    reports.append(reports_of(network, plan, bench.now))
+    bench.pass(2m)
   }
 
-  counts.map((link, n) => "{link} x{n} {600 * n}/{6000 * n}").sorted()
+  rng.shuffle(edit reports)
+  for index, report in reports {
+    if rng.below(4) >= loss or not can_lose(report) {
+      for _ in 0..if report.watcher.is_repeated { 2 } else { 1 } {
+        bench.receive(report.router, report.datagram(bench.now))
+      }
+    }
+
+    bench.pass(4m * (index + 1) / reports.size - 4m * index / reports.size)
+  }
+
+  for _ in 0..4 { _ = bench.settle() }
+  bench
+}
+
+// How many answered conversations each dependency had.
+fn truth(plans: [Plan]) -> Map<Text, Int> {
+  var counts = Map<Text, Int>()
+  for plan in plans {
+    if plan.outcome is not :answered | :udp_answered { continue }
+    client = "{plan.client.0.name}:10.0.0.{plan.client.1}"
+    server = "{plan.server.0.name}:10.0.1.{plan.server.1}"
+    protocol = if plan.is_udp() { "udp" } else { "tcp" }
+    counts.increment("{client} > {server} {protocol}/{plan.server_port()}")
+  }
+
+  counts
 }
 
 type Plans = List<Plan> where it.size <= 8
 
-test "the map is what really happened, however it's reported" (plans: Plans, seed: u64) {
-  var bench = Bench {}, reports = List<Report>(), rng = random.new(seed)
-  for plan in plans {
-    reports.append(reports_of(plan, bench.now))
-    bench.pass(2m)
-  }
+// The translators all report the same events, and the first watcher loses nothing.
+test "the map is what really happened, however it's reported" (
+  network: Network,
+  events: Events,
+  plans: Plans,
+  loss: Loss,
+  seed: u64,
+) {
+  alike = plans.map(plan => Plan { ..plan, events })
+  var bench = play(network, alike, seed, loss, report => report.is_copy)
+  expect bench.settle().sorted()
+    == truth(plans).map((link, n) => "{link} x{n} {600 * n}/{6000 * n}").sorted()
+}
 
-  // They arrive in any order, over four minutes.
-  rng.shuffle(edit reports)
-  for index, report in reports {
-    bench.deliver(report)
-    bench.pass(4m * (index + 1) / reports.size - 4m * index / reports.size)
+// Any flow record may be lost, and either of a session's two events.
+test "lost records never make up a dependency between machines, or add to its bytes" (
+  network: Network,
+  given: Plans,
+  loss: Loss,
+  seed: u64,
+) {
+  // Nothing shows that a high port is the service once its handshake is lost.
+  plans =
+    given.map(plan => Plan { ..plan, port: if plan.port is :high { :ssh } else { plan.port } })
+  bench = play(network, plans, seed, loss, report => report.record is :flow(..))
+  counts = truth(plans)
+  for ((server, service, client), known) in bench.state.dependencies.all().to_list() {
+    // A translation that was in a lost flow record leaves a pool's or a published address.
+    are_real = "{client}".contains(":10.0.0.") and "{server}".contains(":10.0.1.")
+    if network.log is :flows and not are_real { continue }
+    n = counts.get("{client} > {server} {service}") else 0
+    expect n > 0 and known.bytes_to_server <= 600 * n and known.bytes_from_server <= 6000 * n
   }
-
-  for _ in 0..2 { _ = bench.settle() }
-  expect bench.settle().sorted() == truth(plans)
 }
 
 // A router reports its next few bursts of one connection as one record, after a delay. Its record

@@ -89,13 +89,9 @@ fn put_set(edit out: List<u8>, id: u16, body: [u8]) {
   out.extend(body)
 }
 
-// Each record has a template of its own, which comes just before it.
-pub fn ipfix(
-  now: Moment,
-  records: [List<Value>],
-  has_templates: Bool = true,
-  sequence: u32 = 0,
-) -> List<u8> {
+// Each record has a template of its own, which comes just before it in a set with `template_set` as
+// its id.
+fn sets_of(records: [List<Value>], template_set: u16?) -> List<u8> {
   var sets = List<u8>()
   for index, values in records {
     id = u16(256 + index)
@@ -108,16 +104,47 @@ pub fn ipfix(
       if value.enterprise != 0 { template.put_be32(value.enterprise) }
     }
 
-    if has_templates { put_set(edit sets, 2, template) }
+    if template_set is some(set_id) { put_set(edit sets, set_id, template) }
     put_set(edit sets, id, values.flat_map(value => value.bytes))
   }
 
+  sets
+}
+
+// Its times are uptimes, as in `netflow5`.
+pub fn netflow9(now: Moment, flow: Sent) -> List<u8> {
+  values = flow_values(flow).filter(value => value.element != 152 and value.element != 153) + [
+    number(22, u32.wrap(flow.start.ms()), size: 4),
+    number(21, u32.wrap((flow.start + flow.length).ms()), size: 4),
+  ]
+
+  var out: List<u8> = [0, 9, 0, 2]
+  out.put_be32(u32.wrap(now.ms()))
+  out.put_be32(u32(now.seconds()))
+  out.grow_by(8, 0)
+  out + sets_of([values], template_set: 0)
+}
+
+pub fn ipfix(
+  now: Moment,
+  records: [List<Value>],
+  has_templates: Bool = true,
+  sequence: u32 = 0,
+) -> List<u8> {
+  sets = sets_of(records, template_set: if has_templates { 2 } else { none })
   var out: List<u8> = [0, 10]
   out.put_be16(u16(16 + sets.size))
   out.put_be32(u32(now.seconds()))
   out.put_be32(sequence)
   out.put_be32(0)
   out + sets
+}
+
+// The fields that make a flow's record cover its answer too.
+pub fn reverse_values(answer: Sent) -> List<Value> {
+  [number(1, answer.bytes), number(2, answer.packets), number(6, answer.flags, size: 2)].map(
+    value => Value { ..value, enterprise: 29_305 }
+  )
 }
 
 // The fields for the key that a translator gave to a flow.
@@ -127,6 +154,8 @@ pub fn translated_values(from: Str, to: Str) -> List<Value> {
 
 pub const session_opened: u8 = 4
 pub const session_closed: u8 = 5
+pub const binding_opened: u8 = 8
+pub const binding_closed: u8 = 9
 
 // An event of RFC 8158, for the translation of `before` into `after`.
 pub fn nat_event(event: u8, time: Moment, before: Sent, after: Sent) -> List<Value> {
