@@ -1,5 +1,6 @@
 import ./packets { Sent, Value, number }
-import ./records { FlowRecord, RawKey, Traffic }
+import ./leases { MarkKind }
+import ./records { FlowRecord, RawKey, Traffic, TranslationRecord }
 import ./samples { address, hex, noon }
 import ./span { Span }
 
@@ -37,6 +38,7 @@ test "NetFlow 5, written out by hand" {
     0a000001 0a000002 0a0000fe 0003 0004 00000005 000003e8 00013880 00013c68
     c350 01bb 00 1b 06 00 0000 0000 18 18 0000
     """)
+  expect source_of(bytes) == Source { version: 5, domain: 0x0102 }
   expect only_flow(bytes) == FlowRecord {
     key: request_key(),
     span: Span { start: noon - 20s, end: noon - 19s },
@@ -147,6 +149,52 @@ test "a flow is unusable without any one of the fields that it needs" {
   missing = each(1, 4, 7, 8, 11, 12, 152, 153)
   values = packets.flow_values(request()).filter(value => value.element != missing)
   expect records_in(packets.ipfix(noon, [values])) == [:unusable]
+}
+
+test "a flow can't begin over 400 days before its export, or end over a minute after" {
+  (start, is_usable) = each((-400 * 24h, true), (-400 * 24h - 1s, false), (59s, true), (1m, false))
+  found = records_in(packets.ipfix(noon, [packets.flow_values(request(noon + start))]))
+  expect (found != [:unusable]) == is_usable
+}
+
+test "another enterprise's element isn't taken for the standard one with its number" {
+  values = packets.flow_values(request()) + [Value { ..number(1, 7), enterprise: 9 }]
+  expect only_flow(packets.ipfix(noon, [values])).traffic.bytes == 1000
+}
+
+fn only_translation(values: List<Value>) -> TranslationRecord {
+  [:translation(found), ..] = records_in(packets.ipfix(noon, [values]))[..] else panic("none")
+  found
+}
+
+fn pooled() -> Sent { Sent { ..request(), from: "10.9.9.9:40000" } }
+
+test "each event of RFC 8158 opens or closes a session or a binding" {
+  (opens, closes, is_binding): (u8, u8, Bool) =
+    each((1, 2, false), (4, 5, false), (6, 7, false), (8, 9, true), (10, 11, true))
+  (event, kind) = each((opens, MarkKind.opened), (closes, MarkKind.closed))
+  found = only_translation(packets.nat_event(event, noon, request(), pooled()))
+  expect found.kind == kind and found.is_binding == is_binding
+}
+
+test "a session without its destination is taken for a binding" {
+  missing = each(11, 12)
+  values = packets.nat_event(packets.session_opened, noon, request(), pooled())
+  expect only_translation(values.filter(value => value.element != missing)).is_binding
+}
+
+test "an event with no time of its own is at its flow's start or end" {
+  (event, time) = each((packets.session_opened, noon - 20s), (packets.session_closed, noon - 19s))
+  values = packets.flow_values(request())
+    + packets.translated_values(pooled().from, pooled().to)
+    + [number(230, event)]
+  expect only_translation(values).span == Span { start: time, end: time }
+}
+
+test "zeros in a translation mean that nothing was changed there" {
+  values = packets.flow_values(request())
+    + packets.translated_values("10.9.9.9:0", each("0.0.0.0:0", "[::]:0"))
+  expect only_translation(values).after == RawKey { ..request_key(), source: address("10.9.9.9") }
 }
 
 test "damage never makes it panic" (edits: List<(u8, u8)>) {

@@ -55,6 +55,18 @@ test "a session that begins and ends within a second isn't left open at either e
   expect hosts(leases, at(5)) == [] and hosts(leases, at(10)) == [1] and hosts(leases, at(15)) == []
 }
 
+test "a session that ends and begins again seconds later stays open" {
+  var leases = leases_of([(:closed, 20, 1)])
+  leases.add(Mark { kind: :opened, span: around_handover(2, 2), origin: inside(1) })
+  expect hosts(leases, at(25)) == [1]
+}
+
+test "a session's end is dropped with its start" {
+  var leases = leases_of([(:opened, 1, 1), (:closed, 2, 1)])
+  leases.drop_through(noon + 1h)
+  expect leases.marks.is_empty()
+}
+
 test "a translated flow speaks only for its own time" {
   leases = leases_of([(:used, 10, 1), (:used, 20, 2)])
   expect hosts(leases, Span.between(noon + 10m + 4s, noon + 11m)) == [1]

@@ -129,6 +129,19 @@ test "planners see the groups, what holds one together, and the busiest services
   })
 }
 
+test "a group is uncertain if an alias with no translation depends on it" {
+  with_server(
+    config_text.replace(`"wait_seconds"`, `"remember_seconds": 4, "wait_seconds"`),
+    () => {
+      export_conversation("bolt", "100.64.1.1:40000", "10.0.0.2:443")
+      settle()
+      expect ask("GROUP bolt:10.0.0.2")
+        == ["size=1 uncertain=1 bolt:10.0.0.2", "uncertain acme:100.64.1.1 tcp/443 bolt:10.0.0.2"]
+      expect ask("DEPENDENTS bolt:10.0.0.2")[0].contains(" kind=untranslated ")
+    },
+  )
+}
+
 test "a row whose translation came too late is marked, and its machine stays in its group" {
   with_server(scenario: () => {
     asked = Sent { from: "10.0.0.1:50000", to: "10.0.5.5:443", start: Clock.now() - 2s }

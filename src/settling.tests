@@ -255,3 +255,42 @@ test "an unanswered burst between a forgotten one and a remembered one doesn't h
   bench.export("acme/2", [whole, whole.answer(18_000)])
   expect bench.settle() == ["acme:10.0.0.1 > acme:10.0.0.2 tcp/443 x2 2000/18000"]
 }
+
+test "a minute of silence ends a conversation, and less doesn't" {
+  (silence, count) = each((1m, 1), (1m + 1s, 2))
+  var bench = Bench {}
+  late = bench.request()
+  early = Sent { ..late, start: late.start - silence - late.length }
+  for request in each([early, late], [late, early]) { bench.export_both("acme/1", request) }
+  expect bench.settle() == ["acme:10.0.0.1 > acme:10.0.0.2 tcp/443 x{count} 2000/18000"]
+}
+
+test "a late copy adds nothing, though its router's times are a little later" {
+  var bench = Bench {}
+  request = bench.request()
+  bench.export_both("acme/1", request)
+  _ = bench.settle()
+  bench.pass(5h)
+  bench.export_both("acme/2", Sent { ..request, start: request.start + each(3s, 1m) })
+  expect bench.settle() == one_request
+}
+
+test "a conversation that never ends is still listed" {
+  var bench = Bench {}
+  for _ in 0..11 {
+    bench.export_both("acme/1", bench.request())
+    bench.pass(1m)
+  }
+
+  expect bench.state.dependencies.size() == 1
+}
+
+test "a dependency keeps its surest basis" {
+  var bench = Bench {}
+  for flags in [packets.ack, packets.syn | packets.ack, packets.ack] {
+    bench.export_both("acme/1", Sent { ..bench.request(), flags })
+    _ = bench.settle()
+  }
+
+  expect bench.state.dependencies.all().values().map(known => known.basis) == [:handshake]
+}
