@@ -27,8 +27,6 @@ pub spec fn Days.has_all(self, other: Days) -> Bool {
 pub fn Days.includes(self, other: Days) -> Bool {
   claim result == @has_all(other)
 
-  proof runs_ascend(self)
-  proof runs_ascend(other)
   other.runs.all(theirs => {
     at = @runs.partition_point(ours => ours.last < theirs.last)
     @runs.get(at) is some(ours) and ours.includes(theirs)

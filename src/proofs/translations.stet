@@ -62,22 +62,6 @@ proof fn search_goes_on(
 
   prove if earlier.size > 0 { after.has(earlier[0]) }
   prove every each in after { known.leads_to(key, each, span) }
-  prove if has is some(found) { known.is_a_sender(found, key, span) }
-  prove every trail: Trail {
-    if known.is_trail(trail.keys, key, span)
-        and known.is_original(trail.keys[trail.keys.size - 1], span) {
-      has == trail.keys[trail.keys.size - 1].source
-        or any i in 0..trail.keys.size { after.has(trail.keys[i]) }
-    }
-  } by {
-    if trail.keys.find_where(each => before.has(each)) is some(at) {
-      if trail.keys[at] != current {
-        prove after.has(trail.keys[at])
-      } else if at + 1 < trail.keys.size {
-        prove after.has(trail.keys[at + 1])
-      }
-    }
-  }
 }
 
 proof fn trail_goes_on(known: Translations, from: FlowKey, to: FlowKey, next: FlowKey, span: Span) {
@@ -97,8 +81,6 @@ proof fn trail_goes_on(known: Translations, from: FlowKey, to: FlowKey, next: Fl
 proof fn same_leases_same_steps(a: Translations, b: Translations, span: Span) {
   require b.has_same_leases(a)
   claim every key: FlowKey { a.earlier_keys(key, span) == b.earlier_keys(key, span) }
-
-  prove every key: FlowKey { a.holders(key, span) == b.holders(key, span) }
 }
 
 proof fn same_leases_same_senders(a: Translations, b: Translations, key: FlowKey, span: Span) {
@@ -111,6 +93,4 @@ proof fn same_leases_same_senders(a: Translations, b: Translations, key: FlowKey
   prove every trail: Trail {
     a.is_trail(trail.keys, key, span) == b.is_trail(trail.keys, key, span)
   }
-
-  prove every to: FlowKey { a.leads_to(key, to, span) == b.leads_to(key, to, span) }
 }
