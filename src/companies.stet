@@ -14,6 +14,8 @@ pub type Kind =
   | outsider      // anything else, such as a host on the internet
 
 fn covers(networks: [addr.Net], address: Address) -> Bool {
+  claim result == any network in networks { network.contains(address.ip()) }
+
   networks.any(network => network.contains(address.ip()))
 }
 

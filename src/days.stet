@@ -6,7 +6,13 @@ import ./span { Span }
 // Days in a row, counted in UTC.
 data Run { first: DayNumber, last: DayNumber }
 
-fn Run.includes(self, other: Run) -> Bool { @first <= other.first and other.last <= @last }
+fn Run.includes(self, other: Run) -> Bool {
+  claim if result {
+    every day in other.first..=other.last { @first <= day <= @last }
+  }
+
+  @first <= other.first and other.last <= @last
+}
 
 pub type Days { runs: List<Run> = [] }
   // The runs are in order, and don't touch.

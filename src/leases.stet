@@ -38,9 +38,22 @@ pub spec fn Leases.mentions(self, origin: FlowKey) -> Bool {
   any mark in @marks { mark.origin == origin }
 }
 
+spec fn Leases.accounts_for(self, given: Mark) -> Bool {
+  any mark in @marks {
+    mark.origin == given.origin
+      and mark.span.start <= given.span.start
+      and given.span.end <= mark.span.end
+  }
+}
+
 pub fn Leases.add(edit self, take mark: Mark) {
   claim every each in @marks {
     each.origin == (old mark).origin or (old self).mentions(each.origin)
+  }
+
+  // While there's room, no holder loses any of the time that it has been shown to have.
+  claim if old @marks.size < 256 {
+    @accounts_for(old mark) and every each in old @marks { @accounts_for(each) }
   }
 
   // Times may only be good to a second, so a short session's end can seem to come before its start.

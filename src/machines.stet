@@ -60,6 +60,10 @@ pub data Endpoint { machine: Machine, port: u16 }
 pub data FlowKey { protocol: Protocol, source: Endpoint, destination: Endpoint }
 
 pub fn FlowKey.reversed(self) -> FlowKey {
+  claim result.protocol == @protocol
+    and result.source == @destination
+    and result.destination == @source
+
   FlowKey { protocol: @protocol, source: @destination, destination: @source }
 }
 
