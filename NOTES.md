@@ -10,9 +10,14 @@
 - **What if a translator's record is lost, or late?** Nothing then shows in time that the two sides
   are one conversation. For now each side is listed, with its bytes, under the address that it saw,
   which breaks rule 2 but is better than hiding a dependency. Late means after half of
-  `remember_seconds` for an alias or a known stand-in, and after `wait_seconds` for any other address,
-  such as a load balancer's before its first record, or one where only the port changes. A record that's too late takes no bytes back
-  (rule 5), but it marks a company's own address `stand_in`.
+  `remember_seconds` for an alias or a known stand-in. Otherwise it's after `wait_seconds`, as for a
+  load balancer's first record, or a translation of only the port. A record that's too late takes no
+  bytes back (rule 5), but it does mark a stand-in.
+- **What if a port's holder is missing from the records?** If none of its records has come, its flow
+  may go to a holder whose session still seems open, or is within five seconds, which breaks rule 4.
+  So may a flow that's all within five seconds of a handover, if one of its holder's two is lost.
+- **Is an outside host one machine to both companies?** For now it isn't (rule 1). So if one company
+  reaches it through the other's routers, the conversation is listed once under each company's name.
 - **Which routers will send?** The spec names no format. Running totals (`octetTotalCount`), Cisco
   ASA's counters, and NAT events for port blocks or whole addresses aren't read, and sFlow isn't
   either. `ROUTERS` shows them as `unusable` or `malformed`.

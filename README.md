@@ -5,6 +5,10 @@ addresses. It joins both directions of each conversation across address translat
 from several routers once, and decides which end offers the service. Planners ask over TCP who
 depends on a machine, and which machines have to move together.
 
+Copies are only known for copies if their ends match. So if a translator's record is lost or too
+late, the two sides are listed as two rows, each with the bytes. [NOTES.md](NOTES.md) begins with
+that and the other cases. A `wait_seconds` longer than your translators' delay prevents the late one.
+
 ## Try it
 
     stet build
@@ -75,27 +79,44 @@ remembered conversation and each dependency, and keep those under half of `STET_
 
 ## What's proved
 
-Each of these is about one part. That the parts are put together rightly is only tested.
+The numbers are those of the rules in [NOTES.md](NOTES.md). The proofs start from decoded records,
+and take the store's word for what it keeps. Each is about one stage, and that the stages make a true
+map together is only tested.
 
-- When routers of different companies report an address, it's taken for one machine only if the
-  operator declared it an alias, or a translator shows it behind one.
-- If no router reports more of a conversation's bytes than were sent, their total is no more than
-  that, and it's exact if one reported them all. Counting it again adds only what's new. Finding
-  which records belong to one conversation, and to one router, is only tested.
-- A conversation yields nothing for the map if the flags from either end are all connection attempts
-  or bare resets, or if one end was never heard.
-- While a translator's records for an address and port are all kept, everyone that they show holding
-  it within five seconds of a flow is a candidate for that flow, and then nobody else is. Leaving out
-  a flow with two candidates, and following several translators, are only tested.
-- No change to the store removes a dependency, or takes away any of its dates, days, conversations
-  or bytes. That's also checked on every change.
-- A dependency between two of the companies' machines ties them unless it's shared, and tied machines
-  get the same group number. Matching `shared`, listing the groups, and that untied machines stay
-  apart, are only tested.
-- Only a listed router's datagram is taken in, and no question is answered before a valid token.
-- No datagram can overflow a number or go out of bounds in the decoders.
+1. **Two companies.** Each address in a flow or a translation that's taken in belongs to the company
+   whose port it came to, unless the operator declared it an alias, or a translator shows it behind
+   one. After that, a flow's ends are only replaced by ones from those translations. Refusing a config
+   with overlapping aliases is only tested.
+2. **Bytes.** If no place reports more of a direction's bytes than were sent, their total is no more
+   than that, and it's exact if one reported them all. Counting a conversation adds only what's new,
+   to that client's dependency on that server and no other, and each direction's bytes stay its own.
+   Two flows have the same key exactly when they have the same protocol and ends. Only tested:
+   telling places apart, finding a key's conversations by their times, repeated datagrams, copies of
+   forgotten conversations, and waiting for a translation.
+3. **Attempts.** A conversation yields something for the map exactly when it's answered, as NOTES.md
+   defines that, for every set of flags and every size. So it yields nothing if one end's records are
+   all attempts or bare resets, or if one end was never heard.
+4. **Translators.** A flow joins a conversation only if every way back through the kept records ends
+   at one sender and one receiver, and then it's theirs. At each step the candidates include everyone
+   shown holding the key within five seconds of the flow, and the holder of a session that it began
+   or ended well inside. Nobody is a candidate but by a record that near, or by a session's start or
+   end with no other between it and the flow. A flow that no record is about stays as it is. Only
+   tested: that a translated flow does get through, and which records are kept.
+5. **Never forgotten.** No change to the store removes a dependency, or takes away any of its dates,
+   days, conversations or bytes. That's also checked on every change. Surviving a crash or a power
+   failure is only tested.
+6. **Groups.** If a saved dependency is between two of the companies' machines, and nothing in
+   `shared` matches it, `GROUPS` has a line with both, and none with just one. `GROUP` begins with
+   such a line for its machine. Only tested: reading `shared`, sending the lines, the `uncertain`
+   count, and that untied machines stay apart.
+7. **Access.** Only a listed router's datagram is queued, and under its port's company. Until a client
+   has given a valid token, its connection doesn't read the map, and replies only with fixed refusals.
+   The limits in package.stet keep other modules from the store.
 
-**Only tested:** the formats, clock correction, which end serves, rhythms, late copies, and that
-crashes and power failures neither lose nor repeat what was saved. One test makes up traffic, has
-routers with wrong clocks report it in any order, and compares the map with the truth. The formats
-were tested on datagrams written from the RFCs, and not on real routers.
+No datagram can overflow a number or go out of bounds in the decoders.
+
+**Also only tested:** the formats, clock correction, which end serves, rhythms, and stand-ins.
+[One test](src/model.tests) makes up traffic through gateways, pairs of translators and load
+balancers. Routers with wrong clocks report it in every format, in any order and with losses, and the
+map is compared with the truth. The formats were tested on datagrams written from the RFCs, and not
+on real routers.
