@@ -96,12 +96,13 @@ map together is only tested.
 3. **Attempts.** A conversation yields something for the map exactly when it's answered, as NOTES.md
    defines that, for every set of flags and every size. So it yields nothing if one end's records are
    all attempts or bare resets, or if one end was never heard.
-4. **Translators.** A flow joins a conversation only if every way back through the kept records ends
-   at one sender and one receiver, and then it's theirs. At each step the candidates include everyone
-   shown holding the key within five seconds of the flow, and the holder of a session that it began
-   or ended well inside. Nobody is a candidate but by a record that near, or by a session's start or
-   end with no other between it and the flow. A flow that no record is about stays as it is. Only
-   tested: that a translated flow does get through, and which records are kept.
+4. **Translators.** A flow joins a conversation only if the kept records lead back to one sender and
+   one receiver and to no other, and then it's theirs. At each step the candidates include everyone
+   shown holding the key within five seconds of the flow. They include the holder of a session that
+   it began or ended in, unless another record comes between or is near that end. Nobody is a
+   candidate but by a record that near, or by a session's start or end with no other between it and
+   the flow. A flow that no record is about stays as it is. Only tested: that a translated flow does
+   get through, and which records are kept.
 5. **Never forgotten.** No change to the store removes a dependency, or takes away any of its dates,
    days, conversations or bytes. That's also checked on every change. Surviving a crash or a power
    failure is only tested.

@@ -26,16 +26,18 @@ pub fn sign_of(protocol: Protocol, traffic: Traffic) -> Sign {
   spec flags = traffic.tcp_flags
   spec is_attempt = (flags & 0x10) == 0
   spec is_refusal = (flags & 0x04) != 0 and (flags & 0x0b) == 0
+  spec are_large = traffic.packets > 0 and traffic.bytes > 100 * traffic.packets
   claim if protocol == tcp and flags != 0 {
     if is_attempt or is_refusal {
       result is :attempt_or_refusal
+    } else if are_large {
+      result is :data
     } else {
-      result is :acknowledgment | :data
+      result is :acknowledgment
     }
   }
 
   // Without flags, only packets that are known to average over 100 bytes show more than an attempt.
-  spec are_large = traffic.packets > 0 and traffic.bytes > 100 * traffic.packets
   claim if protocol == tcp and flags == 0 {
     if are_large { result is :data } else { result is :headers_only }
   }
