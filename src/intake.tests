@@ -272,3 +272,12 @@ test "a load balancer's own traffic is listed after the longer wait" {
   for _ in 0..4 { bench.pass(5m) }
   expect bench.settle() == ["acme:10.0.0.1 > acme:10.0.5.5 tcp/22 x1 1000/9000"]
 }
+
+test "a proxy that catches traffic for the other company's alias is still its own company's" {
+  var bench = Bench {}
+  asked = bench.request(to: "100.64.2.5:80")
+  caught = bench.request(to: "10.0.0.9:3128")
+  bench.log_session("acme/9", asked, caught)
+  bench.export_both("acme/1", asked)
+  expect bench.settle() == ["acme:10.0.0.1 > acme:10.0.0.9 tcp/3128 x1 1000/9000"]
+}
