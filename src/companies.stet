@@ -69,6 +69,11 @@ pub fn Companies.place_behind(self, reporter: Text?, real: Address, stand_in: Ad
   claim (result is none) == (reporter is none and not @is_alias(real) and not @is_alias(stand_in))
   claim if result is some(machine) { @is_placed(machine, reporter, real, stand_in) }
 
+  // Whatever it translates, one company's router never names another's private machine.
+  claim if reporter is some(name) and result is some(machine) {
+    machine.company == name or @is_alias(machine.address)
+  }
+
   @place(@alias_owner(stand_in) else reporter, real)
 }
 
