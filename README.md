@@ -84,8 +84,8 @@ and take the store's word for what it keeps. Each is about one stage, and that t
 map together is only tested.
 
 1. **Two companies.** Each address in a flow or a translation that's taken in belongs to the company
-   whose port it came to, unless the operator declared it an alias, or a translator shows it behind
-   one. After that, a flow's ends are only replaced by ones from those translations. Refusing a config
+   whose port it came to, unless the operator declared it an alias. On the gateway's port, it
+   belongs to the company whose alias it is, or is shown behind. After that, a flow's ends are only replaced by ones from those translations. Refusing a config
    with overlapping aliases is only tested.
 2. **Bytes.** If no place reports more of a direction's bytes than were sent, their total is no more
    than that, and it's exact if one reported them all. Counting a conversation adds only what's new,

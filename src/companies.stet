@@ -27,8 +27,9 @@ spec fn Companies.is_alias(self, address: Address) -> Bool {
   any company in @all { covers(company.aliases, address) }
 }
 
-// **Whose it is.** An alias is its owner's, and so is what a translator shows behind one. Any other
-// address is its reporter's. `stand_in` is the address itself if it wasn't translated.
+// **Whose it is.** An alias is its owner's, and any other address is its reporter's. At a gateway,
+// it's the company's whose alias it's behind. `stand_in` is the address itself if it wasn't
+// translated.
 pub spec fn Companies.is_placed(
   self,
   machine: Machine,
@@ -39,10 +40,10 @@ pub spec fn Companies.is_placed(
   machine.address == address
     and if @is_alias(address) {
       @is_alias_of(machine.company, address)
-    } else if @is_alias(stand_in) {
-      @is_alias_of(machine.company, stand_in)
+    } else if reporter is some(name) {
+      machine.company == name
     } else {
-      reporter == machine.company
+      @is_alias_of(machine.company, stand_in)
     }
 }
 
@@ -63,8 +64,8 @@ pub fn Companies.place(self, reporter: Text?, address: Address) -> Machine? {
   Machine { company: try (@alias_owner(address) else reporter), address }
 }
 
-// Places an address that a translator replaces by `stand_in`. What's behind a company's alias is
-// that company's, whoever runs the translator.
+// Places an address that a translator replaces by `stand_in`. Only a gateway goes by whose alias
+// that is, since a company's own translator may redirect the other's alias to a machine of its own.
 pub fn Companies.place_behind(self, reporter: Text?, real: Address, stand_in: Address) -> Machine? {
   claim (result is none) == (reporter is none and not @is_alias(real) and not @is_alias(stand_in))
   claim if result is some(machine) { @is_placed(machine, reporter, real, stand_in) }
@@ -74,7 +75,7 @@ pub fn Companies.place_behind(self, reporter: Text?, real: Address, stand_in: Ad
     machine.company == name or @is_alias(machine.address)
   }
 
-  @place(@alias_owner(stand_in) else reporter, real)
+  @place(reporter else @alias_owner(stand_in), real)
 }
 
 // **Two companies.** What two companies' routers report is one machine only if it's at one address

@@ -16,10 +16,11 @@ test "a public address that both companies see isn't taken for one machine eithe
     != companies.place("bolt", address("30.0.0.1"))
 }
 
-test "what's behind an alias is its owner's, whoever translates it" {
+test "what's behind an alias is its owner's at a gateway, and otherwise its reporter's" {
   companies = two_companies()
   real = address("10.0.0.1")
-  expect companies.place_behind("acme", real, address("100.64.2.5")) == machine("bolt:10.0.0.1")
+  expect companies.place_behind("acme", real, address("100.64.2.5")) == machine("acme:10.0.0.1")
+  expect companies.place_behind(none, real, address("100.64.2.5")) == machine("bolt:10.0.0.1")
   expect companies.place_behind(none, real, address("100.64.1.5")) == machine("acme:10.0.0.1")
   expect companies.place_behind("acme", real, address("10.9.9.9")) == machine("acme:10.0.0.1")
   expect companies.place_behind(none, real, address("10.9.9.9")) is none

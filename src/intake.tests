@@ -90,7 +90,7 @@ test "a conversation is joined across each company's translator, by sessions or 
 test "one direction in each company is enough, with a gateway that translates both ends" {
   var bench = Bench {}
   seen = crossing(bench)
-  bench.log_session(each("gateway/1", "acme/9"), seen.at_acme, seen.at_bolt)
+  bench.log_session("gateway/1", seen.at_acme, seen.at_bolt)
   bench.export("acme/1", [seen.at_acme])
   bench.export("bolt/1", [seen.at_bolt.answer()])
   expect bench.settle() == one_crossing
