@@ -281,3 +281,15 @@ test "a proxy that catches traffic for the other company's alias is still its ow
   bench.export_both("acme/1", asked)
   expect bench.settle() == ["acme:10.0.0.1 > acme:10.0.0.9 tcp/3128 x1 1000/9000"]
 }
+
+test "a translator that reports a job only when its idle session times out doesn't lose it" {
+  var bench = Bench {}
+  seen = crossing(bench)
+  request = flow_values(seen.at_acme) + translated_values(seen.at_bolt.from, seen.at_bolt.to)
+  answer =
+    flow_values(seen.at_bolt.answer()) + translated_values(seen.at_acme.to, seen.at_acme.from)
+  if each(false, true) { bench.log_session("gateway/1", seen.at_acme, seen.at_bolt) }
+  bench.pass(2h)
+  bench.receive("gateway/1", packets.ipfix(bench.now, [request, answer]))
+  expect bench.settle() == one_crossing
+}
