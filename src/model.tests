@@ -203,10 +203,14 @@ fn Report.datagram(self, true_time: Moment) -> List<u8> {
 
 type Loss = Int where 0 <= it <= 2  // How many records in four are lost.
 
-// Plays the plans two minutes apart. Their reports then arrive in any order, over four minutes.
+type Hours = Int where 0 <= it <= 960  // NetFlow's uptimes wrap soon after.
+
+// Plays the plans two minutes apart. After the delay, their reports arrive in any order, over four
+// minutes.
 fn play(
   network: Network,
   plans: [Plan],
+  delay: Hours,
   seed: u64,
   loss: Loss,
   can_lose: fn(Report) -> Bool,
@@ -217,6 +221,7 @@ fn play(
     bench.pass(2m)
   }
 
+  bench.pass(delay * 1h)
   rng.shuffle(edit reports)
   for index, report in reports {
     if rng.below(4) >= loss or not can_lose(report) {
@@ -253,11 +258,12 @@ test "the map is what really happened, however it's reported" (
   network: Network,
   events: Events,
   plans: Plans,
+  delay: Hours,
   loss: Loss,
   seed: u64,
 ) {
   alike = plans.map(plan => Plan { ..plan, events })
-  var bench = play(network, alike, seed, loss, report => report.is_copy)
+  var bench = play(network, alike, delay, seed, loss, report => report.is_copy)
   expect bench.settle().sorted()
     == truth(plans).map((link, n) => "{link} x{n} {600 * n}/{6000 * n}").sorted()
 }
@@ -266,13 +272,14 @@ test "the map is what really happened, however it's reported" (
 test "lost records never make up a dependency between machines, or add to its bytes" (
   network: Network,
   given: Plans,
+  delay: Hours,
   loss: Loss,
   seed: u64,
 ) {
   // Nothing shows that a high port is the service once its handshake is lost.
   plans =
     given.map(plan => Plan { ..plan, port: if plan.port is :high { :ssh } else { plan.port } })
-  bench = play(network, plans, seed, loss, report => report.record is :flow(..))
+  bench = play(network, plans, delay, seed, loss, report => report.record is :flow(..))
   counts = truth(plans)
   for ((server, service, client), known) in bench.state.dependencies.all().to_list() {
     // A translation that was in a lost flow record leaves a pool's or a published address.
