@@ -14,8 +14,9 @@ pub type MarkKind =
   | closed  // It ended.
   | used    // A flow was translated, or a session came and went.
 
-// A translator's word that the key stood for `origin` during `span`.
-pub data Mark { kind: MarkKind, span: Span, origin: FlowKey }
+// A translator's word that the key stood for `origin` during `span`. It may have `arrived` hours
+// later, along with the flows that need it.
+pub data Mark { kind: MarkKind, span: Span, origin: FlowKey, arrived: Moment = Moment.epoch() }
 
 // True if the flow lies wholly outside the session, and goes further from it than the slack.
 fn Mark.excludes(self, flow: Span) -> Bool {
@@ -65,11 +66,11 @@ pub fn Leases.add(edit self, take mark: Mark) {
 
   at = partner else return @insert(mark)
   span = @marks.remove(at).span.joined(mark.span)
-  @insert(Mark { kind: :used, span, origin: mark.origin })
+  @insert(Mark { ..mark, kind: :used, span })
 }
 
 fn Leases.insert(edit self, take mark: Mark) {
-  if @marks.has(mark) { return }
+  if @marks.any(each => each == Mark { ..mark, arrived: each.arrived }) { return }
 
   // If one session ends in the same millisecond as the next begins, the end comes first.
   at = @marks.partition_point(each => {
@@ -79,19 +80,30 @@ fn Leases.insert(edit self, take mark: Mark) {
   @marks.insert(at, mark)
 
   // The first may be an open session's start, which stays.
-  if @marks.size > max_marks { @drop_through(@marks[1].span.end) }
+  if @marks.size > max_marks { @drop_first(2) }
 }
 
-// Drops the marks that ended by a time, apart from the start of a session that was open then.
+// Drops the earliest marks, as far as they had both ended and arrived by a time.
 pub fn Leases.drop_through(edit self, time: Moment) {
   claim every mark in @marks { (old @marks).has(mark) }
+  claim every mark in old @marks {
+    if mark.span.end > time or mark.arrived > time { @marks.has(mark) }
+  }
 
-  count = @marks.partition_point(mark => mark.span.end <= time)
-  if count == 0 { return }
-  @dropped_through = max(@marks[count - 1].span.end, @dropped_through else Moment.epoch())
-  last_event = @marks[..count].last_where(mark => mark.kind is not :used)
+  @drop_first(@marks.find_where(mark => max(mark.span.end, mark.arrived) > time) else @marks.size)
+}
+
+// The start of a session that they leave open stays.
+fn Leases.drop_first(edit self, count: Size) {
+  require count <= @marks.size
+
+  var dropped = copy @marks[..count]
   @marks.remove_range(0, count)
-  if last_event is some(mark) and mark.kind is :opened { @marks.insert(0, mark) }
+  last_event = dropped.find_last_where(mark => mark.kind is not :used)
+  if last_event is some(at) and dropped[at].kind is :opened { @marks.insert(0, dropped.remove(at)) }
+
+  latest = dropped.last() else return
+  @dropped_through = max(latest.span.end, @dropped_through else Moment.epoch())
 }
 
 pub fn Leases.has_open_session(self) -> Bool {

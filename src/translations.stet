@@ -70,17 +70,16 @@ pub fn Translations.add(edit self, translation: Translation, now: Moment, keep_f
   if before == after { return }
 
   // The answers pass through it the other way.
-  @add_mark(after, Mark { kind, span, origin: before }, now, keep_for)
-  @add_mark(before.reversed(), Mark { kind, span, origin: after.reversed() }, now, keep_for)
+  @add_mark(after, Mark { kind, span, origin: before, arrived: now }, keep_for)
+  @add_mark(
+    before.reversed(),
+    Mark { kind, span, origin: after.reversed(), arrived: now },
+    keep_for,
+  )
 }
 
-fn Translations.add_mark(
-  edit self,
-  key: FlowKey,
-  take mark: Mark,
-  now: Moment,
-  keep_for: Duration,
-) {
+fn Translations.add_mark(edit self, key: FlowKey, take mark: Mark, keep_for: Duration) {
+  now = mark.arrived
   var known = @entries.get(key)?.leases else Leases.new()
   known.drop_through(now - keep_for)
   known.add(mark)
