@@ -293,3 +293,18 @@ test "a translator that reports a job only when its idle session times out doesn
   bench.receive("gateway/1", packets.ipfix(bench.now, [request, answer]))
   expect bench.settle() == one_crossing
 }
+
+test "a translator that reports a lasting connection every second doesn't hide it" {
+  var bench = Bench {}
+  for _ in 0..700 {
+    seen = crossing(bench)
+    request = flow_values(seen.at_acme) + translated_values(seen.at_bolt.from, seen.at_bolt.to)
+    answer =
+      flow_values(seen.at_bolt.answer()) + translated_values(seen.at_acme.to, seen.at_acme.from)
+    bench.receive("gateway/1", packets.ipfix(bench.now, [request, answer]))
+    bench.pass(1s)
+  }
+
+  expect bench.state.dependencies.size() == 1
+  expect bench.settle() == ["acme:10.0.0.1 > bolt:10.0.0.1 tcp/8443 x1 700000/6300000"]
+}
