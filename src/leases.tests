@@ -155,3 +155,17 @@ test "if one of each session's records comes, a flow is never just another holde
     expect found.has(inside(host)) or (is_too_close and turns[host].logged is not :both)
   }
 }
+
+test "however often one holder's flow is reported, all of half an hour stays its own" (
+  length: Seconds,
+  pause: Seconds,
+) {
+  var leases = Leases.new(), start = noon
+  while start < noon + 30m {
+    span = Span.between(start, start + length * 1s)
+    leases.add(Mark { kind: :used, span, origin: inside(1) })
+    start = span.end + pause * 1s + 500ms
+  }
+
+  expect hosts(leases, at(0)) == [1]
+}
