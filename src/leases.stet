@@ -27,6 +27,19 @@ fn Mark.excludes(self, flow: Span) -> Bool {
   }
 }
 
+// True if the two are better kept as one use of the key.
+fn Mark.belongs_with(self, other: Mark) -> Bool {
+  @origin == other.origin and match (@kind, other.kind) {
+    // Times may only be good to a second, so a short session's end can seem to come before its
+    // start.
+    (:opened, :closed) | (:closed, :opened) => @span.is_near(other.span, 1s)
+
+    // Any time between them is near one or the other, and a lasting flow would fill the list.
+    (:used, :used) => @span.is_near(other.span, 2 * slack)
+    else => false
+  }
+}
+
 // The marks that ended by `dropped_through` are no longer all there.
 pub type Leases { marks: List<Mark> = [], dropped_through: Moment? = none }
   claim every i in 1..@marks.size { @marks[i - 1].span.end <= @marks[i].span.end }
@@ -57,14 +70,7 @@ pub fn Leases.add(edit self, take mark: Mark) {
     @accounts_for(old mark) and every each in old @marks { @accounts_for(each) }
   }
 
-  // Times may only be good to a second, so a short session's end can seem to come before its start.
-  partner = @marks.find_where(each => {
-    (each.kind, mark.kind) is (:opened, :closed) | (:closed, :opened)
-      and each.origin == mark.origin
-      and each.span.is_near(mark.span, 1s)
-  })
-
-  at = partner else return @insert(mark)
+  at = @marks.find_where(each => each.belongs_with(mark)) else return @insert(mark)
   span = @marks.remove(at).span.joined(mark.span)
   @insert(Mark { ..mark, kind: :used, span })
 }
