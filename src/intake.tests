@@ -308,3 +308,38 @@ test "a translator that reports a lasting connection every second doesn't hide i
   expect bench.state.dependencies.size() == 1
   expect bench.settle() == ["acme:10.0.0.1 > bolt:10.0.0.1 tcp/8443 x1 700000/6300000"]
 }
+
+// Bolt's translator shows its server at `name`, whoever the other end is.
+fn Bench.log_binding(edit self, event: u8, time: Moment, name: Str) {
+  real = @request("10.0.0.1:8443")
+  @receive("bolt/9", packets.ipfix(@now, [nat_event(event, time, real, @request(name))]))
+}
+
+test "a server's bindings don't hide a neighbor that uses it directly" {
+  var bench = Bench {}
+  direct = Sent { ..bench.request("10.0.0.7:50000", "10.0.0.1:8443"), start: bench.now - 4m }
+  (event, count, first) = each(
+    (packets.binding_closed, 1, -2s),   // just before the flow
+    (packets.binding_opened, 20, 0s),   // many at once
+    (packets.binding_opened, 300, 1m),  // more than are kept
+  )
+  for i in 0..count {
+    bench.log_binding(event, direct.start + first + i * 500ms, "100.64.2.5:{40_000 + i}")
+  }
+
+  bench.export_both("bolt/1", Sent { ..direct, length: 30s })
+  expect bench.settle() == ["bolt:10.0.0.7 > bolt:10.0.0.1 tcp/8443 x1 1000/9000"]
+}
+
+test "a server that's published at two addresses is reached through either" {
+  var bench = Bench {}
+  (earlier, later) =
+    each(("100.64.2.5:443", "100.64.2.6:443"), ("100.64.2.6:443", "100.64.2.5:443"))
+  bench.log_binding(packets.binding_opened, bench.now - 9m, earlier)
+  bench.log_binding(packets.binding_opened, bench.now - 8m, later)
+  seen = crossing(bench)
+  bench.log_session("acme/9", seen.at_acme, seen.between)
+  bench.export_all(seen)
+  bench.pass(1h)
+  expect bench.settle() == one_crossing
+}
