@@ -26,6 +26,11 @@ spec fn Translations.is_original(self, key: FlowKey, span: Span) -> Bool {
   @earlier_keys(key, span) is some(keys) and keys.size == 0
 }
 
+// Some kept record shows packets leaving a translator with this source.
+spec fn Translations.may_stand_in(self, source: Endpoint) -> Bool {
+  any key: FlowKey { key.source == source and @entries.row(key) is not none }
+}
+
 // It begins at `from`, and each of its other keys is one step back from the one before.
 spec fn Translations.is_trail(self, trail: [FlowKey], from: FlowKey, span: Span) -> Bool {
   trail.size > 0 and trail[0] == from and every i in 1..trail.size {

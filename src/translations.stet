@@ -115,6 +115,9 @@ fn Translations.sender_of(edit self, key: FlowKey, span: Span, now: Moment) -> E
   claim if result is some(found) { known.is_only_sender(found, key, span) }
   claim if known.is_original(key, span) { result == key.source }
 
+  // Only a record about the source can put the sender in doubt, whatever is known of the receiver.
+  claim if not known.may_stand_in(key.source) { result == key.source }
+
   var pending: List<FlowKey> = [key], sender: Endpoint? = none
   proof search_begins(known, key, span)
   for step in 0..max_steps {
