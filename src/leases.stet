@@ -155,7 +155,7 @@ pub fn Leases.origins(self, flow: Span) -> List<FlowKey>? {
   }
 
   proof marks_are_in_order(self)
-  if @dropped_through is some(through) and flow.end <= through + slack { return none }
+  if @has_lost_marks_near(flow) { return none }
   near = @marks.filter(mark => mark.span.is_near(flow, slack))
   if not near.is_empty() and near.all(mark => mark.excludes(flow)) { return none }
   var found = near.map(mark => mark.origin)
@@ -181,6 +181,28 @@ pub fn Leases.origins(self, flow: Span) -> List<FlowKey>? {
   }
 
   found
+}
+
+// Returns all that the key may have stood for during a flow, where it can stand for several at
+// once, as a server does for its published addresses. So each one's marks are read by themselves.
+pub fn Leases.concurrent_origins(self, flow: Span) -> List<FlowKey> {
+  var found = List<FlowKey>()
+  for mark in @marks { found.push_unique(mark.origin) }
+  if @has_lost_marks_near(flow) { return found }
+
+  found.filter(origin => {
+    earlier = @marks.last_where(mark => mark.is_event_of(origin) and mark.span.end < flow.start)
+    later = @marks.first_where(mark => mark.is_event_of(origin) and mark.span.start > flow.end)
+    earlier?.kind == :opened
+      or later?.kind == :closed
+      or @marks.any(mark => mark.span.is_near(flow, slack) and mark.origin == origin)
+  })
+}
+
+fn Mark.is_event_of(self, origin: FlowKey) -> Bool { @kind is not :used and @origin == origin }
+
+fn Leases.has_lost_marks_near(self, flow: Span) -> Bool {
+  @dropped_through is some(through) and flow.end <= through + slack
 }
 
 fn Leases.has_mark_near(self, time: Moment) -> Bool {

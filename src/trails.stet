@@ -7,7 +7,8 @@ spec fn Translations.holders(self, key: FlowKey, span: Span) -> List<FlowKey>? {
   entry.leases.origins(span)
 }
 
-// One step back is by the key's own session, or else by a binding of one of its ends.
+// One step back is by the key's own session, or else by its source's binding, or else to a session
+// that's recorded under another of its receiver's addresses.
 spec fn Translations.earlier_keys(self, key: FlowKey, span: Span) -> List<FlowKey>? {
   opaque
   by_session = try @holders(key, span)
@@ -17,8 +18,9 @@ spec fn Translations.earlier_keys(self, key: FlowKey, span: Span) -> List<FlowKe
     return by_source.map(origin => FlowKey { ..key, source: origin.source })
   }
 
-  by_destination = try @holders(FlowKey { ..key, source: any_peer }, span)
-  by_destination.map(origin => FlowKey { ..key, destination: origin.destination })
+  near = @under_other_addresses(key, span)
+  far = near.flat_map(each => @under_other_addresses(each, span))
+  (near + far).filter(each => @holders(each, span) != some([]))
 }
 
 // The records show no earlier key for it.

@@ -101,27 +101,31 @@ pub fn Translations.resolve(edit self, key: FlowKey, span: Span, now: Moment) ->
     result == key
   }
 
-  spec known = self
-  source = try @sender_of(key, span, now)
-  proof same_leases_same_senders(known, self, key.reversed(), span)
-  proof same_leases_same_steps(known, self, span)
-  destination = try @sender_of(key.reversed(), span, now)
-  FlowKey { protocol: key.protocol, source, destination }
+  var consulted = List<FlowKey>()
+  source = @sender_of(key, span, edit consulted)
+  destination = @sender_of(key.reversed(), span, edit consulted)
+  for each in consulted { @keep_open(each, now) }
+  FlowKey { protocol: key.protocol, source: try source, destination: try destination }
 }
 
-fn Translations.sender_of(edit self, key: FlowKey, span: Span, now: Moment) -> Endpoint? {
-  spec known = old self
-  claim @has_same_leases(known)
-  claim if result is some(found) { known.is_only_sender(found, key, span) }
-  claim if known.is_original(key, span) { result == key.source }
+// This and its helpers add the keys of the entries that they go by to `consulted`.
+fn Translations.sender_of(
+  self,
+  key: FlowKey,
+  span: Span,
+  edit consulted: List<FlowKey>,
+) -> Endpoint? {
+  claim if result is some(found) { @is_only_sender(found, key, span) }
+  claim if @is_original(key, span) { result == key.source }
 
   // Only a record about the source can put the sender in doubt, whatever is known of the receiver.
-  claim if not known.may_stand_in(key.source) { result == key.source }
+  claim if not @may_stand_in(key.source) { result == key.source }
 
   var pending: List<FlowKey> = [key], sender: Endpoint? = none
-  proof search_begins(known, key, span)
+  proof search_begins(self, key, span)
+  proof unrecorded_source_is_original(self, key, span)
   for step in 0..max_steps {
-    invariant if known.is_original(key, span) {
+    invariant if @is_original(key, span) {
       if step == 0 {
         pending == [key] and sender is none
       } else {
@@ -129,13 +133,12 @@ fn Translations.sender_of(edit self, key: FlowKey, span: Span, now: Moment) -> E
       }
     }
 
-    invariant @has_same_leases(known) and known.is_searching(key, span, pending, sender)
+    invariant @is_searching(key, span, pending, sender)
 
     spec was_pending = pending
     spec was_sender = sender
-    proof same_leases_same_steps(known, self, span)
     current = pending.pop() else return sender
-    earlier = try @step_back(current, span, now)
+    earlier = try @step_back(current, span, edit consulted)
     if earlier.is_empty() {
       if sender is some(other) and other != current.source { return none }
       sender = current.source
@@ -150,40 +153,74 @@ fn Translations.sender_of(edit self, key: FlowKey, span: Span, now: Moment) -> E
       pending.push_unique(each)
     }
 
-    proof search_goes_on(known, key, span, was_pending, was_sender, pending, sender)
+    proof search_goes_on(self, key, span, was_pending, was_sender, pending, sender)
   }
 
   none  // The records go round in a circle.
 }
 
 // The keys that a flow may have had one translator earlier. A session says more than a binding.
-fn Translations.step_back(edit self, key: FlowKey, span: Span, now: Moment) -> List<FlowKey>? {
-  claim @has_same_leases(old self)
-  claim result == (old self).earlier_keys(key, span)
+fn Translations.step_back(
+  self,
+  key: FlowKey,
+  span: Span,
+  edit consulted: List<FlowKey>,
+) -> List<FlowKey>? {
+  claim result == @earlier_keys(key, span)
 
-  by_session = try @origins(key, span, now)
+  by_session = try @origins(key, span, edit consulted)
   if not by_session.is_empty() { return by_session }
 
-  by_source = try @origins(binding(key.protocol, key.source), span, now)
+  by_source = try @origins(binding(key.protocol, key.source), span, edit consulted)
   if not by_source.is_empty() {
     return by_source.map(origin => FlowKey { ..key, source: origin.source })
   }
 
-  by_destination = try @origins(binding(key.protocol, key.destination).reversed(), span, now)
-  by_destination.map(origin => FlowKey { ..key, destination: origin.destination })
+  // The source's session may be recorded under an address that one or two bindings then led to the
+  // receiver. Without such a session, those bindings say nothing about who sent this.
+  near = @under_other_addresses(key, span)
+  if near.is_empty() { return List<FlowKey>() }
+  for each in [key] + near { consulted.push(FlowKey { ..each, source: any_peer }) }
+  far = near.flat_map(each => @under_other_addresses(each, span))
+  (near + far).filter(each => @may_be_held(each, span))
+}
+
+// The key, with its destination replaced by each address that a binding then gave to that end.
+fn Translations.under_other_addresses(self, key: FlowKey, span: Span) -> List<FlowKey> {
+  claim every each in result { each.source == key.source }
+
+  entry = @entries.get(FlowKey { ..key, source: any_peer }) else return []
+  origins = entry.leases.concurrent_origins(span)
+  origins.map(origin => FlowKey { ..key, destination: origin.destination })
+}
+
+fn Translations.may_be_held(self, key: FlowKey, span: Span) -> Bool {
+  claim result == (@holders(key, span) != some([]))
+
+  @entries.get(key) is some(entry) and entry.leases.origins(span) != some([])
+}
+
+fn Translations.origins(
+  self,
+  key: FlowKey,
+  span: Span,
+  edit consulted: List<FlowKey>,
+) -> List<FlowKey>? {
+  claim result == @holders(key, span)
+
+  entry = @entries.get(key) else return List<FlowKey>()
+  consulted.push(key)
+  entry.leases.origins(span)
 }
 
 // Traffic keeps an open session from expiring.
-fn Translations.origins(edit self, key: FlowKey, span: Span, now: Moment) -> List<FlowKey>? {
+fn Translations.keep_open(edit self, key: FlowKey, now: Moment) {
   claim @has_same_leases(old self)
-  claim result == (old self).holders(key, span)
 
-  entry = @entries.get(key) else return List<FlowKey>()
+  entry = @entries.get(key) else return
   if entry.leases.has_open_session() and entry.expires < now + max_idle - 1h {
     @entries.put(key, Entry { ..entry, expires: now + max_idle })
   }
-
-  entry.leases.origins(span)
 }
 
 pub fn Translations.has_expired_entries(self, now: Moment) -> Bool {

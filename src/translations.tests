@@ -76,3 +76,30 @@ test "an open session lasts as long as it has traffic" {
   known.remove_expired_entries(noon + 42 * 24h, 9)
   expect known.entries.size() == 0
 }
+
+test "a session is found behind two of its receiver's bindings, but only for their time" {
+  var known = Translations.new()
+  middle = "bolt:10.0.5.5:443"
+  known.open(flow_key(client, published), flow_key(pool, published))
+  for (real, shown) in [(middle, published), (server, middle)] {
+    known.open(binding(6, endpoint(real)), binding(6, endpoint(shown)))
+  }
+
+  for day in 0..=9 {
+    known.remove_expired_entries(noon + day * 24h, 9)
+    expect known.resolve_at(flow_key(pool, server), noon + day * 24h) == flow_key(client, server)
+  }
+
+  ended = noon + 9 * 24h + 1m
+  known.add(
+    Translation {
+      kind: :closed,
+      span: at(ended),
+      before: binding(6, endpoint(server)),
+      after: binding(6, endpoint(middle)),
+    },
+    ended,
+    1h,
+  )
+  expect known.resolve_at(flow_key(pool, server), ended + 1m) == flow_key(pool, server)
+}

@@ -78,19 +78,6 @@ proof fn trail_goes_on(known: Translations, from: FlowKey, to: FlowKey, next: Fl
   }
 }
 
-proof fn same_leases_same_steps(a: Translations, b: Translations, span: Span) {
-  require b.has_same_leases(a)
-  claim every key: FlowKey { a.earlier_keys(key, span) == b.earlier_keys(key, span) }
-}
-
-proof fn same_leases_same_senders(a: Translations, b: Translations, key: FlowKey, span: Span) {
-  require b.has_same_leases(a)
-  claim every sender: Endpoint {
-    if b.is_only_sender(sender, key, span) { a.is_only_sender(sender, key, span) }
-  }
-
-  same_leases_same_steps(a, b, span)
-  prove every trail: Trail {
-    a.is_trail(trail.keys, key, span) == b.is_trail(trail.keys, key, span)
-  }
+proof fn unrecorded_source_is_original(known: Translations, key: FlowKey, span: Span) {
+  claim if not known.may_stand_in(key.source) { known.is_original(key, span) }
 }
