@@ -294,3 +294,11 @@ test "a dependency keeps its surest basis" {
 
   expect bench.state.dependencies.all().values().map(known => known.basis) == [:handshake]
 }
+
+test "the later fragments of large datagrams aren't a service of their own" {
+  var bench = Bench {}
+  query = Sent { ..bench.request(to: "10.0.0.2:88"), protocol: 17 }
+  bench.export_both("acme/1", query)
+  bench.export_both("acme/1", Sent { ..query, from: "10.0.0.1:0", to: "10.0.0.2:0" })
+  expect bench.settle() == ["acme:10.0.0.1 > acme:10.0.0.2 udp/88 x1 1000/9000"]
+}
