@@ -202,3 +202,19 @@ test "damage never makes it panic" (edits: List<(u8, u8)>) {
   for (at, byte) in edits { bytes[at % bytes.size] = byte }
   _ = decode_alone(bytes)
 }
+
+test "in every format, a record is a flow exactly when it has both ports" (ports: (u16, u16)) {
+  (from, to) = (each(0, ports.0), each(0, ports.1))
+  sent = Sent { ..request(), from: "10.0.0.1:{from}", to: "10.0.0.2:{to}" }
+  bytes = each(
+    packets.netflow5(noon, [sent]),
+    packets.netflow9(noon, sent),
+    packets.ipfix(noon, [packets.flow_values(sent)]),
+  )
+  if from == 0 or to == 0 {
+    expect records_in(bytes) == [:unusable]
+  } else {
+    expect only_flow(bytes).key
+      == RawKey { ..request_key(), source_port: from, destination_port: to }
+  }
+}
