@@ -38,6 +38,7 @@
 ## Other rules
 
 - Only TCP and UDP count. Records of packets that a router says it dropped are ignored.
+- A record with a port of 0 is `unusable`, so the bytes in a datagram's later fragments aren't counted.
 - TCP is answered if both ends acknowledged something by more than a bare reset. Without flags, one
   end's packets must be counted, and average over 100 bytes. UDP is answered if both ends sent
   something.

@@ -21,7 +21,16 @@ pub fn source_of(bytes: [u8]) -> Source? {
 
 // Returns none if it's malformed. `context` should then be discarded.
 pub fn decode(bytes: [u8], arrived: Moment, edit context: Context) -> List<Record>? {
-  read(bytes, arrived, edit context) catch _ { return none }
+  var found = read(bytes, arrived, edit context) catch _ { return none }
+
+  // Routers give zeros for ports that they didn't see, as in a datagram's later fragments.
+  for edit record in found {
+    if record is :flow(flow) and (flow.key.source_port == 0 or flow.key.destination_port == 0) {
+      record = :unusable
+    }
+  }
+
+  found
 }
 
 fn read(bytes: [u8], arrived: Moment, edit context: Context) -> List<Record> {
