@@ -58,3 +58,8 @@ test "it doesn't matter which end is called the source" (key: FlowKey, one: Clue
   expect roles.basis == swapped.basis
   expect roles.server != swapped.server or key.source.port == key.destination.port
 }
+
+test "a DNS client that happens to draw NFS's port is still the client" {
+  key = between_ports(2049, 53, udp)
+  expect decide(key, saw(0, 7, protocol: udp), saw(0, 9, protocol: udp)) == at_destination(:ports)
+}
