@@ -54,6 +54,12 @@ pub fn decide(key: FlowKey, source: Clues, destination: Clues) -> Roles {
     (result.server is :destination) == source.opening.has_lone_syn
   }
 
+  // Whatever port a client draws, its number never makes it the server of DNS, NTP or the like.
+  claim if result.basis is :ports | :timing | :guess {
+    (if key.destination.port < 512 and key.source.port >= 1024 { result.server is :destination })
+      and (if key.source.port < 512 and key.destination.port >= 1024 { result.server is :source })
+  }
+
   has_source_led = source.opening.led(destination.opening)
   has_destination_led = destination.opening.led(source.opening)
   is_tcp = key.protocol == tcp
