@@ -85,8 +85,9 @@ fn only_one(basis: Basis, points_to_source: Bool, points_to_destination: Bool) -
 
 // The higher it is, the likelier the port is a service's.
 table service_rank(port: u16) -> Int {
-  2049          => 3  // NFS, whose clients use ports below 1024
-  0..=1023      => 2
+  0..=511       => 4
+  2049          => 3  // NFS, whose clients use the reserved ports just below 1024
+  512..=1023    => 2
   1024..=32_767 => 1
   else          => 0  // where systems pick ports for clients
 }
