@@ -1,5 +1,5 @@
 import server/saved_state
-import ./bench { Bench }
+import ./bench { Bench, timing }
 import ./packets { Sent }
 import ./samples { noon }
 
@@ -301,4 +301,22 @@ test "the later fragments of large datagrams aren't a service of their own" {
   bench.export_both("acme/1", query)
   bench.export_both("acme/1", Sent { ..query, from: "10.0.0.1:0", to: "10.0.0.2:0" })
   expect bench.settle() == ["acme:10.0.0.1 > acme:10.0.0.2 udp/88 x1 1000/9000"]
+}
+
+// Does all that the collector does when memory stays short.
+fn Bench.free_memory(edit self) {
+  for _ in 0..4 {
+    advance_conversations(edit @state, timing, @now, through: @now + 2h)
+  }
+}
+
+test "a conversation still waits for its other direction when memory is short" {
+  var bench = Bench {}
+  request = bench.request()
+  bench.export("acme/1", [request])
+  bench.pass(2s)
+  bench.export("acme/2", [request.answer()])
+  bench.pass(5m - 2s)
+  bench.free_memory()
+  expect bench.settle() == one_request
 }
