@@ -320,3 +320,24 @@ test "a conversation still waits for its other direction when memory is short" {
   bench.free_memory()
   expect bench.settle() == one_request
 }
+
+// What happens in one half minute.
+data Turn { has_request: Bool, has_answer: Bool, is_memory_short: Bool }
+
+test "short memory never loses a dependency whose records come within the wait" (
+  turns: [Turn; 10],
+) {
+  var bench = Bench {}
+  request = bench.request()
+  for round in 0..2 {
+    for router, turn in turns {
+      if round == 0 and turn.has_request { bench.export("acme/{router}", [request]) }
+      if round == 0 and turn.has_answer { bench.export("acme/{router}", [request.answer()]) }
+      if turn.is_memory_short { bench.free_memory() }
+      bench.pass(30s)
+    }
+  }
+
+  is_answered = turns.any(turn => turn.has_request) and turns.any(turn => turn.has_answer)
+  expect bench.settle() == if is_answered { one_request } else { [] }
+}
