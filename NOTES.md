@@ -60,8 +60,9 @@
 - Records that come before their template are lost. Templates survive a restart.
 - A machine is in the map only once it has a dependency. Asking about any other is an error.
 - Anything that isn't a command closes a planner's connection, and so do ten idle minutes.
-- When memory is short, conversations are forgotten early, and then datagrams are dropped. Both are
-  logged. Datagrams that are still on their way to the disk at a shutdown are lost.
+- When memory is short, conversations are forgotten early, though each still waits `wait_seconds`
+  for its answer. Then datagrams are dropped. Both are logged.
+- Datagrams that are still on their way to the disk at a shutdown are lost.
 - The limits are 1,024 exporters for each router's address, 256 templates for each exporter, 512
   fields in a template, 256 places reporting one conversation, and 256 records of one translated
   port.

@@ -40,7 +40,7 @@ pub fn Bench.pass(edit self, time: Duration) {
     settling.join_flows(edit @state, two_companies(), timing, @now)
   }
 
-  while settling.has_conversations_due(@state, @now) {
+  while settling.has_conversations_due(@state, @now, through: @now) {
     settling.advance_conversations(edit @state, timing, @now, through: @now)
   }
 

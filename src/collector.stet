@@ -124,7 +124,7 @@ fn keep_settling(companies: Companies, timing: Timing) {
     now = Clock.now()
     if is_memory_short() {
       warnings.log(
-        "memory is short, so conversations are forgotten early, and some bytes go uncounted"
+        "memory is short, so conversations are forgotten early, and some traffic may be missed"
       )
     }
 
@@ -153,7 +153,7 @@ fn is_memory_short() -> Bool {
 }
 
 // Without this, a full memory would stop the map until conversations fell due. Forgetting one early
-// can leave later bytes out, but can't count any twice.
+// can leave out later bytes, or an answer that comes after the wait, but can't count any twice.
 fn make_room(timing: Timing, now: Moment) {
   horizon = now + timing.wait + timing.remember
 
@@ -161,13 +161,13 @@ fn make_room(timing: Timing, now: Moment) {
   // twice as many as a batch of flows adds.
   for _ in 0..4 {
     if not is_memory_short() { return }
-    if not settling.has_conversations_due(database.state(), horizon) { return }
+    if not settling.has_conversations_due(database.state(), now, through: horizon) { return }
     advance_batch(timing, now, through: horizon)
   }
 }
 
 fn advance(timing: Timing, now: Moment) {
-  while settling.has_conversations_due(database.state(), now) {
+  while settling.has_conversations_due(database.state(), now, through: now) {
     advance_batch(timing, now, through: now)
   }
 }

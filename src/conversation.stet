@@ -122,6 +122,10 @@ pub fn Conversation.vantage_count(self) -> Int {
   @forward.tally.vantage_count() + @backward.tally.vantage_count()
 }
 
+pub fn Conversation.is_answered(self) -> Bool {
+  answers.is_answered(@forward.signs.strongest, @backward.signs.strongest)
+}
+
 // The key of its direction from the client to the server, once it has been counted.
 pub fn Conversation.request(self, key: FlowKey) -> FlowKey? {
   match (try @roles).server {

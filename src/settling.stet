@@ -137,8 +137,14 @@ fn conversations_near(
   found
 }
 
-pub fn has_conversations_due(state: State, now: Moment) -> Bool {
-  state.conversations.all_by(it => it.due).through(now).limit(1).count() > 0
+// A `through` that's later than `now` makes room, by hurrying all but those that await an answer.
+fn conversations_due(state: State, now: Moment, through: Moment, limit: Int) -> List<TrackedKey> {
+  waited = state.conversations.all_by(it => it.answer_due).through(now).limit(limit).keys()
+  waited + state.conversations.all_by(it => it.due).through(through).limit(limit).keys()
+}
+
+pub fn has_conversations_due(state: State, now: Moment, through: Moment) -> Bool {
+  not conversations_due(state, now, through, limit: 1).is_empty()
 }
 
 spec fn only_grows(before: State, after: State) -> Bool {
@@ -153,7 +159,7 @@ spec fn only_grows(before: State, after: State) -> Bool {
 pub fn advance_conversations(edit state: State, timing: Timing, now: Moment, through: Moment) {
   claim only_grows(old state, state)
 
-  for id in state.conversations.all_by(it => it.due).through(through).limit(batch_size).keys() {
+  for id in conversations_due(state, now, through, batch_size) {
     invariant only_grows(old state, state)
 
     // It's read only now, since forgetting one conversation can change the next.

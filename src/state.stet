@@ -31,10 +31,17 @@ pub data Tracked { conversation: Conversation, phase: Phase, due: Moment, cutoff
 // A conversation's key, and its end. Those with the same key don't overlap.
 pub type TrackedKey = (FlowKey, Moment)
 
-pub data TrackedIndexes { due: store.Index<Moment> }
+// Each is in one of these. Those that are still waiting for an answer are never hurried.
+pub data TrackedIndexes { due: store.Index<Moment>, answer_due: store.Index<Moment> }
 
 pub TrackedIndexes is store.Indexes<TrackedKey, Tracked> {
-  fn add_keys(edit self, _key: TrackedKey, tracked: Tracked) { @due.add(tracked.due) }
+  fn add_keys(edit self, _key: TrackedKey, tracked: Tracked) {
+    if tracked.phase is :gathering and not tracked.conversation.is_answered() {
+      @answer_due.add(tracked.due)
+    } else {
+      @due.add(tracked.due)
+    }
+  }
 }
 
 pub data DependencyIndexes {
