@@ -293,3 +293,26 @@ test "a shutdown doesn't wait for an idle planner" {
     expect since.exit_codes() == [0] and checkpoint().at - since.at < 1000
   })
 }
+
+test "groups that a load balancer's lost translation may have split are uncertain" {
+  with_server(
+    config_text.replace(`"wait_seconds"`, `"remember_seconds": 4, "wait_seconds"`),
+    () => {
+      asked = Sent { from: "10.0.0.3:50000", to: "10.0.5.5:443", start: Clock.now() - 2s }
+      served = Sent { ..asked, from: "10.0.5.6:40000", to: "10.0.0.2:443" }
+      known = packets.nat_event(packets.session_closed, asked.start, asked, served)
+      export("acme", packets.ipfix(Clock.now(), [known]))
+      export_conversation("acme", "10.0.0.1:50000", "10.0.5.5:443")
+      export_conversation("acme", "10.0.5.6:40001", "10.0.0.2:443")
+      settle()
+
+      servers = "size=2 uncertain=1 acme:10.0.0.2 acme:10.0.5.6"
+      expect ask("GROUPS") == ["size=2 uncertain=1 acme:10.0.0.1 acme:10.0.5.5", servers]
+      expect ask("GROUP acme:10.0.0.2") == [
+        servers,
+        "ties acme:10.0.5.6 tcp/443 acme:10.0.0.2",
+        "uncertain acme:10.0.5.6 tcp/443 acme:10.0.0.2",
+      ]
+    },
+  )
+}
