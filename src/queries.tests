@@ -1,0 +1,44 @@
+import ./bench { Bench, timing }
+import ./packets { nat_event, session_closed }
+import ./samples { machine, two_companies }
+
+type HostNumber = Int where 1 <= it <= 3
+
+// A connection through a load balancer, whose record of it may be lost.
+data Balanced { client: HostNumber, server: HostNumber, is_logged: Bool }
+
+fn Bench.balance(edit self, port: Int, connection: Balanced) {
+  asked = @request("10.0.0.{connection.client}:{port}", "10.0.5.5:443")
+  served = @request("10.0.5.6:{port}", "10.0.1.{connection.server}:443")
+  for leg in [asked, served] { @export_both("acme/1", leg) }
+  if connection.is_logged {
+    @receive("acme/9", packets.ipfix(@now, [nat_event(session_closed, asked.start, asked, served)]))
+  }
+}
+
+fn Bench.group_of(self, name: Str) -> Text {
+  config = Config { feeds: [], companies: two_companies(), shared: [], timing }
+  lines = answer(@state, config, :group(machine(name))) catch _ { panic("it isn't in the map") }
+  lines[0]
+}
+
+type Connections = List<Balanced> where it.size <= 6
+
+test "a known load balancer's clients are with their servers, or both groups are uncertain" (
+  connections: Connections,
+) {
+  var bench = Bench {}
+  bench.balance(40_000, Balanced { client: 1, server: 1, is_logged: true })
+  for index, connection in connections { bench.balance(50_000 + index, connection) }
+  for _ in 0..4 { _ = bench.settle() }
+
+  for connection in connections {
+    ends = [
+      bench.group_of("acme:10.0.0.{connection.client}"),
+      bench.group_of("acme:10.0.1.{connection.server}"),
+    ]
+    certain = ends.count(line => line.contains(" uncertain=0 "))
+    expect ends[0] == ends[1] or certain == 0
+    if connections.all(each => each.is_logged) { expect certain == 2 }
+  }
+}
