@@ -47,11 +47,12 @@ is its company and its address. The connection isn't encrypted, so keep it local
 | `SERVICES` | Each service, those with the most dependents first, to help you fill in `shared` |
 | `ROUTERS` | When each router was last heard, and [what became of its records](src/routers.stet) |
 
-- `kind` is `machine`, `outsider`, or `untranslated` for an alias whose translation never came. A
-  group's `uncertain` counts its dependencies with such an end, which may tie it to other machines.
-  It's `stand_in` for a company's own address that a translator has used in place of another, such as
-  a load balancer's. That's grouped as a machine. The bytes in an `untranslated` or `stand_in` row
-  may also be in the real machine's row.
+- `kind` is `machine`, `outsider`, `untranslated` for an alias whose translation never came, or
+  `stand_in` for a company's own address that a translator has used in place of another, such as a
+  load balancer's. A stand-in is grouped as a machine. The bytes in an `untranslated` or `stand_in`
+  row may also be in the real machine's row.
+- A group's `uncertain` counts its dependencies with an `untranslated` or `stand_in` end, which may
+  tie it to other machines. A load balancer's own health checks count too.
 - `rhythm` is `once`, `daily`, `weekly`, `monthly`, `quarterly`, `yearly` or `irregular`. `days`
   counts the days with any use, in UTC. `bytes_in` went to the server, and `bytes_out` came from it.
 - `basis` says how the server was told from the client. From the surest down, it's `handshake`,

@@ -14,7 +14,12 @@ pub fn Shared.parse(text: Str) -> Shared? {
   :network(company, try addr.parse_net(addresses))
 }
 
-pub data Link { client: Machine, service: Service, server: Machine }
+// `has_stand_in` is true if a translator has used either end's address in place of another.
+pub data Link { client: Machine, service: Service, server: Machine, has_stand_in: Bool = false }
+
+pub Link is Shown {
+  fn text(self) -> Text { "{@client} {@service} {@server}" }
+}
 
 fn is_shared(shared: [Shared], link: Link) -> Bool {
   // The operator listed its service, or a network of the company that one of its ends is in.
@@ -53,6 +58,12 @@ pub fn effect_of(companies: Companies, shared: [Shared], link: Link) -> Effect {
     (:outsider, _) | (_, :outsider) => :nothing
     else => :uncertain
   }
+}
+
+// True if it may tie its group to machines that it doesn't name. A stand-in's own traffic can't be
+// told from that whose translation was lost.
+pub fn Link.is_uncertain(self, effect: Effect) -> Bool {
+  effect is :uncertain or (effect is :ties and @has_stand_in)
 }
 
 // Returns a label for each of `count` numbered machines, which is the same throughout a group.
@@ -109,12 +120,13 @@ pub fn group(companies: Companies, shared: [Shared], links: [Link]) -> List<Grou
 
     client = number_of(edit numbers, companies, link.client)
     server = number_of(edit numbers, companies, link.server)
-    match (effect_of(companies, shared, link), client, server) {
-      (:ties, some(a), some(b)) => ties.push((a, b))
-      (:ties, _, _) => panic("only machines are tied")
-      (:uncertain, _, _) => uncertain_ends.push((client else server) else continue)
-      (:nothing, _, _) => {}
+    effect = effect_of(companies, shared, link)
+    if effect is :ties {
+      (some(a), some(b)) = (client, server) else panic("only machines are tied")
+      ties.push((a, b))
     }
+
+    if link.is_uncertain(effect) and (client else server) is some(end) { uncertain_ends.push(end) }
   }
 
   labels = labels_for(u32(numbers.size), ties)

@@ -156,7 +156,7 @@ test "a row whose translation came too late is marked, and its machine stays in 
     [real, stand_in] = ask("DEPENDENCIES acme:10.0.0.1")[..] else panic("two rows")
     expect real.starts_with("acme:10.0.0.2 tcp/443 kind=machine ")
     expect stand_in.starts_with("acme:10.0.5.5 tcp/443 kind=stand_in ")
-    expect ask("GROUPS") == ["size=3 uncertain=0 acme:10.0.0.1 acme:10.0.0.2 acme:10.0.5.5"]
+    expect ask("GROUPS") == ["size=3 uncertain=1 acme:10.0.0.1 acme:10.0.0.2 acme:10.0.5.5"]
   })
 }
 

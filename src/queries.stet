@@ -91,12 +91,15 @@ fn describe(
 fn all_links(state: State) -> List<Link> {
   claim every link: Link {
     result.has(link)
-      == (state.dependencies.row((link.server, link.service, link.client)) is not none)
+      == (state.dependencies.row((link.server, link.service, link.client)) is not none
+        and link.has_stand_in
+          == (state.stand_ins.has(link.client) or state.stand_ins.has(link.server)))
   }
 
   state.dependencies.all().map(row => {
     (server, service, client) = row.key()
-    Link { client, service, server }
+    has_stand_in = state.stand_ins.has(client) or state.stand_ins.has(server)
+    Link { client, service, server, has_stand_in }
   })
 }
 
@@ -135,9 +138,8 @@ fn explain_group(state: State, config: Config, member: Machine) -> List<Text> {
   for link in links {
     if not members.has(link.client) and not members.has(link.server) { continue }
     effect = groups.effect_of(config.companies, config.shared, link)
-    if effect is not :nothing {
-      lines.push("{effect.name} {link.client} {link.service} {link.server}")
-    }
+    if effect is :ties { lines.push("ties {link}") }
+    if link.is_uncertain(effect) { lines.push("uncertain {link}") }
   }
 
   lines
