@@ -2,6 +2,17 @@
 
 ## Open questions
 
+- **Is an answer from a router with no TCP flags good enough?** For now it is, if one end's packets
+  average over 100 bytes. So a refused SYN that carries data, as in TCP Fast Open, becomes a
+  dependency, which breaks rule 3. It does even if another router shows the refusal. Asking for data
+  from both ends would hide one-way jobs, such as backups.
+- **Should the config list static translations?** A translator reports a binding once at most. If
+  that was before the collector started, or the binding has been idle for 25 hours, its traffic is
+  listed under the alias from then on. That's just what a monthly job does. A server with several
+  bindings may keep only its latest. Session events or translated flow records avoid all this.
+- **Should outside hosts be kept for good?** For now they are (rule 5), and nothing removes a row. A
+  router that sees internet traffic adds one for each pair of addresses, until memory is full. Then
+  `GROUPS` and `SERVICES` lose their connection, and the map stops growing.
 - **Is one-way UDP, such as syslog, a dependency?** It looks the same as an attempt that nobody
   answered, so for now it isn't one.
 - **Which machines "must be moved together"?** For now, all that a chain of dependencies joins,
@@ -18,6 +29,14 @@
   So may a flow that's all within five seconds of a handover, if one of its holder's two is lost.
 - **Is an outside host one machine to both companies?** For now it isn't (rule 1). So if one company
   reaches it through the other's routers, the conversation is listed once under each company's name.
+- **Do the translators log destinations?** For now, a session without one is taken for a binding. If
+  several overlap on one port, as a published server's do, traffic after the first one's end may be
+  listed under the alias, or left out as `ambiguous`. NAT64 without destinations lists a conversation
+  twice, since no prefix is configured to show which IPv4 server an IPv6 address stands for.
+- **Is a gateway ever the only router on a path?** Its flow records need post-NAT fields. Without
+  them they're `unplaced`, even if it also logs the sessions, so those dependencies aren't listed.
+- **Does any router count a packet both in and out, without saying which?** NetFlow 5 can't say. For
+  now both records add up, which breaks rule 2.
 - **Which routers will send?** The spec names no format. Running totals (`octetTotalCount`), Cisco
   ASA's counters, and NAT events for port blocks or whole addresses aren't read, and sFlow isn't
   either. `ROUTERS` shows them as `unusable` or `malformed`.
@@ -38,7 +57,7 @@
 ## Other rules
 
 - Only TCP and UDP count. Records of packets that a router says it dropped are ignored.
-- A record with a port of 0 is `unusable`, so the bytes in a datagram's later fragments aren't counted.
+- A record with a port of 0 is `unusable`, so a datagram's later fragments add no bytes.
 - TCP is answered if both ends acknowledged something by more than a bare reset. Without flags, one
   end's packets must be counted, and average over 100 bytes. UDP is answered if both ends sent
   something.
@@ -46,7 +65,7 @@
   that were counted apart stay two in `conversations`, even if a later record bridges them.
 - A direction's bytes are the most that one place reported: one router's source port, input
   interface, and ingress or egress. So traffic that's split between routes is undercounted, and
-  sampled counts aren't scaled up. A router that counts both in and out has to say which is which.
+  sampled counts aren't scaled up.
 - A record that may repeat a forgotten conversation still shows a dependency, but adds no bytes.
 - Which end began first only shows the server if one router saw both begin within five seconds.
 - A dependency's days and dates are those when both ends were taking part.
@@ -64,5 +83,5 @@
   for its answer. Then datagrams are dropped. Both are logged.
 - Datagrams that are still on their way to the disk at a shutdown are lost.
 - The limits are 1,024 exporters for each router's address, 256 templates for each exporter, 512
-  fields in a template, 256 places reporting one conversation, and 256 records of one translated
-  port.
+  fields in a template, 256 places reporting one conversation, 256 records of one translated port
+  (a lasting flow's count as one), and two layers of bindings between a session and its server.

@@ -6,7 +6,7 @@ from several routers once, and decides which end offers the service. Planners as
 depends on a machine, and which machines have to move together.
 
 Copies are only known for copies if their ends match. So if a translator's record is lost or too
-late, the two sides are listed as two rows, each with the bytes. [NOTES.md](NOTES.md) begins with
+late, the two sides are listed as two rows, each with the bytes. [NOTES.md](NOTES.md) lists
 that and the other cases. A `wait_seconds` longer than your translators' delay prevents the late one.
 
 ## Try it
@@ -72,11 +72,13 @@ is its company and its address. The connection isn't encrypted, so keep it local
 | `wait_seconds` | How long a flow waits for its translation, and then for its other direction (300). It shows after twice this. A flow with an alias or a known stand-in waits up to half of `remember_seconds` |
 | `remember_seconds` | How long a finished conversation is kept to recognize copies (3600). Make it twice the routers' longest active timeout |
 
-Translations come from NAT44 and NAT64 session and binding events (RFC 8158), or from flow records
-with post-NAT fields. IPv6 and two-way records (RFC 5103) work too.
+Translations come from NAT44's session and binding events and NAT64's session events (RFC 8158), or
+from flow records with post-NAT fields. Have sessions logged with their destinations. IPv6 and
+two-way records (RFC 5103) work too.
 
 On one core it kept up with 30,000 flow records a second. Allow about 700 bytes of memory for each
-remembered conversation and each dependency, and keep those under half of `STET_MEMORY`.
+remembered conversation, translated session and dependency, and keep those under half of
+`STET_MEMORY`. Dependencies on outside hosts count too, and are never removed.
 
 ## What's proved
 
@@ -85,9 +87,9 @@ and take the store's word for what it keeps. Each is about one stage, and that t
 map together is only tested.
 
 1. **Two companies.** Each address in a flow or a translation that's taken in belongs to the company
-   whose port it came to, unless the operator declared it an alias. On the gateway's port, it
-   belongs to the company whose alias it is, or is shown behind. After that, a flow's ends are only replaced by ones from those translations. Refusing a config
-   with overlapping aliases is only tested.
+   whose port it came to, unless the operator declared it an alias. On the gateway's port, it belongs
+   to the company whose alias it is, or is shown behind. After that, a flow's ends are only replaced
+   by ones from those translations. Refusing a config with overlapping aliases is only tested.
 2. **Bytes.** If no place reports more of a direction's bytes than were sent, their total is no more
    than that, and it's exact if one reported them all. Counting a conversation adds only what's new,
    to that client's dependency on that server and no other, and each direction's bytes stay its own.
@@ -96,14 +98,15 @@ map together is only tested.
    forgotten conversations, and waiting for a translation.
 3. **Attempts.** A conversation yields something for the map exactly when it's answered, as NOTES.md
    defines that, for every set of flags and every size. So it yields nothing if one end's records are
-   all attempts or bare resets, or if one end was never heard.
+   all attempts or bare resets, or if one end was never heard. Only a router that gives TCP flags can
+   show that, and one that doesn't can make a refused attempt with data look answered.
 4. **Translators.** A flow joins a conversation only if the kept records lead back to one sender and
    one receiver and to no other, and then it's theirs. At each step the candidates include everyone
    shown holding the key within five seconds of the flow. They include the holder of a session that
    it began or ended in, unless another record comes between or is near that end. Nobody is a
    candidate but by a record that near, or by a session's start or end with no other between it and
    the flow. A flow that no record is about stays as it is. Only tested: that a translated flow does
-   get through, and which records are kept.
+   get through, which records are kept, and which published addresses a server had at the time.
 5. **Never forgotten.** No change to the store removes a dependency, or takes away any of its dates,
    days, conversations or bytes. That's also checked on every change. Surviving a crash or a power
    failure is only tested.
