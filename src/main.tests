@@ -316,3 +316,34 @@ test "groups that a load balancer's lost translation may have split are uncertai
     },
   )
 }
+
+test "a machine's outside hosts after the first 100 share a row, through a restart" {
+  with_server(scenario: () => {
+    for host in reverse 1..=103 {
+      export_conversation("acme", "10.0.1.7:50000", "30.0.0.{host}:443")
+    }
+
+    settle()
+    export_conversation("acme", "10.0.1.7:50001", "30.0.0.103:443")
+    settle()
+    rows = ask("DEPENDENCIES acme:10.0.1.7")
+    expect rows.size == 101
+    expect rows[99].starts_with("acme:30.0.0.103 ") and rows[99].contains(" conversations=2 ")
+    expect rows[100].starts_with("acme:outside tcp/443 kind=outsider ")
+    expect rows[100].contains(" conversations=3 bytes_in=3000 bytes_out=27000 ")
+
+    power_loss()
+    start([])
+    export_conversation("acme", "10.0.1.7:50000", "30.0.0.104:443")
+    settle()
+    expect undated(ask("DEPENDENTS acme:outside")) == [
+      "acme:10.0.1.7 tcp/443 kind=machine rhythm=once days=1 conversations=4"
+        + " bytes_in=4000 bytes_out=36000 basis=handshake",
+    ]
+    expect ask("DEPENDENCIES acme:outside").is_empty() and ask("SERVICES").is_empty()
+    expect ask("GROUPS") == ["size=1 uncertain=0 acme:10.0.1.7"]
+    expect send("planner", "AUTH {token}\nGROUP acme:outside\nDEPENDENTS bolt:outside")
+      == "OK 0\nERR only the companies' own machines are in groups\n"
+        + "ERR that machine isn't in the map\n"
+  })
+}
