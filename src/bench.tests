@@ -1,4 +1,5 @@
 // The collector without its sockets and its disk, on a clock that the test moves.
+import ./companies { Companies }
 import ./intake { Datagram }
 import ./packets { Sent }
 import ./routers
@@ -8,12 +9,16 @@ import ./state { State }
 
 pub const timing = Timing { wait: 5m, remember: 1h }
 
-pub data Bench { state: State = State {}, now: Moment = noon }
+pub data Bench {
+  state: State = State {},
+  now: Moment = noon,
+  companies: Companies = two_companies(),
+}
 
 // `router` is like "acme/1", or "gateway/1".
 pub fn Bench.receive(edit self, router: Str, bytes: [u8]) {
   (feed, some(number)) = router.cut('/') else panic("a typo")
-  intake.accept(edit @state, two_companies(), timing, Datagram {
+  intake.accept(edit @state, @companies, timing, Datagram {
     company: if feed == "gateway" { none } else { feed },
     sender: packets.endpoint("10.255.0.{number}:9000"),
     arrived: @now,
@@ -37,7 +42,7 @@ pub fn Bench.request(self, from: Str = "10.0.0.1:50000", to: Str = "10.0.0.2:443
 pub fn Bench.pass(edit self, time: Duration) {
   @now += time
   while settling.has_flows_due(@state, timing, @now) {
-    settling.join_flows(edit @state, two_companies(), timing, @now)
+    settling.join_flows(edit @state, @companies, timing, @now)
   }
 
   while settling.has_conversations_due(@state, @now, through: @now) {

@@ -1,6 +1,6 @@
 import ./bench { Bench, timing }
 import ./packets { nat_event, session_closed }
-import ./samples { machine, two_companies }
+import ./samples { machine, networks, two_companies }
 
 type HostNumber = Int where 1 <= it <= 3
 
@@ -40,5 +40,34 @@ test "a known load balancer's clients are with their servers, or both groups are
     certain = ends.count(line => line.contains(" uncertain=0 "))
     expect ends[0] == ends[1] or certain == 0
     if connections.all(each => each.is_logged) { expect certain == 2 }
+  }
+}
+
+// Hosts 1 to 3 are machines, and the rest turn out not to be once their rows are saved.
+type AnyHost = Int where 1 <= it <= 9
+
+test "saved rows of outside hosts add nothing to the work of grouping but their machines" (
+  pairs: List<(AnyHost, AnyHost)>,
+) {
+  var bench = Bench {}
+  for (client, server) in pairs {
+    bench.export_both("acme/1", bench.request("10.0.0.{client}:50000", "10.0.0.{server}:443"))
+  }
+
+  _ = bench.settle()
+  bench.companies.all[0].networks = networks("10.0.0.0/30")
+  config = Config { feeds: [], companies: bench.companies, shared: [], timing }
+  inside = Set.of(pairs.filter(pair => pair.0 <= 3 and pair.1 <= 3))
+  expect all_links(bench.state).size <= inside.size + 3
+
+  grouped = answer(bench.state, config, :groups)
+  services = answer(bench.state, config, :services)
+  for host in 1..=9 {
+    name = "acme:10.0.0.{host}"
+    has_dependency = host <= 3 and pairs.any(pair => pair.0 == host or pair.1 == host)
+    expect grouped.count(line => line.contains(name)) == if has_dependency { 1 } else { 0 }
+    count = Set.of(pairs).count(pair => host <= 3 and pair.1 == host)
+    expect services.filter(line => line.starts_with(name))
+      == if count > 0 { ["{name} tcp/443 dependents={count}"] } else { [] }
   }
 }
