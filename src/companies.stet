@@ -95,6 +95,8 @@ pub fn Companies.kind_of(self, machine: Machine) -> Kind {
   if covers(company.aliases, machine.address) { :untranslated } else { :outsider }
 }
 
+pub fn Companies.is_outsider(self, machine: Machine) -> Bool { @kind_of(machine) is :outsider }
+
 // Returns an alias that another company also uses, and so could mean either's machine.
 pub fn Companies.ambiguous_alias(self) -> addr.Net? {
   for owner in @all {

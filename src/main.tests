@@ -120,11 +120,8 @@ test "planners see the groups, what holds one together, and the busiest services
       "ties acme:10.0.0.1 tcp/443 acme:10.0.0.2",
       "ties acme:10.0.0.2 tcp/443 bolt:10.0.0.2",
     ]
-    expect ask("SERVICES") == [
-      "acme:10.0.0.2 tcp/443 dependents=2",
-      "bolt:8.8.8.8 tcp/443 dependents=1",
-      "bolt:10.0.0.2 tcp/443 dependents=1",
-    ]
+    expect ask("SERVICES")
+      == ["acme:10.0.0.2 tcp/443 dependents=2", "bolt:10.0.0.2 tcp/443 dependents=1"]
     expect send("planner", "AUTH {token}\nGROUP bolt:8.8.8.8").starts_with("OK 0\nERR only the")
   })
 }

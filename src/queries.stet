@@ -1,5 +1,6 @@
 // Answers the planners' questions. Each answer is a list of lines.
 import time
+import ./companies { Companies }
 import ./config { Config }
 import ./dependency { Dependency }
 import ./groups { Group, Link }
@@ -38,11 +39,12 @@ pub fn parse(words: [Str]) -> Query fails Refusal {
 fn parse_machine(name: Str) -> Machine { Machine.parse(name) else fail Refusal.bad_name }
 
 pub fn answer(state: State, config: Config, query: Query) -> List<Text> fails Refusal {
-  // GROUPS is a line for each of the groups that all of the dependencies make.
+  // GROUPS is a line for each of the groups that the dependencies make.
   claim if query is :groups {
     succeeds
       and result
-        == groups.group(config.companies, config.shared, all_links(state)).map(describe_group)
+        == groups.group(config.companies, config.shared, links_to_group(state, config.companies))
+          .map(describe_group)
   }
 
   match query {
@@ -60,8 +62,12 @@ pub fn answer(state: State, config: Config, query: Query) -> List<Text> fails Re
         describe(state, config, server, service, row.value())
       })
     }
-    :services => list_services(state)
-    :groups => groups.group(config.companies, config.shared, all_links(state)).map(describe_group)
+    :services => list_services(state, config.companies)
+    :groups => groups.group(
+      config.companies,
+      config.shared,
+      links_to_group(state, config.companies),
+    ).map(describe_group)
     :group(member) => {
       check_seen(state, member)
       explain_group(state, config, member)
@@ -88,25 +94,67 @@ fn describe(
   "{other} {service} kind={kind} {dependency}"
 }
 
-fn all_links(state: State) -> List<Link> {
+// The dependencies that the groups are made from. Outside hosts tie nobody, and may have more rows
+// than could be copied, so each machine has only the first of those, to get it listed.
+fn links_to_group(state: State, companies: Companies) -> List<Link> {
+  claim every link in result { is_saved(state, link) }
   claim every link: Link {
-    result.has(link)
-      == (state.dependencies.row((link.server, link.service, link.client)) is not none
-        and link.has_stand_in
-          == (state.stand_ins.has(link.client) or state.stand_ins.has(link.server)))
+    if is_saved(state, link) { is_covered(companies, result, link) }
   }
 
-  state.dependencies.all().map(row => {
+  var links = List<Link>(), listed = Set<Machine>()
+  for row in state.dependencies.all() {
+    invariant every machine in listed { has_end(links, machine) }
+    invariant every link: Link {
+      if is_saved(state, link)
+          and _rest.rows_left().get((link.server, link.service, link.client)) is none {
+        is_covered(companies, links, link)
+      }
+    }
+
     (server, service, client) = row.key()
+    is_needed = match (companies.is_outsider(client), companies.is_outsider(server)) {
+      (false, false) => true
+      (false, true) => listed.add(client)
+      (true, false) => listed.add(server)
+      (true, true) => false
+    }
+
+    if not is_needed { continue }
     has_stand_in = state.stand_ins.has(client) or state.stand_ins.has(server)
-    Link { client, service, server, has_stand_in }
-  })
+    links.push(Link { client, service, server, has_stand_in })
+  }
+
+  links
+}
+
+spec fn is_saved(state: State, link: Link) -> Bool {
+  state.dependencies.row((link.server, link.service, link.client)) is not none
+    and link.has_stand_in == (state.stand_ins.has(link.client) or state.stand_ins.has(link.server))
+}
+
+// The link is there itself, unless it has an outside host. Then its other end is there.
+spec fn is_covered(companies: Companies, links: [Link], link: Link) -> Bool {
+  match (companies.is_outsider(link.client), companies.is_outsider(link.server)) {
+    (false, false) => links.has(link)
+    (false, true) => has_end(links, link.client)
+    (true, false) => has_end(links, link.server)
+    (true, true) => true
+  }
+}
+
+spec fn has_end(links: [Link], machine: Machine) -> Bool {
+  any link in links { link.client == machine or link.server == machine }
 }
 
 // Those with the most dependents come first, since they're the likeliest to be shared.
-fn list_services(state: State) -> List<Text> {
+fn list_services(state: State, companies: Companies) -> List<Text> {
   var dependents = Map<(Machine, Service), Int>()
-  for link in all_links(state) { dependents.increment((link.server, link.service)) }
+  for row in state.dependencies.all() {
+    (server, service, _) = row.key()
+    if not companies.is_outsider(server) { dependents.increment((server, service)) }
+  }
+
   dependents.entry_list()
     .sorted_by(entry => -entry.value)
     .map(entry => { "{entry.key.0} {entry.key.1} dependents={entry.value}" })
@@ -125,12 +173,16 @@ fn describe_group(group: Group) -> Text {
 // The machine's group, and then each dependency that holds it together or makes it uncertain.
 fn explain_group(state: State, config: Config, member: Machine) -> List<Text> {
   claim if succeeds {
-    any each in groups.group(config.companies, config.shared, all_links(state)) {
+    any each in groups.group(
+      config.companies,
+      config.shared,
+      links_to_group(state, config.companies),
+    ) {
       each.members.has(member) and result.first() == describe_group(each)
     }
   }
 
-  links = all_links(state)
+  links = links_to_group(state, config.companies)
   all = groups.group(config.companies, config.shared, links)
   group = all.first_where(each => each.members.has(member)) else fail Refusal.not_a_machine
   members = Set.of(group.members)

@@ -58,7 +58,7 @@ test "saved rows of outside hosts add nothing to the work of grouping but their 
   bench.companies.all[0].networks = networks("10.0.0.0/30")
   config = Config { feeds: [], companies: bench.companies, shared: [], timing }
   inside = Set.of(pairs.filter(pair => pair.0 <= 3 and pair.1 <= 3))
-  expect all_links(bench.state).size <= inside.size + 3
+  expect links_to_group(bench.state, bench.companies).size <= inside.size + 3
 
   grouped = answer(bench.state, config, :groups)
   services = answer(bench.state, config, :services)
