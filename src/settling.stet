@@ -3,6 +3,7 @@ import ./companies { Companies }
 import ./conversation { Conversation, Sighting }
 import ./dependency { Dependency, DependencyKey }
 import ./machines { Endpoint, FlowKey, Machine, Protocol, Service }
+import ./span { later }
 import ./state { Delivery, State, Tracked, TrackedKey }
 import ./translations
 
@@ -51,9 +52,9 @@ fn deliver(
 ) -> List<Sighting> {
   // A flow joins a conversation only under the key that it resolved to for its own time.
   claim before join(_, _, joined, _) {
-    last translations.Translations.resolve(_, key, span, _) returned some(whole)
+    last translations.Translations.resolve(_, key, during, _) returned some(whole)
       and joined.key == whole
-      and joined.span == span
+      and joined.span == during
       and delivery.sightings.has(Sighting { ..joined, key })
   }
 
@@ -102,8 +103,6 @@ fn join(edit state: State, router: Str, sighting: Sighting, due: Moment) {
   for (id, _) in near { state.conversations.remove(id) }
   state.conversations.insert((key, joined.conversation.span.end), joined)
 }
-
-fn later(a: Moment?, b: Moment?) -> Moment? { max(a else return b, b else return a) }
 
 // The latest end of a forgotten conversation that may have had this key. Either end may have
 // served.

@@ -18,3 +18,5 @@ pub fn Span.is_near(self, other: Span, slack: Duration) -> Bool {
 
   @start <= other.end + slack and other.start <= @end + slack
 }
+
+pub fn later(a: Moment?, b: Moment?) -> Moment? { max(a else return b, b else return a) }
