@@ -10,9 +10,6 @@
   that was before the collector started, or the binding has been idle for 25 hours, its traffic is
   listed under the alias from then on. That's just what a monthly job does. A server with several
   bindings may keep only its latest. Session events or translated flow records avoid all this.
-- **Should outside hosts be kept for good?** For now they are (rule 5), and nothing removes a row. A
-  router that sees internet traffic adds one for each pair of addresses, until memory is full. Then
-  `GROUPS` and `SERVICES` lose their connection, and the map stops growing.
 - **Is one-way UDP, such as syslog, a dependency?** It looks the same as an attempt that nobody
   answered, so for now it isn't one.
 - **Which machines "must be moved together"?** For now, all that a chain of dependencies joins,
@@ -49,10 +46,13 @@
 4. Traffic through a translator goes to the machine that held the address at that time, and never
    to an earlier or a later holder.
 5. A dependency is never forgotten, however rarely it's used, and a restart doesn't lose it. Nor
-   does it lose any of its dates, days, conversations or bytes.
+   does it lose any of its dates, days, conversations or bytes. An outside host's may be kept in a
+   shared row.
 6. Two machines are never put in different groups if one depends on the other, unless the operator
    said that the service or one of the machines is shared.
 7. Only a listed router can add to the map, and only a planner with a token can read it.
+8. Sharing a row neither loses nor doubles a conversation or a byte, and never touches a dependency
+   between the companies' own machines.
 
 ## Other rules
 

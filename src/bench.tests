@@ -46,7 +46,7 @@ pub fn Bench.pass(edit self, time: Duration) {
   }
 
   while settling.has_conversations_due(@state, @now, through: @now) {
-    settling.advance_conversations(edit @state, timing, @now, through: @now)
+    settling.advance_conversations(edit @state, @companies, timing, @now, through: @now)
   }
 
   while settling.has_leftovers(@state, timing, @now) {

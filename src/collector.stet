@@ -129,14 +129,14 @@ fn keep_settling(companies: Companies, timing: Timing) {
     }
 
     join_flows(companies, timing, now) catch e { warnings.log("couldn't join flows: {e}") }
-    advance(timing, now) catch e { warnings.log("couldn't count conversations: {e}") }
+    advance(companies, timing, now) catch e { warnings.log("couldn't count conversations: {e}") }
     tidy(timing, now) catch e { warnings.log("couldn't remove old records: {e}") }
   }
 }
 
 fn join_flows(companies: Companies, timing: Timing, now: Moment) {
   loop {
-    make_room(timing, now)
+    make_room(companies, timing, now)
     if not settling.has_flows_due(database.state(), timing, now) { return }
     database.change(
       rules.no_caller(),
@@ -154,7 +154,7 @@ fn is_memory_short() -> Bool {
 
 // Without this, a full memory would stop the map until conversations fell due. Forgetting one early
 // can leave out later bytes, or an answer that comes after the wait, but can't count any twice.
-fn make_room(timing: Timing, now: Moment) {
+fn make_room(companies: Companies, timing: Timing, now: Moment) {
   horizon = now + timing.wait + timing.remember
 
   // A conversation takes one turn to be counted and another to be forgotten, so this frees about
@@ -162,20 +162,20 @@ fn make_room(timing: Timing, now: Moment) {
   for _ in 0..4 {
     if not is_memory_short() { return }
     if not settling.has_conversations_due(database.state(), now, through: horizon) { return }
-    advance_batch(timing, now, through: horizon)
+    advance_batch(companies, timing, now, through: horizon)
   }
 }
 
-fn advance(timing: Timing, now: Moment) {
+fn advance(companies: Companies, timing: Timing, now: Moment) {
   while settling.has_conversations_due(database.state(), now, through: now) {
-    advance_batch(timing, now, through: now)
+    advance_batch(companies, timing, now, through: now)
   }
 }
 
-fn advance_batch(timing: Timing, now: Moment, through: Moment) {
+fn advance_batch(companies: Companies, timing: Timing, now: Moment, through: Moment) {
   database.change(rules.no_caller(), (state, tx) => {
     tx.allow_when_full()  // This is what frees memory.
-    settling.advance_conversations(edit state, timing, now, through)
+    settling.advance_conversations(edit state, companies, timing, now, through)
   })
 }
 

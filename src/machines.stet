@@ -21,14 +21,23 @@ pub fn Address.ip(self) -> addr.Addr { addr.Addr.v6(@high, @low).unmapped() }
 // An address means nothing without its company, so nothing is stored under an address alone.
 pub data Machine { company: Text, address: Address }
 
-// Reads a name such as "acme:10.0.0.1".
+// The name for all of a company's outside hosts that share a row. A router can report any address,
+// so it's told apart by its `company`, where no real one has a colon.
+pub fn Machine.outside(company: Str) -> Machine {
+  Machine { company: "{company}:outside", address: Address { high: 0, low: 0 } }
+}
+
+// Reads a name such as "acme:10.0.0.1" or "acme:outside".
 pub fn Machine.parse(name: Str) -> Machine? {
   (company, address) = name.cut(':')
+  if address == "outside" { return Machine.outside(company) }
   Machine { company, address: Address.of(try addr.parse(try address)) }
 }
 
 pub Machine is Shown {
-  fn text(self) -> Text { "{@company}:{@address.ip()}" }
+  fn text(self) -> Text {
+    if @company.has(':') { @company } else { "{@company}:{@address.ip()}" }
+  }
 }
 
 pub const tcp: u8 = 6

@@ -57,9 +57,9 @@ pub fn answer(state: State, config: Config, query: Query) -> List<Text> fails Re
     }
     :dependencies(client) => {
       check_seen(state, client)
-      state.dependencies.all_with_key(it => it.client, client).map(row => {
-        (server, service, _) = row.key()
-        describe(state, config, server, service, row.value())
+      state.dependencies.all_by(it => it.client).under(client).keys().sorted().map(id => {
+        dependency = state.dependencies.get(id) else panic("an index has only rows")
+        describe(state, config, id.0, id.1, dependency)
       })
     }
     :services => list_services(state, config.companies)
@@ -79,7 +79,7 @@ pub fn answer(state: State, config: Config, query: Query) -> List<Text> fails Re
 // An empty list for a mistyped name would say that the machine is safe to switch off.
 fn check_seen(state: State, machine: Machine) {
   as_server = state.dependencies.count_under(machine)
-  as_client = state.dependencies.count_by(it => it.client, machine)
+  as_client = state.dependencies.all_by(it => it.client).under(machine).limit(1).count()
   if as_server == 0 and as_client == 0 { fail Refusal.never_seen }
 }
 

@@ -71,3 +71,16 @@ test "saved rows of outside hosts add nothing to the work of grouping but their 
       == if count > 0 { ["{name} tcp/443 dependents={count}"] } else { [] }
   }
 }
+
+test "a machine's dependencies are listed by server, and then by service" {
+  var bench = Bench {}
+  for to in ["10.0.0.3:22", "10.0.0.2:443", "10.0.0.3:80"] {
+    bench.export_both("acme/1", bench.request(to: to))
+  }
+
+  _ = bench.settle()
+  config = Config { feeds: [], companies: bench.companies, shared: [], timing }
+  lines = answer(bench.state, config, :dependencies(machine("acme:10.0.0.1")))
+  expect lines.map(line => "{line.cut_text(" kind=").0}")
+    == ["acme:10.0.0.2 tcp/443", "acme:10.0.0.3 tcp/22", "acme:10.0.0.3 tcp/80"]
+}

@@ -3,6 +3,7 @@ import ./companies { Companies }
 import ./conversation { Conversation, Sighting }
 import ./dependency { Dependency, DependencyKey }
 import ./machines { Endpoint, FlowKey, Machine, Protocol, Service }
+import ./outside
 import ./span { later }
 import ./state { Delivery, State, Tracked, TrackedKey }
 import ./translations
@@ -51,7 +52,7 @@ fn deliver(
   now: Moment,
 ) -> List<Sighting> {
   // A flow joins a conversation only under the key that it resolved to for its own time.
-  claim before join(_, _, joined, _) {
+  claim before join(_, _, _, joined, _) {
     last translations.Translations.resolve(_, key, during, _) returned some(whole)
       and joined.key == whole
       and joined.span == during
@@ -64,8 +65,13 @@ fn deliver(
     match state.translations.resolve(seen.key, seen.span, now) {
       none => state.count_for_router(delivery.router, :ambiguous)
       some(whole) if can_wait and has_untranslated_end(state, companies, whole) => held.push(seen)
-      some(whole) =>
-        join(edit state, delivery.router, Sighting { ..seen, key: whole }, due: now + timing.wait)
+      some(whole) => join(
+        edit state,
+        companies,
+        delivery.router,
+        Sighting { ..seen, key: whole },
+        due: now + timing.wait,
+      )
     }
   }
 
@@ -82,10 +88,16 @@ fn may_stand_in(state: State, companies: Companies, machine: Machine) -> Bool {
 }
 
 // A sighting can bridge the silence between several conversations, which then become one.
-fn join(edit state: State, router: Str, sighting: Sighting, due: Moment) {
+fn join(edit state: State, companies: Companies, router: Str, sighting: Sighting, due: Moment) {
   key = conversation.key_for(sighting.key)
   near = conversations_near(state, key, sighting)
-  cutoff = cutoff_for(forgotten_through(state, key), near.map(((_, tracked)) => tracked))
+
+  // Either end may have served.
+  forgotten = later(
+    forgotten_through(state, companies, key),
+    forgotten_through(state, companies, key.reversed()),
+  )
+  cutoff = cutoff_for(forgotten, near.map(((_, tracked)) => tracked))
   is_late = cutoff is some(time) and sighting.span.start <= time + max_silence
   if is_late { state.count_for_router(router, :late) }
 
@@ -104,13 +116,12 @@ fn join(edit state: State, router: Str, sighting: Sighting, due: Moment) {
   state.conversations.insert((key, joined.conversation.span.end), joined)
 }
 
-// The latest end of a forgotten conversation that may have had this key. Either end may have
-// served.
-fn forgotten_through(state: State, key: FlowKey) -> Moment? {
-  later(
-    state.dependencies.get(dependency.key_for(key))?.forgotten_through,
-    state.dependencies.get(dependency.key_for(key.reversed()))?.forgotten_through,
-  )
+// The latest end of a forgotten conversation of the dependency that this request belongs to.
+fn forgotten_through(state: State, companies: Companies, request: FlowKey) -> Moment? {
+  id = dependency.key_for(request)
+  if state.dependencies.get(id) is some(known) { return known.forgotten_through }
+  shared = outside.shared_row(companies, id)
+  if shared != id and state.dependencies.has(shared) { state.forgotten.through(id) } else { none }
 }
 
 // A sighting that starts before this may repeat a forgotten conversation. The dependency only knows
@@ -155,7 +166,13 @@ spec fn only_grows(before: State, after: State) -> Bool {
 }
 
 // Counts or forgets one batch of the conversations that are due by `through`.
-pub fn advance_conversations(edit state: State, timing: Timing, now: Moment, through: Moment) {
+pub fn advance_conversations(
+  edit state: State,
+  companies: Companies,
+  timing: Timing,
+  now: Moment,
+  through: Moment,
+) {
   claim only_grows(old state, state)
 
   for id in conversations_due(state, now, through, batch_size) {
@@ -166,7 +183,7 @@ pub fn advance_conversations(edit state: State, timing: Timing, now: Moment, thr
     match tracked.phase {
       :gathering => {
         var counted = tracked.conversation
-        count(edit state, id.0, edit counted)
+        count(edit state, companies, id.0, edit counted)
         resting = Tracked {
           ..tracked,
           conversation: counted,
@@ -181,22 +198,21 @@ pub fn advance_conversations(edit state: State, timing: Timing, now: Moment, thr
   }
 }
 
-fn count(edit state: State, key: FlowKey, edit counted: Conversation) {
-  // **The map's bytes.** The conversation's dependency gains just the bytes that are newly marked
-  // as counted, each in its own direction. No other dependency changes.
-  claim every id: DependencyKey {
-    identical(state.dependencies.row(id), (old state).dependencies.row(id))
-      or (counted.request(key) is some(request) and is_dependency_of(id, request))
-  }
-
-  claim every id: DependencyKey {
-    if counted.request(key) is some(request) and is_dependency_of(id, request) {
-      from_source = counted.counted_from(:source) - (old counted).counted_from(:source)
-      from_destination =
-        counted.counted_from(:destination) - (old counted).counted_from(:destination)
-      (request == key and has_gained(old state, state, id, from_source, from_destination))
-        or (request == key.reversed()
-          and has_gained(old state, state, id, from_destination, from_source))
+fn count(edit state: State, companies: Companies, key: FlowKey, edit counted: Conversation) {
+  // **The map's bytes.** One row gains just the bytes that are newly marked as counted, each in its
+  // own direction, and no other row changes. It's the conversation's own dependency, except that an
+  // outside host may go by its company's shared name.
+  claim if counted.request(key) is none { identical(state.dependencies, (old state).dependencies) }
+  claim if counted.request(key) is some(request) {
+    from_source = counted.counted_from(:source) - (old counted).counted_from(:source)
+    from_destination = counted.counted_from(:destination) - (old counted).counted_from(:destination)
+    own = dependency.key_for(request)
+    any id in [own, outside.shared_row(companies, own)] {
+      is_row_of(companies, id, request)
+        and state.dependencies.differs_only_at((old state).dependencies, id)
+        and ((request == key and has_gained(old state, state, id, from_source, from_destination))
+          or (request == key.reversed()
+            and has_gained(old state, state, id, from_destination, from_source)))
     }
   }
 
@@ -207,17 +223,21 @@ fn count(edit state: State, key: FlowKey, edit counted: Conversation) {
     is_source_known: is_known_service(state, key.protocol, key.source),
     is_destination_known: is_known_service(state, key.protocol, key.destination),
   ) else return
-  id = (use.server, use.service, use.client)
+  id = outside.row_for(state, companies, (use.server, use.service, use.client))
   if not state.dependencies.update(id, known => known.add(use)) {
     state.dependencies.insert(id, Dependency.established_by(use))
   }
 }
 
-spec fn is_dependency_of(id: DependencyKey, request: FlowKey) -> Bool {
+spec fn is_row_of(companies: Companies, id: DependencyKey, request: FlowKey) -> Bool {
   (server, service, client) = id
-  client == request.source.machine
-    and server == request.destination.machine
+  is_name_of(companies, client, request.source.machine)
+    and is_name_of(companies, server, request.destination.machine)
     and service == Service { protocol: request.protocol, port: request.destination.port }
+}
+
+spec fn is_name_of(companies: Companies, name: Machine, end: Machine) -> Bool {
+  name == end or (companies.is_outsider(end) and name == Machine.outside(end.company))
 }
 
 spec fn has_gained(
@@ -247,11 +267,12 @@ fn forget(edit state: State, id: TrackedKey, forgotten: Tracked) {
   if forgotten.conversation.request(id.0) is some(request) {
     end = forgotten.conversation.span.end
     cutoff = later(cutoff, end)
-    was_counted = state.dependencies.update(dependency.key_for(request), known => {
+    own = dependency.key_for(request)
+    has_own_row = state.dependencies.update(own, known => {
       known.forgotten_through = later(known.forgotten_through, end)
     })
 
-    if not was_counted { panic("a conversation has roles only once it's counted") }
+    if not has_own_row { state.forgotten.add(own, end) }
   }
 
   // One record may yet span both a forgotten conversation and the next with its key.

@@ -1,7 +1,7 @@
 import server/saved_state
 import ./bench { Bench, timing }
 import ./packets { Sent }
-import ./samples { noon }
+import ./samples { networks, noon, two_companies }
 
 const one_request: List<Text> = ["acme:10.0.0.1 > acme:10.0.0.2 tcp/443 x1 1000/9000"]
 
@@ -194,6 +194,7 @@ test "a conversation that's forgotten early, for lack of memory, still isn't cou
   for _ in 0..2 {
     advance_conversations(
       edit bench.state,
+      bench.companies,
       Timing { wait: 5m, remember: 1h },
       bench.now,
       through: bench.now + 2h,
@@ -306,7 +307,7 @@ test "the later fragments of large datagrams aren't a service of their own" {
 // Does all that the collector does when memory stays short.
 fn Bench.free_memory(edit self) {
   for _ in 0..4 {
-    advance_conversations(edit @state, timing, @now, through: @now + 2h)
+    advance_conversations(edit @state, @companies, timing, @now, through: @now + 2h)
   }
 }
 
@@ -340,4 +341,67 @@ test "short memory never loses a dependency whose records come within the wait" 
 
   is_answered = turns.any(turn => turn.has_request) and turns.any(turn => turn.has_answer)
   expect bench.settle() == if is_answered { one_request } else { [] }
+}
+
+// 10.0.0.1 reaches 100 outside hosts, which leaves no room for more.
+fn Bench.fill(edit self) {
+  for host in 1..=100 { @export_both("acme/1", @request(to: "30.0.0.{host}:443")) }
+  _ = @settle()
+}
+
+test "in a shared row, a new host's bytes count and a forgotten conversation's copy doesn't" {
+  var bench = Bench {}
+  bench.fill()
+  (first, second) = (bench.request(to: "30.0.1.1:443"), bench.request(to: "30.0.1.2:443"))
+  bench.export_both("acme/1", first)
+  _ = bench.settle()
+  bench.pass(5h)
+  for request in [first, second] { bench.export_both("acme/2", request) }
+  expect bench.settle()[100..] == ["acme:10.0.0.1 > acme:outside tcp/443 x2 2000/18000"]
+}
+
+test "the first outside hosts are those that were reached first, though they're reported together" {
+  var bench = Bench {}
+  for n in 0..=100 {
+    request = bench.request(to: "30.0.0.{101 - n}:443")
+    bench.export_both("acme/1", Sent { ..request, start: request.start + n * 1ms })
+  }
+
+  rows = bench.settle()
+  expect rows.size == 101 and rows[0].starts_with("acme:10.0.0.1 > acme:30.0.0.2 ")
+}
+
+test "an outside host shares the row of the company that saw it" {
+  var bench = Bench {}
+  for host in 1..=101 {
+    for router in ["acme/1", "bolt/1"] {
+      bench.export_both(router, bench.request("100.64.1.9:50000", "30.0.0.{host}:443"))
+    }
+  }
+
+  for _ in 0..3 { _ = bench.settle() }
+  expect bench.settle().filter(row => row.contains("outside")) == [
+    "acme:100.64.1.9 > acme:outside tcp/443 x1 1000/9000",
+    "acme:100.64.1.9 > bolt:outside tcp/443 x101 101000/909000",
+  ]
+}
+
+test "saved rows of outside hosts stay in use, however many there are" {
+  var bench = Bench {}
+  bench.companies.all[0].networks += networks("30.0.0.0/8")
+  bench.fill()
+  traffic = [bench.request(to: "30.0.1.1:443"), bench.request("30.0.2.1:50000", "30.0.2.2:443")]
+  for request in traffic { bench.export_both("acme/1", request) }
+  _ = bench.settle()
+
+  bench.companies = two_companies()
+  for request in traffic[..] + [bench.request(to: "30.0.3.1:443")] {
+    bench.export_both("acme/1", Sent { ..request, start: bench.now - 9s })
+  }
+
+  expect bench.settle()[100..] == [
+    "acme:10.0.0.1 > acme:30.0.1.1 tcp/443 x2 2000/18000",
+    "acme:30.0.2.1 > acme:30.0.2.2 tcp/443 x2 2000/18000",
+    "acme:10.0.0.1 > acme:outside tcp/443 x1 1000/9000",
+  ]
 }

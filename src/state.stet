@@ -4,6 +4,7 @@ import server/saved_state
 import server/store
 import ./conversation { Conversation, Sighting }
 import ./dependency { Dependency, DependencyKey }
+import ./forgotten { Forgotten }
 import ./ipfix { Context }
 import ./machines { FlowKey, Machine, Service }
 import ./routers { Counter, Router }
@@ -31,28 +32,33 @@ pub data Tracked { conversation: Conversation, phase: Phase, due: Moment, cutoff
 // A conversation's key, and its end. Those with the same key don't overlap.
 pub type TrackedKey = (FlowKey, Moment)
 
-// Each is in one of these. Those that are still waiting for an answer are never hurried.
-pub data TrackedIndexes { due: store.Index<Moment>, answer_due: store.Index<Moment> }
+// Each is in one of these. Those that are still waiting for an answer are never hurried. Those that
+// fall due together are counted in the order that they began.
+pub data TrackedIndexes {
+  due: store.Index<(Moment, Moment)>,
+  answer_due: store.Index<(Moment, Moment)>,
+}
 
 pub TrackedIndexes is store.Indexes<TrackedKey, Tracked> {
   fn add_keys(edit self, _key: TrackedKey, tracked: Tracked) {
+    turn = (tracked.due, tracked.conversation.span.start)
     if tracked.phase is :gathering and not tracked.conversation.is_answered() {
-      @answer_due.add(tracked.due)
+      @answer_due.add(turn)
     } else {
-      @due.add(tracked.due)
+      @due.add(turn)
     }
   }
 }
 
 pub data DependencyIndexes {
-  client: store.Index<Machine>,
+  client: store.Index<(Machine, Service)>,
   known_service: store.Index<(Machine, Service)>,
 }
 
 pub DependencyIndexes is store.Indexes<DependencyKey, Dependency> {
   fn add_keys(edit self, key: DependencyKey, dependency: Dependency) {
     (server, service, client) = key
-    @client.add(client)
+    @client.add((client, service))
     if dependency.basis is :handshake { @known_service.add((server, service)) }
   }
 }
@@ -88,6 +94,9 @@ pub type State {
     store.Table(),
   pub dependencies: store.Table<DependencyKey, Dependency, store.InMemory, DependencyIndexes> =
     store.Table(),
+
+  // This takes the place of `forgotten_through` for the dependencies that share a row.
+  pub forgotten: Forgotten = Forgotten.new(),
 }
 
 pub fn State.count_for_router(edit self, name: Str, counter: Counter) {
