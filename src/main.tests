@@ -344,3 +344,46 @@ test "a machine's outside hosts after the first 100 share a row, through a resta
         + "ERR that machine isn't in the map\n"
   })
 }
+
+// Each entry is an alias and its machine.
+fn with_statics(acme: [(Str, Str)], bolt: [(Str, Str)] = []) -> Text {
+  var text: Text = config_text
+  for (aliases, entries) in [(`["100.64.1.0/24"]`, acme), (`["100.64.2.0/24"]`, bolt)] {
+    listed =
+      entries.map(((alias, machine)) => "\{\"alias\": \"{alias}\", \"machine\": \"{machine}\"}")
+    text = text.replace(aliases, "{aliases}, \"static\": [{listed.join(", ")}]")
+  }
+
+  text
+}
+
+test "a monthly job through static translations is listed under its machines" {
+  with_server(with_statics([("100.64.1.2", "10.0.0.2")], [("100.64.2.7", "10.0.0.7")]), () => {
+    for n in 1..=2 {
+      export_conversation("bolt", "10.0.0.7:50000", "100.64.1.2:5432")
+      export_conversation("acme", "100.64.2.7:50000", "10.0.0.2:5432")
+      settle()
+      [row] = ask("DEPENDENTS acme:10.0.0.2")[..] else panic("one row")
+      expect row.starts_with("bolt:10.0.0.7 tcp/5432 kind=machine ")
+      expect row.contains(" conversations={n} bytes_in={n * 1000} bytes_out={n * 9000} ")
+      expect ask("GROUPS") == ["size=2 uncertain=0 acme:10.0.0.2 bolt:10.0.0.7"]
+      scenarios.move_clock(30 * 24h)
+      settle()
+    }
+  })
+}
+
+test "a translator's record wins over a static translation" {
+  with_server(with_statics([("100.64.1.2", "10.0.0.2")]), () => {
+    asked = Sent { from: "10.0.0.1:50000", to: "100.64.1.2:5432", start: Clock.now() - 2s }
+    served = Sent { ..asked, from: "100.64.2.9:40000", to: "10.0.0.3:5432" }
+    session = packets.nat_event(packets.session_opened, asked.start, asked, served)
+    export("gateway", packets.ipfix(Clock.now(), [session]))
+    export("bolt", packets.netflow5(Clock.now(), [asked, asked.answer()]))
+    settle()
+    [row] = ask("DEPENDENCIES bolt:10.0.0.1")[..] else panic("one row")
+    expect row.starts_with("acme:10.0.0.3 tcp/5432 kind=machine ")
+    expect send("planner", "AUTH {token}\nDEPENDENTS acme:10.0.0.2")
+      == "OK 0\nERR that machine isn't in the map\n"
+  })
+}
