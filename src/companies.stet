@@ -1,12 +1,13 @@
 // Decides whose machine an address is.
 import addr
 import ./machines { Address, Machine }
+import ./statics { Statics }
 
 // `networks` holds the company's own machines, and may overlap another company's. `aliases` holds
 // the addresses that it's known by outside, such as its translators' pools, which only it uses.
 pub data Company { name: Text, networks: List<addr.Net>, aliases: List<addr.Net> }
 
-pub data Companies { all: List<Company> }
+pub data Companies { all: List<Company>, statics: Statics = Statics.new() }
 
 pub type Kind =
   | machine       // one of a company's own machines
@@ -110,4 +111,23 @@ pub fn Companies.ambiguous_alias(self) -> addr.Net? {
   }
 
   none
+}
+
+pub table BadStatic | message: Str {
+  not_an_alias      | "its alias isn't within the company's `aliases`"
+  listed_twice      | "its alias is listed twice"
+  not_a_machine     | "its machine isn't within the company's `networks`"
+  machine_is_alias  | "its machine is itself an alias"
+}
+
+pub fn Companies.add_static(edit self, company: Company, alias: Address, machine: Address)
+    fails BadStatic {
+  if not covers(company.aliases, alias) { fail :not_an_alias }
+  if not covers(company.networks, machine) { fail :not_a_machine }
+  if @alias_owner(machine) is not none { fail :machine_is_alias }
+  is_new = @statics.add(
+    Machine { company: company.name, address: alias },
+    Machine { company: company.name, address: machine },
+  )
+  if not is_new { fail :listed_twice }
 }

@@ -5,6 +5,7 @@ import net
 import settings
 import ./companies { Companies, Company }
 import ./groups { Shared }
+import ./machines { Address }
 import ./settling { Timing }
 
 const gateways_name = "gateway"
@@ -18,12 +19,15 @@ fn is_company_name(name: Str) -> Bool {
 // An IPv4 network in IPv6's form wouldn't be seen to overlap one in the usual form.
 type Network = addr.Net where it.first == it.first.unmapped(), "must be in plain IPv4 form"
 
+data StaticEntry is Json { alias: addr.Addr, machine: addr.Addr }
+
 data CompanyEntry is Json {
   name: CompanyName,
   listen: Setting,
   routers: List<addr.Net>,
   networks: List<Network>,
   aliases: List<Network> = [],
+  static: List<StaticEntry> = [],
 }
 
 data GatewayEntry is Json { listen: Setting, routers: List<addr.Net> }
@@ -62,7 +66,7 @@ pub fn read(file: Path) -> Config {
 
   if given.gateway is some(entry) { add_feed(edit feeds, none, entry.listen, entry.routers) }
 
-  companies = Companies {
+  var companies = Companies {
     all: given.companies.map(entry => Company {
       name: entry.name,
       networks: entry.networks.map(it => it),
@@ -72,6 +76,14 @@ pub fn read(file: Path) -> Config {
 
   if companies.ambiguous_alias() is some(alias) {
     fail invalid("the alias {alias} overlaps another company's addresses")
+  }
+
+  for index, entry in given.companies {
+    for StaticEntry { alias, machine } in entry.static {
+      companies.add_static(companies.all[index], Address.of(alias), Address.of(machine)) catch e {
+        fail invalid("{entry.name}'s `static` has {alias} for {machine}, but {e.message}")
+      }
+    }
   }
 
   timing = Timing { wait: given.wait_seconds * 1s, remember: given.remember_seconds * 1s }

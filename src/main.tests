@@ -387,3 +387,20 @@ test "a translator's record wins over a static translation" {
       == "OK 0\nERR that machine isn't in the map\n"
   })
 }
+
+test "a static translation that can't be right is refused by name" {
+  (alias, machine, complaint) = each(
+    ("100.64.2.7", "10.0.0.7", "isn't within the company's `aliases`"),
+    ("100.64.1.2", "10.0.0.3", "listed twice"),
+    ("100.64.1.2", "10.0.0.2", "listed twice"),
+    ("::ffff:100.64.1.2", "10.0.0.3", "listed twice"),
+    ("100.64.1.3", "30.0.0.1", "isn't within the company's `networks`"),
+    ("100.64.1.3", "100.64.1.9", "itself an alias"),
+  )
+
+  // Acme has machines at some of its aliases.
+  text = with_statics([("100.64.1.2", "10.0.0.2"), (alias, machine)])
+    .replace(`"], "aliases": ["100.64.1.`, `", "100.64.1.8/29"], "aliases": ["100.64.1.`)
+  said = complaint_about(text)
+  expect said.contains("{alias} for {machine}") and said.contains(complaint)
+}
