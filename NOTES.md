@@ -6,10 +6,6 @@
   average over 100 bytes. So a refused SYN that carries data, as in TCP Fast Open, becomes a
   dependency, which breaks rule 3. It does even if another router shows the refusal. Asking for data
   from both ends would hide one-way jobs, such as backups.
-- **Should the config list static translations?** A translator reports a binding once at most. If
-  that was before the collector started, or the binding has been idle for 25 hours, its traffic is
-  listed under the alias from then on. That's just what a monthly job does. A server with several
-  bindings may keep only its latest. Session events or translated flow records avoid all this.
 - **Is one-way UDP, such as syslog, a dependency?** It looks the same as an attempt that nobody
   answered, so for now it isn't one.
 - **Which machines "must be moved together"?** For now, all that a chain of dependencies joins,

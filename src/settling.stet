@@ -53,7 +53,7 @@ fn deliver(
 ) -> List<Sighting> {
   // A flow joins a conversation only under the key that it resolved to for its own time.
   claim before join(_, _, _, joined, _) {
-    last translations.Translations.resolve(_, key, during, _) returned some(whole)
+    last translations.Translations.resolve(_, _, key, during, _) returned some(whole)
       and joined.key == whole
       and joined.span == during
       and delivery.sightings.has(Sighting { ..joined, key })
@@ -62,7 +62,7 @@ fn deliver(
   can_wait = now < delivery.arrived + timing.remember / 2
   var held = List<Sighting>()
   for seen in delivery.sightings {
-    match state.translations.resolve(seen.key, seen.span, now) {
+    match state.translations.resolve(companies.statics, seen.key, seen.span, now) {
       none => state.count_for_router(delivery.router, :ambiguous)
       some(whole) if can_wait and has_untranslated_end(state, companies, whole) => held.push(seen)
       some(whole) => join(

@@ -70,3 +70,24 @@ test "an alias stands for its listed machine, unless a translator says otherwise
   expect bench.settle().sorted()
     == truth.map((link, n) => "{link} x{n} {1000 * n}/{9000 * n}").sorted()
 }
+
+test "a session to an alias that a translator sent elsewhere says nothing of its listed machine" {
+  var bench = Bench {}
+  expect bench.companies.statics.add(machine("acme:100.64.1.2"), machine("acme:10.0.0.2"))
+  _ = bench.visit(Visit {
+    client: :session(true),
+    server: each(Word.session(false), :binding(false)),
+    is_balanced: false,
+    port: 443,
+    legs: 1,
+    idle: 0,
+  })
+
+  // The same port of the pool reaches the listed machine some other way, and that record is lost.
+  bench.export_both("acme/1", bench.request("100.64.2.7:50000", "10.0.0.2:443"))
+  for _ in 0..3 { _ = bench.settle() }
+  expect bench.settle() == [
+    "bolt:100.64.2.7 > acme:10.0.0.2 tcp/443 x1 1000/9000",
+    "bolt:10.0.0.7 > acme:10.0.0.3 tcp/443 x1 1000/9000",
+  ]
+}

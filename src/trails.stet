@@ -8,8 +8,14 @@ spec fn Translations.holders(self, key: FlowKey, span: Span) -> List<FlowKey>? {
 }
 
 // One step back is by the key's own session, or else by its source's binding, or else to a session
-// that's recorded under another of its receiver's addresses.
-spec fn Translations.earlier_keys(self, key: FlowKey, span: Span) -> List<FlowKey>? {
+// that's recorded under another of its receiver's addresses. Only if there's none of those is it
+// to the machine that the config gives for its source, on the same port.
+spec fn Translations.earlier_keys(
+  self,
+  statics: Statics,
+  key: FlowKey,
+  span: Span,
+) -> List<FlowKey>? {
   opaque
   by_session = try @holders(key, span)
   if by_session.size > 0 { return by_session }
@@ -18,14 +24,17 @@ spec fn Translations.earlier_keys(self, key: FlowKey, span: Span) -> List<FlowKe
     return by_source.map(origin => FlowKey { ..key, source: origin.source })
   }
 
-  near = @under_other_addresses(key, span)
-  far = near.flat_map(each => @under_other_addresses(each, span))
-  (near + far).filter(each => @holders(each, span) != some([]))
+  near = @under_other_addresses(statics, key, span)
+  far = near.flat_map(each => @under_other_addresses(statics, each, span))
+  held = (near + far).filter(each => @holders(each, span) != some([]))
+  if held.size > 0 { return held }
+  machine = statics.machine_behind(key.source.machine) else return List<FlowKey>()
+  [FlowKey { ..key, source: Endpoint { machine, port: key.source.port } }]
 }
 
 // The records show no earlier key for it.
-spec fn Translations.is_original(self, key: FlowKey, span: Span) -> Bool {
-  @earlier_keys(key, span) is some(keys) and keys.size == 0
+spec fn Translations.is_original(self, statics: Statics, key: FlowKey, span: Span) -> Bool {
+  @earlier_keys(statics, key, span) is some(keys) and keys.size == 0
 }
 
 // Some kept record shows packets leaving a translator with this source.
@@ -34,31 +43,59 @@ spec fn Translations.may_stand_in(self, source: Endpoint) -> Bool {
 }
 
 // It begins at `from`, and each of its other keys is one step back from the one before.
-spec fn Translations.is_trail(self, trail: [FlowKey], from: FlowKey, span: Span) -> Bool {
+spec fn Translations.is_trail(
+  self,
+  statics: Statics,
+  trail: [FlowKey],
+  from: FlowKey,
+  span: Span,
+) -> Bool {
   trail.size > 0 and trail[0] == from and every i in 1..trail.size {
-    @earlier_keys(trail[i - 1], span) is some(keys) and keys.has(trail[i])
+    @earlier_keys(statics, trail[i - 1], span) is some(keys) and keys.has(trail[i])
   }
 }
 
 // This lets a claim range over lists of any length.
 spec data Trail { keys: List<FlowKey> }
 
-spec fn Translations.leads_to(self, from: FlowKey, to: FlowKey, span: Span) -> Bool {
+spec fn Translations.leads_to(
+  self,
+  statics: Statics,
+  from: FlowKey,
+  to: FlowKey,
+  span: Span,
+) -> Bool {
   any trail: Trail {
-    @is_trail(trail.keys, from, span) and trail.keys[trail.keys.size - 1] == to
+    @is_trail(statics, trail.keys, from, span) and trail.keys[trail.keys.size - 1] == to
   }
 }
 
-spec fn Translations.is_a_sender(self, sender: Endpoint, key: FlowKey, span: Span) -> Bool {
+spec fn Translations.is_a_sender(
+  self,
+  statics: Statics,
+  sender: Endpoint,
+  key: FlowKey,
+  span: Span,
+) -> Bool {
   any original: FlowKey {
-    original.source == sender and @leads_to(key, original, span) and @is_original(original, span)
+    original.source == sender
+      and @leads_to(statics, key, original, span)
+      and @is_original(statics, original, span)
   }
 }
 
 // Some trail from the key ends at this sender, and none ends at any other.
-spec fn Translations.is_only_sender(self, sender: Endpoint, key: FlowKey, span: Span) -> Bool {
-  @is_a_sender(sender, key, span) and every original: FlowKey {
-    if @leads_to(key, original, span) and @is_original(original, span) { original.source == sender }
+spec fn Translations.is_only_sender(
+  self,
+  statics: Statics,
+  sender: Endpoint,
+  key: FlowKey,
+  span: Span,
+) -> Bool {
+  @is_a_sender(statics, sender, key, span) and every original: FlowKey {
+    if @leads_to(statics, key, original, span) and @is_original(statics, original, span) {
+      original.source == sender
+    }
   }
 }
 

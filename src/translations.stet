@@ -5,6 +5,7 @@ import server/store
 import ./leases { Leases, Mark, MarkKind }
 import ./machines { Address, Endpoint, FlowKey, Machine, Protocol }
 import ./span { Span }
+import ./statics { Statics }
 
 // A session whose end was never reported is kept until it has been idle for this long. Translators
 // commonly give up on one after a day.
@@ -88,22 +89,29 @@ fn Translations.add_mark(edit self, key: FlowKey, take mark: Mark, keep_for: Dur
 }
 
 // Returns the flow's key from end to end, or none if either end could be more than one machine.
-pub fn Translations.resolve(edit self, key: FlowKey, span: Span, now: Moment) -> FlowKey? {
+pub fn Translations.resolve(
+  edit self,
+  statics: Statics,
+  key: FlowKey,
+  span: Span,
+  now: Moment,
+) -> FlowKey? {
   // **Following translators.** Each end is where the records for the flow's time lead back to.
   claim if result is some(whole) {
     whole.protocol == key.protocol
-      and (old self).is_only_sender(whole.source, key, span)
-      and (old self).is_only_sender(whole.destination, key.reversed(), span)
+      and (old self).is_only_sender(statics, whole.source, key, span)
+      and (old self).is_only_sender(statics, whole.destination, key.reversed(), span)
   }
 
-  // A flow that no record is about stays as it is.
-  claim if (old self).is_original(key, span) and (old self).is_original(key.reversed(), span) {
+  // A flow that no record or static translation is about stays as it is.
+  claim if (old self).is_original(statics, key, span)
+      and (old self).is_original(statics, key.reversed(), span) {
     result == key
   }
 
   var consulted = List<FlowKey>()
-  source = @sender_of(key, span, edit consulted)
-  destination = @sender_of(key.reversed(), span, edit consulted)
+  source = @sender_of(statics, key, span, edit consulted)
+  destination = @sender_of(statics, key.reversed(), span, edit consulted)
   for each in consulted { @keep_open(each, now) }
   FlowKey { protocol: key.protocol, source: try source, destination: try destination }
 }
@@ -111,21 +119,24 @@ pub fn Translations.resolve(edit self, key: FlowKey, span: Span, now: Moment) ->
 // This and its helpers add the keys of the entries that they go by to `consulted`.
 fn Translations.sender_of(
   self,
+  statics: Statics,
   key: FlowKey,
   span: Span,
   edit consulted: List<FlowKey>,
 ) -> Endpoint? {
-  claim if result is some(found) { @is_only_sender(found, key, span) }
-  claim if @is_original(key, span) { result == key.source }
+  claim if result is some(found) { @is_only_sender(statics, found, key, span) }
+  claim if @is_original(statics, key, span) { result == key.source }
 
   // Only a record about the source can put the sender in doubt, whatever is known of the receiver.
-  claim if not @may_stand_in(key.source) { result == key.source }
+  claim if not @may_stand_in(key.source) and statics.machine_behind(key.source.machine) is none {
+    result == key.source
+  }
 
   var pending: List<FlowKey> = [key], sender: Endpoint? = none
-  proof search_begins(self, key, span)
-  proof unrecorded_source_is_original(self, key, span)
+  proof search_begins(self, statics, key, span)
+  proof unrecorded_source_is_original(self, statics, key, span)
   for step in 0..max_steps {
-    invariant if @is_original(key, span) {
+    invariant if @is_original(statics, key, span) {
       if step == 0 {
         pending == [key] and sender is none
       } else {
@@ -133,12 +144,12 @@ fn Translations.sender_of(
       }
     }
 
-    invariant @is_searching(key, span, pending, sender)
+    invariant @is_searching(statics, key, span, pending, sender)
 
     spec was_pending = pending
     spec was_sender = sender
     current = pending.pop() else return sender
-    earlier = try @step_back(current, span, edit consulted)
+    earlier = try @step_back(statics, current, span, edit consulted)
     if earlier.is_empty() {
       if sender is some(other) and other != current.source { return none }
       sender = current.source
@@ -153,20 +164,22 @@ fn Translations.sender_of(
       pending.push_unique(each)
     }
 
-    proof search_goes_on(self, key, span, was_pending, was_sender, pending, sender)
+    proof search_goes_on(self, statics, key, span, was_pending, was_sender, pending, sender)
   }
 
   none  // The records go round in a circle.
 }
 
-// The keys that a flow may have had one translator earlier. A session says more than a binding.
+// The keys that a flow may have had one translator earlier. A session says more than a binding,
+// and any record says more than the config.
 fn Translations.step_back(
   self,
+  statics: Statics,
   key: FlowKey,
   span: Span,
   edit consulted: List<FlowKey>,
 ) -> List<FlowKey>? {
-  claim result == @earlier_keys(key, span)
+  claim result == @earlier_keys(statics, key, span)
 
   by_session = try @origins(key, span, edit consulted)
   if not by_session.is_empty() { return by_session }
@@ -178,20 +191,44 @@ fn Translations.step_back(
 
   // The source's session may be recorded under an address that one or two bindings then led to the
   // receiver. Without such a session, those bindings say nothing about who sent this.
-  near = @under_other_addresses(key, span)
-  if near.is_empty() { return List<FlowKey>() }
+  near = @under_other_addresses(statics, key, span)
+  if near.is_empty() { return before_static(statics, key) }
   for each in [key] + near { consulted.push(FlowKey { ..each, source: any_peer }) }
-  far = near.flat_map(each => @under_other_addresses(each, span))
-  (near + far).filter(each => @may_be_held(each, span))
+  far = near.flat_map(each => @under_other_addresses(statics, each, span))
+  held = (near + far).filter(each => @may_be_held(each, span))
+  if held.is_empty() { before_static(statics, key) } else { held }
 }
 
-// The key, with its destination replaced by each address that a binding then gave to that end.
-fn Translations.under_other_addresses(self, key: FlowKey, span: Span) -> List<FlowKey> {
+fn before_static(statics: Statics, key: FlowKey) -> List<FlowKey> {
+  machine = statics.machine_behind(key.source.machine) else return []
+  [FlowKey { ..key, source: Endpoint { ..key.source, machine } }]
+}
+
+// The key, with its destination replaced by each address that a binding or a static translation
+// then gave to that end.
+fn Translations.under_other_addresses(
+  self,
+  statics: Statics,
+  key: FlowKey,
+  span: Span,
+) -> List<FlowKey> {
   claim every each in result { each.source == key.source }
 
-  entry = @entries.get(FlowKey { ..key, source: any_peer }) else return []
+  fixed = statics.aliases_of(key.destination.machine)
+    .map(machine => FlowKey { ..key, destination: Endpoint { ..key.destination, machine } })
+    .filter(each => not @is_sent_elsewhere(each, key.destination, span))
+  entry = @entries.get(FlowKey { ..key, source: any_peer }) else return fixed
   origins = entry.leases.concurrent_origins(span)
-  origins.map(origin => FlowKey { ..key, destination: origin.destination })
+  fixed + origins.map(origin => FlowKey { ..key, destination: origin.destination })
+}
+
+// True if a record says that the key's destination then stood for another end than `usual`.
+fn Translations.is_sent_elsewhere(self, key: FlowKey, usual: Endpoint, span: Span) -> Bool {
+  [key.reversed(), binding(key.protocol, key.destination)].any(answer => {
+    entry = @entries.get(answer) else return false
+    holders = entry.leases.origins(span) else []
+    holders.any(holder => holder.source != usual and holder.source != key.destination)
+  })
 }
 
 fn Translations.may_be_held(self, key: FlowKey, span: Span) -> Bool {

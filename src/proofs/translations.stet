@@ -4,30 +4,33 @@ part of translations
 // Every trail that hasn't ended at `sender` goes on through one of the `pending` keys.
 spec fn Translations.is_searching(
   self,
+  statics: Statics,
   key: FlowKey,
   span: Span,
   pending: [FlowKey],
   sender: Endpoint?,
 ) -> Bool {
-  (if sender is some(found) { @is_a_sender(found, key, span) } else { pending.size > 0 })
-    and (every each in pending { @leads_to(key, each, span) })
+  (if sender is some(found) { @is_a_sender(statics, found, key, span) } else { pending.size > 0 })
+    and (every each in pending { @leads_to(statics, key, each, span) })
     and every trail: Trail {
-      if @is_trail(trail.keys, key, span) and @is_original(trail.keys[trail.keys.size - 1], span) {
+      if @is_trail(statics, trail.keys, key, span)
+          and @is_original(statics, trail.keys[trail.keys.size - 1], span) {
         sender == trail.keys[trail.keys.size - 1].source
           or any i in 0..trail.keys.size { pending.has(trail.keys[i]) }
       }
     }
 }
 
-proof fn search_begins(known: Translations, key: FlowKey, span: Span) {
-  claim known.is_searching(key, span, [key], none)
+proof fn search_begins(known: Translations, statics: Statics, key: FlowKey, span: Span) {
+  claim known.is_searching(statics, key, span, [key], none)
 
-  prove known.is_trail(Trail { keys: [key] }.keys, key, span)
+  prove known.is_trail(statics, Trail { keys: [key] }.keys, key, span)
 }
 
 // The search stays whole when it replaces its last pending key by those one step back.
 proof fn search_goes_on(
   known: Translations,
+  statics: Statics,
   key: FlowKey,
   span: Span,
   before: [FlowKey],
@@ -35,13 +38,13 @@ proof fn search_goes_on(
   after: [FlowKey],
   has: Endpoint?,
 ) {
-  require before.size > 0, known.is_searching(key, span, before, had)
+  require before.size > 0, known.is_searching(statics, key, span, before, had)
 
   spec current = before[before.size - 1]
 
-  require known.earlier_keys(current, span) is not none
+  require known.earlier_keys(statics, current, span) is not none
 
-  spec earlier = known.earlier_keys(current, span) else []
+  spec earlier = known.earlier_keys(statics, current, span) else []
 
   require every each: FlowKey {
     after.has(each) == (before[..before.size - 1].has(each) or earlier.has(each))
@@ -53,31 +56,46 @@ proof fn search_goes_on(
     has == had
   }
 
-  claim known.is_searching(key, span, after, has)
+  claim known.is_searching(statics, key, span, after, has)
 
-  prove known.leads_to(key, current, span)
-  prove every each in earlier { known.leads_to(key, each, span) } by {
-    trail_goes_on(known, key, current, each, span)
+  prove known.leads_to(statics, key, current, span)
+  prove every each in earlier { known.leads_to(statics, key, each, span) } by {
+    trail_goes_on(known, statics, key, current, each, span)
   }
 
   prove if earlier.size > 0 { after.has(earlier[0]) }
-  prove every each in after { known.leads_to(key, each, span) }
+  prove every each in after { known.leads_to(statics, key, each, span) }
 }
 
-proof fn trail_goes_on(known: Translations, from: FlowKey, to: FlowKey, next: FlowKey, span: Span) {
-  require known.leads_to(from, to, span)
-  require known.earlier_keys(to, span) is some(keys) and keys.has(next)
-  claim known.leads_to(from, next, span)
+proof fn trail_goes_on(
+  known: Translations,
+  statics: Statics,
+  from: FlowKey,
+  to: FlowKey,
+  next: FlowKey,
+  span: Span,
+) {
+  require known.leads_to(statics, from, to, span)
+  require known.earlier_keys(statics, to, span) is some(keys) and keys.has(next)
+  claim known.leads_to(statics, from, next, span)
 
   prove every trail: Trail {
-    if known.is_trail(trail.keys, from, span) and trail.keys[trail.keys.size - 1] == to {
-      known.leads_to(from, next, span)
+    if known.is_trail(statics, trail.keys, from, span) and trail.keys[trail.keys.size - 1] == to {
+      known.leads_to(statics, from, next, span)
     }
   } by {
-    prove known.is_trail(Trail { keys: trail.keys + [next] }.keys, from, span)
+    prove known.is_trail(statics, Trail { keys: trail.keys + [next] }.keys, from, span)
   }
 }
 
-proof fn unrecorded_source_is_original(known: Translations, key: FlowKey, span: Span) {
-  claim if not known.may_stand_in(key.source) { known.is_original(key, span) }
+proof fn unrecorded_source_is_original(
+  known: Translations,
+  statics: Statics,
+  key: FlowKey,
+  span: Span,
+) {
+  claim if not known.may_stand_in(key.source)
+      and statics.machine_behind(key.source.machine) is none {
+    known.is_original(statics, key, span)
+  }
 }
