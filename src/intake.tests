@@ -343,3 +343,34 @@ test "a server that's published at two addresses is reached through either" {
   bench.pass(1h)
   expect bench.settle() == one_crossing
 }
+
+// Bolt's 10.0.0.1 uses acme's 10.0.0.2, as that looks before and after the gateway translates it.
+fn through_gateway(bench: Bench) -> (Sent, Sent) {
+  (
+    bench.request("10.0.0.1:50000", "100.64.1.2:5432"),
+    bench.request("100.64.2.9:40000", "10.0.0.2:5432"),
+  )
+}
+
+const one_use: List<Text> = ["bolt:10.0.0.1 > acme:10.0.0.2 tcp/5432 x1 1000/9000"]
+
+test "a gateway's flows without post-NAT fields are placed by its session" {
+  var bench = Bench {}
+  (before, after) = through_gateway(bench)
+  flows: List<Sent> = each(
+    [before, before.answer()],
+    [after, after.answer()],
+    [before, before.answer(), after, after.answer()],
+    [before, after.answer()],
+  )
+  is_logged_first = each(true, false)
+  if is_logged_first { bench.log_session("gateway/1", before, after) }
+  bench.export("gateway/1", flows)
+  bench.export_both("gateway/1", bench.request("10.0.0.1:50000", "10.0.0.2:5432"))
+  bench.pass(5m - 1s)
+  if not is_logged_first { bench.log_session("gateway/1", before, after) }
+
+  expect bench.settle() == one_use
+  expect bench.count_of("gateway/1", :flows) == flows.size
+  expect bench.count_of("gateway/1", :unplaced) == 2
+}
