@@ -323,3 +323,60 @@ test "however late the copies come, no more bytes are counted than were sent" (
     expect least <= known.sum(each => each.bytes_from_server) <= sent
   }
 }
+
+// Which of a crossing's four forms the gateway reports: the request and the answer, each before or
+// after its translation.
+type Forms = before | after | both
+data AtGateway { plan: Plan, request: Forms, answer: Forms, has_session: Bool }
+type Crossings = List<AtGateway> where it.size <= 6
+
+// Nobody else sees these, and its flow records don't say how they were translated.
+test "what only the gateway sees is in the map if it logged the session, and not otherwise" (
+  crossings: Crossings,
+  events: Events,
+  seed: u64,
+) {
+  var bench = Bench {}, reports = List<Report>(), logged = List<Plan>(), rng = random.new(seed)
+  for index, crossing in crossings {
+    other_side: Side = if crossing.plan.client.0 is :acme { :bolt } else { :acme }
+    watcher = crossing.plan.first
+    port: Port = if crossing.plan.port is :high { :ssh } else { crossing.plan.port }
+    plan = Plan { ..crossing.plan, server: (other_side, crossing.plan.server.1), events, port }
+    legs = route_of(Network { log: :sessions, has_gateway: true }, plan, bench.now).legs
+
+    // A port with no session isn't one that another connection's session may still hold.
+    (before, after) = if crossing.has_session {
+      (legs[0].1, legs[1].1)
+    } else {
+      (Sent { ..legs[0].1, from: "10.0.0.1:{index + 1}" }, Sent { ..legs[1].1, to: "10.0.1.1:1" })
+    }
+
+    var records = List<Reported>()
+    if crossing.has_session {
+      logged.push(plan)
+      records = translations_of(:sessions, plan, before, after)
+    }
+
+    for (leg, left_out) in [(before, Forms.after), (after, Forms.before)] {
+      for (piece, answer) in pieces_of(leg, plan.outcome, watcher) {
+        if crossing.request != left_out { records.push(:flow(piece, none, none)) }
+        if crossing.answer != left_out and answer is some(reply) {
+          records.push(:flow(reply, none, none))
+        }
+      }
+    }
+
+    reports.append(records.map(record => Report { router: "gateway/1", watcher, record }))
+    bench.pass(2m)
+  }
+
+  rng.shuffle(edit reports)
+  for report in reports {
+    bench.receive(report.router, report.datagram(bench.now))
+    bench.pass(4m / reports.size)
+  }
+
+  for _ in 0..4 { _ = bench.settle() }
+  expect bench.settle().sorted()
+    == truth(logged).map((link, n) => "{link} x{n} {600 * n}/{6000 * n}").sorted()
+}
