@@ -42,12 +42,18 @@ fn take_in(
   datagram: Datagram,
 ) {
   // **Two companies.** Whatever enters the inbox is one of this datagram's flows, and each address
-  // in it or in a translation is placed for the company whose port the datagram came to.
+  // in it or in a translation is placed for the company whose port the datagram came to. What's
+  // left for a session to place is a gateway's flow, as one of the companies would have reported
+  // it.
   claim every id: (Moment, u64) {
     identical(state.inbox.row(id), (old state).inbox.row(id)) or any read(_, _, _) returned export {
-      state.inbox.row(id) is some(delivery) and every seen in delivery.sightings {
-        is_reported(companies, datagram.company, export.records, seen)
-      }
+      state.inbox.row(id) is some(delivery)
+        and (every seen in delivery.sightings {
+          is_reported(companies, datagram.company, export.records, seen)
+        })
+        and every choices in delivery.unplaced {
+          datagram.company is none and are_choices(companies, export.records, choices)
+        }
     }
   }
 
@@ -59,17 +65,25 @@ fn take_in(
   }
 
   export = read(edit state, name, datagram)
-  var sightings = List<Sighting>()
+  var sightings = List<Sighting>(), unplaced = List<List<Sighting>>()
   for record in export.records {
     invariant every seen in sightings {
       is_reported(companies, datagram.company, export.records, seen)
     }
 
+    invariant every choices in unplaced {
+      datagram.company is none and are_choices(companies, export.records, choices)
+    }
+
     match record {
-      :flow(flow) => {
-        sighting = sighting_of(companies, datagram.company, export.exporter, flow)
-        router.count(if sighting is none { :unplaced } else { :flows })
-        sightings.push(sighting else continue)
+      :flow(flow) => if sighting_of(companies, datagram.company, export.exporter, flow)
+          is some(seen) {
+        router.count(:flows)
+        sightings.push(seen)
+      } else if has_alias(companies, flow.key) {
+        unplaced.push(choices_for(companies, export.exporter, flow))
+      } else {
+        router.count(:unplaced)
       }
       :translation(given) => {
         placed = translation_of(companies, datagram.company, given)
@@ -84,8 +98,8 @@ fn take_in(
     }
   }
 
-  if sightings.is_empty() { return }
-  delivery = Delivery { router: name, arrived: datagram.arrived, sightings }
+  if sightings.is_empty() and unplaced.is_empty() { return }
+  delivery = Delivery { router: name, arrived: datagram.arrived, sightings, unplaced }
   state.inbox.put((datagram.arrived, export.fingerprint), delivery)
 }
 
@@ -107,6 +121,31 @@ spec fn is_reported(
   any record in found {
     record is :flow(flow) and is_sighting_of(companies, reporter, flow, seen)
   }
+}
+
+spec fn are_choices(companies: Companies, found: [Record], choices: [Sighting]) -> Bool {
+  any record in found {
+    record is :flow(flow) and is_for_each_company(companies, flow, choices)
+  }
+}
+
+spec fn is_for_each_company(companies: Companies, flow: FlowRecord, choices: [Sighting]) -> Bool {
+  choices.size == companies.all.size and every at, company in companies.all {
+    is_sighting_of(companies, company.name, flow, choices[at])
+  }
+}
+
+// A gateway's session has an alias at one end, both before and after its translation.
+fn has_alias(companies: Companies, key: RawKey) -> Bool {
+  [key.source, key.destination].any(address => companies.place(none, address) is not none)
+}
+
+fn choices_for(companies: Companies, exporter: Exporter, flow: FlowRecord) -> List<Sighting> {
+  claim is_for_each_company(companies, flow, result)
+
+  companies.all.map(company => {
+    sighting_of(companies, company.name, exporter, flow) else panic("a company places any address")
+  })
 }
 
 data Export { exporter: Exporter, fingerprint: u64, records: List<Record> }
@@ -191,6 +230,7 @@ fn translation_of(companies: Companies, reporter: Text?, given: TranslationRecor
   claim if result is some(placed) {
     placed.kind == given.kind
       and placed.span == given.span
+      and placed.is_gateways == (reporter is none)
       and companies.is_placed(placed.before.source.machine, reporter, from.source, to.source)
       and companies.is_placed(placed.after.source.machine, reporter, to.source, to.source)
       and if given.is_binding {
@@ -217,6 +257,7 @@ fn translation_of(companies: Companies, reporter: Text?, given: TranslationRecor
   claim reporter is none or result is not none
 
   TranslationRecord { kind, span, before, after, is_binding } = given
+  is_gateways = reporter is none
   if is_binding {
     real = try companies.place_behind(reporter, before.source, after.source)
     stand_in = try companies.place(reporter, after.source)
@@ -231,6 +272,7 @@ fn translation_of(companies: Companies, reporter: Text?, given: TranslationRecor
         machine: stand_in,
         port: after.source_port,
       }),
+      is_gateways,
     }
   }
 
@@ -241,6 +283,7 @@ fn translation_of(companies: Companies, reporter: Text?, given: TranslationRecor
     span,
     before: try place_before(companies, reporter, before, after),
     after: answer.reversed(),
+    is_gateways,
   }
 }
 

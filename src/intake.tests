@@ -2,6 +2,7 @@ import ./bench { Bench }
 import ./packets {
   Sent, Value, flow_values, nat_event, number, session_closed, session_opened, translated_values,
 }
+import ./samples { machine }
 
 test "a template serves its own exporter's later datagrams, and nobody else's" {
   var bench = Bench {}
@@ -373,4 +374,52 @@ test "a gateway's flows without post-NAT fields are placed by its session" {
   expect bench.settle() == one_use
   expect bench.count_of("gateway/1", :flows) == flows.size
   expect bench.count_of("gateway/1", :unplaced) == 2
+}
+
+test "only the gateway's session, for that flow and its time, says whose an address is" {
+  var bench = Bench {}
+  (before, after) = through_gateway(bench)
+  earlier = Sent { ..before, start: before.start - 2m }
+  match each(0..5) {
+    0 => bench.log_session("{each("acme", "bolt")}/9", before, after)
+    1 => bench.log_session("gateway/1", before, after, packets.binding_opened)
+    2 => bench.log_session("gateway/1", Sent { ..before, from: "10.0.0.1:50001" }, after)
+    3 => bench.log_session("gateway/1", earlier, after, session_closed)
+
+    // Acme's 10.0.0.1 goes out and back in, from the same port at the same time.
+    else => for pool in ["100.64.1.9:40000", "100.64.2.9:40000"] {
+      bench.log_session("gateway/1", before, Sent { ..after, from: pool })
+    }
+  }
+
+  bench.export_both("gateway/1", before)
+  expect bench.settle().is_empty()
+  expect bench.count_of("gateway/1", :unplaced) == 2 and bench.count_of("gateway/1", :flows) == 0
+}
+
+test "a company's session with the same addresses doesn't hide the gateway's" {
+  var bench = Bench {}
+  (before, after) = through_gateway(bench)
+  bench.log_session("gateway/1", before, after)
+  bench.log_session("acme/9", before, Sent { ..before, to: "10.0.0.3:5432" })
+  bench.export_both("gateway/1", before)
+  expect bench.settle() == one_use
+}
+
+test "a gateway's flow is placed by a session that names its server by a static alias" {
+  var bench = Bench {}
+  expect bench.companies.statics.add(machine("acme:100.64.1.2"), machine("acme:10.0.0.2"))
+  (before, after) = through_gateway(bench)
+  bench.log_session("gateway/1", before, Sent { ..after, to: before.to })
+  bench.export("gateway/1", [before, after.answer()])
+  expect bench.settle() == one_use
+}
+
+test "what the gateway and the companies all see counts once" {
+  var bench = Bench {}
+  (before, after) = through_gateway(bench)
+  bench.log_session("gateway/1", before, after)
+  for router in ["gateway/1", "bolt/1"] { bench.export_both(router, before) }
+  for router in ["gateway/1", "acme/1"] { bench.export_both(router, after) }
+  expect bench.settle() == one_use
 }

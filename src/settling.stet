@@ -29,16 +29,42 @@ pub fn has_flows_due(state: State, timing: Timing, now: Moment) -> Bool {
 pub fn join_flows(edit state: State, companies: Companies, timing: Timing, now: Moment) {
   var handled = 0
   while handled < batch_size {
-    [(key, delivery)] =
+    [(key, waiting)] =
       state.inbox.all().through(now - timing.wait).limit(1).to_list()[..] else return
     state.inbox.remove(key)
+    handled += waiting.sightings.size + waiting.unplaced.size
+    delivery = with_flows_placed(edit state, companies, waiting)
     held = deliver(edit state, companies, timing, delivery, now)
     if not held.is_empty() {
       state.inbox.put((now, key.1), Delivery { ..delivery, sightings: held })
     }
-
-    handled += delivery.sightings.size
   }
+}
+
+// Adds the gateway's flows that its sessions place to the sightings, and gives up on the others.
+fn with_flows_placed(edit state: State, companies: Companies, take delivery: Delivery) -> Delivery {
+  for choices in replace(edit delivery.unplaced, []) {
+    placed = place_by_session(state, companies, choices)
+    state.count_for_router(delivery.router, if placed is none { :unplaced } else { :flows })
+    delivery.sightings.push(placed else continue)
+  }
+
+  delivery
+}
+
+fn place_by_session(state: State, companies: Companies, choices: [Sighting]) -> Sighting? {
+  // **Two companies.** It's one company's only if the gateway has a session for that and no other.
+  claim if result is some(seen) {
+    choices.has(seen) and every each in choices {
+      state.translations.has_gateway_session(companies.statics, each.key, each.span)
+        == (each == seen)
+    }
+  }
+
+  shown = choices.filter(
+    each => state.translations.has_gateway_session(companies.statics, each.key, each.span)
+  )
+  if shown.size == 1 { shown[0] } else { none }
 }
 
 // Returns the sightings that are to wait again. A translator may not report a long flow for half an

@@ -19,8 +19,14 @@ pub ContextIndexes is store.Indexes<(Text, u64), SavedContext> {
   fn add_keys(edit self, key: (Text, u64), saved: SavedContext) { @age.add((key.0, saved.changed)) }
 }
 
-// One datagram's flows.
-pub data Delivery { router: Text, arrived: Moment, sightings: List<Sighting> }
+// One datagram's flows. If a gateway's flow has an address that could be either company's, it's in
+// `unplaced`, as the sighting that it would be for each.
+pub data Delivery {
+  router: Text,
+  arrived: Moment,
+  sightings: List<Sighting>,
+  unplaced: List<List<Sighting>> = [],
+}
 
 // A conversation gathers records until it's due, and is then counted. After that it rests, so that
 // late copies are still known for what they are, and when it's due again it's forgotten.

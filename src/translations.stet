@@ -24,7 +24,13 @@ pub fn binding(protocol: Protocol, source: Endpoint) -> FlowKey {
 }
 
 // A translator turned packets with the key `before` into packets with the key `after`.
-pub data Translation { kind: MarkKind, span: Span, before: FlowKey, after: FlowKey }
+pub data Translation {
+  kind: MarkKind,
+  span: Span,
+  before: FlowKey,
+  after: FlowKey,
+  is_gateways: Bool = false,
+}
 
 // The machines whose addresses it used in place of the real sender's and the real receiver's.
 pub fn Translation.stand_ins(self) -> List<Machine> {
@@ -39,7 +45,8 @@ pub fn Translation.stand_ins(self) -> List<Machine> {
   found
 }
 
-data Entry { leases: Leases, expires: Moment }
+// `is_gateways` is true if a gateway has reported the key.
+data Entry { leases: Leases, expires: Moment, is_gateways: Bool = false }
 
 data EntryIndexes { expires: store.Index<Moment> }
 
@@ -67,25 +74,44 @@ pub fn Translations.add(edit self, translation: Translation, now: Moment, keep_f
     }
   }
 
-  Translation { kind, span, before, after } = translation
+  Translation { kind, span, before, after, is_gateways } = translation
   if before == after { return }
 
   // The answers pass through it the other way.
-  @add_mark(after, Mark { kind, span, origin: before, arrived: now }, keep_for)
+  @add_mark(after, Mark { kind, span, origin: before, arrived: now }, is_gateways, keep_for)
   @add_mark(
     before.reversed(),
     Mark { kind, span, origin: after.reversed(), arrived: now },
+    is_gateways,
     keep_for,
   )
 }
 
-fn Translations.add_mark(edit self, key: FlowKey, take mark: Mark, keep_for: Duration) {
+fn Translations.add_mark(
+  edit self,
+  key: FlowKey,
+  take mark: Mark,
+  is_gateways: Bool,
+  keep_for: Duration,
+) {
   now = mark.arrived
-  var known = @entries.get(key)?.leases else Leases.new()
+  entry = @entries.get(key)
+  was_gateways = entry?.is_gateways == true
+  var known = entry?.leases else Leases.new()
   known.drop_through(now - keep_for)
   known.add(mark)
   expires = now + if known.has_open_session() { max(max_idle, keep_for) } else { keep_for }
-  @entries.put(key, Entry { leases: known, expires })
+  @entries.put(key, Entry { leases: known, expires, is_gateways: is_gateways or was_gateways })
+}
+
+// True if a gateway had a session for the flow at its time, on either side of the translation. The
+// session may name an end by an address that a binding or a static translation gave it.
+pub fn Translations.has_gateway_session(self, statics: Statics, key: FlowKey, span: Span) -> Bool {
+  [key, key.reversed()].any(side => {
+    ([side] + @under_other_addresses(statics, side, span)).any(each => {
+      @entries.get(each)?.is_gateways == true and @may_be_held(each, span)
+    })
+  })
 }
 
 // Returns the flow's key from end to end, or none if either end could be more than one machine.
