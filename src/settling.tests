@@ -405,3 +405,33 @@ test "saved rows of outside hosts stay in use, however many there are" {
     "acme:10.0.0.1 > acme:outside tcp/443 x1 1000/9000",
   ]
 }
+
+test "a router without flags doesn't make an answer of a refusal that another shows" {
+  var bench = Bench {}
+  attempt = Sent {
+    ..bench.request(to: "10.0.0.2:5432"),
+    bytes: 560,
+    packets: 1,
+    flags: packets.syn,
+  }
+
+  refusal = Sent { ..attempt.answer(40), flags: packets.rst | packets.ack }
+  for has_flags in each([true, false], [false, true]) {
+    flows =
+      [attempt, refusal].map(flow => Sent { ..flow, flags: if has_flags { flow.flags } else { 0 } })
+    bench.export(if has_flags { "acme/1" } else { "acme/2" }, flows)
+    bench.pass(4m)
+  }
+
+  expect bench.settle().is_empty()
+
+  backup = Sent {
+    ..bench.request("10.0.0.1:50001", "10.0.0.2:873"),
+    bytes: 1_500_000,
+    packets: 1000,
+    flags: 0,
+  }
+
+  bench.export("acme/2", [backup, Sent { ..backup.answer(20_000), packets: 500 }])
+  expect bench.settle() == ["acme:10.0.0.1 > acme:10.0.0.2 tcp/873 x1 1500000/20000"]
+}
