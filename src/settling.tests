@@ -1,3 +1,4 @@
+import random
 import server/saved_state
 import ./bench { Bench, timing }
 import ./packets { Sent }
@@ -434,4 +435,75 @@ test "a router without flags doesn't make an answer of a refusal that another sh
 
   bench.export("acme/2", [backup, Sent { ..backup.answer(20_000), packets: 500 }])
   expect bench.settle() == ["acme:10.0.0.1 > acme:10.0.0.2 tcp/873 x1 1500000/20000"]
+}
+
+// What one end sent, which a router reports as one packet.
+table Packet    | flags: u8 | bytes: u32 {
+  syn           | 0x02      | 60
+  syn_with_data | 0x02      | 560
+  reset         | 0x04      | 40
+  refusal       | 0x14      | 40
+  wordy_refusal | 0x14      | 560
+  data          | 0x18      | 560
+}
+
+// One half minute, in which a router reports a packet.
+data Report { is_from_client: Bool, packet: Packet, has_flags: Bool, is_memory_short: Bool }
+
+fn is_listed(reports: [Report]) -> Bool {
+  var bench = Bench {}
+  request = bench.request()
+  for round in 0..2 {
+    for router in 0..10 {
+      report = reports.get(router)
+      if round == 0 and report is some(given) {
+        bench.export("acme/{router}", [
+          Sent {
+            ..(if given.is_from_client { request } else { request.answer() }),
+            bytes: given.packet.bytes,
+            packets: 1,
+            flags: if given.has_flags { given.packet.flags } else { 0 },
+          },
+        ])
+      }
+
+      bench.pass(30s)
+      if report?.is_memory_short == true { bench.free_memory() }
+    }
+  }
+
+  not bench.settle().is_empty()
+}
+
+type Reports = List<Report> where it.size <= 8
+
+test "whatever comes without flags within the wait, a refusal with flags decides" (
+  others: Reports,
+  has_data: Bool,
+  is_from_client: Bool,
+  seed: u64,
+) {
+  attempt = Report {
+    is_from_client,
+    packet: if has_data { :syn_with_data } else { :syn },
+    has_flags: true,
+    is_memory_short: false,
+  }
+
+  refusal = Report { ..attempt, is_from_client: not is_from_client, packet: :refusal }
+  var reports = others + [attempt, refusal], rng = random.new(seed)
+  rng.shuffle(edit reports)
+  if not others.any(each => each.has_flags and each.packet is :data) {
+    expect not is_listed(reports)
+  } else {
+    // The flags show more than that, so the refusal takes nothing away.
+    expect is_listed(reports) == is_listed(others)
+  }
+
+  // With no flags at all, it takes both ends, and data from one.
+  flagless = others.map(each => Report { ..each, has_flags: false })
+  expect is_listed(flagless)
+    == (others.any(each => each.is_from_client)
+      and others.any(each => not each.is_from_client)
+      and others.any(each => each.packet.bytes > 100))
 }
