@@ -2,10 +2,6 @@
 
 ## Open questions
 
-- **Is an answer from a router with no TCP flags good enough?** For now it is, if one end's packets
-  average over 100 bytes. So a refused SYN that carries data, as in TCP Fast Open, becomes a
-  dependency, which breaks rule 3. It does even if another router shows the refusal. Asking for data
-  from both ends would hide one-way jobs, such as backups.
 - **Is one-way UDP, such as syslog, a dependency?** It looks the same as an attempt that nobody
   answered, so for now it isn't one.
 - **Which machines "must be moved together"?** For now, all that a chain of dependencies joins,

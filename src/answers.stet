@@ -50,9 +50,44 @@ pub fn sign_of(protocol: Protocol, traffic: Traffic) -> Sign {
     return if has_data { :data } else { :headers_only }
   }
 
-  is_bare_reset = (traffic.tcp_flags & (rst | syn | psh | fin)) == rst
-  if (traffic.tcp_flags & ack) == 0 or is_bare_reset { return :attempt_or_refusal }
+  if is_attempt_or_refusal(traffic.tcp_flags) { return :attempt_or_refusal }
   if has_data { :data } else { :acknowledgment }
+}
+
+fn is_bare_reset(flags: u8) -> Bool { (flags & (rst | syn | psh | fin)) == rst }
+
+fn is_attempt_or_refusal(flags: u8) -> Bool { (flags & ack) == 0 or is_bare_reset(flags) }
+
+// What the flags in one end's records have shown. UDP has no attempts or refusals, so it's more.
+pub data Flagged { has_attempt: Bool = false, has_refusal: Bool = false, has_more: Bool = false }
+
+pub fn Flagged.of(protocol: Protocol, traffic: Traffic) -> Flagged {
+  spec sign = sign_of(protocol, traffic)
+  spec has_flags = protocol == tcp and traffic.tcp_flags != 0
+  claim result.has_refusal == (has_flags and (traffic.tcp_flags & 0x0f) == 0x04)
+  claim result.has_attempt == (sign is :attempt_or_refusal and not result.has_refusal)
+  claim result.has_more == (protocol != tcp or (has_flags and sign is not :attempt_or_refusal))
+
+  flags = traffic.tcp_flags
+  if protocol != tcp { return Flagged { has_more: true } }
+  if flags == 0 { return Flagged {} }
+  if not is_attempt_or_refusal(flags) { return Flagged { has_more: true } }
+  Flagged { has_attempt: not is_bare_reset(flags), has_refusal: is_bare_reset(flags) }
+}
+
+pub fn Flagged.joined(self, other: Flagged) -> Flagged {
+  Flagged {
+    has_attempt: @has_attempt or other.has_attempt,
+    has_refusal: @has_refusal or other.has_refusal,
+    has_more: @has_more or other.has_more,
+  }
+}
+
+// If so, records without flags are taken to be of the same packets, however large they are.
+pub fn is_refused(one: Flagged, other: Flagged) -> Bool {
+  not one.has_more
+    and not other.has_more
+    and ((one.has_attempt and other.has_refusal) or (one.has_refusal and other.has_attempt))
 }
 
 // All that one end's records have shown. `heard` leaves out its attempts and refusals.

@@ -1,7 +1,7 @@
 // Joins both directions of a conversation, as all the routers saw them, and says what it adds to
 // the map.
 import server/store
-import ./answers { Signs }
+import ./answers { Flagged, Signs }
 import ./machines { FlowKey, Machine, Service }
 import ./records { Traffic }
 import ./roles { Basis, Clues, End, Exporter, Opening, Roles }
@@ -17,12 +17,20 @@ pub data Sighting {
   vantage: Vantage,
 }
 
-// `counted` is how many of the bytes are in the map already.
-data Direction { tally: Tally, signs: Signs, opening: Opening, counted: ByteCount = 0 }
+// `counted` is how many of the bytes are in the map already. One that was saved without `flagged`
+// may have shown anything.
+data Direction {
+  tally: Tally,
+  signs: Signs,
+  flagged: Flagged = Flagged { has_more: true },
+  opening: Opening,
+  counted: ByteCount = 0,
+}
 
 fn Direction.merge(edit self, other: Direction) {
   @tally.merge(other.tally)
   @signs = @signs.joined(other.signs)
+  @flagged = @flagged.joined(other.flagged)
   @opening.merge(other.opening)
   @counted += other.counted
 }
@@ -31,6 +39,9 @@ fn Direction.merge(edit self, other: Direction) {
 spec fn is_sum(whole: Direction, a: Direction, b: Direction) -> Bool {
   whole.counted == a.counted + b.counted
     and Int(whole.signs.strongest) == max(Int(a.signs.strongest), Int(b.signs.strongest))
+    and whole.flagged.has_attempt == (a.flagged.has_attempt or b.flagged.has_attempt)
+    and whole.flagged.has_refusal == (a.flagged.has_refusal or b.flagged.has_refusal)
+    and whole.flagged.has_more == (a.flagged.has_more or b.flagged.has_more)
     and every each: Vantage {
       whole.tally.reported_by(each) == a.tally.reported_by(each) + b.tally.reported_by(each)
     }
@@ -83,6 +94,8 @@ pub fn Conversation.of(sighting: Sighting, may_be_counted: Bool = false) -> Conv
   spec receiver = if is_forward { result.backward } else { result.forward }
   claim sender.signs.strongest == answers.sign_of(sighting.key.protocol, sighting.traffic)
   claim receiver.signs.strongest is :attempt_or_refusal
+  claim sender.flagged == Flagged.of(sighting.key.protocol, sighting.traffic)
+  claim receiver.flagged == Flagged {}
   claim every each: Vantage {
     receiver.tally.reported_by(each) == 0
       and sender.tally.reported_by(each)
@@ -97,10 +110,17 @@ pub fn Conversation.of(sighting: Sighting, may_be_counted: Bool = false) -> Conv
   seen = Direction {
     tally,
     signs: Signs.of(answers.sign_of(key.protocol, traffic), span),
+    flagged: Flagged.of(key.protocol, traffic),
     opening: Opening.of(key.protocol, exporter, traffic),
   }
 
-  unseen = Direction { tally: Tally.new(), signs: Signs.silent(), opening: Opening {} }
+  unseen = Direction {
+    tally: Tally.new(),
+    signs: Signs.silent(),
+    flagged: Flagged {},
+    opening: Opening {},
+  }
+
   if key.source <= key.destination {
     Conversation { span, forward: seen, backward: unseen }
   } else {
@@ -122,8 +142,10 @@ pub fn Conversation.vantage_count(self) -> Int {
   @forward.tally.vantage_count() + @backward.tally.vantage_count()
 }
 
-pub fn Conversation.is_answered(self) -> Bool {
+// It's answered, and no later record can show that it was only refused.
+pub fn Conversation.is_surely_answered(self) -> Bool {
   answers.is_answered(@forward.signs.strongest, @backward.signs.strongest)
+    and (@forward.flagged.has_more or @backward.flagged.has_more)
 }
 
 // The key of its direction from the client to the server, once it has been counted.
@@ -166,7 +188,16 @@ pub fn Conversation.count(
   spec one = old @forward.signs.strongest
   spec other = old @backward.signs.strongest
   claim if one is :attempt_or_refusal or other is :attempt_or_refusal { result is none }
-  claim (result is not none) == answers.is_answered(one, other)
+
+  // Nor is there if the flags show one end's attempt, the other's refusal and nothing more,
+  // whatever the records without flags suggest. Any other answer counts.
+  spec ours = old @forward.flagged
+  spec theirs = old @backward.flagged
+  spec is_turned_away =
+    (ours.has_attempt and theirs.has_refusal) or (theirs.has_attempt and ours.has_refusal)
+  claim (result is not none)
+    == (answers.is_answered(one, other)
+      and (not is_turned_away or ours.has_more or theirs.has_more))
 
   // Over all calls, the uses add up to each direction's total.
   claim if result is not none {
@@ -197,6 +228,7 @@ pub fn Conversation.count(
   claim identical(@forward.tally, old @forward.tally)
   claim identical(@backward.tally, old @backward.tally)
 
+  if answers.is_refused(@forward.flagged, @backward.flagged) { return none }
   span = try answers.answered_span(@forward.signs, @backward.signs)
   is_new_conversation = @roles is none
   decided = @roles else roles.decide(

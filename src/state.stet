@@ -38,8 +38,8 @@ pub data Tracked { conversation: Conversation, phase: Phase, due: Moment, cutoff
 // A conversation's key, and its end. Those with the same key don't overlap.
 pub type TrackedKey = (FlowKey, Moment)
 
-// Each is in one of these. Those that are still waiting for an answer are never hurried. Those that
-// fall due together are counted in the order that they began.
+// Each is in one of these. Those that are still waiting for a sure answer are never hurried. Those
+// that fall due together are counted in the order that they began.
 pub data TrackedIndexes {
   due: store.Index<(Moment, Moment)>,
   answer_due: store.Index<(Moment, Moment)>,
@@ -48,7 +48,7 @@ pub data TrackedIndexes {
 pub TrackedIndexes is store.Indexes<TrackedKey, Tracked> {
   fn add_keys(edit self, _key: TrackedKey, tracked: Tracked) {
     turn = (tracked.due, tracked.conversation.span.start)
-    if tracked.phase is :gathering and not tracked.conversation.is_answered() {
+    if tracked.phase is :gathering and not tracked.conversation.is_surely_answered() {
       @answer_due.add(turn)
     } else {
       @due.add(turn)
