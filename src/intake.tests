@@ -423,3 +423,19 @@ test "what the gateway and the companies all see counts once" {
   for router in ["gateway/1", "acme/1"] { bench.export_both(router, after) }
   expect bench.settle() == one_use
 }
+
+test "a router that sends each record twice, in one datagram or two, counts it once" {
+  var bench = Bench {}
+  (shift, totals) = each((0s, "1000/9000"), (1s, "2000/18000"))
+  request = bench.request()
+  again = Sent { ..request, start: request.start + shift }
+  if each(true, false) {
+    bench.export("acme/1", [request, request.answer(), again, again.answer()])
+  } else {
+    bench.export_both("acme/1", request)
+    bench.pass(each(1ms, 20m))
+    bench.export_both("acme/1", again)
+  }
+
+  expect bench.settle() == ["acme:10.0.0.1 > acme:10.0.0.2 tcp/443 x1 {totals}"]
+}
