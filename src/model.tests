@@ -380,3 +380,39 @@ test "what only the gateway sees is in the map if it logged the session, and not
   expect bench.settle().sorted()
     == truth(logged).map((link, n) => "{link} x{n} {600 * n}/{6000 * n}").sorted()
 }
+
+// Two of these are the same record if they differ only in their flags, and in when they're sent.
+type Bit = u32 where it <= 1
+type Millis = Int where 0 <= it <= 999
+data Variant { start: Bit, length: Bit, packets: Bit, bytes: Bit }
+data Sending { variant: Variant, has_fin: Bool, minutes: Few, millis: Millis }
+type Sendings = List<Sending> where 1 <= it.size <= 10
+
+test "one place's bytes are those of its different records, however often each is sent" (
+  sendings: Sendings,
+  watcher: Watcher,
+) {
+  var bench = Bench {}
+  request = bench.request()
+  bench.export("acme/2", [request.answer()])
+  for sending in sendings {
+    variant = sending.variant
+    flow = Sent {
+      ..request,
+      start: request.start + Int(variant.start) * 1s,
+      length: 1s + Int(variant.length) * 1ms,
+      packets: 5 + variant.packets,
+      bytes: 1000 + variant.bytes,
+      flags: if sending.has_fin { request.flags } else { syn | ack },
+    }
+
+    bench.pass(sending.minutes * 1m + sending.millis * 1ms)
+    bench.receive(
+      "acme/1",
+      Report { router: "", watcher, record: :flow(flow, none, none) }.datagram(bench.now),
+    )
+  }
+
+  sent = Set.of(sendings.map(each => each.variant)).keys().sum(each => 1000 + Int(each.bytes))
+  expect bench.settle() == ["acme:10.0.0.1 > acme:10.0.0.2 tcp/443 x1 {sent}/9000"]
+}
