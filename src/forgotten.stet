@@ -45,6 +45,7 @@ fn Bucket.add(edit self, digest: u64, end: Moment) {
     @dropped_through = later(@dropped_through, @ends.remove(earliest).1)
   }
 
+  @ends.reserve_exact(1)  // Spare room would take as much memory again.
   @ends.push((digest, end))
 }
 
