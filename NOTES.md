@@ -22,8 +22,6 @@
   several overlap on one port, as a published server's do, traffic after the first one's end may be
   listed under the alias, or left out as `ambiguous`. NAT64 without destinations lists a conversation
   twice, since no prefix is configured to show which IPv4 server an IPv6 address stands for.
-- **Does any router count a packet both in and out, without saying which?** NetFlow 5 can't say. For
-  now both records add up, which breaks rule 2.
 - **Which routers will send?** The spec names no format. Running totals (`octetTotalCount`), Cisco
   ASA's counters, and NAT events for port blocks or whole addresses aren't read, and sFlow isn't
   either. `ROUTERS` shows them as `unusable` or `malformed`.

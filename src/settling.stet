@@ -4,6 +4,7 @@ import ./conversation { Conversation, Sighting }
 import ./dependency { Dependency, DependencyKey }
 import ./machines { Endpoint, FlowKey, Machine, Protocol, Service }
 import ./outside
+import ./receipts
 import ./span { later }
 import ./state { Delivery, State, Tracked, TrackedKey }
 import ./translations
@@ -123,12 +124,14 @@ fn join(edit state: State, companies: Companies, router: Str, sighting: Sighting
     forgotten_through(state, companies, key),
     forgotten_through(state, companies, key.reversed()),
   )
-  cutoff = cutoff_for(forgotten, near.map(((_, tracked)) => tracked))
+  cutoff = cutoff_for(forgotten, near)
   is_late = cutoff is some(time) and sighting.span.start <= time + max_silence
   if is_late { state.count_for_router(router, :late) }
 
-  seen = Conversation.of(sighting, may_be_counted: is_late)
-  var joined = Tracked { conversation: seen, phase: :gathering, due, cutoff }
+  var taken = near.flat_map(((_, tracked)) => tracked.receipts)
+  is_new = receipts.add(edit state, edit taken, sighting, due)
+  seen = Conversation.of(sighting, may_be_counted: is_late or not is_new)
+  var joined = Tracked { conversation: seen, phase: :gathering, due, cutoff, receipts: taken }
   for (_, tracked) in near {
     joined.conversation.merge(tracked.conversation)
     if tracked.phase is :gathering { joined.due = min(joined.due, tracked.due) }
@@ -152,9 +155,9 @@ fn forgotten_through(state: State, companies: Companies, request: FlowKey) -> Mo
 
 // A sighting that starts before this may repeat a forgotten conversation. The dependency only knows
 // that for all ports together, so a conversation that outlasts the forgotten ones knows better.
-fn cutoff_for(forgotten: Moment?, near: [Tracked]) -> Moment? {
+fn cutoff_for(forgotten: Moment?, near: [(TrackedKey, Tracked)]) -> Moment? {
   through = try forgotten
-  earliest = near.first() else return through
+  (_, earliest) = near.first() else return through
   if earliest.conversation.span.end > through { earliest.cutoff } else { through }
 }
 

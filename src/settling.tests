@@ -507,3 +507,25 @@ test "whatever comes without flags within the wait, a refusal with flags decides
       and others.any(each => not each.is_from_client)
       and others.any(each => each.packet.bytes > 100))
 }
+
+test "a conversation that never ends knows its last hour's records again, and stays small" {
+  var bench = Bench {}, sent = List<Sent>()
+  for minute in 0..180 {
+    sent.push(bench.request())
+    bench.export_both("acme/1", sent[minute])
+    if minute >= 59 { bench.export_both("acme/1", sent[minute - 59]) }
+    bench.pass(1m)
+  }
+
+  expect bench.settle() == ["acme:10.0.0.1 > acme:10.0.0.2 tcp/443 x1 180000/1620000"]
+  expect bench.state.conversations.all().values()[0].receipts.size == 128
+  bench.pass(2h)
+  expect bench.state.fingerprints.size() == 0
+}
+
+test "a repeated record's flags still count" {
+  var bench = Bench {}
+  request = bench.request()
+  bench.export("acme/1", [Sent { ..request, flags: packets.syn }, request, request.answer()])
+  expect bench.settle() == one_request
+}

@@ -33,7 +33,14 @@ pub data Delivery {
 pub type Phase = gathering | resting
 
 // `cutoff` is the latest time that a forgotten conversation with the same key may have reached.
-pub data Tracked { conversation: Conversation, phase: Phase, due: Moment, cutoff: Moment? }
+// `receipts` stand for its latest records.
+pub data Tracked {
+  conversation: Conversation,
+  phase: Phase,
+  due: Moment,
+  cutoff: Moment?,
+  receipts: List<u64> = [],
+}
 
 // A conversation's key, and its end. Those with the same key don't overlap.
 pub type TrackedKey = (FlowKey, Moment)
@@ -84,7 +91,8 @@ pub type State {
   pub contexts: store.Table<(Text, u64), SavedContext, store.InMemory, ContextIndexes> =
     store.Table(),
 
-  // When each recent datagram arrived, in case the network delivers it again.
+  // When each recent datagram arrived, in case the network delivers it again. A lasting
+  // conversation's older receipts are here too.
   pub fingerprints: store.Table<u64, Moment, store.InMemory, FingerprintIndexes> = store.Table(),
 
   pub translations: Translations = Translations.new(),
