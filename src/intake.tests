@@ -439,3 +439,16 @@ test "a router that sends each record twice, in one datagram or two, counts it o
 
   expect bench.settle() == ["acme:10.0.0.1 > acme:10.0.0.2 tcp/443 x1 {totals}"]
 }
+
+test "a session is found behind a server's binding of which only the deletion is heard" {
+  var bench = Bench {}
+  (at_bolt, at_acme) = through_gateway(bench)
+  between = Sent { ..at_bolt, from: at_acme.from }
+  bench.log_session("bolt/9", at_bolt, between)
+  bench.export_both("acme/1", at_acme)
+  bench.pass(1m)
+  deleted = at_acme.start + at_acme.length + 30s
+  event = nat_event(packets.binding_closed, deleted, at_acme.answer(), between.answer())
+  bench.receive("acme/9", packets.ipfix(bench.now, [event]))
+  expect bench.settle() == one_use
+}

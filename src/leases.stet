@@ -186,6 +186,18 @@ pub fn Leases.origins(self, flow: Span) -> List<FlowKey>? {
 // Returns all that the key may have stood for during a flow, where it can stand for several at
 // once, as a server does for its published addresses. So each one's marks are read by themselves.
 pub fn Leases.concurrent_origins(self, flow: Span) -> List<FlowKey> {
+  // One is named exactly if it has a record near the flow, or the flow is in one of its sessions,
+  // even if that session's other record was lost. If marks of that time are gone, all are named.
+  claim every origin: FlowKey {
+    result.has(origin) == any at, mark in @marks {
+      mark.origin == origin
+        and ((@dropped_through is some(through) and flow.end <= through + 5s)
+          or mark.span.is_near(flow, 5s)
+          or @is_still_open(at, flow)
+          or @is_yet_to_close(at, flow))
+    }
+  }
+
   var found = List<FlowKey>()
   for mark in @marks { found.push_unique(mark.origin) }
   if @has_lost_marks_near(flow) { return found }
@@ -231,6 +243,30 @@ spec fn Leases.ends_inside(self, at: Int, flow: Span) -> Bool {
     and @marks[at].span.start > flow.end
     and every i in 0..at { @marks[i].span.end + 5s < flow.end }
     and every i in at + 1..@marks.size { @marks[i].span.start > flow.end + 5s }
+}
+
+// The mark at `at` opened a session, and is its holder's last event before the flow.
+spec fn Leases.is_still_open(self, at: Int, flow: Span) -> Bool {
+  0 <= at < @marks.size
+    and @marks[at].kind is :opened
+    and @marks[at].span.end < flow.start
+    and every i in at + 1..@marks.size {
+      @marks[i].kind is :used
+        or @marks[i].origin != @marks[at].origin
+        or @marks[i].span.end >= flow.start
+    }
+}
+
+// The mark at `at` closed a session, and is its holder's first event after the flow.
+spec fn Leases.is_yet_to_close(self, at: Int, flow: Span) -> Bool {
+  0 <= at < @marks.size
+    and @marks[at].kind is :closed
+    and @marks[at].span.start > flow.end
+    and every i in 0..at {
+      @marks[i].kind is :used
+        or @marks[i].origin != @marks[at].origin
+        or @marks[i].span.start <= flow.end
+    }
 }
 
 // The mark is near the flow, or it opens or closes a session that the flow is in, and no other
