@@ -46,6 +46,7 @@ table Pause | length: Duration {
 // A copy is another router's report of an earlier conversation.
 type Step =
   | join_crowd(host: HostNumber)
+  | join_crowd_long_ago(host: HostNumber)
   | talk(machine: OneOfTwo, service: OneOfTwo, peer: Peer, host: HostNumber)
   | copy_of(earlier: u8)
   | pass(Pause)
@@ -77,13 +78,15 @@ fn rows_after(
     port = 50_000 + index
     match step {
       :join_crowd(host) => requests.insert(0, request_of(bench, 1, 1, crowd, host, port))
+      :join_crowd_long_ago(host) =>
+        requests.insert(0, Sent { ..request_of(bench, 1, 1, crowd, host, port), start: noon - 9s })
       :talk(machine, service, peer, host) =>
         requests.insert(0, request_of(bench, machine, service, peer, host, port))
       :copy_of(earlier) => bench.export_both("acme/{index + 1}", requests[earlier % 4])
-      :pass(pause) => for _ in 0..2 { bench.pass(pause.length / 2) }
+      :pass(pause) => for _ in 0..4 { bench.pass(pause.length / 4) }
     }
 
-    if step is :join_crowd(_) | :talk(..) { bench.export_both("acme/0", requests[0]) }
+    if step is not :copy_of(_) | :pass(_) { bench.export_both("acme/0", requests[0]) }
   }
 
   _ = bench.settle()
