@@ -113,11 +113,17 @@ pub fn Companies.ambiguous_alias(self) -> addr.Net? {
   none
 }
 
-pub table BadStatic | message: Str {
-  not_an_alias      | "its alias isn't within the company's `aliases`"
-  listed_twice      | "its alias is listed twice"
-  not_a_machine     | "its machine isn't within the company's `networks`"
-  machine_is_alias  | "its machine is itself an alias"
+pub type BadStatic = not_an_alias | listed_twice | not_a_machine | machine_is_alias
+
+pub BadStatic is Shown {
+  fn text(self) -> LogLine {
+    match self {
+      :not_an_alias => "its alias isn't within the company's `aliases`"
+      :listed_twice => "its alias is listed twice"
+      :not_a_machine => "its machine isn't within the company's `networks`"
+      :machine_is_alias => "its machine is itself an alias"
+    }
+  }
 }
 
 pub fn Companies.add_static(edit self, company: Company, alias: Address, machine: Address)

@@ -81,7 +81,7 @@ pub fn read(file: Path) -> Config {
   for index, entry in given.companies {
     for StaticEntry { alias, machine } in entry.static {
       companies.add_static(companies.all[index], Address.of(alias), Address.of(machine)) catch e {
-        fail invalid("{entry.name}'s `static` has {alias} for {machine}, but {e.message}")
+        fail invalid("{entry.name} has {alias} for {machine} in `static`, but {e}")
       }
     }
   }
