@@ -2,29 +2,7 @@
 
 ## Open questions
 
-- **Is one-way UDP, such as syslog, a dependency?** It looks the same as an attempt that nobody
-  answered, so for now it isn't one.
-- **Which machines "must be moved together"?** For now, all that a chain of dependencies joins,
-  however rare or small. DNS alone would then join everything, so the operator can list the
-  services and machines that everyone shares.
-- **What if a translator's record is lost, or late?** Nothing then shows in time that the two sides
-  are one conversation. For now each side is listed, with its bytes, under the address that it saw,
-  which breaks rule 2 but is better than hiding a dependency. Late means after half of
-  `remember_seconds` for an alias or a known stand-in. Otherwise it's after `wait_seconds`, as for a
-  load balancer's first record, or a translation of only the port. A record that's too late takes no
-  bytes back (rule 5), but it does mark a stand-in.
-- **What if a port's holder is missing from the records?** If none of its records has come, its flow
-  may go to a holder whose session still seems open, or is within five seconds, which breaks rule 4.
-  So may a flow that's all within five seconds of a handover, if one of its holder's two is lost.
-- **Is an outside host one machine to both companies?** For now it isn't (rule 1). So if one company
-  reaches it through the other's routers, the conversation is listed once under each company's name.
-- **Do the translators log destinations?** For now, a session without one is taken for a binding. If
-  several overlap on one port, as a published server's do, traffic after the first one's end may be
-  listed under the alias, or left out as `ambiguous`. NAT64 without destinations lists a conversation
-  twice, since no prefix is configured to show which IPv4 server an IPv6 address stands for.
-- **Which routers will send?** The spec names no format. Running totals (`octetTotalCount`), Cisco
-  ASA's counters, and NAT events for port blocks or whole addresses aren't read, and sFlow isn't
-  either. `ROUTERS` shows them as `unusable` or `malformed`.
+There are none.
 
 ## Rules that must always hold
 
@@ -42,6 +20,28 @@
 8. Sharing a row neither loses nor doubles a conversation or a byte, and never touches a dependency
    between the companies' own machines.
 
+## Known limits
+
+- One-way UDP, such as syslog, isn't a dependency. It looks like an attempt that nobody answered.
+- A group is all that a chain of dependencies joins, however rare or small, apart from what's `shared`.
+- If a translator's record is lost or late, each side is listed, with its bytes, under the address
+  that it saw. That breaks rule 2, but hides no dependency. Late means after half of
+  `remember_seconds` for an alias or a known stand-in. Otherwise it's after `wait_seconds`, as for a
+  load balancer's first record, a translation of only the port, or one that overrules a static alias.
+  A record that's too late takes no bytes back (rule 5), but it does mark a stand-in.
+- If none of a port's holder's records has come, its flow may go to a holder whose session still
+  seems open, or is within five seconds, which breaks rule 4. So may a flow that's all within five
+  seconds of a handover, if one of its holder's two records is lost.
+- An outside host has a name in each company (rule 1). So if one company reaches it through the
+  other's routers, the conversation is listed once under each company's name.
+- A session without a destination is a binding. If several overlap on one port, as a published
+  server's do, traffic after the first one's end may be listed under the alias, or left out as
+  `ambiguous`. NAT64 without destinations lists a conversation twice.
+- Running totals (`octetTotalCount`), Cisco ASA's counters, NAT events for port blocks or whole
+  addresses, and sFlow aren't read. `ROUTERS` shows them as `unusable` or `malformed`.
+- In shared rows, the last forgotten conversation's end is kept for about a million dependencies. A
+  record there that began before the ends that made way may be a copy, so it's `late` and adds no bytes.
+
 ## Other rules
 
 - Only TCP and UDP count. Records of packets that a router says it dropped are ignored.
@@ -49,11 +49,18 @@
 - TCP is answered if both ends acknowledged something by more than a bare reset. Without flags, one
   end's packets must be counted, and average over 100 bytes. UDP is answered if both ends sent
   something.
+- If the records with flags show one end's attempt, the other's bare reset and nothing more, records
+  without flags don't make an answer. A row that they made before the flags came stays (rule 5).
 - Records with the same ends and ports are one conversation until there's a minute of silence. Two
   that were counted apart stay two in `conversations`, even if a later record bridges them.
 - A direction's bytes are the most that one place reported: one router's source port, input
   interface, and ingress or egress. So traffic that's split between routes is undercounted, and
   sampled counts aren't scaled up.
+- A repeated record is known for as long as its conversation is remembered, if it's among the last
+  64, and otherwise for `remember_seconds`. Its start may match by the router's clock or by ours.
+- Outside hosts get their rows in the order that they're counted, and then that they began. Rows that
+  are already saved count towards the 100. An alias with no translation has its 100 like a machine.
+- An outside host in a shared row is never a `known_service`, and the row is one of SERVICES' `dependents`.
 - A record that may repeat a forgotten conversation still shows a dependency, but adds no bytes.
 - Which end began first only shows the server if one router saw both begin within five seconds.
 - A dependency's days and dates are those when both ends were taking part.
@@ -64,11 +71,15 @@
   near only sessions that it lies outside, and reaches more than five seconds from.
 - An address that has been a stand-in stays one, so its machine's own traffic also waits longer.
 - A translated session whose end isn't reported is kept until it has been idle for 25 hours.
+- A binding is forgotten in the same way, and a server with several may keep only its latest.
+- A gateway's flow is placed only by a session that came to the gateway's port, and not by a binding
+  or `static` alone. If sessions fit it for both companies, it's `unplaced`. `ROUTERS` counts it once
+  it has waited `wait_seconds`.
 - Records that come before their template are lost. Templates survive a restart.
 - A machine is in the map only once it has a dependency. Asking about any other is an error.
 - Anything that isn't a command closes a planner's connection, and so do ten idle minutes.
 - When memory is short, conversations are forgotten early, though each still waits `wait_seconds`
-  for its answer. Then datagrams are dropped. Both are logged.
+  for its answer, or for the flags of a refusal. Then datagrams are dropped. Both are logged.
 - Datagrams that are still on their way to the disk at a shutdown are lost.
 - The limits are 1,024 exporters for each router's address, 256 templates for each exporter, 512
   fields in a template, 256 places reporting one conversation, 256 records of one translated port

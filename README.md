@@ -9,6 +9,9 @@ Copies are only known for copies if their ends match. So if a translator's recor
 late, the two sides are listed as two rows, each with the bytes. [NOTES.md](NOTES.md) lists
 that and the other cases. A `wait_seconds` longer than your translators' delay prevents the late one.
 
+Records from one place with the same ends, start, end, packets and bytes count once, in one datagram
+or several. Copies from one place that differ in any of those still add up.
+
 ## Try it
 
     stet build
@@ -44,7 +47,7 @@ is its company and its address. The connection isn't encrypted, so keep it local
 | `DEPENDENCIES machine` | Each service that it uses |
 | `GROUPS` | The groups that move together, largest first |
 | `GROUP machine` | Its group, and then each dependency that `ties` it or makes it `uncertain` |
-| `SERVICES` | Each service, those with the most dependents first, to help you fill in `shared` |
+| `SERVICES` | Each service but outside hosts', those with the most dependents first, to help you fill in `shared` |
 | `ROUTERS` | When each router was last heard, and [what became of its records](src/routers.stet) |
 
 - `kind` is `machine`, `outsider`, `untranslated` for an alias whose translation never came, or
@@ -58,6 +61,16 @@ is its company and its address. The connection isn't encrypted, so keep it local
 - `basis` says how the server was told from the client. From the surest down, it's `handshake`,
   `known_service`, `ports`, `timing` or `guess`.
 
+### Outside hosts
+
+For each machine, service and direction, the first 100 outside hosts keep their own rows. Later ones
+are added up in one row, with `kind=outsider`, under the name `acme:outside` or `bolt:outside` for the
+company that saw them. You can ask about that name like any other. Traffic between two outside hosts
+is all added up under it, in one row for each service.
+
+Rows that are already saved stay, and stay in use, even if there are more than that. They still take
+memory, so raise `STET_MEMORY` if the log says that it's short.
+
 ## The config
 
 [demo/config.json](demo/config.json) is a whole one. A change takes a restart.
@@ -67,18 +80,21 @@ is its company and its address. The connection isn't encrypted, so keep it local
 | A company's `listen`, `routers` | The UDP port for its routers, and the addresses that they may send from. UDP senders can be forged, so keep that port on a trusted network |
 | Its `networks` | Its own machines, which may overlap the other company's. Only these are grouped |
 | Its `aliases` | The addresses that the other company knows it by: its NAT pools and published addresses, and any of its networks that are routed directly. The other company mustn't use them |
-| `gateway` | A port for any router or translator that sees private addresses of **both** companies. On a company's port, those would all be taken for that company's |
+| Its `static` | Translations that always hold, like `[{"alias": "100.64.1.2", "machine": "10.0.0.2"}]`. The alias stands for the machine on every port, unless a translator's record says that it stood for another at that time. Each alias must be in `aliases` and listed once, and each machine in `networks` and not an alias. Rows already saved under the alias stay |
+| `gateway` | A port for any router or translator that sees private addresses of **both** companies. On a company's port, those would all be taken for that company's. Its flow records need post-NAT fields, or its session for the flow within `wait_seconds`. If nothing shows whose each address is, they're `unplaced` |
 | `shared` | What ties nobody to a group: services like `udp/53`, and machines like `acme:10.0.0.9` or `acme:10.8.0.0/16`. List DNS, directories, monitoring and desktops, or everything will be one group |
-| `wait_seconds` | How long a flow waits for its translation, and then for its other direction (300). It shows after twice this. A flow with an alias or a known stand-in waits up to half of `remember_seconds` |
+| `wait_seconds` | How long a flow waits for its translation, and then for its other direction (300). It shows after twice this. A flow with a known stand-in, or an alias that isn't `static`, waits up to half of `remember_seconds` |
 | `remember_seconds` | How long a finished conversation is kept to recognize copies (3600). Make it twice the routers' longest active timeout |
 
 Translations come from NAT44's session and binding events and NAT64's session events (RFC 8158), or
-from flow records with post-NAT fields. Have sessions logged with their destinations. IPv6 and
-two-way records (RFC 5103) work too.
+from flow records with post-NAT fields. Have sessions logged with their destinations. A translator
+reports a static translation once at most, so list those in `static`. IPv6 and two-way records
+(RFC 5103) work too.
 
-On one core it kept up with 30,000 flow records a second. Allow about 700 bytes of memory for each
-remembered conversation, translated session and dependency, and keep those under half of
-`STET_MEMORY`. Dependencies on outside hosts count too, and are never removed.
+On one core it kept up with 30,000 flow records a second. Allow about 800 bytes of memory for each
+remembered conversation, translated session and dependency, and 100 for each record of a lasting
+connection in the last `remember_seconds`. Shared rows take up to 25 MB more. Keep all that under
+half of `STET_MEMORY`.
 
 ## What's proved
 
@@ -88,25 +104,32 @@ map together is only tested.
 
 1. **Two companies.** Each address in a flow or a translation that's taken in belongs to the company
    whose port it came to, unless the operator declared it an alias. On the gateway's port, it belongs
-   to the company whose alias it is, or is shown behind. After that, a flow's ends are only replaced
-   by ones from those translations. Refusing a config with overlapping aliases is only tested.
+   to the company whose alias it is, or is shown behind. Failing that, it's given to a company only if
+   a gateway's session is found for that company and no other. After that, a flow's ends are only
+   replaced by ones from those translations or from `static`. Only tested: finding that session,
+   reading `static`, and refusing a config with overlapping aliases or a bad `static` entry.
 2. **Bytes.** If no place reports more of a direction's bytes than were sent, their total is no more
    than that, and it's exact if one reported them all. Counting a conversation adds only what's new,
-   to that client's dependency on that server and no other, and each direction's bytes stay its own.
+   to just one row, and each direction's bytes stay its own. That row is that client's dependency on
+   that server, where only an outside host may go by its shared name.
    Two flows have the same key exactly when they have the same protocol and ends. Only tested:
-   telling places apart, finding a key's conversations by their times, repeated datagrams, copies of
-   forgotten conversations, and waiting for a translation.
+   telling places apart, finding a key's conversations by their times, repeated datagrams and records,
+   copies of forgotten conversations, and waiting for a translation.
 3. **Attempts.** A conversation yields something for the map exactly when it's answered, as NOTES.md
    defines that, for every set of flags and every size. So it yields nothing if one end's records are
-   all attempts or bare resets, or if one end was never heard. Only a router that gives TCP flags can
-   show that, and one that doesn't can make a refused attempt with data look answered.
+   all attempts or bare resets, or if one end was never heard. Nor does it if the records with flags
+   show one end's attempt, the other's refusal and nothing more. Where no router gives TCP flags, a
+   refused attempt with data still looks answered. Waiting for the flags to come is only tested.
 4. **Translators.** A flow joins a conversation only if the kept records lead back to one sender and
    one receiver and to no other, and then it's theirs. At each step the candidates include everyone
    shown holding the key within five seconds of the flow. They include the holder of a session that
    it began or ended in, unless another record comes between or is near that end. Nobody is a
    candidate but by a record that near, or by a session's start or end with no other between it and
-   the flow. A flow that no record is about stays as it is. Only tested: that a translated flow does
-   get through, which records are kept, and which published addresses a server had at the time.
+   the flow. A flow that no record or static alias is about stays as it is, and a static alias leads
+   to its machine only where no record leads further back. A server's bindings count exactly when
+   the flow is near one of their records, or after a creation or before a deletion with no other
+   between, unless that time's records were dropped. Only tested: that a translated flow does get
+   through, which records are kept, and finding a session that's logged under a static alias.
 5. **Never forgotten.** No change to the store removes a dependency, or takes away any of its dates,
    days, conversations or bytes. That's also checked on every change. Surviving a crash or a power
    failure is only tested.
@@ -117,6 +140,9 @@ map together is only tested.
 7. **Access.** Only a listed router's datagram is queued, and under its port's company. Until a client
    has given a valid token, its connection doesn't read the map, and replies only with fixed refusals.
    The limits in package.stet keep other modules from the store.
+8. **Shared rows.** As in 2, each new byte goes to one row, and two of the companies' own machines
+   never share one. Only tested: the limit of 100, counting conversations, and telling one host's
+   late copy from another's new conversation.
 
 No datagram can overflow a number or go out of bounds in the decoders.
 
@@ -124,4 +150,5 @@ No datagram can overflow a number or go out of bounds in the decoders.
 [One test](src/model.tests) makes up traffic through gateways, pairs of translators and load
 balancers. Routers with wrong clocks report it in every format, in any order and with losses, and the
 map is compared with the truth. The formats were tested on datagrams written from the RFCs, and not
-on real routers.
+on real routers. [slow/internet.py](slow/internet.py) sends 600,000 outside hosts to a server with
+128 MB, and isn't part of `stet test`.
