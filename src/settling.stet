@@ -44,7 +44,17 @@ pub fn join_flows(edit state: State, companies: Companies, timing: Timing, now: 
 
 // Adds the gateway's flows that its sessions place to the sightings, and gives up on the others.
 fn with_flows_placed(edit state: State, companies: Companies, take delivery: Delivery) -> Delivery {
+  claim every seen in result.sightings {
+    (old delivery).sightings.has(seen)
+      or any place_by_session(_, _, _) returned some(placed) { placed == seen }
+  }
+
   for choices in replace(edit delivery.unplaced, []) {
+    invariant every seen in delivery.sightings {
+      (old delivery).sightings.has(seen)
+        or any place_by_session(_, _, _) returned some(placed) { placed == seen }
+    }
+
     placed = place_by_session(state, companies, choices)
     state.count_for_router(delivery.router, if placed is none { :unplaced } else { :flows })
     delivery.sightings.push(placed else continue)
