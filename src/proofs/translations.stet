@@ -58,12 +58,15 @@ proof fn search_goes_on(
 
   claim known.is_searching(statics, key, span, after, has)
 
+  // A trail reaches the key that was taken, and so goes on to each of those that replace it.
   prove known.leads_to(statics, key, current, span)
   prove every each in earlier { known.leads_to(statics, key, each, span) } by {
     trail_goes_on(known, statics, key, current, each, span)
   }
 
   prove if earlier.size > 0 { after.has(earlier[0]) }
+
+  // So the pending keys are all still on trails.
   prove every each in after { known.leads_to(statics, key, each, span) }
 }
 
