@@ -1,6 +1,5 @@
 // Knows a record again when one place sends it twice, as a NetFlow 5 router does if it counts a
 // packet both in and out.
-import arrays
 import xxh
 import ./conversation { Sighting }
 import ./state { State }
@@ -24,16 +23,22 @@ pub fn add(edit state: State, edit receipts: List<u64>, sighting: Sighting, time
 }
 
 // Copies may start together by the router's clock or by ours. Ours alone wouldn't do, since it's
-// worked out from each datagram's header, which may be a second out. The vantage covers the ends.
+// worked out from each datagram's header, which may be a second out.
 fn receipts_for(sighting: Sighting) -> [u64; 2] {
+  [
+    digest_of(sighting, sighting.traffic.first_tick),
+    digest_of(sighting, Int(sighting.span.start.micros())),
+  ]
+}
+
+// The vantage covers the ends.
+fn digest_of(sighting: Sighting, start: Int) -> u64 {
   Sighting { span, traffic, vantage, .. } = sighting
   length = u64((span.end - span.start).micros())
-  arrays.map([traffic.first_tick, Int(span.start.micros())], start => {
-    var hash = xxh.Xxh64.new(seed: u64(vantage))
-    for number in [u64.wrap(start), length, traffic.packets, traffic.bytes] {
-      hash.add(number.be_bytes())
-    }
+  var hash = xxh.Xxh64.new(seed: u64(vantage))
+  for number in [u64.wrap(start), length, traffic.packets, traffic.bytes] {
+    hash.add(number.be_bytes())
+  }
 
-    hash.digest()
-  })
+  hash.digest()
 }
