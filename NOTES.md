@@ -15,15 +15,20 @@ There are none.
    does it lose any of its dates, days, conversations or bytes. An outside host's may be kept in a
    shared row.
 6. Two machines are never put in different groups if one depends on the other, unless the operator
-   said that the service or one of the machines is shared.
+   said that the service or one of the machines is shared, or a planner waived that dependency.
 7. Only a listed router can add to the map, and only a planner with a token can read it.
 8. Sharing a row neither loses nor doubles a conversation or a byte, and never touches a dependency
    between the companies' own machines.
+9. A dependency between machines on different weekends is listed under both, however rare it is and
+   whenever it was first seen. It's a conflict unless it's shared or waived.
+10. Only a planner with a token changes a waiver or a date. Each change is made whole or not at all,
+    survives a crash once it's answered, and alters no dependency.
 
 ## Known limits
 
 - One-way UDP, such as syslog, isn't a dependency. It looks like an attempt that nobody answered.
-- A group is all that a chain of dependencies joins, however rare or small, apart from what's `shared`.
+- A group is all that a chain of dependencies joins, however rare or small, apart from what's `shared`
+  or waived.
 - If a translator's record is lost or late, each side is listed, with its bytes, under the address
   that it saw. That breaks rule 2, but hides no dependency. Late means after half of
   `remember_seconds` for an alias or a known stand-in. Otherwise it's after `wait_seconds`, as for a
@@ -77,7 +82,15 @@ There are none.
   it has waited `wait_seconds`.
 - Records that come before their template are lost. Templates survive a restart.
 - A machine is in the map only once it has a dependency. Asking about any other is an error.
-- Anything that isn't a command closes a planner's connection, and so do ten idle minutes.
+- Anything that isn't a command closes a planner's connection, and so do ten idle minutes. A command
+  with too few or too many words isn't one.
+- A waiver may name all three parts, and any name in the map, even an alias or an outside host. It
+  matches rows by their names, so one for an alias doesn't cover the machine behind it.
+- A waiver's `covers` counts every dependency that matches, even if it's shared, has an outside host
+  or matches another waiver.
+- Any planner may remove any waiver. One that's removed and made again is the newest.
+- If the config stops calling a dated machine one of the companies' own, it's still listed on its
+  weekend, but its dependencies are no conflicts. It has no group, so it can't be moved meanwhile.
 - When memory is short, conversations are forgotten early, though each still waits `wait_seconds`
   for its answer, or for the flags of a refusal. Then datagrams are dropped. Both are logged.
 - Datagrams that are still on their way to the disk at a shutdown are lost.
