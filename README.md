@@ -48,6 +48,7 @@ is its company and its address. The connection isn't encrypted, so keep it local
 | `GROUPS` | The groups that move together, largest first |
 | `GROUP machine` | Its group, and then each dependency that `ties` it or makes it `uncertain` |
 | `SERVICES` | Each service but outside hosts', those with the most dependents first, to help you fill in `shared` |
+| `CLIENTS` | Each of the companies' own machines and a service that it uses, with how many `servers` it uses that on, most first. Outside hosts aren't counted |
 | `ROUTERS` | When each router was last heard, and [what became of its records](src/routers.stet) |
 
 - `kind` is `machine`, `outsider`, `untranslated` for an alias whose translation never came, or

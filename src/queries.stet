@@ -12,6 +12,7 @@ pub type Query =
   | dependents(Machine)
   | dependencies(Machine)
   | services
+  | clients
   | groups
   | group(Machine)
   | routers
@@ -29,6 +30,7 @@ pub fn parse(words: [Str]) -> Query fails Refusal {
     ["DEPENDENTS", name] => :dependents(parse_machine(name))
     ["DEPENDENCIES", name] => :dependencies(parse_machine(name))
     ["SERVICES"] => :services
+    ["CLIENTS"] => :clients
     ["GROUPS"] => :groups
     ["GROUP", name] => :group(parse_machine(name))
     ["ROUTERS"] => :routers
@@ -63,6 +65,7 @@ pub fn answer(state: State, config: Config, query: Query) -> List<Text> fails Re
       })
     }
     :services => list_services(state, config.companies)
+    :clients => list_clients(state, config.companies)
     :groups => groups.group(
       config.companies,
       config.shared,
@@ -158,6 +161,21 @@ fn list_services(state: State, companies: Companies) -> List<Text> {
   dependents.entry_list()
     .sorted_by(entry => -entry.value)
     .map(entry => { "{entry.key.0} {entry.key.1} dependents={entry.value}" })
+}
+
+// Those with the most servers come first, since a monitor or a backup host ties them all together.
+fn list_clients(state: State, companies: Companies) -> List<Text> {
+  var servers = Map<(Machine, Service), Int>()
+  for row in state.dependencies.all() {
+    (server, service, client) = row.key()
+    if companies.kind_of(client) is :machine and not companies.is_outsider(server) {
+      servers.increment((client, service))
+    }
+  }
+
+  servers.entry_list()
+    .sorted_by(entry => (-entry.value, entry.key))
+    .map(entry => { "{entry.key.0} {entry.key.1} servers={entry.value}" })
 }
 
 fn describe_group(group: Group) -> Text {

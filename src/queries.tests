@@ -1,5 +1,5 @@
 import ./bench { Bench, timing }
-import ./packets { nat_event, session_closed }
+import ./packets { Sent, nat_event, session_closed }
 import ./samples { machine, networks, two_companies }
 
 type HostNumber = Int where 1 <= it <= 3
@@ -83,4 +83,36 @@ test "a machine's dependencies are listed by server, and then by service" {
   lines = answer(bench.state, config, :dependencies(machine("acme:10.0.0.1")))
   expect lines.map(line => "{line.cut_text(" kind=").0}")
     == ["acme:10.0.0.2 tcp/443", "acme:10.0.0.3 tcp/22", "acme:10.0.0.3 tcp/80"]
+}
+
+test "clients are listed by their servers, then by machine and service, and without outside hosts" {
+  var bench = Bench {}
+  for (from, to) in [
+    ("10.0.0.10", "10.0.0.2:22"),
+    ("10.0.0.9", "10.0.0.3:443"),
+    ("10.0.0.9", "10.0.0.4:80"),
+    ("10.0.0.9", "30.0.0.1:80"),
+    ("10.0.0.8", "30.0.0.1:80"),
+    ("10.0.0.11", "10.0.0.2:22"),
+    ("10.0.0.11", "100.64.2.5:22"),
+    ("30.0.0.1", "10.0.0.2:22"),
+    ("100.64.2.5", "10.0.0.2:22"),
+  ] {
+    bench.export_both("acme/1", bench.request("{from}:50000", to))
+  }
+
+  bench.export_both("acme/1", Sent {
+    ..bench.request("10.0.0.9:50000", "10.0.0.2:53"),
+    protocol: 17,
+  })
+
+  for _ in 0..4 { _ = bench.settle() }
+  config = Config { feeds: [], companies: bench.companies, shared: [], timing }
+  expect answer(bench.state, config, :clients) == [
+    "acme:10.0.0.11 tcp/22 servers=2",
+    "acme:10.0.0.9 tcp/80 servers=1",
+    "acme:10.0.0.9 tcp/443 servers=1",
+    "acme:10.0.0.9 udp/53 servers=1",
+    "acme:10.0.0.10 tcp/22 servers=1",
+  ]
 }
