@@ -46,7 +46,7 @@ is its company and its address. The connection isn't encrypted, so keep it local
 | `DEPENDENTS machine` | Each machine that uses one of its services |
 | `DEPENDENCIES machine` | Each service that it uses |
 | `GROUPS` | The groups that move together, largest first |
-| `GROUP machine` | Its group, and then each dependency that `ties` it or makes it `uncertain` |
+| `GROUP machine` | Its group, and then each dependency that `ties` it or makes it `uncertain`, with its figures |
 | `SERVICES` | Each service but outside hosts', those with the most dependents first, to help you fill in `shared` |
 | `CLIENTS` | Each of the companies' own machines and a service that it uses, with how many `servers` it uses that on, most first. Outside hosts aren't counted |
 | `ROUTERS` | When each router was last heard, and [what became of its records](src/routers.stet) |

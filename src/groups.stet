@@ -2,6 +2,7 @@
 import addr
 import graph
 import ./companies { Companies }
+import ./dependency { DependencyKey }
 import ./machines { Machine, Service }
 
 // Something that the operator says everyone shares, and so ties nobody to anybody.
@@ -16,6 +17,8 @@ pub fn Shared.parse(text: Str) -> Shared? {
 
 // `has_stand_in` is true if a translator has used either end's address in place of another.
 pub data Link { client: Machine, service: Service, server: Machine, has_stand_in: Bool = false }
+
+pub fn Link.key(self) -> DependencyKey { (@server, @service, @client) }
 
 pub Link is Shown {
   fn text(self) -> Text { "{@client} {@service} {@server}" }

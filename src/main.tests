@@ -69,6 +69,9 @@ fn undated(lines: [Text]) -> List<Text> {
   })
 }
 
+// The undated figures of a dependency with one conversation.
+const totals = "rhythm=once days=1 conversations=1 bytes_in=1000 bytes_out=9000 basis=handshake"
+
 // Starts the server with a bad config, and returns its complaint.
 fn complaint_about(text: Str) -> Text {
   var complaint = ""
@@ -88,7 +91,6 @@ test "planners see who depends on a machine, and what it depends on" {
     export_conversation("bolt", "10.0.0.7:50000", "10.0.0.2:22")
     settle()
 
-    totals = "rhythm=once days=1 conversations=1 bytes_in=1000 bytes_out=9000 basis=handshake"
     expect undated(ask("DEPENDENTS acme:10.0.0.2"))
       == ["acme:10.0.0.1 tcp/443 kind=machine {totals}"]
     expect undated(ask("DEPENDENTS bolt:10.0.0.2"))
@@ -115,10 +117,11 @@ test "planners see the groups, what holds one together, and the busiest services
     largest = "size=3 uncertain=0 acme:10.0.0.1 acme:10.0.0.2 bolt:10.0.0.2"
     expect ask("GROUPS")
       == [largest, "size=1 uncertain=0 acme:10.8.0.1", "size=1 uncertain=0 bolt:10.0.0.1"]
-    expect ask("GROUP bolt:10.0.0.2") == [
+    expect undated(ask("GROUP bolt:10.0.0.2")) == [
       largest,
-      "ties acme:10.0.0.1 tcp/443 acme:10.0.0.2",
-      "ties acme:10.0.0.2 tcp/443 bolt:10.0.0.2",
+      "ties acme:10.0.0.1 tcp/443 acme:10.0.0.2 {totals}",
+      // No one router saw both directions.
+      "ties acme:10.0.0.2 tcp/443 bolt:10.0.0.2 {totals.replace("handshake", "ports")}",
     ]
     expect ask("SERVICES")
       == ["acme:10.0.0.2 tcp/443 dependents=2", "bolt:10.0.0.2 tcp/443 dependents=1"]
@@ -132,8 +135,10 @@ test "a group is uncertain if an alias with no translation depends on it" {
     () => {
       export_conversation("bolt", "100.64.1.1:40000", "10.0.0.2:443")
       settle()
-      expect ask("GROUP bolt:10.0.0.2")
-        == ["size=1 uncertain=1 bolt:10.0.0.2", "uncertain acme:100.64.1.1 tcp/443 bolt:10.0.0.2"]
+      expect undated(ask("GROUP bolt:10.0.0.2")) == [
+        "size=1 uncertain=1 bolt:10.0.0.2",
+        "uncertain acme:100.64.1.1 tcp/443 bolt:10.0.0.2 {totals}",
+      ]
       expect ask("DEPENDENTS bolt:10.0.0.2")[0].contains(" kind=untranslated ")
     },
   )
@@ -305,10 +310,10 @@ test "groups that a load balancer's lost translation may have split are uncertai
 
       servers = "size=2 uncertain=1 acme:10.0.0.2 acme:10.0.5.6"
       expect ask("GROUPS") == ["size=2 uncertain=1 acme:10.0.0.1 acme:10.0.5.5", servers]
-      expect ask("GROUP acme:10.0.0.2") == [
+      expect undated(ask("GROUP acme:10.0.0.2")) == [
         servers,
-        "ties acme:10.0.5.6 tcp/443 acme:10.0.0.2",
-        "uncertain acme:10.0.5.6 tcp/443 acme:10.0.0.2",
+        "ties acme:10.0.5.6 tcp/443 acme:10.0.0.2 {totals}",
+        "uncertain acme:10.0.5.6 tcp/443 acme:10.0.0.2 {totals}",
       ]
     },
   )

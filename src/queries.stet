@@ -208,11 +208,15 @@ fn explain_group(state: State, config: Config, member: Machine) -> List<Text> {
   for link in links {
     if not members.has(link.client) and not members.has(link.server) { continue }
     effect = groups.effect_of(config.companies, config.shared, link)
-    if effect is :ties { lines.push("ties {link}") }
-    if link.is_uncertain(effect) { lines.push("uncertain {link}") }
+    if effect is :ties { lines.push("ties {link} {figures(state, link)}") }
+    if link.is_uncertain(effect) { lines.push("uncertain {link} {figures(state, link)}") }
   }
 
   lines
+}
+
+fn figures(state: State, link: Link) -> Dependency {
+  state.dependencies.get(link.key()) else panic("links are made from rows")
 }
 
 fn list_routers(state: State) -> List<Text> {
