@@ -50,6 +50,9 @@ is its company and its address. The connection isn't encrypted, so keep it local
 | `SERVICES` | Each service but outside hosts', those with the most dependents first, to help you fill in `shared` |
 | `CLIENTS` | Each of the companies' own machines and a service that it uses, with how many `servers` it uses that on, most first. Outside hosts aren't counted |
 | `ROUTERS` | When each router was last heard, and [what became of its records](src/routers.stet) |
+| `WAIVE client service server` | Nothing. It accepts that such dependencies may stretch across a move, even those seen later. One or two of the three may be `*`, for any |
+| `UNWAIVE client service server` | Nothing. It removes exactly that waiver |
+| `WAIVERS` | Each waiver, oldest first, who it was made `by`, and how many dependencies it `covers` now |
 
 - `kind` is `machine`, `outsider`, `untranslated` for an alias whose translation never came, or
   `stand_in` for a company's own address that a translator has used in place of another, such as a

@@ -8,7 +8,12 @@ limits src/main.stet
   nobody may use saved_state.Tx.skip_proof
 
   // There's one way into the map and one way out, and each has claims on who may use it.
-  only src/collector may use src/intake.accept, saved_state.Database.change
+  only src/collector may use src/intake.accept
   only src/talk may use src/queries.answer
-  only src/collector, src/talk may use saved_state.Database.state
+  only src/collector, src/talk may use saved_state.Database.state, saved_state.Database.change
+
+  // And there's one way to change the plan.
+  only src/talk may use src/changes.apply
+  only src/changes may use src/waivers.Waivers.add, src/waivers.Waivers.remove
+  only src/state may use src/waivers.Waivers.new
   nobody may use Udp.send

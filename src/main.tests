@@ -22,10 +22,11 @@ const config_text = """
   """
 
 const token = "5f0c1b7e9a2d4c6f8e3b1a7d9c5e2f40"
+const bobs_token = "0d1e2f3a4b5c6d7e8f9a0b1c2d3e4f5a"
 const arguments: [Str] = ["--listen", "127.0.0.1:8090", "--config", "config.json"]
 
 fn with_server(text: Str = config_text, scenario: fn()) {
-  given = arguments.map(word => "{word}") + ["PLANNER_TOKENS=ann:{token}"]
+  given = arguments.map(word => "{word}") + ["PLANNER_TOKENS=ann:{token},bob:{bobs_token}"]
   scenarios.run(main, settings: given.map(word => word[..]), files: [("config.json", text)], () => {
     udp_connect_to("acme", 2055)
     udp_connect_to("bolt", 2056)
@@ -408,4 +409,64 @@ test "a static translation that can't be right is refused by name" {
     .replace(`"], "aliases": ["100.64.1.`, `", "100.64.1.8/29"], "aliases": ["100.64.1.`)
   said = complaint_about(text)
   expect said.contains("{alias} for {machine}") and said.contains(complaint)
+}
+
+test "waivers are listed oldest first, under the planner who first made them, through a restart" {
+  with_server(scenario: () => {
+    export_conversation("acme", "10.0.0.9:50000", "10.0.0.2:9100")
+    export_conversation("bolt", "10.0.0.9:50000", "10.0.0.2:9100")
+    settle()
+    expect send("bob", "AUTH {bobs_token}\nWAIVE bolt:10.0.0.9 * *") == "OK 0\nOK 0\n"
+    scenarios.move_clock(-1h)
+    for request in [
+      "WAIVE * * acme:10.0.0.2",
+      "WAIVE * tcp/9100 *",
+      "WAIVE bolt:::ffff:10.0.0.9 * *",
+      "WAIVE acme:10.0.0.9 tcp/9100 acme:10.0.0.2",
+      "UNWAIVE * * acme:10.0.0.2",
+      "WAIVE * * acme:10.0.0.2",
+    ] {
+      expect ask(request).is_empty()
+    }
+
+    power_loss()
+    start([])
+    export_conversation("acme", "10.0.0.8:50000", "10.0.0.2:22")
+    settle()
+    expect ask("WAIVERS") == [
+      "bolt:10.0.0.9 * * by=bob covers=1",
+      "* tcp/9100 * by=ann covers=2",
+      "acme:10.0.0.9 tcp/9100 acme:10.0.0.2 by=ann covers=1",
+      "* * acme:10.0.0.2 by=ann covers=2",
+    ]
+  })
+}
+
+test "a bad waiver is refused with its reason, and the connection stays open" {
+  with_server(scenario: () => {
+    export_conversation("acme", "10.0.0.9:50000", "10.0.0.2:9100")
+    settle()
+    expect send("planner", "AUTH {token}\nWAIVE * tcp/9100 *") == "OK 0\nOK 0\n"
+    for (request, reason) in [
+      ("WAIVE * * *", "a waiver must name"),
+      ("WAIVE 10.0.0.9 * *", "a machine's name"),
+      ("WAIVE * * acme:*", "a machine's name"),
+      ("WAIVE * 9100 *", "a service is like"),
+      ("WAIVE bolt:10.0.0.9 * acme:10.0.0.2", "that machine isn't in the map"),
+      ("WAIVE acme:10.0.0.9 * bolt:10.0.0.2", "that machine isn't in the map"),
+      ("UNWAIVE acme:10.0.0.9 tcp/9100 *", "there's no such waiver"),
+    ] {
+      expect send("planner", request).starts_with("ERR {reason}")
+    }
+
+    expect send("planner", "WAIVERS") == "OK 1\n* tcp/9100 * by=ann covers=1\n"
+  })
+}
+
+test "a waiver that can't be saved is refused" {
+  with_server(scenario: () => {
+    scenarios.set_disk_fault(:full)
+    expect send("planner", "AUTH {token}\nWAIVE * tcp/9100 *\nWAIVERS")
+      == "OK 0\nERR that couldn't be saved, and nothing has changed\nOK 0\n"
+  })
 }

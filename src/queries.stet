@@ -7,6 +7,7 @@ import ./groups { Group, Link }
 import ./machines { Machine, Service }
 import ./routers { Counter }
 import ./state { State }
+import ./waivers
 
 pub type Query =
   | dependents(Machine)
@@ -16,13 +17,19 @@ pub type Query =
   | groups
   | group(Machine)
   | routers
+  | waivers
 
 pub table Refusal | message: Str {
   unknown_command | "unknown command"
   bad_name        | "a machine's name is like acme:10.0.0.1"
+  bad_service     | "a service is like tcp/443"
   busy            | "busy"
   not_a_machine   | "only the companies' own machines are in groups"
   never_seen      | "that machine isn't in the map"
+  waives_all      | "a waiver must name a client, a service or a server"
+  no_waiver       | "there's no such waiver"
+  not_saved       | "that couldn't be saved, and nothing has changed"
+  maybe_saved     | "that may or may not have been saved"
 }
 
 pub fn parse(words: [Str]) -> Query fails Refusal {
@@ -34,11 +41,12 @@ pub fn parse(words: [Str]) -> Query fails Refusal {
     ["GROUPS"] => :groups
     ["GROUP", name] => :group(parse_machine(name))
     ["ROUTERS"] => :routers
+    ["WAIVERS"] => :waivers
     else => fail :unknown_command
   }
 }
 
-fn parse_machine(name: Str) -> Machine { Machine.parse(name) else fail Refusal.bad_name }
+pub fn parse_machine(name: Str) -> Machine { Machine.parse(name) else fail Refusal.bad_name }
 
 pub fn answer(state: State, config: Config, query: Query) -> List<Text> fails Refusal {
   // GROUPS is a line for each of the groups that the dependencies make.
@@ -76,11 +84,12 @@ pub fn answer(state: State, config: Config, query: Query) -> List<Text> fails Re
       explain_group(state, config, member)
     }
     :routers => list_routers(state)
+    :waivers => list_waivers(state)
   }
 }
 
 // An empty list for a mistyped name would say that the machine is safe to switch off.
-fn check_seen(state: State, machine: Machine) {
+pub fn check_seen(state: State, machine: Machine) {
   as_server = state.dependencies.count_under(machine)
   as_client = state.dependencies.all_by(it => it.client).under(machine).limit(1).count()
   if as_server == 0 and as_client == 0 { fail Refusal.never_seen }
@@ -228,5 +237,20 @@ fn list_routers(state: State) -> List<Text> {
     }
 
     line
+  })
+}
+
+fn list_waivers(state: State) -> List<Text> {
+  all = state.waivers.oldest_first()
+  var covers = Map.of(all, waiver => (waiver.pattern, 0))
+  for row in state.dependencies.all() {
+    for pattern in waivers.patterns_for(row.key()) {
+      if edit covers.get(pattern) is some(count) { count += 1 }
+    }
+  }
+
+  all.map(waiver => {
+    count = covers.get(waiver.pattern) else panic("each has a count")
+    "{waiver.pattern} by={waiver.planner} covers={count}"
   })
 }

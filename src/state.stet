@@ -9,6 +9,7 @@ import ./ipfix { Context }
 import ./machines { FlowKey, Machine, Service }
 import ./routers { Counter, Router }
 import ./translations { Translations }
+import ./waivers { Waivers }
 
 // `changed` is when its exporter last said something new.
 pub data SavedContext { context: Context, changed: Moment }
@@ -111,6 +112,9 @@ pub type State {
 
   // This takes the place of `forgotten_through` for the dependencies that share a row.
   pub forgotten: Forgotten = Forgotten.new(),
+
+  // The plan, which all the planners share.
+  pub waivers: Waivers = Waivers.new(),
 }
 
 pub fn State.count_for_router(edit self, name: Str, counter: Counter) {

@@ -1,10 +1,13 @@
 // Handles one planner's connection: it reads each line, parses it, and sends the reply.
 import cores
+import error
 import net
 import server/auth_throttle
 import server/config { Tokens }
 import server/listener
+import server/rules
 import server/saved_state
+import ./changes { Change }
 import ./config as setup { Config }
 import ./queries { Refusal }
 import ./state { database }
@@ -31,18 +34,24 @@ pub fn handle_connection(edit connection: listener.Connection, config: Config, t
 
   claim before saved_state.Database.state(_) { auth_throttle.verify_token_text returned :valid(_) }
 
+  // Nor can such a client change anything.
+  claim before saved_state.Database.change(_, _, _) {
+    auth_throttle.verify_token_text returned :valid(_)
+  }
+
   greeting = connection.read_line(max_line_size).utf8_lossy()
   ["AUTH", token] = greeting.words().list() else return connection.send("ERR send AUTH first\n")
-  match auth_throttle.verify_token_text(connection.socket, token, tokens) {
-    :valid(_) => connection.send("OK 0\n")
+  planner = match auth_throttle.verify_token_text(connection.socket, token, tokens) {
+    :valid(name) => name
     :invalid => return connection.send("ERR wrong token\n")
     :try_later => return connection.send("ERR busy\n")
   }
 
+  connection.send("OK 0\n")
   loop {
     connection.mark_idle()  // A shutdown doesn't wait for a connection that is between requests.
     line = connection.read_line(max_line_size).utf8_lossy()
-    lines = respond(config, line) catch refusal {
+    lines = respond(config, planner, line) catch refusal {
       connection.send("ERR {refusal.message}\n")
 
       // The client may be speaking some other protocol.
@@ -55,12 +64,25 @@ pub fn handle_connection(edit connection: listener.Connection, config: Config, t
   }
 }
 
-fn respond(config: Config, line: Str) -> List<Text> {
-  query = queries.parse(line.words().list())
+fn respond(config: Config, planner: Str, line: Str) -> List<Text> {
+  words = line.words().list()
+  if changes.parse(words) is some(change) { return save(planner, change) }
+  query = queries.parse(words)
 
   // A long answer mustn't keep the routers' datagrams waiting.
   state = database.state()
   cores.compute(() => queries.answer(state, config, query)) else fail Refusal.busy
+}
+
+// Returns once the change is on the disk.
+fn save(planner: Str, change: Change) -> List<Text> fails Refusal {
+  database.change(
+    rules.no_caller(),
+    (state, _) => changes.apply(edit state, planner, change),
+  ) catch error.Error(e) {
+    Log.line("couldn't save a planner's change: {e}")
+    fail if e.had_no_effect() { Refusal.not_saved } else { Refusal.maybe_saved }
+  }
 }
 
 pub fn send_goodbye(socket: net.Conn, reason: listener.EndReason) {

@@ -1,0 +1,42 @@
+// The commands by which planners change the plan. Each returns its reply's lines.
+import ./machines { Machine, Service }
+import ./queries { Refusal }
+import ./state { State }
+import ./waivers { Pattern, Waiver }
+
+pub type Change = waive(Pattern) | unwaive(Pattern)
+
+// Returns none if the words are some other command, or none at all.
+pub fn parse(words: [Str]) -> Change? fails Refusal {
+  match words {
+    ["WAIVE", client, service, server] => :waive(parse_pattern(client, service, server))
+    ["UNWAIVE", client, service, server] => :unwaive(parse_pattern(client, service, server))
+    else => none
+  }
+}
+
+fn parse_pattern(client: Str, service: Str, server: Str) -> Pattern {
+  if client == "*" and service == "*" and server == "*" { fail Refusal.waives_all }
+  Pattern {
+    client: if client == "*" { none } else { queries.parse_machine(client) },
+    service: if service == "*" {
+      none
+    } else {
+      Service.parse(service) else fail Refusal.bad_service
+    },
+    server: if server == "*" { none } else { queries.parse_machine(server) },
+  }
+}
+
+pub fn apply(edit state: State, planner: Str, change: Change) -> List<Text> fails Refusal {
+  match change {
+    :waive(pattern) => {
+      if pattern.client is some(client) { queries.check_seen(state, client) }
+      if pattern.server is some(server) { queries.check_seen(state, server) }
+      state.waivers.add(Waiver { pattern, planner })
+    }
+    :unwaive(pattern) => if not state.waivers.remove(pattern) { fail :no_waiver }
+  }
+
+  []
+}
