@@ -16,7 +16,13 @@ pub fn Shared.parse(text: Str) -> Shared? {
 }
 
 // `has_stand_in` is true if a translator has used either end's address in place of another.
-pub data Link { client: Machine, service: Service, server: Machine, has_stand_in: Bool = false }
+pub data Link {
+  client: Machine,
+  service: Service,
+  server: Machine,
+  has_stand_in: Bool = false,
+  is_waived: Bool = false,
+}
 
 pub fn Link.key(self) -> DependencyKey { (@server, @service, @client) }
 
@@ -50,12 +56,13 @@ pub type Effect =
   | nothing
 
 pub fn effect_of(companies: Companies, shared: [Shared], link: Link) -> Effect {
-  // Only what's shared is exempt, so it doesn't matter how small or how rare a dependency is.
+  // Only what's shared or waived is exempt, so it doesn't matter how small or how rare a dependency
+  // is.
   spec are_machines =
     companies.kind_of(link.client) is :machine and companies.kind_of(link.server) is :machine
-  claim (result is :ties) == (are_machines and not is_shared(shared, link))
+  claim (result is :ties) == (are_machines and not is_shared(shared, link) and not link.is_waived)
 
-  if is_shared(shared, link) { return :nothing }
+  if link.is_waived or is_shared(shared, link) { return :nothing }
   match (companies.kind_of(link.client), companies.kind_of(link.server)) {
     (:machine, :machine) => :ties
     (:outsider, _) | (_, :outsider) => :nothing

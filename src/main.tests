@@ -470,3 +470,26 @@ test "a waiver that can't be saved is refused" {
       == "OK 0\nERR that couldn't be saved, and nothing has changed\nOK 0\n"
   })
 }
+
+test "a waived dependency ties nobody and makes nobody uncertain, even if it's seen later" {
+  with_server(
+    config_text.replace(`"wait_seconds"`, `"remember_seconds": 4, "wait_seconds"`),
+    () => {
+      expect ask("WAIVE * tcp/9100 *").is_empty()
+      export_conversation("acme", "10.0.0.9:50000", "10.0.0.2:9100")
+      export_conversation("acme", "100.64.2.5:50000", "10.0.0.2:9100")
+      export_conversation("acme", "10.0.0.1:50000", "10.0.0.2:443")
+      settle()
+      pair = "size=2 uncertain=0 acme:10.0.0.1 acme:10.0.0.2"
+      expect ask("GROUPS") == [pair, "size=1 uncertain=0 acme:10.0.0.9"]
+      expect undated(ask("GROUP acme:10.0.0.2"))
+        == [pair, "ties acme:10.0.0.1 tcp/443 acme:10.0.0.2 {totals}"]
+
+      others = ["DEPENDENTS acme:10.0.0.2", "DEPENDENCIES acme:10.0.0.9", "SERVICES", "CLIENTS"]
+      while_waived = others.map(request => ask(request))
+      expect ask("UNWAIVE * tcp/9100 *").is_empty()
+      expect others.map(request => ask(request)) == while_waived
+      expect ask("GROUPS") == ["size=3 uncertain=1 acme:10.0.0.1 acme:10.0.0.2 acme:10.0.0.9"]
+    },
+  )
+}

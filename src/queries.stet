@@ -114,6 +114,7 @@ fn links_to_group(state: State, companies: Companies) -> List<Link> {
     if is_saved(state, link) { is_covered(companies, result, link) }
   }
 
+  waived = state.waivers.waived()
   var links = List<Link>(), listed = Set<Machine>()
   for row in state.dependencies.all() {
     invariant every machine in listed { has_end(links, machine) }
@@ -134,7 +135,8 @@ fn links_to_group(state: State, companies: Companies) -> List<Link> {
 
     if not is_needed { continue }
     has_stand_in = state.stand_ins.has(client) or state.stand_ins.has(server)
-    links.push(Link { client, service, server, has_stand_in })
+    is_waived = waived.covers((server, service, client))
+    links.push(Link { client, service, server, has_stand_in, is_waived })
   }
 
   links
@@ -143,6 +145,7 @@ fn links_to_group(state: State, companies: Companies) -> List<Link> {
 spec fn is_saved(state: State, link: Link) -> Bool {
   state.dependencies.row((link.server, link.service, link.client)) is not none
     and link.has_stand_in == (state.stand_ins.has(link.client) or state.stand_ins.has(link.server))
+    and link.is_waived == state.waivers.covers(link.key())
 }
 
 // The link is there itself, unless it has an outside host. Then its other end is there.

@@ -72,3 +72,24 @@ pub fn Waivers.remove(edit self, pattern: Pattern) -> Bool {
 }
 
 pub fn Waivers.oldest_first(self) -> List<Waiver> { @rows.all().values() }
+
+pub spec fn Waivers.covers(self, id: DependencyKey) -> Bool {
+  any number: Int {
+    @rows.row(number) is some(waiver) and waiver.pattern.matches(id)
+  }
+}
+
+// The waivers' patterns, gathered to be tried on many dependencies.
+pub type Waived { patterns: Set<Pattern> }
+
+pub fn Waivers.waived(self) -> Waived {
+  claim every id: DependencyKey { result.covers(id) == @covers(id) }
+
+  Waived { patterns: Set.of(@oldest_first().map(waiver => waiver.pattern)) }
+}
+
+pub fn Waived.covers(self, id: DependencyKey) -> Bool {
+  claim result == any pattern in @patterns { pattern.matches(id) }
+
+  not @patterns.is_empty() and patterns_for(id).any(pattern => @patterns.has(pattern))
+}
