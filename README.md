@@ -53,6 +53,7 @@ is its company and its address. The connection isn't encrypted, so keep it local
 | `WAIVE client service server` | Nothing. It accepts that such dependencies may stretch across a move, even those seen later. One or two of the three may be `*`, for any |
 | `UNWAIVE client service server` | Nothing. It removes exactly that waiver |
 | `WAIVERS` | Each waiver, oldest first, who it was made `by`, and how many dependencies it `covers` now |
+| `MOVE machine weekend` | Each machine now in its group, and the weekend that it `was` on. It puts them all on that weekend, which is a Saturday like `2027-03-06`, or `none` |
 
 - `kind` is `machine`, `outsider`, `untranslated` for an alias whose translation never came, or
   `stand_in` for a company's own address that a translator has used in place of another, such as a

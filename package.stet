@@ -14,6 +14,6 @@ limits src/main.stet
 
   // And there's one way to change the plan.
   only src/talk may use src/changes.apply
-  only src/changes may use src/waivers.Waivers.add, src/waivers.Waivers.remove
-  only src/state may use src/waivers.Waivers.new
+  only src/changes may use src/waivers.Waivers.add, src/waivers.Waivers.remove, src/dates.Dates.put
+  only src/state may use src/waivers.Waivers.new, src/dates.Dates.new
   nobody may use Udp.send

@@ -1,16 +1,19 @@
 // The commands by which planners change the plan. Each returns its reply's lines.
+import ./config { Config }
+import ./dates { Weekend }
 import ./machines { Machine, Service }
 import ./queries { Refusal }
 import ./state { State }
 import ./waivers { Pattern, Waiver }
 
-pub type Change = waive(Pattern) | unwaive(Pattern)
+pub type Change = waive(Pattern) | unwaive(Pattern) | move(Machine, Weekend)
 
 // Returns none if the words are some other command, or none at all.
 pub fn parse(words: [Str]) -> Change? fails Refusal {
   match words {
     ["WAIVE", client, service, server] => :waive(parse_pattern(client, service, server))
     ["UNWAIVE", client, service, server] => :unwaive(parse_pattern(client, service, server))
+    ["MOVE", name, weekend] => :move(queries.parse_machine(name), queries.parse_weekend(weekend))
     else => none
   }
 }
@@ -28,15 +31,25 @@ fn parse_pattern(client: Str, service: Str, server: Str) -> Pattern {
   }
 }
 
-pub fn apply(edit state: State, planner: Str, change: Change) -> List<Text> fails Refusal {
+pub fn apply(edit state: State, config: Config, planner: Str, change: Change) -> List<Text>
+    fails Refusal {
   match change {
     :waive(pattern) => {
       if pattern.client is some(client) { queries.check_seen(state, client) }
       if pattern.server is some(server) { queries.check_seen(state, server) }
       state.waivers.add(Waiver { pattern, planner })
+      []
     }
-    :unwaive(pattern) => if not state.waivers.remove(pattern) { fail :no_waiver }
+    :unwaive(pattern) => if state.waivers.remove(pattern) { [] } else { fail :no_waiver }
+    :move(member, weekend) => move(edit state, config, member, weekend)
   }
+}
 
-  []
+// The group is found in the same change that dates it, so no waiver or traffic can come between.
+fn move(edit state: State, config: Config, member: Machine, weekend: Weekend) -> List<Text> {
+  queries.check_seen(state, member)
+  group = queries.group_of(config, queries.links_to_group(state, config.companies), member)
+  lines = group.members.map(machine => "{machine} was={state.dates.of(machine)}")
+  state.dates.put(group.members, weekend)
+  lines
 }

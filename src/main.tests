@@ -493,3 +493,25 @@ test "a waived dependency ties nobody and makes nobody uncertain, even if it's s
     },
   )
 }
+
+test "a move dates the machines that are in the group at the time, through a restart" {
+  with_server(scenario: () => {
+    export_conversation("acme", "10.0.0.10:50000", "10.0.0.2:443")
+    export_conversation("bolt", "10.0.0.10:50000", "10.0.0.2:443")
+    settle()
+    expect ask("MOVE acme:10.0.0.10 2027-03-06")
+      == ["acme:10.0.0.2 was=none", "acme:10.0.0.10 was=none"]
+
+    power_loss()
+    start([])
+    export_conversation("acme", "10.0.0.3:50000", "10.0.0.2:22")
+    settle()
+    expect ask("WAIVE * tcp/443 *").is_empty()
+    expect ask("MOVE acme:10.0.0.2 none")
+      == ["acme:10.0.0.2 was=2027-03-06", "acme:10.0.0.3 was=none"]
+    expect ask("MOVE acme:10.0.0.2 2000-01-01")
+      == ["acme:10.0.0.2 was=none", "acme:10.0.0.3 was=none"]
+    expect ask("MOVE acme:10.0.0.10 none") == ["acme:10.0.0.10 was=2027-03-06"]
+    expect ask("MOVE bolt:10.0.0.10 none") == ["bolt:10.0.0.10 was=none"]
+  })
+}

@@ -2,6 +2,7 @@
 import time
 import ./companies { Companies }
 import ./config { Config }
+import ./dates { Weekend }
 import ./dependency { Dependency }
 import ./groups { Group, Link }
 import ./machines { Machine, Service }
@@ -23,6 +24,7 @@ pub table Refusal | message: Str {
   unknown_command | "unknown command"
   bad_name        | "a machine's name is like acme:10.0.0.1"
   bad_service     | "a service is like tcp/443"
+  bad_weekend     | "a weekend is a Saturday like 2027-03-06, or none"
   busy            | "busy"
   not_a_machine   | "only the companies' own machines are in groups"
   never_seen      | "that machine isn't in the map"
@@ -47,6 +49,8 @@ pub fn parse(words: [Str]) -> Query fails Refusal {
 }
 
 pub fn parse_machine(name: Str) -> Machine { Machine.parse(name) else fail Refusal.bad_name }
+
+pub fn parse_weekend(text: Str) -> Weekend { Weekend.parse(text) else fail Refusal.bad_weekend }
 
 pub fn answer(state: State, config: Config, query: Query) -> List<Text> fails Refusal {
   // GROUPS is a line for each of the groups that the dependencies make.
@@ -108,7 +112,7 @@ fn describe(
 
 // The dependencies that the groups are made from. Outside hosts tie nobody, and may have more rows
 // than could be copied, so each machine has only the first of those, to get it listed.
-fn links_to_group(state: State, companies: Companies) -> List<Link> {
+pub fn links_to_group(state: State, companies: Companies) -> List<Link> {
   claim every link in result { is_saved(state, link) }
   claim every link: Link {
     if is_saved(state, link) { is_covered(companies, result, link) }
@@ -200,6 +204,11 @@ fn describe_group(group: Group) -> Text {
   line
 }
 
+pub fn group_of(config: Config, links: [Link], member: Machine) -> Group {
+  all = groups.group(config.companies, config.shared, links)
+  all.first_where(each => each.members.has(member)) else fail Refusal.not_a_machine
+}
+
 // The machine's group, and then each dependency that holds it together or makes it uncertain.
 fn explain_group(state: State, config: Config, member: Machine) -> List<Text> {
   claim if succeeds {
@@ -213,8 +222,7 @@ fn explain_group(state: State, config: Config, member: Machine) -> List<Text> {
   }
 
   links = links_to_group(state, config.companies)
-  all = groups.group(config.companies, config.shared, links)
-  group = all.first_where(each => each.members.has(member)) else fail Refusal.not_a_machine
+  group = group_of(config, links, member)
   members = Set.of(group.members)
   var lines: List<Text> = [describe_group(group)]
   for link in links {

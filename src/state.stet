@@ -3,6 +3,7 @@
 import server/saved_state
 import server/store
 import ./conversation { Conversation, Sighting }
+import ./dates { Dates }
 import ./dependency { Dependency, DependencyKey }
 import ./forgotten { Forgotten }
 import ./ipfix { Context }
@@ -115,6 +116,7 @@ pub type State {
 
   // The plan, which all the planners share.
   pub waivers: Waivers = Waivers.new(),
+  pub dates: Dates = Dates.new(),
 }
 
 pub fn State.count_for_router(edit self, name: Str, counter: Counter) {

@@ -66,7 +66,7 @@ pub fn handle_connection(edit connection: listener.Connection, config: Config, t
 
 fn respond(config: Config, planner: Str, line: Str) -> List<Text> {
   words = line.words().list()
-  if changes.parse(words) is some(change) { return save(planner, change) }
+  if changes.parse(words) is some(change) { return save(config, planner, change) }
   query = queries.parse(words)
 
   // A long answer mustn't keep the routers' datagrams waiting.
@@ -75,10 +75,10 @@ fn respond(config: Config, planner: Str, line: Str) -> List<Text> {
 }
 
 // Returns once the change is on the disk.
-fn save(planner: Str, change: Change) -> List<Text> fails Refusal {
+fn save(config: Config, planner: Str, change: Change) -> List<Text> fails Refusal {
   database.change(
     rules.no_caller(),
-    (state, _) => changes.apply(edit state, planner, change),
+    (state, _) => changes.apply(edit state, config, planner, change),
   ) catch error.Error(e) {
     Log.line("couldn't save a planner's change: {e}")
     fail if e.had_no_effect() { Refusal.not_saved } else { Refusal.maybe_saved }
