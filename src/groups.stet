@@ -30,7 +30,7 @@ pub Link is Shown {
   fn text(self) -> Text { "{@client} {@service} {@server}" }
 }
 
-fn is_shared(shared: [Shared], link: Link) -> Bool {
+pub fn is_shared(shared: [Shared], link: Link) -> Bool {
   // The operator listed its service, or a network of the company that one of its ends is in.
   claim result == any each in shared {
     (each is :service(service) and service == link.service)

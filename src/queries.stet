@@ -3,12 +3,13 @@ import time
 import ./companies { Companies }
 import ./config { Config }
 import ./dates { Weekend }
-import ./dependency { Dependency }
+import ./dependency { Dependency, DependencyKey }
 import ./groups { Group, Link }
 import ./machines { Machine, Service }
 import ./routers { Counter }
 import ./state { State }
-import ./waivers
+import ./waivers { Waived }
+import ./weekends
 
 pub type Query =
   | dependents(Machine)
@@ -19,6 +20,7 @@ pub type Query =
   | group(Machine)
   | routers
   | waivers
+  | weekend(Weekend)
 
 pub table Refusal | message: Str {
   unknown_command | "unknown command"
@@ -44,6 +46,7 @@ pub fn parse(words: [Str]) -> Query fails Refusal {
     ["GROUP", name] => :group(parse_machine(name))
     ["ROUTERS"] => :routers
     ["WAIVERS"] => :waivers
+    ["WEEKEND", weekend] => :weekend(parse_weekend(weekend))
     else => fail :unknown_command
   }
 }
@@ -89,6 +92,7 @@ pub fn answer(state: State, config: Config, query: Query) -> List<Text> fails Re
     }
     :routers => list_routers(state)
     :waivers => list_waivers(state)
+    :weekend(weekend) => list_weekend(state, config, weekend)
   }
 }
 
@@ -129,7 +133,8 @@ pub fn links_to_group(state: State, companies: Companies) -> List<Link> {
       }
     }
 
-    (server, service, client) = row.key()
+    id = row.key()
+    (server, _, client) = id
     is_needed = match (companies.is_outsider(client), companies.is_outsider(server)) {
       (false, false) => true
       (false, true) => listed.add(client)
@@ -137,13 +142,16 @@ pub fn links_to_group(state: State, companies: Companies) -> List<Link> {
       (true, true) => false
     }
 
-    if not is_needed { continue }
-    has_stand_in = state.stand_ins.has(client) or state.stand_ins.has(server)
-    is_waived = waived.covers((server, service, client))
-    links.push(Link { client, service, server, has_stand_in, is_waived })
+    if is_needed { links.push(link_for(state, waived, id)) }
   }
 
   links
+}
+
+pub fn link_for(state: State, waived: Waived, id: DependencyKey) -> Link {
+  (server, service, client) = id
+  has_stand_in = state.stand_ins.has(client) or state.stand_ins.has(server)
+  Link { client, service, server, has_stand_in, is_waived: waived.covers(id) }
 }
 
 spec fn is_saved(state: State, link: Link) -> Bool {
@@ -263,5 +271,12 @@ fn list_waivers(state: State) -> List<Text> {
   all.map(waiver => {
     count = covers.get(waiver.pattern) else panic("each has a count")
     "{waiver.pattern} by={waiver.planner} covers={count}"
+  })
+}
+
+fn list_weekend(state: State, config: Config, weekend: Weekend) -> List<Text> {
+  agenda = weekends.agenda(state, config, weekend)
+  agenda.moves.map(machine => "moves {machine}") + agenda.entries.map(entry => {
+    "{entry.status.name} {entry.link} other={entry.other} {figures(state, entry.link)}"
   })
 }
