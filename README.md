@@ -55,6 +55,7 @@ is its company and its address. The connection isn't encrypted, so keep it local
 | `WAIVERS` | Each waiver, oldest first, who it was made `by`, and how many dependencies it `covers` now |
 | `MOVE machine weekend` | Each machine now in its group, and the weekend that it `was` on. It puts them all on that weekend, which is a Saturday like `2027-03-06`, or `none` |
 | `WEEKEND weekend` | Each machine that `moves` then. Then each dependency with just one end among them, or that's uncertain, with its [state](#planning-a-weekend), the `other` end's weekend and its figures |
+| `PLAN` | Each Saturday that has machines, and then `none`, with how many `machines`, `conflicts` and `uncertain` lines WEEKEND has for it |
 
 - `kind` is `machine`, `outsider`, `untranslated` for an alias whose translation never came, or
   `stand_in` for a company's own address that a translator has used in place of another, such as a

@@ -22,6 +22,15 @@ pub Weekend is Shown {
   }
 }
 
+// The Saturdays come first, by date.
+pub fn Weekend.is_before(self, other: Weekend) -> Bool {
+  match (self, other) {
+    (:saturday(date), :saturday(others)) => date < others
+    (:saturday(_), :undated) => true
+    (:undated, _) => false
+  }
+}
+
 pub type Dates { pub readonly rows: store.Table<Machine, Saturday> = store.Table() }
 
 pub Dates is store.Tables

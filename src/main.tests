@@ -515,3 +515,149 @@ test "a move dates the machines that are in the group at the time, through a res
     expect ask("MOVE bolt:10.0.0.10 none") == ["bolt:10.0.0.10 was=none"]
   })
 }
+
+const demo_config: [u8] = embed "../demo/config.json"
+
+// Asks, and puts "…" in place of the figures of each dependency, which has had one conversation.
+fn ask_briefly(request: Str) -> List<Text> {
+  undated(ask(request))
+    .map(line => line.replace(totals, "…").replace(totals.replace("handshake", "ports"), "…"))
+}
+
+test "the moves are planned, weekend by weekend" {
+  with_server(
+    demo_config.utf8_lossy().replace(`"wait_seconds"`, `"remember_seconds": 4, "wait_seconds"`),
+    () => {
+      export_conversation("acme", "10.0.0.1:50000", "10.0.0.2:5432")
+      lookup = Sent {
+        from: "10.0.0.1:50000",
+        to: "10.0.0.53:53",
+        start: Clock.now() - 2s,
+        protocol: 17,
+      }
+
+      export("acme", packets.netflow5(Clock.now(), [lookup, lookup.answer()]))
+      export_conversation("acme", "10.0.0.1:50000", "30.0.0.1:443")
+      export_conversation("acme", "10.0.0.3:50000", "10.0.0.4:5432")
+      export_conversation("acme", "10.0.0.9:50000", "10.0.0.2:9100")
+      export_conversation("acme", "10.0.0.9:50000", "10.0.0.4:9100")
+      export_conversation("bolt", "10.0.0.9:50000", "10.0.0.2:9100")
+      settle()
+
+      // A monitor holds two applications together.
+      expect ask("GROUPS").map(line => "{line.cut(' ').0}") == ["size=5", "size=2", "size=1"]
+      expect ask_briefly("GROUP acme:10.0.0.1").has("ties acme:10.0.0.9 tcp/9100 acme:10.0.0.2 …")
+      expect ask("PLAN") == ["none machines=8 conflicts=0 uncertain=0"]
+      expect ask("CLIENTS") == [
+        "acme:10.0.0.9 tcp/9100 servers=2",
+        "acme:10.0.0.1 tcp/5432 servers=1",
+        "acme:10.0.0.1 udp/53 servers=1",
+        "acme:10.0.0.3 tcp/5432 servers=1",
+        "bolt:10.0.0.9 tcp/9100 servers=1",
+      ]
+
+      // It's waived, at first the wrong way round.
+      unwaived = ask("GROUPS")
+      expect ask("WAIVE * tcp/9100 acme:10.0.0.9").is_empty() and ask("GROUPS") == unwaived
+      for _ in 0..2 { expect ask("WAIVE acme:10.0.0.9 tcp/9100 *").is_empty() }
+      expect ask("DEPENDENTS acme:10.0.0.2").size == 2
+      waivers: List<Text> = [
+        "* tcp/9100 acme:10.0.0.9 by=ann covers=0",
+        "acme:10.0.0.9 tcp/9100 * by=ann covers=2",
+      ]
+      expect ask("WAIVERS") == waivers
+      expect ask("GROUPS") == [
+        "size=2 uncertain=0 acme:10.0.0.1 acme:10.0.0.2",
+        "size=2 uncertain=0 acme:10.0.0.3 acme:10.0.0.4",
+        "size=2 uncertain=0 bolt:10.0.0.2 bolt:10.0.0.9",
+        "size=1 uncertain=0 acme:10.0.0.9",
+        "size=1 uncertain=0 acme:10.0.0.53",
+      ]
+
+      // Each application gets a weekend.
+      expect ask("MOVE acme:10.0.0.2 2027-03-06")
+        == ["acme:10.0.0.1 was=none", "acme:10.0.0.2 was=none"]
+      expect ask("MOVE acme:10.0.0.3 2027-03-13").size == 2
+      expect ask_briefly("WEEKEND 2027-03-06") == [
+        "moves acme:10.0.0.1",
+        "moves acme:10.0.0.2",
+        "waived acme:10.0.0.9 tcp/9100 acme:10.0.0.2 other=none …",
+        "shared acme:10.0.0.1 udp/53 acme:10.0.0.53 other=none …",
+        "outside acme:10.0.0.1 tcp/443 acme:30.0.0.1 other=none …",
+      ]
+
+      // New traffic turns up between the weekends.
+      export_conversation("acme", "10.0.0.3:50000", "10.0.0.2:5432")
+      export_conversation("acme", "10.0.0.7:50000", "10.0.0.2:5432")
+      export_conversation("acme", "10.0.0.4:50000", "100.64.2.5:443")
+      settle()
+      expect ask("PLAN") == [
+        "2027-03-06 machines=2 conflicts=2 uncertain=0",
+        "2027-03-13 machines=2 conflicts=1 uncertain=1",
+        "none machines=5 conflicts=1 uncertain=0",
+      ]
+      expect ask_briefly("WEEKEND 2027-03-13") == [
+        "moves acme:10.0.0.3",
+        "moves acme:10.0.0.4",
+        "conflict acme:10.0.0.3 tcp/5432 acme:10.0.0.2 other=2027-03-06 …",
+        "uncertain acme:10.0.0.4 tcp/443 bolt:100.64.2.5 other=none …",
+        "waived acme:10.0.0.9 tcp/9100 acme:10.0.0.4 other=none …",
+      ]
+
+      // They move together after all, and that survives a crash.
+      expect ask("MOVE acme:10.0.0.7 2027-03-13") == [
+        "acme:10.0.0.1 was=2027-03-06",
+        "acme:10.0.0.2 was=2027-03-06",
+        "acme:10.0.0.3 was=2027-03-13",
+        "acme:10.0.0.4 was=2027-03-13",
+        "acme:10.0.0.7 was=none",
+      ]
+      if each(false, true) { power_loss() } else { scenarios.kill() }
+      start([])
+      expect ask("WAIVERS") == waivers and ask("WEEKEND 2027-03-06").is_empty()
+      expect ask("PLAN") == [
+        "2027-03-13 machines=5 conflicts=0 uncertain=1",
+        "none machines=4 conflicts=0 uncertain=0",
+      ]
+
+      // A narrower waiver leaves a conflict.
+      expect ask("WAIVE acme:10.0.0.9 * acme:10.0.0.2").is_empty()
+      expect ask("UNWAIVE acme:10.0.0.9 tcp/9100 *").is_empty()
+      plan: List<Text> = [
+        "2027-03-13 machines=5 conflicts=1 uncertain=1",
+        "none machines=4 conflicts=1 uncertain=0",
+      ]
+      expect ask("PLAN") == plan
+      expect ask_briefly("WEEKEND none")[4..6] == [
+        "conflict acme:10.0.0.9 tcp/9100 acme:10.0.0.4 other=2027-03-13 …",
+        "waived acme:10.0.0.9 tcp/9100 acme:10.0.0.2 other=2027-03-13 …",
+      ]
+
+      // Mistakes change nothing.
+      narrowed = ask("WAIVERS")
+      expect send("careless", "AUTH {token}") == "OK 0\n"
+      for request in [
+        "WAIVE * * *",
+        "WAIVE acme:10.0.0.77 * *",
+        "WAIVE * tcp/70000 *",
+        "UNWAIVE acme:10.0.0.9 tcp/9100 *",
+        "MOVE acme:10.0.0.1 2027-03-07",
+        "WEEKEND 2027-02-30",
+        "MOVE acme:30.0.0.1 2027-03-06",
+        "MOVE bolt:100.64.2.5 2027-03-06",
+        "MOVE bolt:10.0.0.1 2027-03-06",
+      ] {
+        expect send("careless", request).starts_with("ERR ")
+      }
+
+      expect ask("PLAN") == plan and ask("WAIVERS") == narrowed
+
+      // Only a planner can take the dates away.
+      expect send("stranger", "MOVE acme:10.0.0.1 none") == "ERR send AUTH first\n"
+      expect ask("PLAN") == plan
+      moved = ask("MOVE acme:10.0.0.1 none")
+      expect moved.size == 6 and moved[5] == "acme:10.0.0.9 was=none"
+      expect ask("PLAN") == ["none machines=9 conflicts=0 uncertain=1"]
+    },
+  )
+}

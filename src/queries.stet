@@ -21,6 +21,7 @@ pub type Query =
   | routers
   | waivers
   | weekend(Weekend)
+  | plan
 
 pub table Refusal | message: Str {
   unknown_command | "unknown command"
@@ -47,6 +48,7 @@ pub fn parse(words: [Str]) -> Query fails Refusal {
     ["ROUTERS"] => :routers
     ["WAIVERS"] => :waivers
     ["WEEKEND", weekend] => :weekend(parse_weekend(weekend))
+    ["PLAN"] => :plan
     else => fail :unknown_command
   }
 }
@@ -93,6 +95,7 @@ pub fn answer(state: State, config: Config, query: Query) -> List<Text> fails Re
     :routers => list_routers(state)
     :waivers => list_waivers(state)
     :weekend(weekend) => list_weekend(state, config, weekend)
+    :plan => list_plan(state, config)
   }
 }
 
@@ -278,5 +281,11 @@ fn list_weekend(state: State, config: Config, weekend: Weekend) -> List<Text> {
   agenda = weekends.agenda(state, config, weekend)
   agenda.moves.map(machine => "moves {machine}") + agenda.entries.map(entry => {
     "{entry.status.name} {entry.link} other={entry.other} {figures(state, entry.link)}"
+  })
+}
+
+fn list_plan(state: State, config: Config) -> List<Text> {
+  weekends.summaries(state, config).map(((weekend, counts)) => {
+    "{weekend} machines={counts.machines} conflicts={counts.conflicts} uncertain={counts.uncertain}"
   })
 }

@@ -70,3 +70,35 @@ fn is_before(a: Entry, b: Entry) -> Bool {
   if a.link.service != b.link.service { return a.link.service < b.link.service }
   a.link.server < b.link.server
 }
+
+// How many lines of these kinds a weekend's agenda has.
+pub data Summary { machines: Int = 0, conflicts: Int = 0, uncertain: Int = 0 }
+
+fn Summary.count(edit self, status: Status) {
+  if status is :conflict { @conflicts += 1 }
+  if status is :uncertain { @uncertain += 1 }
+}
+
+// Each Saturday that has machines, by date, and then the undated. There may be thousands, so this
+// reads the map once for all of them.
+pub fn summaries(state: State, config: Config) -> List<(Weekend, Summary)> {
+  weekends = roster(state, config.companies)
+  var found = Map.of_pairs([(Weekend.undated, Summary {})])
+  for _, weekend in weekends { found.get_or_insert(weekend, Summary {}).machines += 1 }
+
+  waived = state.waivers.waived()
+  for row in state.dependencies.all() {
+    id = row.key()
+    (server, client) = (weekends.get(id.0), weekends.get(id.2))
+    link = queries.link_for(state, waived, id)
+    status = status_of(config, link, is_split: client != server) else continue
+    if client is some(weekend) { found.get_or_insert(weekend, Summary {}).count(status) }
+    if server is some(weekend) and server != client {
+      found.get_or_insert(weekend, Summary {}).count(status)
+    }
+  }
+
+  var listed = found.map((weekend, summary) => (weekend, summary))
+  listed.sort_with((a, b) => a.0.is_before(b.0))
+  listed
+}

@@ -97,3 +97,22 @@ test "a machine keeps its date while the config calls it an outside host" {
   expect bench.run("WEEKEND 2027-03-06")
     == ["moves 10.0.1.1", "conflict 10.0.0.1 tcp/443 10.0.1.1 other=none"]
 }
+
+test "the plan is in order of date, and always ends with the undated" {
+  var bench = Bench {}
+  undated = "none machines=0 conflicts=0 uncertain=0"
+  expect bench.run("PLAN") == [undated]
+
+  bench.see([("10.0.0.1", "10.0.0.2:53"), ("10.0.0.3", "10.0.0.2:53")])
+  for move in ["1 2027-03-06", "2 2028-01-01", "3 1969-12-27"] {
+    _ = bench.run("MOVE acme:10.0.0.{move}")
+  }
+
+  bench.see([("10.0.0.1", "10.0.0.2:443"), ("100.64.2.5", "10.0.0.3:443")])
+  expect bench.run("PLAN") == [
+    "1969-12-27 machines=1 conflicts=0 uncertain=1",
+    "2027-03-06 machines=1 conflicts=1 uncertain=0",
+    "2028-01-01 machines=1 conflicts=1 uncertain=0",
+    undated,
+  ]
+}
