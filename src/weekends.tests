@@ -1,8 +1,9 @@
 import ./bench { Bench, timing }
 import ./changes
 import ./groups { Shared }
+import ./machines { Service }
 import ./packets { nat_event, session_closed }
-import ./samples { networks }
+import ./samples { machine, networks }
 
 fn Bench.config(self) -> Config {
   shared = [Shared.parse("tcp/53") else panic("a typo")]
@@ -115,4 +116,185 @@ test "the plan is in order of date, and always ends with the undated" {
     "2028-01-01 machines=1 conflicts=1 uncertain=0",
     undated,
   ]
+}
+
+// ## A plain model, written from the ticket
+
+// Hosts, services and weekends are numbered in the order that they're listed.
+const hosts: [Str] = [
+  "acme:10.0.0.2",
+  "acme:10.0.0.10",
+  "acme:10.0.5.5",
+  "acme:30.0.0.1",
+  "bolt:10.0.0.2",
+  "bolt:100.64.2.5",
+]
+
+const services: [Str] = ["tcp/53", "tcp/443", "udp/53"]
+const weekend_names: [Str] = ["2027-03-06", "2027-03-13", "none"]
+const stand_in = 2
+const outsider = 3
+const alias = 5
+const shared_service = 0
+const no_date = 2
+
+type Host = Int where 0 <= it < 6
+type OneOfThree = Int where 0 <= it < 3
+
+data Row { client: Host, service: OneOfThree, server: Host }
+
+Row is Ordered
+
+data Rule { client: Host?, service: OneOfThree?, server: Host? }
+
+fn name_in(names: [Str], number: Int?) -> Str {
+  if number is some(at) { names[at] } else { "*" }
+}
+
+fn Rule.words(self) -> Text {
+  "{name_in(hosts, @client)} {name_in(services, @service)} {name_in(hosts, @server)}"
+}
+
+fn Rule.fits(self, row: Row) -> Bool {
+  (@client else row.client) == row.client
+    and (@service else row.service) == row.service
+    and (@server else row.server) == row.server
+}
+
+fn Row.words(self) -> Text { "{hosts[@client]} {services[@service]} {hosts[@server]}" }
+
+fn Row.has(self, host: Int) -> Bool { @client == host or @server == host }
+
+fn Row.is_inside(self) -> Bool { not @has(outsider) and not @has(alias) }
+
+data Model {
+  rows: List<Row> = [],
+  rules: List<Rule> = [],
+  dates: List<Int> = List.filled(6, no_date),
+}
+
+fn Model.is_seen(self, host: Int) -> Bool { @rows.any(row => row.has(host)) }
+
+fn Model.is_own(self, host: Int) -> Bool { host != outsider and host != alias and @is_seen(host) }
+
+fn Model.is_waived(self, row: Row) -> Bool { @rules.any(rule => rule.fits(row)) }
+
+fn Model.is_exempt(self, row: Row) -> Bool { row.service == shared_service or @is_waived(row) }
+
+fn Model.hosts_where(self, test: fn(Int) -> Bool) -> List<Int> {
+  List.filled_by(hosts.size, host => host).filter(host => @is_own(host) and test(host))
+}
+
+fn Model.group(self, member: Int) -> List<Int> {
+  var found = Set.of([member])
+  for _ in hosts {
+    for row in @rows {
+      if row.is_inside() and not @is_exempt(row) and found.any(host => row.has(host)) {
+        found.extend([Int(row.client), Int(row.server)])
+      }
+    }
+  }
+
+  found.keys().sorted()
+}
+
+fn Model.state_of(self, row: Row) -> Str {
+  if row.has(outsider) { return "outside" }
+  if row.service == shared_service { return "shared" }
+  if @is_waived(row) { return "waived" }
+  if row.is_inside() and @dates[row.client] != @dates[row.server] {
+    "conflict"
+  } else {
+    "uncertain"
+  }
+}
+
+fn Model.weekend(self, weekend: Int) -> List<Text> {
+  moving = @hosts_where(host => @dates[host] == weekend)
+  var lines = moving.map(host => "moves {hosts[host]}")
+  for state in ["conflict", "uncertain", "waived", "shared", "outside"] {
+    for row in @rows.sorted() {
+      is_listed = match (moving.has(row.client), moving.has(row.server)) {
+        (true, true) => row.has(stand_in) and not @is_exempt(row)
+        (client, server) => client or server
+      }
+
+      if not is_listed or @state_of(row) != state { continue }
+      other = if moving.has(row.client) { row.server } else { row.client }
+      lines.push("{state} {row.words()} other={weekend_names[@dates[other]]}")
+    }
+  }
+
+  lines
+}
+
+fn Model.plan(self) -> List<Text> {
+  var lines = List<Text>()
+  for weekend, name in weekend_names {
+    listed = @weekend(weekend)
+    counts =
+      ["moves", "conflict", "uncertain"].map(word => listed.count(it => it.starts_with(word)))
+    if counts[0] == 0 and weekend != no_date { continue }
+    lines.push("{name} machines={counts[0]} conflicts={counts[1]} uncertain={counts[2]}")
+  }
+
+  lines
+}
+
+// `unwaive` takes one of the waivers that there are, since a drawn one would seldom be among them.
+type Step = see(Row) | waive(Rule) | unwaive(u8) | move(Host, OneOfThree)
+type Steps = List<Step> where it.size <= 24
+
+fn Bench.expect_reply(edit self, command: Str, expected: List<Text>?) {
+  reply: List<Text>? = some(@run(command)) catch _ { none }
+  expect reply == expected.map(lines => lines.map(line => line.replace("acme:", "")))
+}
+
+test "any traffic, waivers and moves give the plain model's plan" (steps: Steps) {
+  var sample = Bench {}
+  sample.see([("10.0.0.1", "10.0.0.2:443")])
+  dependency = sample.state.dependencies.all().values()[0]
+
+  var bench = Bench {}, model = Model {}
+  bench.state.stand_ins.put(machine(hosts[stand_in]), bench.now)
+  for step in steps {
+    match step {
+      :see(row) => {
+        model.rows.push_unique(row)
+        service = Service.parse(services[row.service]) else panic("a typo")
+        id = (machine(hosts[row.server]), service, machine(hosts[row.client]))
+        bench.state.dependencies.put(id, dependency)
+      }
+      :waive(rule) => {
+        is_valid = rule.words() != "* * *" and [rule.client, rule.server].all(end => {
+          end is not some(host) or model.is_seen(host)
+        })
+
+        bench.expect_reply("WAIVE {rule.words()}", if is_valid { some([]) } else { none })
+        if is_valid { model.rules.push_unique(rule) }
+      }
+      :unwaive(choice) => {
+        if model.rules.is_empty() { continue }
+        command = "UNWAIVE {model.rules.remove(choice % model.rules.size).words()}"
+        bench.expect_reply(command, some([]))
+        bench.expect_reply(command, none)
+      }
+      :move(member, weekend) => {
+        group = if model.is_own(member) { model.group(member) } else { [] }
+        lines = group.map(host => "{hosts[host]} was={weekend_names[model.dates[host]]}")
+        command = "MOVE {hosts[member]} {weekend_names[weekend]}"
+        bench.expect_reply(command, if group.is_empty() { none } else { some(lines) })
+        for host in group { model.dates[host] = weekend }
+      }
+    }
+
+    for weekend, name in weekend_names {
+      bench.expect_reply("WEEKEND {name}", model.weekend(weekend))
+    }
+
+    bench.expect_reply("PLAN", model.plan())
+    bench.expect_reply("WAIVERS", model.rules.map(rule => {
+      "{rule.words()} by=ann covers={model.rows.count(row => rule.fits(row))}"
+    }))
+  }
 }
