@@ -661,3 +661,86 @@ test "the moves are planned, weekend by weekend" {
     },
   )
 }
+
+// A monitor, 10.0.0.9, watches both 10.0.0.2 and 10.0.0.4.
+fn export_monitoring() {
+  for host in [2, 4] {
+    export_conversation("acme", "10.0.0.9:50000", "10.0.0.{host}:9100")
+  }
+
+  settle()
+}
+
+test "whatever fails, a change is made whole or not at all, and kept once it's answered" {
+  (change, question) = each(
+    ("MOVE acme:10.0.0.2 2027-03-06", "WEEKEND 2027-03-06"),
+    ("WAIVE * tcp/9100 *", "WAIVERS"),
+    ("UNWAIVE * tcp/22 *", "WAIVERS"),
+  )
+  with_server(scenario: () => {
+    export_monitoring()
+    expect ask("WAIVE * tcp/22 *").is_empty()
+    map = ask("DEPENDENCIES acme:10.0.0.9")
+    before = ask(question)
+    var reply = ""
+    simulate(() => { reply = send("unlucky", "AUTH {token}\n{change}") })
+    power_loss()
+    start([])
+    after = ask(question)
+
+    _ = send("lucky", "AUTH {token}\n{change}")
+    whole = ask(question)
+    expect whole != before and (after == before or after == whole)
+    if reply.starts_with("OK 0\nOK ") { expect after == whole }
+    if reply.contains("nothing has changed") { expect after == before }
+    expect ask("DEPENDENCIES acme:10.0.0.9") == map
+  })
+}
+
+test "planners who change the plan at once take turns, while records come in" {
+  with_server(scenario: () => {
+    export_monitoring()
+    changes = [
+      "MOVE acme:10.0.0.2 2027-03-06",
+      "MOVE acme:10.0.0.4 2027-03-13",
+      "WAIVE * tcp/22 *",
+      "WAIVE * tcp/22 *",
+    ]
+    var replies = List<Text>()
+    simulate(only: [], () => {
+      replies = tasks.map_index(changes.size + 1, i => {
+        if changes.get(i) is some(change) { return send("planner-{i}", "AUTH {token}\n{change}") }
+        export_conversation("acme", "10.0.0.9:50001", "10.0.0.2:9100")
+        ""
+      })
+    })
+
+    // One move came first, and the other found the whole group on its weekend.
+    (first, last) = if replies[0].contains("was=none") { (0, 1) } else { (1, 0) }
+    dates = ["2027-03-06", "2027-03-13"]
+    expect replies[first].count("was=none") == 3 and replies[last].count("was={dates[first]}") == 3
+    settle()
+    expect ask("PLAN") == [
+      "{dates[last]} machines=3 conflicts=0 uncertain=0",
+      "none machines=0 conflicts=0 uncertain=0",
+    ]
+    expect replies[2..4].all(reply => reply == "OK 0\nOK 0\n")
+    expect ask("WAIVERS") == ["* tcp/22 * by=ann covers=0"]
+    expect ask("DEPENDENTS acme:10.0.0.2")[0].contains(" conversations=2 ")
+  })
+}
+
+test "nothing is changed without a planner's token" {
+  greeting = each("", "AUTH\n", "AUTH 00000000000000000000000000000000\n")
+  with_server(scenario: () => {
+    export_monitoring()
+    expect ask("WAIVE * tcp/22 *").is_empty()
+    before = [ask("WAIVERS"), ask("PLAN")]
+    for change in ["WAIVE * tcp/9100 *", "UNWAIVE * tcp/22 *", "MOVE acme:10.0.0.2 2027-03-06"] {
+      expect write_bytes("stranger", "{greeting}{change}\n{change}\n", 1s).is_closed()
+      scenarios.close("stranger")
+    }
+
+    expect [ask("WAIVERS"), ask("PLAN")] == before
+  })
+}
