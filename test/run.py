@@ -1,6 +1,7 @@
 #!/usr/bin/env python3
 """Runs the built server on real sockets: under load, on the largest datagrams, through a kill, and
 with too little memory."""
+import itertools
 import random
 import struct
 import time
@@ -76,7 +77,16 @@ def saved_rows_of_outside_hosts_leave_room_for_the_groups():
         send(netflow5([(2, 50_000, 1)]))
         wait_until("every host is counted", lambda: totals()[0] == 1
                    and len(ask("DEPENDENCIES acme:10.0.1.50")) == hosts // 50)
-        time.sleep(4)  # The conversations have been forgotten by now.
+
+        # Conversations are forgotten in turn, and once the last one is, a record near it is late.
+        ports = itertools.count(50_001)
+
+        def the_last_is_forgotten():
+            send(netflow5([(2, next(ports), 1)]))
+            time.sleep(0.5)
+            return counter("late") > 0
+
+        wait_until("every conversation is forgotten", the_last_is_forgotten)
 
     with server("outside", STET_MEMORY="48M"):
         pair = "size=2 uncertain=0 acme:10.0.0.1 acme:10.0.0.2"
