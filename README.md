@@ -140,20 +140,31 @@ map together is only tested.
 5. **Never forgotten.** No change to the store removes a dependency, or takes away any of its dates,
    days, conversations or bytes. That's also checked on every change. Surviving a crash or a power
    failure is only tested.
-6. **Groups.** If a saved dependency is between two of the companies' machines, and nothing in
-   `shared` matches it, `GROUPS` has a line with both, and none with just one. `GROUP` begins with
-   such a line for its machine. Only tested: reading `shared`, sending the lines, the `uncertain`
-   count, and that untied machines stay apart.
+6. **Groups.** If a saved dependency is between two of the companies' machines, and no saved waiver
+   and nothing in `shared` matches it, `GROUPS` has a line with both, and none with just one. `GROUP`
+   begins with such a line for its machine. Only tested: reading `shared`, sending the lines, the
+   `uncertain` count, and that untied machines stay apart.
 7. **Access.** Only a listed router's datagram is queued, and under its port's company. Until a client
    has given a valid token, its connection doesn't read the map, and replies only with fixed refusals.
    The limits in package.stet keep other modules from the store.
 8. **Shared rows.** As in 2, each new byte goes to one row, and two of the companies' own machines
    never share one. Only tested: the limit of 100, counting conversations, and telling one host's
    late copy from another's new conversation.
+9. **Weekends.** If a saved dependency is between two of the companies' machines on different
+   weekends, it's in the list that WEEKEND is written from, for each of them. It's a conflict there
+   exactly when no saved waiver and nothing in `shared` matches it. Only tested: writing the lines,
+   their order and `other`, the rest of the list, and PLAN's counts.
+10. **The plan.** A connection changes nothing until it has given a valid token, and the limits in
+    package.stet keep other code from the functions that edit the plan. A planner's change touches
+    nothing but the plan, and nothing at all if it's refused as a mistake. Only MOVE changes a date.
+    It puts its machine on that weekend, and takes both or neither of two machines that are tied.
+    Only tested: reading the commands, which waivers WAIVE and UNWAIVE leave, that MOVE takes nobody
+    outside the group, and that a change is whole and survives a crash.
 
 No datagram can overflow a number or go out of bounds in the decoders.
 
-**Also only tested:** the formats, clock correction, which end serves, rhythms, and stand-ins.
+**Also only tested:** the formats, clock correction, which end serves, rhythms, stand-ins, CLIENTS
+and WAIVERS. The plan's commands are compared with [a plain model](src/weekends.tests).
 [One test](src/model.tests) makes up traffic through gateways, pairs of translators and load
 balancers. Routers with wrong clocks report it in every format, in any order and with losses, and the
 map is compared with the truth. The formats were tested on datagrams written from the RFCs, and not

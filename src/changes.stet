@@ -1,6 +1,7 @@
 // The commands by which planners change the plan. Each returns its reply's lines.
 import ./config { Config }
 import ./dates { Weekend }
+import ./groups { Link }
 import ./machines { Machine, Service }
 import ./queries { Refusal }
 import ./state { State }
@@ -33,6 +34,16 @@ fn parse_pattern(client: Str, service: Str, server: Str) -> Pattern {
 
 pub fn apply(edit state: State, config: Config, planner: Str, change: Change) -> List<Text>
     fails Refusal {
+  // Only the plan changes, and only a move changes a date. A refusal changes nothing.
+  claim identical(state, State { ..old state, waivers: state.waivers, dates: state.dates })
+  claim if change is :move(_, _) {
+    identical(state.waivers, (old state).waivers)
+  } else {
+    identical(state.dates, (old state).dates)
+  }
+
+  claim if fails { identical(state, old state) }
+
   match change {
     :waive(pattern) => {
       if pattern.client is some(client) { queries.check_seen(state, client) }
@@ -47,6 +58,19 @@ pub fn apply(edit state: State, config: Config, planner: Str, change: Change) ->
 
 // The group is found in the same change that dates it, so no waiver or traffic can come between.
 fn move(edit state: State, config: Config, member: Machine, weekend: Weekend) -> List<Text> {
+  claim if succeeds { state.dates.of(member) == weekend }
+
+  // A move never parts two machines that are tied. Either both go to its weekend, or both stay.
+  claim every link: Link {
+    if queries.is_saved(old state, link)
+        and groups.effect_of(config.companies, config.shared, link) is :ties {
+      (every end in [link.client, link.server] { state.dates.of(end) == weekend })
+        or every end in [link.client, link.server] {
+          state.dates.of(end) == (old state).dates.of(end)
+        }
+    }
+  }
+
   queries.check_seen(state, member)
   group = queries.group_of(config, queries.links_to_group(state, config.companies), member)
   lines = group.members.map(machine => "{machine} was={state.dates.of(machine)}")

@@ -157,7 +157,7 @@ pub fn link_for(state: State, waived: Waived, id: DependencyKey) -> Link {
   Link { client, service, server, has_stand_in, is_waived: waived.covers(id) }
 }
 
-spec fn is_saved(state: State, link: Link) -> Bool {
+pub spec fn is_saved(state: State, link: Link) -> Bool {
   state.dependencies.row((link.server, link.service, link.client)) is not none
     and link.has_stand_in == (state.stand_ins.has(link.client) or state.stand_ins.has(link.server))
     and link.is_waived == state.waivers.covers(link.key())

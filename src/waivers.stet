@@ -74,9 +74,7 @@ pub fn Waivers.remove(edit self, pattern: Pattern) -> Bool {
 pub fn Waivers.oldest_first(self) -> List<Waiver> { @rows.all().values() }
 
 pub spec fn Waivers.covers(self, id: DependencyKey) -> Bool {
-  any number: Int {
-    @rows.row(number) is some(waiver) and waiver.pattern.matches(id)
-  }
+  any (_, waiver) in @rows.entries() { waiver.pattern.matches(id) }
 }
 
 // The waivers' patterns, gathered to be tried on many dependencies.
@@ -85,7 +83,7 @@ pub type Waived { patterns: Set<Pattern> }
 pub fn Waivers.waived(self) -> Waived {
   claim every id: DependencyKey { result.covers(id) == @covers(id) }
 
-  Waived { patterns: Set.of(@oldest_first().map(waiver => waiver.pattern)) }
+  Waived { patterns: Set.of(@rows.all().to_list().map(((_, waiver)) => waiver.pattern)) }
 }
 
 pub fn Waived.covers(self, id: DependencyKey) -> Bool {

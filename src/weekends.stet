@@ -2,6 +2,7 @@
 import ./companies { Companies }
 import ./config { Config }
 import ./dates { Weekend }
+import ./dependency { DependencyKey }
 import ./groups { Link }
 import ./machines { Machine }
 import ./queries
@@ -15,15 +16,70 @@ pub data Entry { status: Status, link: Link, other: Weekend }
 
 pub data Agenda { moves: List<Machine>, entries: List<Entry> }
 
+spec fn is_inside(companies: Companies, id: DependencyKey) -> Bool {
+  companies.kind_of(id.0) is :machine and companies.kind_of(id.2) is :machine
+}
+
+// The dependency is between two of the companies' machines, and just one of them is on the weekend.
+spec fn is_parted_by(
+  state: State,
+  companies: Companies,
+  id: DependencyKey,
+  weekend: Weekend,
+) -> Bool {
+  state.dependencies.row(id) is not none
+    and is_inside(companies, id)
+    and (state.dates.of(id.0) == weekend) != (state.dates.of(id.2) == weekend)
+}
+
+spec fn has_warning(state: State, config: Config, entries: [Entry], id: DependencyKey) -> Bool {
+  any entry in entries {
+    entry.link.key() == id
+      and (entry.status is :conflict)
+        == not (groups.is_shared(config.shared, entry.link) or state.waivers.covers(id))
+  }
+}
+
+spec fn is_true_to(state: State, weekends: Map<Machine, Weekend>) -> Bool {
+  every machine: Machine {
+    (weekends.get(machine) else :undated) == state.dates.of(machine)
+  }
+}
+
 // Each machine that has a date, and each of the companies' own in the map that has none.
 fn roster(state: State, companies: Companies) -> Map<Machine, Weekend> {
-  var found = Map<Machine, Weekend>()
-  for row in state.dates.rows.all() { found[row.key()] = :saturday(row.value()) }
-  for row in state.dependencies.all() {
-    (server, _, client) = row.key()
-    for end in [client, server] {
-      if companies.kind_of(end) is :machine and not found.has(end) { found[end] = :undated }
+  claim is_true_to(state, result)
+  claim every id: DependencyKey {
+    if state.dependencies.row(id) is not none and is_inside(companies, id) {
+      result.has(id.0) and result.has(id.2)
     }
+  }
+
+  var found = Map<Machine, Weekend>()
+  for row in state.dates.rows.all() {
+    invariant every machine, weekend in found { weekend == state.dates.of(machine) }
+    invariant every machine: Machine {
+      if state.dates.rows.row(machine) is not none and _rest.rows_left().get(machine) is none {
+        found.has(machine)
+      }
+    }
+
+    found[row.key()] = :saturday(row.value())
+  }
+
+  for row in state.dependencies.all() {
+    invariant is_true_to(state, found)
+    invariant every id: DependencyKey {
+      if state.dependencies.row(id) is not none
+          and _rest.rows_left().get(id) is none
+          and is_inside(companies, id) {
+        found.has(id.0) and found.has(id.2)
+      }
+    }
+
+    (server, _, client) = row.key()
+    if companies.kind_of(client) is :machine { _ = found.get_or_insert(client, :undated) }
+    if companies.kind_of(server) is :machine { _ = found.get_or_insert(server, :undated) }
   }
 
   found
@@ -46,10 +102,25 @@ fn status_of(config: Config, link: Link, is_split: Bool) -> Status? {
 }
 
 pub fn agenda(state: State, config: Config, weekend: Weekend) -> Agenda {
+  // **Weekends.** A dependency between two weekends is listed under each, and it's a conflict
+  // unless it's shared or waived.
+  claim every id: DependencyKey {
+    if is_parted_by(state, config.companies, id, weekend) {
+      has_warning(state, config, result.entries, id)
+    }
+  }
+
   weekends = roster(state, config.companies)
   waived = state.waivers.waived()
   var entries = List<Entry>()
   for row in state.dependencies.all() {
+    invariant every done: DependencyKey {
+      if is_parted_by(state, config.companies, done, weekend)
+          and _rest.rows_left().get(done) is none {
+        has_warning(state, config, entries, done)
+      }
+    }
+
     id = row.key()
     (server, client) = (weekends.get(id.0), weekends.get(id.2))
     if client != weekend and server != weekend { continue }
