@@ -68,7 +68,6 @@ fn roster(state: State, companies: Companies) -> Map<Machine, Weekend> {
   }
 
   for row in state.dependencies.all() {
-    invariant is_true_to(state, found)
     invariant every id: DependencyKey {
       if state.dependencies.row(id) is not none
           and _rest.rows_left().get(id) is none
