@@ -46,6 +46,8 @@ There are none.
   addresses, and sFlow aren't read. `ROUTERS` shows them as `unusable` or `malformed`.
 - In shared rows, the last forgotten conversation's end is kept for about a million dependencies. A
   record there that began before the ends that made way may be a copy, so it's `late` and adds no bytes.
+- An answer is built whole, and WEEKEND's takes about 500 bytes for each dependency in it. If that
+  doesn't fit in `STET_MEMORY`, the connection is reset. `WEEKEND none` may list every outside row.
 
 ## Other rules
 
@@ -88,6 +90,7 @@ There are none.
   matches rows by their names, so one for an alias doesn't cover the machine behind it.
 - A waiver's `covers` counts every dependency that matches, even if it's shared, has an outside host
   or matches another waiver.
+- A change that can't be saved gets an `ERR` that says whether it may have been saved anyway.
 - Any planner may remove any waiver. One that's removed and made again is the newest.
 - If the config stops calling a dated machine one of the companies' own, it's still listed on its
   weekend, but its dependencies are no conflicts. It has no group, so it can't be moved meanwhile.

@@ -35,6 +35,64 @@ With your own dates, that prints:
     size=2 uncertain=0 bolt:10.0.0.2 bolt:10.0.0.3
     size=1 uncertain=0 bolt:10.0.0.53
 
+## Planning a weekend
+
+This goes on from the demo, with `…` for a dependency's figures. All planners share one plan, and a
+change is on the disk before it's answered.
+
+1. **Find what holds a group together.** `CLIENTS` puts the machines that use the most servers first,
+   which is where a monitor or a backup host shows up. `GROUP` gives each tie's rhythm and bytes.
+
+       > GROUP acme:10.0.0.2
+       size=4 uncertain=0 acme:10.0.0.1 acme:10.0.0.2 acme:10.0.0.7 bolt:10.0.0.1
+       ties acme:10.0.0.1 tcp/5432 acme:10.0.0.2 …
+       ties acme:10.0.0.7 tcp/5432 acme:10.0.0.2 …
+       ties bolt:10.0.0.1 tcp/5432 acme:10.0.0.2 …
+
+2. **Waive what can stretch across a move.** The group splits at once. If `covers` is 0, check that
+   the client comes first.
+
+       > WAIVE bolt:10.0.0.1 tcp/5432 *
+       > WAIVERS
+       bolt:10.0.0.1 tcp/5432 * by=ann covers=1
+
+3. **Give each group a Saturday.** Only MOVE changes a date, so a machine that joins the group later
+   doesn't get it. The weekend `none` holds the machines without one, and a move there takes it away.
+
+       > MOVE acme:10.0.0.2 2027-03-06
+       acme:10.0.0.1 was=none
+       acme:10.0.0.2 was=none
+       acme:10.0.0.7 was=none
+       > MOVE bolt:10.0.0.1 2027-03-13
+       bolt:10.0.0.1 was=none
+
+4. **Read what has to keep working.**
+
+       > WEEKEND 2027-03-13
+       moves bolt:10.0.0.1
+       waived bolt:10.0.0.1 tcp/5432 acme:10.0.0.2 other=2027-03-06 …
+       shared bolt:10.0.0.1 udp/53 bolt:10.0.0.53 other=none …
+
+   They're listed in this order. If several fit, the last is the dependency's state.
+
+   | State | Meaning |
+   |-|-|
+   | `conflict` | Both ends are the companies' own machines or stand-ins, on different weekends |
+   | `uncertain` | An end is an alias with no translation, or a stand-in on the same weekend as the other |
+   | `waived` | A waiver matches it |
+   | `shared` | The config's `shared` matches it |
+   | `outside` | An end is an outside host |
+
+5. **Look at PLAN again before each move.** A monthly job that turns up between two weekends is a
+   conflict under both, and so is a dependency whose waiver is removed. Waive it, or MOVE either end
+   to bring the whole group together.
+
+       > UNWAIVE bolt:10.0.0.1 tcp/5432 *
+       > PLAN
+       2027-03-06 machines=3 conflicts=1 uncertain=0
+       2027-03-13 machines=1 conflicts=1 uncertain=0
+       none machines=3 conflicts=0 uncertain=0
+
 ## Commands
 
 A request is one line. The reply is `OK n` and then n lines, or `ERR` and a reason. A machine's name
@@ -101,7 +159,7 @@ reports a static translation once at most, so list those in `static`. IPv6 and t
 On one core it kept up with 30,000 flow records a second. Allow about 800 bytes of memory for each
 remembered conversation, translated session and dependency, and 100 for each record of a lasting
 connection in the last `remember_seconds`. Shared rows take up to 25 MB more. Keep all that under
-half of `STET_MEMORY`.
+half of `STET_MEMORY`. With 60,000 dependencies and 5,000 waivers, the slowest command took 0.6 s.
 
 ## What's proved
 
