@@ -2,7 +2,11 @@
 
 ## Open questions
 
-There are none.
+- What does an address by itself mean if the map has it under more than one company? The ticket says
+  that it stands for "the machine in the map that has that address", and there may be two. Choosing
+  one would break rule 1, so the command is refused with their full names. That holds even if one is
+  only an outside host, or only one of them has a waiver. So an address that works today is refused
+  once the other company's machine at that address turns up.
 
 ## Rules that must always hold
 
@@ -23,6 +27,8 @@ There are none.
    whenever it was first seen. It's a conflict unless it's shared or waived.
 10. Only a planner with a token changes a waiver or a date. Each change is made whole or not at all,
     survives a crash once it's answered, and alters no dependency.
+11. A command that's accepted with an address answers, and changes the plan, exactly as it would with
+    that machine's full name. A full name never stands for any other machine.
 
 ## Known limits
 
@@ -84,6 +90,9 @@ There are none.
   it has waited `wait_seconds`.
 - Records that come before their template are lost. Templates survive a restart.
 - A machine is in the map only once it has a dependency. Asking about any other is an error.
+- An address by itself is looked up in the map, and not in the config. So it doesn't find the machine
+  behind a static alias, or a host in a shared row. A company that has left the config still counts
+  while the map has its machines, both for their addresses and as the start of a full name.
 - Anything that isn't a command closes a planner's connection, and so do ten idle minutes. A command
   with too few or too many words isn't one.
 - A waiver may name all three parts, and any name in the map, even an alias or an outside host. It
