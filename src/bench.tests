@@ -1,5 +1,6 @@
 // The collector without its sockets and its disk, on a clock that the test moves.
 import ./companies { Companies }
+import ./dependency { Dependency }
 import ./intake { Datagram }
 import ./packets { Sent }
 import ./routers
@@ -64,4 +65,12 @@ pub fn Bench.settle(edit self) -> List<Text> {
 
 pub fn Bench.count_of(self, router: Str, counter: routers.Counter) -> Int {
   @state.routers.get(router.replace("/", ":10.255.0."))?.counts.get(counter) else 0
+}
+
+// For a test that puts rows straight into the map.
+pub fn any_dependency() -> Dependency {
+  var bench = Bench {}
+  bench.export_both("acme/1", bench.request())
+  _ = bench.settle()
+  bench.state.dependencies.all().values()[0]
 }

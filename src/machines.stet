@@ -27,6 +27,8 @@ pub fn Machine.outside(company: Str) -> Machine {
   Machine { company: "{company}:outside", address: Address { high: 0, low: 0 } }
 }
 
+pub fn Machine.is_shared_name(self) -> Bool { @company.has(':') }
+
 // Reads a name such as "acme:10.0.0.1" or "acme:outside".
 pub fn Machine.parse(name: Str) -> Machine? {
   (company, address) = name.cut(':')
@@ -36,7 +38,7 @@ pub fn Machine.parse(name: Str) -> Machine? {
 
 pub Machine is Shown {
   fn text(self) -> Text {
-    if @company.has(':') { @company } else { "{@company}:{@address.ip()}" }
+    if @is_shared_name() { @company } else { "{@company}:{@address.ip()}" }
   }
 }
 

@@ -4,6 +4,7 @@ import ./companies { Companies }
 import ./config { Config }
 import ./dates { Weekend }
 import ./dependency { Dependency, DependencyKey }
+import ./directory
 import ./groups { Group, Link }
 import ./machines { Machine, Service }
 import ./routers { Counter }
@@ -101,9 +102,7 @@ pub fn answer(state: State, config: Config, query: Query) -> List<Text> fails Re
 
 // An empty list for a mistyped name would say that the machine is safe to switch off.
 pub fn check_seen(state: State, machine: Machine) {
-  as_server = state.dependencies.count_under(machine)
-  as_client = state.dependencies.all_by(it => it.client).under(machine).limit(1).count()
-  if as_server == 0 and as_client == 0 { fail Refusal.never_seen }
+  if not directory.has(state, machine) { fail Refusal.never_seen }
 }
 
 fn describe(

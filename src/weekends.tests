@@ -1,4 +1,4 @@
-import ./bench { Bench, timing }
+import ./bench { Bench, any_dependency, timing }
 import ./changes
 import ./groups { Shared }
 import ./machines { Service }
@@ -251,10 +251,7 @@ fn Bench.expect_reply(edit self, command: Str, expected: List<Text>?) {
 }
 
 test "any traffic, waivers and moves give the plain model's plan" (steps: Steps) {
-  var sample = Bench {}
-  sample.see([("10.0.0.1", "10.0.0.2:443")])
-  dependency = sample.state.dependencies.all().values()[0]
-
+  dependency = any_dependency()
   var bench = Bench {}, model = Model {}
   bench.state.stand_ins.put(machine(hosts[stand_in]), bench.now)
   for step in steps {

@@ -1,0 +1,41 @@
+// Finds the machines that are in the map.
+import ./machines { Address, Machine }
+import ./state { State }
+
+const last_address = Address { high: u64.max_value(), low: u64.max_value() }
+
+pub fn has(state: State, machine: Machine) -> Bool {
+  state.dependencies.count_under(machine) > 0
+    or state.dependencies.all_by(it => it.client).under(machine).limit(1).count() > 0
+}
+
+// The companies with a machine in the map, which may include some that have left the config. The
+// rows are in order of company, so this reads just the first of each.
+pub fn companies(state: State) -> Set<Text> {
+  var found = Set<Text>()
+  var servers = state.dependencies.all().limit(1).keys()
+  while servers.first() is some((server, _, _)) {
+    if not server.is_shared_name() { found.add(server.company) }
+    servers = state.dependencies.all().after(last_of(server.company)).limit(1).keys()
+  }
+
+  var clients = state.dependencies.all_by(it => it.client).limit(1).keys()
+  while clients.first() is some((_, _, client)) {
+    if not client.is_shared_name() { found.add(client.company) }
+    clients =
+      state.dependencies.all_by(it => it.client).after(last_of(client.company)).limit(1).keys()
+  }
+
+  found
+}
+
+fn last_of(company: Str) -> Machine { Machine { company, address: last_address } }
+
+// They're in order of company.
+pub fn with_address(state: State, address: Address) -> List<Machine> {
+  companies(state)
+    .keys()
+    .sorted()
+    .map(company => Machine { company, address })
+    .filter(machine => has(state, machine))
+}
