@@ -10,25 +10,28 @@ import ./waivers { Pattern, Waiver }
 pub type Change = waive(Pattern) | unwaive(Pattern) | move(Machine, Weekend)
 
 // Returns none if the words are some other command, or none at all.
-pub fn parse(words: [Str]) -> Change? fails Refusal {
+pub fn parse(state: State, config: Config, words: [Str]) -> Change? fails Refusal {
   match words {
-    ["WAIVE", client, service, server] => :waive(parse_pattern(client, service, server))
-    ["UNWAIVE", client, service, server] => :unwaive(parse_pattern(client, service, server))
-    ["MOVE", name, weekend] => :move(queries.parse_machine(name), queries.parse_weekend(weekend))
+    ["WAIVE", client, service, server] =>
+      :waive(parse_pattern(state, config, client, service, server))
+    ["UNWAIVE", client, service, server] =>
+      :unwaive(parse_pattern(state, config, client, service, server))
+    ["MOVE", name, weekend] =>
+      :move(queries.parse_machine(state, config, name), queries.parse_weekend(weekend))
     else => none
   }
 }
 
-fn parse_pattern(client: Str, service: Str, server: Str) -> Pattern {
+fn parse_pattern(state: State, config: Config, client: Str, service: Str, server: Str) -> Pattern {
   if client == "*" and service == "*" and server == "*" { fail Refusal.waives_all }
   Pattern {
-    client: if client == "*" { none } else { queries.parse_machine(client) },
+    client: if client == "*" { none } else { queries.parse_machine(state, config, client) },
     service: if service == "*" {
       none
     } else {
       Service.parse(service) else fail Refusal.bad_service
     },
-    server: if server == "*" { none } else { queries.parse_machine(server) },
+    server: if server == "*" { none } else { queries.parse_machine(state, config, server) },
   }
 }
 

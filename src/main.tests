@@ -166,7 +166,8 @@ test "a row whose translation came too late is marked, and its machine stays in 
 test "a name that's mistyped is refused, and not said to have no dependents" {
   with_server(scenario: () => {
     expect send("planner", "AUTH {token}") == "OK 0\n"
-    expect send("planner", "DEPENDENTS 10.0.0.2").starts_with("ERR a machine's name")
+    expect send("planner", "DEPENDENTS 10.0.0").starts_with("ERR a machine's name")
+    expect send("planner", "DEPENDENTS 10.0.0.2") == "ERR that machine isn't in the map\n"
     expect send("planner", "DEPENDENTS acme:10.0.0.2") == "ERR that machine isn't in the map\n"
   })
 }
@@ -449,7 +450,7 @@ test "a bad waiver is refused with its reason, and the connection stays open" {
     expect send("planner", "AUTH {token}\nWAIVE * tcp/9100 *") == "OK 0\nOK 0\n"
     for (request, reason) in [
       ("WAIVE * * *", "a waiver must name"),
-      ("WAIVE 10.0.0.9 * *", "a machine's name"),
+      ("WAIVE 10.0.0.0/24 * *", "a machine's name"),
       ("WAIVE * * acme:*", "a machine's name"),
       ("WAIVE * 9100 *", "a service is like"),
       ("WAIVE bolt:10.0.0.9 * acme:10.0.0.2", "that machine isn't in the map"),
@@ -742,5 +743,126 @@ test "nothing is changed without a planner's token" {
     }
 
     expect [ask("WAIVERS"), ask("PLAN")] == before
+  })
+}
+
+// NetFlow 5 has no room for IPv6.
+fn export_ipv6_conversation(router: Str, from: Str, to: Str) {
+  request = Sent { from, to, start: Clock.now() - 2s }
+  records = [request, request.answer()].map(flow => packets.flow_values(flow))
+  export(router, packets.ipfix(Clock.now(), records))
+}
+
+test "planners give addresses by themselves" {
+  text = demo_config.utf8_lossy()
+    .replace(`"wait_seconds"`, `"remember_seconds": 4, "wait_seconds"`)
+    .replace("\"],\n      \"aliases\": [\"100.64.2", `", "fd00::/8"], "aliases": ["100.64.2`)
+  with_server(text, () => {
+    export_conversation("acme", "10.0.0.1:50000", "10.0.0.2:5432")
+    export_conversation("acme", "10.0.0.1:50000", "30.0.0.1:443")
+    export_conversation("acme", "10.0.0.1:50000", "100.64.2.5:443")
+    export_conversation("acme", "10.0.0.9:50000", "10.0.0.2:9100")
+    export_conversation("bolt", "10.2.0.1:50000", "10.2.0.2:443")
+    export_ipv6_conversation("bolt", "[fd00::1]:50000", "[fd00::2]:22")
+    settle()
+
+    // An address is found as a server or as a client, however it's spelled.
+    expect ask_briefly("DEPENDENTS 10.0.0.2")
+      == ["acme:10.0.0.1 tcp/5432 kind=machine …", "acme:10.0.0.9 tcp/9100 kind=machine …"]
+    expect ask_briefly("DEPENDENCIES 10.2.0.1") == ["bolt:10.2.0.2 tcp/443 kind=machine …"]
+    expect ask("DEPENDENTS 10.0.0.9").is_empty()
+    for address in ["fd00::1", "fd00:0:0:0:0:0:0:1"] {
+      expect ask_briefly("GROUP {address}") == [
+        "size=2 uncertain=0 bolt:fd00::1 bolt:fd00::2",
+        "ties bolt:fd00::1 tcp/22 bolt:fd00::2 …",
+      ]
+    }
+
+    // So are an outside host and an alias, with their full names' errors.
+    for address in ["30.0.0.1", "100.64.2.5"] {
+      expect ask_briefly("DEPENDENTS {address}") == ["acme:10.0.0.1 tcp/443 kind=machine …"]
+    }
+
+    expect send("careless", "AUTH {token}") == "OK 0\n"
+    for request in ["GROUP 30.0.0.1", "MOVE 100.64.2.5 2027-03-06"] {
+      expect send("careless", request) == "ERR only the companies' own machines are in groups\n"
+    }
+
+    // The plan is kept under full names, through a crash.
+    for name in ["10.0.0.9", "acme:10.0.0.9"] { expect ask("WAIVE {name} tcp/9100 *").is_empty() }
+    waivers: List<Text> = ["acme:10.0.0.9 tcp/9100 * by=ann covers=1"]
+    expect ask("WAIVERS") == waivers
+    expect ask("MOVE 10.0.0.2 2027-03-06") == ["acme:10.0.0.1 was=none", "acme:10.0.0.2 was=none"]
+    expect ask("MOVE 10.2.0.2 2027-03-13") == ["bolt:10.2.0.1 was=none", "bolt:10.2.0.2 was=none"]
+    scenarios.close("careless")
+    scenarios.kill()
+    start([])
+    expect ask("WAIVERS") == waivers
+    expect ask("PLAN") == [
+      "2027-03-06 machines=2 conflicts=0 uncertain=1",
+      "2027-03-13 machines=2 conflicts=0 uncertain=0",
+      "none machines=3 conflicts=0 uncertain=0",
+    ]
+
+    // A waiver is removed in either form.
+    for request in [
+      "WAIVE acme:10.0.0.1 * 10.0.0.2",
+      "UNWAIVE 10.0.0.1 * acme:10.0.0.2",
+      "UNWAIVE 10.0.0.9 tcp/9100 *",
+    ] {
+      expect ask(request).is_empty()
+    }
+
+    plan: List<Text> = [
+      "2027-03-06 machines=2 conflicts=1 uncertain=1",
+      "2027-03-13 machines=2 conflicts=0 uncertain=0",
+      "none machines=3 conflicts=1 uncertain=0",
+    ]
+    expect ask("WAIVERS").is_empty() and ask("PLAN") == plan
+
+    // Mistakes change nothing.
+    expect send("careless", "AUTH {token}") == "OK 0\n"
+    for (request, reason) in [
+      ("DEPENDENTS 10.0.0.77", "that machine isn't in the map"),
+      ("MOVE 10.0.0.77 2027-03-06", "that machine isn't in the map"),
+      ("WAIVE 10.0.0.1 * 10.0.0.77", "that machine isn't in the map"),
+      ("UNWAIVE 10.0.0.9 tcp/9100 *", "there's no such waiver"),
+      ("MOVE 10.0.0.1 2027-03-07", "a weekend is"),
+      ("GROUP outside", "a machine's name"),
+      ("DEPENDENTS 10.0.0", "a machine's name"),
+      ("WAIVE 10.0.0.0/24 * *", "a machine's name"),
+    ] {
+      expect send("careless", request).starts_with("ERR {reason}")
+    }
+
+    expect ask("WAIVERS").is_empty() and ask("PLAN") == plan
+  })
+}
+
+test "an address is refused once both companies have it, and the plan stays as it was" {
+  (from, to) = each(("10.0.0.9:50000", "10.0.0.7:22"), ("10.0.0.7:50000", "10.0.0.9:22"))
+  with_server(scenario: () => {
+    export_monitoring()
+    expect ask("WAIVE 10.0.0.9 * *").is_empty()
+    export_conversation("bolt", from, to)
+    settle()
+
+    before = [ask("WAIVERS"), ask("PLAN")]
+    expect send("careless", "AUTH {token}") == "OK 0\n"
+    for request in [
+      "DEPENDENTS 10.0.0.9",
+      "DEPENDENCIES ::ffff:10.0.0.9",
+      "GROUP 10.0.0.9",
+      "MOVE 10.0.0.9 2027-03-06",
+      "WAIVE 10.0.0.9 tcp/9100 acme:10.0.0.2",
+      "WAIVE * * 10.0.0.9",
+      "UNWAIVE 10.0.0.9 * *",
+    ] {
+      expect send("careless", request)
+        == "ERR that address could be acme:10.0.0.9 or bolt:10.0.0.9, so give a full name\n"
+    }
+
+    expect [ask("WAIVERS"), ask("PLAN")] == before
+    expect ask("UNWAIVE acme:10.0.0.9 * *").is_empty()
   })
 }

@@ -1,4 +1,5 @@
 // Answers the planners' questions. Each answer is a list of lines.
+import addr
 import time
 import ./companies { Companies }
 import ./config { Config }
@@ -6,7 +7,7 @@ import ./dates { Weekend }
 import ./dependency { Dependency, DependencyKey }
 import ./directory
 import ./groups { Group, Link }
-import ./machines { Machine, Service }
+import ./machines { Address, Machine, Service }
 import ./routers { Counter }
 import ./state { State }
 import ./waivers { Waived }
@@ -24,28 +25,46 @@ pub type Query =
   | weekend(Weekend)
   | plan
 
-pub table Refusal | message: Str {
-  unknown_command | "unknown command"
-  bad_name        | "a machine's name is like acme:10.0.0.1"
-  bad_service     | "a service is like tcp/443"
-  bad_weekend     | "a weekend is a Saturday like 2027-03-06, or none"
-  busy            | "busy"
-  not_a_machine   | "only the companies' own machines are in groups"
-  never_seen      | "that machine isn't in the map"
-  waives_all      | "a waiver must name a client, a service or a server"
-  no_waiver       | "there's no such waiver"
-  not_saved       | "that couldn't be saved, and nothing has changed"
-  maybe_saved     | "that may or may not have been saved"
+pub type Refusal =
+  | unknown_command
+  | bad_name
+  | bad_service
+  | bad_weekend
+  | busy
+  | not_a_machine
+  | never_seen
+  | ambiguous(List<Machine>)
+  | waives_all
+  | no_waiver
+  | not_saved
+  | maybe_saved
+
+pub fn Refusal.message(self) -> Text {
+  match self {
+    :unknown_command => "unknown command"
+    :bad_name => "a machine's name is like acme:10.0.0.1"
+    :bad_service => "a service is like tcp/443"
+    :bad_weekend => "a weekend is a Saturday like 2027-03-06, or none"
+    :busy => "busy"
+    :not_a_machine => "only the companies' own machines are in groups"
+    :never_seen => "that machine isn't in the map"
+    :ambiguous(machines) =>
+      "that address could be {machines.map(each => "{each}").join(" or ")}, so give a full name"
+    :waives_all => "a waiver must name a client, a service or a server"
+    :no_waiver => "there's no such waiver"
+    :not_saved => "that couldn't be saved, and nothing has changed"
+    :maybe_saved => "that may or may not have been saved"
+  }
 }
 
-pub fn parse(words: [Str]) -> Query fails Refusal {
+pub fn parse(state: State, config: Config, words: [Str]) -> Query fails Refusal {
   match words {
-    ["DEPENDENTS", name] => :dependents(parse_machine(name))
-    ["DEPENDENCIES", name] => :dependencies(parse_machine(name))
+    ["DEPENDENTS", name] => :dependents(parse_machine(state, config, name))
+    ["DEPENDENCIES", name] => :dependencies(parse_machine(state, config, name))
     ["SERVICES"] => :services
     ["CLIENTS"] => :clients
     ["GROUPS"] => :groups
-    ["GROUP", name] => :group(parse_machine(name))
+    ["GROUP", name] => :group(parse_machine(state, config, name))
     ["ROUTERS"] => :routers
     ["WAIVERS"] => :waivers
     ["WEEKEND", weekend] => :weekend(parse_weekend(weekend))
@@ -54,7 +73,24 @@ pub fn parse(words: [Str]) -> Query fails Refusal {
   }
 }
 
-pub fn parse_machine(name: Str) -> Machine { Machine.parse(name) else fail Refusal.bad_name }
+// Reads a full name, or an address that just one machine in the map has.
+pub fn parse_machine(state: State, config: Config, name: Str) -> Machine {
+  address =
+    bare_address(state, config, name) else return Machine.parse(name) else fail Refusal.bad_name
+
+  found = directory.with_address(state, address)
+  if found.size > 1 { fail Refusal.ambiguous(found) }
+  found.first() else fail Refusal.never_seen
+}
+
+// A company may have a name like "cafe", and then "cafe:fd00::1" is a full name.
+fn bare_address(state: State, config: Config, word: Str) -> Address? {
+  ip = try addr.parse(word)
+  start = word.cut(':').0
+  is_company = config.companies.all.any(company => company.name == start)
+    or directory.companies(state).has(start)
+  if is_company { none } else { Address.of(ip) }
+}
 
 pub fn parse_weekend(text: Str) -> Weekend { Weekend.parse(text) else fail Refusal.bad_weekend }
 

@@ -52,7 +52,7 @@ pub fn handle_connection(edit connection: listener.Connection, config: Config, t
     connection.mark_idle()  // A shutdown doesn't wait for a connection that is between requests.
     line = connection.read_line(max_line_size).utf8_lossy()
     lines = respond(config, planner, line) catch refusal {
-      connection.send("ERR {refusal.message}\n")
+      connection.send("ERR {refusal.message()}\n")
 
       // The client may be speaking some other protocol.
       if refusal is :unknown_command { return }
@@ -66,11 +66,14 @@ pub fn handle_connection(edit connection: listener.Connection, config: Config, t
 
 fn respond(config: Config, planner: Str, line: Str) -> List<Text> {
   words = line.words().list()
-  if changes.parse(words) is some(change) { return save(config, planner, change) }
-  query = queries.parse(words)
+  if changes.parse(database.state(), config, words) is some(change) {
+    return save(config, planner, change)
+  }
+
+  state = database.state()
+  query = queries.parse(state, config, words)
 
   // A long answer mustn't keep the routers' datagrams waiting.
-  state = database.state()
   cores.compute(() => queries.answer(state, config, query)) else fail Refusal.busy
 }
 

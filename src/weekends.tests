@@ -19,10 +19,10 @@ fn Bench.see(edit self, uses: [(Str, Str)]) {
 // A planner's command, with the figures and "acme:" left out of its reply.
 fn Bench.run(edit self, command: Str) -> List<Text> {
   words = command.words().list()
-  lines = if changes.parse(words) is some(change) {
+  lines = if changes.parse(@state, @config(), words) is some(change) {
     changes.apply(edit @state, @config(), "ann", change)
   } else {
-    queries.answer(@state, @config(), queries.parse(words))
+    queries.answer(@state, @config(), queries.parse(@state, @config(), words))
   }
 
   lines.map(line => line.cut_text(" rhythm=").0.replace("acme:", ""))
