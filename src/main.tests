@@ -866,3 +866,26 @@ test "an address is refused once both companies have it, and the plan stays as i
     expect ask("UNWAIVE acme:10.0.0.9 * *").is_empty()
   })
 }
+
+test "a move by address is refused if the other company's machine turns up while it waits" {
+  with_server(with_statics([("100.64.1.2", "10.0.0.2")]), () => {
+    export_monitoring()
+
+    // This will tie bolt's 10.0.0.9 to the group of acme's.
+    export_conversation("bolt", "10.0.0.9:50000", "100.64.1.2:9100")
+    scenarios.set_disk_fault(:slow(1s))
+    var replies = List<Text>()
+    simulate(only: [], () => {
+      replies = tasks.map_index(20, i => {
+        _ = tasks.sleep(i * 500ms)
+        send("planner-{i}", "AUTH {token}\nMOVE 10.0.0.9 none")
+      })
+    })
+
+    // The early ones move acme's three machines, and none moves bolt's.
+    moved = "OK 0\nOK 3\n" + [2, 4, 9].map(host => "acme:10.0.0.{host} was=none\n").join("")
+    refused =
+      "OK 0\nERR that address could be acme:10.0.0.9 or bolt:10.0.0.9, so give a full name\n"
+    expect Set.of(replies) == Set.of([moved, refused])
+  })
+}

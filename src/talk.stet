@@ -7,7 +7,7 @@ import server/config { Tokens }
 import server/listener
 import server/rules
 import server/saved_state
-import ./changes { Change }
+import ./changes
 import ./config as setup { Config }
 import ./queries { Refusal }
 import ./state { database }
@@ -66,8 +66,10 @@ pub fn handle_connection(edit connection: listener.Connection, config: Config, t
 
 fn respond(config: Config, planner: Str, line: Str) -> List<Text> {
   words = line.words().list()
-  if changes.parse(database.state(), config, words) is some(change) {
-    return save(config, planner, change)
+
+  // A mistake in the words is refused here, even if the store is busy or can't save.
+  if changes.parse(database.state(), config, words) is not none {
+    return save(config, planner, words)
   }
 
   state = database.state()
@@ -78,11 +80,12 @@ fn respond(config: Config, planner: Str, line: Str) -> List<Text> {
 }
 
 // Returns once the change is on the disk.
-fn save(config: Config, planner: Str, change: Change) -> List<Text> fails Refusal {
-  database.change(
-    rules.no_caller(),
-    (state, _) => changes.apply(edit state, config, planner, change),
-  ) catch error.Error(e) {
+fn save(config: Config, planner: Str, words: [Str]) -> List<Text> fails Refusal {
+  database.change(rules.no_caller(), (state, _) => {
+    // They're read again, since another company's machine may have turned up at an address in them.
+    change = changes.parse(state, config, words) else panic("these words are a change")
+    changes.apply(edit state, config, planner, change)
+  }) catch error.Error(e) {
     Log.line("couldn't save a planner's change: {e}")
     fail if e.had_no_effect() { Refusal.not_saved } else { Refusal.maybe_saved }
   }
