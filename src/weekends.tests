@@ -1,5 +1,6 @@
 import ./bench { Bench, any_dependency, timing }
 import ./changes
+import ./dependency { DependencyKey }
 import ./groups { Shared }
 import ./machines { Service }
 import ./packets { nat_event, session_closed }
@@ -163,6 +164,11 @@ fn Rule.fits(self, row: Row) -> Bool {
 
 fn Row.words(self) -> Text { "{hosts[@client]} {services[@service]} {hosts[@server]}" }
 
+fn Row.key(self) -> DependencyKey {
+  service = Service.parse(services[@service]) else panic("a typo")
+  (machine(hosts[@server]), service, machine(hosts[@client]))
+}
+
 fn Row.has(self, host: Int) -> Bool { @client == host or @server == host }
 
 fn Row.is_inside(self) -> Bool { not @has(outsider) and not @has(alias) }
@@ -258,9 +264,7 @@ test "any traffic, waivers and moves give the plain model's plan" (steps: Steps)
     match step {
       :see(row) => {
         model.rows.push_unique(row)
-        service = Service.parse(services[row.service]) else panic("a typo")
-        id = (machine(hosts[row.server]), service, machine(hosts[row.client]))
-        bench.state.dependencies.put(id, dependency)
+        bench.state.dependencies.put(row.key(), dependency)
       }
       :waive(rule) => {
         is_valid = rule.words() != "* * *" and [rule.client, rule.server].all(end => {
@@ -293,5 +297,68 @@ test "any traffic, waivers and moves give the plain model's plan" (steps: Steps)
     bench.expect_reply("WAIVERS", model.rules.map(rule => {
       "{rule.words()} by=ann covers={model.rows.count(row => rule.fits(row))}"
     }))
+  }
+}
+
+// ## Addresses by themselves
+
+type Verb = dependents | dependencies | group | move | waive | unwaive
+
+// A host, and whether it's given by its address alone.
+data Given { host: Host, is_short: Bool }
+
+fn address_of(host: Int) -> Str { hosts[host].cut(':').1 else panic("a typo") }
+
+fn Given.word(self) -> Str {
+  if @is_short { address_of(@host) } else { hosts[@host] }
+}
+
+// The full name that it stands for. An address must be that of exactly one host that's been seen.
+fn Model.full_name(self, given: Given) -> Str? {
+  if not given.is_short { return hosts[given.host] }
+  seen = List
+    .filled_by(hosts.size, host => host)
+    .filter(host => @is_seen(host) and address_of(host) == given.word())
+  if seen.size == 1 { hosts[seen[0]] } else { none }
+}
+
+fn Verb.command(self, first: Str, second: Str) -> Text {
+  match self {
+    :dependents | :dependencies | :group => "{@name.upper_ascii()} {first}"
+    :move => "MOVE {first} 2027-03-06"
+    :waive | :unwaive => "{@name.upper_ascii()} {first} * {second}"
+  }
+}
+
+fn Bench.reply(edit self, command: Str) -> List<Text> {
+  @run(command) catch refusal { ["ERR {refusal.message()}"] }
+}
+
+type Turn = see(Row) | ask(Verb, Given, Given)
+type Turns = List<Turn> where it.size <= 24
+
+test "an address does what its one machine's full name does, or is refused" (turns: Turns) {
+  dependency = any_dependency()
+  var short = Bench {}, full = Bench {}, model = Model {}
+  for turn in turns {
+    match turn {
+      :see(row) => {
+        model.rows.push_unique(row)
+        short.state.dependencies.put(row.key(), dependency)
+        full.state.dependencies.put(row.key(), dependency)
+      }
+      :ask(verb, first, drawn) => {
+        second = if verb is :waive | :unwaive { drawn } else { first }
+        command = verb.command(first.word(), second.word())
+        if (model.full_name(first), model.full_name(second)) is (some(a), some(b)) {
+          expect short.reply(command) == full.reply(verb.command(a, b))
+        } else {
+          expect short.run(command) fails :never_seen | :ambiguous(_)
+        }
+      }
+    }
+
+    expect short.state.waivers.oldest_first() == full.state.waivers.oldest_first()
+    expect short.state.dates.rows.all().to_list() == full.state.dates.rows.all().to_list()
   }
 }
