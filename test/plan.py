@@ -32,6 +32,7 @@ def a_large_plan_is_quick_while_records_come_in():
         wait_until("every client is counted",
                    lambda: ask("SERVICES") == [f"acme:10.0.0.1 tcp/443 dependents={clients}"])
         names = [f"acme:10.0.{host >> 8}.{host & 255}" for host in range(2, 2 + waivers)]
+        names[::2] = [name.removeprefix("acme:") for name in names[::2]]
         list(pool.map(ask, [f"WAIVE {name} tcp/443 *" for name in names]))
 
         before = counter("datagrams")
@@ -53,6 +54,14 @@ def a_large_plan_is_quick_while_records_come_in():
                     f"2027-03-13 machines=1 conflicts={tied - 1} uncertain=0",
                     f"none machines={waivers} conflicts=0 uncertain=0"]
             assert quickly("PLAN") == plan
+
+            # The same goes for addresses by themselves, and these leave the plan as it was.
+            assert len(quickly("DEPENDENTS 10.0.0.1")) == clients
+            assert len(quickly("DEPENDENCIES 10.0.0.2")) == 1
+            assert len(quickly("GROUP 10.0.0.1")) == tied
+            assert len(quickly("MOVE 10.0.0.2 none")) == 1
+            assert quickly("WAIVE 10.0.0.2 * 10.0.0.1") == []
+            assert quickly("UNWAIVE 10.0.0.2 * 10.0.0.1") == []
         finally:
             finished.set()
 
