@@ -38,7 +38,7 @@ pub fn Machine.parse(name: Str) -> Machine? {
 
 pub Machine is Shown {
   fn text(self) -> Text {
-    if @is_shared_name() { @company } else { "{@company}:{@address.ip()}" }
+    if @company.has(':') { @company } else { "{@company}:{@address.ip()}" }
   }
 }
 
