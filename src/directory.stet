@@ -31,11 +31,20 @@ pub fn companies(state: State) -> Set<Text> {
 
 fn last_of(company: Str) -> Machine { Machine { company, address: last_address } }
 
+pub spec fn is_at(state: State, address: Address, machine: Machine) -> Bool {
+  machine.address == address and companies(state).has(machine.company) and has(state, machine)
+}
+
 // They're in order of company.
 pub fn with_address(state: State, address: Address) -> List<Machine> {
-  companies(state)
-    .keys()
-    .sorted()
-    .map(company => Machine { company, address })
-    .filter(machine => has(state, machine))
+  claim every machine: Machine { result.has(machine) == is_at(state, address, machine) }
+  claim result.all_distinct(machine => machine)
+
+  candidates = companies(state).keys().map(company => Machine { company, address })
+  prove every machine: Machine {
+    candidates.has(machine)
+      == (machine.address == address and companies(state).has(machine.company))
+  }
+
+  candidates.filter(machine => has(state, machine)).sorted()
 }

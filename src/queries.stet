@@ -75,10 +75,35 @@ pub fn parse(state: State, config: Config, words: [Str]) -> Query fails Refusal 
 
 // Reads a full name, or an address that just one machine in the map has.
 pub fn parse_machine(state: State, config: Config, name: Str) -> Machine {
+  // A word is read as a full name if it begins with a company's name, or isn't an address.
+  spec companies = directory.companies(state)
+  spec start = name.cut(':').0
+  spec is_full = addr.parse(name) is none
+    or companies.has(start)
+    or any company in config.companies.all { company.name == start }
+  claim if is_full {
+    if Machine.parse(name) is some(named) { succeeds and result == named } else { fails }
+  }
+
+  // **Two companies.** An address is accepted exactly when one company has it, and no other.
+  claim if not is_full and addr.parse(name) is some(ip) {
+    every machine: Machine {
+      (succeeds and result == machine)
+        == (directory.is_at(state, Address.of(ip), machine) and every other: Machine {
+          if directory.is_at(state, Address.of(ip), other) { other == machine }
+        })
+    }
+  }
+
   address =
     bare_address(state, config, name) else return Machine.parse(name) else fail Refusal.bad_name
 
   found = directory.with_address(state, address)
+  prove if found.size > 1 {
+    found[0] != found[1]
+      and every end in [found[0], found[1]] { directory.is_at(state, address, end) }
+  }
+
   if found.size > 1 { fail Refusal.ambiguous(found) }
   found.first() else fail Refusal.never_seen
 }
