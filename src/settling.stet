@@ -50,6 +50,7 @@ fn with_flows_placed(edit state: State, companies: Companies, take delivery: Del
   }
 
   for choices in replace(edit delivery.unplaced, []) {
+    // Each sighting so far was already placed, or has been placed by a session.
     invariant every seen in delivery.sightings {
       (old delivery).sightings.has(seen)
         or any place_by_session(_, _, _) returned some(placed) { placed == seen }
