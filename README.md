@@ -96,7 +96,8 @@ change is on the disk before it's answered.
 ## Commands
 
 A request is one line. The reply is `OK n` and then n lines, or `ERR` and a reason. A machine's name
-is its company and its address. The connection isn't encrypted, so keep it local or in a tunnel.
+is its company and its address, and a command also takes [the address by itself](#an-address-by-itself).
+The connection isn't encrypted, so keep it local or in a tunnel.
 
 | Command | Lists |
 |-|-|
@@ -125,6 +126,26 @@ is its company and its address. The connection isn't encrypted, so keep it local
   counts the days with any use, in UTC. `bytes_in` went to the server, and `bytes_out` came from it.
 - `basis` says how the server was told from the client. From the surest down, it's `handshake`,
   `known_service`, `ports`, `timing` or `guess`.
+
+### An address by itself
+
+Wherever a command takes a machine, an IPv4 or IPv6 address stands for the machine in the map that
+has it. Replies still give full names, and a waiver is the same one in either form. In the demo:
+
+    > DEPENDENCIES 10.0.0.7
+    acme:10.0.0.2 tcp/5432 kind=machine …
+    > WAIVE 10.0.0.7 tcp/5432 acme:10.0.0.2
+    > WAIVERS
+    acme:10.0.0.7 tcp/5432 acme:10.0.0.2 by=ann covers=1
+    > MOVE 10.0.0.2 2027-03-06
+    ERR that address could be acme:10.0.0.2 or bolt:10.0.0.2, so give a full name
+
+An address is refused if the map doesn't have it, or has it under more than one company. The map
+only knows the traffic that it has seen, so if an address came from one company's list, check that
+the machine found is that company's.
+
+A word that begins with a company's name and a colon is always a full name, and the config's
+`shared` takes only those.
 
 ### Outside hosts
 
@@ -218,6 +239,10 @@ map together is only tested.
     It puts its machine on that weekend, and takes both or neither of two machines that are tied.
     Only tested: reading the commands, which waivers WAIVE and UNWAIVE leave, that MOVE takes nobody
     outside the group, and that a change is whole and survives a crash.
+11. **Addresses.** An address is accepted exactly when just one machine is found to have it, and is
+    then read as that machine. A word that begins with a company's name and a colon is only ever read
+    as a full name. Only tested: finding the map's companies and machines, and that the whole command
+    then does what it does with the full name.
 
 No datagram can overflow a number or go out of bounds in the decoders.
 
