@@ -184,70 +184,66 @@ half of `STET_MEMORY`. With 60,000 dependencies and 5,000 waivers, the slowest c
 
 ## What's proved
 
-The numbers are those of the rules in [NOTES.md](NOTES.md). The proofs start from decoded records,
-and take the store's word for what it keeps. Each is about one stage, and that the stages make a true
-map together is only tested.
+Each item is the proved part of the rule with that number in [NOTES.md](NOTES.md), and then the part
+that's only tested. Each proof is about one stage of the work. That the stages make a true map
+together is only tested, and [REVIEWS.md](REVIEWS.md) has cases where they don't.
 
-1. **Two companies.** Each address in a flow or a translation that's taken in belongs to the company
-   whose port it came to, unless the operator declared it an alias. On the gateway's port, it belongs
-   to the company whose alias it is, or is shown behind. Failing that, it's given to a company only if
-   a gateway's session is found for that company and no other. After that, a flow's ends are only
-   replaced by ones from those translations or from `static`. Only tested: finding that session,
-   reading `static`, and refusing a config with overlapping aliases or a bad `static` entry.
-2. **Bytes.** If no place reports more of a direction's bytes than were sent, their total is no more
-   than that, and it's exact if one reported them all. Counting a conversation adds only what's new,
-   to just one row, and each direction's bytes stay its own. That row is that client's dependency on
-   that server, where only an outside host may go by its shared name.
-   Two flows have the same key exactly when they have the same protocol and ends. Only tested:
-   telling places apart, finding a key's conversations by their times, repeated datagrams and records,
-   copies of forgotten conversations, and waiting for a translation.
-3. **Attempts.** A conversation yields something for the map exactly when it's answered, as NOTES.md
-   defines that, for every set of flags and every size. So it yields nothing if one end's records are
-   all attempts or bare resets, or if one end was never heard. Nor does it if the records with flags
-   show one end's attempt, the other's refusal and nothing more. Where no router gives TCP flags, a
-   refused attempt with data still looks answered. Waiting for the flags to come is only tested.
-4. **Translators.** A flow joins a conversation only if the kept records lead back to one sender and
-   one receiver and to no other, and then it's theirs. At each step the candidates include everyone
-   shown holding the key within five seconds of the flow. They include the holder of a session that
-   it began or ended in, unless another record comes between or is near that end. Nobody is a
-   candidate but by a record that near, or by a session's start or end with no other between it and
-   the flow. A flow that no record or static alias is about stays as it is, and a static alias leads
-   to its machine only where no record leads further back. A server's bindings count exactly when
-   the flow is near one of their records, or after a creation or before a deletion with no other
-   between, unless that time's records were dropped. Only tested: that a translated flow does get
-   through, which records are kept, and finding a session that's logged under a static alias.
-5. **Never forgotten.** No change to the store removes a dependency, or takes away any of its dates,
-   days, conversations or bytes. That's also checked on every change. Surviving a crash or a power
-   failure is only tested.
-6. **Groups.** If a saved dependency is between two of the companies' machines, and no saved waiver
-   and nothing in `shared` matches it, `GROUPS` has a line with both, and none with just one. `GROUP`
-   begins with such a line for its machine. Only tested: reading `shared`, sending the lines, the
-   `uncertain` count, and that untied machines stay apart.
-7. **Access.** Only a listed router's datagram is queued, and under its port's company. Until a client
-   has given a valid token, its connection doesn't read the map, and replies only with fixed refusals.
-   The limits in package.stet keep other modules from the store.
-8. **Shared rows.** As in 2, each new byte goes to one row, and two of the companies' own machines
-   never share one. Only tested: the limit of 100, counting conversations, and telling one host's
-   late copy from another's new conversation.
-9. **Weekends.** If a saved dependency is between two of the companies' machines on different
-   weekends, it's in the list that WEEKEND is written from, for each of them. It's a conflict there
-   exactly when no saved waiver and nothing in `shared` matches it. Only tested: writing the lines,
-   their order and `other`, the rest of the list, and PLAN's counts.
+These are only tested for every rule: reading the config, the routers' formats and the planners'
+commands, writing out the replies, and surviving a crash or a power failure.
+
+1. **Two companies.** An alias belongs to the company that declared it. Any other address belongs to
+   the company whose port the record came to. On the gateway's port, it belongs to the company whose
+   alias it's translated to or from, or else to the only company that a gateway's session is found
+   for. After that, only a translator's record or `static` can replace a flow's sender or receiver.
+   Only tested: finding the gateway's session.
+2. **Bytes.** Copies from different places never add up: the total for each direction of a
+   conversation is the most that any one place reported. Counting it adds just the bytes that aren't
+   yet marked as counted, in the right direction, to one row. That's the row for its client, service
+   and server, though an outside host's may be shared. Only tested: keeping that mark, telling places
+   apart, gathering a conversation's records, waiting for a translation, and telling a repeated or
+   late copy from new traffic.
+3. **Attempts.** A conversation counts exactly when it's answered, as NOTES.md defines that. So it
+   doesn't count if one end was never heard, or sent only attempts or bare resets. Nor does it if the
+   records with TCP flags show just an attempt and its refusal. Where no router gives flags, a refused
+   attempt with data still looks answered. Only tested: waiting for the flags to come.
+4. **Translators.** A flow is counted only if the translators' records lead to just one sender and one
+   receiver, and then it's theirs. Everyone that the records show holding its port within five seconds
+   of the flow is considered. So is the holder of a session that the flow began or ended in, unless
+   another record comes between or close by. Further off than five seconds, a session that's known to
+   have ended, or not yet begun, doesn't count. Records come before `static`, and a flow that neither
+   is about stays as it is. If records are lost, the rest may lead to the wrong machine. Only tested:
+   which records are kept, finding a session that's logged under another of the server's addresses,
+   and that a translated flow is counted at all, and not left out as `ambiguous`.
+5. **Never forgotten.** Once a dependency is in the map, no change removes it, or takes away any of its
+   dates, days, conversations or bytes. That's also checked on every change.
+6. **Groups.** If the map has a dependency between two of the companies' machines, and it's neither
+   waived nor shared, `GROUPS` puts the two in one group. When `GROUP` answers, it gives a group from
+   that list that has its machine. Only tested: the `uncertain` count, and that machines with nothing
+   to tie them stay apart.
+7. **Access.** Only a listed router's datagram is taken in, and under its port's company. Until a
+   client has given a valid token, its connection doesn't read the map, and it gets only fixed
+   refusals. The limits in package.stet keep other code from the saved data.
+8. **Shared rows.** Each new byte goes to one row, and a dependency between two of the companies' own
+   machines always has a row to itself. Only tested: the limit of 100, counting conversations, and
+   telling one host's late copy from another's new conversation.
+9. **Weekends.** If the map has a dependency between two of the companies' machines on different
+   weekends, `WEEKEND` finds it for both. It's a conflict exactly when it's neither waived nor shared.
+   Only tested: the rest of that list, its order, `other`, and PLAN's counts.
 10. **The plan.** A connection changes nothing until it has given a valid token, and the limits in
-    package.stet keep other code from the functions that edit the plan. A planner's change touches
-    nothing but the plan, and nothing at all if it's refused as a mistake. Only MOVE changes a date.
-    It puts its machine on that weekend, and takes both or neither of two machines that are tied.
-    Only tested: reading the commands, which waivers WAIVE and UNWAIVE leave, that MOVE takes nobody
-    outside the group, and that a change is whole and survives a crash.
-11. **Addresses.** An address is accepted exactly when just one machine is found to have it, and is
-    then read as that machine. A word that begins with a company's name and a colon is only ever read
-    as a full name. Only tested: finding the map's companies and machines, and that the whole command
-    then does what it does with the full name.
+    package.stet keep other code from editing the plan. A planner's change touches only the plan, and
+    nothing at all if it's refused as a mistake. Only MOVE changes a date. A MOVE that's accepted puts
+    its machine on that weekend, and takes both or neither of two tied machines. Only tested:
+    that it brings the whole group when some of it is on that weekend already, that it takes nobody
+    else, that a change is saved whole, and which waivers WAIVE and UNWAIVE leave.
+11. **Addresses.** An address by itself is accepted exactly when just one machine in the map is found
+    to have it, and then it stands for that machine. A word that begins with a company's name and a
+    colon is only ever read as a full name. Only tested: finding the map's companies and machines, and
+    that the command then does just what it does with the full name.
 
-No datagram can overflow a number or go out of bounds in the decoders.
+It's also proved that no datagram can overflow a number or go out of bounds in the code that decodes it.
 
-**Also only tested:** the formats, clock correction, which end serves, rhythms, stand-ins, CLIENTS
-and WAIVERS. The plan's commands are compared with [a plain model](src/weekends.tests).
+**Also only tested:** clock correction, which end serves, rhythms, stand-ins, CLIENTS and WAIVERS.
+The plan's commands are compared with [a plain model](src/weekends.tests).
 [One test](src/model.tests) makes up traffic through gateways, pairs of translators and load
 balancers. Routers with wrong clocks report it in every format, in any order and with losses, and the
 map is compared with the truth. The formats were tested on datagrams written from the RFCs, and not
