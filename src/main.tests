@@ -3,7 +3,7 @@ import tasks
 import server/scenarios {
   checkpoint, power_loss, send_sigterm, start, udp_connect_to, wait, write_bytes,
 }
-import ./packets { Sent }
+import ./packets { Sent, Value, flow_values, nat_event, session_closed, session_opened }
 
 with scenarios
 
@@ -887,5 +887,74 @@ test "a move by address is refused if the other company's machine turns up while
     refused =
       "OK 0\nERR that address could be acme:10.0.0.9 or bolt:10.0.0.9, so give a full name\n"
     expect Set.of(replies) == Set.of([moved, refused])
+  })
+}
+
+fn timed_config(wait_seconds: Int = 2, remember_seconds: Int = 20) -> Text {
+  config_text.replace(
+    `"wait_seconds": 2`,
+    "\"wait_seconds\": {wait_seconds}, \"remember_seconds\": {remember_seconds}",
+  )
+}
+
+fn export_records(router: Str, records: [List<Value>]) {
+  export(router, packets.ipfix(Clock.now(), records))
+}
+
+fn export_flows(router: Str, flows: [Sent]) {
+  export_records(router, flows.map(flow => flow_values(flow)))
+}
+
+// The answer's lines, without the figures that depend on the time of day.
+fn ask_for_rows(request: Str) -> List<Text> {
+  undated(ask(request)).map(line => {
+    line.words()
+      .filter(word => not word.starts_with("rhythm=") and not word.starts_with("days="))
+      .join(" ")
+  })
+}
+
+// The gateway logs a session for each poll, to these of bolt's hosts. Acme's router reports all the
+// polls in one record.
+fn poll(hosts: [Int]) {
+  polls = Sent {
+    from: "10.0.0.2:50000",
+    to: "100.64.2.5:161",
+    start: Clock.now() - hosts.size * 45s,
+    length: (hosts.size - 1) * 45s,
+    bytes: u32(hosts.size * 100),
+    protocol: 17,
+  }
+
+  for index, host in hosts {
+    opened = polls.start + index * 45s
+    at_bolt = Sent { ..polls, from: "100.64.1.9:{40_000 + index}", to: "10.0.0.{host}:161" }
+    export_records("gateway", [
+      nat_event(session_opened, opened, polls, at_bolt),
+      nat_event(session_closed, opened + 30s, polls, at_bolt),
+    ])
+  }
+
+  export_flows("acme", [polls, polls.answer(polls.bytes * 9)])
+  wait(20s)
+}
+
+test "a poller is listed though one flow record spans many of its sessions" {
+  polls = each(15, 100)
+  with_server(timed_config(), () => {
+    poll(List.filled(polls, 5))
+    expect ask_for_rows("DEPENDENTS bolt:10.0.0.5") == [
+      "acme:10.0.0.2 udp/161 kind=machine conversations=1"
+        + " bytes_in={polls * 100} bytes_out={polls * 900} basis=ports",
+    ]
+    expect ask("GROUPS") == ["size=2 uncertain=0 acme:10.0.0.2 bolt:10.0.0.5"]
+    expect not ask("ROUTERS").any(line => line.contains("ambiguous"))
+  })
+}
+
+test "a poller's record is ambiguous if one of its sessions led to another machine" {
+  with_server(timed_config(), () => {
+    poll(List.filled_by(20, index => if index == 4 { 6 } else { 5 }))
+    expect ask("GROUPS").is_empty() and ask("ROUTERS")[0].contains(" ambiguous=2")
   })
 }
