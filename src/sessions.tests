@@ -1,0 +1,57 @@
+// Makes up sessions that are all logged in time, and checks that their traffic is listed under its
+// real machines, with its bytes counted once.
+import random
+import ./bench { Bench }
+import ./packets { Sent, nat_event, session_closed, session_opened }
+
+// Waits until even a flow with no translation is in the map.
+fn Bench.settle_fully(edit self) -> List<Text> {
+  for _ in 0..4 { _ = @settle() }
+  @settle()
+}
+
+type Sessions = Int where 1 <= it <= 128  // Each has two of a port's 256 records.
+
+// For each translator on the way, whether it gives every session a new port.
+type Way = List<Bool> where 1 <= it.size <= 3
+
+test "a record that spans many sessions is listed, unless they lead to different machines" (
+  given: Sessions,
+  way: Way,
+  seed: u64,
+) {
+  sessions = each(given, 128)
+  has_two_servers = each(false, sessions > 1)
+  var bench = Bench {}, rng = random.new(seed)
+  odd_one = rng.below(sessions)
+  polls = Sent {
+    ..bench.request(),
+    start: bench.now - sessions * 45s,
+    length: (sessions - 1) * 45s,
+  }
+
+  for index in 0..sessions {
+    var before = Sent { ..polls, start: polls.start + index * 45s }
+    host = if has_two_servers and index == odd_one { 2 } else { 1 }
+    for hop, has_new_ports in way {
+      after = Sent {
+        ..before,
+        from: "10.0.5.{hop}:{40_000 + if has_new_ports { index } else { 0 }}",
+        to: if hop + 1 < way.size { "10.0.6.{hop}:443" } else { "10.0.1.{host}:443" },
+      }
+
+      bench.receive("acme/{hop + 7}", packets.ipfix(bench.now, [
+        nat_event(session_opened, before.start, before, after),
+        nat_event(session_closed, before.start + 30s, before, after),
+      ]))
+      before = after
+    }
+  }
+
+  bench.export_both("acme/1", polls)
+  if has_two_servers {
+    expect bench.settle_fully().is_empty() and bench.count_of("acme/1", :ambiguous) == 2
+  } else {
+    expect bench.settle_fully() == ["acme:10.0.0.1 > acme:10.0.1.1 tcp/443 x1 1000/9000"]
+  }
+}
