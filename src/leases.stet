@@ -27,6 +27,11 @@ fn Mark.excludes(self, flow: Span) -> Bool {
   }
 }
 
+// The flow's time, stretched to reach into every session that it's near.
+pub fn widened(flow: Span) -> Span {
+  Span.between(flow.start - slack - 1ms, flow.end + slack + 1ms)
+}
+
 // True if the two are better kept as one use of the key.
 fn Mark.belongs_with(self, other: Mark) -> Bool {
   @origin == other.origin and match (@kind, other.kind) {

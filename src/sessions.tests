@@ -23,7 +23,7 @@ test "a record that spans many sessions is listed, unless they lead to different
   sessions = each(given, 128)
   has_two_servers = each(false, sessions > 1)
   var bench = Bench {}, rng = random.new(seed)
-  odd_one = rng.below(sessions)
+  odd_one = if rng.below(2) == 0 { sessions - 1 } else { rng.below(sessions) }
   polls = Sent {
     ..bench.request(),
     start: bench.now - sessions * 45s,

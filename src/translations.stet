@@ -11,6 +11,7 @@ import ./statics { Statics }
 // commonly give up on one after a day.
 const max_idle = 25h
 
+// This limits the length of a trail through translators, and not how many trails a flow has.
 const max_steps = 16
 
 // A binding is a translation of one end that holds whatever the other end is. It has this there.
@@ -158,39 +159,68 @@ fn Translations.sender_of(
     result == key.source
   }
 
+  proof unrecorded_source_is_original(self, statics, key, span)
+  var unsure = List<FlowKey>(), still_unsure = List<FlowKey>()
+  sender = try @follow_trails(statics, key, span, edit consulted, edit unsure)
+
+  // A flow may only touch the first or the last of its sessions, and so lie just outside that one
+  // at the next translator. Such a trail can't show the sender, but it has to agree.
+  for each in unsure {
+    other = @follow_trails(statics, each, leases.widened(span), edit consulted, edit still_unsure)
+    if other != sender or not still_unsure.is_empty() { return none }
+  }
+
+  sender
+}
+
+// Returns the one sender that the trails end at. Where the records can't tell how a trail goes on,
+// its last key is added to `unsure`.
+fn Translations.follow_trails(
+  self,
+  statics: Statics,
+  key: FlowKey,
+  span: Span,
+  edit consulted: List<FlowKey>,
+  edit unsure: List<FlowKey>,
+) -> Endpoint? {
+  claim if result is some(found) { @is_only_sender(statics, found, key, span) }
+  claim if @is_original(statics, key, span) { result == key.source and unsure == old unsure }
+
   var pending: List<FlowKey> = [key], sender: Endpoint? = none
   proof search_begins(self, statics, key, span)
-  proof unrecorded_source_is_original(self, statics, key, span)
   for step in 0..max_steps {
     invariant if @is_original(statics, key, span) {
-      if step == 0 {
-        pending == [key] and sender is none
-      } else {
-        step == 1 and pending.is_empty() and sender == key.source
-      }
+      step == 0 and pending == [key] and sender is none and unsure == old unsure
     }
 
     invariant @is_searching(statics, key, span, pending, sender)
 
-    spec was_pending = pending
-    spec was_sender = sender
-    current = pending.pop() else return sender
-    earlier = try @step_back(statics, current, span, edit consulted)
-    if earlier.is_empty() {
-      if sender is some(other) and other != current.source { return none }
-      sender = current.source
-    }
-
-    spec rest = pending
-    for at, each in earlier {
-      invariant every other: FlowKey {
-        pending.has(other) == (rest.has(other) or earlier[..at].has(other))
+    // A flow that spans many sessions has a trail through each, and they all take a step together.
+    var next = Set<FlowKey>()
+    for at, current in pending {
+      invariant if @is_original(statics, key, span) {
+        next.is_empty()
+          and unsure == old unsure
+          and if at == 0 { sender is none } else { sender == key.source }
       }
 
-      pending.push_unique(each)
+      invariant @is_searching(statics, key, span, pending[at..] + next.keys(), sender)
+
+      spec was_pending = pending[at..] + next.keys()
+      spec was_sender = sender
+      match @step_back(statics, current, span, edit consulted) {
+        none => unsure.push(current)
+        some(earlier) if not earlier.is_empty() => next.extend(earlier)
+        some(_) if sender is none or sender == current.source => sender = current.source
+        some(_) => return none
+      }
+
+      spec now_pending = pending[at + 1..] + next.keys()
+      proof search_goes_on(self, statics, key, span, was_pending, was_sender, now_pending, sender)
     }
 
-    proof search_goes_on(self, statics, key, span, was_pending, was_sender, pending, sender)
+    if next.is_empty() { return sender }
+    pending = next.keys()
   }
 
   none  // The records go round in a circle.

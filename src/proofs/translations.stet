@@ -10,7 +10,7 @@ spec fn Translations.is_searching(
   pending: [FlowKey],
   sender: Endpoint?,
 ) -> Bool {
-  (if sender is some(found) { @is_a_sender(statics, found, key, span) } else { pending.size > 0 })
+  (if sender is some(found) { @is_a_sender(statics, found, key, span) })
     and (every each in pending { @leads_to(statics, key, each, span) })
     and every trail: Trail {
       if @is_trail(statics, trail.keys, key, span)
@@ -27,7 +27,7 @@ proof fn search_begins(known: Translations, statics: Statics, key: FlowKey, span
   prove known.is_trail(statics, Trail { keys: [key] }.keys, key, span)
 }
 
-// The search stays whole when it replaces its last pending key by those one step back.
+// The search stays whole when it replaces its first pending key by those one step back.
 proof fn search_goes_on(
   known: Translations,
   statics: Statics,
@@ -40,17 +40,14 @@ proof fn search_goes_on(
 ) {
   require before.size > 0, known.is_searching(statics, key, span, before, had)
 
-  spec current = before[before.size - 1]
-
-  require known.earlier_keys(statics, current, span) is not none
-
+  spec current = before[0]
   spec earlier = known.earlier_keys(statics, current, span) else []
 
   require every each: FlowKey {
-    after.has(each) == (before[..before.size - 1].has(each) or earlier.has(each))
+    after.has(each) == (before[1..].has(each) or earlier.has(each))
   }
 
-  require if earlier.size == 0 {
+  require if known.is_original(statics, current, span) {
     has == current.source and (had is none or had == has)
   } else {
     has == had
@@ -63,8 +60,6 @@ proof fn search_goes_on(
   prove every each in earlier { known.leads_to(statics, key, each, span) } by {
     trail_goes_on(known, statics, key, current, each, span)
   }
-
-  prove if earlier.size > 0 { after.has(earlier[0]) }
 
   // So the pending keys are all still on trails.
   prove every each in after { known.leads_to(statics, key, each, span) }
