@@ -958,3 +958,31 @@ test "a poller's record is ambiguous if one of its sessions led to another machi
     expect ask("GROUPS").is_empty() and ask("ROUTERS")[0].contains(" ambiguous=2")
   })
 }
+
+test "traffic after a quick handover of a port is listed once, under its new holder" {
+  (clock_error, end_delay) = each((-1h, 0s), (0s, 500ms))
+  with_server(timed_config(), () => {
+    second = Clock.now().round_down(1s) + 1s
+    earlier = Sent { from: "10.0.0.1:51000", to: "100.64.1.2:5432", start: second + 17_150ms }
+    later = Sent { ..earlier, from: "10.0.0.3:52000" }
+    at_acme = Sent { ..earlier, from: "100.64.2.9:40000", to: "10.0.0.2:5432" }
+    for (event, time, holder) in [
+      (session_opened, 0s, earlier),
+      (session_closed, 7850ms, earlier),
+      (session_opened, 8150ms, later),
+    ] {
+      wait(second + time - Clock.now())
+      now = Clock.now() + clock_error
+      stamp = if event == session_closed { now + end_delay } else { now }
+      export("gateway", packets.ipfix(now, [nat_event(event, stamp, holder, at_acme)]))
+    }
+
+    wait(10s)
+    export_flows("bolt", [later, later.answer()])
+    export_flows("acme", [at_acme, at_acme.answer()])
+    wait(20s)
+    expect undated(ask("DEPENDENTS acme:10.0.0.2"))
+      == ["bolt:10.0.0.3 tcp/5432 kind=machine {totals}"]
+    expect ask("GROUPS") == ["size=2 uncertain=0 acme:10.0.0.2 bolt:10.0.0.3"]
+  })
+}
