@@ -55,3 +55,53 @@ test "a record that spans many sessions is listed, unless they lead to different
     expect bench.settle_fully() == ["acme:10.0.0.1 > acme:10.0.1.1 tcp/443 x1 1000/9000"]
   }
 }
+
+type Millis = Int where 0 <= it <= 999
+type Lag = Int where 0 <= it <= 4000
+
+// One machine's turn with a port, which is a minute with a conversation or else under a second. Its
+// end is stamped `lag` milliseconds late.
+data Turn { gap: Millis, length: Millis, is_used: Bool, lag: Lag }
+type Turns = List<Turn> where 2 <= it.size <= 4
+
+// The log may begin or end in the middle of a session that's next to a long one.
+test "however a handover is stamped, each holder of a port gets its own traffic, once" (
+  turns: Turns,
+  clock_error: i8,
+  has_first_start: Bool,
+  has_last_end: Bool,
+) {
+  var bench = Bench {}, truth = List<Text>()
+  for host, turn in turns {
+    bench.pass(turn.gap * 1ms)
+    is_last = host + 1 == turns.size
+    inside = bench.request("10.0.0.{host}:51000", "100.64.1.2:5432")
+    outside = bench.request("100.64.2.9:40000", "10.0.0.2:5432")
+    for (event, is_logged) in [
+      (session_opened, host > 0 or has_first_start or not turns[1].is_used),
+      (session_closed, not is_last or has_last_end),
+    ] {
+      now = bench.now + Int(clock_error) * 1h
+      stamp = if event == session_closed { now + turn.lag * 1ms } else { now }
+      if is_logged {
+        bench.receive("gateway/1", packets.ipfix(now, [nat_event(event, stamp, inside, outside)]))
+      }
+
+      if event == session_closed { break }
+      bench.pass(turn.length * 1ms)
+      if not turn.is_used { continue }
+
+      // The last is idle until the others' records have expired.
+      for _ in 0..6 {
+        bench.pass(if is_last { 20m } else { 5s })
+      }
+
+      bench.export_both("bolt/1", bench.request(inside.from, inside.to))
+      bench.export_both("acme/1", bench.request(outside.from, outside.to))
+      truth.push("bolt:10.0.0.{host} > acme:10.0.0.2 tcp/5432 x1 1000/9000")
+      bench.pass(30s)
+    }
+  }
+
+  expect bench.settle_fully() == truth
+}
