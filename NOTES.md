@@ -82,6 +82,8 @@
 - A flow needs a start and an end, and can't begin more than 400 days before it's exported.
 - A flow that two machines could have sent through one translated port is left out. So is one that's
   near only sessions that it lies outside, and reaches more than five seconds from.
+- One holder's end doesn't end another's session, if it's stamped within five seconds of that one's
+  start, or its own start came first. Any other end shows that the port has changed hands since.
 - An address that has been a stand-in stays one, so its machine's own traffic also waits longer.
 - A translated session whose end isn't reported is kept until it has been idle for 25 hours.
 - A binding is forgotten in the same way, and a server with several may keep only its latest.

@@ -108,17 +108,25 @@ pub fn Leases.drop_through(edit self, time: Moment) {
 fn Leases.drop_first(edit self, count: Size) {
   require count <= @marks.size
 
+  open = @find_open_session(count)
   var dropped = copy @marks[..count]
   @marks.remove_range(0, count)
-  last_event = dropped.find_last_where(mark => mark.kind is not :used)
-  if last_event is some(at) and dropped[at].kind is :opened { @marks.insert(0, dropped.remove(at)) }
+  if open is some(at) { @marks.insert(0, dropped.remove(at)) }
 
   latest = dropped.last() else return
   @dropped_through = max(latest.span.end, @dropped_through else Moment.epoch())
 }
 
-pub fn Leases.has_open_session(self) -> Bool {
-  @marks.last_where(mark => mark.kind is not :used)?.kind == :opened
+pub fn Leases.has_open_session(self) -> Bool { @find_open_session(@marks.size) is not none }
+
+// Finds the start of a session that the first `count` marks leave open.
+fn Leases.find_open_session(self, count: Size) -> Int? {
+  require count <= @marks.size
+
+  marks = @marks[..count]
+  marks.find_last_where(
+    each => each.kind is :opened and not marks.any(mark => @ends_session(mark, each))
+  )
 }
 
 // Returns all that the key may have stood for during a flow. It's none if that can't be told.
@@ -131,10 +139,10 @@ pub fn Leases.origins(self, flow: Span) -> List<FlowKey>? {
   }
 
   // So is the holder of a session that the flow began or ended in the middle of, even if that
-  // session's other record was lost.
+  // session's other record was lost, or an earlier holder's end is stamped after its start.
   claim if result is some(found) {
     every at, mark in @marks {
-      if @begins_inside(at, flow) or @ends_inside(at, flow) { found.has(mark.origin) }
+      if @begins_inside(at, flow.start) or @ends_inside(at, flow.end) { found.has(mark.origin) }
     }
   }
 
@@ -166,19 +174,17 @@ pub fn Leases.origins(self, flow: Span) -> List<FlowKey>? {
   var found = near.map(mark => mark.origin)
 
   // An end of the flow is in the middle of a session, if either of that one's records says so.
-  earlier = @marks.last_where(mark => mark.kind is not :used and mark.span.end < flow.start)
-  if earlier is some(start) and start.kind is :opened and not @has_mark_near(flow.start) {
+  if @session_open_at(flow.start) is some(start) {
     // If someone else has used the key since, that session's end was lost.
-    if @marks.last_where(mark => mark.span.end < flow.start)?.origin == start.origin {
+    if @is_last_user(start, flow.start) {
       found.push(start.origin)
     } else if near.is_empty() {
       return none
     }
   }
 
-  later = @marks.first_where(mark => mark.kind is not :used and mark.span.start > flow.end)
-  if later is some(end) and end.kind is :closed and not @has_mark_near(flow.end) {
-    if @marks.first_where(mark => mark.span.start > flow.end)?.origin == end.origin {
+  if @session_closing_after(flow.end) is some(end) {
+    if @is_next_user(end, flow.end) {
       found.push(end.origin)
     } else if near.is_empty() {
       return none
@@ -186,6 +192,98 @@ pub fn Leases.origins(self, flow: Span) -> List<FlowKey>? {
   }
 
   found
+}
+
+// True if `end` may be of the turn before that of `start`, though it's stamped after it.
+fn Leases.is_handover(self, end: Mark, start: Mark) -> Bool {
+  began = if start.kind is :used { start.span.start } else { start.span.end }
+  if end.span.end < began or end.origin == start.origin { return false }
+  if end.span.end <= began + slack { return true }
+
+  // Further apart than that, its own start has to show that it ends the earlier session.
+  if end.kind is not :closed { return false }
+  own = @marks.last_where(mark => mark.span.end < end.span.end and mark.is_event_of(end.origin))
+  own is some(mark) and mark.kind is :opened and mark.span.end < began
+}
+
+// True if the session that `start` opened is over by `mark`.
+fn Leases.ends_session(self, mark: Mark, start: Mark) -> Bool {
+  mark.kind is :closed and mark.span.end > start.span.end and not @is_handover(mark, start)
+}
+
+// True if the session that `end` closed began no earlier than `mark`.
+fn Leases.begins_session(self, mark: Mark, end: Mark) -> Bool {
+  mark.kind is :opened and mark.span.end < end.span.end and not @is_handover(end, mark)
+}
+
+// The start of the latest session that a time is well inside.
+fn Leases.session_open_at(self, time: Moment) -> Mark? {
+  claim if result is some(found) {
+    @marks.has(found)
+      and found.kind is :opened
+      and found.span.end < time
+      and every other in @marks {
+        other.kind is :used
+          or @is_handover(other, found)
+          or not (found.span.end < other.span.end < time)
+      }
+  }
+
+  claim if @has_mark_near(time) { result is none }
+  claim every at, mark in @marks {
+    if @begins_inside(at, time) and not mark.is_near(time) {
+      result == mark and @is_last_user(mark, time)
+    }
+  }
+
+  proof marks_are_in_order(self)
+  count = @marks.find_where(mark => mark.span.end >= time) else @marks.size
+  start = @marks[try @find_open_session(count)]
+  if @marks.any(mark => mark.is_near(time) and not @is_handover(mark, start)) {
+    none
+  } else {
+    start
+  }
+}
+
+// The end of the earliest session that a time is well inside.
+fn Leases.session_closing_after(self, time: Moment) -> Mark? {
+  claim if result is some(found) {
+    @marks.has(found)
+      and found.kind is :closed
+      and found.span.start > time
+      and every other in @marks {
+        other.kind is :used
+          or @is_handover(found, other)
+          or not (time < other.span.start and other.span.end < found.span.end)
+      }
+  }
+
+  claim if @has_mark_near(time) { result is none }
+  claim every at, mark in @marks {
+    if @ends_inside(at, time) and not mark.is_near(time) {
+      result == mark and @is_next_user(mark, time)
+    }
+  }
+
+  proof marks_are_in_order(self)
+  end = try @marks.first_where(each => {
+    each.kind is :closed
+      and each.span.start > time
+      and not @marks.any(mark => mark.span.start > time and @begins_session(mark, each))
+  })
+
+  if @marks.any(mark => mark.is_near(time) and not @is_handover(end, mark)) { none } else { end }
+}
+
+fn Leases.is_last_user(self, start: Mark, time: Moment) -> Bool {
+  @marks.last_where(mark => mark.span.end < time and not @is_handover(mark, start))?.origin
+    == start.origin
+}
+
+fn Leases.is_next_user(self, end: Mark, time: Moment) -> Bool {
+  @marks.first_where(mark => mark.span.start > time and not @is_handover(end, mark))?.origin
+    == end.origin
 }
 
 // Returns all that the key may have stood for during a flow, where it can stand for several at
@@ -222,10 +320,25 @@ fn Leases.has_lost_marks_near(self, flow: Span) -> Bool {
   @dropped_through is some(through) and flow.end <= through + slack
 }
 
-fn Leases.has_mark_near(self, time: Moment) -> Bool {
-  claim result == any mark in @marks { mark.span.start - 5s <= time <= mark.span.end + 5s }
+fn Mark.is_near(self, time: Moment) -> Bool {
+  @span.start <= time + slack and time <= @span.end + slack
+}
 
-  @marks.any(mark => mark.span.start <= time + slack and time <= mark.span.end + slack)
+// A mark that's stamped out of turn doesn't count.
+spec fn Leases.has_mark_near(self, time: Moment) -> Bool {
+  any mark in @marks {
+    mark.span.start - 5s <= time <= mark.span.end + 5s and every other in @marks {
+      not (other.kind is :opened and @is_handover(mark, other))
+        and not (other.kind is :closed and @is_handover(other, mark))
+    }
+  }
+}
+
+// One holder's end is stamped up to five seconds after another's start.
+spec fn is_out_of_turn(end: Mark, start: Mark) -> Bool {
+  end.origin != start.origin
+    and end.kind is not :opened
+    and start.span.end <= end.span.end <= start.span.end + 5s
 }
 
 spec fn is_outside(flow: Span, mark: Mark) -> Bool {
@@ -233,21 +346,24 @@ spec fn is_outside(flow: Span, mark: Mark) -> Bool {
     or (mark.kind is :closed and mark.span.end <= flow.start and mark.span.end + 5s < flow.end)
 }
 
-// The mark at `at` opened a session before the flow began, and the next came well after that.
-spec fn Leases.begins_inside(self, at: Int, flow: Span) -> Bool {
+// The mark at `at` opened a session before the flow began, and the next came well after that, apart
+// from the ends of earlier holders.
+spec fn Leases.begins_inside(self, at: Int, time: Moment) -> Bool {
   0 <= at < @marks.size
     and @marks[at].kind is :opened
-    and @marks[at].span.end < flow.start
-    and every i in at + 1..@marks.size { @marks[i].span.start > flow.start + 5s }
+    and @marks[at].span.end < time
+    and every i in at + 1..@marks.size {
+      @marks[i].span.start > time + 5s or is_out_of_turn(@marks[i], @marks[at])
+    }
 }
 
 // The mark at `at` closed a session after the flow ended, and the one before came well before that.
-spec fn Leases.ends_inside(self, at: Int, flow: Span) -> Bool {
+spec fn Leases.ends_inside(self, at: Int, time: Moment) -> Bool {
   0 <= at < @marks.size
     and @marks[at].kind is :closed
-    and @marks[at].span.start > flow.end
-    and every i in 0..at { @marks[i].span.end + 5s < flow.end }
-    and every i in at + 1..@marks.size { @marks[i].span.start > flow.end + 5s }
+    and @marks[at].span.start > time
+    and every i in 0..at { @marks[i].span.end + 5s < time }
+    and every i in at + 1..@marks.size { @marks[i].span.start > time + 5s }
 }
 
 // The mark at `at` opened a session, and is its holder's last event before the flow.
@@ -275,14 +391,18 @@ spec fn Leases.is_yet_to_close(self, at: Int, flow: Span) -> Bool {
 }
 
 // The mark is near the flow, or it opens or closes a session that the flow is in, and no other
-// session began or ended between the two.
+// session began or ended between the two, unless that's stamped out of turn.
 spec fn Leases.may_cover(self, mark: Mark, flow: Span) -> Bool {
   mark.span.is_near(flow, 5s)
     or (mark.kind is :opened and mark.span.end < flow.start and every other in @marks {
-      other.kind is :used or not (mark.span.end < other.span.end < flow.start)
+      other.kind is :used
+        or @is_handover(other, mark)
+        or not (mark.span.end < other.span.end < flow.start)
     })
     or (mark.kind is :closed and mark.span.start > flow.end and every other in @marks {
-      other.kind is :used or not (flow.end < other.span.start and other.span.end < mark.span.end)
+      other.kind is :used
+        or @is_handover(mark, other)
+        or not (flow.end < other.span.start and other.span.end < mark.span.end)
     })
 }
 

@@ -169,3 +169,15 @@ test "however often one holder's flow is reported, all of half an hour stays its
 
   expect hosts(leases, at(0)) == [1]
 }
+
+test "an earlier holder's end doesn't end the next session, however late it's stamped" {
+  var leases = leases_of([(:opened, 10, 1), (:opened, 20, 2), (:closed, 25, 1)])
+  expect hosts(leases, at(25)) == [1, 2] and hosts(leases, at(30)) == [2]
+  leases.drop_through(noon + 1h)
+  expect leases.has_open_session() and hosts(leases, at(90)) == [2]
+}
+
+test "a later holder's end shows that a session is over, though its own end was lost" {
+  leases = leases_of([(:opened, 10, 1), (:closed, 40, 2)])
+  expect hosts(leases, at(50)) == [] and not leases.has_open_session()
+}

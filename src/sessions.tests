@@ -64,7 +64,7 @@ type Lag = Int where 0 <= it <= 4000
 data Turn { gap: Millis, length: Millis, is_used: Bool, lag: Lag }
 type Turns = List<Turn> where 2 <= it.size <= 4
 
-// The log may begin or end in the middle of a session that's next to a long one.
+// The log may begin or end in the middle of a session.
 test "however a handover is stamped, each holder of a port gets its own traffic, once" (
   turns: Turns,
   clock_error: i8,
@@ -78,7 +78,7 @@ test "however a handover is stamped, each holder of a port gets its own traffic,
     inside = bench.request("10.0.0.{host}:51000", "100.64.1.2:5432")
     outside = bench.request("100.64.2.9:40000", "10.0.0.2:5432")
     for (event, is_logged) in [
-      (session_opened, host > 0 or has_first_start or not turns[1].is_used),
+      (session_opened, host > 0 or has_first_start),
       (session_closed, not is_last or has_last_end),
     ] {
       now = bench.now + Int(clock_error) * 1h
