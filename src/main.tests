@@ -986,3 +986,47 @@ test "traffic after a quick handover of a port is listed once, under its new hol
     expect ask("GROUPS") == ["size=2 uncertain=0 acme:10.0.0.2 bolt:10.0.0.3"]
   })
 }
+
+// A host lends its port 800 to a guest. After `delay`, `translator` logs a session from 800 to 801.
+// Returns the traffic from port 800, and exports that from 801.
+fn clash_over_a_port(translator: Str, delay: Duration) -> Sent {
+  lent = Sent { from: "10.0.0.1:800", to: "10.0.0.2:2049", start: Clock.now() - 16m }
+  moved = Sent { ..lent, from: "10.0.0.1:801", start: lent.start + delay, bytes: 5000 }
+  guest = Sent { ..lent, from: "10.9.0.7:800" }
+  export_records("acme", [nat_event(session_opened, lent.start, guest, lent)])
+  export_records(translator, [nat_event(session_opened, moved.start, lent, moved)])
+  export_flows("acme", [moved, moved.answer(70_000)])
+  lent
+}
+
+test "a translator's own connection is its own, and the port that it lent stays its guest's" {
+  uses = each(1, 2)
+  with_server(timed_config(), () => {
+    lent = clash_over_a_port("acme", 10m)
+    for index in 0..uses {
+      request = Sent { ..lent, start: lent.start + index * 15m }
+      export_flows("acme", [request, request.answer()])
+    }
+
+    wait(20s)
+    expect ask_for_rows("DEPENDENTS acme:10.0.0.2") == [
+      "acme:10.0.0.1 tcp/2049 kind=stand_in conversations=1"
+        + " bytes_in=5000 bytes_out=70000 basis=handshake",
+      "acme:10.9.0.7 tcp/2049 kind=machine conversations={uses}"
+        + " bytes_in={uses * 1000} bytes_out={uses * 9000} basis=handshake",
+    ]
+    expect ask("GROUPS") == ["size=3 uncertain=1 acme:10.0.0.1 acme:10.0.0.2 acme:10.9.0.7"]
+  })
+}
+
+test "a guest is followed through a second translator that changes only its port" {
+  with_server(timed_config(), () => {
+    udp_connect_to("second", 2055)
+    _ = clash_over_a_port("second", 0s)
+    wait(20s)
+    expect ask_for_rows("DEPENDENTS acme:10.0.0.2") == [
+      "acme:10.9.0.7 tcp/2049 kind=machine conversations=1"
+        + " bytes_in=5000 bytes_out=70000 basis=handshake",
+    ]
+  })
+}
