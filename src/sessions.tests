@@ -2,7 +2,7 @@
 // real machines, with its bytes counted once.
 import random
 import ./bench { Bench }
-import ./packets { Sent, nat_event, session_closed, session_opened }
+import ./packets { Sent, flow_values, nat_event, session_closed, session_opened, translated_values }
 
 // Waits until even a flow with no translation is in the map.
 fn Bench.settle_fully(edit self) -> List<Text> {
@@ -104,4 +104,53 @@ test "however a handover is stamped, each holder of a port gets its own traffic,
   }
 
   expect bench.settle_fully() == truth
+}
+
+type Log = sessions | bindings | flows
+type Few = Int where 0 <= it <= 2
+
+// Machine 0 is a host, and the others are its guests. Each asks for one of a few ports.
+data Caller { machine: Few, port: Few }
+type Callers = List<Caller> where it.size <= 6
+
+test "a host and its guests each get their own traffic, however their ports clash" (
+  callers: Callers,
+  log: Log,
+  is_balanced: Bool,
+) {
+  var bench = Bench {}, taken = Set<Int>(), truth = Map<Text, Int>()
+  for index, caller in Set.of(callers).keys() {
+    // They connect a minute apart and stay connected, and the host gives each the next free port.
+    var port = 800 + caller.port
+    inside = Sent {
+      from: "10.0.0.{caller.machine}:{port}",
+      to: "10.0.5.5:2049",
+      start: bench.now - 10m + index * 1m,
+      length: 10m - index * 1m,
+    }
+
+    while not taken.add(port) { port += 1 }
+    outside = Sent { ..inside, from: "10.0.0.0:{port}" }
+    bench.receive("acme/9", packets.ipfix(bench.now, match log {
+      :sessions => [nat_event(session_opened, inside.start, inside, outside)]
+      :bindings => [nat_event(packets.binding_opened, inside.start, inside, outside)]
+      :flows => [
+        flow_values(inside) + translated_values(outside.from, outside.to),
+        flow_values(outside.answer()) + translated_values(inside.to, inside.from),
+      ]
+    }))
+
+    // A load balancer may send each one to a server of its own.
+    server = if is_balanced { "10.0.1.{index}" } else { "10.0.5.5" }
+    served = Sent { ..outside, to: "{server}:2049" }
+    bench.receive("acme/8", packets.ipfix(bench.now, [
+      nat_event(session_opened, inside.start, outside, served),
+    ]))
+    bench.export_both("acme/1", outside)
+    bench.export_both("acme/2", served)
+    truth.increment("acme:10.0.0.{caller.machine} > acme:{server} tcp/2049")
+  }
+
+  expect bench.settle_fully().sorted()
+    == truth.map((link, n) => "{link} x{n} {1000 * n}/{9000 * n}").sorted()
 }
