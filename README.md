@@ -177,6 +177,18 @@ from flow records with post-NAT fields. Have sessions logged with their destinat
 reports a static translation once at most, so list those in `static`. IPv6 and two-way records
 (RFC 5103) work too.
 
+A host that translates for guests may pick a port for itself that it has lent to one. If one
+translator logs both sessions, the one that changes only the source port is its own, and the lent
+port stays the guest's. That has these limits:
+
+- One translator means one exporter: the same address, UDP source port, format and observation
+  domain. Sessions from two exporters are followed in turn, to the guest. So are those that an earlier
+  version saved, and one that changes its destination too.
+- If the host's own traffic is reported before it's translated, without post-NAT fields, it looks just
+  like the guest's, and is given to the guest.
+- If one exporter logs a guest's session in two stages, and the second changes only the source port,
+  the traffic after that is given to the host.
+
 On one core it kept up with 30,000 flow records a second. Allow about 800 bytes of memory for each
 remembered conversation, translated session and dependency, and 100 for each record of a lasting
 connection in the last `remember_seconds`. Shared rows take up to 25 MB more. Keep all that under

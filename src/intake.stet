@@ -58,7 +58,7 @@ fn take_in(
   }
 
   claim before translations.Translations.add(_, translation, _, _) {
-    last translation_of(by, reporter, _) returned some(placed)
+    last translation_of(by, reporter, _, _) returned some(placed)
       and identical(by, companies)
       and reporter == datagram.company
       and placed == translation
@@ -86,7 +86,7 @@ fn take_in(
         router.count(:unplaced)
       }
       :translation(given) => {
-        placed = translation_of(companies, datagram.company, given)
+        placed = translation_of(companies, datagram.company, export.exporter, given)
         router.count(if placed is none { :unplaced } else { :translations })
         translation = placed else continue
         note_stand_ins(edit state, companies, translation, datagram.arrived)
@@ -188,7 +188,7 @@ spec fn is_sighting_of(
   seen: Sighting,
 ) -> Bool {
   stand_in = (flow.translated else flow.key).source
-  has_same_ports(seen.key, flow.key)
+  has_same_ports(seen.key, flow.distinct_key())
     and companies.is_placed(seen.key.source.machine, reporter, flow.key.source, stand_in)
     and companies.is_placed(
       seen.key.destination.machine, reporter, flow.key.destination, flow.key.destination,
@@ -212,7 +212,7 @@ fn sighting_of(
   claim if result is some(seen) { is_sighting_of(companies, reporter, flow, seen) }
   claim reporter is none or result is not none
 
-  key = try place_before(companies, reporter, flow.key, flow.translated else flow.key)
+  key = try place_before(companies, reporter, flow.distinct_key(), flow.translated else flow.key)
   Sighting {
     key,
     span: flow.span,
@@ -222,7 +222,12 @@ fn sighting_of(
   }
 }
 
-fn translation_of(companies: Companies, reporter: Text?, given: TranslationRecord) -> Translation? {
+fn translation_of(
+  companies: Companies,
+  reporter: Text?,
+  translator: Exporter,
+  given: TranslationRecord,
+) -> Translation? {
   // The real sender is behind the source that replaced it, and the real receiver is behind the
   // destination that it replaced. A binding has no receiver.
   spec from = given.before
@@ -231,6 +236,7 @@ fn translation_of(companies: Companies, reporter: Text?, given: TranslationRecor
     placed.kind == given.kind
       and placed.span == given.span
       and placed.is_gateways == (reporter is none)
+      and placed.translator == translator
       and companies.is_placed(placed.before.source.machine, reporter, from.source, to.source)
       and companies.is_placed(placed.after.source.machine, reporter, to.source, to.source)
       and if given.is_binding {
@@ -273,6 +279,7 @@ fn translation_of(companies: Companies, reporter: Text?, given: TranslationRecor
         port: after.source_port,
       }),
       is_gateways,
+      translator,
     }
   }
 
@@ -284,6 +291,7 @@ fn translation_of(companies: Companies, reporter: Text?, given: TranslationRecor
     before: try place_before(companies, reporter, before, after),
     after: answer.reversed(),
     is_gateways,
+    translator,
   }
 }
 

@@ -2,6 +2,7 @@
 // and port to one machine after another, and its records may be lost or come in any order.
 import server/store
 import ./machines { FlowKey }
+import ./roles { Exporter }
 import ./span { Span }
 
 // Two routers' times may be this far apart, even after they're corrected.
@@ -15,8 +16,16 @@ pub type MarkKind =
   | used    // A flow was translated, or a session came and went.
 
 // A translator's word that the key stood for `origin` during `span`. It may have `arrived` hours
-// later, along with the flows that need it.
-pub data Mark { kind: MarkKind, span: Span, origin: FlowKey, arrived: Moment = Moment.epoch() }
+// later, along with the flows that need it. `is_port_only` is true if the session changed nothing
+// but its source port. A mark that an earlier version saved has no `translator`.
+pub data Mark {
+  kind: MarkKind,
+  span: Span,
+  origin: FlowKey,
+  arrived: Moment = Moment.epoch(),
+  translator: Exporter? = none,
+  is_port_only: Bool = false,
+}
 
 // True if the flow lies wholly outside the session, and goes further from it than the slack.
 fn Mark.excludes(self, flow: Span) -> Bool {
@@ -46,7 +55,7 @@ fn Mark.belongs_with(self, other: Mark) -> Bool {
 }
 
 // The marks that ended by `dropped_through` are no longer all there.
-pub type Leases { marks: List<Mark> = [], dropped_through: Moment? = none }
+pub type Leases { pub readonly marks: List<Mark> = [], dropped_through: Moment? = none }
   claim every i in 1..@marks.size { @marks[i - 1].span.end <= @marks[i].span.end }
 
 pub Leases is store.Row
@@ -115,6 +124,11 @@ fn Leases.drop_first(edit self, count: Size) {
 
   latest = dropped.last() else return
   @dropped_through = max(latest.span.end, @dropped_through else Moment.epoch())
+}
+
+pub fn Leases.without(take self, origins: [FlowKey]) -> Leases {
+  @marks.retain(mark => not origins.has(mark.origin))
+  self
 }
 
 pub fn Leases.has_open_session(self) -> Bool { @find_open_session(@marks.size) is not none }

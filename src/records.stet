@@ -38,6 +38,17 @@ pub data FlowRecord {
   translated: RawKey? = none,
 }
 
+// Its key, unless the router changed only the source port. Another session may have had the first
+// port, so then it's the new one that tells them apart.
+pub fn FlowRecord.distinct_key(self) -> RawKey {
+  claim RawKey { ..result, source_port: @key.source_port } == @key
+  claim result == @key or @translated == result
+
+  after = @translated else return @key
+  is_port_only = RawKey { ..after, source_port: @key.source_port } == @key
+  if is_port_only { after } else { @key }
+}
+
 // The second half of a record that covers both directions.
 pub fn FlowRecord.other_direction(self, traffic: Traffic) -> FlowRecord {
   after = @translated else return FlowRecord { ..self, key: @key.reversed(), traffic }

@@ -4,7 +4,7 @@ part of translations
 // The keys that the records say this one stood for during the span, or none if they can't tell.
 spec fn Translations.holders(self, key: FlowKey, span: Span) -> List<FlowKey>? {
   entry = @entries.row(key) else return List<FlowKey>()
-  entry.leases.origins(span)
+  @origins_in(entry.leases, key, span)
 }
 
 // One step back is by the key's own session, or else by its source's binding, or else to a session

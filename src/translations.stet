@@ -4,6 +4,7 @@ part trails, proofs/translations
 import server/store
 import ./leases { Leases, Mark, MarkKind }
 import ./machines { Address, Endpoint, FlowKey, Machine, Protocol }
+import ./roles { Exporter }
 import ./span { Span }
 import ./statics { Statics }
 
@@ -31,6 +32,14 @@ pub data Translation {
   before: FlowKey,
   after: FlowKey,
   is_gateways: Bool = false,
+  translator: Exporter? = none,
+}
+
+// True if its session changes nothing but the source port. A flow record may be of the answers.
+fn Translation.is_port_only(self) -> Bool {
+  @stand_ins().is_empty()
+    and (@before.destination == @after.destination
+      or (@kind is :used and @before.source == @after.source))
 }
 
 // The machines whose addresses it used in place of the real sender's and the real receiver's.
@@ -75,17 +84,15 @@ pub fn Translations.add(edit self, translation: Translation, now: Moment, keep_f
     }
   }
 
-  Translation { kind, span, before, after, is_gateways } = translation
+  Translation { kind, span, before, after, is_gateways, translator } = translation
   if before == after { return }
 
+  is_port_only = translation.is_port_only()
+  mark = Mark { kind, span, origin: before, arrived: now, translator, is_port_only }
+  @add_mark(after, mark, is_gateways, keep_for)
+
   // The answers pass through it the other way.
-  @add_mark(after, Mark { kind, span, origin: before, arrived: now }, is_gateways, keep_for)
-  @add_mark(
-    before.reversed(),
-    Mark { kind, span, origin: after.reversed(), arrived: now },
-    is_gateways,
-    keep_for,
-  )
+  @add_mark(before.reversed(), Mark { ..mark, origin: after.reversed() }, is_gateways, keep_for)
 }
 
 fn Translations.add_mark(
@@ -303,7 +310,39 @@ fn Translations.origins(
 
   entry = @entries.get(key) else return List<FlowKey>()
   consulted.push(key)
-  entry.leases.origins(span)
+  @origins_in(entry.leases, key, span)
+}
+
+// A translator's own connection may have picked a port that another of its sessions already has.
+// That port isn't the connection's, so it goes by the one that it was given.
+fn Translations.origins_in(self, known: Leases, key: FlowKey, span: Span) -> List<FlowKey>? {
+  // Only a session that changes nothing but the source port is ever passed over.
+  claim if every mark in known.marks { not mark.is_port_only } { result == known.origins(span) }
+
+  own = known.marks.filter(mark => @is_clash(key, mark, span)).map(mark => mark.origin)
+  if own.is_empty() { return known.origins(span) }
+
+  // The answers to the port that it picked are another session's.
+  found = try known.without(own.filter(origin => origin.source == key.source)).origins(span)
+  if not found.any(origin => own.has(origin)) { return found }
+  if found.any(origin => origin.source.machine != key.source.machine) { return none }
+  List<FlowKey>()
+}
+
+// True if the mark's session changed only its source port, from one that the same translator had
+// given to another, during the flow or at the mark's own time.
+fn Translations.is_clash(self, key: FlowKey, mark: Mark, flow: Span) -> Bool {
+  if not mark.is_port_only { return false }
+  picked = if mark.origin.source == key.source { key.reversed() } else { mark.origin }
+  [picked, binding(picked.protocol, picked.source)].any(lent => {
+    entry = @entries.get(lent) else return false
+    holders = entry.leases.origins(flow.joined(mark.span))
+    entry.leases.marks.any(other => {
+      other.translator == mark.translator
+        and other.origin.source != lent.source
+        and holders?.has(other.origin) != false
+    })
+  })
 }
 
 // Traffic keeps an open session from expiring.
