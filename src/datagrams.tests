@@ -93,9 +93,7 @@ test "NetFlow 9, written out by hand, with options and padding" {
 }
 
 // The fields of a flow, without its times.
-fn untimed() -> List<Value> {
-  packets.flow_values(request()).filter(value => value.element != 152 and value.element != 153)
-}
+fn untimed() -> List<Value> { packets.untimed_values(request()) }
 
 test "IPFIX has many ways to give a time" {
   start = (noon - 20s).seconds()

@@ -83,6 +83,10 @@ pub fn flow_values(flow: Sent) -> List<Value> {
   ]
 }
 
+pub fn untimed_values(flow: Sent) -> List<Value> {
+  flow_values(flow).filter(value => value.element != 152 and value.element != 153)
+}
+
 fn put_set(edit out: List<u8>, id: u16, body: [u8]) {
   out.put_be16(id)
   out.put_be16(u16(body.size + 4))
@@ -113,7 +117,7 @@ fn sets_of(records: [List<Value>], template_set: u16?) -> List<u8> {
 
 // Its times are uptimes, as in `netflow5`.
 pub fn netflow9(now: Moment, flow: Sent) -> List<u8> {
-  values = flow_values(flow).filter(value => value.element != 152 and value.element != 153) + [
+  values = untimed_values(flow) + [
     number(22, u32.wrap(flow.start.ms()), size: 4),
     number(21, u32.wrap((flow.start + flow.length).ms()), size: 4),
   ]
@@ -143,8 +147,17 @@ pub fn ipfix(
 // The fields that make a flow's record cover its answer too.
 pub fn reverse_values(answer: Sent) -> List<Value> {
   [number(1, answer.bytes), number(2, answer.packets), number(6, answer.flags, size: 2)].map(
-    value => Value { ..value, enterprise: 29_305 }
+    value => reverse_of(value)
   )
+}
+
+pub fn reverse_of(value: Value) -> Value { Value { ..value, enterprise: 29_305 } }
+
+// A field in NTP's format, for `nanos` after a whole second.
+pub fn ntp_value(element: u16, second: Moment, nanos: Int) -> Value {
+  seconds = u64(second.seconds() + 2_208_988_800 + nanos / 1_000_000_000)
+  fraction = u64(((nanos % 1_000_000_000) << 32).ceil_div(1_000_000_000))
+  number(element, (seconds << 32) | fraction)
 }
 
 // The fields for the key that a translator gave to a flow.
