@@ -29,6 +29,8 @@
     survives a crash once it's answered, and alters no dependency.
 11. A command that's accepted with an address answers, and changes the plan, exactly as it would with
     that machine's full name. A full name never stands for any other machine.
+12. Traffic gets the same client and server whether a router reports it in one two-way record or in
+    two one-way records with the same times.
 
 ## Known limits
 
@@ -75,7 +77,10 @@
   are already saved count towards the 100. An alias with no translation has its 100 like a machine.
 - An outside host in a shared row is never a `known_service`, and the row is one of SERVICES' `dependents`.
 - A record that may repeat a forgotten conversation still shows a dependency, but adds no bytes.
-- Which end began first only shows the server if one router saw both begin within five seconds.
+- Which end began first only shows the server if a two-way record's `biflowDirection` is 1 or 2, or
+  else if one router saw both begin within five seconds, in one record or two. Less than a millisecond
+  counts if both starts are timed that finely. For TCP it's `handshake`, and takes a SYN from each end.
+  For UDP it's `timing`.
 - A dependency's days and dates are those when both ends were taking part.
 - A router whose export time is over two seconds from the collector's is taken to have a wrong
   clock, and its records are shifted. So replayed datagrams count as happening now.

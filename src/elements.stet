@@ -13,6 +13,9 @@ const reverse_enterprise = 29_305
 
 const seconds_from_1900_to_1970: u32 = 2_208_988_800
 
+// RFC 7011 says to ignore these bits of a time in microseconds.
+const below_a_microsecond: u64 = 0x7ff
+
 // The ways to give a time.
 type Stamp = seconds(u32) | milliseconds(u64) | ntp(u64) | uptime(u32) | microseconds_ago(u32)
 
@@ -35,7 +38,9 @@ pub type Values {
   forward: Counts = Counts {},
   backward: Counts = Counts {},
   start: Stamp? = none,
+  reverse_start: Stamp? = none,
   end: Stamp? = none,
+  biflow_direction: u64 = 0,
   input_interface: u32 = 0,
   is_egress: Bool = false,
   was_dropped: Bool = false,
@@ -46,7 +51,7 @@ pub fn Values.new() -> Values { Values {} }
 
 // A value that its element can't hold is left out.
 pub fn Values.set(edit self, field: Field, value: [u8]) {
-  if field.enterprise == reverse_enterprise { return @backward.set(field.element, value) }
+  if field.enterprise == reverse_enterprise { return @set_reverse(field.element, value) }
   if field.enterprise != 0 { return }
   match field.element {
     1 | 2 | 6 => @forward.set(field.element, value)
@@ -60,6 +65,7 @@ pub fn Values.set(edit self, field: Field, value: [u8]) {
     227 => @translated.source_port = port_number(value)
     228 => @translated.destination_port = port_number(value)
     230 => @nat_event = number(value) else return
+    239 => @biflow_direction = number(value) else return
     322 | 323 => set_stamp(edit @observed, field.element, value)
     10 => @input_interface = number32(value) else return
     61 => @is_egress = number(value) == 1                              // flowDirection
@@ -69,6 +75,13 @@ pub fn Values.set(edit self, field: Field, value: [u8]) {
     21 | 151 | 153 | 155 | 157 | 159 => set_stamp(edit @end, field.element, value)
     160 => @booted = from_milliseconds(number(value) else return)  // systemInitTimeMilliseconds
     else => {}
+  }
+}
+
+fn Values.set_reverse(edit self, element: u16, value: [u8]) {
+  match element {
+    22 | 150 | 152 | 154 | 156 | 158 => set_stamp(edit @reverse_start, element, value)
+    else => @backward.set(element, value)
   }
 }
 
@@ -104,7 +117,8 @@ fn set_stamp(edit slot: Stamp?, element: u16, value: [u8]) {
     21 | 22 => slot else :uptime(number32(value) else return)
     150 | 151 | 322 => :seconds(number32(value) else return)
     152 | 153 | 323 => :milliseconds(number(value) else return)
-    154..=157 => :ntp(number(value) else return)
+    154 | 155 => :ntp((number(value) else return) & ~below_a_microsecond)
+    156 | 157 => :ntp(number(value) else return)
     else => :microseconds_ago(number32(value) else return)
   }
 }
@@ -124,6 +138,20 @@ fn Stamp.moment(self, time: ExportTime, uptime: u32?) -> Moment? {
       Moment.from_seconds(seconds) + Duration.from_ms((Int(u32.wrap(bits)) * 1000) >> 32)
     }
   }
+}
+
+// Its milliseconds on the router's clock, and the nanoseconds after that if it has them.
+fn Stamp.tick(self, time: ExportTime) -> (Int, Int?)? {
+  // An uptime is exact, but the time that's worked out from it is only right to a second.
+  if self is :uptime(reading) { return (Int(reading), none) }
+  moment = try @moment(time, none)
+  nanos: Int? = match self {
+    :ntp(bits) => ((Int(u32.wrap(bits)) * 1_000_000_000) >> 32) % 1_000_000
+    :microseconds_ago(_) => Int(moment.micros()).floor_mod(1000) * 1000
+    else => none
+  }
+
+  (Int(moment.ms()), nanos)
 }
 
 fn Ends.key(self, protocol: Protocol) -> RawKey? {
@@ -155,11 +183,33 @@ fn given_port(port: u16?) -> u16? {
   if port == 0 { none } else { port }
 }
 
-fn Counts.traffic(self, protocol: Protocol, first_tick: Int) -> Traffic? {
+fn Counts.traffic(self, protocol: Protocol, first: (Int, Int?), is_initiator: Bool?) -> Traffic? {
   // With neither flags nor a count of packets, a refusal can't be told from an answer.
   packets = @packets else 0
   if protocol == tcp and @tcp_flags == 0 and packets == 0 and @bytes != 0 { return none }
-  Traffic { bytes: try @bytes, packets, tcp_flags: @tcp_flags, first_tick }
+  (first_tick, first_nanos) = first
+  Traffic {
+    bytes: try @bytes,
+    packets,
+    tcp_flags: @tcp_flags,
+    first_tick,
+    first_nanos,
+    is_initiator,
+  }
+}
+
+// Only a two-way record can say.
+fn Values.has_source_begun(self) -> Bool? {
+  if @backward.bytes is none or @biflow_direction is not 1 | 2 { return none }
+  @biflow_direction == 1
+}
+
+// Without a start of its own that can be true, it has the record's.
+fn Values.reverse_traffic(self, protocol: Protocol, time: ExportTime, uptime: u32?) -> Traffic? {
+  is_timed =
+    @reverse_start?.moment(time, uptime) is some(start) and time.span(start, start) is not none
+  stamp = try (if is_timed { @reverse_start } else { @start })
+  @backward.traffic(protocol, try stamp.tick(time), @has_source_begun().map(has => not has))
 }
 
 pub fn Values.records(self, time: ExportTime, uptime: u32?) -> List<Record> {
@@ -188,7 +238,7 @@ pub fn Values.records(self, time: ExportTime, uptime: u32?) -> List<Record> {
   }
 
   if flow.traffic.bytes > 0 { found.push(:flow(flow)) }
-  if @backward.traffic(protocol, flow.traffic.first_tick) is some(traffic) and traffic.bytes > 0 {
+  if @reverse_traffic(protocol, time, uptime) is some(traffic) and traffic.bytes > 0 {
     found.push(:flow(flow.other_direction(traffic)))
   }
 
@@ -199,15 +249,12 @@ fn Values.flow(self, protocol: Protocol, time: ExportTime, uptime: u32?) -> Flow
   stamp = try @start
   start = try stamp.moment(time, uptime)
   end = try (try @end).moment(time, uptime)
-
-  // An uptime is exact, but the time that's worked out from it is only right to a second.
-  first_tick = if stamp is :uptime(reading) { Int(reading) } else { Int(start.ms()) }
   key = try @ends.key(protocol)
   after = @translated.applied_to(key)
   FlowRecord {
     key,
     span: try time.span(start, end),
-    traffic: try @forward.traffic(protocol, first_tick),
+    traffic: try @forward.traffic(protocol, try stamp.tick(time), @has_source_begun()),
     input_interface: @input_interface,
     is_egress: @is_egress,
     translated: if after == key { none } else { after },

@@ -50,7 +50,7 @@ data Plan {
 
 fn Plan.is_udp(self) -> Bool { @outcome is :udp_answered | :udp_silence }
 
-// UDP has no handshake, and a two-way record doesn't say which end began.
+// UDP has no handshake, and these two-way records don't say which end began.
 fn Plan.server_port(self) -> Int {
   if @port is :high and (@is_udp() or @first.format is :two_way) { 8080 } else { @port.number }
 }

@@ -25,8 +25,17 @@ pub fn RawKey.reversed(self) -> RawKey {
 }
 
 // One direction's packets. `tcp_flags` has every flag that any of them had, and is 0 if the router
-// doesn't say. `first_tick` is when they began, in milliseconds on the router's own clock.
-pub data Traffic { bytes: u64, packets: u64, tcp_flags: u8, first_tick: Int }
+// doesn't say. `first_tick` is when they began, in milliseconds on the router's own clock, and
+// `first_nanos` is how long after that, if its times are so fine. `is_initiator` is a two-way
+// record's word on whether this direction began the conversation.
+pub data Traffic {
+  bytes: u64,
+  packets: u64,
+  tcp_flags: u8,
+  first_tick: Int,
+  first_nanos: Int? = none,
+  is_initiator: Bool? = none,
+}
 
 // `translated` is the key that the router gave the packets, if it changed it.
 pub data FlowRecord {

@@ -1,4 +1,5 @@
 // Decides which end of a conversation offers the service.
+import server/store
 import ./answers
 import ./machines { FlowKey, Protocol, tcp }
 import ./records { Traffic }
@@ -6,36 +7,64 @@ import ./records { Traffic }
 // The part of a router that exports, and so has one clock.
 pub type Exporter = distinct u64
 
-// How one end began. `first_ticks` has when, by each exporter's own clock, since two routers'
-// clocks are further apart than a request and its answer are.
-pub data Opening { has_lone_syn: Bool = false, first_ticks: List<(Exporter, Int)> = [] }
+// When one exporter saw an end begin, as in a Traffic.
+pub data Start { exporter: Exporter, tick: Int, nanos: Int? = none, is_initiator: Bool? = none }
+
+// An answer comes within this many nanoseconds. After a longer lead, it's likelier that the other
+// end's first record was lost.
+const max_lead = 5_000_000_000
+
+// True if one exporter says that this end began the conversation, or else saw it begin just before
+// the other.
+fn Start.led(self, other: Start) -> Bool {
+  if @exporter != other.exporter { return false }
+  if @is_initiator is some(has_begun) and other.is_initiator == (not has_begun) { return has_begun }
+
+  // A time in whole milliseconds may be anywhere within its own.
+  var lead = (i128(other.tick) - @tick) * 1_000_000
+  if @nanos is some(ours) and other.nanos is some(theirs) { lead += i128(theirs) - ours }
+  0 < lead <= max_lead
+}
+
+// The earliest comes first, and then one that says who began.
+fn Start.rank(self) -> (Int, Int, Bool) { (@tick, @nanos else 0, @is_initiator is none) }
+
+// How one end began. `starts` has when, by each exporter's own clock, since two routers' clocks are
+// further apart than a request and its answer are.
+pub data Opening { has_lone_syn: Bool = false, starts: List<Start> = [] }
+
+pub Opening is store.Row {
+  version = 2
+  fn upgrade(take old: OpeningV1) -> Opening {
+    starts = old.first_ticks.map(((exporter, tick)) => Start { exporter, tick })
+    Opening { has_lone_syn: old.has_lone_syn, starts }
+  }
+}
+
+data OpeningV1 { has_lone_syn: Bool = false, first_ticks: List<(Exporter, Int)> = [] }
+
+pub OpeningV1 is store.Row
 
 pub fn Opening.of(protocol: Protocol, exporter: Exporter, traffic: Traffic) -> Opening {
-  first_ticks: List<(Exporter, Int)> = [(exporter, traffic.first_tick)]
-  if protocol != tcp { return Opening { first_ticks } }
-  if (traffic.tcp_flags & answers.syn) == 0 { return Opening {} }
-  Opening { has_lone_syn: (traffic.tcp_flags & answers.ack) == 0, first_ticks }
+  Traffic { first_tick, first_nanos, is_initiator, tcp_flags, .. } = traffic
+  starts: List<Start> = [Start { exporter, tick: first_tick, nanos: first_nanos, is_initiator }]
+  if protocol != tcp { return Opening { starts } }
+  if (tcp_flags & answers.syn) == 0 { return Opening {} }
+  Opening { has_lone_syn: (tcp_flags & answers.ack) == 0, starts }
 }
 
 pub fn Opening.merge(edit self, other: Opening) {
   @has_lone_syn = @has_lone_syn or other.has_lone_syn
-  for (exporter, tick) in other.first_ticks {
-    match @first_ticks.find_where(entry => entry.0 == exporter) {
-      some(at) => @first_ticks[at].1 = min(@first_ticks[at].1, tick)
-      none => @first_ticks.push((exporter, tick))
+  for start in other.starts {
+    match @starts.find_where(known => known.exporter == start.exporter) {
+      some(at) => if start.rank() < @starts[at].rank() { @starts[at] = start }
+      none => @starts.push(start)
     }
   }
 }
 
-// An answer comes within this many milliseconds. After a longer lead, it's likelier that the other
-// end's first record was lost.
-const max_lead = 5_000
-
-// True if some exporter saw this end begin just before the other.
 fn Opening.led(self, other: Opening) -> Bool {
-  @first_ticks.any(ours => other.first_ticks.any(theirs => {
-    ours.0 == theirs.0 and 0 < i128(theirs.1) - ours.1 <= max_lead
-  }))
+  @starts.any(ours => other.starts.any(theirs => ours.led(theirs)))
 }
 
 // What the decision rests on, from the weakest to the strongest.
