@@ -1108,3 +1108,73 @@ test "starts that are microseconds apart show which end began" {
     expect_three_uses_of(50_051)
   })
 }
+
+fn export_session(router: Str, before: Sent, after: Sent) {
+  export_records(router, [
+    nat_event(session_opened, before.start, before, after),
+    nat_event(session_closed, before.start + before.length, before, after),
+  ])
+}
+
+// A load balancer's first records come 5.5 s after the first of two flow records.
+fn balance_late(request: Sent, flows: [Sent; 2], second_at: Duration) {
+  export_flows("acme", [flows[0]])
+  wait(min(second_at, 5500ms))
+  served = Sent { ..request, to: "10.0.0.2:443" }
+  for is_flow in [second_at < 5500ms, second_at >= 5500ms] {
+    if is_flow { export_flows("acme", [flows[1]]) } else { export_session("acme", request, served) }
+    wait((second_at - 5500ms).abs())
+  }
+
+  wait(15s)
+}
+
+test "a translation that's too late for one direction doesn't hide the dependency" {
+  (is_swapped, second_at) = (each(false, true), each(3s, 20s))
+  with_server(timed_config(4, 60), () => {
+    request = Sent { from: "10.0.0.7:50000", to: "10.0.0.100:443", start: Clock.now() - 2s }
+    flows = if is_swapped { [request.answer(), request] } else { [request, request.answer()] }
+    balance_late(request, flows, second_at)
+    expect undated(ask("DEPENDENCIES acme:10.0.0.7"))
+      == ["acme:10.0.0.2 tcp/443 kind=machine {totals}"]
+  })
+}
+
+test "a translation that's too late for an attempt doesn't make its refusal an answer" {
+  with_server(timed_config(4, 60), () => {
+    attempt = Sent {
+      from: "10.0.0.7:50000",
+      to: "10.0.0.100:443",
+      start: Clock.now() - 2s,
+      bytes: 60,
+      flags: 0x02,
+    }
+
+    balance_late(attempt, [attempt, Sent { ..attempt.answer(40), flags: 0x14 }], 3s)
+    expect ask("GROUPS").is_empty()
+  })
+}
+
+test "a gateway's session that's too late for the request doesn't hide the dependency" {
+  is_restarted = each(false, true)
+  with_server(timed_config(), () => {
+    at_acme = Sent { from: "100.64.2.9:40000", to: "10.0.0.2:5432", start: Clock.now() - 2s }
+    export_flows("acme", [at_acme])
+    wait(8s)
+    export_flows("acme", [at_acme.answer()])
+    wait(6s)
+    export_session(
+      "gateway",
+      Sent { ..at_acme, from: "10.0.0.1:50000", to: "100.64.1.2:5432" },
+      at_acme,
+    )
+    if is_restarted {
+      power_loss()
+      start([])
+    }
+
+    wait(20s)
+    expect undated(ask("DEPENDENTS acme:10.0.0.2"))
+      == ["bolt:10.0.0.1 tcp/5432 kind=machine {totals}"]
+  })
+}
