@@ -2,11 +2,10 @@
 
 ## Open questions
 
-- What does an address by itself mean if the map has it under more than one company? The ticket says
-  that it stands for "the machine in the map that has that address", and there may be two. Choosing
-  one would break rule 1, so the command is refused with their full names. That holds even if one is
-  only an outside host, or only one of them has a waiver. So an address that works today is refused
-  once the other company's machine at that address turns up.
+- Should a lasting connection stay in one row, if it was counted before its translation came? The
+  ticket asks for "both directions' bytes in one row", but that would keep its real machine out of
+  the map for as long as it lasts, against rule 4. So once both ends have gone on for five more
+  seconds, the rest is listed under the real machines, and each row has both directions of its part.
 
 ## Rules that must always hold
 
@@ -31,6 +30,8 @@
     that machine's full name. A full name never stands for any other machine.
 12. Traffic gets the same client and server whether a router reports it in one two-way record or in
     two one-way records with the same times.
+13. However late a translation comes, it never hides a dependency, and never turns an unanswered
+    attempt into one.
 
 ## Known limits
 
@@ -42,6 +43,10 @@
   `remember_seconds` for an alias or a known stand-in. Otherwise it's after `wait_seconds`, as for a
   load balancer's first record, a translation of only the port, or one that overrules a static alias.
   A record that's too late takes no bytes back (rule 5), but it does mark a stand-in.
+- A conversation's two directions are only sure to meet if they come within `wait_seconds` and
+  `remember_seconds` together. If each is seen on a different side of a translator, its record has to
+  be in time too. That record is kept for as long after its session's end, and a flow that comes
+  later is read without it.
 - If none of a port's holder's records has come, its flow may go to a holder whose session still
   seems open, or is within five seconds, which breaks rule 4. So may a flow that's all within five
   seconds of a handover, if one of its holder's two records is lost.
@@ -84,6 +89,11 @@
 - A dependency's days and dates are those when both ends were taking part.
 - A router whose export time is over two seconds from the collector's is taken to have a wrong
   clock, and its records are shifted. So replayed datagrams count as happening now.
+- If a translation comes between a conversation's records, those that aren't counted yet go with the
+  rest to the real machines. If they may be several holders' traffic, the rest joins them under the
+  address that the router saw. So does a copy, or one end's last records, of what's already counted.
+- A flow stops waiting for a translation if its conversation would otherwise be forgotten unanswered,
+  or be counted without its flags.
 - A flow needs a start and an end, and can't begin more than 400 days before it's exported.
 - A flow that two machines could have sent through one translated port is left out. So is one that's
   near only sessions that it lies outside, and reaches more than five seconds from.
@@ -97,6 +107,8 @@
   it has waited `wait_seconds`.
 - Records that come before their template are lost. Templates survive a restart.
 - A machine is in the map only once it has a dependency. Asking about any other is an error.
+- An address that the map has under more than one company is refused with the full names, even for an
+  outside host or an UNWAIVE.
 - An address by itself is looked up in the map, and not in the config. So it doesn't find the machine
   behind a static alias, or a host in a shared row. A company that has left the config still counts
   while the map has its machines, both for their addresses and as the start of a full name.

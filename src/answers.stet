@@ -114,6 +114,8 @@ pub fn Signs.joined(self, other: Signs) -> Signs {
   Signs { strongest, heard: ours.joined(theirs) }
 }
 
+pub fn Signs.is_heard_after(self, time: Moment) -> Bool { @heard is some(span) and span.end > time }
+
 pub table is_answered(one: Sign, other: Sign) -> Bool {
   :attempt_or_refusal | _                                => false
   _                   | :attempt_or_refusal              => false

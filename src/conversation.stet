@@ -142,6 +142,27 @@ pub fn Conversation.vantage_count(self) -> Int {
   @forward.tally.vantage_count() + @backward.tally.vantage_count()
 }
 
+// The same conversation, for a key whose ends are the other way round.
+pub fn Conversation.reversed(take self) -> Conversation {
+  require not @is_counted()
+  claim identical(result.forward, old @backward) and identical(result.backward, old @forward)
+
+  swap(edit @forward, edit @backward)
+  self
+}
+
+pub fn Conversation.is_counted(self) -> Bool { @roles is not none }
+
+pub fn Conversation.is_answered(self) -> Bool {
+  answers.is_answered(@forward.signs.strongest, @backward.signs.strongest)
+    and not answers.is_refused(@forward.flagged, @backward.flagged)
+}
+
+// Both ends took part later than this.
+pub fn Conversation.goes_on_after(self, time: Moment) -> Bool {
+  @forward.signs.is_heard_after(time) and @backward.signs.is_heard_after(time)
+}
+
 // It's answered, and no later record can show that it was only refused.
 pub fn Conversation.is_surely_answered(self) -> Bool {
   answers.is_answered(@forward.signs.strongest, @backward.signs.strongest)

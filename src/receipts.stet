@@ -7,19 +7,28 @@ import ./state { State }
 // A conversation is saved whole with each record, so a lasting one mustn't keep growing.
 const max_receipts = 128
 
-// Adds the record to its conversation's receipts, and returns false if it was among them. The
-// oldest move to the state's fingerprints, which expire.
+// Adds the record to its conversation's receipts, and returns false if it was among them.
 pub fn add(edit state: State, edit receipts: List<u64>, sighting: Sighting, time: Moment) -> Bool {
   own = receipts_for(sighting)
-  is_full = receipts.size >= max_receipts
-  if own.any(each => receipts.has(each) or (is_full and state.fingerprints.has(each))) {
-    return false
-  }
-
+  if has_any(state, receipts, own) { return false }
   receipts.reserve_exact(own.size)
   receipts.extend(own)
-  while receipts.size > max_receipts { state.fingerprints.put(receipts.remove(0), time) }
+  trim(edit state, edit receipts, time)
   true
+}
+
+// The oldest move to the state's fingerprints, which expire.
+pub fn trim(edit state: State, edit receipts: List<u64>, time: Moment) {
+  while receipts.size > max_receipts { state.fingerprints.put(receipts.remove(0), time) }
+}
+
+pub fn has(state: State, receipts: [u64], sighting: Sighting) -> Bool {
+  has_any(state, receipts, receipts_for(sighting))
+}
+
+fn has_any(state: State, receipts: [u64], own: [u64]) -> Bool {
+  is_full = receipts.size >= max_receipts
+  own.any(each => receipts.has(each) or (is_full and state.fingerprints.has(each)))
 }
 
 // Copies may start together by the router's clock or by ours. Ours alone wouldn't do, since it's

@@ -5,16 +5,13 @@ import ./dependency { Dependency, DependencyKey }
 import ./machines { Endpoint, FlowKey, Machine, Protocol, Service }
 import ./outside
 import ./receipts
-import ./span { later }
-import ./state { Delivery, State, Tracked, TrackedKey }
-import ./translations
+import ./span { Span, later }
+import ./state { Delivery, State, Tracked, TrackedKey, max_silence }
+import ./strays { Placement }
 
 // `wait` is how long to allow for the other records about the same traffic. `remember` is how long
 // a conversation rests.
 pub data Timing { wait: Duration, remember: Duration }
-
-// Records with one key belong to the same conversation unless there's a longer silence than this.
-const max_silence = 1m
 
 // No real path has this many, and each one makes every later record of the conversation slower.
 const max_vantages = 256
@@ -89,31 +86,42 @@ fn deliver(
   delivery: Delivery,
   now: Moment,
 ) -> List<Sighting> {
-  // A flow joins a conversation only under the key that it resolved to for its own time.
-  claim before join(_, _, _, joined, _) {
-    last translations.Translations.resolve(_, _, key, during, _) returned some(whole)
-      and joined.key == whole
-      and joined.span == during
-      and delivery.sightings.has(Sighting { ..joined, key })
+  // A flow joins a conversation only where it was placed.
+  claim before join(_, _, _, seen, placed, _) {
+    last strays.place(_, _, given, _) returned some(answer)
+      and given == seen
+      and answer.key == placed.key
+      and delivery.sightings.has(seen)
   }
 
   can_wait = now < delivery.arrived + timing.remember / 2
+  due = now + timing.wait
   var held = List<Sighting>()
   for seen in delivery.sightings {
-    match state.translations.resolve(companies.statics, seen.key, seen.span, now) {
+    match strays.place(edit state, companies.statics, seen, now) {
       none => state.count_for_router(delivery.router, :ambiguous)
-      some(whole) if can_wait and has_untranslated_end(state, companies, whole) => held.push(seen)
-      some(whole) => join(
-        edit state,
-        companies,
-        delivery.router,
-        Sighting { ..seen, key: whole },
-        due: now + timing.wait,
-      )
+      some(placed)
+        if can_wait
+          and has_untranslated_end(state, companies, placed.key)
+          and not is_needed_before(state, placed, seen.span, due) => held.push(seen)
+      some(placed) => join(edit state, companies, delivery.router, seen, placed, due)
     }
   }
 
   held
+}
+
+// True if the flow's conversation would be forgotten unanswered by then, or be counted without the
+// flags that may show a refusal.
+fn is_needed_before(state: State, placed: Placement, span: Span, time: Moment) -> Bool {
+  parts = state.conversations_near(placed.key, span).map(row => row.1)
+    + placed.strays.map(stray => stray.tracked)
+  parts.any(part => {
+    so_far = part.conversation
+    part.due < time
+      and not so_far.is_counted()
+      and (part.phase is :resting or (so_far.is_answered() and not so_far.is_surely_answered()))
+  })
 }
 
 fn has_untranslated_end(state: State, companies: Companies, key: FlowKey) -> Bool {
@@ -126,9 +134,18 @@ fn may_stand_in(state: State, companies: Companies, machine: Machine) -> Bool {
 }
 
 // A sighting can bridge the silence between several conversations, which then become one.
-fn join(edit state: State, companies: Companies, router: Str, sighting: Sighting, due: Moment) {
-  key = conversation.key_for(sighting.key)
-  near = conversations_near(state, key, sighting)
+fn join(
+  edit state: State,
+  companies: Companies,
+  router: Str,
+  sighting: Sighting,
+  placed: Placement,
+  due: Moment,
+) {
+  key = conversation.key_for(placed.key)
+  var span = sighting.span
+  for stray in placed.strays { span = span.joined(stray.tracked.conversation.span) }
+  var near = state.conversations_near(key, span)
 
   // Either end may have served.
   forgotten = later(
@@ -139,21 +156,60 @@ fn join(edit state: State, companies: Companies, router: Str, sighting: Sighting
   is_late = cutoff is some(time) and sighting.span.start <= time + max_silence
   if is_late { state.count_for_router(router, :late) }
 
+  for stray in placed.strays {
+    near.push((stray.id, stray.tracked.renamed(stray.key, placed.key)))
+  }
+
   var taken = near.flat_map(((_, tracked)) => tracked.receipts)
-  is_new = receipts.add(edit state, edit taken, sighting, due)
+  is_new = not repeats_counted_part(state, placed, sighting)
+    and receipts.add(edit state, edit taken, sighting, due)
   seen = Conversation.of(sighting, may_be_counted: is_late or not is_new)
-  var joined = Tracked { conversation: seen, phase: :gathering, due, cutoff, receipts: taken }
-  for (_, tracked) in near {
-    joined.conversation.merge(tracked.conversation)
-    if tracked.phase is :gathering { joined.due = min(joined.due, tracked.due) }
+  as_seen = Tracked { conversation: seen, phase: :gathering, due, cutoff, receipts: taken }
+  var joined = as_seen.renamed(sighting.key, placed.key)
+  if placed.counted_as is some(earlier) {
+    joined.counted_as = Box.of(if key == placed.key { earlier } else { earlier.reversed() })
   }
 
-  if joined.conversation.vantage_count() > max_vantages {
-    return state.count_for_router(router, :excess)
-  }
+  if not save_merged(edit state, key, joined, near) { state.count_for_router(router, :excess) }
+}
 
-  for (id, _) in near { state.conversations.remove(id) }
+fn repeats_counted_part(state: State, placed: Placement, sighting: Sighting) -> Bool {
+  parts = state.conversations_near(placed.counted_as else return false, sighting.span)
+  parts.any(((_, part)) => receipts.has(state, part.receipts, sighting))
+}
+
+// Puts one conversation in the place of its parts. Returns false, and changes nothing, if it would
+// have too many copies.
+fn save_merged(
+  edit state: State,
+  key: FlowKey,
+  take joined: Tracked,
+  parts: [(TrackedKey, Tracked)],
+) -> Bool {
+  for (_, part) in parts { joined.merge(key, part) }
+  if joined.conversation.vantage_count() > max_vantages { return false }
+  for (id, _) in parts { state.conversations.remove(id) }
   state.conversations.insert((key, joined.conversation.span.end), joined)
+  true
+}
+
+// Returns true if the conversation was only the remainder of one that was counted before its
+// translation came, and has been added to that.
+fn rejoin(edit state: State, id: TrackedKey, tracked: Tracked) -> Bool {
+  counted_as = tracked.counted_as?.value else return false
+  if tracked.conversation.is_counted() { return false }
+  key = conversation.key_for(counted_as)
+  parts = state.conversations_near(key, tracked.conversation.span)
+  (_, counted) = parts.last_where(((_, part)) => part.conversation.is_counted()) else return false
+  var rest =
+    Tracked { ..tracked, cutoff: parts[0].1.cutoff, counted_as: none }.renamed(id.0, counted_as)
+  if not strays.is_remainder(rest, counted, key) { return false }
+
+  rest.receipts = parts.flat_map(((_, part)) => part.receipts) + rest.receipts
+  receipts.trim(edit state, edit rest.receipts, rest.due)
+  if not save_merged(edit state, key, rest, parts) { return false }
+  state.conversations.remove(id)
+  true
 }
 
 // The latest end of a forgotten conversation of the dependency that this request belongs to.
@@ -170,21 +226,6 @@ fn cutoff_for(forgotten: Moment?, near: [(TrackedKey, Tracked)]) -> Moment? {
   through = try forgotten
   (_, earliest) = near.first() else return through
   if earliest.conversation.span.end > through { earliest.cutoff } else { through }
-}
-
-fn conversations_near(
-  state: State,
-  key: FlowKey,
-  sighting: Sighting,
-) -> List<(TrackedKey, Tracked)> {
-  var found = List<(TrackedKey, Tracked)>()
-  for row in state.conversations.all().under(key).from((key, sighting.span.start - max_silence)) {
-    tracked = row.value()
-    if not tracked.conversation.span.is_near(sighting.span, max_silence) { break }
-    found.push((row.key(), tracked))
-  }
-
-  found
 }
 
 // A `through` that's later than `now` makes room, by hurrying all but those that await an answer.
@@ -218,10 +259,11 @@ pub fn advance_conversations(
   for id in conversations_due(state, now, through, batch_size) {
     invariant only_grows(old state, state)
 
-    // It's read only now, since forgetting one conversation can change the next.
-    tracked = state.conversations.get(id) else panic("only its own turn removes a conversation")
+    // It's read only now, since one conversation's turn can change the next, or take it in.
+    tracked = state.conversations.get(id) else continue
     match tracked.phase {
       :gathering => {
+        if rejoin(edit state, id, tracked) { continue }
         var counted = tracked.conversation
         count(edit state, companies, id.0, edit counted)
         resting = Tracked {

@@ -9,6 +9,7 @@ import ./forgotten { Forgotten }
 import ./ipfix { Context }
 import ./machines { FlowKey, Machine, Service }
 import ./routers { Counter, Router }
+import ./span { Span }
 import ./translations { Translations }
 import ./waivers { Waivers }
 
@@ -35,27 +36,68 @@ pub data Delivery {
 pub type Phase = gathering | resting
 
 // `cutoff` is the latest time that a forgotten conversation with the same key may have reached.
-// `receipts` stand for its latest records.
+// `receipts` stand for its latest records. `reported_as` has the keys that routers gave it, in the
+// direction of its own, and is empty if they all gave that. `counted_as` is the key that part of it
+// was counted under, before its translation came.
 pub data Tracked {
   conversation: Conversation,
   phase: Phase,
   due: Moment,
   cutoff: Moment?,
   receipts: List<u64> = [],
+  reported_as: List<FlowKey> = [],
+  counted_as: Box<FlowKey>? = none,
 }
+
+// The keys that routers gave the conversation, which is kept under `key`.
+pub fn Tracked.reports(self, key: FlowKey) -> List<FlowKey> {
+  if @reported_as.is_empty() { [key] } else { @reported_as }
+}
+
+// The conversation of flows with the key `from`, as it's kept once they go by `to`.
+pub fn Tracked.renamed(take self, from: FlowKey, to: FlowKey) -> Tracked {
+  if from == to { return self }
+  was = conversation.key_for(from)
+  @reported_as = @reports(was)
+  @counted_as = none
+  if (was == from) == (conversation.key_for(to) == to) { return self }
+  Tracked {
+    ..self,
+    conversation: @conversation.reversed(),
+    reported_as: @reported_as.map(each => each.reversed()),
+  }
+}
+
+// Takes in another part of the conversation with this key, apart from its receipts and its cutoff.
+pub fn Tracked.merge(edit self, key: FlowKey, other: Tracked) {
+  @conversation.merge(other.conversation)
+  if other.phase is :gathering { @due = min(@due, other.due) }
+  @counted_as = @counted_as else other.counted_as
+  if @reported_as == other.reported_as { return }
+  @reported_as = @reports(key)
+  for report in other.reports(key) { @reported_as.push_unique(report) }
+}
+
+// Records with one key belong to the same conversation unless there's a longer silence than this.
+pub const max_silence = 1m
 
 // A conversation's key, and its end. Those with the same key don't overlap.
 pub type TrackedKey = (FlowKey, Moment)
 
-// Each is in one of these. Those that are still waiting for a sure answer are never hurried. Those
-// that fall due together are counted in the order that they began.
+// Each is in one of the first two. Those that are still waiting for a sure answer are never
+// hurried. Those that fall due together are counted in the order that they began.
 pub data TrackedIndexes {
   due: store.Index<(Moment, Moment)>,
   answer_due: store.Index<(Moment, Moment)>,
+  reported_as: store.Index<TrackedKey>,
 }
 
 pub TrackedIndexes is store.Indexes<TrackedKey, Tracked> {
-  fn add_keys(edit self, _key: TrackedKey, tracked: Tracked) {
+  fn add_keys(edit self, id: TrackedKey, tracked: Tracked) {
+    for report in tracked.reported_as {
+      if report != id.0 { @reported_as.add((conversation.key_for(report), id.1)) }
+    }
+
     turn = (tracked.due, tracked.conversation.span.start)
     if tracked.phase is :gathering and not tracked.conversation.is_surely_answered() {
       @answer_due.add(turn)
@@ -122,6 +164,31 @@ pub type State {
 pub fn State.count_for_router(edit self, name: Str, counter: Counter) {
   edit router = @routers.get_to_edit(name) else panic("a router is never removed")
   router.count(counter)
+}
+
+// The conversations that a flow with this key belongs to, earliest first.
+pub fn State.conversations_near(self, flow: FlowKey, span: Span) -> List<(TrackedKey, Tracked)> {
+  key = conversation.key_for(flow)
+  var found = List<(TrackedKey, Tracked)>()
+  for row in @conversations.all().under(key).from((key, span.start - max_silence)) {
+    tracked = row.value()
+    if not tracked.conversation.span.is_near(span, max_silence) { break }
+    found.push((row.key(), tracked))
+  }
+
+  found
+}
+
+// Those that it would belong to, if they hadn't been translated.
+pub fn State.conversations_reported_as(
+  self,
+  flow: FlowKey,
+  span: Span,
+) -> List<(TrackedKey, Tracked)> {
+  key = conversation.key_for(flow)
+  rows =
+    @conversations.all_by(it => it.reported_as).under(key).from((key, span.start - max_silence))
+  rows.to_list().filter(((_, tracked)) => tracked.conversation.span.is_near(span, max_silence))
 }
 
 pub State is store.Tables

@@ -68,7 +68,10 @@ test "whenever a translation comes, what's listed without it is listed whole" (
   // Even another conversation's session may show that the address is a stand-in.
   session =
     session_of(if is_for_another { Sent { ..seen, start: noon - 1h } } else { seen }, logged)
-  if not map_after(flows).is_empty() {
+
+  // After a longer gap than the wait and the rest, the first direction may have been forgotten.
+  if (minutes.0 - minutes.1).abs() <= 65 {
+    expect figures(map_after(flows)) == ["tcp/443 x1 1000/9000"]
     expect figures(map_after(flows + [session])) == ["tcp/443 x1 1000/9000"]
   }
 }
@@ -130,11 +133,8 @@ test "a translation never makes a dependency of a refusal that only one router h
   for at, flow in [attempt, refusal] {
     flows.push(Event { minute: minutes[at], router: 2, news: :flow(Sent { ..flow, flags: 0 }) })
 
-    // The flags come before the wait for them is over.
-    flows.push(Event {
-      minute: min(minutes[at + 2], min(minutes[0], minutes[1]) + 4),
-      news: :flow(flow),
-    })
+    // The flags come within a wait of the first record.
+    flows.push(Event { minute: min(minutes[at + 2], minutes.sorted()[0] + 4), news: :flow(flow) })
   }
 
   session = session_of(each(attempt, Sent { ..attempt, start: noon - 1h }), logged)

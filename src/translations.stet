@@ -122,16 +122,24 @@ pub fn Translations.has_gateway_session(self, statics: Statics, key: FlowKey, sp
   })
 }
 
-// Returns the flow's key from end to end, or none if either end could be more than one machine.
+// `whole` is a flow's key from end to end, or none if either end could be more than one machine.
+// `names` are all the keys that it has on the way, in which an end that's in doubt stays as it was
+// seen.
+pub data Resolution { whole: FlowKey?, names: List<FlowKey> }
+
+// What a search came across: the keys of the entries that it went by, and the sources on its
+// trails.
+data Passed { consulted: List<FlowKey> = [], sources: List<Endpoint> = [] }
+
 pub fn Translations.resolve(
   edit self,
   statics: Statics,
   key: FlowKey,
   span: Span,
   now: Moment,
-) -> FlowKey? {
+) -> Resolution {
   // **Following translators.** Each end is where the records for the flow's time lead back to.
-  claim if result is some(whole) {
+  claim if result.whole is some(whole) {
     whole.protocol == key.protocol
       and (old self).is_only_sender(statics, whole.source, key, span)
       and (old self).is_only_sender(statics, whole.destination, key.reversed(), span)
@@ -140,23 +148,40 @@ pub fn Translations.resolve(
   // A flow that no record or static translation is about stays as it is.
   claim if (old self).is_original(statics, key, span)
       and (old self).is_original(statics, key.reversed(), span) {
-    result == key
+    result.whole == key
   }
 
-  var consulted = List<FlowKey>()
-  source = @sender_of(statics, key, span, edit consulted)
-  destination = @sender_of(statics, key.reversed(), span, edit consulted)
-  for each in consulted { @keep_open(each, now) }
-  FlowKey { protocol: key.protocol, source: try source, destination: try destination }
+  var back = Passed {}, ahead = Passed {}
+  sender = @sender_of(statics, key, span, edit back)
+  receiver = @sender_of(statics, key.reversed(), span, edit ahead)
+  for each in back.consulted + ahead.consulted { @keep_open(each, now) }
+  if sender is none { back.sources = [key.source] }
+  if receiver is none { ahead.sources = [key.destination] }
+
+  names = keys_between(key.protocol, back.sources, ahead.sources)
+  (some(source), some(destination)) = (sender, receiver)
+    else return Resolution { whole: none, names }
+  Resolution { whole: FlowKey { protocol: key.protocol, source, destination }, names }
 }
 
-// This and its helpers add the keys of the entries that they go by to `consulted`.
+fn keys_between(
+  protocol: Protocol,
+  sources: [Endpoint],
+  destinations: [Endpoint],
+) -> List<FlowKey> {
+  sources.flat_map(source => destinations.map(destination => FlowKey {
+    protocol,
+    source,
+    destination,
+  }))
+}
+
 fn Translations.sender_of(
   self,
   statics: Statics,
   key: FlowKey,
   span: Span,
-  edit consulted: List<FlowKey>,
+  edit passed: Passed,
 ) -> Endpoint? {
   claim if result is some(found) { @is_only_sender(statics, found, key, span) }
   claim if @is_original(statics, key, span) { result == key.source }
@@ -168,12 +193,12 @@ fn Translations.sender_of(
 
   proof unrecorded_source_is_original(self, statics, key, span)
   var unsure = List<FlowKey>(), still_unsure = List<FlowKey>()
-  sender = try @follow_trails(statics, key, span, edit consulted, edit unsure)
+  sender = try @follow_trails(statics, key, span, edit passed, edit unsure)
 
   // A flow may only touch the first or the last of its sessions, and so lie just outside that one
   // at the next translator. Such a trail can't show the sender, but it has to agree.
   for each in unsure {
-    other = @follow_trails(statics, each, leases.widened(span), edit consulted, edit still_unsure)
+    other = @follow_trails(statics, each, leases.widened(span), edit passed, edit still_unsure)
     if other != sender or not still_unsure.is_empty() { return none }
   }
 
@@ -187,7 +212,7 @@ fn Translations.follow_trails(
   statics: Statics,
   key: FlowKey,
   span: Span,
-  edit consulted: List<FlowKey>,
+  edit passed: Passed,
   edit unsure: List<FlowKey>,
 ) -> Endpoint? {
   claim if result is some(found) { @is_only_sender(statics, found, key, span) }
@@ -215,7 +240,8 @@ fn Translations.follow_trails(
 
       spec was_pending = pending[at..] + next.keys()
       spec was_sender = sender
-      match @step_back(statics, current, span, edit consulted) {
+      passed.sources.push_unique(current.source)
+      match @step_back(statics, current, span, edit passed.consulted) {
         none => unsure.push(current)
         some(earlier) if not earlier.is_empty() => next.extend(earlier)
         some(_) if sender is none or sender == current.source => sender = current.source

@@ -12,7 +12,7 @@ fn Translations.open(edit self, before: FlowKey, after: FlowKey, kind: MarkKind 
 }
 
 fn Translations.resolve_at(edit self, key: FlowKey, time: Moment = noon) -> FlowKey? {
-  @resolve(Statics.new(), key, at(time), time)
+  @resolve(Statics.new(), key, at(time), time).whole
 }
 
 test "a flow is the same from end to end, wherever along two translators it's seen" {
