@@ -154,3 +154,42 @@ test "a host and its guests each get their own traffic, however their ports clas
   expect bench.settle_fully().sorted()
     == truth.map((link, n) => "{link} x{n} {1000 * n}/{9000 * n}").sorted()
 }
+
+// Which side of the gateway reports the polls, and which of them first.
+type Sides = server | server_first | client_first
+
+test "a record that spans one client's sessions from several ports is listed, and counts once" (
+  sessions: Sessions,
+  sides: Sides,
+) {
+  var bench = Bench {}
+  first = Sent { ..bench.request("100.64.2.9:40000"), start: bench.now - sessions * 45s }
+  whole = Sent { ..first, length: (sessions - 1) * 45s + 1s, bytes: u32(sessions * 1000) }
+  if sides is not :client_first {
+    bench.export("acme/1", [whole, whole.answer(whole.bytes * 9)])
+  }
+
+  bench.pass(1m)
+  for index in 0..sessions {
+    poll = Sent {
+      from: "10.0.0.1:{50_000 + index}",
+      to: "100.64.1.2:443",
+      start: first.start + index * 45s,
+    }
+
+    bench.receive("gateway/1", packets.ipfix(bench.now, [
+      nat_event(session_opened, poll.start, poll, first),
+      nat_event(session_closed, poll.start + 30s, poll, first),
+    ]))
+    if sides is not :server { bench.export_both("bolt/1", poll) }
+  }
+
+  bench.pass(1m)
+  if sides is :client_first {
+    bench.export("acme/1", [whole, whole.answer(whole.bytes * 9)])
+  }
+
+  count = if sides is :server { 1 } else { sessions }
+  expect bench.settle_fully()
+    == ["bolt:10.0.0.1 > acme:10.0.0.2 tcp/443 x{count} {sessions * 1000}/{sessions * 9000}"]
+}
