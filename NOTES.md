@@ -32,6 +32,8 @@
     two one-way records with the same times.
 13. However late a translation comes, it never hides a dependency, and never turns an unanswered
     attempt into one.
+14. Within the limits, traffic whose sessions were all logged in time, and lead to one client and one
+    server, is listed under those two, and its bytes count once.
 
 ## Known limits
 
@@ -50,6 +52,9 @@
 - If none of a port's holder's records has come, its flow may go to a holder whose session still
   seems open, or is within five seconds, which breaks rule 4. So may a flow that's all within five
   seconds of a handover, if one of its holder's two records is lost.
+- If a translator gives one conversation several ports in turn, each is a place of its own. So where
+  it's only reported after the translator, just its largest session's bytes count. That breaks rule
+  14, but the owner has left it for later.
 - An outside host has a name in each company (rule 1). So if one company reaches it through the
   other's routers, the conversation is listed once under each company's name.
 - A session without a destination is a binding. If several overlap on one port, as a published
@@ -97,6 +102,8 @@
 - A flow needs a start and an end, and can't begin more than 400 days before it's exported.
 - A flow that two machines could have sent through one translated port is left out. So is one that's
   near only sessions that it lies outside, and reaches more than five seconds from.
+- A flow that spans sessions for several of one machine's ports waits like an alias's. It's then
+  `ambiguous` if more than one of those has a conversation of its own, and otherwise counts.
 - One holder's end doesn't end another's session, if it's stamped within five seconds of that one's
   start, or its own start came first. Any other end shows that the port has changed hands since.
 - An address that has been a stand-in stays one, so its machine's own traffic also waits longer.

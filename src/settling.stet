@@ -100,15 +100,25 @@ fn deliver(
   for seen in delivery.sightings {
     match strays.place(edit state, companies.statics, seen, now) {
       none => state.count_for_router(delivery.router, :ambiguous)
-      some(placed)
-        if can_wait
-          and has_untranslated_end(state, companies, placed.key)
-          and not is_needed_before(state, placed, seen.span, due) => held.push(seen)
+      some(placed) if can_wait and should_wait(state, companies, placed, seen.span, due) =>
+        held.push(seen)
       some(placed) => join(edit state, companies, delivery.router, seen, placed, due)
     }
   }
 
   held
+}
+
+// One with several ports waits for the records of each, which it would otherwise count again.
+fn should_wait(
+  state: State,
+  companies: Companies,
+  placed: Placement,
+  span: Span,
+  until: Moment,
+) -> Bool {
+  (placed.has_several_ports or has_untranslated_end(state, companies, placed.key))
+    and not is_needed_before(state, placed, span, until)
 }
 
 // True if the flow's conversation would be forgotten unanswered by then, or be counted without the

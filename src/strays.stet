@@ -14,23 +14,46 @@ const slack = 5s
 pub data Stray { id: TrackedKey, tracked: Tracked, key: FlowKey }
 
 // A flow joins the conversation with `key`, and so do `strays`. If part of that conversation has
-// been counted under another key, that's `counted_as`.
-pub data Placement { key: FlowKey, strays: List<Stray> = [], counted_as: FlowKey? = none }
+// been counted under another key, that's `counted_as`. `has_several_ports` is as in a Resolution.
+pub data Placement {
+  key: FlowKey,
+  strays: List<Stray> = [],
+  counted_as: FlowKey? = none,
+  has_several_ports: Bool = false,
+}
 
 // Returns none if the flow is ambiguous, and no conversation has taken its traffic as it was seen.
 pub fn place(edit state: State, statics: Statics, seen: Sighting, now: Moment) -> Placement? {
-  // It goes by the key that it resolved to for its own time, or by one on the way there.
+  // It goes by the key that it resolved to for its own time, or by one on the way there. If it has
+  // several ports, it may go by another of them.
   claim if result is some(placed) {
     any translations.Translations.resolve(_, _, key, during, _) returned resolved {
       key == seen.key
         and during == seen.span
-        and (resolved.whole == placed.key or resolved.names.has(placed.key))
+        and (resolved.whole == placed.key
+          or resolved.names.has(placed.key)
+          or (resolved.has_several_ports
+            and resolved.whole is some(whole)
+            and has_same_machines(placed.key, whole)))
     }
   }
 
   resolved = state.translations.resolve(statics, seen.key, seen.span, now)
+  found = find(state, statics, resolved, seen.span)
+  has_several_ports = resolved.has_several_ports
+
+  // Its bytes can't be shared out, so it's of use only if one conversation has all of those ports.
+  if has_several_ports and resolved.whole is some(whole) {
+    others = found.filter(stray => has_same_machines(stray.key, whole))
+    if others.first() is some(other) {
+      is_alone = others.all(each => each.key == other.key)
+        and state.conversations_near(whole, seen.span).is_empty()
+      return if is_alone { Placement { key: other.key, has_several_ports } } else { none }
+    }
+  }
+
   var strays = List<Stray>(), counted_as: FlowKey? = none
-  for stray in find(state, statics, resolved, seen.span) {
+  for stray in found {
     is_counted = stray.tracked.conversation.is_counted()
     is_on_the_way = resolved.names.has(stray.key)
     is_same = resolved.whole is some(whole) and is_all_of(edit state, statics, stray, whole, now)
@@ -51,7 +74,11 @@ pub fn place(edit state: State, statics: Statics, seen: Sighting, now: Moment) -
     if is_same or is_mixed { counted_as = stray.key }
   }
 
-  Placement { key: try resolved.whole, strays, counted_as }
+  Placement { key: try resolved.whole, strays, counted_as, has_several_ports }
+}
+
+fn has_same_machines(a: FlowKey, b: FlowKey) -> Bool {
+  a.source.machine == b.source.machine and a.destination.machine == b.destination.machine
 }
 
 // The other conversations near a flow that are kept, or were reported, under one of its names.
@@ -114,9 +141,11 @@ fn may_have_part_of(
   whole: FlowKey?,
   now: Moment,
 ) -> Bool {
+  ours = whole else return true
   for report in stray.reports() {
     theirs = state.translations.resolve(statics, report, stray.tracked.conversation.span, now).whole
-    if whole is none or theirs is none or theirs == whole or theirs == stray.key { return true }
+      else return true
+    if has_same_machines(theirs, ours) or theirs == stray.key { return true }
   }
 
   false

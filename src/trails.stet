@@ -84,17 +84,20 @@ spec fn Translations.is_a_sender(
   }
 }
 
-// Some trail from the key ends at this sender, and none ends at any other.
+// Some trail from the key ends at this sender, and none ends at any other machine. Nor does any end
+// at another of its ports, unless it has several.
 spec fn Translations.is_only_sender(
   self,
   statics: Statics,
   sender: Endpoint,
+  has_several_ports: Bool,
   key: FlowKey,
   span: Span,
 ) -> Bool {
   @is_a_sender(statics, sender, key, span) and every original: FlowKey {
     if @leads_to(statics, key, original, span) and @is_original(statics, original, span) {
-      original.source == sender
+      original.source.machine == sender.machine
+        and (has_several_ports or original.source.port == sender.port)
     }
   }
 }

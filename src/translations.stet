@@ -124,8 +124,19 @@ pub fn Translations.has_gateway_session(self, statics: Statics, key: FlowKey, sp
 
 // `whole` is a flow's key from end to end, or none if either end could be more than one machine.
 // `names` are all the keys that it has on the way, in which an end that's in doubt stays as it was
-// seen.
-pub data Resolution { whole: FlowKey?, names: List<FlowKey> }
+// seen. `has_several_ports` is true if it spans sessions for several of a machine's ports, and then
+// `whole` has one of them.
+pub data Resolution { whole: FlowKey?, names: List<FlowKey>, has_several_ports: Bool = false }
+
+// The one machine that sent a flow, with one of the ports that it used.
+data Sender { end: Endpoint, has_several_ports: Bool = false }
+
+// Returns none if the other end is another machine's.
+fn with_end(sender: Sender?, end: Endpoint) -> Sender? {
+  known = sender else return Sender { end }
+  if known.end.machine != end.machine { return none }
+  Sender { ..known, has_several_ports: known.has_several_ports or known.end.port != end.port }
+}
 
 // What a search came across: the keys of the entries that it went by, and the sources on its
 // trails.
@@ -141,14 +152,20 @@ pub fn Translations.resolve(
   // **Following translators.** Each end is where the records for the flow's time lead back to.
   claim if result.whole is some(whole) {
     whole.protocol == key.protocol
-      and (old self).is_only_sender(statics, whole.source, key, span)
-      and (old self).is_only_sender(statics, whole.destination, key.reversed(), span)
+      and (old self).is_only_sender(statics, whole.source, result.has_several_ports, key, span)
+      and (old self).is_only_sender(
+        statics,
+        whole.destination,
+        result.has_several_ports,
+        key.reversed(),
+        span,
+      )
   }
 
   // A flow that no record or static translation is about stays as it is.
   claim if (old self).is_original(statics, key, span)
       and (old self).is_original(statics, key.reversed(), span) {
-    result.whole == key
+    result.whole == key and not result.has_several_ports
   }
 
   var back = Passed {}, ahead = Passed {}
@@ -161,7 +178,11 @@ pub fn Translations.resolve(
   names = keys_between(key.protocol, back.sources, ahead.sources)
   (some(source), some(destination)) = (sender, receiver)
     else return Resolution { whole: none, names }
-  Resolution { whole: FlowKey { protocol: key.protocol, source, destination }, names }
+  Resolution {
+    whole: FlowKey { protocol: key.protocol, source: source.end, destination: destination.end },
+    names,
+    has_several_ports: source.has_several_ports or destination.has_several_ports,
+  }
 }
 
 fn keys_between(
@@ -182,24 +203,28 @@ fn Translations.sender_of(
   key: FlowKey,
   span: Span,
   edit passed: Passed,
-) -> Endpoint? {
-  claim if result is some(found) { @is_only_sender(statics, found, key, span) }
-  claim if @is_original(statics, key, span) { result == key.source }
+) -> Sender? {
+  claim if result is some(found) {
+    @is_only_sender(statics, found.end, found.has_several_ports, key, span)
+  }
+
+  claim if @is_original(statics, key, span) { result == Sender { end: key.source } }
 
   // Only a record about the source can put the sender in doubt, whatever is known of the receiver.
   claim if not @may_stand_in(key.source) and statics.machine_behind(key.source.machine) is none {
-    result == key.source
+    result == Sender { end: key.source }
   }
 
   proof unrecorded_source_is_original(self, statics, key, span)
   var unsure = List<FlowKey>(), still_unsure = List<FlowKey>()
-  sender = try @follow_trails(statics, key, span, edit passed, edit unsure)
+  var sender = try @follow_trails(statics, key, span, edit passed, edit unsure)
 
   // A flow may only touch the first or the last of its sessions, and so lie just outside that one
   // at the next translator. Such a trail can't show the sender, but it has to agree.
   for each in unsure {
-    other = @follow_trails(statics, each, leases.widened(span), edit passed, edit still_unsure)
-    if other != sender or not still_unsure.is_empty() { return none }
+    other = try @follow_trails(statics, each, leases.widened(span), edit passed, edit still_unsure)
+    if other.end.machine != sender.end.machine or not still_unsure.is_empty() { return none }
+    if other != sender { sender.has_several_ports = true }
   }
 
   sender
@@ -214,11 +239,16 @@ fn Translations.follow_trails(
   span: Span,
   edit passed: Passed,
   edit unsure: List<FlowKey>,
-) -> Endpoint? {
-  claim if result is some(found) { @is_only_sender(statics, found, key, span) }
-  claim if @is_original(statics, key, span) { result == key.source and unsure == old unsure }
+) -> Sender? {
+  claim if result is some(found) {
+    @is_only_sender(statics, found.end, found.has_several_ports, key, span)
+  }
 
-  var pending: List<FlowKey> = [key], sender: Endpoint? = none
+  claim if @is_original(statics, key, span) {
+    result == Sender { end: key.source } and unsure == old unsure
+  }
+
+  var pending: List<FlowKey> = [key], sender: Sender? = none
   proof search_begins(self, statics, key, span)
   for step in 0..max_steps {
     invariant if @is_original(statics, key, span) {
@@ -233,7 +263,7 @@ fn Translations.follow_trails(
       invariant if @is_original(statics, key, span) {
         next.is_empty()
           and unsure == old unsure
-          and if at == 0 { sender is none } else { sender == key.source }
+          and if at == 0 { sender is none } else { sender == Sender { end: key.source } }
       }
 
       invariant @is_searching(statics, key, span, pending[at..] + next.keys(), sender)
@@ -244,8 +274,7 @@ fn Translations.follow_trails(
       match @step_back(statics, current, span, edit passed.consulted) {
         none => unsure.push(current)
         some(earlier) if not earlier.is_empty() => next.extend(earlier)
-        some(_) if sender is none or sender == current.source => sender = current.source
-        some(_) => return none
+        some(_) => sender = try with_end(sender, current.source)
       }
 
       spec now_pending = pending[at + 1..] + next.keys()
@@ -323,7 +352,7 @@ fn Translations.is_sent_elsewhere(self, key: FlowKey, usual: Endpoint, span: Spa
 fn Translations.may_be_held(self, key: FlowKey, span: Span) -> Bool {
   claim result == (@holders(key, span) != some([]))
 
-  @entries.get(key) is some(entry) and entry.leases.origins(span) != some([])
+  @entries.get(key) is some(entry) and @origins_in(entry.leases, key, span) != some([])
 }
 
 fn Translations.origins(

@@ -1,6 +1,12 @@
 // The lemmas that show that `resolve` follows every trail.
 part of translations
 
+spec fn stands_for(sender: Sender?, end: Endpoint) -> Bool {
+  sender is some(found)
+    and found.end.machine == end.machine
+    and (found.has_several_ports or found.end.port == end.port)
+}
+
 // Every trail that hasn't ended at `sender` goes on through one of the `pending` keys.
 spec fn Translations.is_searching(
   self,
@@ -8,14 +14,14 @@ spec fn Translations.is_searching(
   key: FlowKey,
   span: Span,
   pending: [FlowKey],
-  sender: Endpoint?,
+  sender: Sender?,
 ) -> Bool {
-  (if sender is some(found) { @is_a_sender(statics, found, key, span) })
+  (if sender is some(found) { @is_a_sender(statics, found.end, key, span) })
     and (every each in pending { @leads_to(statics, key, each, span) })
     and every trail: Trail {
       if @is_trail(statics, trail.keys, key, span)
           and @is_original(statics, trail.keys[trail.keys.size - 1], span) {
-        sender == trail.keys[trail.keys.size - 1].source
+        stands_for(sender, trail.keys[trail.keys.size - 1].source)
           or any i in 0..trail.keys.size { pending.has(trail.keys[i]) }
       }
     }
@@ -34,9 +40,9 @@ proof fn search_goes_on(
   key: FlowKey,
   span: Span,
   before: [FlowKey],
-  had: Endpoint?,
+  had: Sender?,
   after: [FlowKey],
-  has: Endpoint?,
+  has: Sender?,
 ) {
   require before.size > 0, known.is_searching(statics, key, span, before, had)
 
@@ -48,7 +54,7 @@ proof fn search_goes_on(
   }
 
   require if known.is_original(statics, current, span) {
-    has == current.source and (had is none or had == has)
+    has is not none and has == with_end(had, current.source)
   } else {
     has == had
   }
