@@ -137,10 +137,14 @@ pub fn Leases.has_open_session(self) -> Bool { @find_open_session(@marks.size) i
 fn Leases.find_open_session(self, count: Size) -> Int? {
   require count <= @marks.size
 
-  marks = @marks[..count]
-  marks.find_last_where(
-    each => each.kind is :opened and not marks.any(mark => @ends_session(mark, each))
-  )
+  for at in reverse 0..count {
+    start = @marks[at]
+    if start.kind is :opened and not @marks[at..count].any(mark => @ends_session(mark, start)) {
+      return at
+    }
+  }
+
+  none
 }
 
 // Returns all that the key may have stood for during a flow. It's none if that can't be told.
@@ -281,13 +285,22 @@ fn Leases.session_closing_after(self, time: Moment) -> Mark? {
   }
 
   proof marks_are_in_order(self)
-  end = try @marks.first_where(each => {
-    each.kind is :closed
-      and each.span.start > time
-      and not @marks.any(mark => mark.span.start > time and @begins_session(mark, each))
-  })
-
+  end = @marks[try @find_closing_session(time)]
   if @marks.any(mark => mark.is_near(time) and not @is_handover(end, mark)) { none } else { end }
+}
+
+// Finds the first end after a time whose session isn't shown to have begun since.
+fn Leases.find_closing_session(self, time: Moment) -> Int? {
+  for at, end in @marks {
+    if end.kind is not :closed or end.span.start <= time { continue }
+
+    // Its start is usually just before it, so the search goes backwards.
+    start =
+      @marks[..at].find_last_where(mark => mark.span.start > time and @begins_session(mark, end))
+    if start is none { return at }
+  }
+
+  none
 }
 
 fn Leases.is_last_user(self, start: Mark, time: Moment) -> Bool {

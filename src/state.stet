@@ -1,5 +1,6 @@
 // The stored data. A flow waits in `inbox`, is joined into one of the `conversations`, and ends up
 // in one of the `dependencies`.
+import xxh
 import server/saved_state
 import server/store
 import ./conversation { Conversation, Sighting }
@@ -7,7 +8,7 @@ import ./dates { Dates }
 import ./dependency { Dependency, DependencyKey }
 import ./forgotten { Forgotten }
 import ./ipfix { Context }
-import ./machines { FlowKey, Machine, Service }
+import ./machines { Endpoint, FlowKey, Machine, Service }
 import ./routers { Counter, Router }
 import ./span { Span }
 import ./translations { Translations }
@@ -89,13 +90,13 @@ pub type TrackedKey = (FlowKey, Moment)
 pub data TrackedIndexes {
   due: store.Index<(Moment, Moment)>,
   answer_due: store.Index<(Moment, Moment)>,
-  reported_as: store.Index<TrackedKey>,
+  reported_as: store.Index<(u64, Moment)>,
 }
 
 pub TrackedIndexes is store.Indexes<TrackedKey, Tracked> {
   fn add_keys(edit self, id: TrackedKey, tracked: Tracked) {
     for report in tracked.reported_as {
-      if report != id.0 { @reported_as.add((conversation.key_for(report), id.1)) }
+      if report != id.0 { @reported_as.add((digest_of(report), id.1)) }
     }
 
     turn = (tracked.due, tracked.conversation.span.start)
@@ -105,6 +106,14 @@ pub TrackedIndexes is store.Indexes<TrackedKey, Tracked> {
       @due.add(turn)
     }
   }
+}
+
+// It's the same for both directions, and much quicker to look up than a whole key. Others may share
+// it.
+fn digest_of(flow: FlowKey) -> u64 { end_digest(flow.source) +% end_digest(flow.destination) }
+
+fn end_digest(end: Endpoint) -> u64 {
+  xxh.xxh64(end.machine.address.low.be_bytes(), seed: end.machine.address.high ^ u64(end.port))
 }
 
 pub data DependencyIndexes {
@@ -185,10 +194,15 @@ pub fn State.conversations_reported_as(
   flow: FlowKey,
   span: Span,
 ) -> List<(TrackedKey, Tracked)> {
-  key = conversation.key_for(flow)
-  rows =
-    @conversations.all_by(it => it.reported_as).under(key).from((key, span.start - max_silence))
-  rows.to_list().filter(((_, tracked)) => tracked.conversation.span.is_near(span, max_silence))
+  digest = digest_of(flow)
+  rows = @conversations
+    .all_by(it => it.reported_as)
+    .under(digest)
+    .from((digest, span.start - max_silence))
+  rows.to_list().filter(((_, tracked)) => {
+    tracked.conversation.span.is_near(span, max_silence)
+      and (tracked.reported_as.has(flow) or tracked.reported_as.has(flow.reversed()))
+  })
 }
 
 pub State is store.Tables

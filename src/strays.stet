@@ -39,7 +39,7 @@ pub fn place(edit state: State, statics: Statics, seen: Sighting, now: Moment) -
   }
 
   resolved = state.translations.resolve(statics, seen.key, seen.span, now)
-  found = find(state, statics, resolved, seen.span)
+  found = find(state, statics, resolved, seen)
   has_several_ports = resolved.has_several_ports
 
   // Its bytes can't be shared out, so it's of use only if one conversation has all of those ports.
@@ -82,7 +82,7 @@ fn has_same_machines(a: FlowKey, b: FlowKey) -> Bool {
 }
 
 // The other conversations near a flow that are kept, or were reported, under one of its names.
-fn find(state: State, statics: Statics, resolved: Resolution, span: Span) -> List<Stray> {
+fn find(state: State, statics: Statics, resolved: Resolution, seen: Sighting) -> List<Stray> {
   var names = copy resolved.names, found = List<Stray>()
 
   // Until a record overrules it, a static alias stands for its listed machine.
@@ -93,8 +93,10 @@ fn find(state: State, statics: Statics, resolved: Resolution, span: Span) -> Lis
   }
 
   for name in names {
-    var rows = state.conversations_reported_as(name, span)
-    if name != resolved.whole { rows.append(state.conversations_near(name, span)) }
+    // A translated flow's whole key has no later one that its strays could be under.
+    if name == resolved.whole and name != seen.key { continue }
+    var rows = state.conversations_reported_as(name, seen.span)
+    if name != resolved.whole { rows.append(state.conversations_near(name, seen.span)) }
     for (id, tracked) in take rows {
       key = if id.0 == name or tracked.reported_as.has(name) { id.0 } else { id.0.reversed() }
       if key == resolved.whole or found.any(each => each.id == id) { continue }

@@ -363,9 +363,10 @@ fn Translations.origins(
 ) -> List<FlowKey>? {
   claim result == @holders(key, span)
 
-  entry = @entries.get(key) else return List<FlowKey>()
+  some(found) =
+    @entries.read(key, entry => @origins_in(entry.leases, key, span)) else return List<FlowKey>()
   consulted.push(key)
-  @origins_in(entry.leases, key, span)
+  found
 }
 
 // A translator's own connection may have picked a port that another of its sessions already has.
@@ -404,8 +405,11 @@ fn Translations.is_clash(self, key: FlowKey, mark: Mark, flow: Span) -> Bool {
 fn Translations.keep_open(edit self, key: FlowKey, now: Moment) {
   claim @has_same_leases(old self)
 
-  entry = @entries.get(key) else return
-  if entry.leases.has_open_session() and entry.expires < now + max_idle - 1h {
+  is_due = @entries.read(
+    key,
+    entry => entry.expires < now + max_idle - 1h and entry.leases.has_open_session(),
+  )
+  if is_due == true and @entries.get(key) is some(entry) {
     @entries.put(key, Entry { ..entry, expires: now + max_idle })
   }
 }
