@@ -8,6 +8,8 @@ depends on a machine, and which machines have to move together.
 Copies are only known for copies if their ends match. So if a translator's record is lost or too
 late, the two sides are listed as two rows, each with the bytes. [NOTES.md](NOTES.md) lists
 that and the other cases. A `wait_seconds` longer than your translators' delay prevents the late one.
+One that comes between a conversation's two directions doesn't part them: they're listed in one row,
+under the real machines or the address that the router saw.
 
 Records from one place with the same ends, start, end, packets and bytes count once, in one datagram
 or several. Copies from one place that differ in any of those still add up.
@@ -175,7 +177,7 @@ memory, so raise `STET_MEMORY` if the log says that it's short.
 Translations come from NAT44's session and binding events and NAT64's session events (RFC 8158), or
 from flow records with post-NAT fields. Have sessions logged with their destinations. A translator
 reports a static translation once at most, so list those in `static`. IPv6 and two-way records
-(RFC 5103) work too.
+(RFC 5103) work too, and their `biflowDirection` or reverse start shows which end began.
 
 A host that translates for guests may pick a port for itself that it has lent to one. If one
 translator logs both sessions, the one that changes only the source port is its own, and the lent
@@ -190,15 +192,16 @@ port stays the guest's. That has these limits:
   the traffic after that is given to the host.
 
 On one core it kept up with 30,000 flow records a second. Allow about 800 bytes of memory for each
-remembered conversation, translated session and dependency, and 100 for each record of a lasting
-connection in the last `remember_seconds`. Shared rows take up to 25 MB more. Keep all that under
-half of `STET_MEMORY`. With 60,000 dependencies and 5,000 waivers, the slowest command took 0.6 s.
+remembered conversation, translated session and dependency, 300 more if the conversation is
+translated, and 100 for each record of a lasting connection in the last `remember_seconds`. Shared
+rows take up to 25 MB more. Keep all that under half of `STET_MEMORY`. With 60,000 dependencies and
+5,000 waivers, the slowest command took 0.6 s.
 
 ## What's proved
 
 Each item is the proved part of the rule with that number in [NOTES.md](NOTES.md), and then the part
 that's only tested. Each proof is about one stage of the work. That the stages make a true map
-together is only tested, and [REVIEWS.md](REVIEWS.md) has cases where they don't.
+together is only tested, and [REVIEWS.md](REVIEWS.md) has cases where they didn't, some still open.
 
 These are only tested for every rule: reading the config, the routers' formats and the planners'
 commands, writing out the replies, and surviving a crash or a power failure.
@@ -207,7 +210,8 @@ commands, writing out the replies, and surviving a crash or a power failure.
    the company whose port the record came to. On the gateway's port, it belongs to the company whose
    alias it's translated to or from, or else to the only company that a gateway's session is found
    for. After that, only a translator's record or `static` can replace a flow's sender or receiver.
-   Only tested: finding the gateway's session.
+   Only tested: finding the gateway's session, and which address a conversation goes by if its
+   translation comes between its records.
 2. **Bytes.** Copies from different places never add up: the total for each direction of a
    conversation is the most that any one place reported. Counting it adds just the bytes that aren't
    yet marked as counted, in the right direction, to one row. That's the row for its client, service
@@ -218,14 +222,17 @@ commands, writing out the replies, and surviving a crash or a power failure.
    doesn't count if one end was never heard, or sent only attempts or bare resets. Nor does it if the
    records with TCP flags show just an attempt and its refusal. Where no router gives flags, a refused
    attempt with data still looks answered. Only tested: waiting for the flags to come.
-4. **Translators.** A flow is counted only if the translators' records lead to just one sender and one
-   receiver, and then it's theirs. Everyone that the records show holding its port within five seconds
-   of the flow is considered. So is the holder of a session that the flow began or ended in, unless
-   another record comes between or close by. Further off than five seconds, a session that's known to
-   have ended, or not yet begun, doesn't count. Records come before `static`, and a flow that neither
-   is about stays as it is. If records are lost, the rest may lead to the wrong machine. Only tested:
-   which records are kept, finding a session that's logged under another of the server's addresses,
-   and that a translated flow is counted at all, and not left out as `ambiguous`.
+4. **Translators.** A flow is traced to two machines only if the translators' records lead to those,
+   and to no others. Everyone that the records show holding its port within five seconds of the flow
+   is considered, though a session that changes only a port may be passed over. So is the holder of a
+   session that the flow began or ended in, unless another record comes between or close by. Another
+   holder's end that's stamped within five seconds after its start doesn't prevent that. Further off
+   than five seconds, a session that's known to have ended, or not yet begun, doesn't count. Records
+   come before `static`, and a flow that neither is about is traced to its own addresses. If records
+   are lost, the rest may lead to the wrong machine. Only tested: which records are kept, finding a
+   session that's logged under another of the server's addresses, telling a translator's own session
+   from its guest's, leaving a flow out if one of its sessions can't be followed, and where a flow
+   goes when part of its conversation came before the translation.
 5. **Never forgotten.** Once a dependency is in the map, no change removes it, or takes away any of its
    dates, days, conversations or bytes. That's also checked on every change.
 6. **Groups.** If the map has a dependency between two of the companies' machines, and it's neither
@@ -251,6 +258,9 @@ commands, writing out the replies, and surviving a crash or a power failure.
     to have it, and then it stands for that machine. A word that begins with a company's name and a
     colon is only ever read as a full name. Only tested: finding the map's companies and machines, and
     that the command then does just what it does with the full name.
+
+Rules 12 to 14 are only tested, on drawn cases: [who began](src/openings.tests),
+[late translations](src/strays.tests) and [sessions that are logged in time](src/sessions.tests).
 
 It's also proved that no datagram can overflow a number or go out of bounds in the code that decodes it.
 
