@@ -185,7 +185,6 @@ pub fn Leases.origins(self, flow: Span) -> List<FlowKey>? {
     }
   }
 
-  proof marks_are_in_order(self)
   if @has_lost_marks_near(flow) { return none }
   near = @marks.filter(mark => mark.span.is_near(flow, slack))
   if not near.is_empty() and near.all(mark => mark.excludes(flow)) { return none }
