@@ -224,15 +224,15 @@ commands, writing out the replies, and surviving a crash or a power failure.
    attempt with data still looks answered. Only tested: waiting for the flags to come.
 4. **Translators.** A flow is traced to two machines only if the translators' records lead to those,
    and to no others. Everyone that the records show holding its port within five seconds of the flow
-   is considered, though a session that changes only a port may be passed over. So is the holder of a
-   session that the flow began or ended in, unless another record comes between or close by. Another
-   holder's end that's stamped within five seconds after its start doesn't prevent that. Further off
-   than five seconds, a session that's known to have ended, or not yet begun, doesn't count. Records
-   come before `static`, and a flow that neither is about is traced to its own addresses. If records
-   are lost, the rest may lead to the wrong machine. Only tested: which records are kept, finding a
-   session that's logged under another of the server's addresses, telling a translator's own session
-   from its guest's, leaving a flow out if one of its sessions can't be followed, and where a flow
-   goes when part of its conversation came before the translation.
+   is considered. So is the holder of a session that the flow began or ended in, unless another record
+   comes between or close by. Another holder's end that's stamped within five seconds after its start
+   doesn't prevent that. Further off than five seconds, a session that's known to have ended, or not
+   yet begun, doesn't count. Records come before `static`, and a flow that neither is about is traced
+   to its own addresses. If records are lost, the rest may lead to the wrong machine. Only tested:
+   which records are kept, finding a session that's logged under another of the server's addresses,
+   who is considered where a session changes only a port, as a translator's own does, leaving a flow
+   out if one of its sessions can't be followed, and where a flow goes when part of its conversation
+   came before the translation.
 5. **Never forgotten.** Once a dependency is in the map, no change removes it, or takes away any of its
    dates, days, conversations or bytes. That's also checked on every change.
 6. **Groups.** If the map has a dependency between two of the companies' machines, and it's neither

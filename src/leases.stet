@@ -213,6 +213,16 @@ pub fn Leases.origins(self, flow: Span) -> List<FlowKey>? {
 
 // True if `end` may be of the turn before that of `start`, though it's stamped after it.
 fn Leases.is_handover(self, end: Mark, start: Mark) -> Bool {
+  // A holder's own end always counts, and so does any other mark that's over five seconds later,
+  // unless it ends a session that had already begun.
+  claim if result {
+    end.origin != start.origin
+      and (end.span.end <= start.span.end + 5s
+        or (end.kind is :closed and any own in @marks {
+          own.kind is :opened and own.origin == end.origin and own.span.end < start.span.end
+        }))
+  }
+
   began = if start.kind is :used { start.span.start } else { start.span.end }
   if end.span.end < began or end.origin == start.origin { return false }
   if end.span.end <= began + slack { return true }
