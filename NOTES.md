@@ -102,8 +102,9 @@
 - A flow needs a start and an end, and can't begin more than 400 days before it's exported.
 - A flow that two machines could have sent through one translated port is left out. So is one that's
   near only sessions that it lies outside, and reaches more than five seconds from.
-- A flow that spans sessions for several of one machine's ports waits like an alias's. It's then
-  `ambiguous` if more than one of those has a conversation of its own, and otherwise counts.
+- A flow that spans sessions for several of one machine's ports is `ambiguous`, unless `ports` would
+  make them all the client's. Then it waits like an alias's, and counts if no more than one of them
+  has a conversation of its own.
 - One holder's end doesn't end another's session, if it's stamped within five seconds of that one's
   start, or its own start came first. Any other end shows that the port has changed hands since.
 - An address that has been a stand-in stays one, so its machine's own traffic also waits longer.

@@ -113,7 +113,7 @@ fn only_one(basis: Basis, points_to_source: Bool, points_to_destination: Bool) -
 }
 
 // The higher it is, the likelier the port is a service's.
-table service_rank(port: u16) -> Int {
+pub table service_rank(port: u16) -> Int {
   0..=511       => 4
   2049          => 3  // NFS, whose clients use the reserved ports just below 1024
   512..=1023    => 2

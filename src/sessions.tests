@@ -193,3 +193,14 @@ test "a record that spans one client's sessions from several ports is listed, an
   expect bench.settle_fully()
     == ["bolt:10.0.0.1 > acme:10.0.0.2 tcp/443 x{count} {sessions * 1000}/{sessions * 9000}"]
 }
+
+test "a record whose sessions lead to two services of one machine is ambiguous" {
+  var bench = Bench {}
+  asked = Sent { ..bench.request(to: "10.0.5.5:443"), start: bench.now - 2m }
+  bench.receive("acme/9", packets.ipfix(bench.now, [
+    nat_event(session_opened, asked.start - 1m, asked, bench.request(to: "10.0.0.2:443")),
+    nat_event(session_closed, asked.start + 1m, asked, bench.request(to: "10.0.0.2:22")),
+  ]))
+  bench.export_both("acme/1", asked)
+  expect bench.settle_fully().is_empty() and bench.count_of("acme/1", :ambiguous) == 2
+}

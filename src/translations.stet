@@ -4,7 +4,7 @@ part trails, proofs/translations
 import server/store
 import ./leases { Leases, Mark, MarkKind }
 import ./machines { Address, Endpoint, FlowKey, Machine, Protocol }
-import ./roles { Exporter }
+import ./roles { Exporter, service_rank }
 import ./span { Span }
 import ./statics { Statics }
 
@@ -122,10 +122,10 @@ pub fn Translations.has_gateway_session(self, statics: Statics, key: FlowKey, sp
   })
 }
 
-// `whole` is a flow's key from end to end, or none if either end could be more than one machine.
-// `names` are all the keys that it has on the way, in which an end that's in doubt stays as it was
-// seen. `has_several_ports` is true if it spans sessions for several of a machine's ports, and then
-// `whole` has one of them.
+// `whole` is a flow's key from end to end, or none if either end could be more than one machine or
+// service. `names` are all the keys that it has on the way, in which an end that's in doubt stays
+// as it was seen. `has_several_ports` is true if it spans sessions for several of a machine's
+// ports, and then `whole` has one of them.
 pub data Resolution { whole: FlowKey?, names: List<FlowKey>, has_several_ports: Bool = false }
 
 // The one machine that sent a flow, with one of the ports that it used.
@@ -169,9 +169,11 @@ pub fn Translations.resolve(
   }
 
   var back = Passed {}, ahead = Passed {}
-  sender = @sender_of(statics, key, span, edit back)
-  receiver = @sender_of(statics, key.reversed(), span, edit ahead)
+  var sender = @sender_of(statics, key, span, edit back)
+  var receiver = @sender_of(statics, key.reversed(), span, edit ahead)
   for each in back.consulted + ahead.consulted { @keep_open(each, now) }
+  if may_be_several_services(sender, back, receiver) { sender = none }
+  if may_be_several_services(receiver, ahead, sender) { receiver = none }
   if sender is none { back.sources = [key.source] }
   if receiver is none { ahead.sources = [key.destination] }
 
@@ -183,6 +185,14 @@ pub fn Translations.resolve(
     names,
     has_several_ports: source.has_several_ports or destination.has_several_ports,
   }
+}
+
+// Which of a client's ports a flow had doesn't matter to the map, but a server's is its service.
+fn may_be_several_services(sender: Sender?, passed: Passed, peer: Sender?) -> Bool {
+  (some(ours), some(theirs)) = (sender, peer) else return false
+  ours.has_several_ports and passed.sources.any(end => {
+    end.machine == ours.end.machine and service_rank(end.port) >= service_rank(theirs.end.port)
+  })
 }
 
 fn keys_between(
