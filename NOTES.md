@@ -37,35 +37,92 @@
 
 ## Known limits
 
+These are the cases where the map can be wrong, even against the rules above.
+
+### Missing or false dependencies
+
 - One-way UDP, such as syslog, isn't a dependency. It looks like an attempt that nobody answered.
-- A group is all that a chain of dependencies joins, however rare or small, apart from what's `shared`
-  or waived.
-- If a translator's record is lost or late, each side is listed, with its bytes, under the address
-  that it saw. That breaks rule 2, but hides no dependency. Late means after half of
-  `remember_seconds` for an alias or a known stand-in. Otherwise it's after `wait_seconds`, as for a
-  load balancer's first record, a translation of only the port, or one that overrules a static alias.
-  A record that's too late takes no bytes back (rule 5), but it does mark a stand-in.
-- A conversation's two directions are only sure to meet if they come within `wait_seconds` and
-  `remember_seconds` together. If each is seen on a different side of a translator, its record has to
-  be in time too. That record is kept for as long after its session's end, and a flow that comes
-  later is read without it.
-- If none of a port's holder's records has come, its flow may go to a holder whose session still
-  seems open, or is within five seconds, which breaks rule 4. So may a flow that's all within five
-  seconds of a handover, if one of its holder's two records is lost.
-- If a translator gives one conversation several ports in turn, each is a place of its own. So where
-  it's only reported after the translator, just its largest session's bytes count. That breaks rule
-  14, but the owner has left it for later.
-- An outside host has a name in each company (rule 1). So if one company reaches it through the
-  other's routers, the conversation is listed once under each company's name.
-- A session without a destination is a binding. If several overlap on one port, as a published
-  server's do, traffic after the first one's end may be listed under the alias, or left out as
-  `ambiguous`. NAT64 without destinations lists a conversation twice.
+- Where no router gives TCP flags, a refused attempt looks answered if either end's packets are large.
 - Running totals (`octetTotalCount`), Cisco ASA's counters, NAT events for port blocks or whole
   addresses, and sFlow aren't read. `ROUTERS` shows them as `unusable` or `malformed`.
+- NetFlow 9's `OUT_BYTES` makes no answer, and nor does a two-way TCP record with reverse bytes but no
+  reverse packets or flags. `ROUTERS` counts both as good `flows`.
+- A conversation's two directions are only sure to meet if they come within `wait_seconds` and
+  `remember_seconds` together. If each is seen on a different side of a translator, its record has to
+  be in time too.
+- A load balancer's clients are listed under the servers behind it, so its own address looks unused.
+- Traffic within a subnet that's left out of `networks` goes to the outside hosts' shared row.
+  Correcting the config doesn't bring it back, so a rare job has to run again.
+- A group is all that a chain of dependencies joins, however rare or small, apart from what's `shared`
+  or waived.
+
+### Backwards dependencies
+
+- A TFTP server answers from a new port, so it's listed as depending on its client, and there's no
+  row for udp/69.
+- UDP from a reserved port to a higher one, as from 900 to 20048, is backwards, since `ports`
+  outweighs `timing`.
+- A port that has once served, as in a passive FTP transfer, may be taken for a `known_service` when
+  its machine later connects from it.
+- If a handshake's two starts are timed in the same whole millisecond, they don't show who began.
+  Between two high ports, that leaves a `guess`.
+
+### Translators
+
+- If a translator's record is lost or late, each side is listed, with its bytes, under the address
+  that it saw. Late means after half of `remember_seconds` for an alias or a known stand-in. Otherwise
+  it's after `wait_seconds`, as for a load balancer's first record, a translation of only the port, or
+  one that overrules a static alias. A record that's too late takes no bytes back, but it does mark a
+  stand-in.
+- If none of a port's holder's records has come, its flow may go to a holder whose session still
+  seems open, or is within five seconds, and nothing marks the row. So may a flow that's all within
+  five seconds of a handover, if one of its holder's two records is lost.
+- If a translator gives one conversation several ports in turn, and it's only reported after the
+  translator, just its largest session's bytes count.
+- A session without a destination is a binding. If several overlap on one port, as a published
+  server's do, only the latest may be kept. Traffic after the first one's end may be listed under the
+  alias, or left out as `ambiguous`. NAT64 without destinations lists a conversation twice.
+- A session or a binding whose end isn't reported is forgotten once it has been idle for 25 hours. So
+  a monthly job to a published server is listed under its alias, unless that's in `static`. Stopping
+  the collector for that long forgets them all.
+- A host's own session is only told from its guest's if one exporter logs both, which means the same
+  address, UDP source port, format and observation domain. Otherwise they're followed in turn, to the
+  guest. So are sessions that an earlier version saved, and one that changes its destination too.
+- If such a host's own traffic is reported before it's translated, without post-NAT fields, it looks
+  just like the guest's, and is given to the guest.
+- If one exporter logs a guest's session in two stages, and the second changes only the source port,
+  the traffic after that is given to the host.
+
+### Bytes and dates
+
+- Traffic that's split between routes is undercounted, and sampled counts aren't scaled up.
+- Bytes count twice if one vantage's two copies differ at all, even by a millisecond. So they do if a
+  datagram is delayed by over a minute, since that looks like a wrong clock.
+- An outside host has a name in each company. So if one company reaches it through the other's
+  routers, the conversation is listed once under each company's name.
+- A new conversation is `late`, and adds no bytes, if its record begins less than a minute after the
+  end of a forgotten one of the same dependency, or before that. This happens to a long connection
+  that's only reported at its end, and with an active timeout of 30 s and a `remember_seconds` of 60.
 - In shared rows, the last forgotten conversation's end is kept for about a million dependencies. A
-  record there that began before the ends that made way may be a copy, so it's `late` and adds no bytes.
-- An answer is built whole, and WEEKEND's takes about 500 bytes for each dependency in it. If that
-  doesn't fit in `STET_MEMORY`, the connection is reset. `WEEKEND none` may list every outside row.
+  record there that began before the ends that made way is `late` too.
+- The days between a server's first and last answers in one conversation count as use, even if it was
+  silent on them.
+- If a router times IPFIX by its uptime and reboots, its flows are backdated until it sends its new
+  boot time. That spoils their rows' dates and rhythms for good, and their bytes may be `late`.
+- A wrong clock on the collector spoils dates for good too. After one that was fast, those rows' new
+  conversations are `late` until the real time catches up.
+
+### Memory, disk and time
+
+- An answer is built whole, and if it doesn't fit in `STET_MEMORY`, the connection is reset with no
+  `ERR`. That can happen to any large answer. WEEKEND's takes about 500 bytes for each dependency, and
+  `WEEKEND none` may list every outside row.
+- Datagrams that can't be saved are logged, but leave no mark in `ROUTERS`. Those that are still on
+  their way to the disk at a shutdown are lost.
+- A flow that waits for a translation is saved again every `wait_seconds`, so a short wait wears the
+  disk. With a wait of 1 and 100,000 such flows, an idle server wrote 16 MB a second.
+- A long config slows the commands. With 150,000 dependencies, 1,000 `networks` and 500 `shared`
+  entries, the slowest took 5.5 s.
 
 ## Other rules
 
@@ -78,20 +135,21 @@
   without flags don't make an answer. A row that they made before the flags came stays (rule 5).
 - Records with the same ends and ports are one conversation until there's a minute of silence. Two
   that were counted apart stay two in `conversations`, even if a later record bridges them.
-- A direction's bytes are the most that one place reported: one router's source port, input
-  interface, and ingress or egress. So traffic that's split between routes is undercounted, and
-  sampled counts aren't scaled up.
-- A repeated record is known for as long as its conversation is remembered, if it's among the last
-  64, and otherwise for `remember_seconds`. Its start may match by the router's clock or by ours.
+- A direction's bytes are the most that one vantage reported. A vantage is one router's source port,
+  input interface, and ingress or egress.
+- Records from one vantage with the same ends, start, end, packets and bytes count once, in one
+  datagram or several. The start may match by the router's clock or by ours. A record is known again
+  for as long as its conversation is remembered, if it's among the last 64, and otherwise for
+  `remember_seconds`.
 - Outside hosts get their rows in the order that they're counted, and then that they began. Rows that
   are already saved count towards the 100. An alias with no translation has its 100 like a machine.
 - An outside host in a shared row is never a `known_service`, and the row is one of SERVICES' `dependents`.
-- A record that may repeat a forgotten conversation still shows a dependency, but adds no bytes.
+- A `late` record still shows a dependency.
 - Which end began first only shows the server if a two-way record's `biflowDirection` is 1 or 2, or
   else if one router saw both begin within five seconds, in one record or two. Less than a millisecond
   counts if both starts are timed that finely. For TCP it's `handshake`, and takes a SYN from each end.
   For UDP it's `timing`.
-- A dependency's days and dates are those when both ends were taking part.
+- A conversation's days and dates run from when both ends had been heard until either was last heard.
 - A router whose export time is over two seconds from the collector's is taken to have a wrong
   clock, and its records are shifted. So replayed datagrams count as happening now.
 - If a translation comes between a conversation's records, those that aren't counted yet go with the
@@ -108,8 +166,8 @@
 - One holder's end doesn't end another's session, if it's stamped within five seconds of that one's
   start, or its own start came first. Any other end shows that the port has changed hands since.
 - An address that has been a stand-in stays one, so its machine's own traffic also waits longer.
-- A translated session whose end isn't reported is kept until it has been idle for 25 hours.
-- A binding is forgotten in the same way, and a server with several may keep only its latest.
+- A translator's record is kept for `wait_seconds` and `remember_seconds` together after its session's
+  end. A flow that comes later is read without it.
 - A gateway's flow is placed only by a session that came to the gateway's port, and not by a binding
   or `static` alone. If sessions fit it for both companies, it's `unplaced`. `ROUTERS` counts it once
   it has waited `wait_seconds`.
@@ -132,7 +190,6 @@
   weekend, but its dependencies are no conflicts. It has no group, so it can't be moved meanwhile.
 - When memory is short, conversations are forgotten early, though each still waits `wait_seconds`
   for its answer, or for the flags of a refusal. Then datagrams are dropped. Both are logged.
-- Datagrams that are still on their way to the disk at a shutdown are lost.
 - The limits are 1,024 exporters for each router's address, 256 templates for each exporter, 512
-  fields in a template, 256 places reporting one conversation, 256 records of one translated port
+  fields in a template, 256 vantages of one conversation, 256 records of one translated port
   (a lasting flow's count as one), and two layers of bindings between a session and its server.

@@ -5,14 +5,7 @@ addresses. It joins both directions of each conversation across address translat
 from several routers once, and decides which end offers the service. Planners ask over TCP who
 depends on a machine, and which machines have to move together.
 
-Copies are only known for copies if their ends match. So if a translator's record is lost or too
-late, the two sides are listed as two rows, each with the bytes. [NOTES.md](NOTES.md) lists
-that and the other cases. A `wait_seconds` longer than your translators' delay prevents the late one.
-One that comes between a conversation's two directions doesn't part them: they're listed in one row,
-under the real machines or the address that the router saw.
-
-Records from one place with the same ends, start, end, packets and bytes count once, in one datagram
-or several. Copies from one place that differ in any of those still add up.
+[NOTES.md](NOTES.md#known-limits) lists the cases where the map can be wrong.
 
 ## Try it
 
@@ -110,7 +103,7 @@ The connection isn't encrypted, so keep it local or in a tunnel.
 | `GROUP machine` | Its group, and then each dependency that `ties` it or makes it `uncertain`, with its figures |
 | `SERVICES` | Each service but outside hosts', those with the most dependents first, to help you fill in `shared` |
 | `CLIENTS` | Each of the companies' own machines and a service that it uses, with how many `servers` it uses that on, most first. Outside hosts aren't counted |
-| `ROUTERS` | When each router was last heard, and [what became of its records](src/routers.stet) |
+| `ROUTERS` | When each router was last heard, and [what became of the records](src/routers.stet) in its datagrams that were saved |
 | `WAIVE client service server` | Nothing. It accepts that such dependencies may stretch across a move, even those seen later. One or two of the three may be `*`, for any |
 | `UNWAIVE client service server` | Nothing. It removes exactly that waiver |
 | `WAIVERS` | Each waiver, oldest first, who it was made `by`, and how many dependencies it `covers` now |
@@ -125,7 +118,7 @@ The connection isn't encrypted, so keep it local or in a tunnel.
 - A group's `uncertain` counts its dependencies with an `untranslated` or `stand_in` end, which may
   tie it to other machines. A load balancer's own health checks count too.
 - `rhythm` is `once`, `daily`, `weekly`, `monthly`, `quarterly`, `yearly` or `irregular`. `days`
-  counts the days with any use, in UTC. `bytes_in` went to the server, and `bytes_out` came from it.
+  counts the days that its conversations span, in UTC. `bytes_in` went to the server, and `bytes_out` came from it.
 - `basis` says how the server was told from the client. From the surest down, it's `handshake`,
   `known_service`, `ports`, `timing` or `guess`.
 
@@ -172,24 +165,16 @@ memory, so raise `STET_MEMORY` if the log says that it's short.
 | `gateway` | A port for any router or translator that sees private addresses of **both** companies. On a company's port, those would all be taken for that company's. Its flow records need post-NAT fields, or its session for the flow within `wait_seconds`. If nothing shows whose each address is, they're `unplaced` |
 | `shared` | What ties nobody to a group: services like `udp/53`, and machines like `acme:10.0.0.9` or `acme:10.8.0.0/16`. List DNS, directories, monitoring and desktops, or everything will be one group |
 | `wait_seconds` | How long a flow waits for its translation, and then for its other direction (300). It shows after twice this. A flow with a known stand-in, or an alias that isn't `static`, waits up to half of `remember_seconds` |
-| `remember_seconds` | How long a finished conversation is kept to recognize copies (3600). Make it twice the routers' longest active timeout |
+| `remember_seconds` | How long a finished conversation is kept to recognize copies (3600). Make it at least twice the routers' longest active timeout, plus two minutes |
 
 Translations come from NAT44's session and binding events and NAT64's session events (RFC 8158), or
 from flow records with post-NAT fields. Have sessions logged with their destinations. A translator
-reports a static translation once at most, so list those in `static`. IPv6 and two-way records
-(RFC 5103) work too, and their `biflowDirection` or reverse start shows which end began.
+reports a static translation once at most, so list those in `static`. IPv6 works too. So do two-way
+records (RFC 5103), if those of TCP have reverse packets or flags.
 
 A host that translates for guests may pick a port for itself that it has lent to one. If one
 translator logs both sessions, the one that changes only the source port is its own, and the lent
-port stays the guest's. That has these limits:
-
-- One translator means one exporter: the same address, UDP source port, format and observation
-  domain. Sessions from two exporters are followed in turn, to the guest. So are those that an earlier
-  version saved, and one that changes its destination too.
-- If the host's own traffic is reported before it's translated, without post-NAT fields, it looks just
-  like the guest's, and is given to the guest.
-- If one exporter logs a guest's session in two stages, and the second changes only the source port,
-  the traffic after that is given to the host.
+port stays the guest's.
 
 On one core it kept up with 30,000 flow records a second. Allow about 800 bytes of memory for each
 remembered conversation, translated session and dependency, 300 more if the conversation is
@@ -201,7 +186,7 @@ rows take up to 25 MB more. Keep all that under half of `STET_MEMORY`. With 60,0
 
 Each item is the proved part of the rule with that number in [NOTES.md](NOTES.md), and then the part
 that's only tested. Each proof is about one stage of the work. That the stages make a true map
-together is only tested, and [REVIEWS.md](REVIEWS.md) has cases where they didn't, some still open.
+together is only tested.
 
 These are only tested for every rule: reading the config, the routers' formats and the planners'
 commands, writing out the replies, and surviving a crash or a power failure.
@@ -220,8 +205,8 @@ commands, writing out the replies, and surviving a crash or a power failure.
    late copy from new traffic.
 3. **Attempts.** A conversation counts exactly when it's answered, as NOTES.md defines that. So it
    doesn't count if one end was never heard, or sent only attempts or bare resets. Nor does it if the
-   records with TCP flags show just an attempt and its refusal. Where no router gives flags, a refused
-   attempt with data still looks answered. Only tested: waiting for the flags to come.
+   records with TCP flags show just an attempt and its refusal.
+   Only tested: waiting for the flags to come.
 4. **Translators.** A flow is traced to two machines only if the translators' records lead to those,
    and to no others. Everyone that the records show holding its port within five seconds of the flow
    is considered. So is the holder of a session that the flow began or ended in, unless another record
