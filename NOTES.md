@@ -1,39 +1,116 @@
 # Notes
 
-## Open questions
-
-- Should a lasting connection stay in one row, if it was counted before its translation came? The
-  ticket asks for "both directions' bytes in one row", but that would keep its real machine out of
-  the map for as long as it lasts, against rule 4. So once both ends have gone on for five more
-  seconds, the rest is listed under the real machines, and each row has both directions of its part.
-
 ## Rules that must always hold
 
 1. The same address in the two companies is never assumed to be one machine.
-2. A conversation's bytes count once, however many routers saw it.
-3. An unanswered connection attempt never establishes a dependency.
-4. Traffic through a translator goes to the machine that held the address at that time, and never
-   to an earlier or a later holder.
-5. A dependency is never forgotten, however rarely it's used, and a restart doesn't lose it. Nor
-   does it lose any of its dates, days, conversations or bytes. An outside host's may be kept in a
+2. A conversation and its bytes count once, however many routers saw it, on whichever sides of a
+   translator, and whether or not its row is shared.
+3. An unanswered connection attempt never establishes a dependency, however late its translation comes.
+4. Traffic through a translator goes to the machine that held the address at that time, and never to
+   an earlier or a later holder. If its sessions were all logged in time, and lead to one client and one
+   server, it's listed under those two. A later translation never hides a dependency.
+5. A dependency is never forgotten, however rarely it's used, and a restart doesn't lose it. Nor does
+   it lose any of its dates, days, conversations or bytes. Only an outside host's may be kept in a
    shared row.
-6. Two machines are never put in different groups if one depends on the other, unless the operator
+6. Traffic gets the same client and server whether a router reports it in one two-way record or in
+   two one-way records with the same times.
+7. Two machines are never put in different groups if one depends on the other, unless the operator
    said that the service or one of the machines is shared, or a planner waived that dependency.
-7. Only a listed router can add to the map, and only a planner with a token can read it.
-8. Sharing a row neither loses nor doubles a conversation or a byte, and never touches a dependency
-   between the companies' own machines.
-9. A dependency between machines on different weekends is listed under both, however rare it is and
+8. A dependency between machines on different weekends is listed under both, however rare it is and
    whenever it was first seen. It's a conflict unless it's shared or waived.
-10. Only a planner with a token changes a waiver or a date. Each change is made whole or not at all,
-    survives a crash once it's answered, and alters no dependency.
+9. Only a listed router can add to the map. Only a planner with a token can read it, or change a
+   waiver or a date.
+10. Each change to the plan is made whole or not at all, survives a crash once it's answered, and
+    alters no dependency.
 11. A command that's accepted with an address answers, and changes the plan, exactly as it would with
     that machine's full name. A full name never stands for any other machine.
-12. Traffic gets the same client and server whether a router reports it in one two-way record or in
-    two one-way records with the same times.
-13. However late a translation comes, it never hides a dependency, and never turns an unanswered
-    attempt into one.
-14. Within the limits, traffic whose sessions were all logged in time, and lead to one client and one
-    server, is listed under those two, and its bytes count once.
+
+## Other rules
+
+### Records
+
+- Only TCP and UDP count. Records of packets that a router says it dropped are ignored.
+- A record with a port of 0 is `unusable`, so a datagram's later fragments add no bytes.
+- A flow needs a start and an end, and can't begin more than 400 days before it's exported.
+- A router whose export time is over two seconds from the collector's is taken to have a wrong
+  clock, and its records are shifted. So replayed datagrams count as happening now.
+- Records that come before their template are lost. Templates survive a restart.
+- The limits are 1,024 exporters for each router's address, 256 templates for each exporter, 512
+  fields in a template, 256 vantages of one conversation, 256 records of one translated port (a
+  lasting flow's count as one), and two layers of bindings between a session and its server.
+
+### Conversations
+
+- Records with the same ends and ports are one conversation until there's a minute of silence. Two
+  that were counted apart stay two in `conversations`, even if a later record bridges them.
+- TCP is answered if both ends acknowledged something by more than a bare reset. Without flags, one
+  end's packets must be counted, and average over 100 bytes. UDP is answered if both ends sent
+  something.
+- If the records with flags show one end's attempt, the other's bare reset and nothing more, records
+  without flags don't make an answer. A row that they made before the flags came stays.
+- A direction's bytes are the most that one vantage reported. A vantage is one router's source port,
+  input interface, and ingress or egress.
+- Records from one vantage with the same ends, start, end, packets and bytes count once, in one
+  datagram or several. The start may match by the router's clock or by ours. A record is known again
+  for as long as its conversation is remembered, if it's among the last 64, and otherwise for
+  `remember_seconds`.
+- A record that may repeat a forgotten conversation is `late`. It shows a dependency, but adds no bytes.
+- A conversation's days and dates run from when both ends had been heard until one was last heard.
+- Which end began first only shows the server if a two-way record's `biflowDirection` is 1 or 2, or
+  else if one router saw both begin within five seconds, in one record or two. Less than a millisecond
+  counts if both starts are timed that finely. For TCP it's `handshake`, and takes a SYN from each end.
+  For UDP it's `timing`.
+- When memory is short, conversations are forgotten early, though each still waits `wait_seconds`
+  for its answer, or for the flags of a refusal. Then datagrams are dropped. Both are logged.
+
+### Translations
+
+- If a translation comes between a conversation's records, those that aren't counted yet go with the
+  rest to the real machines. If they may be several holders' traffic, the rest joins them under the
+  address that the router saw.
+- A part that was counted before its translation came stays under the address that the router saw.
+  The rest is added to that row, unless both ends go on for over five more seconds, or it's reported on
+  the translator's other side. Then it's listed under the real machines, and each row has both
+  directions of its part.
+- A flow stops waiting for a translation if its conversation would otherwise be forgotten unanswered,
+  or be counted without its flags.
+- A translator's record is kept for `wait_seconds` and `remember_seconds` together after its session's
+  end. A flow that comes later is read without it.
+- A flow that two machines could have sent through one translated port is left out. So is one that's
+  near only sessions that it lies outside, and reaches more than five seconds from.
+- A flow that spans sessions for several of one machine's ports is `ambiguous`, unless `ports` would
+  make them all the client's. Then it waits like an alias's, and counts if no more than one of them
+  has a conversation of its own.
+- One holder's end doesn't end another's session, if it's stamped within five seconds of that one's
+  start, or its own start came first. Any other end shows that the port has changed hands since.
+- An address that has been a stand-in stays one, so its machine's own traffic also waits longer.
+- A gateway's flow is placed only by a session that came to the gateway's port, and not by a binding
+  or `static` alone. If sessions fit it for both companies, it's `unplaced`. `ROUTERS` counts it once
+  it has waited `wait_seconds`.
+
+### Outside hosts
+
+- Outside hosts get their rows in the order that they're counted, and then that they began. Rows that
+  are already saved count towards the 100. An alias with no translation has its 100 like a machine.
+- An outside host in a shared row is never a `known_service`, and the row is one of SERVICES' `dependents`.
+
+### Commands
+
+- Anything that isn't a command closes a planner's connection, even a command with too few or too many
+  words. So do a line of over 1,024 bytes, and ten idle minutes.
+- A machine is in the map only once it has a dependency. Asking about any other is an error.
+- An address by itself doesn't find the machine behind a static alias, or a host in a shared row. One
+  that two companies have is refused even for an outside host or an UNWAIVE. A company that has left
+  the config still counts while the map has its machines, both for their addresses and as the start of
+  a full name.
+- A waiver may name any name in the map, even an alias or an outside host. It matches rows by their
+  names, so one for an alias doesn't cover the machine behind it.
+- A waiver's `covers` counts every dependency that matches, even if it's shared, has an outside host
+  or matches another waiver.
+- Any planner may remove any waiver. One that's removed and made again is the newest.
+- A change that can't be saved gets an `ERR` that says whether it may have been saved anyway.
+- If the config stops calling a dated machine one of the companies' own, it's still listed on its
+  weekend, but its dependencies are no conflicts. It has no group, so it can't be moved meanwhile.
 
 ## Known limits
 
@@ -96,7 +173,7 @@ These are the cases where the map can be wrong, even against the rules above.
 ### Bytes and dates
 
 - Traffic that's split between routes is undercounted, and sampled counts aren't scaled up.
-- Bytes count twice if one vantage's two copies differ at all, even by a millisecond. So they do if a
+- Bytes count twice if one vantage's two copies differ at all, even by a millisecond. So they may if a
   datagram is delayed by over a minute, since that looks like a wrong clock.
 - An outside host has a name in each company. So if one company reaches it through the other's
   routers, the conversation is listed once under each company's name.
@@ -123,73 +200,3 @@ These are the cases where the map can be wrong, even against the rules above.
   disk. With a wait of 1 and 100,000 such flows, an idle server wrote 16 MB a second.
 - A long config slows the commands. With 150,000 dependencies, 1,000 `networks` and 500 `shared`
   entries, the slowest took 5.5 s.
-
-## Other rules
-
-- Only TCP and UDP count. Records of packets that a router says it dropped are ignored.
-- A record with a port of 0 is `unusable`, so a datagram's later fragments add no bytes.
-- TCP is answered if both ends acknowledged something by more than a bare reset. Without flags, one
-  end's packets must be counted, and average over 100 bytes. UDP is answered if both ends sent
-  something.
-- If the records with flags show one end's attempt, the other's bare reset and nothing more, records
-  without flags don't make an answer. A row that they made before the flags came stays (rule 5).
-- Records with the same ends and ports are one conversation until there's a minute of silence. Two
-  that were counted apart stay two in `conversations`, even if a later record bridges them.
-- A direction's bytes are the most that one vantage reported. A vantage is one router's source port,
-  input interface, and ingress or egress.
-- Records from one vantage with the same ends, start, end, packets and bytes count once, in one
-  datagram or several. The start may match by the router's clock or by ours. A record is known again
-  for as long as its conversation is remembered, if it's among the last 64, and otherwise for
-  `remember_seconds`.
-- Outside hosts get their rows in the order that they're counted, and then that they began. Rows that
-  are already saved count towards the 100. An alias with no translation has its 100 like a machine.
-- An outside host in a shared row is never a `known_service`, and the row is one of SERVICES' `dependents`.
-- A `late` record still shows a dependency.
-- Which end began first only shows the server if a two-way record's `biflowDirection` is 1 or 2, or
-  else if one router saw both begin within five seconds, in one record or two. Less than a millisecond
-  counts if both starts are timed that finely. For TCP it's `handshake`, and takes a SYN from each end.
-  For UDP it's `timing`.
-- A conversation's days and dates run from when both ends had been heard until either was last heard.
-- A router whose export time is over two seconds from the collector's is taken to have a wrong
-  clock, and its records are shifted. So replayed datagrams count as happening now.
-- If a translation comes between a conversation's records, those that aren't counted yet go with the
-  rest to the real machines. If they may be several holders' traffic, the rest joins them under the
-  address that the router saw. So does a copy, or one end's last records, of what's already counted.
-- A flow stops waiting for a translation if its conversation would otherwise be forgotten unanswered,
-  or be counted without its flags.
-- A flow needs a start and an end, and can't begin more than 400 days before it's exported.
-- A flow that two machines could have sent through one translated port is left out. So is one that's
-  near only sessions that it lies outside, and reaches more than five seconds from.
-- A flow that spans sessions for several of one machine's ports is `ambiguous`, unless `ports` would
-  make them all the client's. Then it waits like an alias's, and counts if no more than one of them
-  has a conversation of its own.
-- One holder's end doesn't end another's session, if it's stamped within five seconds of that one's
-  start, or its own start came first. Any other end shows that the port has changed hands since.
-- An address that has been a stand-in stays one, so its machine's own traffic also waits longer.
-- A translator's record is kept for `wait_seconds` and `remember_seconds` together after its session's
-  end. A flow that comes later is read without it.
-- A gateway's flow is placed only by a session that came to the gateway's port, and not by a binding
-  or `static` alone. If sessions fit it for both companies, it's `unplaced`. `ROUTERS` counts it once
-  it has waited `wait_seconds`.
-- Records that come before their template are lost. Templates survive a restart.
-- A machine is in the map only once it has a dependency. Asking about any other is an error.
-- An address that the map has under more than one company is refused with the full names, even for an
-  outside host or an UNWAIVE.
-- An address by itself is looked up in the map, and not in the config. So it doesn't find the machine
-  behind a static alias, or a host in a shared row. A company that has left the config still counts
-  while the map has its machines, both for their addresses and as the start of a full name.
-- Anything that isn't a command closes a planner's connection, and so do ten idle minutes. A command
-  with too few or too many words isn't one.
-- A waiver may name all three parts, and any name in the map, even an alias or an outside host. It
-  matches rows by their names, so one for an alias doesn't cover the machine behind it.
-- A waiver's `covers` counts every dependency that matches, even if it's shared, has an outside host
-  or matches another waiver.
-- A change that can't be saved gets an `ERR` that says whether it may have been saved anyway.
-- Any planner may remove any waiver. One that's removed and made again is the newest.
-- If the config stops calling a dated machine one of the companies' own, it's still listed on its
-  weekend, but its dependencies are no conflicts. It has no group, so it can't be moved meanwhile.
-- When memory is short, conversations are forgotten early, though each still waits `wait_seconds`
-  for its answer, or for the flags of a refusal. Then datagrams are dropped. Both are logged.
-- The limits are 1,024 exporters for each router's address, 256 templates for each exporter, 512
-  fields in a template, 256 vantages of one conversation, 256 records of one translated port
-  (a lasting flow's count as one), and two layers of bindings between a session and its server.

@@ -122,7 +122,7 @@ The connection isn't encrypted, so keep it local or in a tunnel.
 | `SERVICES` | Each service but outside hosts', those with the most dependents first, to help you fill in `shared` |
 | `CLIENTS` | Each of the companies' own machines and a service that it uses, with how many `servers` it uses that on, most first. Outside hosts aren't counted |
 | `ROUTERS` | When each router was last heard, and [what became of the records](src/routers.stet) in its datagrams that were saved |
-| `WAIVE client service server` | Nothing. It accepts that such dependencies may stretch across a move, even those seen later. One or two of the three may be `*`, for any |
+| `WAIVE client service server` | Nothing. It accepts that such dependencies may stretch across a move, even those seen later. Up to two of the three may be `*`, for any |
 | `UNWAIVE client service server` | Nothing. It removes exactly that waiver |
 | `WAIVERS` | Each waiver, oldest first, who it was made `by`, and how many dependencies it `covers` now |
 | `MOVE machine weekend` | Each machine now in its group, and the weekend that it `was` on. It puts them all on that weekend, which is a Saturday like `2027-03-06`, or `none` |
