@@ -4,76 +4,15 @@ import server/scenarios {
   checkpoint, power_loss, send_sigterm, start, udp_connect_to, wait, write_bytes,
 }
 import ./packets {
-  Sent, Value, flow_values, nat_event, ntp_value, number, session_closed, session_opened,
+  Sent, Value, nat_event, flow_values, ntp_value, number, session_closed, session_opened,
+}
+import ./scenes/stage {
+  arguments, ask, bobs_token, calendar, config_text, dates, demo_config, export,
+  export_conversation, export_flows, export_monitoring, export_records, export_session, recent,
+  send, settle, timed_config, token, totals, totals_by_ports, with_server, with_statics,
 }
 
 with scenarios
-
-const config_text = """
-  \{
-    "companies": [
-      \{"name": "acme", "listen": "127.0.0.1:2055", "routers": ["127.0.0.0/8"],
-       "networks": ["10.0.0.0/8"], "aliases": ["100.64.1.0/24"]},
-      \{"name": "bolt", "listen": "127.0.0.1:2056", "routers": ["127.0.0.1/32"],
-       "networks": ["10.0.0.0/8"], "aliases": ["100.64.2.0/24"]}
-    ],
-    "gateway": \{"listen": "127.0.0.1:2057", "routers": ["127.0.0.1/32"]},
-    "shared": ["udp/53", "acme:10.8.0.0/16"],
-    "wait_seconds": 2
-  }
-  """
-
-const token = "5f0c1b7e9a2d4c6f8e3b1a7d9c5e2f40"
-const bobs_token = "0d1e2f3a4b5c6d7e8f9a0b1c2d3e4f5a"
-const arguments: [Str] = ["--listen", "127.0.0.1:8090", "--config", "config.json"]
-
-fn with_server(text: Str = config_text, scenario: fn()) {
-  given = arguments.map(word => "{word}") + ["PLANNER_TOKENS=ann:{token},bob:{bobs_token}"]
-  scenarios.run(main, settings: given.map(word => word[..]), files: [("config.json", text)], () => {
-    udp_connect_to("acme", 2055)
-    udp_connect_to("bolt", 2056)
-    udp_connect_to("gateway", 2057)
-    scenario()
-  })
-}
-
-// Sends a datagram from the named router, which never gets a reply.
-fn export(router: Str, datagram: [u8]) {
-  expect write_bytes(router, datagram, 100ms).bytes().is_empty()
-}
-
-fn send(connection: Str, request: Str) -> Text {
-  write_bytes(connection, "{request}\n", 10s).bytes().utf8_lossy()
-}
-
-// Asks on a new connection, and returns the answer's lines.
-fn ask(request: Str) -> List<Text> {
-  expect send("planner", "AUTH {token}") == "OK 0\n"
-  lines = send("planner", request).lines().map(line => "{line}")
-  scenarios.close("planner")
-  expect lines[0] == "OK {lines.size - 1}"
-  copy lines[1..]
-}
-
-// Exports both directions of a conversation that has just ended.
-fn export_conversation(router: Str, from: Str, to: Str) {
-  request = Sent { from, to, start: Clock.now() - 2s }
-  export(router, packets.netflow5(Clock.now(), [request, request.answer()]))
-}
-
-fn settle() { wait(8s) }
-
-// Each line without its dates, which depend on when the scene runs.
-fn undated(lines: [Text]) -> List<Text> {
-  lines.map(line => {
-    line.words()
-      .filter(word => not word.starts_with("first=") and not word.starts_with("last="))
-      .join(" ")
-  })
-}
-
-// The undated figures of a dependency with one conversation.
-const totals = "rhythm=once days=1 conversations=1 bytes_in=1000 bytes_out=9000 basis=handshake"
 
 // Starts the server with a bad config, and returns its complaint.
 fn complaint_about(text: Str) -> Text {
@@ -94,11 +33,11 @@ test "planners see who depends on a machine, and what it depends on" {
     export_conversation("bolt", "10.0.0.7:50000", "10.0.0.2:22")
     settle()
 
-    expect undated(ask("DEPENDENTS acme:10.0.0.2"))
+    expect ask("DEPENDENTS acme:10.0.0.2", without: dates)
       == ["acme:10.0.0.1 tcp/443 kind=machine {totals}"]
-    expect undated(ask("DEPENDENTS bolt:10.0.0.2"))
+    expect ask("DEPENDENTS bolt:10.0.0.2", without: dates)
       == ["bolt:10.0.0.7 tcp/22 kind=machine {totals}"]
-    expect undated(ask("DEPENDENCIES acme:10.0.0.2"))
+    expect ask("DEPENDENCIES acme:10.0.0.2", without: dates)
       == ["acme:8.8.8.8 tcp/53 kind=outsider {totals}"]
     expect ask("DEPENDENTS acme:10.0.0.1").is_empty()
   })
@@ -106,10 +45,10 @@ test "planners see who depends on a machine, and what it depends on" {
 
 test "planners see the groups, what holds one together, and the busiest services" {
   with_server(scenario: () => {
-    at_acme = Sent { from: "10.0.0.2:50000", to: "100.64.2.5:443", start: Clock.now() - 2s }
+    at_acme = recent("10.0.0.2:50000", "100.64.2.5:443")
     at_bolt = Sent { ..at_acme, from: "100.64.1.1:40000", to: "10.0.0.2:443" }
-    session = packets.nat_event(packets.session_opened, at_acme.start, at_acme, at_bolt)
-    export("gateway", packets.ipfix(Clock.now(), [session]))
+    session = nat_event(session_opened, at_acme.start, at_acme, at_bolt)
+    export_records("gateway", [session])
     export("acme", packets.netflow5(Clock.now(), [at_acme]))
     export("bolt", packets.netflow5(Clock.now(), [at_bolt.answer()]))
     export_conversation("acme", "10.0.0.1:50000", "10.0.0.2:443")
@@ -120,11 +59,11 @@ test "planners see the groups, what holds one together, and the busiest services
     largest = "size=3 uncertain=0 acme:10.0.0.1 acme:10.0.0.2 bolt:10.0.0.2"
     expect ask("GROUPS")
       == [largest, "size=1 uncertain=0 acme:10.8.0.1", "size=1 uncertain=0 bolt:10.0.0.1"]
-    expect undated(ask("GROUP bolt:10.0.0.2")) == [
+    expect ask("GROUP bolt:10.0.0.2", without: dates) == [
       largest,
       "ties acme:10.0.0.1 tcp/443 acme:10.0.0.2 {totals}",
       // No one router saw both directions.
-      "ties acme:10.0.0.2 tcp/443 bolt:10.0.0.2 {totals.replace("handshake", "ports")}",
+      "ties acme:10.0.0.2 tcp/443 bolt:10.0.0.2 {totals_by_ports}",
     ]
     expect ask("SERVICES")
       == ["acme:10.0.0.2 tcp/443 dependents=2", "bolt:10.0.0.2 tcp/443 dependents=1"]
@@ -133,28 +72,25 @@ test "planners see the groups, what holds one together, and the busiest services
 }
 
 test "a group is uncertain if an alias with no translation depends on it" {
-  with_server(
-    config_text.replace(`"wait_seconds"`, `"remember_seconds": 4, "wait_seconds"`),
-    () => {
-      export_conversation("bolt", "100.64.1.1:40000", "10.0.0.2:443")
-      settle()
-      expect undated(ask("GROUP bolt:10.0.0.2")) == [
-        "size=1 uncertain=1 bolt:10.0.0.2",
-        "uncertain acme:100.64.1.1 tcp/443 bolt:10.0.0.2 {totals}",
-      ]
-      expect ask("DEPENDENTS bolt:10.0.0.2")[0].contains(" kind=untranslated ")
-    },
-  )
+  with_server(timed_config(remember_seconds: 4), () => {
+    export_conversation("bolt", "100.64.1.1:40000", "10.0.0.2:443")
+    settle()
+    expect ask("GROUP bolt:10.0.0.2", without: dates) == [
+      "size=1 uncertain=1 bolt:10.0.0.2",
+      "uncertain acme:100.64.1.1 tcp/443 bolt:10.0.0.2 {totals}",
+    ]
+    expect ask("DEPENDENTS bolt:10.0.0.2")[0].contains(" kind=untranslated ")
+  })
 }
 
 test "a row whose translation came too late is marked, and its machine stays in its group" {
   with_server(scenario: () => {
-    asked = Sent { from: "10.0.0.1:50000", to: "10.0.5.5:443", start: Clock.now() - 2s }
+    asked = recent("10.0.0.1:50000", "10.0.5.5:443")
     served = Sent { ..asked, to: "10.0.0.2:443" }
     export("acme", packets.netflow5(Clock.now(), [asked, asked.answer(), served, served.answer()]))
     settle()
-    session = packets.nat_event(packets.session_closed, asked.start + 1s, asked, served)
-    export("acme", packets.ipfix(Clock.now(), [session]))
+    session = nat_event(session_closed, asked.start + 1s, asked, served)
+    export_records("acme", [session])
     power_loss()
     start([])
 
@@ -185,7 +121,7 @@ test "a monthly job is listed a month later, through restarts" {
       settle()
     }
 
-    expect undated(ask("DEPENDENTS acme:10.0.0.2")) == [
+    expect ask("DEPENDENTS acme:10.0.0.2", without: dates) == [
       "acme:10.0.0.1 tcp/5432 kind=machine rhythm=monthly days=3 conversations=3"
         + " bytes_in=3000 bytes_out=27000 basis=handshake",
     ]
@@ -204,7 +140,7 @@ test "whatever fails while a saved conversation settles, it's counted exactly on
 
 test "routers that report one conversation at once, while planners ask, count it once" {
   with_server(scenario: () => {
-    request = Sent { from: "10.0.0.1:50000", to: "10.0.0.2:443", start: Clock.now() - 2s }
+    request = recent("10.0.0.1:50000", "10.0.0.2:443")
     simulate(only: [], () => tasks.each_index(5, i => {
       if i < 3 {
         udp_connect_to("router-{i}", 2055)
@@ -301,26 +237,23 @@ test "a shutdown doesn't wait for an idle planner" {
 }
 
 test "groups that a load balancer's lost translation may have split are uncertain" {
-  with_server(
-    config_text.replace(`"wait_seconds"`, `"remember_seconds": 4, "wait_seconds"`),
-    () => {
-      asked = Sent { from: "10.0.0.3:50000", to: "10.0.5.5:443", start: Clock.now() - 2s }
-      served = Sent { ..asked, from: "10.0.5.6:40000", to: "10.0.0.2:443" }
-      known = packets.nat_event(packets.session_closed, asked.start, asked, served)
-      export("acme", packets.ipfix(Clock.now(), [known]))
-      export_conversation("acme", "10.0.0.1:50000", "10.0.5.5:443")
-      export_conversation("acme", "10.0.5.6:40001", "10.0.0.2:443")
-      settle()
+  with_server(timed_config(remember_seconds: 4), () => {
+    asked = recent("10.0.0.3:50000", "10.0.5.5:443")
+    served = Sent { ..asked, from: "10.0.5.6:40000", to: "10.0.0.2:443" }
+    known = nat_event(session_closed, asked.start, asked, served)
+    export_records("acme", [known])
+    export_conversation("acme", "10.0.0.1:50000", "10.0.5.5:443")
+    export_conversation("acme", "10.0.5.6:40001", "10.0.0.2:443")
+    settle()
 
-      servers = "size=2 uncertain=1 acme:10.0.0.2 acme:10.0.5.6"
-      expect ask("GROUPS") == ["size=2 uncertain=1 acme:10.0.0.1 acme:10.0.5.5", servers]
-      expect undated(ask("GROUP acme:10.0.0.2")) == [
-        servers,
-        "ties acme:10.0.5.6 tcp/443 acme:10.0.0.2 {totals}",
-        "uncertain acme:10.0.5.6 tcp/443 acme:10.0.0.2 {totals}",
-      ]
-    },
-  )
+    servers = "size=2 uncertain=1 acme:10.0.0.2 acme:10.0.5.6"
+    expect ask("GROUPS") == ["size=2 uncertain=1 acme:10.0.0.1 acme:10.0.5.5", servers]
+    expect ask("GROUP acme:10.0.0.2", without: dates) == [
+      servers,
+      "ties acme:10.0.5.6 tcp/443 acme:10.0.0.2 {totals}",
+      "uncertain acme:10.0.5.6 tcp/443 acme:10.0.0.2 {totals}",
+    ]
+  })
 }
 
 test "a machine's outside hosts after the first 100 share a row, through a restart" {
@@ -342,7 +275,7 @@ test "a machine's outside hosts after the first 100 share a row, through a resta
     start([])
     export_conversation("acme", "10.0.1.7:50000", "30.0.0.104:443")
     settle()
-    expect undated(ask("DEPENDENTS acme:outside")) == [
+    expect ask("DEPENDENTS acme:outside", without: dates) == [
       "acme:10.0.1.7 tcp/443 kind=machine rhythm=once days=1 conversations=4"
         + " bytes_in=4000 bytes_out=36000 basis=handshake",
     ]
@@ -352,18 +285,6 @@ test "a machine's outside hosts after the first 100 share a row, through a resta
       == "OK 0\nERR only the companies' own machines are in groups\n"
         + "ERR that machine isn't in the map\n"
   })
-}
-
-// Each entry is an alias and its machine.
-fn with_statics(acme: [(Str, Str)], bolt: [(Str, Str)] = []) -> Text {
-  var text: Text = config_text
-  for (aliases, entries) in [(`["100.64.1.0/24"]`, acme), (`["100.64.2.0/24"]`, bolt)] {
-    listed =
-      entries.map(((alias, machine)) => "\{\"alias\": \"{alias}\", \"machine\": \"{machine}\"}")
-    text = text.replace(aliases, "{aliases}, \"static\": [{listed.join(", ")}]")
-  }
-
-  text
 }
 
 test "a monthly job through static translations is listed under its machines" {
@@ -384,10 +305,10 @@ test "a monthly job through static translations is listed under its machines" {
 
 test "a translator's record wins over a static translation" {
   with_server(with_statics([("100.64.1.2", "10.0.0.2")]), () => {
-    asked = Sent { from: "10.0.0.1:50000", to: "100.64.1.2:5432", start: Clock.now() - 2s }
+    asked = recent("10.0.0.1:50000", "100.64.1.2:5432")
     served = Sent { ..asked, from: "100.64.2.9:40000", to: "10.0.0.3:5432" }
-    session = packets.nat_event(packets.session_opened, asked.start, asked, served)
-    export("gateway", packets.ipfix(Clock.now(), [session]))
+    session = nat_event(session_opened, asked.start, asked, served)
+    export_records("gateway", [session])
     export("bolt", packets.netflow5(Clock.now(), [asked, asked.answer()]))
     settle()
     [row] = ask("DEPENDENCIES bolt:10.0.0.1")[..] else panic("one row")
@@ -475,26 +396,23 @@ test "a waiver that can't be saved is refused" {
 }
 
 test "a waived dependency ties nobody and makes nobody uncertain, even if it's seen later" {
-  with_server(
-    config_text.replace(`"wait_seconds"`, `"remember_seconds": 4, "wait_seconds"`),
-    () => {
-      expect ask("WAIVE * tcp/9100 *").is_empty()
-      export_conversation("acme", "10.0.0.9:50000", "10.0.0.2:9100")
-      export_conversation("acme", "100.64.2.5:50000", "10.0.0.2:9100")
-      export_conversation("acme", "10.0.0.1:50000", "10.0.0.2:443")
-      settle()
-      pair = "size=2 uncertain=0 acme:10.0.0.1 acme:10.0.0.2"
-      expect ask("GROUPS") == [pair, "size=1 uncertain=0 acme:10.0.0.9"]
-      expect undated(ask("GROUP acme:10.0.0.2"))
-        == [pair, "ties acme:10.0.0.1 tcp/443 acme:10.0.0.2 {totals}"]
+  with_server(timed_config(remember_seconds: 4), () => {
+    expect ask("WAIVE * tcp/9100 *").is_empty()
+    export_conversation("acme", "10.0.0.9:50000", "10.0.0.2:9100")
+    export_conversation("acme", "100.64.2.5:50000", "10.0.0.2:9100")
+    export_conversation("acme", "10.0.0.1:50000", "10.0.0.2:443")
+    settle()
+    pair = "size=2 uncertain=0 acme:10.0.0.1 acme:10.0.0.2"
+    expect ask("GROUPS") == [pair, "size=1 uncertain=0 acme:10.0.0.9"]
+    expect ask("GROUP acme:10.0.0.2", without: dates)
+      == [pair, "ties acme:10.0.0.1 tcp/443 acme:10.0.0.2 {totals}"]
 
-      others = ["DEPENDENTS acme:10.0.0.2", "DEPENDENCIES acme:10.0.0.9", "SERVICES", "CLIENTS"]
-      while_waived = others.map(request => ask(request))
-      expect ask("UNWAIVE * tcp/9100 *").is_empty()
-      expect others.map(request => ask(request)) == while_waived
-      expect ask("GROUPS") == ["size=3 uncertain=1 acme:10.0.0.1 acme:10.0.0.2 acme:10.0.0.9"]
-    },
-  )
+    others = ["DEPENDENTS acme:10.0.0.2", "DEPENDENCIES acme:10.0.0.9", "SERVICES", "CLIENTS"]
+    while_waived = others.map(request => ask(request))
+    expect ask("UNWAIVE * tcp/9100 *").is_empty()
+    expect others.map(request => ask(request)) == while_waived
+    expect ask("GROUPS") == ["size=3 uncertain=1 acme:10.0.0.1 acme:10.0.0.2 acme:10.0.0.9"]
+  })
 }
 
 test "a move dates the machines that are in the group at the time, through a restart" {
@@ -519,159 +437,134 @@ test "a move dates the machines that are in the group at the time, through a res
   })
 }
 
-const demo_config: [u8] = embed "../demo/config.json"
-
-// Asks, and puts "…" in place of the figures of each dependency, which has had one conversation.
-fn ask_briefly(request: Str) -> List<Text> {
-  undated(ask(request))
-    .map(line => line.replace(totals, "…").replace(totals.replace("handshake", "ports"), "…"))
-}
-
 test "the moves are planned, weekend by weekend" {
-  with_server(
-    demo_config.utf8_lossy().replace(`"wait_seconds"`, `"remember_seconds": 4, "wait_seconds"`),
-    () => {
-      export_conversation("acme", "10.0.0.1:50000", "10.0.0.2:5432")
-      lookup = Sent {
-        from: "10.0.0.1:50000",
-        to: "10.0.0.53:53",
-        start: Clock.now() - 2s,
-        protocol: 17,
-      }
+  with_server(timed_config(wait_seconds: 1, remember_seconds: 4, base: demo_config), () => {
+    export_conversation("acme", "10.0.0.1:50000", "10.0.0.2:5432")
+    lookup = Sent { ..recent("10.0.0.1:50000", "10.0.0.53:53"), protocol: 17 }
+    export("acme", packets.netflow5(Clock.now(), [lookup, lookup.answer()]))
+    export_conversation("acme", "10.0.0.1:50000", "30.0.0.1:443")
+    export_conversation("acme", "10.0.0.3:50000", "10.0.0.4:5432")
+    export_conversation("acme", "10.0.0.9:50000", "10.0.0.2:9100")
+    export_conversation("acme", "10.0.0.9:50000", "10.0.0.4:9100")
+    export_conversation("bolt", "10.0.0.9:50000", "10.0.0.2:9100")
+    settle()
 
-      export("acme", packets.netflow5(Clock.now(), [lookup, lookup.answer()]))
-      export_conversation("acme", "10.0.0.1:50000", "30.0.0.1:443")
-      export_conversation("acme", "10.0.0.3:50000", "10.0.0.4:5432")
-      export_conversation("acme", "10.0.0.9:50000", "10.0.0.2:9100")
-      export_conversation("acme", "10.0.0.9:50000", "10.0.0.4:9100")
-      export_conversation("bolt", "10.0.0.9:50000", "10.0.0.2:9100")
-      settle()
+    // A monitor holds two applications together.
+    expect ask("GROUPS").map(line => "{line.cut(' ').0}") == ["size=5", "size=2", "size=1"]
+    expect ask("GROUP acme:10.0.0.1", without: dates)
+      .has("ties acme:10.0.0.9 tcp/9100 acme:10.0.0.2 {totals}")
+    expect ask("PLAN") == ["none machines=8 conflicts=0 uncertain=0"]
+    expect ask("CLIENTS") == [
+      "acme:10.0.0.9 tcp/9100 servers=2",
+      "acme:10.0.0.1 tcp/5432 servers=1",
+      "acme:10.0.0.1 udp/53 servers=1",
+      "acme:10.0.0.3 tcp/5432 servers=1",
+      "bolt:10.0.0.9 tcp/9100 servers=1",
+    ]
 
-      // A monitor holds two applications together.
-      expect ask("GROUPS").map(line => "{line.cut(' ').0}") == ["size=5", "size=2", "size=1"]
-      expect ask_briefly("GROUP acme:10.0.0.1").has("ties acme:10.0.0.9 tcp/9100 acme:10.0.0.2 …")
-      expect ask("PLAN") == ["none machines=8 conflicts=0 uncertain=0"]
-      expect ask("CLIENTS") == [
-        "acme:10.0.0.9 tcp/9100 servers=2",
-        "acme:10.0.0.1 tcp/5432 servers=1",
-        "acme:10.0.0.1 udp/53 servers=1",
-        "acme:10.0.0.3 tcp/5432 servers=1",
-        "bolt:10.0.0.9 tcp/9100 servers=1",
-      ]
+    // It's waived, at first the wrong way round.
+    unwaived = ask("GROUPS")
+    expect ask("WAIVE * tcp/9100 acme:10.0.0.9").is_empty() and ask("GROUPS") == unwaived
+    for _ in 0..2 { expect ask("WAIVE acme:10.0.0.9 tcp/9100 *").is_empty() }
+    expect ask("DEPENDENTS acme:10.0.0.2").size == 2
+    waivers: List<Text> = [
+      "* tcp/9100 acme:10.0.0.9 by=ann covers=0",
+      "acme:10.0.0.9 tcp/9100 * by=ann covers=2",
+    ]
+    expect ask("WAIVERS") == waivers
+    expect ask("GROUPS") == [
+      "size=2 uncertain=0 acme:10.0.0.1 acme:10.0.0.2",
+      "size=2 uncertain=0 acme:10.0.0.3 acme:10.0.0.4",
+      "size=2 uncertain=0 bolt:10.0.0.2 bolt:10.0.0.9",
+      "size=1 uncertain=0 acme:10.0.0.9",
+      "size=1 uncertain=0 acme:10.0.0.53",
+    ]
 
-      // It's waived, at first the wrong way round.
-      unwaived = ask("GROUPS")
-      expect ask("WAIVE * tcp/9100 acme:10.0.0.9").is_empty() and ask("GROUPS") == unwaived
-      for _ in 0..2 { expect ask("WAIVE acme:10.0.0.9 tcp/9100 *").is_empty() }
-      expect ask("DEPENDENTS acme:10.0.0.2").size == 2
-      waivers: List<Text> = [
-        "* tcp/9100 acme:10.0.0.9 by=ann covers=0",
-        "acme:10.0.0.9 tcp/9100 * by=ann covers=2",
-      ]
-      expect ask("WAIVERS") == waivers
-      expect ask("GROUPS") == [
-        "size=2 uncertain=0 acme:10.0.0.1 acme:10.0.0.2",
-        "size=2 uncertain=0 acme:10.0.0.3 acme:10.0.0.4",
-        "size=2 uncertain=0 bolt:10.0.0.2 bolt:10.0.0.9",
-        "size=1 uncertain=0 acme:10.0.0.9",
-        "size=1 uncertain=0 acme:10.0.0.53",
-      ]
+    // Each application gets a weekend.
+    expect ask("MOVE acme:10.0.0.2 2027-03-06")
+      == ["acme:10.0.0.1 was=none", "acme:10.0.0.2 was=none"]
+    expect ask("MOVE acme:10.0.0.3 2027-03-13").size == 2
+    expect ask("WEEKEND 2027-03-06", without: dates) == [
+      "moves acme:10.0.0.1",
+      "moves acme:10.0.0.2",
+      "waived acme:10.0.0.9 tcp/9100 acme:10.0.0.2 other=none {totals}",
+      "shared acme:10.0.0.1 udp/53 acme:10.0.0.53 other=none {totals_by_ports}",
+      "outside acme:10.0.0.1 tcp/443 acme:30.0.0.1 other=none {totals}",
+    ]
 
-      // Each application gets a weekend.
-      expect ask("MOVE acme:10.0.0.2 2027-03-06")
-        == ["acme:10.0.0.1 was=none", "acme:10.0.0.2 was=none"]
-      expect ask("MOVE acme:10.0.0.3 2027-03-13").size == 2
-      expect ask_briefly("WEEKEND 2027-03-06") == [
-        "moves acme:10.0.0.1",
-        "moves acme:10.0.0.2",
-        "waived acme:10.0.0.9 tcp/9100 acme:10.0.0.2 other=none …",
-        "shared acme:10.0.0.1 udp/53 acme:10.0.0.53 other=none …",
-        "outside acme:10.0.0.1 tcp/443 acme:30.0.0.1 other=none …",
-      ]
+    // New traffic turns up between the weekends.
+    export_conversation("acme", "10.0.0.3:50000", "10.0.0.2:5432")
+    export_conversation("acme", "10.0.0.7:50000", "10.0.0.2:5432")
+    export_conversation("acme", "10.0.0.4:50000", "100.64.2.5:443")
+    settle()
+    expect ask("PLAN") == [
+      "2027-03-06 machines=2 conflicts=2 uncertain=0",
+      "2027-03-13 machines=2 conflicts=1 uncertain=1",
+      "none machines=5 conflicts=1 uncertain=0",
+    ]
+    expect ask("WEEKEND 2027-03-13", without: dates) == [
+      "moves acme:10.0.0.3",
+      "moves acme:10.0.0.4",
+      "conflict acme:10.0.0.3 tcp/5432 acme:10.0.0.2 other=2027-03-06 {totals}",
+      "uncertain acme:10.0.0.4 tcp/443 bolt:100.64.2.5 other=none {totals}",
+      "waived acme:10.0.0.9 tcp/9100 acme:10.0.0.4 other=none {totals}",
+    ]
 
-      // New traffic turns up between the weekends.
-      export_conversation("acme", "10.0.0.3:50000", "10.0.0.2:5432")
-      export_conversation("acme", "10.0.0.7:50000", "10.0.0.2:5432")
-      export_conversation("acme", "10.0.0.4:50000", "100.64.2.5:443")
-      settle()
-      expect ask("PLAN") == [
-        "2027-03-06 machines=2 conflicts=2 uncertain=0",
-        "2027-03-13 machines=2 conflicts=1 uncertain=1",
-        "none machines=5 conflicts=1 uncertain=0",
-      ]
-      expect ask_briefly("WEEKEND 2027-03-13") == [
-        "moves acme:10.0.0.3",
-        "moves acme:10.0.0.4",
-        "conflict acme:10.0.0.3 tcp/5432 acme:10.0.0.2 other=2027-03-06 …",
-        "uncertain acme:10.0.0.4 tcp/443 bolt:100.64.2.5 other=none …",
-        "waived acme:10.0.0.9 tcp/9100 acme:10.0.0.4 other=none …",
-      ]
+    // They move together after all, and that survives a crash.
+    expect ask("MOVE acme:10.0.0.7 2027-03-13") == [
+      "acme:10.0.0.1 was=2027-03-06",
+      "acme:10.0.0.2 was=2027-03-06",
+      "acme:10.0.0.3 was=2027-03-13",
+      "acme:10.0.0.4 was=2027-03-13",
+      "acme:10.0.0.7 was=none",
+    ]
+    if each(false, true) { power_loss() } else { scenarios.kill() }
+    start([])
+    expect ask("WAIVERS") == waivers and ask("WEEKEND 2027-03-06").is_empty()
+    expect ask("PLAN") == [
+      "2027-03-13 machines=5 conflicts=0 uncertain=1",
+      "none machines=4 conflicts=0 uncertain=0",
+    ]
 
-      // They move together after all, and that survives a crash.
-      expect ask("MOVE acme:10.0.0.7 2027-03-13") == [
-        "acme:10.0.0.1 was=2027-03-06",
-        "acme:10.0.0.2 was=2027-03-06",
-        "acme:10.0.0.3 was=2027-03-13",
-        "acme:10.0.0.4 was=2027-03-13",
-        "acme:10.0.0.7 was=none",
-      ]
-      if each(false, true) { power_loss() } else { scenarios.kill() }
-      start([])
-      expect ask("WAIVERS") == waivers and ask("WEEKEND 2027-03-06").is_empty()
-      expect ask("PLAN") == [
-        "2027-03-13 machines=5 conflicts=0 uncertain=1",
-        "none machines=4 conflicts=0 uncertain=0",
-      ]
+    // A narrower waiver leaves a conflict.
+    expect ask("WAIVE acme:10.0.0.9 * acme:10.0.0.2").is_empty()
+    expect ask("UNWAIVE acme:10.0.0.9 tcp/9100 *").is_empty()
+    plan: List<Text> = [
+      "2027-03-13 machines=5 conflicts=1 uncertain=1",
+      "none machines=4 conflicts=1 uncertain=0",
+    ]
+    expect ask("PLAN") == plan
+    expect ask("WEEKEND none", without: dates)[4..6] == [
+      "conflict acme:10.0.0.9 tcp/9100 acme:10.0.0.4 other=2027-03-13 {totals}",
+      "waived acme:10.0.0.9 tcp/9100 acme:10.0.0.2 other=2027-03-13 {totals}",
+    ]
 
-      // A narrower waiver leaves a conflict.
-      expect ask("WAIVE acme:10.0.0.9 * acme:10.0.0.2").is_empty()
-      expect ask("UNWAIVE acme:10.0.0.9 tcp/9100 *").is_empty()
-      plan: List<Text> = [
-        "2027-03-13 machines=5 conflicts=1 uncertain=1",
-        "none machines=4 conflicts=1 uncertain=0",
-      ]
-      expect ask("PLAN") == plan
-      expect ask_briefly("WEEKEND none")[4..6] == [
-        "conflict acme:10.0.0.9 tcp/9100 acme:10.0.0.4 other=2027-03-13 …",
-        "waived acme:10.0.0.9 tcp/9100 acme:10.0.0.2 other=2027-03-13 …",
-      ]
+    // Mistakes change nothing.
+    narrowed = ask("WAIVERS")
+    expect send("careless", "AUTH {token}") == "OK 0\n"
+    for request in [
+      "WAIVE * * *",
+      "WAIVE acme:10.0.0.77 * *",
+      "WAIVE * tcp/70000 *",
+      "UNWAIVE acme:10.0.0.9 tcp/9100 *",
+      "MOVE acme:10.0.0.1 2027-03-07",
+      "WEEKEND 2027-02-30",
+      "MOVE acme:30.0.0.1 2027-03-06",
+      "MOVE bolt:100.64.2.5 2027-03-06",
+      "MOVE bolt:10.0.0.1 2027-03-06",
+    ] {
+      expect send("careless", request).starts_with("ERR ")
+    }
 
-      // Mistakes change nothing.
-      narrowed = ask("WAIVERS")
-      expect send("careless", "AUTH {token}") == "OK 0\n"
-      for request in [
-        "WAIVE * * *",
-        "WAIVE acme:10.0.0.77 * *",
-        "WAIVE * tcp/70000 *",
-        "UNWAIVE acme:10.0.0.9 tcp/9100 *",
-        "MOVE acme:10.0.0.1 2027-03-07",
-        "WEEKEND 2027-02-30",
-        "MOVE acme:30.0.0.1 2027-03-06",
-        "MOVE bolt:100.64.2.5 2027-03-06",
-        "MOVE bolt:10.0.0.1 2027-03-06",
-      ] {
-        expect send("careless", request).starts_with("ERR ")
-      }
+    expect ask("PLAN") == plan and ask("WAIVERS") == narrowed
 
-      expect ask("PLAN") == plan and ask("WAIVERS") == narrowed
-
-      // Only a planner can take the dates away.
-      expect send("stranger", "MOVE acme:10.0.0.1 none") == "ERR send AUTH first\n"
-      expect ask("PLAN") == plan
-      moved = ask("MOVE acme:10.0.0.1 none")
-      expect moved.size == 6 and moved[5] == "acme:10.0.0.9 was=none"
-      expect ask("PLAN") == ["none machines=9 conflicts=0 uncertain=1"]
-    },
-  )
-}
-
-// A monitor, 10.0.0.9, watches both 10.0.0.2 and 10.0.0.4.
-fn export_monitoring() {
-  for host in [2, 4] {
-    export_conversation("acme", "10.0.0.9:50000", "10.0.0.{host}:9100")
-  }
-
-  settle()
+    // Only a planner can take the dates away.
+    expect send("stranger", "MOVE acme:10.0.0.1 none") == "ERR send AUTH first\n"
+    expect ask("PLAN") == plan
+    moved = ask("MOVE acme:10.0.0.1 none")
+    expect moved.size == 6 and moved[5] == "acme:10.0.0.9 was=none"
+    expect ask("PLAN") == ["none machines=9 conflicts=0 uncertain=1"]
+  })
 }
 
 test "whatever fails, a change is made whole or not at all, and kept once it's answered" {
@@ -720,11 +613,12 @@ test "planners who change the plan at once take turns, while records come in" {
 
     // One move came first, and the other found the whole group on its weekend.
     (first, last) = if replies[0].contains("was=none") { (0, 1) } else { (1, 0) }
-    dates = ["2027-03-06", "2027-03-13"]
-    expect replies[first].count("was=none") == 3 and replies[last].count("was={dates[first]}") == 3
+    weekends = ["2027-03-06", "2027-03-13"]
+    expect replies[first].count("was=none") == 3
+      and replies[last].count("was={weekends[first]}") == 3
     settle()
     expect ask("PLAN") == [
-      "{dates[last]} machines=3 conflicts=0 uncertain=0",
+      "{weekends[last]} machines=3 conflicts=0 uncertain=0",
       "none machines=0 conflicts=0 uncertain=0",
     ]
     expect replies[2..4].all(reply => reply == "OK 0\nOK 0\n")
@@ -748,16 +642,8 @@ test "nothing is changed without a planner's token" {
   })
 }
 
-// NetFlow 5 has no room for IPv6.
-fn export_ipv6_conversation(router: Str, from: Str, to: Str) {
-  request = Sent { from, to, start: Clock.now() - 2s }
-  records = [request, request.answer()].map(flow => packets.flow_values(flow))
-  export(router, packets.ipfix(Clock.now(), records))
-}
-
 test "planners give addresses by themselves" {
-  text = demo_config.utf8_lossy()
-    .replace(`"wait_seconds"`, `"remember_seconds": 4, "wait_seconds"`)
+  text = timed_config(wait_seconds: 1, remember_seconds: 4, base: demo_config)
     .replace("\"],\n      \"aliases\": [\"100.64.2", `", "fd00::/8"], "aliases": ["100.64.2`)
   with_server(text, () => {
     export_conversation("acme", "10.0.0.1:50000", "10.0.0.2:5432")
@@ -765,24 +651,29 @@ test "planners give addresses by themselves" {
     export_conversation("acme", "10.0.0.1:50000", "100.64.2.5:443")
     export_conversation("acme", "10.0.0.9:50000", "10.0.0.2:9100")
     export_conversation("bolt", "10.2.0.1:50000", "10.2.0.2:443")
-    export_ipv6_conversation("bolt", "[fd00::1]:50000", "[fd00::2]:22")
+    over_ipv6 = recent("[fd00::1]:50000", "[fd00::2]:22")
+    export_flows("bolt", [over_ipv6, over_ipv6.answer()])
     settle()
 
     // An address is found as a server or as a client, however it's spelled.
-    expect ask_briefly("DEPENDENTS 10.0.0.2")
-      == ["acme:10.0.0.1 tcp/5432 kind=machine …", "acme:10.0.0.9 tcp/9100 kind=machine …"]
-    expect ask_briefly("DEPENDENCIES 10.2.0.1") == ["bolt:10.2.0.2 tcp/443 kind=machine …"]
+    expect ask("DEPENDENTS 10.0.0.2", without: dates) == [
+      "acme:10.0.0.1 tcp/5432 kind=machine {totals}",
+      "acme:10.0.0.9 tcp/9100 kind=machine {totals}",
+    ]
+    expect ask("DEPENDENCIES 10.2.0.1", without: dates)
+      == ["bolt:10.2.0.2 tcp/443 kind=machine {totals}"]
     expect ask("DEPENDENTS 10.0.0.9").is_empty()
     for address in ["fd00::1", "fd00:0:0:0:0:0:0:1"] {
-      expect ask_briefly("GROUP {address}") == [
+      expect ask("GROUP {address}", without: dates) == [
         "size=2 uncertain=0 bolt:fd00::1 bolt:fd00::2",
-        "ties bolt:fd00::1 tcp/22 bolt:fd00::2 …",
+        "ties bolt:fd00::1 tcp/22 bolt:fd00::2 {totals}",
       ]
     }
 
     // So are an outside host and an alias, with their full names' errors.
     for address in ["30.0.0.1", "100.64.2.5"] {
-      expect ask_briefly("DEPENDENTS {address}") == ["acme:10.0.0.1 tcp/443 kind=machine …"]
+      expect ask("DEPENDENTS {address}", without: dates)
+        == ["acme:10.0.0.1 tcp/443 kind=machine {totals}"]
     }
 
     expect send("careless", "AUTH {token}") == "OK 0\n"
@@ -892,30 +783,6 @@ test "a move by address is refused if the other company's machine turns up while
   })
 }
 
-fn timed_config(wait_seconds: Int = 2, remember_seconds: Int = 20) -> Text {
-  config_text.replace(
-    `"wait_seconds": 2`,
-    "\"wait_seconds\": {wait_seconds}, \"remember_seconds\": {remember_seconds}",
-  )
-}
-
-fn export_records(router: Str, records: [List<Value>]) {
-  export(router, packets.ipfix(Clock.now(), records))
-}
-
-fn export_flows(router: Str, flows: [Sent]) {
-  export_records(router, flows.map(flow => flow_values(flow)))
-}
-
-// The answer's lines, without the figures that depend on the time of day.
-fn ask_for_rows(request: Str) -> List<Text> {
-  undated(ask(request)).map(line => {
-    line.words()
-      .filter(word => not word.starts_with("rhythm=") and not word.starts_with("days="))
-      .join(" ")
-  })
-}
-
 // The gateway logs a session for each poll, to these of bolt's hosts. Acme's router reports all the
 // polls in one record.
 fn poll(hosts: [Int]) {
@@ -945,7 +812,7 @@ test "a poller is listed though one flow record spans many of its sessions" {
   polls = each(15, 100)
   with_server(timed_config(), () => {
     poll(List.filled(polls, 5))
-    expect ask_for_rows("DEPENDENTS bolt:10.0.0.5") == [
+    expect ask("DEPENDENTS bolt:10.0.0.5", without: calendar) == [
       "acme:10.0.0.2 udp/161 kind=machine conversations=1"
         + " bytes_in={polls * 100} bytes_out={polls * 900} basis=ports",
     ]
@@ -983,7 +850,7 @@ test "traffic after a quick handover of a port is listed once, under its new hol
     export_flows("bolt", [later, later.answer()])
     export_flows("acme", [at_acme, at_acme.answer()])
     wait(20s)
-    expect undated(ask("DEPENDENTS acme:10.0.0.2"))
+    expect ask("DEPENDENTS acme:10.0.0.2", without: dates)
       == ["bolt:10.0.0.3 tcp/5432 kind=machine {totals}"]
     expect ask("GROUPS") == ["size=2 uncertain=0 acme:10.0.0.2 bolt:10.0.0.3"]
   })
@@ -1011,7 +878,7 @@ test "a translator's own connection is its own, and the port that it lent stays 
     }
 
     wait(20s)
-    expect ask_for_rows("DEPENDENTS acme:10.0.0.2") == [
+    expect ask("DEPENDENTS acme:10.0.0.2", without: calendar) == [
       "acme:10.0.0.1 tcp/2049 kind=stand_in conversations=1"
         + " bytes_in=5000 bytes_out=70000 basis=handshake",
       "acme:10.9.0.7 tcp/2049 kind=machine conversations={uses}"
@@ -1026,7 +893,7 @@ test "a guest is followed through a second translator that changes only its port
     udp_connect_to("second", 2055)
     _ = clash_over_a_port("second", 0s)
     wait(20s)
-    expect ask_for_rows("DEPENDENTS acme:10.0.0.2") == [
+    expect ask("DEPENDENTS acme:10.0.0.2", without: calendar) == [
       "acme:10.9.0.7 tcp/2049 kind=machine conversations=1"
         + " bytes_in=5000 bytes_out=70000 basis=handshake",
     ]
@@ -1049,7 +916,7 @@ fn two_way(forward: Sent, backward: Sent, direction: u8?) -> List<Value> {
 
 fn expect_three_uses_of(service: Int) {
   settle()
-  expect ask_for_rows("DEPENDENTS acme:10.0.0.2") == [
+  expect ask("DEPENDENTS acme:10.0.0.2", without: calendar) == [
     "acme:10.0.0.1 tcp/{service} kind=machine conversations=3"
       + " bytes_in=3000 bytes_out=27000 basis=handshake",
   ]
@@ -1109,47 +976,41 @@ test "starts that are microseconds apart show which end began" {
   })
 }
 
-fn export_session(router: Str, before: Sent, after: Sent) {
-  export_records(router, [
-    nat_event(session_opened, before.start, before, after),
-    nat_event(session_closed, before.start + before.length, before, after),
-  ])
-}
-
-// A load balancer's first records come 5.5 s after the first of two flow records.
-fn balance_late(request: Sent, flows: [Sent; 2], second_at: Duration) {
-  export_flows("acme", [flows[0]])
-  wait(min(second_at, 5500ms))
+// The second flow record comes `delay` after the first. The load balancer's first records come
+// 5.5 s after the first, which is too late for that one.
+fn balance_late(request: Sent, flows: [Sent; 2], delay: Duration) {
   served = Sent { ..request, to: "10.0.0.2:443" }
-  for is_flow in [second_at < 5500ms, second_at >= 5500ms] {
-    if is_flow { export_flows("acme", [flows[1]]) } else { export_session("acme", request, served) }
-    wait((second_at - 5500ms).abs())
+  log_delay = 5500ms
+  export_flows("acme", [flows[0]])
+  if delay < log_delay {
+    wait(delay)
+    export_flows("acme", [flows[1]])
+    wait(log_delay - delay)
+    export_session("acme", request, served)
+  } else {
+    wait(log_delay)
+    export_session("acme", request, served)
+    wait(delay - log_delay)
+    export_flows("acme", [flows[1]])
   }
 
   wait(15s)
 }
 
 test "a translation that's too late for one direction doesn't hide the dependency" {
-  (is_swapped, second_at) = (each(false, true), each(3s, 20s))
-  with_server(timed_config(4, 60), () => {
-    request = Sent { from: "10.0.0.7:50000", to: "10.0.0.100:443", start: Clock.now() - 2s }
+  (is_swapped, delay) = (each(false, true), each(3s, 20s))
+  with_server(timed_config(wait_seconds: 4, remember_seconds: 60), () => {
+    request = recent("10.0.0.7:50000", "10.0.0.100:443")
     flows = if is_swapped { [request.answer(), request] } else { [request, request.answer()] }
-    balance_late(request, flows, second_at)
-    expect undated(ask("DEPENDENCIES acme:10.0.0.7"))
+    balance_late(request, flows, delay)
+    expect ask("DEPENDENCIES acme:10.0.0.7", without: dates)
       == ["acme:10.0.0.2 tcp/443 kind=machine {totals}"]
   })
 }
 
 test "a translation that's too late for an attempt doesn't make its refusal an answer" {
-  with_server(timed_config(4, 60), () => {
-    attempt = Sent {
-      from: "10.0.0.7:50000",
-      to: "10.0.0.100:443",
-      start: Clock.now() - 2s,
-      bytes: 60,
-      flags: 0x02,
-    }
-
+  with_server(timed_config(wait_seconds: 4, remember_seconds: 60), () => {
+    attempt = Sent { ..recent("10.0.0.7:50000", "10.0.0.100:443"), bytes: 60, flags: 0x02 }
     balance_late(attempt, [attempt, Sent { ..attempt.answer(40), flags: 0x14 }], 3s)
     expect ask("GROUPS").is_empty()
   })
@@ -1158,7 +1019,7 @@ test "a translation that's too late for an attempt doesn't make its refusal an a
 test "a gateway's session that's too late for the request doesn't hide the dependency" {
   is_restarted = each(false, true)
   with_server(timed_config(), () => {
-    at_acme = Sent { from: "100.64.2.9:40000", to: "10.0.0.2:5432", start: Clock.now() - 2s }
+    at_acme = recent("100.64.2.9:40000", "10.0.0.2:5432")
     export_flows("acme", [at_acme])
     wait(8s)
     export_flows("acme", [at_acme.answer()])
@@ -1174,7 +1035,7 @@ test "a gateway's session that's too late for the request doesn't hide the depen
     }
 
     wait(20s)
-    expect undated(ask("DEPENDENTS acme:10.0.0.2"))
+    expect ask("DEPENDENTS acme:10.0.0.2", without: dates)
       == ["bolt:10.0.0.1 tcp/5432 kind=machine {totals}"]
   })
 }
