@@ -102,8 +102,18 @@ test "nothing is changed without a planner's token" {
 }
 
 test "a line that isn't a command closes the connection" {
+  line = each("HELLO", "MOVE acme:10.0.0.1", "GROUPS all")
   with_server(scenario: () => {
-    reply = write_bytes("planner", "AUTH {token}\nHELLO\nROUTERS\n", 1s)
+    reply = write_bytes("planner", "AUTH {token}\n{line}\nROUTERS\n", 1s)
     expect reply.bytes() == "OK 0\nERR unknown command\n" and reply.is_closed()
+  })
+}
+
+test "a line may have 1,024 bytes, and a longer one closes the connection" {
+  with_server(scenario: () => {
+    expect send("planner", "AUTH {token}") == "OK 0\n"
+    expect send("planner", "GROUPS".pad_end(1024)) == "OK 0\n"
+    reply = write_bytes("planner", "{"GROUPS".pad_end(1025)}\n", 1s)
+    expect reply.bytes() == "ERR line too long\n" and reply.is_closed()
   })
 }

@@ -16,17 +16,21 @@ ROUTER = socket.socket(socket.AF_INET, socket.SOCK_DGRAM)
 V5_RECORD = struct.Struct("!IIIHHIIIIHHBBB9x")
 
 
-@contextlib.contextmanager
-def server(data, networks=("10.0.0.0/8",), remember_seconds=3600, **settings):
-    acme = {"name": "acme", "listen": f"127.0.0.1:{PORT + 1}", "routers": ["127.0.0.1/32"],
+def start(data, port=PORT, networks=("10.0.0.0/8",), remember_seconds=3600, **settings):
+    acme = {"name": "acme", "listen": f"127.0.0.1:{port + 1}", "routers": ["127.0.0.1/32"],
             "networks": networks}
     with open("config.json", "w") as file:
         json.dump({"companies": [acme], "wait_seconds": 1, "remember_seconds": remember_seconds}, file)
 
-    command = [os.environ["PROGRAM"], "--listen", f"127.0.0.1:{PORT}", "--config", "config.json",
+    command = [os.environ["PROGRAM"], "--listen", f"127.0.0.1:{port}", "--config", "config.json",
                "--data", data]
     environment = dict(os.environ, PLANNER_TOKENS=f"ann:{TOKEN}", **settings)
-    process = subprocess.Popen(command, env=environment, stdout=subprocess.PIPE)
+    return subprocess.Popen(command, env=environment, stdout=subprocess.PIPE)
+
+
+@contextlib.contextmanager
+def server(data, **options):
+    process = start(data, **options)
     try:
         assert process.stdout.readline().startswith(b"listening"), "the server didn't start"
         yield process

@@ -1,13 +1,13 @@
 #!/usr/bin/env python3
-"""Runs the built server on real sockets: under load, on the largest datagrams, through a kill, and
-with too little memory."""
+"""Runs the built server on real sockets: under load, on the largest datagrams, through a kill, with
+too little memory, and beside a second server."""
 import itertools
 import random
 import struct
 import time
 
 from harness import (MAX_DATAGRAM, OUTSIDE, PORT, ROUTER, ask, counter, fields, in_largest_datagrams,
-                     ipfix, netflow5, send, server, wait_until)
+                     ipfix, netflow5, send, server, start, wait_until)
 
 
 def totals():
@@ -96,7 +96,18 @@ def saved_rows_of_outside_hosts_leave_room_for_the_groups():
         assert len(ask("DEPENDENCIES acme:10.0.1.50")) == hosts // 50
 
 
+def a_second_server_leaves_the_data_to_the_first():
+    with server("shared"):
+        second = start("shared", port=PORT + 2)
+        try:
+            assert second.wait(30) == 3
+        finally:
+            second.kill()
+        assert ask("PLAN") == ["none machines=0 conflicts=0 uncertain=0"]
+
+
 a_large_network_is_counted_once_through_a_kill()
 the_worst_datagrams_do_no_harm()
 the_map_keeps_growing_when_memory_is_short()
 saved_rows_of_outside_hosts_leave_room_for_the_groups()
+a_second_server_leaves_the_data_to_the_first()

@@ -1,7 +1,7 @@
 // Scenes of how the end that began a conversation is told from the end that serves.
 import server/scenarios
 import ../packets { Sent, Value, flow_values, ntp_value, number }
-import ./stage { ask, calendar, export_records, settle, timed_config, with_server }
+import ./stage { ask, calendar, demo_config, export_records, settle, timed_config, with_server }
 
 with scenarios
 
@@ -26,6 +26,13 @@ fn expect_three_uses_of(service: Int) {
       + " bytes_in=3000 bytes_out=27000 basis=handshake",
   ]
   expect ask("DEPENDENTS acme:10.0.0.1").is_empty()
+}
+
+fn expect_a_backwards_guess() {
+  settle()
+  expect ask("DEPENDENTS acme:10.0.0.1", without: calendar) == [
+    "acme:10.0.0.2 tcp/40000 kind=machine conversations=1 bytes_in=9000 bytes_out=1000 basis=guess",
+  ]
 }
 
 test "a two-way record's direction or reverse start shows which end began" {
@@ -78,5 +85,26 @@ test "starts that are microseconds apart show which end began" {
     }
 
     expect_three_uses_of(50_051)
+  })
+}
+
+test "a start in microseconds shows nothing against one in the same whole millisecond" {
+  with_server(timed_config(base: demo_config), () => {
+    request = Sent { ..misleading_requests()[0], length: 500ms }
+    times = [ntp_value(154, request.start, 600_000), ntp_value(155, request.start, 500_600_000)]
+    export_records("acme", [flow_values(request), packets.untimed_values(request.answer()) + times])
+    expect_a_backwards_guess()
+  })
+}
+
+test "a one-way record's direction doesn't show which end began" {
+  with_server(timed_config(base: demo_config), () => {
+    request = Sent { ..misleading_requests()[0], length: 500ms }
+    answer = Sent { ..request.answer(), start: request.start }
+    export_records("acme", [
+      flow_values(request) + [number(239, 1, size: 1)],
+      flow_values(answer) + [number(239, 2, size: 1)],
+    ])
+    expect_a_backwards_guess()
   })
 }

@@ -2,8 +2,8 @@
 import server/scenarios { power_loss, start, udp_connect_to, wait }
 import ../packets { Sent, nat_event, session_closed, session_opened }
 import ./stage {
-  ask, calendar, dates, export, export_conversation, export_flows, export_records, export_session,
-  recent, send, settle, timed_config, token, totals, with_server, with_statics,
+  ask, calendar, dates, demo_config, export, export_conversation, export_flows, export_records,
+  export_session, recent, send, settle, timed_config, token, totals, with_server, with_statics,
 }
 
 with scenarios
@@ -64,6 +64,25 @@ fn balance_late(request: Sent, flows: [Sent; 2], delay: Duration) {
   }
 
   wait(15s)
+}
+
+// A connection's first 10 s are counted before its load balancer's first record comes. Then it goes
+// on for `length`, with the same bytes again.
+fn go_on_after_counting(length: Duration) {
+  first = Sent {
+    from: "10.0.0.7:50000",
+    to: "10.0.0.100:443",
+    start: Clock.now() - 35s,
+    length: 10s,
+  }
+
+  export_flows("acme", [first, first.answer()])
+  wait(8s)
+  served = Sent { ..first, to: "10.0.0.2:443" }
+  export_records("acme", [nat_event(session_opened, first.start, first, served)])
+  rest = Sent { ..first, start: first.start + 10s, length, flags: 0x18 }
+  export_flows("acme", [rest, rest.answer()])
+  wait(20s)
 }
 
 // ## Static translations
@@ -181,6 +200,37 @@ test "a guest is followed through a second translator that changes only its port
   })
 }
 
+test "a host's own traffic goes to its guest if it's only seen before it's translated" {
+  with_server(timed_config(base: demo_config), () => {
+    own = Sent { ..recent("10.0.0.1:800", "10.0.0.2:2049"), length: 500ms, bytes: 5000 }
+    export_records("acme", [
+      nat_event(session_opened, own.start - 10m, Sent { ..own, from: "10.9.0.7:800" }, own),
+      nat_event(session_opened, own.start, own, Sent { ..own, from: "10.0.0.1:801" }),
+    ])
+    export_flows("acme", [own, own.answer(70_000)])
+    wait(20s)
+    expect ask("DEPENDENTS acme:10.0.0.2", without: calendar) == [
+      "acme:10.9.0.7 tcp/2049 kind=machine conversations=1"
+        + " bytes_in=5000 bytes_out=70000 basis=handshake",
+    ]
+  })
+}
+
+test "a guest's traffic goes to its host if one exporter logs a second stage for only its port" {
+  with_server(timed_config(base: demo_config), () => {
+    lent = Sent { ..recent("10.0.0.1:800", "10.0.0.2:2049"), length: 500ms }
+    moved = Sent { ..lent, from: "10.0.0.1:801" }
+    export_records("acme", [
+      nat_event(session_opened, lent.start, Sent { ..lent, from: "10.9.0.7:800" }, lent),
+      nat_event(session_opened, lent.start, lent, moved),
+    ])
+    export_flows("acme", [moved, moved.answer()])
+    wait(20s)
+    expect ask("DEPENDENTS acme:10.0.0.2", without: dates)
+      == ["acme:10.0.0.1 tcp/2049 kind=stand_in {totals}"]
+  })
+}
+
 // ## Lost and late translations
 
 test "a group is uncertain if an alias with no translation depends on it" {
@@ -273,5 +323,26 @@ test "a gateway's session that's too late for the request doesn't hide the depen
     wait(20s)
     expect ask("DEPENDENTS acme:10.0.0.2", without: dates)
       == ["bolt:10.0.0.1 tcp/5432 kind=machine {totals}"]
+  })
+}
+
+test "a connection that lasts after it was counted and translated gets a second row" {
+  with_server(timed_config(base: demo_config), () => {
+    go_on_after_counting(10s)
+    expect ask("DEPENDENCIES acme:10.0.0.7", without: calendar + ["basis"]) == [
+      "acme:10.0.0.2 tcp/443 kind=machine conversations=1 bytes_in=1000 bytes_out=9000",
+      "acme:10.0.0.100 tcp/443 kind=stand_in conversations=1 bytes_in=1000 bytes_out=9000",
+    ]
+    expect ask("GROUPS") == ["size=3 uncertain=1 acme:10.0.0.2 acme:10.0.0.7 acme:10.0.0.100"]
+  })
+}
+
+test "a connection that ends soon after it was counted and translated stays in one row" {
+  with_server(timed_config(base: demo_config), () => {
+    go_on_after_counting(2s)
+    expect ask("DEPENDENCIES acme:10.0.0.7", without: calendar) == [
+      "acme:10.0.0.100 tcp/443 kind=stand_in conversations=1"
+        + " bytes_in=2000 bytes_out=18000 basis=handshake",
+    ]
   })
 }
