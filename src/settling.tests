@@ -1,6 +1,7 @@
 import random
 import server/saved_state
 import ./bench { Bench, timing }
+import ./joining { max_vantages }
 import ./packets { Sent }
 import ./samples { networks, noon, two_companies }
 
