@@ -58,9 +58,12 @@ fn Direction.count_new_bytes(edit self) -> ByteCount {
   new_bytes
 }
 
+// True if the flow goes the same way as its conversation's key.
+pub fn is_forward(flow: FlowKey) -> Bool { flow.source <= flow.destination }
+
 // Both directions' sightings belong to the conversation with this key.
-pub fn key_for(key: FlowKey) -> FlowKey {
-  if key.source <= key.destination { key } else { key.reversed() }
+pub fn key_for(flow: FlowKey) -> FlowKey {
+  if is_forward(flow) { flow } else { flow.reversed() }
 }
 
 // Two flows get the same key exactly when they have the same protocol and the same two ends.
@@ -89,9 +92,9 @@ pub spec fn Conversation.counted_from(self, sender: End) -> Int {
 pub fn Conversation.of(sighting: Sighting, may_be_counted: Bool = false) -> Conversation {
   // A record speaks only for the end that sent it, so it's never its own answer. Its bytes are only
   // its own vantage's.
-  spec is_forward = key_for(sighting.key).source == sighting.key.source
-  spec sender = if is_forward { result.forward } else { result.backward }
-  spec receiver = if is_forward { result.backward } else { result.forward }
+  spec is_from_source = key_for(sighting.key).source == sighting.key.source
+  spec sender = if is_from_source { result.forward } else { result.backward }
+  spec receiver = if is_from_source { result.backward } else { result.forward }
   claim sender.signs.strongest == answers.sign_of(sighting.key.protocol, sighting.traffic)
   claim receiver.signs.strongest is :attempt_or_refusal
   claim sender.flagged == Flagged.of(sighting.key.protocol, sighting.traffic)
@@ -121,7 +124,7 @@ pub fn Conversation.of(sighting: Sighting, may_be_counted: Bool = false) -> Conv
     opening: Opening {},
   }
 
-  if key.source <= key.destination {
+  if is_forward(key) {
     Conversation { span, forward: seen, backward: unseen }
   } else {
     Conversation { span, forward: unseen, backward: seen }

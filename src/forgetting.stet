@@ -6,7 +6,8 @@ import ./dependency
 import ./machines { FlowKey }
 import ./outside
 import ./span { later }
-import ./state { State, Tracked, TrackedKey }
+import ./state { State }
+import ./tracked { Tracked, TrackedKey }
 
 pub fn forget(edit state: State, id: TrackedKey, forgotten: Tracked) {
   claim only_grows(old state, state)

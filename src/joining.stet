@@ -4,8 +4,9 @@ import ./conversation { Conversation, Sighting }
 import ./forgetting
 import ./machines { FlowKey }
 import ./receipts
-import ./state { State, Tracked, TrackedKey, max_silence }
+import ./state { State }
 import ./strays { Placement }
+import ./tracked { Tracked, TrackedKey, max_silence }
 
 // No real path has this many, and each one makes every later record of the conversation slower.
 pub const max_vantages = 256
@@ -37,10 +38,7 @@ pub fn join(
   seen = Conversation.of(sighting, may_be_counted: is_late or not is_new)
   as_seen = Tracked { conversation: seen, phase: :gathering, due, cutoff, receipts: taken }
   var joined = as_seen.renamed(sighting.key, placed.key)
-  if placed.counted_as is some(earlier) {
-    joined.counted_as = Box.of(if key == placed.key { earlier } else { earlier.reversed() })
-  }
-
+  if placed.counted_as is some(earlier) { joined.set_counted_as(earlier, placed.key) }
   if not save_merged(edit state, key, joined, near) { state.count_for_router(router, :excess) }
 }
 

@@ -6,8 +6,9 @@ import ./forgetting
 import ./gateways
 import ./holding
 import ./joining
-import ./state { Delivery, State, Tracked, TrackedKey }
+import ./state { Delivery, State }
 import ./strays
+import ./tracked { Tracked, TrackedKey }
 
 // `wait` is how long to allow for the other records about the same traffic. `remember` is how long
 // a conversation rests.

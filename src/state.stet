@@ -3,7 +3,7 @@
 import xxh
 import server/saved_state
 import server/store
-import ./conversation { Conversation, Sighting }
+import ./conversation { Sighting }
 import ./dates { Dates }
 import ./dependency { Dependency, DependencyKey }
 import ./forgotten { Forgotten }
@@ -11,6 +11,7 @@ import ./ipfix { Context }
 import ./machines { Endpoint, FlowKey, Machine, Service }
 import ./routers { Counter, Router }
 import ./span { Span }
+import ./tracked { Tracked, TrackedKey, max_silence }
 import ./translations { Translations }
 import ./waivers { Waivers }
 
@@ -31,59 +32,6 @@ pub data Delivery {
   sightings: List<Sighting>,
   unplaced: List<List<Sighting>> = [],
 }
-
-// A conversation gathers records until it's due, and is then counted. After that it rests, so that
-// late copies are still known for what they are, and when it's due again it's forgotten.
-pub type Phase = gathering | resting
-
-// `cutoff` is the latest time that a forgotten conversation with the same key may have reached.
-// `receipts` stand for its latest records. `reported_as` has the keys that routers gave it, in the
-// direction of its own, and is empty if they all gave that. `counted_as` is the key that part of it
-// was counted under, before its translation came.
-pub data Tracked {
-  conversation: Conversation,
-  phase: Phase,
-  due: Moment,
-  cutoff: Moment?,
-  receipts: List<u64> = [],
-  reported_as: List<FlowKey> = [],
-  counted_as: Box<FlowKey>? = none,
-}
-
-// The keys that routers gave the conversation, which is kept under `key`.
-pub fn Tracked.reports(self, key: FlowKey) -> List<FlowKey> {
-  if @reported_as.is_empty() { [key] } else { @reported_as }
-}
-
-// The conversation of flows with the key `from`, as it's kept once they go by `to`.
-pub fn Tracked.renamed(take self, from: FlowKey, to: FlowKey) -> Tracked {
-  if from == to { return self }
-  was = conversation.key_for(from)
-  @reported_as = @reports(was)
-  @counted_as = none
-  if (was == from) == (conversation.key_for(to) == to) { return self }
-  Tracked {
-    ..self,
-    conversation: @conversation.reversed(),
-    reported_as: @reported_as.map(each => each.reversed()),
-  }
-}
-
-// Takes in another part of the conversation with this key, apart from its receipts and its cutoff.
-pub fn Tracked.merge(edit self, key: FlowKey, other: Tracked) {
-  @conversation.merge(other.conversation)
-  if other.phase is :gathering { @due = min(@due, other.due) }
-  @counted_as = @counted_as else other.counted_as
-  if @reported_as == other.reported_as { return }
-  @reported_as = @reports(key)
-  for report in other.reports(key) { @reported_as.push_unique(report) }
-}
-
-// Records with one key belong to the same conversation unless there's a longer silence than this.
-pub const max_silence = 1m
-
-// A conversation's key, and its end. Those with the same key don't overlap.
-pub type TrackedKey = (FlowKey, Moment)
 
 // Each is in one of the first two. Those that are still waiting for a sure answer are never
 // hurried. Those that fall due together are counted in the order that they began.

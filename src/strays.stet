@@ -3,8 +3,9 @@
 import ./conversation { Sighting }
 import ./machines { Endpoint, FlowKey }
 import ./span { Span }
-import ./state { State, Tracked, TrackedKey }
+import ./state { State }
 import ./statics { Statics }
+import ./tracked { Tracked, TrackedKey }
 import ./translations { Resolution }
 
 // Records of the same traffic may be timed this far apart.
@@ -98,7 +99,7 @@ fn find(state: State, statics: Statics, resolved: Resolution, seen: Sighting) ->
     var rows = state.conversations_reported_as(name, seen.span)
     if name != resolved.whole { rows.append(state.conversations_near(name, seen.span)) }
     for (id, tracked) in take rows {
-      key = if id.0 == name or tracked.reported_as.has(name) { id.0 } else { id.0.reversed() }
+      key = tracked.key_along(id.0, name)
       if key == resolved.whole or found.any(each => each.id == id) { continue }
       found.push(Stray { id, tracked, key })
     }
@@ -111,12 +112,6 @@ fn listed_end(statics: Statics, end: Endpoint) -> Endpoint {
   Endpoint { ..end, machine: statics.machine_behind(end.machine) else end.machine }
 }
 
-// The keys that its routers gave it, in the same direction as its `key`.
-fn Stray.reports(self) -> List<FlowKey> {
-  reports = @tracked.reports(@id.0)
-  if @key == @id.0 { reports } else { reports.map(each => each.reversed()) }
-}
-
 // True if all of the stray's traffic now resolves to `whole`, from its first moment to its last.
 fn is_all_of(
   edit state: State,
@@ -126,7 +121,7 @@ fn is_all_of(
   now: Moment,
 ) -> Bool {
   span = stray.tracked.conversation.span
-  for report in stray.reports() {
+  for report in stray.tracked.reports(stray.key) {
     for during in [span, Span.between(span.start, span.start), Span.between(span.end, span.end)] {
       if state.translations.resolve(statics, report, during, now).whole != whole { return false }
     }
@@ -144,7 +139,7 @@ fn may_have_part_of(
   now: Moment,
 ) -> Bool {
   ours = whole else return true
-  for report in stray.reports() {
+  for report in stray.tracked.reports(stray.key) {
     theirs = state.translations.resolve(statics, report, stray.tracked.conversation.span, now).whole
       else return true
     if has_same_machines(theirs, ours) or theirs == stray.key { return true }
