@@ -5,25 +5,25 @@ import ./companies { Companies }
 import ./machines { FlowKey, Machine }
 import ./span { Span }
 import ./state { State }
-import ./strays { Placement }
+import ./strays { Target }
 
 // One with several ports waits for the records of each, which it would otherwise count again.
 pub fn should_wait(
   state: State,
   companies: Companies,
-  placed: Placement,
+  target: Target,
   span: Span,
   until: Moment,
 ) -> Bool {
-  (placed.has_several_ports or may_yet_be_translated(state, companies, placed.key))
-    and not is_needed_before(state, placed, span, until)
+  (target.has_several_ports or may_yet_be_translated(state, companies, target.key))
+    and not is_needed_before(state, target, span, until)
 }
 
 // True if the flow's conversation would be forgotten unanswered by then, or be counted without the
 // flags that may show a refusal.
-fn is_needed_before(state: State, placed: Placement, span: Span, time: Moment) -> Bool {
-  parts = state.conversations_near(placed.key, span).map(row => row.1)
-    + placed.strays.map(stray => stray.tracked)
+fn is_needed_before(state: State, target: Target, span: Span, time: Moment) -> Bool {
+  parts = state.conversations_near(target.key, span).map(row => row.1)
+    + target.strays.map(stray => stray.tracked)
   parts.any(part => {
     so_far = part.conversation
     part.due < time

@@ -45,11 +45,11 @@ fn deliver(
   delivery: Delivery,
   now: Moment,
 ) -> List<Sighting> {
-  // A flow joins a conversation only where it was placed.
-  claim before joining.join(_, _, _, seen, placed, _) {
-    last strays.place(_, _, given, _) returned some(answer)
+  // A flow joins a conversation only by the target that was found for it.
+  claim before joining.join(_, _, _, seen, target, _) {
+    last strays.target_for(_, _, given, _) returned some(answer)
       and given == seen
-      and answer.key == placed.key
+      and answer.key == target.key
       and delivery.sightings.has(seen)
   }
 
@@ -57,11 +57,11 @@ fn deliver(
   due = now + timing.wait
   var held = List<Sighting>()
   for seen in delivery.sightings {
-    match strays.place(edit state, companies.statics, seen, now) {
+    match strays.target_for(edit state, companies.statics, seen, now) {
       none => state.count_for_router(delivery.router, :ambiguous)
-      some(placed) if can_wait and holding.should_wait(state, companies, placed, seen.span, due) =>
+      some(target) if can_wait and holding.should_wait(state, companies, target, seen.span, due) =>
         held.push(seen)
-      some(placed) => joining.join(edit state, companies, delivery.router, seen, placed, due)
+      some(target) => joining.join(edit state, companies, delivery.router, seen, target, due)
     }
   }
 
@@ -95,7 +95,7 @@ pub fn advance_conversations(
     tracked = state.conversations.get(id) else continue
     match tracked.phase {
       :gathering => {
-        if joining.rejoin(edit state, id, tracked) { continue }
+        if strays.rejoin(edit state, id, tracked) { continue }
         var counted = tracked.conversation
         counting.count(edit state, companies, id.0, edit counted)
         resting = Tracked {

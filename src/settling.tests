@@ -1,9 +1,9 @@
 import random
 import server/saved_state
 import ./bench { Bench, timing }
-import ./joining { max_vantages }
 import ./packets { Sent }
 import ./samples { networks, noon, two_companies }
+import ./state { max_vantages }
 
 const one_request: List<Text> = ["acme:10.0.0.1 > acme:10.0.0.2 tcp/443 x1 1000/9000"]
 

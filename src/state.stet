@@ -153,6 +153,24 @@ pub fn State.conversations_reported_as(
   })
 }
 
+// No real path has this many, and each one makes every later record of the conversation slower.
+pub const max_vantages = 256
+
+// Puts one conversation in the place of its parts. Returns false, and changes nothing, if it would
+// have too many copies.
+pub fn State.merge_conversations(
+  edit self,
+  key: FlowKey,
+  take joined: Tracked,
+  parts: [(TrackedKey, Tracked)],
+) -> Bool {
+  for (_, part) in parts { joined.merge(key, part) }
+  if joined.conversation.vantage_count() > max_vantages { return false }
+  for (id, _) in parts { @conversations.remove(id) }
+  @conversations.insert((key, joined.conversation.span.end), joined)
+  true
+}
+
 pub State is store.Tables
 
 pub const database = saved_state.Database<State>.new()
