@@ -3,10 +3,7 @@
 import server/store
 import ./machines { FlowKey }
 import ./roles { Exporter }
-import ./span { Span }
-
-// Two routers' times may be this far apart, even after they're corrected.
-const slack = 5s
+import ./span { Span, clock_slack }
 
 const max_marks = 256
 
@@ -30,15 +27,15 @@ pub data Mark {
 // True if the flow lies wholly outside the session, and goes further from it than the slack.
 fn Mark.excludes(self, flow: Span) -> Bool {
   match @kind {
-    :opened => flow.end <= @span.start and flow.start + slack < @span.start
-    :closed => flow.start >= @span.end and flow.end > @span.end + slack
+    :opened => flow.end <= @span.start and flow.start + clock_slack < @span.start
+    :closed => flow.start >= @span.end and flow.end > @span.end + clock_slack
     :used => false
   }
 }
 
 // The flow's time, stretched to reach into every session that it's near.
 pub fn widened(flow: Span) -> Span {
-  Span.between(flow.start - slack - 1ms, flow.end + slack + 1ms)
+  Span.between(flow.start - clock_slack - 1ms, flow.end + clock_slack + 1ms)
 }
 
 // True if the two are better kept as one use of the key.
@@ -49,7 +46,7 @@ fn Mark.belongs_with(self, other: Mark) -> Bool {
     (:opened, :closed) | (:closed, :opened) => @span.is_near(other.span, 1s)
 
     // Any time between them is near one or the other, and a lasting flow would fill the list.
-    (:used, :used) => @span.is_near(other.span, 2 * slack)
+    (:used, :used) => @span.is_near(other.span, 2 * clock_slack)
     else => false
   }
 }
@@ -186,7 +183,7 @@ pub fn Leases.origins(self, flow: Span) -> List<FlowKey>? {
   }
 
   if @has_lost_marks_near(flow) { return none }
-  near = @marks.filter(mark => mark.span.is_near(flow, slack))
+  near = @marks.filter(mark => mark.span.is_near(flow, clock_slack))
   if not near.is_empty() and near.all(mark => mark.excludes(flow)) { return none }
   var found = near.map(mark => mark.origin)
 
@@ -225,7 +222,7 @@ fn Leases.is_handover(self, end: Mark, start: Mark) -> Bool {
 
   began = if start.kind is :used { start.span.start } else { start.span.end }
   if end.span.end < began or end.origin == start.origin { return false }
-  if end.span.end <= began + slack { return true }
+  if end.span.end <= began + clock_slack { return true }
 
   // Further apart than that, its own start has to show that it ends the earlier session.
   if end.kind is not :closed { return false }
@@ -346,18 +343,18 @@ pub fn Leases.concurrent_origins(self, flow: Span) -> List<FlowKey> {
     later = @marks.first_where(mark => mark.is_event_of(origin) and mark.span.start > flow.end)
     earlier?.kind == :opened
       or later?.kind == :closed
-      or @marks.any(mark => mark.span.is_near(flow, slack) and mark.origin == origin)
+      or @marks.any(mark => mark.span.is_near(flow, clock_slack) and mark.origin == origin)
   })
 }
 
 fn Mark.is_event_of(self, origin: FlowKey) -> Bool { @kind is not :used and @origin == origin }
 
 fn Leases.has_lost_marks_near(self, flow: Span) -> Bool {
-  @dropped_through is some(through) and flow.end <= through + slack
+  @dropped_through is some(through) and flow.end <= through + clock_slack
 }
 
 fn Mark.is_near(self, time: Moment) -> Bool {
-  @span.start <= time + slack and time <= @span.end + slack
+  @span.start <= time + clock_slack and time <= @span.end + clock_slack
 }
 
 // A mark that's stamped out of turn doesn't count.

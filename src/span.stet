@@ -1,5 +1,8 @@
 must only panic explicitly
 
+// Two routers' times for the same thing may be this far apart, even after they're corrected.
+pub const clock_slack = 5s
+
 // A stretch of time, with both of its ends.
 pub data Span { start: Moment, end: Moment } where start <= end
 

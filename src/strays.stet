@@ -6,14 +6,11 @@
 import ./conversation { Sighting }
 import ./machines { Endpoint, FlowKey }
 import ./receipts
-import ./span { Span }
+import ./span { Span, clock_slack }
 import ./state { State }
 import ./statics { Statics }
 import ./tracked { Tracked, TrackedKey }
 import ./translations { Resolution }
-
-// Records of the same traffic may be timed this far apart.
-const slack = 5s
 
 // `key` is the one that it's kept under, in the direction of the flow that found it.
 pub data Stray { id: TrackedKey, tracked: Tracked, key: FlowKey }
@@ -145,7 +142,7 @@ fn share_of(
   }
 
   is_on_its_way =
-    resolved.names.has(stray.key) and stray.tracked.conversation.span.is_near(span, slack)
+    resolved.names.has(stray.key) and stray.tracked.conversation.span.is_near(span, clock_slack)
   if is_on_its_way and may_have_part_of(edit state, statics, stray, resolved.whole, now) {
     :part
   } else {
@@ -215,5 +212,5 @@ fn is_remainder(rest: Tracked, counted: Tracked, key: FlowKey) -> Bool {
   known = counted.reports(key)
   not rest.conversation.is_answered()
     or (rest.reports(key).all(report => known.has(report))
-      and not rest.conversation.goes_on_after(counted.conversation.span.end + slack))
+      and not rest.conversation.goes_on_after(counted.conversation.span.end + clock_slack))
 }
