@@ -181,6 +181,22 @@ test "a session without its destination is taken for a binding" {
   expect only_translation(values.filter(value => value.element != missing)).is_binding
 }
 
+test "a translation is of only the port if it leaves all but the client's port alone" {
+  moved = Sent { ..request(), from: "10.0.0.1:40000" }
+  redirected = Sent { ..moved, to: "10.0.0.3:443" }
+  answers =
+    packets.flow_values(moved.answer()) + packets.translated_values(request().to, request().from)
+  (values, is_port_only) = each(
+    (packets.nat_event(packets.session_opened, noon, request(), moved), true),
+    (packets.nat_event(packets.session_opened, noon, request(), pooled()), false),
+    (packets.nat_event(packets.session_opened, noon, request(), redirected), false),
+    (packets.nat_event(packets.session_opened, noon, moved.answer(), request().answer()), false),
+    (packets.nat_event(packets.binding_opened, noon, request(), redirected), true),
+    (answers, true),
+  )
+  expect only_translation(values).is_port_only() == is_port_only
+}
+
 test "an event with no time of its own is at its flow's start or end" {
   (event, time) = each((packets.session_opened, noon - 20s), (packets.session_closed, noon - 19s))
   values = packets.flow_values(request())

@@ -282,10 +282,10 @@ fn Values.translation(
   is_binding = 8 <= @nat_event <= 11
     or given_address(@ends.destination) is none
     or given_port(@ends.destination_port) is none
-  ends = if is_binding {
-    Ends { ..@ends, destination: @ends.source, destination_port: 0 }
-  } else {
-    @ends
+  var ends = @ends, translated = @translated
+  if is_binding {
+    ends = Ends { ..ends, destination: ends.source, destination_port: 0 }
+    translated = Ends { ..translated, destination: none, destination_port: none }
   }
 
   before = try ends.key(protocol)
@@ -293,7 +293,7 @@ fn Values.translation(
     kind,
     span: try time.span(moment, moment),
     before,
-    after: @translated.applied_to(before),
+    after: translated.applied_to(before),
     is_binding,
   }
 }

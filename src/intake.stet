@@ -237,6 +237,7 @@ fn translation_of(
       and placed.span == given.span
       and placed.is_gateways == (reporter is none)
       and placed.translator == translator
+      and placed.is_port_only == given.is_port_only()
       and companies.is_placed(placed.before.source.machine, reporter, from.source, to.source)
       and companies.is_placed(placed.after.source.machine, reporter, to.source, to.source)
       and if given.is_binding {
@@ -264,6 +265,7 @@ fn translation_of(
 
   TranslationRecord { kind, span, before, after, is_binding } = given
   is_gateways = reporter is none
+  is_port_only = given.is_port_only()
   if is_binding {
     real = try companies.place_behind(reporter, before.source, after.source)
     stand_in = try companies.place(reporter, after.source)
@@ -280,6 +282,7 @@ fn translation_of(
       }),
       is_gateways,
       translator,
+      is_port_only,
     }
   }
 
@@ -292,6 +295,7 @@ fn translation_of(
     after: answer.reversed(),
     is_gateways,
     translator,
+    is_port_only,
   }
 }
 

@@ -24,6 +24,11 @@ pub fn RawKey.reversed(self) -> RawKey {
   }
 }
 
+// True if a translator that turned this key into `after` changed at most its source port.
+fn RawKey.is_same_but_for_source_port(self, after: RawKey) -> Bool {
+  RawKey { ..after, source_port: @source_port } == self
+}
+
 // One direction's packets. `tcp_flags` has every flag that any of them had, and is 0 if the router
 // doesn't say. `first_tick` is when they began, in milliseconds on the router's own clock, and
 // `first_nanos` is how long after that, if its times are so fine. `is_initiator` is a two-way
@@ -54,8 +59,7 @@ pub fn FlowRecord.distinct_key(self) -> RawKey {
   claim result == @key or @translated == result
 
   after = @translated else return @key
-  is_port_only = RawKey { ..after, source_port: @key.source_port } == @key
-  if is_port_only { after } else { @key }
+  if @key.is_same_but_for_source_port(after) { after } else { @key }
 }
 
 // The second half of a record that covers both directions.
@@ -64,13 +68,20 @@ pub fn FlowRecord.other_direction(self, traffic: Traffic) -> FlowRecord {
   FlowRecord { ..self, key: after.reversed(), translated: @key.reversed(), traffic }
 }
 
-// A binding translates the source whatever the destination is, so its destinations mean nothing.
+// A binding translates the source whatever the destination is, so its two destinations are the
+// same, and mean nothing.
 pub data TranslationRecord {
   kind: MarkKind,
   span: Span,
   before: RawKey,
   after: RawKey,
   is_binding: Bool = false,
+}
+
+// True if its session changes nothing but the source port. A flow record may be of the answers.
+pub fn TranslationRecord.is_port_only(self) -> Bool {
+  @before.is_same_but_for_source_port(@after)
+    or (@kind is :used and @after.reversed().is_same_but_for_source_port(@before.reversed()))
 }
 
 pub type Record =

@@ -29,6 +29,7 @@ fn binding_answers(protocol: Protocol, destination: Endpoint) -> FlowKey {
 }
 
 // A translator turned packets with the key `before` into packets with the key `after`.
+// `is_port_only` is as in its TranslationRecord.
 pub data Translation {
   kind: MarkKind,
   span: Span,
@@ -36,13 +37,7 @@ pub data Translation {
   after: FlowKey,
   is_gateways: Bool = false,
   translator: Exporter? = none,
-}
-
-// True if its session changes nothing but the source port. A flow record may be of the answers.
-fn Translation.is_port_only(self) -> Bool {
-  @stand_ins().is_empty()
-    and (@before.destination == @after.destination
-      or (@kind is :used and @before.source == @after.source))
+  is_port_only: Bool = false,
 }
 
 // The machines whose addresses it used in place of the real sender's and the real receiver's.
@@ -87,10 +82,9 @@ pub fn Translations.add(edit self, translation: Translation, now: Moment, keep_f
     }
   }
 
-  Translation { kind, span, before, after, is_gateways, translator } = translation
+  Translation { kind, span, before, after, is_gateways, translator, is_port_only } = translation
   if before == after { return }
 
-  is_port_only = translation.is_port_only()
   mark = Mark { kind, span, origin: before, arrived: now, translator, is_port_only }
   @add_mark(after, mark, is_gateways, keep_for)
 
