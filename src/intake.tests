@@ -166,6 +166,18 @@ test "a translation alone is no dependency, and doesn't stay" {
   expect not bench.state.translations.has_expired_entries(bench.now + 900h)
 }
 
+test "a session's traffic keeps it from expiring" {
+  var bench = Bench {}
+  bench.log_session("gateway/1", crossing(bench).at_acme, crossing(bench).at_bolt)
+  for _ in 0..3 {
+    bench.pass(20h)
+    bench.export_both("bolt/1", crossing(bench).at_bolt)
+    _ = bench.settle()
+  }
+
+  expect bench.settle() == ["acme:10.0.0.1 > bolt:10.0.0.1 tcp/8443 x3 3000/27000"]
+}
+
 test "flows to or from an alias wait longer, for a translator that reports late" {
   var bench = Bench {}
   seen = crossing(bench)

@@ -20,22 +20,19 @@ fn with_end(sender: Sender?, end: Endpoint) -> Sender? {
   Sender { ..known, has_several_ports: known.has_several_ports or known.end.port != end.port }
 }
 
-// What a search came across: the keys of the entries that it went by, and the sources on its
-// trails.
-data Passed { consulted: List<FlowKey> = [], sources: List<Endpoint> = [] }
-
+// The keys of the entries that it goes by are added to `consulted`, for `keep_open`.
 pub fn Translations.resolve(
-  edit self,
+  self,
   statics: Statics,
   key: FlowKey,
   span: Span,
-  now: Moment,
+  edit consulted: List<FlowKey>,
 ) -> Resolution {
   // **Following translators.** Each end is where the records for the flow's time lead back to.
   claim if result.whole is some(whole) {
     whole.protocol == key.protocol
-      and (old self).is_only_sender(statics, whole.source, result.has_several_ports, key, span)
-      and (old self).is_only_sender(
+      and @is_only_sender(statics, whole.source, result.has_several_ports, key, span)
+      and @is_only_sender(
         statics,
         whole.destination,
         result.has_several_ports,
@@ -45,21 +42,19 @@ pub fn Translations.resolve(
   }
 
   // A flow that no record or static translation is about stays as it is.
-  claim if (old self).is_original(statics, key, span)
-      and (old self).is_original(statics, key.reversed(), span) {
+  claim if @is_original(statics, key, span) and @is_original(statics, key.reversed(), span) {
     result.whole == key and not result.has_several_ports
   }
 
-  var back = Passed {}, ahead = Passed {}
-  var sender = @sender_of(statics, key, span, edit back)
-  var receiver = @sender_of(statics, key.reversed(), span, edit ahead)
-  for each in back.consulted + ahead.consulted { @keep_open(each, now) }
-  if may_be_several_services(sender, back, receiver) { sender = none }
-  if may_be_several_services(receiver, ahead, sender) { receiver = none }
-  if sender is none { back.sources = [key.source] }
-  if receiver is none { ahead.sources = [key.destination] }
+  var sources = List<Endpoint>(), destinations = List<Endpoint>()
+  var sender = @sender_of(statics, key, span, edit sources, edit consulted)
+  var receiver = @sender_of(statics, key.reversed(), span, edit destinations, edit consulted)
+  if may_be_several_services(sender, sources, receiver) { sender = none }
+  if may_be_several_services(receiver, destinations, sender) { receiver = none }
+  if sender is none { sources = [key.source] }
+  if receiver is none { destinations = [key.destination] }
 
-  names = keys_between(key.protocol, back.sources, ahead.sources)
+  names = keys_between(key.protocol, sources, destinations)
   (some(source), some(destination)) = (sender, receiver)
     else return Resolution { whole: none, names }
   Resolution {
@@ -70,9 +65,9 @@ pub fn Translations.resolve(
 }
 
 // Which of a client's ports a flow had doesn't matter to the map, but a server's is its service.
-fn may_be_several_services(sender: Sender?, passed: Passed, peer: Sender?) -> Bool {
+fn may_be_several_services(sender: Sender?, sources: [Endpoint], peer: Sender?) -> Bool {
   (some(ours), some(theirs)) = (sender, peer) else return false
-  ours.has_several_ports and passed.sources.any(end => {
+  ours.has_several_ports and sources.any(end => {
     end.machine == ours.end.machine and service_rank(end.port) >= service_rank(theirs.end.port)
   })
 }
@@ -89,12 +84,14 @@ fn keys_between(
   }))
 }
 
+// Each source on its trails is added to `sources`.
 fn Translations.sender_of(
   self,
   statics: Statics,
   key: FlowKey,
   span: Span,
-  edit passed: Passed,
+  edit sources: List<Endpoint>,
+  edit consulted: List<FlowKey>,
 ) -> Sender? {
   claim if result is some(found) {
     @is_only_sender(statics, found.end, found.has_several_ports, key, span)
@@ -109,12 +106,19 @@ fn Translations.sender_of(
 
   proof unrecorded_source_is_original(self, statics, key, span)
   var unsure = List<FlowKey>(), still_unsure = List<FlowKey>()
-  var sender = try @follow_trails(statics, key, span, edit passed, edit unsure)
+  var sender = try @follow_trails(statics, key, span, edit sources, edit consulted, edit unsure)
 
   // A flow may only touch the first or the last of its sessions, and so lie just outside that one
   // at the next translator. Such a trail can't show the sender, but it has to agree.
   for each in unsure {
-    other = try @follow_trails(statics, each, leases.widened(span), edit passed, edit still_unsure)
+    other = try @follow_trails(
+      statics,
+      each,
+      leases.widened(span),
+      edit sources,
+      edit consulted,
+      edit still_unsure,
+    )
     if other.end.machine != sender.end.machine or not still_unsure.is_empty() { return none }
     if other != sender { sender.has_several_ports = true }
   }
@@ -129,7 +133,8 @@ fn Translations.follow_trails(
   statics: Statics,
   key: FlowKey,
   span: Span,
-  edit passed: Passed,
+  edit sources: List<Endpoint>,
+  edit consulted: List<FlowKey>,
   edit unsure: List<FlowKey>,
 ) -> Sender? {
   claim if result is some(found) {
@@ -162,8 +167,8 @@ fn Translations.follow_trails(
 
       spec was_pending = pending[at..] + next.keys()
       spec was_sender = sender
-      passed.sources.push_unique(current.source)
-      match @step_back(statics, current, span, edit passed.consulted) {
+      sources.push_unique(current.source)
+      match @step_back(statics, current, span, edit consulted) {
         none => unsure.push(current)
         some(earlier) if not earlier.is_empty() => next.extend(earlier)
         some(_) => sender = try with_end(sender, current.source)

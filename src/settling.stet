@@ -6,6 +6,7 @@ import ./forgetting
 import ./gateways
 import ./holding
 import ./joining
+import ./machines { FlowKey }
 import ./state { Delivery, State }
 import ./strays
 import ./tracked { Tracked, TrackedKey }
@@ -57,7 +58,10 @@ fn deliver(
   due = now + timing.wait
   var held = List<Sighting>()
   for seen in delivery.sightings {
-    match strays.target_for(edit state, companies.statics, seen, now) {
+    var consulted = List<FlowKey>()
+    found = strays.target_for(state, companies.statics, seen, edit consulted)
+    state.translations.keep_open(consulted, now)
+    match found {
       none => state.count_for_router(delivery.router, :ambiguous)
       some(target) if can_wait and holding.should_wait(state, companies, target, seen.span, due) =>
         held.push(seen)

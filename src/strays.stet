@@ -37,7 +37,13 @@ pub fn Target.is_repeat(self, state: State, sighting: Sighting) -> Bool {
 }
 
 // Returns none if the flow is ambiguous, and no conversation has taken its traffic as it was seen.
-pub fn target_for(edit state: State, statics: Statics, seen: Sighting, now: Moment) -> Target? {
+// `consulted` is as for `Translations.resolve`.
+pub fn target_for(
+  state: State,
+  statics: Statics,
+  seen: Sighting,
+  edit consulted: List<FlowKey>,
+) -> Target? {
   // It goes by the key that it resolved to for its own time, or by one on the way there. If it has
   // several ports, it may go by another of them.
   claim if result is some(target) {
@@ -52,7 +58,7 @@ pub fn target_for(edit state: State, statics: Statics, seen: Sighting, now: Mome
     }
   }
 
-  resolved = state.translations.resolve(statics, seen.key, seen.span, now)
+  resolved = state.translations.resolve(statics, seen.key, seen.span, edit consulted)
   found = find(state, statics, resolved, seen)
   if resolved.has_several_ports and resolved.whole is some(whole) {
     other_ports = found.filter(stray => has_same_machines(stray.key, whole))
@@ -63,7 +69,7 @@ pub fn target_for(edit state: State, statics: Statics, seen: Sighting, now: Mome
 
   var strays = List<Stray>(), counted_as: FlowKey? = none
   for stray in found {
-    share = share_of(edit state, statics, stray, resolved, seen.span, now)
+    share = share_of(state, statics, stray, resolved, seen.span, edit consulted)
     match (share, stray.tracked.conversation.is_counted()) {
       (:nothing, _) => {}
       (:all, false) => strays.push(stray)
@@ -130,20 +136,20 @@ fn listed_end(statics: Statics, end: Endpoint) -> Endpoint {
 type Share = all | part | nothing
 
 fn share_of(
-  edit state: State,
+  state: State,
   statics: Statics,
   stray: Stray,
   resolved: Resolution,
   span: Span,
-  now: Moment,
+  edit consulted: List<FlowKey>,
 ) -> Share {
-  if resolved.whole is some(whole) and is_all_of(edit state, statics, stray, whole, now) {
+  if resolved.whole is some(whole) and is_all_of(state, statics, stray, whole, edit consulted) {
     return :all
   }
 
   is_on_its_way =
     resolved.names.has(stray.key) and stray.tracked.conversation.span.is_near(span, clock_slack)
-  if is_on_its_way and may_have_part_of(edit state, statics, stray, resolved.whole, now) {
+  if is_on_its_way and may_have_part_of(state, statics, stray, resolved.whole, edit consulted) {
     :part
   } else {
     :nothing
@@ -152,16 +158,18 @@ fn share_of(
 
 // True if all of the stray's traffic now resolves to `whole`, from its first moment to its last.
 fn is_all_of(
-  edit state: State,
+  state: State,
   statics: Statics,
   stray: Stray,
   whole: FlowKey,
-  now: Moment,
+  edit consulted: List<FlowKey>,
 ) -> Bool {
   span = stray.tracked.conversation.span
   for report in stray.tracked.reports(stray.key) {
     for during in [span, Span.between(span.start, span.start), Span.between(span.end, span.end)] {
-      if state.translations.resolve(statics, report, during, now).whole != whole { return false }
+      if state.translations.resolve(statics, report, during, edit consulted).whole != whole {
+        return false
+      }
     }
   }
 
@@ -170,16 +178,20 @@ fn is_all_of(
 
 // False if the records show that all of the stray's traffic is another flow's.
 fn may_have_part_of(
-  edit state: State,
+  state: State,
   statics: Statics,
   stray: Stray,
   whole: FlowKey?,
-  now: Moment,
+  edit consulted: List<FlowKey>,
 ) -> Bool {
   ours = whole else return true
   for report in stray.tracked.reports(stray.key) {
-    theirs = state.translations.resolve(statics, report, stray.tracked.conversation.span, now).whole
-      else return true
+    theirs = state.translations.resolve(
+      statics,
+      report,
+      stray.tracked.conversation.span,
+      edit consulted,
+    ).whole else return true
     if has_same_machines(theirs, ours) or theirs == stray.key { return true }
   }
 

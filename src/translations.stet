@@ -109,16 +109,18 @@ fn Translations.add_mark(
   @entries.put(key, Entry { leases: known, expires, is_gateways: is_gateways or was_gateways })
 }
 
-// Traffic keeps an open session from expiring.
-fn Translations.keep_open(edit self, key: FlowKey, now: Moment) {
+// Traffic keeps an open session from expiring. `consulted` has the keys that resolving it went by.
+pub fn Translations.keep_open(edit self, consulted: [FlowKey], now: Moment) {
   claim @has_same_leases(old self)
 
-  is_due = @entries.read(
-    key,
-    entry => entry.expires < now + max_idle - 1h and entry.leases.has_open_session(),
-  )
-  if is_due == true and @entries.get(key) is some(entry) {
-    @entries.put(key, Entry { ..entry, expires: now + max_idle })
+  for key in consulted {
+    is_due = @entries.read(
+      key,
+      entry => entry.expires < now + max_idle - 1h and entry.leases.has_open_session(),
+    )
+    if is_due == true and @entries.get(key) is some(entry) {
+      @entries.put(key, Entry { ..entry, expires: now + max_idle })
+    }
   }
 }
 

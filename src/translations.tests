@@ -11,8 +11,12 @@ fn Translations.open(edit self, before: FlowKey, after: FlowKey, kind: MarkKind 
   @add(Translation { kind, span: at(noon), before, after }, noon, 1h)
 }
 
+// Resolves a flow, which keeps its sessions open.
 fn Translations.resolve_at(edit self, key: FlowKey, time: Moment = noon) -> FlowKey? {
-  @resolve(Statics.new(), key, at(time), time).whole
+  var consulted = List<FlowKey>()
+  resolved = @resolve(Statics.new(), key, at(time), edit consulted)
+  @keep_open(consulted, time)
+  resolved.whole
 }
 
 test "a flow is the same from end to end, wherever along two translators it's seen" {
