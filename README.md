@@ -229,7 +229,8 @@ tested.
   one end has no TCP flags, some end's packets must be large enough to hold data. Waiting for the flags
   to come is only tested.
 - **Translated traffic goes to the machine that held the address.** It's proved that a flow is traced
-  to two machines only if the translators' records lead to those, and to no others. Everyone that the
+  to two machines only if the translators' records lead to those, and to no others. They lead to just
+  one port at the end whose port is likelier a service's, by the ranking behind `ports`. Everyone that the
   records show holding its port within five seconds of the flow is considered. So is the holder of a
   session that the flow began or ended in, unless another record comes between or close by. Another
   holder's end that's stamped within five seconds after its start doesn't prevent that. Further off than

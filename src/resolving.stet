@@ -41,6 +41,17 @@ pub fn Translations.resolve(
       )
   }
 
+  // An end has just one port if any of its ports is as likely a service's as the other end's is. So
+  // that's always true of the end with the likelier port, and of both in a tie.
+  claim if result.whole is some(whole) {
+    (if @may_serve(statics, whole.destination, key, span) {
+      @is_only_sender(statics, whole.source, false, key, span)
+    })
+      and (if @may_serve(statics, whole.source, key.reversed(), span) {
+        @is_only_sender(statics, whole.destination, false, key.reversed(), span)
+      })
+  }
+
   // A flow that no record or static translation is about stays as it is.
   claim if @is_original(statics, key, span) and @is_original(statics, key.reversed(), span) {
     result.whole == key and not result.has_several_ports
@@ -95,6 +106,7 @@ fn Translations.sender_of(
 ) -> Sender? {
   claim if result is some(found) {
     @is_only_sender(statics, found.end, found.has_several_ports, key, span)
+      and @has_all_senders(statics, sources, key, span)
   }
 
   claim if @is_original(statics, key, span) { result == Sender { end: key.source } }
@@ -139,20 +151,22 @@ fn Translations.follow_trails(
 ) -> Sender? {
   claim if result is some(found) {
     @is_only_sender(statics, found.end, found.has_several_ports, key, span)
+      and @has_all_senders(statics, sources, key, span)
   }
 
+  claim every end in old sources { sources.has(end) }
   claim if @is_original(statics, key, span) {
     result == Sender { end: key.source } and unsure == old unsure
   }
 
   var pending: List<FlowKey> = [key], sender: Sender? = none
-  proof search_begins(self, statics, key, span)
+  proof search_begins(self, statics, key, span, sources)
   for step in 0..max_steps {
     invariant if @is_original(statics, key, span) {
       step == 0 and pending == [key] and sender is none and unsure == old unsure
     }
 
-    invariant @is_searching(statics, key, span, pending, sender)
+    invariant @is_searching(statics, key, span, pending, sender, sources)
 
     // A flow that spans many sessions has a trail through each, and they all take a step together.
     var next = Set<FlowKey>()
@@ -163,10 +177,11 @@ fn Translations.follow_trails(
           and if at == 0 { sender is none } else { sender == Sender { end: key.source } }
       }
 
-      invariant @is_searching(statics, key, span, pending[at..] + next.keys(), sender)
+      invariant @is_searching(statics, key, span, pending[at..] + next.keys(), sender, sources)
 
       spec was_pending = pending[at..] + next.keys()
       spec was_sender = sender
+      spec were_sources = sources
       sources.push_unique(current.source)
       match @step_back(statics, current, span, edit consulted) {
         none => unsure.push(current)
@@ -175,7 +190,10 @@ fn Translations.follow_trails(
       }
 
       spec now_pending = pending[at + 1..] + next.keys()
-      proof search_goes_on(self, statics, key, span, was_pending, was_sender, now_pending, sender)
+      proof search_goes_on(
+        self, statics, key, span, was_pending, was_sender, were_sources, now_pending, sender,
+        sources,
+      )
     }
 
     if next.is_empty() { return sender }

@@ -102,6 +102,35 @@ spec fn Translations.is_only_sender(
   }
 }
 
+// Every trail from the key ends at one of these.
+spec fn Translations.has_all_senders(
+  self,
+  statics: Statics,
+  ends: [Endpoint],
+  key: FlowKey,
+  span: Span,
+) -> Bool {
+  every original: FlowKey {
+    if @leads_to(statics, key, original, span) and @is_original(statics, original, span) {
+      ends.has(original.source)
+    }
+  }
+}
+
+// Some trail from the key ends at a port that's at least as likely a service's as its peer's.
+spec fn Translations.may_serve(
+  self,
+  statics: Statics,
+  peer: Endpoint,
+  key: FlowKey,
+  span: Span,
+) -> Bool {
+  any sender: Endpoint {
+    @is_a_sender(statics, sender, key, span)
+      and service_rank(sender.port) >= service_rank(peer.port)
+  }
+}
+
 spec fn Translations.has_same_leases(self, other: Translations) -> Bool {
   every key: FlowKey { @entries.row(key)?.leases == other.entries.row(key)?.leases }
 }

@@ -7,7 +7,8 @@ spec fn stands_for(sender: Sender?, end: Endpoint) -> Bool {
     and (found.has_several_ports or found.end.port == end.port)
 }
 
-// Every trail that hasn't ended at `sender` goes on through one of the `pending` keys.
+// Every trail that hasn't ended at `sender`, and at one of the `sources`, goes on through one of
+// the `pending` keys.
 spec fn Translations.is_searching(
   self,
   statics: Statics,
@@ -15,20 +16,28 @@ spec fn Translations.is_searching(
   span: Span,
   pending: [FlowKey],
   sender: Sender?,
+  sources: [Endpoint],
 ) -> Bool {
   (if sender is some(found) { @is_a_sender(statics, found.end, key, span) })
     and (every each in pending { @leads_to(statics, key, each, span) })
     and every trail: Trail {
       if @is_trail(statics, trail.keys, key, span)
           and @is_original(statics, trail.keys[trail.keys.size - 1], span) {
-        stands_for(sender, trail.keys[trail.keys.size - 1].source)
+        end = trail.keys[trail.keys.size - 1].source
+        (stands_for(sender, end) and sources.has(end))
           or any i in 0..trail.keys.size { pending.has(trail.keys[i]) }
       }
     }
 }
 
-proof fn search_begins(known: Translations, statics: Statics, key: FlowKey, span: Span) {
-  claim known.is_searching(statics, key, span, [key], none)
+proof fn search_begins(
+  known: Translations,
+  statics: Statics,
+  key: FlowKey,
+  span: Span,
+  sources: [Endpoint],
+) {
+  claim known.is_searching(statics, key, span, [key], none, sources)
 
   prove known.is_trail(statics, Trail { keys: [key] }.keys, key, span)
 }
@@ -41,10 +50,12 @@ proof fn search_goes_on(
   span: Span,
   before: [FlowKey],
   had: Sender?,
+  had_sources: [Endpoint],
   after: [FlowKey],
   has: Sender?,
+  sources: [Endpoint],
 ) {
-  require before.size > 0, known.is_searching(statics, key, span, before, had)
+  require before.size > 0, known.is_searching(statics, key, span, before, had, had_sources)
 
   spec current = before[0]
   spec earlier = known.earlier_keys(statics, current, span) else []
@@ -53,13 +64,15 @@ proof fn search_goes_on(
     after.has(each) == (before[1..].has(each) or earlier.has(each))
   }
 
+  require sources.has(current.source) and every end in had_sources { sources.has(end) }
+
   require if known.is_original(statics, current, span) {
     has is not none and has == with_end(had, current.source)
   } else {
     has == had
   }
 
-  claim known.is_searching(statics, key, span, after, has)
+  claim known.is_searching(statics, key, span, after, has, sources)
 
   // A trail reaches the key that was taken, and so goes on to each of those that replace it.
   prove known.leads_to(statics, key, current, span)
