@@ -2,7 +2,7 @@
 import ./companies { Companies }
 import ./dependency { Dependency }
 import ./intake { Datagram }
-import ./packets { Sent }
+import ./packets { Sent, nat_event, session_closed }
 import ./routers
 import ./samples { noon, two_companies }
 import ./settling { Timing }
@@ -38,6 +38,20 @@ pub fn Bench.export_both(edit self, router: Str, request: Sent) {
 // A request that ended a few seconds ago.
 pub fn Bench.request(self, from: Str = "10.0.0.1:50000", to: Str = "10.0.0.2:443") -> Sent {
   Sent { from, to, start: @now - 9s }
+}
+
+pub type HostNumber = Int where 1 <= it <= 3
+
+// A connection through a load balancer, whose record of it may be lost.
+pub data Balanced { client: HostNumber, server: HostNumber, is_logged: Bool }
+
+pub fn Bench.balance(edit self, port: Int, connection: Balanced) {
+  asked = @request("10.0.0.{connection.client}:{port}", "10.0.5.5:443")
+  served = @request("10.0.5.6:{port}", "10.0.1.{connection.server}:443")
+  for leg in [asked, served] { @export_both("acme/1", leg) }
+  if connection.is_logged {
+    @receive("acme/9", packets.ipfix(@now, [nat_event(session_closed, asked.start, asked, served)]))
+  }
 }
 
 pub fn Bench.pass(edit self, time: Duration) {

@@ -1,39 +1,15 @@
-// The commands by which planners change the plan. Each returns its reply's lines.
+// Makes the planners' changes to the plan. Each returns its reply's lines.
 import ./config { Config }
 import ./dates { Weekend }
+import ./directory
 import ./groups { Link }
-import ./machines { Machine, Service }
-import ./queries { Refusal }
+import ./links
+import ./machines { Machine }
+import ./refusals { Refusal }
 import ./state { State }
 import ./waivers { Pattern, Waiver }
 
 pub type Change = waive(Pattern) | unwaive(Pattern) | move(Machine, Weekend)
-
-// Returns none if the words are some other command, or none at all.
-pub fn parse(state: State, config: Config, words: [Str]) -> Change? fails Refusal {
-  match words {
-    ["WAIVE", client, service, server] =>
-      :waive(parse_pattern(state, config, client, service, server))
-    ["UNWAIVE", client, service, server] =>
-      :unwaive(parse_pattern(state, config, client, service, server))
-    ["MOVE", name, weekend] =>
-      :move(queries.parse_machine(state, config, name), queries.parse_weekend(weekend))
-    else => none
-  }
-}
-
-fn parse_pattern(state: State, config: Config, client: Str, service: Str, server: Str) -> Pattern {
-  if client == "*" and service == "*" and server == "*" { fail Refusal.waives_all }
-  Pattern {
-    client: if client == "*" { none } else { queries.parse_machine(state, config, client) },
-    service: if service == "*" {
-      none
-    } else {
-      Service.parse(service) else fail Refusal.bad_service
-    },
-    server: if server == "*" { none } else { queries.parse_machine(state, config, server) },
-  }
-}
 
 pub fn apply(edit state: State, config: Config, planner: Str, change: Change) -> List<Text>
     fails Refusal {
@@ -49,8 +25,8 @@ pub fn apply(edit state: State, config: Config, planner: Str, change: Change) ->
 
   match change {
     :waive(pattern) => {
-      if pattern.client is some(client) { queries.check_seen(state, client) }
-      if pattern.server is some(server) { queries.check_seen(state, server) }
+      if pattern.client is some(client) { directory.check_seen(state, client) }
+      if pattern.server is some(server) { directory.check_seen(state, server) }
       state.waivers.add(Waiver { pattern, planner })
       []
     }
@@ -65,7 +41,7 @@ fn move(edit state: State, config: Config, member: Machine, weekend: Weekend) ->
 
   // A move never parts two machines that are tied. Either both go to its weekend, or both stay.
   claim every link: Link {
-    if queries.is_saved(old state, link)
+    if links.is_saved(old state, link)
         and groups.effect_of(config.companies, config.shared, link) is :ties {
       (every end in [link.client, link.server] { state.dates.of(end) == weekend })
         or every end in [link.client, link.server] {
@@ -74,8 +50,8 @@ fn move(edit state: State, config: Config, member: Machine, weekend: Weekend) ->
     }
   }
 
-  queries.check_seen(state, member)
-  group = queries.group_of(config, queries.links_to_group(state, config.companies), member)
+  directory.check_seen(state, member)
+  group = links.group_of(config, links.links_to_group(state, config.companies), member)
   lines = group.members.map(machine => "{machine} was={state.dates.of(machine)}")
   state.dates.put(group.members, weekend)
   lines

@@ -1,5 +1,6 @@
 // Finds the machines that are in the map.
 import ./machines { Address, Machine }
+import ./refusals { Refusal }
 import ./state { State }
 
 const last_address = Address { high: u64.max_value(), low: u64.max_value() }
@@ -7,6 +8,11 @@ const last_address = Address { high: u64.max_value(), low: u64.max_value() }
 pub fn has(state: State, machine: Machine) -> Bool {
   state.dependencies.count_under(machine) > 0
     or state.dependencies.all_by(it => it.client).under(machine).limit(1).count() > 0
+}
+
+// An empty list for a mistyped name would say that the machine is safe to switch off.
+pub fn check_seen(state: State, machine: Machine) {
+  if not has(state, machine) { fail Refusal.never_seen }
 }
 
 // The companies with a machine in the map, which may include some that have left the config. The

@@ -1,16 +1,17 @@
 // Answers the planners' questions. Each answer is a list of lines.
-import addr
 import time
 import ./companies { Companies }
 import ./config { Config }
 import ./dates { Weekend }
-import ./dependency { Dependency, DependencyKey }
-import ./directory
+import ./dependency { Dependency }
+import ./directory { check_seen }
 import ./groups { Group, Link }
-import ./machines { Address, Machine, Service }
+import ./links { group_of, links_to_group }
+import ./machines { Machine, Service }
+import ./refusals { Refusal }
 import ./routers { Counter }
 import ./state { State }
-import ./waivers { Waived }
+import ./waivers
 import ./weekends
 
 pub type Query =
@@ -24,100 +25,6 @@ pub type Query =
   | waivers
   | weekend(Weekend)
   | plan
-
-pub type Refusal =
-  | unknown_command
-  | bad_name
-  | bad_service
-  | bad_weekend
-  | busy
-  | not_a_machine
-  | never_seen
-  | ambiguous(List<Machine>)
-  | waives_all
-  | no_waiver
-  | not_saved
-  | maybe_saved
-
-pub fn Refusal.message(self) -> Text {
-  match self {
-    :unknown_command => "unknown command"
-    :bad_name => "a machine's name is like acme:10.0.0.1"
-    :bad_service => "a service is like tcp/443"
-    :bad_weekend => "a weekend is a Saturday like 2027-03-06, or none"
-    :busy => "busy"
-    :not_a_machine => "only the companies' own machines are in groups"
-    :never_seen => "that machine isn't in the map"
-    :ambiguous(machines) =>
-      "that address could be {machines.map(each => "{each}").join(" or ")}, so give a full name"
-    :waives_all => "a waiver must name a client, a service or a server"
-    :no_waiver => "there's no such waiver"
-    :not_saved => "that couldn't be saved, and nothing has changed"
-    :maybe_saved => "that may or may not have been saved"
-  }
-}
-
-pub fn parse(state: State, config: Config, words: [Str]) -> Query fails Refusal {
-  match words {
-    ["DEPENDENTS", name] => :dependents(parse_machine(state, config, name))
-    ["DEPENDENCIES", name] => :dependencies(parse_machine(state, config, name))
-    ["SERVICES"] => :services
-    ["CLIENTS"] => :clients
-    ["GROUPS"] => :groups
-    ["GROUP", name] => :group(parse_machine(state, config, name))
-    ["ROUTERS"] => :routers
-    ["WAIVERS"] => :waivers
-    ["WEEKEND", weekend] => :weekend(parse_weekend(weekend))
-    ["PLAN"] => :plan
-    else => fail :unknown_command
-  }
-}
-
-// Reads a full name, or an address that just one machine in the map has.
-pub fn parse_machine(state: State, config: Config, name: Str) -> Machine {
-  // A word is read as a full name if it begins with a company's name, or isn't an address.
-  spec companies = directory.companies(state)
-  spec start = name.cut(':').0
-  spec is_full = addr.parse(name) is none
-    or companies.has(start)
-    or any company in config.companies.all { company.name == start }
-  claim if is_full {
-    if Machine.parse(name) is some(named) { succeeds and result == named } else { fails }
-  }
-
-  // **Two companies.** An address is accepted exactly when one company has it, and no other.
-  claim if not is_full and addr.parse(name) is some(ip) {
-    every machine: Machine {
-      (succeeds and result == machine)
-        == (directory.is_at(state, Address.of(ip), machine) and every other: Machine {
-          if directory.is_at(state, Address.of(ip), other) { other == machine }
-        })
-    }
-  }
-
-  address =
-    bare_address(state, config, name) else return Machine.parse(name) else fail Refusal.bad_name
-
-  found = directory.with_address(state, address)
-  prove if found.size > 1 {
-    found[0] != found[1]
-      and every end in [found[0], found[1]] { directory.is_at(state, address, end) }
-  }
-
-  if found.size > 1 { fail Refusal.ambiguous(found) }
-  found.first() else fail Refusal.never_seen
-}
-
-// A company may have a name like "cafe", and then "cafe:fd00::1" is a full name.
-fn bare_address(state: State, config: Config, word: Str) -> Address? {
-  ip = try addr.parse(word)
-  start = word.cut(':').0
-  is_company = config.companies.all.any(company => company.name == start)
-    or directory.companies(state).has(start)
-  if is_company { none } else { Address.of(ip) }
-}
-
-pub fn parse_weekend(text: Str) -> Weekend { Weekend.parse(text) else fail Refusal.bad_weekend }
 
 pub fn answer(state: State, config: Config, query: Query) -> List<Text> fails Refusal {
   // GROUPS is a line for each of the groups that the dependencies make.
@@ -161,11 +68,6 @@ pub fn answer(state: State, config: Config, query: Query) -> List<Text> fails Re
   }
 }
 
-// An empty list for a mistyped name would say that the machine is safe to switch off.
-pub fn check_seen(state: State, machine: Machine) {
-  if not directory.has(state, machine) { fail Refusal.never_seen }
-}
-
 fn describe(
   state: State,
   config: Config,
@@ -175,66 +77,6 @@ fn describe(
 ) -> Text {
   kind = if state.stand_ins.has(other) { "stand_in" } else { config.companies.kind_of(other).name }
   "{other} {service} kind={kind} {dependency}"
-}
-
-// The dependencies that the groups are made from. Outside hosts tie nobody, and may have more rows
-// than could be copied, so each machine has only the first of those, to get it listed.
-pub fn links_to_group(state: State, companies: Companies) -> List<Link> {
-  claim every link in result { is_saved(state, link) }
-  claim every link: Link {
-    if is_saved(state, link) { is_covered(companies, result, link) }
-  }
-
-  waived = state.waivers.waived()
-  var links = List<Link>(), listed = Set<Machine>()
-  for row in state.dependencies.all() {
-    invariant every machine in listed { has_end(links, machine) }
-    invariant every link: Link {
-      if is_saved(state, link)
-          and _rest.rows_left().get((link.server, link.service, link.client)) is none {
-        is_covered(companies, links, link)
-      }
-    }
-
-    id = row.key()
-    (server, _, client) = id
-    is_needed = match (companies.is_outsider(client), companies.is_outsider(server)) {
-      (false, false) => true
-      (false, true) => listed.add(client)
-      (true, false) => listed.add(server)
-      (true, true) => false
-    }
-
-    if is_needed { links.push(link_for(state, waived, id)) }
-  }
-
-  links
-}
-
-pub fn link_for(state: State, waived: Waived, id: DependencyKey) -> Link {
-  (server, service, client) = id
-  has_stand_in = state.stand_ins.has(client) or state.stand_ins.has(server)
-  Link { client, service, server, has_stand_in, is_waived: waived.covers(id) }
-}
-
-pub spec fn is_saved(state: State, link: Link) -> Bool {
-  state.dependencies.row((link.server, link.service, link.client)) is not none
-    and link.has_stand_in == (state.stand_ins.has(link.client) or state.stand_ins.has(link.server))
-    and link.is_waived == state.waivers.covers(link.key())
-}
-
-// The link is there itself, unless it has an outside host. Then its other end is there.
-spec fn is_covered(companies: Companies, links: [Link], link: Link) -> Bool {
-  match (companies.is_outsider(link.client), companies.is_outsider(link.server)) {
-    (false, false) => links.has(link)
-    (false, true) => has_end(links, link.client)
-    (true, false) => has_end(links, link.server)
-    (true, true) => true
-  }
-}
-
-spec fn has_end(links: [Link], machine: Machine) -> Bool {
-  any link in links { link.client == machine or link.server == machine }
 }
 
 // Those with the most dependents come first, since they're the likeliest to be shared.
@@ -273,11 +115,6 @@ fn describe_group(group: Group) -> Text {
   var line = "size={group.members.size} uncertain={group.uncertain_links}"
   for member in group.members { line.add(" {member}") }
   line
-}
-
-pub fn group_of(config: Config, links: [Link], member: Machine) -> Group {
-  all = groups.group(config.companies, config.shared, links)
-  all.first_where(each => each.members.has(member)) else fail Refusal.not_a_machine
 }
 
 // The machine's group, and then each dependency that holds it together or makes it uncertain.

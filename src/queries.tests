@@ -1,20 +1,6 @@
-import ./bench { Bench, any_dependency, timing }
-import ./packets { Sent, nat_event, session_closed }
+import ./bench { Balanced, Bench, timing }
+import ./packets { Sent }
 import ./samples { machine, networks, two_companies }
-
-type HostNumber = Int where 1 <= it <= 3
-
-// A connection through a load balancer, whose record of it may be lost.
-data Balanced { client: HostNumber, server: HostNumber, is_logged: Bool }
-
-fn Bench.balance(edit self, port: Int, connection: Balanced) {
-  asked = @request("10.0.0.{connection.client}:{port}", "10.0.5.5:443")
-  served = @request("10.0.5.6:{port}", "10.0.1.{connection.server}:443")
-  for leg in [asked, served] { @export_both("acme/1", leg) }
-  if connection.is_logged {
-    @receive("acme/9", packets.ipfix(@now, [nat_event(session_closed, asked.start, asked, served)]))
-  }
-}
 
 fn Bench.group_of(self, name: Str) -> Text {
   config = Config { feeds: [], companies: two_companies(), shared: [], timing }
@@ -115,83 +101,4 @@ test "clients are listed by their servers, then by machine and service, and with
     "acme:10.0.0.9 udp/53 servers=1",
     "acme:10.0.0.10 tcp/22 servers=1",
   ]
-}
-
-// Puts one dependency in the map, whatever the config says of its machines.
-fn Bench.put(edit self, client: Str, server: Str) {
-  id = (machine(server), Service { protocol: 6, port: 443 }, machine(client))
-  @state.dependencies.put(id, any_dependency())
-}
-
-fn Bench.machine_for(self, word: Str) -> Text {
-  config = Config { feeds: [], companies: @companies, shared: [], timing }
-  "{parse_machine(@state, config, word)}"
-}
-
-test "an address is spelled in the same ways as in a full name" {
-  var bench = Bench {}
-  bench.put("acme:10.0.0.1", "bolt:fd00::a")
-  for word in ["10.0.0.1", "::ffff:10.0.0.1", "::FFFF:a00:1", "0:0:0:0:0:ffff:10.0.0.1"] {
-    expect bench.machine_for(word) == "acme:10.0.0.1"
-  }
-
-  for word in ["fd00::a", "FD00::A", "fd00:0::a", "fd00:0000:0:0:0:0:0:000a", "fd00::0.0.0.10"] {
-    expect bench.machine_for(word) == "bolt:fd00::a"
-  }
-
-  for word in [
-    "010.0.0.1", "10.0.0.1/32", "10.0.0.1:443", "[fd00::a]", "fd00::a/128", "fd00:", "*",
-  ] {
-    expect bench.machine_for(word) fails :bad_name
-  }
-}
-
-test "a word that begins with a company's name is a full name, even if it's an address too" {
-  var bench = Bench {}
-  bench.put("acme:cafe:fd00::1", "acme:cafe::2")
-  expect bench.machine_for("cafe:fd00::1") == "acme:cafe:fd00::1"
-
-  // The company is only in the config, or it has left the config and is only in the map.
-  match each("config", "client", "server") {
-    "config" => bench.companies.all[1].name = "cafe"
-    "client" => bench.put("cafe:10.0.0.1", "acme:10.0.0.2")
-    else => bench.put("acme:10.0.0.2", "cafe:10.0.0.1")
-  }
-
-  expect bench.machine_for("cafe:fd00::1") == "cafe:fd00::1"
-  expect bench.machine_for("cafe::2") fails :bad_name
-  expect bench.machine_for("acme:cafe::2") == "acme:cafe::2"
-}
-
-test "an address is found under a company that has left the config" {
-  var bench = Bench {}
-  bench.put("gone:10.0.0.1", "gone:10.0.0.2")
-  bench.put("acme:10.0.0.2", "acme:10.0.0.3")
-  expect bench.machine_for("10.0.0.1") == "gone:10.0.0.1"
-  expect bench.machine_for("10.0.0.2") fails :ambiguous(_)
-}
-
-test "an outside host that both companies use needs its full name" {
-  var bench = Bench {}
-  for company in ["acme", "bolt"] { bench.put("{company}:10.0.0.1", "{company}:30.0.0.1") }
-  expect bench.machine_for("30.0.0.1") fails :ambiguous(_)
-}
-
-test "no address stands for the row that outside hosts share" {
-  var bench = Bench {}
-  bench.put("acme:10.0.0.1", "acme:outside")
-  expect bench.machine_for("::") fails :never_seen
-  bench.put("acme:::", "acme:10.0.0.1")
-  expect bench.machine_for("::") == "acme:::"
-}
-
-test "a stand-in is found by its address once it has a dependency" {
-  var bench = Bench {}
-  bench.balance(40_000, Balanced { client: 1, server: 1, is_logged: true })
-  for _ in 0..4 { _ = bench.settle() }
-  expect bench.machine_for("10.0.5.5") fails :never_seen
-
-  bench.balance(40_001, Balanced { client: 1, server: 1, is_logged: false })
-  for _ in 0..4 { _ = bench.settle() }
-  expect bench.machine_for("10.0.5.5") == "acme:10.0.5.5"
 }

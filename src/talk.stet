@@ -8,8 +8,10 @@ import server/listener
 import server/rules
 import server/saved_state
 import ./changes
+import ./commands
 import ./config as setup { Config }
-import ./queries { Refusal }
+import ./queries
+import ./refusals { Refusal }
 import ./state { database }
 
 const max_line_size = 1_024
@@ -64,16 +66,16 @@ pub fn handle_connection(edit connection: listener.Connection, config: Config, t
   }
 }
 
+// A mistake in a change's words is refused before `save`, even if the store is busy or can't save.
 fn respond(config: Config, planner: Str, line: Str) -> List<Text> {
   words = line.words().list()
+  answer_query(config, words) else save(config, planner, words)
+}
 
-  // A mistake in the words is refused here, even if the store is busy or can't save.
-  if changes.parse(database.state(), config, words) is not none {
-    return save(config, planner, words)
-  }
-
+// Returns none if the words are a change.
+fn answer_query(config: Config, words: [Str]) -> List<Text>? {
   state = database.state()
-  query = queries.parse(state, config, words)
+  :query(query) = commands.parse(state, config, words) else return none
 
   // A long answer mustn't keep the routers' datagrams waiting.
   cores.compute(() => queries.answer(state, config, query)) else fail Refusal.busy
@@ -83,7 +85,7 @@ fn respond(config: Config, planner: Str, line: Str) -> List<Text> {
 fn save(config: Config, planner: Str, words: [Str]) -> List<Text> fails Refusal {
   database.change(rules.no_caller(), (state, _) => {
     // They're read again, since another company's machine may have turned up at an address in them.
-    change = changes.parse(state, config, words) else panic("these words are a change")
+    :change(change) = commands.parse(state, config, words) else panic("these words are a change")
     changes.apply(edit state, config, planner, change)
   }) catch error.Error(e) {
     Log.line("couldn't save a planner's change: {e}")

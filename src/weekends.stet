@@ -4,8 +4,8 @@ import ./config { Config }
 import ./dates { Weekend }
 import ./dependency { DependencyKey }
 import ./groups { Link }
+import ./links
 import ./machines { Machine }
-import ./queries
 import ./state { State }
 
 // These are in the order that they're listed.
@@ -123,7 +123,7 @@ pub fn agenda(state: State, config: Config, weekend: Weekend) -> Agenda {
     id = row.key()
     (server, client) = (weekends.get(id.0), weekends.get(id.2))
     if client != weekend and server != weekend { continue }
-    link = queries.link_for(state, waived, id)
+    link = links.link_for(state, waived, id)
     status = status_of(config, link, is_split: client != server) else continue
     other = if client == weekend { server } else { client }
     entries.push(Entry { status, link, other: other else :undated })
@@ -160,7 +160,7 @@ pub fn summaries(state: State, config: Config) -> List<(Weekend, Summary)> {
   for row in state.dependencies.all() {
     id = row.key()
     (server, client) = (weekends.get(id.0), weekends.get(id.2))
-    link = queries.link_for(state, waived, id)
+    link = links.link_for(state, waived, id)
     status = status_of(config, link, is_split: client != server) else continue
     if client is some(weekend) { found.get_or_insert(weekend, Summary {}).count(status) }
     if server is some(weekend) and server != client {

@@ -1,9 +1,11 @@
 import ./bench { Bench, any_dependency, timing }
 import ./changes
+import ./commands
 import ./dependency { DependencyKey }
 import ./groups { Shared }
 import ./machines { Service }
 import ./packets { nat_event, session_closed }
+import ./queries
 import ./samples { machine, networks }
 
 fn Bench.config(self) -> Config {
@@ -19,11 +21,9 @@ fn Bench.see(edit self, uses: [(Str, Str)]) {
 
 // A planner's command, with the figures and "acme:" left out of its reply.
 fn Bench.run(edit self, command: Str) -> List<Text> {
-  words = command.words().list()
-  lines = if changes.parse(@state, @config(), words) is some(change) {
-    changes.apply(edit @state, @config(), "ann", change)
-  } else {
-    queries.answer(@state, @config(), queries.parse(@state, @config(), words))
+  lines = match commands.parse(@state, @config(), command.words().list()) {
+    :change(change) => changes.apply(edit @state, @config(), "ann", change)
+    :query(query) => queries.answer(@state, @config(), query)
   }
 
   lines.map(line => line.cut_text(" rhythm=").0.replace("acme:", ""))
