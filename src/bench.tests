@@ -1,6 +1,6 @@
 // The collector without its sockets and its disk, on a clock that the test moves.
 import ./companies { Companies }
-import ./dependency { Dependency }
+import ./dependency { Dependency, client_of, server_of, service_of }
 import ./intake { Datagram }
 import ./packets { Sent, nat_event, session_closed }
 import ./routers
@@ -72,8 +72,9 @@ pub fn Bench.pass(edit self, time: Duration) {
 // Waits until all that has arrived is in the map, and returns the map.
 pub fn Bench.settle(edit self) -> List<Text> {
   for _ in 0..2 { @pass(timing.wait) }
-  @state.dependencies.all().to_list().map((((server, service, client), known)) => {
-    "{client} > {server} {service} x{known.conversations} {known.bytes_to_server}/{known.bytes_from_server}"
+  @state.dependencies.all().to_list().map(((id, known)) => {
+    "{client_of(id)} > {server_of(id)} {service_of(id)}"
+      + " x{known.conversations} {known.bytes_to_server}/{known.bytes_from_server}"
   })
 }
 

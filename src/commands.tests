@@ -1,9 +1,10 @@
 import ./bench { Balanced, Bench, any_dependency, timing }
+import ./dependency { key_of }
 import ./samples { machine }
 
 // Puts one dependency in the map, whatever the config says of its machines.
 fn Bench.put(edit self, client: Str, server: Str) {
-  id = (machine(server), Service { protocol: 6, port: 443 }, machine(client))
+  id = key_of(machine(client), Service { protocol: 6, port: 443 }, machine(server))
   @state.dependencies.put(id, any_dependency())
 }
 

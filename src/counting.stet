@@ -1,7 +1,7 @@
 // Adds what's new in a conversation to its dependency's row in the map.
 import ./companies { Companies }
 import ./conversation { Conversation }
-import ./dependency { Dependency, DependencyKey }
+import ./dependency { Dependency, DependencyKey, client_of, key_of, server_of, service_of }
 import ./machines { Endpoint, FlowKey, Machine, Protocol, Service }
 import ./outside
 import ./state { State }
@@ -31,7 +31,7 @@ pub fn count(edit state: State, companies: Companies, key: FlowKey, edit counted
     is_source_known: is_known_service(state, key.protocol, key.source),
     is_destination_known: is_known_service(state, key.protocol, key.destination),
   ) else return
-  id = outside.row_for(state, companies, (use.server, use.service, use.client))
+  id = outside.row_for(state, companies, key_of(use.client, use.service, use.server))
   if not state.dependencies.update(id, known => known.add(use)) {
     state.dependencies.insert(id, Dependency.established_by(use))
   }
@@ -51,10 +51,9 @@ pub spec fn only_grows(before: State, after: State) -> Bool {
 }
 
 spec fn is_row_of(companies: Companies, id: DependencyKey, request: FlowKey) -> Bool {
-  (server, service, client) = id
-  is_name_of(companies, client, request.source.machine)
-    and is_name_of(companies, server, request.destination.machine)
-    and service == Service { protocol: request.protocol, port: request.destination.port }
+  is_name_of(companies, client_of(id), request.source.machine)
+    and is_name_of(companies, server_of(id), request.destination.machine)
+    and service_of(id) == Service { protocol: request.protocol, port: request.destination.port }
 }
 
 spec fn is_name_of(companies: Companies, name: Machine, end: Machine) -> Bool {

@@ -8,13 +8,30 @@ import ./roles { Basis }
 import ./span { Span }
 import ./tally { ByteCount }
 
-// The server, its service, and the client.
+// It's a tuple with the server first, since the store finds rows by the first parts of a tuple.
+// Make and read one by the functions below, so that no other code depends on that order.
 pub type DependencyKey = (Machine, Service, Machine)
+
+pub fn key_of(take client: Machine, service: Service, take server: Machine) -> DependencyKey {
+  // Many claims read keys as the code does, so this one says what those functions return.
+  claim client_of(result) == old client
+    and service_of(result) == service
+    and server_of(result) == old server
+  claim result == (old server, service, old client)
+
+  (server, service, client)
+}
+
+pub fn client_of(id: DependencyKey) -> read Machine { id.2 }
+
+pub fn service_of(id: DependencyKey) -> Service { id.1 }
+
+pub fn server_of(id: DependencyKey) -> read Machine { id.0 }
 
 // The dependency that a conversation belongs to, if `request` is its client's direction.
 pub fn key_for(request: FlowKey) -> DependencyKey {
   service = Service { protocol: request.protocol, port: request.destination.port }
-  (request.destination.machine, service, request.source.machine)
+  key_of(request.source.machine, service, request.destination.machine)
 }
 
 // `forgotten_through` is the latest end of its conversations that are no longer remembered.

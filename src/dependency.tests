@@ -96,9 +96,14 @@ fn rows_after(
 // The rows, conversations and bytes of each dependency, with all outside hosts taken for one.
 fn sums(rows: [(DependencyKey, Dependency)]) -> Map<Text, [i128; 4]> {
   var found = Map<Text, [i128; 4]>()
-  for ((server, service, client), known) in rows {
-    ends = [client, server].map(end => if "{end}".contains(":10.") { "{end}" } else { "outside" })
-    edit sum = found.get_or_insert("{ends[0]} {service} {ends[1]}", [0; 4])
+  for (id, known) in rows {
+    ends = [client_of(id), server_of(id)].map(end => if "{end}".contains(":10.") {
+      "{end}"
+    } else {
+      "outside"
+    })
+
+    edit sum = found.get_or_insert("{ends[0]} {service_of(id)} {ends[1]}", [0; 4])
     sum = [
       sum[0] + 1,
       sum[1] + known.conversations,

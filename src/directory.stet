@@ -1,4 +1,5 @@
 // Finds the machines that are in the map.
+import ./dependency { client_of, server_of }
 import ./machines { Address, Machine }
 import ./refusals { Refusal }
 import ./state { State }
@@ -20,13 +21,15 @@ pub fn check_seen(state: State, machine: Machine) {
 pub fn companies(state: State) -> Set<Text> {
   var found = Set<Text>()
   var servers = state.dependencies.all().limit(1).keys()
-  while servers.first() is some((server, _, _)) {
+  while servers.first() is some(id) {
+    server = server_of(id)
     if not server.is_shared_name() { found.add(server.company) }
     servers = state.dependencies.all().after(last_of(server.company)).limit(1).keys()
   }
 
   var clients = state.dependencies.all_by(it => it.client).limit(1).keys()
-  while clients.first() is some((_, _, client)) {
+  while clients.first() is some(id) {
+    client = client_of(id)
     if not client.is_shared_name() { found.add(client.company) }
     clients =
       state.dependencies.all_by(it => it.client).after(last_of(client.company)).limit(1).keys()

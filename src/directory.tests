@@ -1,4 +1,5 @@
 import ./bench
+import ./dependency { key_of }
 import ./machines { Service }
 import ./samples { address }
 
@@ -21,7 +22,7 @@ test "an address finds the same machines as reading every row" (rows: List<(End,
   dependency = bench.any_dependency()
   var state = State {}
   for (client, service, server) in rows {
-    state.dependencies.put((server.machine(), service, client.machine()), dependency)
+    state.dependencies.put(key_of(client.machine(), service, server.machine()), dependency)
   }
 
   ends = Set.of(rows.map(row => row.0) + rows.map(row => row.2)).keys()

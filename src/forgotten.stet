@@ -2,7 +2,7 @@
 // row would make each host's new conversations look like late copies of another's.
 import xxh
 import server/store
-import ./dependency { DependencyKey }
+import ./dependency { DependencyKey, client_of, server_of, service_of }
 import ./span { later }
 
 // This holds over a million dependencies, in about 25 MB.
@@ -68,4 +68,7 @@ pub fn Forgotten.add(edit self, id: DependencyKey, end: Moment) {
   @buckets.put(digest % bucket_count, bucket)
 }
 
-fn digest_of(id: DependencyKey) -> u64 { xxh.xxh64("{id.0} {id.1} {id.2}") }
+// These are saved, so the text has to stay as it is.
+fn digest_of(id: DependencyKey) -> u64 {
+  xxh.xxh64("{server_of(id)} {service_of(id)} {client_of(id)}")
+}

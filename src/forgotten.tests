@@ -1,8 +1,9 @@
+import ./dependency { key_of }
 import ./machines { Service }
 import ./samples { machine, noon }
 
 fn use_of(host: Int, port: u16 = 443) -> DependencyKey {
-  (machine("acme:30.0.0.{host}"), Service { protocol: 6, port }, machine("acme:10.0.0.1"))
+  key_of(machine("acme:10.0.0.1"), Service { protocol: 6, port }, machine("acme:30.0.0.{host}"))
 }
 
 test "each dependency has its own latest time" {

@@ -2,7 +2,7 @@
 import addr
 import graph
 import ./companies { Companies }
-import ./dependency { DependencyKey }
+import ./dependency { DependencyKey, key_of }
 import ./machines { Machine, Service }
 
 // Something that the operator says everyone shares, and so ties nobody to anybody.
@@ -24,7 +24,7 @@ pub data Link {
   is_waived: Bool = false,
 }
 
-pub fn Link.key(self) -> DependencyKey { (@server, @service, @client) }
+pub fn Link.key(self) -> DependencyKey { key_of(@client, @service, @server) }
 
 pub Link is Shown {
   fn text(self) -> Text { "{@client} {@service} {@server}" }

@@ -1,7 +1,7 @@
 // Reads the map's dependencies as links, with all that decides whether they tie their machines.
 import ./companies { Companies }
 import ./config { Config }
-import ./dependency { DependencyKey }
+import ./dependency { DependencyKey, client_of, key_of, server_of, service_of }
 import ./groups { Group, Link }
 import ./machines { Machine }
 import ./refusals { Refusal }
@@ -9,9 +9,9 @@ import ./state { State }
 import ./waivers { Waived }
 
 pub fn link_for(state: State, waived: Waived, id: DependencyKey) -> Link {
-  (server, service, client) = id
+  (client, server) = (client_of(id), server_of(id))
   has_stand_in = state.stand_ins.has(client) or state.stand_ins.has(server)
-  Link { client, service, server, has_stand_in, is_waived: waived.covers(id) }
+  Link { client, service: service_of(id), server, has_stand_in, is_waived: waived.covers(id) }
 }
 
 // The dependencies that the groups are made from. Outside hosts tie nobody, and may have more rows
@@ -28,13 +28,13 @@ pub fn links_to_group(state: State, companies: Companies) -> List<Link> {
     invariant every machine in listed { has_end(links, machine) }
     invariant every link: Link {
       if is_saved(state, link)
-          and _rest.rows_left().get((link.server, link.service, link.client)) is none {
+          and _rest.rows_left().get(key_of(link.client, link.service, link.server)) is none {
         is_covered(companies, links, link)
       }
     }
 
     id = row.key()
-    (server, _, client) = id
+    (client, server) = (client_of(id), server_of(id))
     is_needed = match (companies.is_outsider(client), companies.is_outsider(server)) {
       (false, false) => true
       (false, true) => listed.add(client)
@@ -54,7 +54,7 @@ pub fn group_of(config: Config, links: [Link], member: Machine) -> Group {
 }
 
 pub spec fn is_saved(state: State, link: Link) -> Bool {
-  state.dependencies.row((link.server, link.service, link.client)) is not none
+  state.dependencies.row(key_of(link.client, link.service, link.server)) is not none
     and link.has_stand_in == (state.stand_ins.has(link.client) or state.stand_ins.has(link.server))
     and link.is_waived == state.waivers.covers(link.key())
 }

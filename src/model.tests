@@ -2,6 +2,7 @@
 // comes out as the truth. The truth is worked out here from the plan alone.
 import random
 import ./bench { Bench }
+import ./dependency { client_of, server_of, service_of }
 import ./packets { Sent, ack, flow_values, reverse_values, rst, syn, translated_values }
 
 type HostNumber = Int where 1 <= it <= 2
@@ -281,7 +282,9 @@ test "lost records never make up a dependency between machines, or add to its by
     given.map(plan => Plan { ..plan, port: if plan.port is :high { :ssh } else { plan.port } })
   bench = play(network, plans, delay, seed, loss, report => report.record is :flow(..))
   counts = truth(plans)
-  for ((server, service, client), known) in bench.state.dependencies.all().to_list() {
+  for (id, known) in bench.state.dependencies.all().to_list() {
+    (client, service, server) = (client_of(id), service_of(id), server_of(id))
+
     // A translation that was in a lost flow record leaves a pool's or a published address.
     are_real = "{client}".contains(":10.0.0.") and "{server}".contains(":10.0.1.")
     if network.log is :flows and not are_real { continue }

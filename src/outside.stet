@@ -1,6 +1,6 @@
 // Keeps the internet from filling the map, by having most outside hosts share a row.
 import ./companies { Companies }
-import ./dependency { DependencyKey }
+import ./dependency { DependencyKey, client_of, key_of, server_of, service_of }
 import ./machines { Machine }
 import ./state { State }
 
@@ -9,8 +9,11 @@ const max_hosts = 100
 
 // The row that a dependency shares if it has none of its own.
 pub fn shared_row(companies: Companies, id: DependencyKey) -> DependencyKey {
-  (server, service, client) = id
-  (shared_name(companies, server), service, shared_name(companies, client))
+  key_of(
+    shared_name(companies, client_of(id)),
+    service_of(id),
+    shared_name(companies, server_of(id)),
+  )
 }
 
 fn shared_name(companies: Companies, end: Machine) -> Machine {
@@ -24,7 +27,9 @@ pub fn row_for(state: State, companies: Companies, id: DependencyKey) -> Depende
 
   // A saved row stays in use, and the companies' own machines never share one.
   claim if state.dependencies.row(id) is not none { result == id }
-  claim if not companies.is_outsider(id.0) and not companies.is_outsider(id.2) { result == id }
+  claim if not companies.is_outsider(client_of(id)) and not companies.is_outsider(server_of(id)) {
+    result == id
+  }
 
   shared = shared_row(companies, id)
   if shared == id or state.dependencies.has(id) { return id }
@@ -33,16 +38,16 @@ pub fn row_for(state: State, companies: Companies, id: DependencyKey) -> Depende
 
 // True if there's no room for another row like this one, which has an outside host.
 fn is_full(state: State, companies: Companies, id: DependencyKey) -> Bool {
-  (server, service, client) = id
+  (client, service, server) = (client_of(id), service_of(id), server_of(id))
   var hosts = 0
   if not companies.is_outsider(server) {
     for row in state.dependencies.all().under((server, service)) {
-      if companies.is_outsider(row.key().2) { hosts += 1 }
+      if companies.is_outsider(client_of(row.key())) { hosts += 1 }
       if hosts == max_hosts { return true }
     }
   } else if not companies.is_outsider(client) {
     for row in state.dependencies.all_with_key(it => it.client, (client, service)) {
-      if companies.is_outsider(row.key().0) { hosts += 1 }
+      if companies.is_outsider(server_of(row.key())) { hosts += 1 }
       if hosts == max_hosts { return true }
     }
   } else {

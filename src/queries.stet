@@ -3,7 +3,7 @@ import time
 import ./companies { Companies }
 import ./config { Config }
 import ./dates { Weekend }
-import ./dependency { Dependency }
+import ./dependency { Dependency, client_of, server_of, service_of }
 import ./directory { check_seen }
 import ./groups { Group, Link }
 import ./links { group_of, links_to_group }
@@ -39,15 +39,15 @@ pub fn answer(state: State, config: Config, query: Query) -> List<Text> fails Re
     :dependents(server) => {
       check_seen(state, server)
       state.dependencies.all().under(server).map(row => {
-        (_, service, client) = row.key()
-        describe(state, config, client, service, row.value())
+        id = row.key()
+        describe(state, config, client_of(id), service_of(id), row.value())
       })
     }
     :dependencies(client) => {
       check_seen(state, client)
       state.dependencies.all_by(it => it.client).under(client).keys().sorted().map(id => {
         dependency = state.dependencies.get(id) else panic("an index has only rows")
-        describe(state, config, id.0, id.1, dependency)
+        describe(state, config, server_of(id), service_of(id), dependency)
       })
     }
     :services => list_services(state, config.companies)
@@ -83,7 +83,8 @@ fn describe(
 fn list_services(state: State, companies: Companies) -> List<Text> {
   var dependents = Map<(Machine, Service), Int>()
   for row in state.dependencies.all() {
-    (server, service, _) = row.key()
+    id = row.key()
+    (service, server) = (service_of(id), server_of(id))
     if not companies.is_outsider(server) { dependents.increment((server, service)) }
   }
 
@@ -96,7 +97,8 @@ fn list_services(state: State, companies: Companies) -> List<Text> {
 fn list_clients(state: State, companies: Companies) -> List<Text> {
   var servers = Map<(Machine, Service), Int>()
   for row in state.dependencies.all() {
-    (server, service, client) = row.key()
+    id = row.key()
+    (client, service, server) = (client_of(id), service_of(id), server_of(id))
     if companies.kind_of(client) is :machine and not companies.is_outsider(server) {
       servers.increment((client, service))
     }

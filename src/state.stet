@@ -5,7 +5,7 @@ import server/saved_state
 import server/store
 import ./conversation { Sighting }
 import ./dates { Dates }
-import ./dependency { Dependency, DependencyKey }
+import ./dependency { Dependency, DependencyKey, client_of, server_of, service_of }
 import ./forgotten { Forgotten }
 import ./ipfix { Context }
 import ./machines { Endpoint, FlowKey, Machine, Service }
@@ -71,9 +71,8 @@ pub data DependencyIndexes {
 
 pub DependencyIndexes is store.Indexes<DependencyKey, Dependency> {
   fn add_keys(edit self, key: DependencyKey, dependency: Dependency) {
-    (server, service, client) = key
-    @client.add((client, service))
-    if dependency.basis is :handshake { @known_service.add((server, service)) }
+    @client.add((client_of(key), service_of(key)))
+    if dependency.basis is :handshake { @known_service.add((server_of(key), service_of(key))) }
   }
 }
 

@@ -1,6 +1,6 @@
 // The dependencies that planners accept may stretch across a move.
 import server/store
-import ./dependency { DependencyKey }
+import ./dependency { DependencyKey, client_of, server_of, service_of }
 import ./machines { Machine, Service }
 
 // A part that's none stands for any.
@@ -18,10 +18,9 @@ fn or_any<T: Shown>(part: T?) -> Text {
 }
 
 pub spec fn Pattern.matches(self, id: DependencyKey) -> Bool {
-  (server, service, client) = id
-  (@client is none or @client == client)
-    and (@service is none or @service == service)
-    and (@server is none or @server == server)
+  (@client is none or @client == client_of(id))
+    and (@service is none or @service == service_of(id))
+    and (@server is none or @server == server_of(id))
 }
 
 // The patterns that match a dependency. Looking these up is much faster than trying each of
@@ -29,7 +28,7 @@ pub spec fn Pattern.matches(self, id: DependencyKey) -> Bool {
 pub fn patterns_for(id: DependencyKey) -> [Pattern; 8] {
   claim every pattern: Pattern { result.has(pattern) == pattern.matches(id) }
 
-  (server, service, client) = id
+  (client, service, server) = (client_of(id), service_of(id), server_of(id))
   [
     Pattern { client, service, server },
     Pattern { client, service, server: none },

@@ -2,7 +2,7 @@
 import ./companies { Companies }
 import ./config { Config }
 import ./dates { Weekend }
-import ./dependency { DependencyKey }
+import ./dependency { DependencyKey, client_of, server_of }
 import ./groups { Link }
 import ./links
 import ./machines { Machine }
@@ -17,7 +17,7 @@ pub data Entry { status: Status, link: Link, other: Weekend }
 pub data Agenda { moves: List<Machine>, entries: List<Entry> }
 
 spec fn is_inside(companies: Companies, id: DependencyKey) -> Bool {
-  companies.kind_of(id.0) is :machine and companies.kind_of(id.2) is :machine
+  companies.kind_of(client_of(id)) is :machine and companies.kind_of(server_of(id)) is :machine
 }
 
 // The dependency is between two of the companies' machines, and just one of them is on the weekend.
@@ -29,7 +29,7 @@ spec fn is_parted_by(
 ) -> Bool {
   state.dependencies.row(id) is not none
     and is_inside(companies, id)
-    and (state.dates.of(id.0) == weekend) != (state.dates.of(id.2) == weekend)
+    and (state.dates.of(client_of(id)) == weekend) != (state.dates.of(server_of(id)) == weekend)
 }
 
 spec fn has_warning(state: State, config: Config, entries: [Entry], id: DependencyKey) -> Bool {
@@ -51,7 +51,7 @@ fn roster(state: State, companies: Companies) -> Map<Machine, Weekend> {
   claim is_true_to(state, result)
   claim every id: DependencyKey {
     if state.dependencies.row(id) is not none and is_inside(companies, id) {
-      result.has(id.0) and result.has(id.2)
+      result.has(client_of(id)) and result.has(server_of(id))
     }
   }
 
@@ -68,15 +68,16 @@ fn roster(state: State, companies: Companies) -> Map<Machine, Weekend> {
   }
 
   for row in state.dependencies.all() {
-    invariant every id: DependencyKey {
-      if state.dependencies.row(id) is not none
-          and _rest.rows_left().get(id) is none
-          and is_inside(companies, id) {
-        found.has(id.0) and found.has(id.2)
+    invariant every done: DependencyKey {
+      if state.dependencies.row(done) is not none
+          and _rest.rows_left().get(done) is none
+          and is_inside(companies, done) {
+        found.has(client_of(done)) and found.has(server_of(done))
       }
     }
 
-    (server, _, client) = row.key()
+    id = row.key()
+    (client, server) = (client_of(id), server_of(id))
     if companies.kind_of(client) is :machine { _ = found.get_or_insert(client, :undated) }
     if companies.kind_of(server) is :machine { _ = found.get_or_insert(server, :undated) }
   }
@@ -121,7 +122,7 @@ pub fn agenda(state: State, config: Config, weekend: Weekend) -> Agenda {
     }
 
     id = row.key()
-    (server, client) = (weekends.get(id.0), weekends.get(id.2))
+    (client, server) = (weekends.get(client_of(id)), weekends.get(server_of(id)))
     if client != weekend and server != weekend { continue }
     link = links.link_for(state, waived, id)
     status = status_of(config, link, is_split: client != server) else continue
@@ -159,7 +160,7 @@ pub fn summaries(state: State, config: Config) -> List<(Weekend, Summary)> {
   waived = state.waivers.waived()
   for row in state.dependencies.all() {
     id = row.key()
-    (server, client) = (weekends.get(id.0), weekends.get(id.2))
+    (client, server) = (weekends.get(client_of(id)), weekends.get(server_of(id)))
     link = links.link_for(state, waived, id)
     status = status_of(config, link, is_split: client != server) else continue
     if client is some(weekend) { found.get_or_insert(weekend, Summary {}).count(status) }

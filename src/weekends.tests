@@ -1,7 +1,7 @@
 import ./bench { Bench, any_dependency, timing }
 import ./changes
 import ./commands
-import ./dependency { DependencyKey }
+import ./dependency { DependencyKey, key_of }
 import ./groups { Shared }
 import ./machines { Service }
 import ./packets { nat_event, session_closed }
@@ -166,7 +166,7 @@ fn Row.words(self) -> Text { "{hosts[@client]} {services[@service]} {hosts[@serv
 
 fn Row.key(self) -> DependencyKey {
   service = Service.parse(services[@service]) else panic("a typo")
-  (machine(hosts[@server]), service, machine(hosts[@client]))
+  key_of(machine(hosts[@client]), service, machine(hosts[@server]))
 }
 
 fn Row.has(self, host: Int) -> Bool { @client == host or @server == host }
