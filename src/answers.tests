@@ -1,8 +1,9 @@
 import ./machines { udp }
+import ./records { Start }
 import ./samples { noon }
 
 fn sent(tcp_flags: u8, bytes: u64 = 120) -> Sign {
-  sign_of(tcp, Traffic { bytes, packets: 2, tcp_flags, first_tick: 0 })
+  sign_of(tcp, Traffic { bytes, packets: 2, tcp_flags, start: Start { tick: 0 } })
 }
 
 const silence = Sign.attempt_or_refusal
@@ -19,7 +20,10 @@ test "attempts, refusals and scans aren't answered conversations" {
     (sent(0), sent(0)),
     (sent(syn | rst | ack), sent(0)),
     (sent(0, bytes: 900), silence),
-    (sign_of(udp, Traffic { bytes: 70, packets: 1, tcp_flags: 0, first_tick: 0 }), silence),
+    (
+      sign_of(udp, Traffic { bytes: 70, packets: 1, tcp_flags: 0, start: Start { tick: 0 } }),
+      silence,
+    ),
   )
   expect not is_answered(client, server) and not is_answered(server, client)
 }

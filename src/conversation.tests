@@ -1,11 +1,12 @@
 import ./packets { ack, rst, syn }
+import ./records { Start }
 import ./samples { flow_key, noon }
 
 fn seen(router: u64, key: FlowKey, bytes: u64, tcp_flags: u8 = ack) -> Conversation {
   Conversation.of(Sighting {
     key,
     span: Span { start: noon, end: noon + 1s },
-    traffic: Traffic { bytes, packets: 1, tcp_flags, first_tick: 0 },
+    traffic: Traffic { bytes, packets: 1, tcp_flags, start: Start { tick: 0 } },
     exporter: Exporter(router),
     vantage: Vantage(router),
   })

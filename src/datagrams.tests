@@ -1,6 +1,6 @@
 import ./packets { Sent, Value, number }
 import ./leases { MarkKind }
-import ./records { FlowRecord, RawKey, Traffic, TranslationRecord }
+import ./records { FlowRecord, RawKey, Start, Traffic, TranslationRecord }
 import ./samples { address, hex, noon }
 import ./span { Span }
 
@@ -42,7 +42,7 @@ test "NetFlow 5, written out by hand" {
   expect only_flow(bytes) == FlowRecord {
     key: request_key(),
     span: Span { start: noon - 20s, end: noon - 19s },
-    traffic: Traffic { bytes: 1000, packets: 5, tcp_flags: 0x1b, first_tick: 80_000 },
+    traffic: Traffic { bytes: 1000, packets: 5, tcp_flags: 0x1b, start: Start { tick: 80_000 } },
     input_interface: 3,
   }
 }
@@ -87,7 +87,7 @@ test "NetFlow 9, written out by hand, with options and padding" {
   expect only_flow(bytes) == FlowRecord {
     key: request_key(),
     span: Span { start: noon - 20s, end: noon - 19s },
-    traffic: Traffic { bytes: 1000, packets: 5, tcp_flags: 0x1b, first_tick: 80_000 },
+    traffic: Traffic { bytes: 1000, packets: 5, tcp_flags: 0x1b, start: Start { tick: 80_000 } },
     input_interface: 3,
   }
 }

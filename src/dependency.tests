@@ -2,7 +2,7 @@ import ./bench { Bench }
 import ./companies { Companies }
 import ./conversation { Conversation, Sighting }
 import ./packets { Sent }
-import ./records { Traffic }
+import ./records { Start, Traffic }
 import ./roles { Exporter }
 import ./samples { flow_key, networks, noon, two_companies }
 import ./tally { Vantage }
@@ -12,7 +12,7 @@ fn use_at(start: Moment) -> Use {
   request = Sighting {
     key,
     span: Span { start, end: start },
-    traffic: Traffic { bytes: 70, packets: 1, tcp_flags: 0, first_tick: 0 },
+    traffic: Traffic { bytes: 70, packets: 1, tcp_flags: 0, start: Start { tick: 0 } },
     exporter: Exporter(1),
     vantage: Vantage(1),
   }

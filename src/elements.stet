@@ -5,7 +5,7 @@ must only panic explicitly
 import addr
 import ./leases { MarkKind }
 import ./machines { Address, Protocol, tcp }
-import ./records { ExportTime, FlowRecord, RawKey, Record, Traffic, TranslationRecord }
+import ./records { ExportTime, FlowRecord, RawKey, Record, Start, Traffic, TranslationRecord }
 import ./templates { Field }
 
 // RFC 5103 gives the other direction's values as this enterprise's.
@@ -19,7 +19,8 @@ const below_a_microsecond: u64 = 0x7ff
 // The ways to give a time.
 type Stamp = seconds(u32) | milliseconds(u64) | ntp(u64) | uptime(u32) | microseconds_ago(u32)
 
-data Counts { bytes: u64? = none, packets: u64? = none, tcp_flags: u8 = 0 }
+// The fields that a two-way record has for each direction.
+data Direction { bytes: u64? = none, packets: u64? = none, tcp_flags: u8 = 0, start: Stamp? = none }
 
 data Ends {
   source: Address? = none,
@@ -35,10 +36,8 @@ pub type Values {
   translated: Ends = Ends {},
   nat_event: u64 = 0,
   observed: Stamp? = none,
-  forward: Counts = Counts {},
-  backward: Counts = Counts {},
-  start: Stamp? = none,
-  reverse_start: Stamp? = none,
+  forward: Direction = Direction {},
+  backward: Direction = Direction {},
   end: Stamp? = none,
   biflow_direction: u64 = 0,
   input_interface: u32 = 0,
@@ -51,10 +50,9 @@ pub fn Values.new() -> Values { Values {} }
 
 // A value that its element can't hold is left out.
 pub fn Values.set(edit self, field: Field, value: [u8]) {
-  if field.enterprise == reverse_enterprise { return @set_reverse(field.element, value) }
+  if field.enterprise == reverse_enterprise { return @backward.set(field.element, value) }
   if field.enterprise != 0 { return }
   match field.element {
-    1 | 2 | 6 => @forward.set(field.element, value)
     4 => @protocol = u8.of(number(value) else return)  // protocolIdentifier
     7 => @ends.source_port = port_number(value)
     11 => @ends.destination_port = port_number(value)
@@ -71,25 +69,18 @@ pub fn Values.set(edit self, field: Field, value: [u8]) {
     61 => @is_egress = number(value) == 1                              // flowDirection
     89 => if number(value) is some(128..=191) { @was_dropped = true }  // forwardingStatus
     233 => if number(value) == 3 { @was_dropped = true }               // firewallEvent
-    22 | 150 | 152 | 154 | 156 | 158 => set_stamp(edit @start, field.element, value)
     21 | 151 | 153 | 155 | 157 | 159 => set_stamp(edit @end, field.element, value)
     160 => @booted = from_milliseconds(number(value) else return)  // systemInitTimeMilliseconds
-    else => {}
+    else => @forward.set(field.element, value)
   }
 }
 
-fn Values.set_reverse(edit self, element: u16, value: [u8]) {
-  match element {
-    22 | 150 | 152 | 154 | 156 | 158 => set_stamp(edit @reverse_start, element, value)
-    else => @backward.set(element, value)
-  }
-}
-
-fn Counts.set(edit self, element: u16, value: [u8]) {
+fn Direction.set(edit self, element: u16, value: [u8]) {
   match element {
     1 => @bytes = number(value)                 // octetDeltaCount
     2 => @packets = number(value)               // packetDeltaCount
     6 => @tcp_flags = value.last() else return  // tcpControlBits
+    22 | 150 | 152 | 154 | 156 | 158 => set_stamp(edit @start, element, value)
     else => {}
   }
 }
@@ -140,10 +131,9 @@ fn Stamp.moment(self, time: ExportTime, uptime: u32?) -> Moment? {
   }
 }
 
-// Its milliseconds on the router's clock, and the nanoseconds after that if it has them.
-fn Stamp.tick(self, time: ExportTime) -> (Int, Int?)? {
+fn Stamp.start(self, time: ExportTime, is_initiator: Bool?) -> Start? {
   // An uptime is exact, but the time that's worked out from it is only right to a second.
-  if self is :uptime(reading) { return (Int(reading), none) }
+  if self is :uptime(reading) { return Start { tick: reading, is_initiator } }
   moment = try @moment(time, none)
   nanos: Int? = match self {
     :ntp(bits) => ((Int(u32.wrap(bits)) * 1_000_000_000) >> 32) % 1_000_000
@@ -151,7 +141,7 @@ fn Stamp.tick(self, time: ExportTime) -> (Int, Int?)? {
     else => none
   }
 
-  (Int(moment.ms()), nanos)
+  Start { tick: Int(moment.ms()), nanos, is_initiator }
 }
 
 fn Ends.key(self, protocol: Protocol) -> RawKey? {
@@ -183,19 +173,11 @@ fn given_port(port: u16?) -> u16? {
   if port == 0 { none } else { port }
 }
 
-fn Counts.traffic(self, protocol: Protocol, first: (Int, Int?), is_initiator: Bool?) -> Traffic? {
+fn Direction.traffic(self, protocol: Protocol, start: Start) -> Traffic? {
   // With neither flags nor a count of packets, a refusal can't be told from an answer.
   packets = @packets else 0
   if protocol == tcp and @tcp_flags == 0 and packets == 0 and @bytes != 0 { return none }
-  (first_tick, first_nanos) = first
-  Traffic {
-    bytes: try @bytes,
-    packets,
-    tcp_flags: @tcp_flags,
-    first_tick,
-    first_nanos,
-    is_initiator,
-  }
+  Traffic { bytes: try @bytes, packets, tcp_flags: @tcp_flags, start }
 }
 
 // Only a two-way record can say.
@@ -207,9 +189,9 @@ fn Values.has_source_begun(self) -> Bool? {
 // Without a start of its own that can be true, it has the record's.
 fn Values.reverse_traffic(self, protocol: Protocol, time: ExportTime, uptime: u32?) -> Traffic? {
   is_timed =
-    @reverse_start?.moment(time, uptime) is some(start) and time.span(start, start) is not none
-  stamp = try (if is_timed { @reverse_start } else { @start })
-  @backward.traffic(protocol, try stamp.tick(time), @has_source_begun().map(has => not has))
+    @backward.start?.moment(time, uptime) is some(start) and time.span(start, start) is not none
+  stamp = try (if is_timed { @backward.start } else { @forward.start })
+  @backward.traffic(protocol, try stamp.start(time, @has_source_begun().map(has => not has)))
 }
 
 pub fn Values.records(self, time: ExportTime, uptime: u32?) -> List<Record> {
@@ -246,7 +228,7 @@ pub fn Values.records(self, time: ExportTime, uptime: u32?) -> List<Record> {
 }
 
 fn Values.flow(self, protocol: Protocol, time: ExportTime, uptime: u32?) -> FlowRecord? {
-  stamp = try @start
+  stamp = try @forward.start
   start = try stamp.moment(time, uptime)
   end = try (try @end).moment(time, uptime)
   key = try @ends.key(protocol)
@@ -254,7 +236,7 @@ fn Values.flow(self, protocol: Protocol, time: ExportTime, uptime: u32?) -> Flow
   FlowRecord {
     key,
     span: try time.span(start, end),
-    traffic: try @forward.traffic(protocol, try stamp.tick(time), @has_source_begun()),
+    traffic: try @forward.traffic(protocol, try stamp.start(time, @has_source_begun())),
     input_interface: @input_interface,
     is_egress: @is_egress,
     translated: if after == key { none } else { after },
@@ -275,7 +257,7 @@ fn Values.translation(
   uptime: u32?,
 ) -> TranslationRecord? {
   kind = try event_kind(@nat_event)
-  stamp = @observed else if kind is :opened { @start } else { @end }
+  stamp = @observed else if kind is :opened { @forward.start } else { @end }
   moment = if stamp is some(given) { try given.moment(time, uptime) } else { time.stated }
 
   // An event for a session may leave out its destination too.

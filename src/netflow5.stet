@@ -3,7 +3,7 @@ must only panic explicitly
 
 import cursor { Cursor }
 import ./machines { Address, Protocol }
-import ./records { ExportTime, FlowRecord, Malformed, RawKey, Record, Traffic }
+import ./records { ExportTime, FlowRecord, Malformed, RawKey, Record, Start, Traffic }
 
 const record_size = 48
 
@@ -47,7 +47,7 @@ fn read_record(edit input: Cursor, time: ExportTime, uptime: u32) -> Record {
   :flow(FlowRecord {
     key: RawKey { protocol, source, source_port, destination, destination_port },
     span,
-    traffic: Traffic { bytes, packets, tcp_flags, first_tick: first },
+    traffic: Traffic { bytes, packets, tcp_flags, start: Start { tick: first } },
     input_interface,
   })
 }

@@ -35,7 +35,7 @@ fn has_any(state: State, receipts: [u64], own: [u64]) -> Bool {
 // worked out from each datagram's header, which may be a second out.
 fn receipts_for(sighting: Sighting) -> [u64; 2] {
   [
-    digest_of(sighting, sighting.traffic.first_tick),
+    digest_of(sighting, sighting.traffic.start.tick),
     digest_of(sighting, Int(sighting.span.start.micros())),
   ]
 }

@@ -1,6 +1,7 @@
 // What a datagram says, whichever format it came in.
 must only panic explicitly
 
+import server/store
 import ./leases { MarkKind }
 import ./machines { Address, Protocol }
 import ./span { Span }
@@ -29,11 +30,25 @@ fn RawKey.is_same_but_for_source_port(self, after: RawKey) -> Bool {
   RawKey { ..after, source_port: @source_port } == self
 }
 
+// When one direction began. `tick` is in milliseconds on the router's own clock, and `nanos` is how
+// long after that, if its times are so fine. `is_initiator` is a two-way record's word on whether
+// this direction began the conversation.
+pub data Start { tick: Int, nanos: Int? = none, is_initiator: Bool? = none }
+
 // One direction's packets. `tcp_flags` has every flag that any of them had, and is 0 if the router
-// doesn't say. `first_tick` is when they began, in milliseconds on the router's own clock, and
-// `first_nanos` is how long after that, if its times are so fine. `is_initiator` is a two-way
-// record's word on whether this direction began the conversation.
-pub data Traffic {
+// doesn't say.
+pub data Traffic { bytes: u64, packets: u64, tcp_flags: u8, start: Start }
+
+pub Traffic is store.Row {
+  version = 2
+  fn upgrade(take old: TrafficV1) -> Traffic {
+    start = Start { tick: old.first_tick, nanos: old.first_nanos, is_initiator: old.is_initiator }
+    Traffic { bytes: old.bytes, packets: old.packets, tcp_flags: old.tcp_flags, start }
+  }
+}
+
+// This is only for reading the waiting flows that earlier builds saved.
+data TrafficV1 {
   bytes: u64,
   packets: u64,
   tcp_flags: u8,
@@ -41,6 +56,8 @@ pub data Traffic {
   first_nanos: Int? = none,
   is_initiator: Bool? = none,
 }
+
+pub TrafficV1 is store.Row
 
 // `translated` is the key that the router gave the packets, if it changed it.
 pub data FlowRecord {

@@ -2,52 +2,43 @@
 import server/store
 import ./answers
 import ./machines { FlowKey, Protocol, tcp }
-import ./records { Traffic }
+import ./records { Start, Traffic }
 
 // The part of a router that exports, and so has one clock.
 pub type Exporter = distinct u64
 
-// When one exporter saw an end begin, as in a Traffic.
-pub data Start { exporter: Exporter, tick: Int, nanos: Int? = none, is_initiator: Bool? = none }
+// An end's start, as one exporter saw it.
+pub data SeenStart { exporter: Exporter, start: Start }
 
 // An answer comes within this many nanoseconds. After a longer lead, it's likelier that the other
 // end's first record was lost.
 const max_lead = 5_000_000_000
 
-// True if one exporter says that this end began the conversation, or else saw it begin just before
-// the other.
-fn Start.led(self, other: Start) -> Bool {
-  if @exporter != other.exporter { return false }
-  if @is_initiator is some(has_begun) and other.is_initiator == (not has_begun) { return has_begun }
+// True if one exporter's two starts say that the first end began the conversation, or else show it
+// beginning just before the other.
+fn has_led(one: Start, other: Start) -> Bool {
+  if one.is_initiator is some(has_begun) and other.is_initiator == (not has_begun) {
+    return has_begun
+  }
 
   // A time in whole milliseconds may be anywhere within its own.
-  var lead = (i128(other.tick) - @tick) * 1_000_000
-  if @nanos is some(ours) and other.nanos is some(theirs) { lead += i128(theirs) - ours }
+  var lead = (i128(other.tick) - one.tick) * 1_000_000
+  if one.nanos is some(ours) and other.nanos is some(theirs) { lead += i128(theirs) - ours }
   0 < lead <= max_lead
 }
 
 // The earliest comes first, and then one that says who began.
-fn Start.rank(self) -> (Int, Int, Bool) { (@tick, @nanos else 0, @is_initiator is none) }
+fn rank_of(start: Start) -> (Int, Int, Bool) {
+  (start.tick, start.nanos else 0, start.is_initiator is none)
+}
 
 // How one end began. `starts` has when, by each exporter's own clock, since two routers' clocks are
 // further apart than a request and its answer are.
-pub data Opening { has_lone_syn: Bool = false, starts: List<Start> = [] }
-
-pub Opening is store.Row {
-  version = 2
-  fn upgrade(take old: OpeningV1) -> Opening {
-    starts = old.first_ticks.map(((exporter, tick)) => Start { exporter, tick })
-    Opening { has_lone_syn: old.has_lone_syn, starts }
-  }
-}
-
-data OpeningV1 { has_lone_syn: Bool = false, first_ticks: List<(Exporter, Int)> = [] }
-
-pub OpeningV1 is store.Row
+pub data Opening { has_lone_syn: Bool = false, starts: List<SeenStart> = [] }
 
 pub fn Opening.of(protocol: Protocol, exporter: Exporter, traffic: Traffic) -> Opening {
-  Traffic { first_tick, first_nanos, is_initiator, tcp_flags, .. } = traffic
-  starts: List<Start> = [Start { exporter, tick: first_tick, nanos: first_nanos, is_initiator }]
+  Traffic { start, tcp_flags, .. } = traffic
+  starts: List<SeenStart> = [SeenStart { exporter, start }]
   if protocol != tcp { return Opening { starts } }
   if (tcp_flags & answers.syn) == 0 { return Opening {} }
   Opening { has_lone_syn: (tcp_flags & answers.ack) == 0, starts }
@@ -55,16 +46,20 @@ pub fn Opening.of(protocol: Protocol, exporter: Exporter, traffic: Traffic) -> O
 
 pub fn Opening.merge(edit self, other: Opening) {
   @has_lone_syn = @has_lone_syn or other.has_lone_syn
-  for start in other.starts {
-    match @starts.find_where(known => known.exporter == start.exporter) {
-      some(at) => if start.rank() < @starts[at].rank() { @starts[at] = start }
-      none => @starts.push(start)
+  for seen in other.starts {
+    match @starts.find_where(known => known.exporter == seen.exporter) {
+      some(at) => if rank_of(seen.start) < rank_of(@starts[at].start) { @starts[at] = seen }
+      none => @starts.push(seen)
     }
   }
 }
 
 fn Opening.led(self, other: Opening) -> Bool {
-  @starts.any(ours => other.starts.any(theirs => ours.led(theirs)))
+  @starts.any(
+    ours => other.starts.any(
+      theirs => ours.exporter == theirs.exporter and has_led(ours.start, theirs.start)
+    )
+  )
 }
 
 // What the decision rests on, from the weakest to the strongest.
@@ -120,3 +115,35 @@ pub table service_rank(port: u16) -> Int {
   1024..=32_767 => 1
   else          => 0  // where systems pick ports for clients
 }
+
+// ## What earlier builds saved
+
+// A data folder or a backup may still have conversations in these older forms. They're only here
+// for `upgrade` to read, and have to stay as they are.
+
+pub Opening is store.Row {
+  version = 2
+  fn upgrade(take old: OpeningV1) -> Opening {
+    starts =
+      old.first_ticks.map(((exporter, tick)) => SeenStart { exporter, start: Start { tick } })
+    Opening { has_lone_syn: old.has_lone_syn, starts }
+  }
+}
+
+// From before starts could be finer than a millisecond, or say who began.
+data OpeningV1 { has_lone_syn: Bool = false, first_ticks: List<(Exporter, Int)> = [] }
+
+pub OpeningV1 is store.Row
+
+pub SeenStart is store.Row {
+  version = 2
+  fn upgrade(take old: SeenStartV1) -> SeenStart {
+    start = Start { tick: old.tick, nanos: old.nanos, is_initiator: old.is_initiator }
+    SeenStart { exporter: old.exporter, start }
+  }
+}
+
+// From before Start was a record of its own.
+data SeenStartV1 { exporter: Exporter, tick: Int, nanos: Int? = none, is_initiator: Bool? = none }
+
+pub SeenStartV1 is store.Row

@@ -6,8 +6,8 @@ fn between_ports(source: u16, destination: u16, protocol: Protocol = tcp) -> Flo
   flow_key("acme:10.0.0.1:{source}", "acme:10.0.0.2:{destination}", protocol)
 }
 
-fn saw(tcp_flags: u8, first_tick: Int, router: u64 = 1, protocol: Protocol = tcp) -> Clues {
-  traffic = Traffic { bytes: 100, packets: 1, tcp_flags, first_tick }
+fn saw(tcp_flags: u8, tick: Int, router: u64 = 1, protocol: Protocol = tcp) -> Clues {
+  traffic = Traffic { bytes: 100, packets: 1, tcp_flags, start: Start { tick } }
   Clues { opening: Opening.of(protocol, Exporter(router), traffic), is_known_service: false }
 }
 
