@@ -26,8 +26,8 @@ pub fn has_flows_due(state: State, timing: Timing, now: Moment) -> Bool {
 pub fn join_flows(edit state: State, companies: Companies, timing: Timing, now: Moment) {
   var handled = 0
   while handled < batch_size {
-    [(key, waiting)] =
-      state.inbox.all().through(now - timing.wait).limit(1).to_list()[..] else return
+    var first = state.inbox.all().through(now - timing.wait).limit(1).to_list()
+    (key, waiting) = first.pop() else return
     state.inbox.remove(key)
     handled += waiting.sightings.size + waiting.unplaced.size
     delivery = gateways.with_flows_placed(edit state, companies, waiting)
