@@ -69,12 +69,27 @@ pub fn Bench.pass(edit self, time: Duration) {
   }
 }
 
-// Waits until all that has arrived is in the map, and returns the map.
-pub fn Bench.settle(edit self) -> List<Text> {
-  for _ in 0..2 { @pass(timing.wait) }
+// Waits until all that has arrived is in the map, and returns the map. A flow waits once for its
+// translation and once for its other direction, and the test fails if any takes longer.
+pub fn Bench.settle(edit self) -> List<Text> { @settle_within(2 * timing.wait) }
+
+// The same, where flows may also be held back for a late translation, as an alias's are.
+pub fn Bench.settle_held(edit self) -> List<Text> {
+  @settle_within(timing.remember / 2 + 2 * timing.wait)
+}
+
+fn Bench.settle_within(edit self, time: Duration) -> List<Text> {
+  for _ in 0..time / timing.wait { @pass(timing.wait) }
+  expect @state.inbox.size() == 0
+  expect @state.conversations.all().values().all(each => each.phase is :resting)
+  @map()
+}
+
+// A line for each dependency, like "acme:10.0.0.1 > acme:10.0.0.2 tcp/443 x1 1000/9000".
+pub fn Bench.map(self) -> List<Text> {
   @state.dependencies.all().to_list().map(((id, known)) => {
-    "{client_of(id)} > {server_of(id)} {service_of(id)}"
-      + " x{known.conversations} {known.bytes_to_server}/{known.bytes_from_server}"
+    "{client_of(id)} > {server_of(id)} {service_of(id)} x{known.conversations}"
+      + " {known.bytes_to_server}/{known.bytes_from_server}"
   })
 }
 

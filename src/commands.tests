@@ -73,10 +73,10 @@ test "no address stands for the row that outside hosts share" {
 test "a stand-in is found by its address once it has a dependency" {
   var bench = Bench {}
   bench.balance(40_000, Balanced { client: 1, server: 1, is_logged: true })
-  for _ in 0..4 { _ = bench.settle() }
+  _ = bench.settle_held()
   expect bench.machine_for("10.0.5.5") fails :never_seen
 
   bench.balance(40_001, Balanced { client: 1, server: 1, is_logged: false })
-  for _ in 0..4 { _ = bench.settle() }
+  _ = bench.settle_held()
   expect bench.machine_for("10.0.5.5") == "acme:10.0.5.5"
 }

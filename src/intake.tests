@@ -263,7 +263,7 @@ test "once a load balancer or a pool is known, its flows wait for a late transla
   expect bench.settle() == ["acme:10.0.0.1 > acme:10.0.0.2 tcp/443 x3 3000/27000"]
 }
 
-// This is an open question in NOTES.md. Only the first conversation is listed twice.
+// This is a known limit in NOTES.md. Only the first conversation is listed twice.
 test "a load balancer's first translation can come too late" {
   var bench = Bench {}
   for _ in 0..2 {
@@ -281,7 +281,8 @@ test "a load balancer's own traffic is listed after the longer wait" {
   var bench = Bench {}
   bench.log_session("acme/9", bench.request(to: "10.0.5.5:443"), bench.request())
   bench.export_both("acme/1", bench.request(to: "10.0.5.5:22"))
-  expect bench.settle().is_empty()
+  for _ in 0..2 { bench.pass(5m) }
+  expect bench.map().is_empty()
   for _ in 0..4 { bench.pass(5m) }
   expect bench.settle() == ["acme:10.0.0.1 > acme:10.0.5.5 tcp/22 x1 1000/9000"]
 }

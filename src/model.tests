@@ -234,7 +234,7 @@ fn play(
     bench.pass(4m * (index + 1) / reports.size - 4m * index / reports.size)
   }
 
-  for _ in 0..4 { _ = bench.settle() }
+  _ = bench.settle_held()
   bench
 }
 
@@ -264,8 +264,8 @@ test "the map is what really happened, however it's reported" (
   seed: u64,
 ) {
   alike = plans.map(plan => Plan { ..plan, events })
-  var bench = play(network, alike, delay, seed, loss, report => report.is_copy)
-  expect bench.settle().sorted()
+  bench = play(network, alike, delay, seed, loss, report => report.is_copy)
+  expect bench.map().sorted()
     == truth(plans).map((link, n) => "{link} x{n} {600 * n}/{6000 * n}").sorted()
 }
 
@@ -379,8 +379,7 @@ test "what only the gateway sees is in the map if it logged the session, and not
     bench.pass(4m / reports.size)
   }
 
-  for _ in 0..4 { _ = bench.settle() }
-  expect bench.settle().sorted()
+  expect bench.settle_held().sorted()
     == truth(logged).map((link, n) => "{link} x{n} {600 * n}/{6000 * n}").sorted()
 }
 

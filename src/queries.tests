@@ -16,7 +16,7 @@ test "a known load balancer's clients are with their servers, or both groups are
   var bench = Bench {}
   bench.balance(40_000, Balanced { client: 1, server: 1, is_logged: true })
   for index, connection in connections { bench.balance(50_000 + index, connection) }
-  for _ in 0..4 { _ = bench.settle() }
+  _ = bench.settle_held()
 
   for connection in connections {
     ends = [
@@ -92,7 +92,7 @@ test "clients are listed by their servers, then by machine and service, and with
     protocol: 17,
   })
 
-  for _ in 0..4 { _ = bench.settle() }
+  _ = bench.settle_held()
   config = Config { feeds: [], companies: bench.companies, shared: [], timing }
   expect answer(bench.state, config, :clients) == [
     "acme:10.0.0.11 tcp/22 servers=2",

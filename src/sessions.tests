@@ -4,12 +4,6 @@ import random
 import ./bench { Bench }
 import ./packets { Sent, flow_values, nat_event, session_closed, session_opened, translated_values }
 
-// Waits until even a flow with no translation is in the map.
-fn Bench.settle_fully(edit self) -> List<Text> {
-  for _ in 0..4 { _ = @settle() }
-  @settle()
-}
-
 type Sessions = Int where 1 <= it <= 128  // Each has two of a port's 256 records.
 
 // For each translator on the way, whether it gives every session a new port.
@@ -50,9 +44,9 @@ test "a record that spans many sessions is listed, unless they lead to different
 
   bench.export_both("acme/1", polls)
   if has_two_servers {
-    expect bench.settle_fully().is_empty() and bench.count_of("acme/1", :ambiguous) == 2
+    expect bench.settle_held().is_empty() and bench.count_of("acme/1", :ambiguous) == 2
   } else {
-    expect bench.settle_fully() == ["acme:10.0.0.1 > acme:10.0.1.1 tcp/443 x1 1000/9000"]
+    expect bench.settle_held() == ["acme:10.0.0.1 > acme:10.0.1.1 tcp/443 x1 1000/9000"]
   }
 }
 
@@ -103,7 +97,7 @@ test "however a handover is stamped, each holder of a port gets its own traffic,
     }
   }
 
-  expect bench.settle_fully() == truth
+  expect bench.settle_held() == truth
 }
 
 type Log = sessions | bindings | flows
@@ -151,7 +145,7 @@ test "a host and its guests each get their own traffic, however their ports clas
     truth.increment("acme:10.0.0.{caller.machine} > acme:{server} tcp/2049")
   }
 
-  expect bench.settle_fully().sorted()
+  expect bench.settle_held().sorted()
     == truth.map((link, n) => "{link} x{n} {1000 * n}/{9000 * n}").sorted()
 }
 
@@ -190,7 +184,7 @@ test "a record that spans one client's sessions from several ports is listed, an
   }
 
   count = if sides is :server { 1 } else { sessions }
-  expect bench.settle_fully()
+  expect bench.settle_held()
     == ["bolt:10.0.0.1 > acme:10.0.0.2 tcp/443 x{count} {sessions * 1000}/{sessions * 9000}"]
 }
 
@@ -202,5 +196,5 @@ test "a record whose sessions lead to two services of one machine is ambiguous" 
     nat_event(session_closed, asked.start + 1m, asked, bench.request(to: "10.0.0.2:22")),
   ]))
   bench.export_both("acme/1", asked)
-  expect bench.settle_fully().is_empty() and bench.count_of("acme/1", :ambiguous) == 2
+  expect bench.settle_held().is_empty() and bench.count_of("acme/1", :ambiguous) == 2
 }

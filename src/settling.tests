@@ -381,8 +381,7 @@ test "an outside host shares the row of the company that saw it" {
     }
   }
 
-  for _ in 0..3 { _ = bench.settle() }
-  expect bench.settle().filter(row => row.contains("outside")) == [
+  expect bench.settle_held().filter(row => row.contains("outside")) == [
     "acme:100.64.1.9 > acme:outside tcp/443 x1 1000/9000",
     "acme:100.64.1.9 > bolt:outside tcp/443 x101 101000/909000",
   ]

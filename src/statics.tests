@@ -64,10 +64,10 @@ test "an alias stands for its listed machine, unless a translator says otherwise
   for visit in visits {
     bench.pass(visit.idle * 24h)
     truth.increment(bench.visit(visit))
-    for _ in 0..4 { _ = bench.settle() }
+    _ = bench.settle_held()
   }
 
-  expect bench.settle().sorted()
+  expect bench.map().sorted()
     == truth.map((link, n) => "{link} x{n} {1000 * n}/{9000 * n}").sorted()
 }
 
@@ -85,8 +85,7 @@ test "a session to an alias that a translator sent elsewhere says nothing of its
 
   // The same port of the pool reaches the listed machine some other way, and that record is lost.
   bench.export_both("acme/1", bench.request("100.64.2.7:50000", "10.0.0.2:443"))
-  for _ in 0..3 { _ = bench.settle() }
-  expect bench.settle() == [
+  expect bench.settle_held() == [
     "bolt:100.64.2.7 > acme:10.0.0.2 tcp/443 x1 1000/9000",
     "bolt:10.0.0.7 > acme:10.0.0.3 tcp/443 x1 1000/9000",
   ]

@@ -16,7 +16,7 @@ fn Bench.config(self) -> Config {
 // Each is a client and a server, like ("10.0.0.1", "10.0.0.2:443").
 fn Bench.see(edit self, uses: [(Str, Str)]) {
   for (client, server) in uses { @export_both("acme/1", @request("{client}:50000", server)) }
-  for _ in 0..4 { _ = @settle() }
+  _ = @settle_held()
 }
 
 // A planner's command, with the figures and "acme:" left out of its reply.
@@ -119,7 +119,7 @@ test "the plan is in order of date, and always ends with the undated" {
   ]
 }
 
-// ## A plain model, written from the ticket
+// ## A plain model, written from README.md's account of the plan
 
 // Hosts, services and weekends are numbered in the order that they're listed.
 const hosts: [Str] = [
