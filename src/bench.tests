@@ -1,8 +1,10 @@
 // The collector without its sockets and its disk, on a clock that the test moves.
 import ./companies { Companies }
+import ./config { Config }
 import ./dependency { Dependency, client_of, server_of, service_of }
+import ./groups { Shared }
 import ./intake { Datagram }
-import ./packets { Sent, nat_event, session_closed }
+import ./packets { Sent, Value, nat_event, session_closed, session_opened }
 import ./routers
 import ./samples { noon, two_companies }
 import ./settling { Timing }
@@ -16,6 +18,10 @@ pub data Bench {
   companies: Companies = two_companies(),
 }
 
+pub fn Bench.config(self, shared: List<Shared> = []) -> Config {
+  Config { feeds: [], companies: @companies, shared, timing }
+}
+
 // `router` is like "acme/1", or "gateway/1".
 pub fn Bench.receive(edit self, router: Str, bytes: [u8]) {
   (feed, some(number)) = router.cut('/') else panic("a typo")
@@ -27,12 +33,37 @@ pub fn Bench.receive(edit self, router: Str, bytes: [u8]) {
   })
 }
 
+// Sends the flows as NetFlow 5.
 pub fn Bench.export(edit self, router: Str, flows: [Sent]) {
   @receive(router, packets.netflow5(@now, flows))
 }
 
 pub fn Bench.export_both(edit self, router: Str, request: Sent) {
   @export(router, [request, request.answer()])
+}
+
+// Sends the records as IPFIX.
+pub fn Bench.export_records(edit self, router: Str, records: [List<Value>]) {
+  @receive(router, packets.ipfix(@now, records))
+}
+
+// A translator logs one event of turning `before` into `after`. It's stamped `at`, or else at the
+// start of `before`.
+pub fn Bench.log(
+  edit self,
+  router: Str,
+  before: Sent,
+  after: Sent,
+  event: u8 = session_opened,
+  at: Moment? = none,
+) {
+  @export_records(router, [nat_event(event, at else before.start, before, after)])
+}
+
+// It logs a session's start, and its end 30 s later.
+pub fn Bench.log_whole_session(edit self, router: Str, before: Sent, after: Sent) {
+  @log(router, before, after)
+  @log(router, before, after, session_closed, at: before.start + 30s)
 }
 
 // A request that ended a few seconds ago.
@@ -49,9 +80,7 @@ pub fn Bench.balance(edit self, port: Int, connection: Balanced) {
   asked = @request("10.0.0.{connection.client}:{port}", "10.0.5.5:443")
   served = @request("10.0.5.6:{port}", "10.0.1.{connection.server}:443")
   for leg in [asked, served] { @export_both("acme/1", leg) }
-  if connection.is_logged {
-    @receive("acme/9", packets.ipfix(@now, [nat_event(session_closed, asked.start, asked, served)]))
-  }
+  if connection.is_logged { @log("acme/9", asked, served, session_closed) }
 }
 
 pub fn Bench.pass(edit self, time: Duration) {

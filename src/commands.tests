@@ -1,4 +1,4 @@
-import ./bench { Balanced, Bench, any_dependency, timing }
+import ./bench { Balanced, Bench, any_dependency }
 import ./dependency { key_of }
 import ./samples { machine }
 
@@ -8,10 +8,7 @@ fn Bench.put(edit self, client: Str, server: Str) {
   @state.dependencies.put(id, any_dependency())
 }
 
-fn Bench.machine_for(self, word: Str) -> Text {
-  config = Config { feeds: [], companies: @companies, shared: [], timing }
-  "{parse_machine(@state, config, word)}"
-}
+fn Bench.machine_for(self, word: Str) -> Text { "{parse_machine(@state, @config(), word)}" }
 
 test "an address is spelled in the same ways as in a full name" {
   var bench = Bench {}

@@ -165,6 +165,11 @@ pub fn translated_values(from: Str, to: Str) -> List<Value> {
   end_values(from, (225, 281, 227)) + end_values(to, (226, 282, 228))
 }
 
+// A translator's record of a flow, with the key that it gave it.
+pub fn translated_flow(before: Sent, after: Sent) -> List<Value> {
+  flow_values(before) + translated_values(after.from, after.to)
+}
+
 pub const session_opened: u8 = 4
 pub const session_closed: u8 = 5
 pub const binding_opened: u8 = 8

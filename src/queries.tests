@@ -1,10 +1,9 @@
-import ./bench { Balanced, Bench, timing }
+import ./bench { Balanced, Bench }
 import ./packets { Sent }
-import ./samples { machine, networks, two_companies }
+import ./samples { machine, networks }
 
 fn Bench.group_of(self, name: Str) -> Text {
-  config = Config { feeds: [], companies: two_companies(), shared: [], timing }
-  lines = answer(@state, config, :group(machine(name))) catch _ { panic("it isn't in the map") }
+  lines = answer(@state, @config(), :group(machine(name))) catch _ { panic("it isn't in the map") }
   lines[0]
 }
 
@@ -42,12 +41,11 @@ test "saved rows of outside hosts add nothing to the work of grouping but their 
 
   _ = bench.settle()
   bench.companies.all[0].networks = networks("10.0.0.0/30")
-  config = Config { feeds: [], companies: bench.companies, shared: [], timing }
   inside = Set.of(pairs.filter(pair => pair.0 <= 3 and pair.1 <= 3))
   expect links_to_group(bench.state, bench.companies).size <= inside.size + 3
 
-  grouped = answer(bench.state, config, :groups)
-  services = answer(bench.state, config, :services)
+  grouped = answer(bench.state, bench.config(), :groups)
+  services = answer(bench.state, bench.config(), :services)
   for host in 1..=9 {
     name = "acme:10.0.0.{host}"
     has_dependency = host <= 3 and pairs.any(pair => pair.0 == host or pair.1 == host)
@@ -65,8 +63,7 @@ test "a machine's dependencies are listed by server, and then by service" {
   }
 
   _ = bench.settle()
-  config = Config { feeds: [], companies: bench.companies, shared: [], timing }
-  lines = answer(bench.state, config, :dependencies(machine("acme:10.0.0.1")))
+  lines = answer(bench.state, bench.config(), :dependencies(machine("acme:10.0.0.1")))
   expect lines.map(line => "{line.cut_text(" kind=").0}")
     == ["acme:10.0.0.2 tcp/443", "acme:10.0.0.3 tcp/22", "acme:10.0.0.3 tcp/80"]
 }
@@ -93,8 +90,7 @@ test "clients are listed by their servers, then by machine and service, and with
   })
 
   _ = bench.settle_held()
-  config = Config { feeds: [], companies: bench.companies, shared: [], timing }
-  expect answer(bench.state, config, :clients) == [
+  expect answer(bench.state, bench.config(), :clients) == [
     "acme:10.0.0.11 tcp/22 servers=2",
     "acme:10.0.0.9 tcp/80 servers=1",
     "acme:10.0.0.9 tcp/443 servers=1",

@@ -2,7 +2,7 @@
 // real machines, with its bytes counted once.
 import random
 import ./bench { Bench }
-import ./packets { Sent, flow_values, nat_event, session_closed, session_opened, translated_values }
+import ./packets { Sent, nat_event, session_closed, session_opened, translated_flow }
 
 type Sessions = Int where 1 <= it <= 128  // Each has two of a port's 256 records.
 
@@ -34,10 +34,7 @@ test "a record that spans many sessions is listed, unless they lead to different
         to: if hop + 1 < way.size { "10.0.6.{hop}:443" } else { "10.0.1.{host}:443" },
       }
 
-      bench.receive("acme/{hop + 7}", packets.ipfix(bench.now, [
-        nat_event(session_opened, before.start, before, after),
-        nat_event(session_closed, before.start + 30s, before, after),
-      ]))
+      bench.log_whole_session("acme/{hop + 7}", before, after)
       before = after
     }
   }
@@ -77,6 +74,8 @@ test "however a handover is stamped, each holder of a port gets its own traffic,
     ] {
       now = bench.now + Int(clock_error) * 1h
       stamp = if event == session_closed { now + turn.lag * 1ms } else { now }
+
+      // The header has the wrong time too, so this can't use the bench's clock.
       if is_logged {
         bench.receive("gateway/1", packets.ipfix(now, [nat_event(event, stamp, inside, outside)]))
       }
@@ -125,21 +124,19 @@ test "a host and its guests each get their own traffic, however their ports clas
 
     while not taken.add(port) { port += 1 }
     outside = Sent { ..inside, from: "10.0.0.0:{port}" }
-    bench.receive("acme/9", packets.ipfix(bench.now, match log {
-      :sessions => [nat_event(session_opened, inside.start, inside, outside)]
-      :bindings => [nat_event(packets.binding_opened, inside.start, inside, outside)]
-      :flows => [
-        flow_values(inside) + translated_values(outside.from, outside.to),
-        flow_values(outside.answer()) + translated_values(inside.to, inside.from),
-      ]
-    }))
+    match log {
+      :sessions => bench.log("acme/9", inside, outside)
+      :bindings => bench.log("acme/9", inside, outside, packets.binding_opened)
+      :flows => bench.export_records("acme/9", [
+        translated_flow(inside, outside),
+        translated_flow(outside.answer(), inside.answer()),
+      ])
+    }
 
     // A load balancer may send each one to a server of its own.
     server = if is_balanced { "10.0.1.{index}" } else { "10.0.5.5" }
     served = Sent { ..outside, to: "{server}:2049" }
-    bench.receive("acme/8", packets.ipfix(bench.now, [
-      nat_event(session_opened, inside.start, outside, served),
-    ]))
+    bench.log("acme/8", outside, served)
     bench.export_both("acme/1", outside)
     bench.export_both("acme/2", served)
     truth.increment("acme:10.0.0.{caller.machine} > acme:{server} tcp/2049")
@@ -171,10 +168,7 @@ test "a record that spans one client's sessions from several ports is listed, an
       start: first.start + index * 45s,
     }
 
-    bench.receive("gateway/1", packets.ipfix(bench.now, [
-      nat_event(session_opened, poll.start, poll, first),
-      nat_event(session_closed, poll.start + 30s, poll, first),
-    ]))
+    bench.log_whole_session("gateway/1", poll, first)
     if sides is not :server { bench.export_both("bolt/1", poll) }
   }
 
@@ -191,10 +185,8 @@ test "a record that spans one client's sessions from several ports is listed, an
 test "a record whose sessions lead to two services of one machine is ambiguous" {
   var bench = Bench {}
   asked = Sent { ..bench.request(to: "10.0.5.5:443"), start: bench.now - 2m }
-  bench.receive("acme/9", packets.ipfix(bench.now, [
-    nat_event(session_opened, asked.start - 1m, asked, bench.request(to: "10.0.0.2:443")),
-    nat_event(session_closed, asked.start + 1m, asked, bench.request(to: "10.0.0.2:22")),
-  ]))
+  bench.log("acme/9", asked, bench.request(to: "10.0.0.2:443"), at: asked.start - 1m)
+  bench.log("acme/9", asked, bench.request(to: "10.0.0.2:22"), session_closed, at: asked.start + 1m)
   bench.export_both("acme/1", asked)
   expect bench.settle_held().is_empty() and bench.count_of("acme/1", :ambiguous) == 2
 }

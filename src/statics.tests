@@ -1,5 +1,5 @@
 import ./bench { Bench }
-import ./packets { Sent, nat_event }
+import ./packets { Sent }
 import ./samples { machine }
 
 // Whose word there is for an alias. A translator's may be for the listed machine or another.
@@ -19,17 +19,15 @@ data Visit { client: Word, server: Word, is_balanced: Bool, port: Port, legs: Le
 type Visits = List<Visit> where it.size <= 4
 
 // A binding is of the source of `before`.
-fn Bench.log(edit self, router: Str, word: Word, before: Sent, after: Sent) {
+fn Bench.log_word(edit self, router: Str, word: Word, before: Sent, after: Sent) {
   (opened, closed) = match word {
     :config => return
     :session(_) => (packets.session_opened, packets.session_closed)
     :binding(_) => (packets.binding_opened, packets.binding_closed)
   }
 
-  @receive(router, packets.ipfix(@now, [
-    nat_event(opened, before.start - 2s, before, after),
-    nat_event(closed, before.start + 2s, before, after),
-  ]))
+  @log(router, before, after, opened, at: before.start - 2s)
+  @log(router, before, after, closed, at: before.start + 2s)
 }
 
 // Returns the dependency that it really is.
@@ -41,14 +39,14 @@ fn Bench.visit(edit self, visit: Visit) -> Text {
   real = if visit.is_balanced { "10.0.1.1" } else { server }
   served = Sent { ..between, to: "{real}:{visit.port}" }
 
-  @log("bolt/9", visit.client, at_bolt, between)
+  @log_word("bolt/9", visit.client, at_bolt, between)
   if visit.server is :binding(_) {
-    @log("acme/9", visit.server, at_acme.answer(), between.answer())
+    @log_word("acme/9", visit.server, at_acme.answer(), between.answer())
   } else {
-    @log("acme/9", visit.server, between, at_acme)
+    @log_word("acme/9", visit.server, between, at_acme)
   }
 
-  if visit.is_balanced { @log("acme/8", :session(true), at_acme, served) }
+  if visit.is_balanced { @log_word("acme/8", :session(true), at_acme, served) }
   for index, leg in [at_bolt, between, at_acme, served] {
     router = if index == 0 { "bolt/1" } else { "acme/{index}" }
     if ((visit.legs >> index) & 1) == 1 { @export_both(router, leg) }

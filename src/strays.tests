@@ -1,7 +1,7 @@
 // Plays the same flow records with and without a translation that may come at any time, and
 // compares the two maps.
 import ./bench { Bench }
-import ./packets { Sent, nat_event, session_closed, session_opened }
+import ./packets { Sent }
 import ./samples { machine, noon }
 
 // How a request from 10.0.0.1:50000 to 10.0.0.2:443 looks to the routers.
@@ -31,10 +31,7 @@ fn map_after(events: [Event]) -> List<Text> {
     for event in events.filter(each => each.minute == minute) {
       match event.news {
         :flow(flow) => bench.export("acme/{event.router}", [flow])
-        :session(before, after) => bench.receive("acme/{event.router}", packets.ipfix(bench.now, [
-          nat_event(session_opened, before.start, before, after),
-          nat_event(session_closed, before.start + 30s, before, after),
-        ]))
+        :session(before, after) => bench.log_whole_session("acme/{event.router}", before, after)
       }
     }
 

@@ -1,17 +1,12 @@
-import ./bench { Bench, any_dependency, timing }
+import ./bench { Bench, any_dependency }
 import ./changes
 import ./commands
 import ./dependency { DependencyKey, key_of }
 import ./groups { Shared }
 import ./machines { Service }
-import ./packets { nat_event, session_closed }
+import ./packets { session_closed }
 import ./queries
 import ./samples { machine, networks }
-
-fn Bench.config(self) -> Config {
-  shared = [Shared.parse("tcp/53") else panic("a typo")]
-  Config { feeds: [], companies: @companies, shared, timing }
-}
 
 // Each is a client and a server, like ("10.0.0.1", "10.0.0.2:443").
 fn Bench.see(edit self, uses: [(Str, Str)]) {
@@ -21,9 +16,10 @@ fn Bench.see(edit self, uses: [(Str, Str)]) {
 
 // A planner's command, with the figures and "acme:" left out of its reply.
 fn Bench.run(edit self, command: Str) -> List<Text> {
-  lines = match commands.parse(@state, @config(), command.words().list()) {
-    :change(change) => changes.apply(edit @state, @config(), "ann", change)
-    :query(query) => queries.answer(@state, @config(), query)
+  config = @config(shared: [Shared.parse("tcp/53") else panic("a typo")])
+  lines = match commands.parse(@state, config, command.words().list()) {
+    :change(change) => changes.apply(edit @state, config, "ann", change)
+    :query(query) => queries.answer(@state, config, query)
   }
 
   lines.map(line => line.cut_text(" rhythm=").0.replace("acme:", ""))
@@ -67,8 +63,7 @@ test "a stand-in's dependency is uncertain within a weekend, and a conflict betw
   var bench = Bench {}
   asked = bench.request("10.0.0.7:40000", "10.0.5.5:443")
   served = bench.request("10.0.0.7:40000", "10.0.0.8:443")
-  session = nat_event(session_closed, asked.start, asked, served)
-  bench.receive("acme/9", packets.ipfix(bench.now, [session]))
+  bench.log("acme/9", asked, served, session_closed)
   bench.see([("10.0.0.1", "10.0.5.5:443")])
   _ = bench.run("MOVE acme:10.0.5.5 2027-03-06")
   bench.see([("10.0.0.2", "10.0.5.5:443")])
