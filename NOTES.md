@@ -8,7 +8,7 @@
 3. An unanswered connection attempt never establishes a dependency, however late its translation comes.
 4. Traffic through a translator goes to the machine that held the address at that time, and never to
    an earlier or a later holder. If its sessions were all logged in time, and lead to one client and one
-   server, it's listed under those two. A later translation never hides a dependency.
+   server, it's listed under those two. However late a translation comes, it never hides a dependency.
 5. A dependency is never forgotten, however rarely it's used, and a restart doesn't lose it. Nor does
    it lose any of its dates, days, conversations or bytes. Only an outside host's may be kept in a
    shared row.

@@ -177,6 +177,8 @@ memory, so raise `STET_MEMORY` if the log says that it's short.
 Write a config like [demo/config.json](demo/config.json), start the server as above, and point each
 company's routers at that company's port. Only one server can use a data folder at a time. The exit
 code is 2 for a bad setting, 3 if the data is in use, 4 if it's damaged, and 1 for any other failure.
+A newer build opens an older one's data, but not always the other way round, so back up the folder
+before you upgrade.
 
 These are the config's fields. A change to it takes a restart.
 
@@ -228,9 +230,9 @@ tested.
   if the records with flags show just an attempt and its refusal. Otherwise it counts, except that if
   one end has no TCP flags, some end's packets must be large enough to hold data. Waiting for the flags
   to come is only tested.
-- **Translated traffic goes to the machine that held the address.** It's proved that a flow is traced
-  to two machines only if the translators' records lead to those, and to no others. They lead to just
-  one port at the end whose port is likelier a service's, by the ranking behind `ports`. Everyone that the
+- **Translated traffic goes to the machine that held the address.** It's proved that a flow is traced to
+  two machines only if the translators' records lead to those, and to no others. They lead to just one
+  port at the end whose port is likelier a service's, by the ranking behind `ports`. Everyone that the
   records show holding its port within five seconds of the flow is considered. So is the holder of a
   session that the flow began or ended in, unless another record comes between or close by. Another
   holder's end that's stamped within five seconds after its start doesn't prevent that. Further off than

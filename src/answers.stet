@@ -136,8 +136,8 @@ claim every one: Sign {
   }
 }
 
-// When both ends were taking part. So an end that keeps sending after the other has gone doesn't
-// make the conversation look recent.
+// From when both ends had been heard until one was last heard. So an end that keeps sending after
+// the other has gone doesn't make the conversation look recent.
 pub fn answered_span(one: Signs, other: Signs) -> Span? {
   claim (result is not none) == is_answered(one.strongest, other.strongest)
 

@@ -9,7 +9,7 @@ import ./span { Span }
 import ./tally { ByteCount }
 
 // It's a tuple with the server first, since the store finds rows by the first parts of a tuple.
-// Make and read one by the functions below, so that no other code depends on that order.
+// Make and read one by the functions below, which put the client first, as the commands do.
 pub type DependencyKey = (Machine, Service, Machine)
 
 pub fn key_of(take client: Machine, service: Service, take server: Machine) -> DependencyKey {

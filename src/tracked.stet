@@ -1,5 +1,6 @@
 // A conversation as it's kept between its records. Its key points from the lower end to the higher,
-// and so does every other key that's kept with it. The methods here turn those to suit a flow.
+// and the other keys that are kept with it are of packets that go that same way. The methods here
+// turn those to suit a flow.
 import ./conversation { Conversation, is_forward }
 import ./machines { FlowKey }
 
@@ -14,9 +15,9 @@ pub type TrackedKey = (FlowKey, Moment)
 pub type Phase = gathering | resting
 
 // `cutoff` is the latest time that a forgotten conversation with the same key may have reached.
-// `receipts` stand for its latest records. `reported_as` has the keys that routers gave it, and
-// is empty if they all gave that. `counted_as` is the key that part of it
-// was counted under, before its translation came.
+// `receipts` stand for its latest records. `reported_as` has the keys that routers gave it, and is
+// empty if they all gave its own. `counted_as` is the key that part of it was counted under, before
+// its translation came.
 pub data Tracked {
   conversation: Conversation,
   phase: Phase,
