@@ -200,7 +200,7 @@ records (RFC 5103), if those of TCP have reverse packets or flags.
 
 A host that translates for guests may pick a port for itself that it has lent to one. If one
 translator logs both sessions, the one that changes only the source port is its own, and the lent
-port stays the guest's.
+port stays the guest's. That has [some limits](NOTES.md#translators).
 
 On one core it kept up with 30,000 flow records a second. Allow about 800 bytes of memory for each
 remembered conversation, translated session and dependency, 300 more if the conversation is
